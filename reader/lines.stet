@@ -1,0 +1,70 @@
+// Splits text into lines and words, and works out where a terminal would show each word.
+
+import unicode
+
+const tab_width = 8
+const byte_order_mark = "\u{feff}"
+const line_endings = ascii_set("\n\r\u{c}")
+
+// The screen positions from `start` up to but not including `end`. The left margin is 0.
+pub data Span { start: Int, end: Int }
+
+pub fn Span.overlaps(self, other: Span) -> Bool { @start < other.end and other.start < @end }
+
+pub fn Span.covers(self, position: Int) -> Bool { @start <= position < @end }
+
+pub fn Span.union(self, other: Span) -> Span {
+  Span { start: min(@start, other.start), end: max(@end, other.end) }
+}
+
+// A run of visible characters. `first_byte` and `end_byte` count from the start of its line.
+pub data Word { span: Span, first_byte: Int, end_byte: Int }
+
+pub type Line {
+  pub readonly number: Int,
+  pub readonly offset: Int,  // Where the line starts in the whole text, in bytes.
+  pub readonly text: Str,
+  pub readonly words: List<Word>,
+  pub readonly follows_form_feed: Bool,
+}
+
+// A no-break space isn't a blank, since it's there to hold a value such as "1 000" together.
+fn is_blank(byte: u8) -> Bool { byte == ' ' or byte == '\t' }
+
+fn find_words(text: Str) -> List<Word> {
+  var words = List<Word>(), at = 0, position = 0
+  while at < text.size {
+    if is_blank(text[at]) {
+      position += if text[at] == '\t' { tab_width - position % tab_width } else { 1 }
+      at += 1
+      continue
+    }
+
+    first_byte = at
+    while at < text.size and not is_blank(text[at]) { at += 1 }
+    span = Span { start: position, end: position + unicode.display_width(text[first_byte..at]) }
+    words.push(Word { span, first_byte, end_byte: at })
+    position = span.end
+  }
+
+  words
+}
+
+// A form feed ends a line too, but doesn't advance its number, so that numbers match an editor's.
+pub fn split_lines(text: Str) -> List<Line> {
+  var lines = List<Line>(), number = 1, follows_form_feed = false
+  var offset = if text.starts_with(byte_order_mark) { byte_order_mark.size } else { 0 }
+  while offset < text.size {
+    end = offset + (text[offset..].find_in(line_endings) else text.size - offset)
+    line = text[offset..end]
+    lines.push(Line { number, offset, text: line, words: find_words(line), follows_form_feed })
+
+    follows_form_feed = text[end..].starts_with("\u{c}")
+    if not follows_form_feed { number += 1 }
+    offset = end + if text[end..].starts_with("\r\n") { 2 } else { 1 }
+  }
+
+  lines
+}
+
+pub fn Line.text_of(self, word: Word) -> Str { @text[word.first_byte..word.end_byte] }

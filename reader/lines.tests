@@ -1,0 +1,27 @@
+fn spans_of(text: Str) -> List<(Int, Int)> {
+  find_words(text).map(word => (word.span.start, word.span.end))
+}
+
+expect spans_of(" ab  c ") == [(1, 3), (5, 6)]
+expect spans_of("  ").is_empty()
+
+test "a tab moves to the next multiple of eight" {
+  expect spans_of("a\tb\t\tc") == [(0, 1), (8, 9), (24, 25)]
+}
+
+test "a wide character takes two positions, and a combining accent takes none" {
+  expect spans_of("東京 e\u{301} x") == [(0, 4), (5, 6), (7, 8)]
+}
+
+test "a no-break space stays inside its word" { expect spans_of("1\u{a0}000") == [(0, 5)] }
+
+test "every kind of line ending is recognized" {
+  lines = split_lines("\u{feff}a\r\nb\rc\n\u{c}d\u{c}e\n")
+  expect lines.map(line => "{line.number}:{line.offset}:{line.text}").join(" ")
+    == "1:3:a 2:6:b 3:8:c 4:10: 4:11:d 4:13:e"
+  expect lines.filter(line => line.follows_form_feed).map(line => line.text).join(" ") == "d e"
+}
+
+test "a line's offset leads back to its text" (text: Text) {
+  for line in split_lines(text) { expect text[line.offset..].starts_with(line.text) }
+}
