@@ -11,7 +11,7 @@ pub data Span { start: Int, end: Int }
 
 pub fn Span.overlaps(self, other: Span) -> Bool { @start < other.end and other.start < @end }
 
-pub fn Span.covers(self, position: Int) -> Bool { @start <= position < @end }
+pub fn Span.width(self) -> Int { @end - @start }
 
 pub fn Span.union(self, other: Span) -> Span {
   Span { start: min(@start, other.start), end: max(@end, other.end) }
@@ -68,3 +68,24 @@ pub fn split_lines(text: Str) -> List<Line> {
 }
 
 pub fn Line.text_of(self, word: Word) -> Str { @text[word.first_byte..word.end_byte] }
+
+// Returns the index of the first word that ends after a position, or else the number of words.
+pub fn Line.first_word_past(self, position: Int) -> Int {
+  @words.partition_point(word => word.span.end <= position)
+}
+
+pub fn Line.has_text_in(self, span: Span) -> Bool {
+  @words.get(@first_word_past(span.start)) is some(word) and word.span.overlaps(span)
+}
+
+pub fn Line.has_text_at(self, position: Int) -> Bool {
+  @has_text_in(Span { start: position, end: position + 1 })
+}
+
+// Whether a word follows another after one space, as the words of a phrase do. A tab always sets
+// two words apart, even where it's only one position wide.
+pub fn Line.is_tight_before(self, index: Int) -> Bool {
+  0 < index < @words.size
+    and @words[index].span.start == @words[index - 1].span.end + 1
+    and @text[@words[index].first_byte - 1] == ' '
+}

@@ -1,0 +1,98 @@
+// Finds the vertical channel of blank space between each heading and the next.
+
+import ./lines { Line, Span }
+
+// `dividers` has a position inside each channel. `clear_lines` are the lines with no text on any.
+pub data Channels { dividers: List<Int>, clear_lines: List<read Line> }
+
+// Counts how the lines' words sit against a heading's two ends. An end is `padded` if the word has
+// more than one space on that side, so that it isn't just the middle of a longer value.
+type Edges {
+  filled: Int = 0,
+  starts: Int = 0,
+  ends: Int = 0,
+  padded_starts: Int = 0,
+  padded_ends: Int = 0,
+}
+
+fn count_edges(heading: Span, lines: [read Line]) -> Edges {
+  var edges = Edges {}
+  for line in lines {
+    if not line.has_text_in(heading) { continue }
+    edges.filled += 1
+
+    first = line.first_word_past(heading.start)
+    if line.words[first].span.start == heading.start {
+      edges.starts += 1
+      if not line.is_tight_before(first) { edges.padded_starts += 1 }
+    }
+
+    last = line.first_word_past(heading.end - 1)
+    if line.words.get(last) is some(word) and word.span.end == heading.end {
+      edges.ends += 1
+      if not line.is_tight_before(last + 1) { edges.padded_ends += 1 }
+    }
+  }
+
+  edges
+}
+
+fn Edges.is_flush_left(self) -> Bool {
+  @filled > 0 and 2 * @padded_starts >= @filled and @padded_starts >= @ends
+}
+
+fn Edges.is_flush_right(self) -> Bool { 2 * @padded_ends > @filled and @padded_ends > @starts }
+
+// Returns the stretches of a gap where the fewest lines have text. That's usually none of them, but
+// a value that overflows may cross the whole gap.
+fn clearest_stretches(gap: Span, lines: [read Line]) -> List<Span> {
+  var crossings = List.filled(gap.end - gap.start, 0)
+  for line in lines {
+    for word in line.words[line.first_word_past(gap.start)..] {
+      if word.span.start >= gap.end { break }
+      for position in max(word.span.start, gap.start)..min(word.span.end, gap.end) {
+        crossings[position - gap.start] += 1
+      }
+    }
+  }
+
+  fewest = crossings.min()
+  var stretches = List<Span>(), start = gap.start
+  for run in crossings.chunks_by(count => count) {
+    if run[0] == fewest { stretches.push(Span { start, end: start + run.size }) }
+    start += run.size
+  }
+
+  stretches
+}
+
+fn find_divider(left: Span, right: Span, lines: [read Line]) -> Int {
+  // Values that line up with a heading show where the channel is, whatever else lies in the gap.
+  left_edges = count_edges(left, lines)
+  right_edges = count_edges(right, lines)
+  if right_edges.is_flush_left() { return right.start - 1 }
+  if left_edges.is_flush_right() { return left.end }
+
+  // Text that stands between two headings goes to the one that would otherwise have none.
+  stretches = clearest_stretches(Span { start: left.end, end: right.start }, lines)
+  if left_edges.filled == 0 { return stretches[stretches.size - 1].end - 1 }
+  if right_edges.filled == 0 and stretches.first_where(each => each.width() > 1) is some(first) {
+    return first.end - 1
+  }
+
+  widest = stretches.max_by(each => (each.width(), each.start)) else panic("headings don't touch")
+  widest.end - 1
+}
+
+// Works from left to right. A line that crosses one channel has no say in the later ones, because
+// its overflow has probably pushed the rest of it out of place.
+pub fn find_channels(headings: [Span], lines: [read Line]) -> Channels {
+  var dividers = List<Int>(), clear_lines = copy lines
+  for index in 1..headings.size {
+    divider = find_divider(headings[index - 1], headings[index], clear_lines)
+    clear_lines.retain(line => not line.has_text_at(divider))
+    dividers.push(divider)
+  }
+
+  Channels { dividers, clear_lines }
+}
