@@ -67,18 +67,25 @@ fn clearest_stretches(gap: Span, lines: [read Line]) -> List<Span> {
 }
 
 fn find_divider(left: Span, right: Span, lines: [read Line]) -> Int {
-  // Values that line up with a heading show where the channel is, whatever else lies in the gap.
+  stretches = clearest_stretches(Span { start: left.end, end: right.start }, lines)
+
+  // A narrower stretch may be no more than the space between two words of a value.
+  sure =
+    stretches.filter(each => each.width() > 1 and not lines.any(line => line.has_text_in(each)))
+
+  // Failing that, values that line up with a heading show where the channel should be.
   left_edges = count_edges(left, lines)
   right_edges = count_edges(right, lines)
-  if right_edges.is_flush_left() { return right.start - 1 }
-  if left_edges.is_flush_right() { return left.end }
+  if right_edges.is_flush_left() {
+    is_clear = not lines.any(line => line.has_text_at(right.start - 1))
+    return if not is_clear and sure.last() is some(last) { last.end - 1 } else { right.start - 1 }
+  }
+
+  if left_edges.is_flush_right() { return sure.first()?.start else left.end }
 
   // Text that stands between two headings goes to the one that would otherwise have none.
-  stretches = clearest_stretches(Span { start: left.end, end: right.start }, lines)
   if left_edges.filled == 0 { return stretches[stretches.size - 1].end - 1 }
-  if right_edges.filled == 0 and stretches.first_where(each => each.width() > 1) is some(first) {
-    return first.end - 1
-  }
+  if right_edges.filled == 0 and sure.first() is some(first) { return first.start }
 
   widest = stretches.max_by(each => (each.width(), each.start)) else panic("headings don't touch")
   widest.end - 1

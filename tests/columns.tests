@@ -1,0 +1,72 @@
+import spacetable { Piece, Span, parse }
+import ./helpers { show }
+
+const stock = """
+  ITEM        QTY   PRICE  BIN
+  hex bolt     12    4.50  A1
+  washer             0.05
+            10000          C3
+  """
+
+test "empty cells stay empty" {
+  expect show(parse(stock)) == """
+    ITEM|QTY|PRICE|BIN
+    hex bolt|12|4.50|A1
+    washer||0.05|
+    |10000||C3
+    """
+}
+
+test "each column's extent, alignment and content are inferred" {
+  columns = parse(stock).layout.columns
+  expect columns.map(c => (c.extent.start, c.extent.end)) == [(0, 8), (10, 15), (18, 23), (25, 28)]
+  expect columns.map(c => c.alignment) == [:left, :right, :right, :left]
+  expect columns.map(c => c.content) == [:phrases, :numbers, :numbers, :words]
+}
+
+test "a column may be centered or empty" {
+  text = """
+    STATUS    RATE     NOTE
+      ok      1.5
+     slow    12.25
+    broken  100.125
+      ok      3
+    """
+  expect parse(text).layout.columns.map(c => c.alignment) == [:center, :center, :unknown]
+}
+
+test "numbers that line up at the point have no edge" {
+  text = """
+    ID     RATE
+    a       1.0625
+    b     120.25
+    c    9000
+    d      17.5
+    e   88000.125
+    """
+  expect parse(text).layout.columns[1].alignment == :unknown
+}
+
+test "cells are found by name" {
+  row = parse(stock).rows[1]
+  expect row.get("PRICE") == "0.05" and row.get("QTY") == "" and row.get("COLOR") is none
+}
+
+test "a cell says where it came from" {
+  text = "\r\nCITY    POP\r\n東京     37\r\n"
+  row = parse(text).rows[0]
+  piece = Piece { line: 3, span: Span { start: 9, end: 11 }, first_byte: 26, end_byte: 28 }
+  expect row.line == 3 and row.cells[1].pieces == [piece]
+  expect text[piece.first_byte..piece.end_byte] == "37"
+}
+
+test "spaces inside a value are kept" {
+  expect show(parse("DATE     N\nJan  5   1\nJan 15   2")) == "DATE|N\nJan  5|1\nJan 15|2"
+}
+
+test "tabs line up columns too" {
+  expect show(parse("A\tB\tC\n1\t\t3\n1234567\t2\t3")) == "A|B|C\n1||3\n1234567|2|3"
+}
+
+expect show(parse("NAME  AGE\n")) == "NAME|AGE"
+expect parse(each("", " \n\n")) fails :no_headings
