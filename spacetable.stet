@@ -4,8 +4,9 @@ pub module
 
 import ./reader/cells
 import ./reader/columns
+import ./reader/headings { Heading }
 import ./reader/lines { Line, split_lines }
-import ./reader/measuring { Label, measure }
+import ./reader/measuring { measure }
 import ./reader/rows
 
 pub type Alignment = columns.Alignment
@@ -35,13 +36,12 @@ Problem is Shown {
 pub fn parse(text: Str) -> Table fails Problem {
   all = split_lines(text)
   at = all.find_where(line => not line.words.is_empty()) else fail :no_headings
-  labels = all[at].words.map(word => Label { name: all[at].text_of(word), span: word.span })
 
   var body = List<read Line>()
   for line in all[at + 1..] {
     if not line.words.is_empty() { body.push(line) }
   }
 
-  layout = Layout { columns: measure(labels, body) }
+  layout = Layout { columns: measure(Heading.infer(all[at], body).labels(), body) }
   Table { rows: rows.read_rows(body, layout.columns), layout }
 }

@@ -1,47 +1,10 @@
 // Finds the vertical channel of blank space between each heading and the next.
 
+import ./edges { count_edges }
 import ./lines { Line, Span }
 
 // `dividers` has a position inside each channel. `clear_lines` are the lines with no text on any.
 pub data Channels { dividers: List<Int>, clear_lines: List<read Line> }
-
-// Counts how the lines' words sit against a heading's two ends. An end is `padded` if the word has
-// more than one space on that side, so that it isn't just the middle of a longer value.
-type Edges {
-  filled: Int = 0,
-  starts: Int = 0,
-  ends: Int = 0,
-  padded_starts: Int = 0,
-  padded_ends: Int = 0,
-}
-
-fn count_edges(heading: Span, lines: [read Line]) -> Edges {
-  var edges = Edges {}
-  for line in lines {
-    if not line.has_text_in(heading) { continue }
-    edges.filled += 1
-
-    first = line.first_word_past(heading.start)
-    if line.words[first].span.start == heading.start {
-      edges.starts += 1
-      if not line.is_tight_before(first) { edges.padded_starts += 1 }
-    }
-
-    last = line.first_word_past(heading.end - 1)
-    if line.words.get(last) is some(word) and word.span.end == heading.end {
-      edges.ends += 1
-      if not line.is_tight_before(last + 1) { edges.padded_ends += 1 }
-    }
-  }
-
-  edges
-}
-
-fn Edges.is_flush_left(self) -> Bool {
-  @filled > 0 and 2 * @padded_starts >= @filled and @padded_starts >= @ends
-}
-
-fn Edges.is_flush_right(self) -> Bool { 2 * @padded_ends > @filled and @padded_ends > @starts }
 
 // Returns the stretches of a gap where the fewest lines have text. That's usually none of them, but
 // a value that overflows may cross the whole gap.

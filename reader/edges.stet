@@ -1,0 +1,47 @@
+// Looks at how the values under a heading line up with it.
+
+import ./lines { Line, Span }
+
+// Counts how the lines' words sit against a heading's two ends. An end is `padded` if the word has
+// more than one space on that side, so that it isn't just the middle of a longer value.
+pub data Edges {
+  filled: Int = 0,
+  starts: Int = 0,
+  ends: Int = 0,
+  padded_starts: Int = 0,
+  padded_ends: Int = 0,
+}
+
+pub fn count_edges(heading: Span, lines: [read Line]) -> Edges {
+  var edges = Edges {}
+  for line in lines {
+    if not line.has_text_in(heading) { continue }
+    edges.filled += 1
+
+    first = line.first_word_past(heading.start)
+    if line.words[first].span.start == heading.start {
+      edges.starts += 1
+      if not line.is_tight_before(first) { edges.padded_starts += 1 }
+    }
+
+    last = line.first_word_past(heading.end - 1)
+    if line.words.get(last) is some(word) and word.span.end == heading.end {
+      edges.ends += 1
+      if not line.is_tight_before(last + 1) { edges.padded_ends += 1 }
+    }
+  }
+
+  edges
+}
+
+// Whether most values start where the heading does.
+pub fn Edges.is_flush_left(self) -> Bool {
+  @filled > 0 and 2 * @padded_starts >= @filled and @padded_starts >= @ends
+}
+
+pub fn Edges.is_flush_right(self) -> Bool { 2 * @padded_ends > @filled and @padded_ends > @starts }
+
+// Whether every value starts where the heading does, and not because it's the same width.
+pub fn Edges.only_starts(self) -> Bool { @starts == @filled and @ends < @filled }
+
+pub fn Edges.only_ends(self) -> Bool { @ends == @filled and @starts < @filled }

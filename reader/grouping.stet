@@ -1,0 +1,122 @@
+// Decides which words of a heading belong together, as in "Mounted on" but not "PID TTY".
+
+import ./edges { Edges, count_edges }
+import ./columns { looks_like_number }
+import ./lines { Line, Span }
+
+// What the rows say about the gap between two words of a heading.
+type Verdict = wide | apart | together | unsure
+
+// Counts the lines that bear on a gap of one space.
+type Evidence {
+  crossing: Int = 0,  // A word runs across the gap.
+  left: Int = 0,      // A word stops short of the gap, under the heading's word before it.
+  right: Int = 0,     // A word starts past the gap, under the heading's word after it.
+  padded: Int = 0,    // Padding shows that the two sides aren't one phrase.
+  numbered: Int = 0,  // The word before the gap has a digit, as an id or a time does.
+}
+
+fn gather_evidence(left: Span, right: Span, lines: [read Line]) -> Evidence {
+  var evidence = Evidence {}
+  for line in lines {
+    if line.has_text_at(left.end) {
+      evidence.crossing += 1
+      continue
+    }
+
+    if line.has_text_in(left) { evidence.left += 1 }
+    if not line.has_text_in(right) { continue }
+    evidence.right += 1
+
+    next = line.first_word_past(right.start)
+    if not line.is_tight_before(next) {
+      evidence.padded += 1
+      continue
+    }
+
+    // A number that's padded so as to end where its heading ends is a value by itself.
+    before = line.words[next - 1]
+    is_padded = before.span.start != left.start and not line.is_tight_before(next - 1)
+    if is_padded and looks_like_number(line.text_of(before)) { evidence.padded += 1 }
+    if line.text_of(before).bytes.any(byte => byte.is_digit()) { evidence.numbered += 1 }
+  }
+
+  evidence
+}
+
+// A few crossings are overflow, and more of them show that the values span both words. It takes
+// fewer to show that if nothing else sets the two sides apart.
+fn Evidence.verdict(self) -> Verdict {
+  separate = min(@left, @right)
+  if @padded > 0 {
+    return if 2 * separate >= @crossing { :apart } else { :together }
+  }
+
+  if separate <= 3 * @crossing { return :together }
+  if @numbered == @right { :apart } else { :unsure }
+}
+
+// Judges the gaps on each side of some words that have nothing under them, given the words one
+// space away. A heading can stick out past its values only on the side where they don't line up.
+fn judge_bare_words(before: Edges?, after: Edges?) -> (Verdict, Verdict) {
+  can_follow = before is some(edges) and not edges.only_ends()
+  can_lead = after is some(edges) and not edges.only_starts()
+  rather_leads = after is some(next)
+    and next.only_ends()
+    and not (before is some(previous) and previous.only_starts())
+
+  if can_follow and not rather_leads {
+    (:together, :apart)
+  } else if can_lead {
+    (:apart, :together)
+  } else {
+    (:apart, :apart)
+  }
+}
+
+// Returns a verdict on the gap before each word. The first is `wide`.
+fn judge_gaps(words: [Span], lines: [read Line]) -> List<Verdict> {
+  edges = words.map(word => count_edges(word, lines))
+  var verdicts = List.filled_by(words.size, index => {
+    if index == 0 or words[index].start > words[index - 1].end + 1 { return Verdict.wide }
+    if edges[index - 1].filled == 0 or edges[index].filled == 0 { return Verdict.together }
+    gather_evidence(words[index - 1], words[index], lines).verdict()
+  })
+
+  var end = 0
+  while end < words.size {
+    first = end
+    end += 1
+    if edges[first].filled > 0 { continue }
+    while end < words.size and edges[end].filled == 0 and verdicts[end] != :wide { end += 1 }
+
+    before = if verdicts[first] != :wide { edges[first - 1] } else { none }
+    after = if end < words.size and verdicts[end] != :wide { edges[end] } else { none }
+    (opening, closing) = judge_bare_words(before, after)
+    if before is not none { verdicts[first] = opening }
+    if after is not none { verdicts[end] = closing }
+  }
+
+  verdicts
+}
+
+// Returns the column of each word, counting from 0. The words have to run from left to right.
+pub fn group_words(words: [Span], lines: [read Line]) -> List<Int> {
+  verdicts = judge_gaps(words, lines)
+
+  // "Full Name" over "John Smith" could be one column or two. It's one if the table keeps its other
+  // columns further apart than that.
+  is_roomy = verdicts.count(verdict => verdict == :wide) > 1 and not verdicts.has(:apart)
+
+  var column = -1
+  verdicts.map(verdict => {
+    starts_column = match verdict {
+      :wide | :apart => true
+      :together => false
+      :unsure => not is_roomy
+    }
+
+    if starts_column { column += 1 }
+    column
+  })
+}
