@@ -2,9 +2,13 @@
 
 import ./columns { Column, is_inside }
 import ./lines { Line, Span, Word }
+import ./overflow { guess_owners }
 
-// How well a line agreed with the columns.
-pub type Fit = aligned | uncertain
+// How well a line agreed with the columns:
+// - aligned: every word is inside its own column.
+// - overflowed: some value isn't, but there's only one plausible way to read the line.
+// - uncertain: the cells are a best guess.
+pub type Fit = aligned | overflowed | uncertain
 
 // The words of a line that one cell gets, from index `first` up to but not including `end`.
 pub data Run { first: Int, end: Int }
@@ -43,11 +47,42 @@ fn are_all_inside(words: [Word], runs: [Run], columns: [Column]) -> Bool {
   true
 }
 
+// Text can overflow and still leave every word inside some column, if one of its spaces falls on a
+// narrow channel. What gives it away is a later value that's out of line.
+pub fn looks_pushed(line: Line, runs: [Run], columns: [Column]) -> Bool {
+  var follows_text = false, may_be_pushed = false
+  for index, run in runs {
+    value = run.span(line.words) else continue
+    if follows_text and line.is_tight_before(run.first) { may_be_pushed = true }
+    if may_be_pushed and columns[index].displacement(value) != 0 { return true }
+    follows_text = columns[index].alignment != :right
+  }
+
+  false
+}
+
+// Text over an empty cell may be that cell's value, run together with its neighbor's.
+fn covers_empty_cell(line: Line, runs: [Run], columns: [Column]) -> Bool {
+  for index, run in runs {
+    if run.size() == 0 and line.has_text_in(columns[index].extent) { return true }
+  }
+
+  false
+}
+
+// There has to be at least one column.
 pub fn read_line(line: Line, columns: [Column]) -> Reading {
   words = line.words
-  runs = deal(words.size, columns.size, (word, column) => {
+  by_position = deal(words.size, columns.size, (word, column) => {
     words[word].span.start < columns[column + 1].extent.start
   })
 
-  Reading { runs, fit: if are_all_inside(words, runs, columns) { :aligned } else { :uncertain } }
+  if are_all_inside(words, by_position, columns) and not looks_pushed(line, by_position, columns) {
+    return Reading { runs: by_position, fit: :aligned }
+  }
+
+  guess = guess_owners(line, columns)
+  runs = deal(words.size, columns.size, (word, column) => guess.owners[word] == column)
+  is_certain = guess.is_certain and not covers_empty_cell(line, runs, columns)
+  Reading { runs, fit: if is_certain { :overflowed } else { :uncertain } }
 }

@@ -1,6 +1,6 @@
 // Infers each column's extent, alignment and content from the lines under the headings.
 
-import ./cells { Run, deal }
+import ./cells { Run, deal, looks_pushed }
 import ./channels { find_channels }
 import ./columns { Alignment, Column, Content, looks_like_number }
 import ./lines { Line, Span }
@@ -70,6 +70,10 @@ fn describe(label: Label, samples: [Sample], column: Int) -> Column {
   Column { name: label.name, extent, alignment, edge, content }
 }
 
+fn describe_all(labels: [Label], samples: [Sample]) -> List<Column> {
+  List.filled_by(labels.size, column => describe(labels[column], samples, column))
+}
+
 // The labels have to run from left to right, with a gap between each two.
 pub fn measure(labels: [Label], lines: [read Line]) -> List<Column> {
   channels = find_channels(labels.map(label => label.span), lines)
@@ -82,5 +86,9 @@ pub fn measure(labels: [Label], lines: [read Line]) -> List<Column> {
     samples.push(Sample { line, runs })
   }
 
-  List.filled_by(labels.size, column => describe(labels[column], samples, column))
+  // A line that overflowed without crossing a channel only shows once the alignments are known.
+  draft = describe_all(labels, samples)
+  count = samples.size
+  samples.retain(sample => not looks_pushed(sample.line, sample.runs, draft))
+  if samples.size == count { draft } else { describe_all(labels, samples) }
 }
