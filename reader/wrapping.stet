@@ -1,0 +1,95 @@
+// Decides whether a line carries on the row above it, or starts a row whose first cells are empty.
+
+import unicode
+import ./cells { Fit, Reading, read_line }
+import ./columns { Column }
+import ./lines { Line }
+
+// How to tell that a line carries on the row above:
+// - infer: its first cell is blank, and its text looks wrapped.
+// - one_line_rows: it never does.
+// - when_blank: its cell in the named column is blank.
+pub type Wrapping = infer | one_line_rows | when_blank(Text)
+
+// A line, with its words shared out among the columns.
+pub data PlacedLine { line: read Line, reading: Reading }
+
+pub type Continuation = no | unsure | yes
+
+fn PlacedLine.has_value(self, column: Int) -> Bool { @reading.runs[column].size() > 0 }
+
+// Recognizes the way that df wraps: a value is too long, so the rest of its row goes on the next
+// line, in the usual columns. Returns the upper line's fit given that, or none if it isn't so.
+pub fn fit_if_spilled(above: PlacedLine, below: PlacedLine, columns: [Column]) -> Fit? {
+  last = try above.reading.runs.find_last_where(run => run.size() > 0)
+  resumed = try below.reading.runs.find_where(run => run.size() > 0)
+  if resumed <= last { return none }
+
+  run = above.reading.runs[last]
+  end = (try run.span(above.line.words)).end
+  next = columns[last + 1]
+  if end <= columns[last].extent.end and end + 1 < next.extent.start { return none }
+
+  // The later words of a long value could be the start of the next cell, unless that's a number.
+  is_one_value = run.size() == 1 or (next.content == :numbers and resumed == last + 1)
+  is_rest_aligned = read_line(above.line, columns[..=last]).fit == :aligned
+  if is_one_value and is_rest_aligned { :overflowed } else { :uncertain }
+}
+
+// The signs that one cell's text was wrapped from a line to the next.
+type Signs { is_prose: Bool, reads_on: Bool, had_no_room: Bool }
+
+fn starts_with(text: Str, test: fn(Char) -> Bool) -> Bool {
+  text.decode_char(0) is some((char, _)) and test(char)
+}
+
+// Both lines have to have a value in the column.
+fn signs_of(above: PlacedLine, below: PlacedLine, columns: [Column], index: Int) -> Signs {
+  upper = above.line.words[above.reading.runs[index].first..above.reading.runs[index].end]
+  lower = below.line.words[below.reading.runs[index].first..below.reading.runs[index].end]
+  last_word = above.line.text_of(upper[upper.size - 1])
+
+  breaks_off = last_word.ends_with(",")
+    or (last_word.ends_with("-") and starts_with(last_word, unicode.is_letter))
+  is_lower = starts_with(below.line.text_of(lower[0]), unicode.is_lower)
+  is_sentence = is_lower and starts_with(above.line.text_of(upper[0]), unicode.is_upper)
+  has_phrases = columns[index].content == :phrases or upper.size > 1 or lower.size > 1
+  width = upper[0].span.union(upper[upper.size - 1].span).width() + 1 + lower[0].span.width()
+
+  Signs {
+    is_prose: has_phrases or breaks_off or is_sentence,
+    reads_on: breaks_off or is_lower,
+    had_no_room: width > columns[index].extent.width(),
+  }
+}
+
+// Only prose wraps, and only from a cell that had some text on the line above. Beyond that, any one
+// sign could be chance, so it takes two to be sure. `row_has_value` is about the row so far.
+pub fn infer_continuation(
+  above: PlacedLine,
+  below: PlacedLine,
+  columns: [Column],
+  row_has_value: fn(Int) -> Bool,
+) -> Continuation {
+  if below.has_value(0) { return :no }
+
+  var leaves_cell_blank = false, reads_on = false, had_no_room = true
+  for index in 1..columns.size {
+    if not below.has_value(index) {
+      if row_has_value(index) { leaves_cell_blank = true }
+      continue
+    }
+
+    if not above.has_value(index) { return :no }
+    signs = signs_of(above, below, columns, index)
+    if not signs.is_prose { return :no }
+    if signs.reads_on { reads_on = true }
+    if not signs.had_no_room { had_no_room = false }
+  }
+
+  match [leaves_cell_blank, reads_on, had_no_room].count(sign => sign) {
+    0 => :no
+    1 => :unsure
+    else => :yes
+  }
+}

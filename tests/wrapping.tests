@@ -1,0 +1,82 @@
+import spacetable { Options, parse }
+import ./helpers { show }
+
+const tickets = """
+  ID  SUMMARY             OWNER    HOURS
+   1  Printer jams when   Ann Lee      2
+      the tray is full
+   2  Replace the badge   Robert      10
+      reader at the side  Smith
+      door
+   3  Done                Al           1
+  """
+
+test "text that wraps is joined to its row" {
+  expect show(parse(tickets)) == """
+    ID|SUMMARY|OWNER|HOURS
+    1|Printer jams when the tray is full|Ann Lee|2
+    2|Replace the badge reader at the side door|Robert Smith|10
+    3|Done|Al|1
+    """
+}
+
+test "a wrapped cell has a piece for each line" {
+  row = parse(tickets).rows[1]
+  expect row.line == 4 and row.cells[1].pieces.map(piece => piece.line) == [4, 5, 6]
+  expect row.cells[2].pieces.map(piece => tickets[piece.first_byte..piece.end_byte]).join("/")
+    == "Robert/Smith"
+}
+
+test "df puts the rest of a row under a long name" {
+  text = """
+    Filesystem           1K-blocks      Used Use% Mounted on
+    /dev/mapper/VolGroup00-LogVol00
+                          18156292   3211808  19% /
+    /dev/sda1               101086     12644  14% /boot/efi
+    """
+  expect show(parse(text)) == """
+    Filesystem|1K-blocks|Used|Use%|Mounted on
+    /dev/mapper/VolGroup00-LogVol00|18156292|3211808|19%|/ (overflowed)
+    /dev/sda1|101086|12644|14%|/boot/efi
+    """
+}
+
+test "a line with numbers of its own is a row, even if its first cell is empty" {
+  text = """
+    REGION  CITY       SALES
+    West    San Jose      12
+            Las Vegas      7
+    """
+  expect parse(text).rows.size == 2
+}
+
+test "a column of single words doesn't wrap, unless a list breaks off" {
+  expect show(parse("ID  CITY\n1   Rome\n    Oslo")) == "ID|CITY\n1|Rome\n|Oslo"
+  expect show(parse("ID  CITY\n1   Rome,\n    Oslo")) == "ID|CITY\n1|Rome, Oslo"
+}
+
+test "a short name by itself doesn't claim the row under it" {
+  text = "REGION     CITY  SALES\nWest\n           Reno     12"
+  expect show(parse(text)) == "REGION|CITY|SALES\nWest||\n|Reno|12"
+}
+
+test "a blank line ends a row" {
+  expect parse("ID  NOTE\n1   Call the\n\n    bank").rows.size == 2
+}
+
+const teams = "TEAM  MEMBER\nred   Ann Lee\n      Bob Ray"
+
+test "a join that rests on one sign is flagged, and the caller can settle it" {
+  expect show(parse(teams)) == "TEAM|MEMBER\nred|Ann Lee Bob Ray (uncertain)"
+  expect show(parse(teams, Options { wrapping: :one_line_rows }))
+    == "TEAM|MEMBER\nred|Ann Lee\n|Bob Ray"
+  expect show(parse(teams, Options { wrapping: :when_blank("TEAM") }))
+    == "TEAM|MEMBER\nred|Ann Lee Bob Ray"
+}
+
+test "the first column can wrap, if another column marks each row" {
+  text = "ITEM        QTY\nLarge blue    2\nwidget\nNut           5"
+  expect show(parse(text, Options { wrapping: :when_blank("QTY") }))
+    == "ITEM|QTY\nLarge blue widget|2\nNut|5"
+  expect parse(text, Options { wrapping: :when_blank("Qty") }) fails :no_such_column("Qty")
+}
