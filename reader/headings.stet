@@ -1,21 +1,21 @@
 // A table's heading: its words, and the column that each of them names.
 
 import ./grouping { group_words }
-import ./lines { Line, Span }
+import ./lines { Line }
 import ./measuring { Label }
+import ./pages { HeadingLines }
 
-pub data HeadingWord { text: Text, span: Span, column: Int }
+pub data HeadingWord { text: Text, column: Int }
 
 pub type Heading { words: List<HeadingWord> }
 
-pub fn Heading.infer(line: Line, body: [read Line]) -> Heading {
-  columns = group_words(line.words.map(word => word.span), body)
-  words = List.filled_by(line.words.size, index => {
-    word = line.words[index]
-    HeadingWord { text: line.text_of(word), span: word.span, column: columns[index] }
-  })
-
-  Heading { words }
+pub fn Heading.infer(printed: HeadingLines, body: [read Line]) -> Heading {
+  line = printed.lines[0]
+  columns = group_words(line.spans(), body)
+  texts = line.word_texts()
+  Heading {
+    words: List.filled_by(texts.size, at => HeadingWord { text: texts[at], column: columns[at] }),
+  }
 }
 
 // A name that's taken gets a number, so that every column can be asked for by name.
@@ -30,11 +30,19 @@ fn make_names_unique(edit labels: List<Label>) {
   }
 }
 
-pub fn Heading.labels(self) -> List<Label> {
-  var labels = @words.chunks_by(word => word.column).map(words => Label {
-    name: words.map(word => word.text).join(" "),
-    span: words[0].span.union(words[words.size - 1].span),
-  })
+// Returns each column's name and place in one printing of this heading.
+pub fn Heading.labels(self, printed: HeadingLines) -> List<Label> {
+  var labels = List<Label>()
+  for index, word in @words {
+    span = printed.lines[0].words[index].span
+    if word.column == labels.size {
+      labels.push(Label { name: word.text, span })
+    } else {
+      edit label = labels[word.column]
+      label.name.add(" {word.text}")
+      label.span = label.span.union(span)
+    }
+  }
 
   make_names_unique(edit labels)
   labels

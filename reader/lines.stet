@@ -89,3 +89,11 @@ pub fn Line.is_tight_before(self, index: Int) -> Bool {
     and @words[index].span.start == @words[index - 1].span.end + 1
     and @text[@words[index].first_byte - 1] == ' '
 }
+
+pub fn Line.spans(self) -> List<Span> { @words.map(word => word.span) }
+
+pub fn Line.word_texts(self) -> List<Text> { @words.map(word => copy @text_of(word)) }
+
+pub fn Line.has_words(self, texts: [Text]) -> Bool {
+  @words.size == texts.size and every index, word in @words { @text_of(word) == texts[index] }
+}

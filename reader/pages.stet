@@ -1,0 +1,172 @@
+// Separates a table's rows from what's printed around them: titles, headings, rules and page
+// numbers.
+
+import ./lines { Line }
+
+pub type SkipReason = title | heading | rule | page_number
+
+// A line that isn't blank, and isn't part of any row.
+pub data SkippedLine { line: Int, reason: SkipReason, text: Text }
+
+type Role = blank | body | skipped(SkipReason)
+
+// One printing of the heading.
+pub data HeadingLines { lines: List<read Line>, underline: read Line? }
+
+// A run of pages whose headings are all in the same place. A row can't wrap from one of its blocks
+// to the next, since a blank line or a rule lies between them.
+pub data Section { heading: HeadingLines, blocks: List<List<read Line>> }
+
+pub data Pages { sections: List<Section>, skipped: List<SkippedLine> }
+
+// Dashes also stand for missing values, so a rule needs a stroke that's longer than those.
+fn is_drawn(line: Line, shortest_stroke: Int) -> Bool {
+  line.text.chars.all(char => char is ' ' | '\t' | '-' | '=' | '_' | '+' | '─' | '━' | '═')
+    and line.words.any(word => word.span.width() >= shortest_stroke)
+}
+
+fn first_role(line: Line) -> Role {
+  if line.words.is_empty() { :blank } else if is_drawn(line, 3) { :skipped(:rule) } else { :body }
+}
+
+// Returns the indexes of the lines that are neither blank nor rules.
+pub fn worded_lines(lines: [Line]) -> List<Int> {
+  List.filled_by(lines.size, index => index).filter(index => first_role(lines[index]) == :body)
+}
+
+// Returns where each printing of the heading starts in `worded`, however its words are spaced.
+pub fn find_headings(lines: [Line], worded: [Int], heading: [List<Text>]) -> List<Int> {
+  var found = List<Int>(), at = 0
+  while at + heading.size <= worded.size {
+    if every row in 0..heading.size { lines[worded[at + row]].has_words(heading[row]) } {
+      found.push(at)
+      at += heading.size
+    } else {
+      at += 1
+    }
+  }
+
+  found
+}
+
+// What's left of a line without its spacing and its digits, which differ from page to page.
+fn wording(line: Line) -> Text {
+  var text = ""
+  for word in line.words {
+    for char in line.text_of(word).chars {
+      if not char.is_digit() { text.push_char(char) }
+    }
+
+    text.add(" ")
+  }
+
+  text
+}
+
+// Marks the title above a repeated heading. That's whatever comes between a form feed and the
+// heading, if it's no longer than the first title, and otherwise the lines that repeat that title.
+fn mark_title(edit roles: List<Role>, lines: [Line], heading: Int, title: [Text]) {
+  var above = List<Int>(), top = heading
+  while not lines[top].follows_form_feed and roles[top - 1] != :skipped(:heading) {
+    if roles[top - 1] == :body {
+      if above.size == max(title.size, 1) { break }
+      above.push(top - 1)
+    }
+
+    top -= 1
+  }
+
+  for index in above {
+    if not lines[top].follows_form_feed and not title.has(wording(lines[index])) { return }
+    roles[index] = :skipped(:title)
+  }
+}
+
+// A line such as "Page 2 of 9" is a page number if it stands apart from the rows.
+fn is_page_number(roles: [Role], lines: [Line], index: Int) -> Bool {
+  roles[index] == :body
+    and (roles.get(index - 1) == :blank or lines[index].follows_form_feed)
+    and (roles.get(index + 1) != :body or lines[index + 1].follows_form_feed)
+    and wording(lines[index]).lower_ascii()[..] is "page  " | "page  of  " | "page / "
+}
+
+// Marks one printing of the heading, given the indexes of its lines.
+fn mark_heading(edit roles: List<Role>, lines: [Line], indexes: [Int]) -> HeadingLines {
+  from lines
+
+  var heading = HeadingLines { lines: [], underline: none }
+  for index in indexes {
+    roles[index] = :skipped(:heading)
+    heading.lines.push(lines[index])
+  }
+
+  below = indexes[indexes.size - 1] + 1
+  if lines.get(below) is some(line) and is_drawn(line, 2) {
+    roles[below] = :skipped(:rule)
+    heading.underline = line
+  }
+
+  heading
+}
+
+fn HeadingLines.is_placed_like(self, other: HeadingLines) -> Bool {
+  @lines.map(line => line.spans()) == other.lines.map(line => line.spans())
+}
+
+// Gathers the body's lines under their headings. `headings` is keyed by the index of a first line.
+fn gather_sections(
+  lines: [Line],
+  roles: [Role],
+  take headings: Map<Int, HeadingLines>,
+) -> List<Section> {
+  var sections = List<Section>(), has_gap = false, has_page_break = false
+  for index, line in lines {
+    if headings.get(index) is some(heading) {
+      is_same = sections.last() is some(last) and last.heading.is_placed_like(heading)
+      if not is_same { sections.push(Section { heading, blocks: [] }) }
+      has_page_break = true
+    }
+
+    if line.follows_form_feed { has_page_break = true }
+    if roles[index] != :body {
+      has_gap = true
+      continue
+    }
+
+    // A page may end in the middle of a row, so the margins around a page break don't count.
+    edit blocks = sections[sections.size - 1].blocks
+    if blocks.is_empty() or (has_gap and not has_page_break) { blocks.push([]) }
+    blocks[blocks.size - 1].push(line)
+    has_gap = false
+    has_page_break = false
+  }
+
+  sections
+}
+
+// `starts` says where in `worded` the heading is printed, and can't be empty. Each printing takes
+// `height` of those lines, and whatever comes before the first is the title.
+pub fn split_pages(lines: [Line], worded: [Int], starts: [Int], height: Int) -> Pages {
+  from lines
+
+  var roles = lines.map(first_role), headings = Map<Int, HeadingLines>()
+  for index in worded[..starts[0]] { roles[index] = :skipped(:title) }
+  for start in starts {
+    headings[worded[start]] = mark_heading(edit roles, lines, worded[start..start + height])
+  }
+
+  title = worded[..starts[0]].map(index => wording(lines[index]))
+  for start in starts[1..] { mark_title(edit roles, lines, worded[start], title) }
+
+  var skipped = List<SkippedLine>()
+  for index, line in lines {
+    if is_page_number(roles, lines, index) { roles[index] = :skipped(:page_number) }
+    if roles[index] is :skipped(reason) {
+      skipped.push(SkippedLine { line: line.number, reason, text: line.text })
+    }
+  }
+
+  Pages { sections: gather_sections(lines, roles, headings), skipped }
+}
+
+pub fn Section.body(self) -> List<read Line> { @blocks.flat_map(block => block) }

@@ -1,0 +1,69 @@
+import spacetable { Options, Table, parse }
+import ./helpers { show }
+
+fn skipped(table: Table) -> Text {
+  table.skipped.map(each => "{each.line}:{each.reason.name}").join(" ")
+}
+
+const report = """
+  ACME STOCK REPORT     PAGE 9
+
+  PART  DESCRIPTION      QTY
+  ----  ---------------  ---
+  A1    Hex bolt          12
+  B2    Washer, made of    7
+
+          Page 9 of 10
+  \u{c}ACME STOCK REPORT    PAGE 10
+
+  PART  DESCRIPTION      QTY
+  ----  ---------------  ---
+        brass
+  C3    Nut              100
+                         ===
+                         119
+  """
+
+test "titles, headings, rules and page numbers are skipped, with or without a form feed" {
+  table = parse(each(report, report.replace("\u{c}", "")), Options { heading_line: 3 })
+  expect show(table) == """
+    PART|DESCRIPTION|QTY
+    A1|Hex bolt|12
+    B2|Washer, made of brass|7
+    C3|Nut|100
+    ||119
+    """
+  expect skipped(table)
+    == "1:title 3:heading 4:rule 8:page_number 9:title 11:heading 12:rule 15:rule"
+}
+
+test "a heading may repeat with nothing around it" {
+  table = parse("A   B\n1   2\nA   B\nA   B\n3   4")
+  expect show(table) == "A|B\n1|2\n3|4" and skipped(table) == "1:heading 3:heading 4:heading"
+}
+
+test "each page may have its own widths" {
+  text = """
+    NAME  LAST SEEN  STATE
+    a     yesterday  up
+    b                down
+    NAME             LAST SEEN  STATE
+    a longer name               up
+    """
+  expect show(parse(text)) == "NAME|LAST SEEN|STATE\na|yesterday|up\nb||down\na longer name||up"
+}
+
+test "rows after a form feed are kept when the heading doesn't repeat" {
+  expect show(parse("A   B\n1   2\n\u{c}3   4\n5   6\nA   B\n7   8")) == "A|B\n1|2\n3|4\n5|6\n7|8"
+}
+
+test "a title that only later pages have is skipped" {
+  expect skipped(parse("A   B\n1   2\n\u{c}continued\nA   B\n3   4"))
+    == "1:heading 3:title 4:heading"
+}
+
+test "rows that only resemble a rule or a page number are kept" {
+  expect show(parse("KEY   N\n-     -\n--    --\npage  12")) == "KEY|N\n-|-\n--|--\npage|12"
+}
+
+expect parse("A  B\n1  2", Options { heading_line: 3 }) fails :no_headings
