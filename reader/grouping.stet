@@ -120,3 +120,35 @@ pub fn group_words(words: [Span], lines: [read Line]) -> List<Int> {
     column
   })
 }
+
+// Returns the column of each word, if the underline has one stroke for each column. It doesn't if
+// it's unbroken, or if some word has no stroke to itself.
+pub fn group_by_underline(words: [Span], strokes: [Span]) -> List<Int>? {
+  if strokes.size < 2 { return none }
+  var columns = List<Int>(), previous = -1, column = -1
+  for word in words {
+    stroke = strokes.partition_point(each => each.end <= word.start)
+    if not (try strokes.get(stroke)).overlaps(word) { return none }
+    if strokes.get(stroke + 1) is some(next) and next.overlaps(word) { return none }
+    if stroke != previous { column += 1 }
+    previous = stroke
+    columns.push(column)
+  }
+
+  columns
+}
+
+// Whether a line starts with a label that's clear of the first heading, as in "Mem:   1024".
+fn starts_with_label(line: Line, heading: Span) -> Bool {
+  value = line.first_word_past(heading.start)
+  if value == 0 or not line.has_text_in(heading) { return false }
+  not line.is_tight_before(value)
+    or (line.words[value].span.start == heading.start
+      and not looks_like_number(line.text_of(line.words[0])))
+}
+
+// Whether there's a column with no heading at the left, as there is in the output of free.
+pub fn has_row_labels(first_heading: Span, lines: [read Line]) -> Bool {
+  2 * lines.count(line => starts_with_label(line, first_heading))
+    > lines.count(line => line.words[0].span.start < first_heading.start)
+}

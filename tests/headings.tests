@@ -1,4 +1,4 @@
-import spacetable { parse }
+import spacetable { Options, parse }
 import ./helpers { show }
 
 fn names(text: Str) -> Text {
@@ -67,4 +67,61 @@ test "words that happen to line up don't split a heading in a roomy table" {
 
 test "a name that's used twice gets a number" {
   expect names("n  n  n (2)  n\n1  2  33333  4") == "n|n (3)|n (2)|n (4)"
+}
+
+test "an underline settles which words belong together" {
+  expect names("Last Name Age\n--------- ---\nMary Jane  30") == "Last Name|Age"
+  expect names("Id Note Tag\n-- ---- ---\n") == "Id|Note|Tag"
+  expect names("Name  Age\n---------\nMary   30") == "Name|Age"
+}
+
+test "an underline shows how far a column reaches" {
+  text = """
+    id          name
+    ----------- ----
+              1 bob
+    12345678901 al
+    """
+  expect show(parse(text)) == "id|name\n1|bob\n12345678901|al"
+}
+
+test "stacked headings are read from the top down" {
+  text = """
+            DATE OF    UNIT
+    PART    ORDER     PRICE
+    A1      Jan 5      4.50
+            DATE OF    UNIT
+    PART    ORDER     PRICE
+    B2      Feb 11     0.05
+    """
+  expect show(parse(text, Options { headings: :stacked(2) }))
+    == "PART|DATE OF ORDER|UNIT PRICE\nA1|Jan 5|4.50\nB2|Feb 11|0.05"
+  expect parse(text, Options { headings: :stacked(each(7, Int.max_value())) }) fails :no_headings
+}
+
+test "stacked headings that come back out of line are refused" {
+  text = "A  B\nC  D\n1  2\nA  B\n    C  D"
+  expect parse(text, Options { headings: :stacked(2) }) fails :jumbled_headings(4)
+}
+
+test "names that the caller gives find the headings, and settle the columns" {
+  text = "2 sessions\nUSER FROM IDLE TIME\nann"
+  table = parse(text, Options { headings: :named(["USER", "FROM", "IDLE TIME"]) })
+  expect show(table) == "USER|FROM|IDLE TIME\nann||" and table.skipped[0].reason == :title
+  expect parse(text, Options { headings: :named(["USER", "FROM"]) }) fails :no_headings
+}
+
+test "free, where the first column has no heading" {
+  text = """
+                   total        used   available
+    Mem:        24679664      363312    24316352
+    Swap:              0           0
+    """
+  expect show(parse(text)) == "|total|used|available\nMem:|24679664|363312|24316352\nSwap:|0|0|"
+}
+
+test "a marker in the margin is a column, and a value that's wider than its heading isn't" {
+  expect show(parse("  BRANCH  AGE\n* main    2d\n  fix     5h"))
+    == "|BRANCH|AGE\n*|main|2d\n|fix|5h"
+  expect names("   SIZE  N\n12.5 MB  1\n 1.0 GB  2") == "SIZE|N"
 }
