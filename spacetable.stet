@@ -2,13 +2,14 @@
 
 pub module
 
+import json { Json }
 import ./reader/cells
-import ./reader/columns
+import ./reader/columns { are_in_order }
 import ./reader/headings { Heading }
 import ./reader/lines { Line, split_lines }
-import ./reader/measuring { measure }
-import ./reader/pages { Pages, Section, find_headings, split_pages, worded_lines }
-import ./reader/rows
+import ./reader/measuring { Label, measure }
+import ./reader/pages { HeadingLines, Pages, Section, find_headings, split_pages, worded_lines }
+import ./reader/rows { read_rows }
 import ./reader/wrapping
 
 pub type Alignment = columns.Alignment
@@ -39,7 +40,15 @@ pub data Options {
   wrapping: Wrapping = :infer,
 }
 
-pub type Layout { pub readonly columns: List<Column> }
+// What was learned about a table, for reading later output of the same kind. It can be kept as
+// JSON.
+pub type Layout { pub readonly columns: List<Column>, heading: Heading, wrapping: Wrapping }
+  where are_in_order(columns)
+    and heading.has_columns(columns.size)
+    and wrapping.unknown_name(columns) is none
+
+pub Layout is Json
+pub Layout is Equal
 
 // If the columns move from page to page, `layout` is that of the pages with the most lines.
 pub data Table { layout: Layout, rows: List<Row>, skipped: List<SkippedLine> }
@@ -56,57 +65,92 @@ Problem is Shown {
   }
 }
 
-fn find_pages(all: [Line], options: Options) -> Pages fails Problem {
-  from all
-
-  worded = worded_lines(all)
-  first = worded.find_where(at => all[at].number >= options.heading_line) else fail :no_headings
-  words = match options.headings {
-    :one_line => [all[worded[first]].word_texts()]
-    :stacked(height) => {
-      if height > worded.size - first { fail :no_headings }
-      worded[first..first + height].map(at => all[at].word_texts())
-    }
-    :named(names) => {
-      if names.any(name => name.is_blank()) { fail :no_headings }
-      Heading.of_names(names).word_texts()
-    }
-  }
-
-  starts = find_headings(all, worded[first..], words).map(at => first + at)
-  if starts.is_empty() { fail :no_headings }
-  split_pages(all, worded, starts, words.size)
-}
-
-fn measure_section(section: Section, heading: Heading) -> List<Column> fails Problem {
-  labels =
-    heading.labels(section.heading) else fail :jumbled_headings(section.heading.lines[0].number)
-
-  measure(labels, section.body())
-}
-
 // Reads a table, and infers its layout from the headings and the rows under them.
 pub fn parse(text: Str, options: Options = Options {}) -> Table fails Problem {
   all = split_lines(text)
-  found = find_pages(all, options)
-  main = found.sections.max_by(section => section.body().size) else panic("a heading was found")
-  body = main.body()
+  worded = worded_lines(all)
+  first = worded.find_where(at => all[at].number >= options.heading_line) else fail :no_headings
+  words = heading_words(all, worded[first..], options.headings) else fail :no_headings
+  starts = find_headings(all, worded[first..], words).map(at => first + at)
+  title_size = starts.first() else fail :no_headings
+
+  found = split_pages(all, worded, starts, words.size, title_size)
+  longest = found.sections.max_by(section => section.body().size) else panic("there's a heading")
+  infer_layout(longest, options).read_pages(found)
+}
+
+// Reads later output that has the same headings, which may come after a title. If they've moved, as
+// they do when a command sizes its columns to fit, the columns are measured again.
+pub fn Layout.parse(self, text: Str) -> Table fails Problem {
+  all = split_lines(text)
+  worded = worded_lines(all)
+  starts = find_headings(all, worded, @heading.word_texts())
+  title_size = starts.first() else fail :no_headings
+  @read_pages(split_pages(all, worded, starts, @heading.lines.size, title_size))
+}
+
+// Reads later output that begins with rows and not with headings, such as the rest of a stream.
+// Those rows have to have the widths that this layout was inferred from.
+pub fn Layout.parse_rows(self, text: Str) -> Table fails Problem {
+  all = split_lines(text)
+  worded = worded_lines(all)
+  starts = find_headings(all, worded, @heading.word_texts())
+  @read_pages(split_pages(all, worded, starts, @heading.lines.size, 0))
+}
+
+// Returns the words on each line of the heading, given the lines that it may start at.
+fn heading_words(all: [Line], worded: [Int], headings: Headings) -> List<List<Text>>? {
+  match headings {
+    :one_line => [all[worded[0]].word_texts()]
+    :stacked(height) => {
+      if height > worded.size { return none }
+      worded[..height].map(at => all[at].word_texts())
+    }
+    :named(names) => {
+      if names.any(name => name.words().count() == 0) { return none }
+      Heading.of_names(names).word_texts()
+    }
+  }
+}
+
+fn labels_of(heading: Heading, printed: HeadingLines) -> List<Label> fails Problem {
+  heading.labels(printed) else fail :jumbled_headings(printed.lines[0].number)
+}
+
+fn infer_layout(section: Section, options: Options) -> Layout fails Problem {
+  printed = section.heading else panic("the text began with a heading")
+  body = section.body()
   var heading = match options.headings {
-    :one_line | :stacked(_) => Heading.infer(main.heading, body)
+    :one_line | :stacked(_) => Heading.infer(printed, body)
     :named(names) => Heading.of_names(names)
   }
 
-  heading.add_label_column(main.heading, body)
-  layout = Layout { columns: measure_section(main, heading) }
-  if options.wrapping is :when_blank(name) and not layout.columns.any(each => each.name == name) {
-    fail :no_such_column(name)
-  }
+  heading.add_label_column(printed, body)
+  measured = measure(labels_of(heading, printed), body)
+  if options.wrapping.unknown_name(measured) is some(name) { fail :no_such_column(name) }
+  Layout { columns: measured, heading, wrapping: options.wrapping }
+}
 
-  var table = Table { layout, rows: [], skipped: found.skipped }
+// Returns this layout with its columns where a section has them.
+fn Layout.fitted_to(self, section: Section) -> Layout fails Problem {
+  var labels = labels_of(@heading, section.heading else return self)
+  if labels.map(label => label.span) == @columns.map(column => column.heading) { return self }
+  for index, column in @columns { labels[index].name = column.name }
+  Layout { ..self, columns: measure(labels, section.body()) }
+}
+
+fn Layout.read_pages(self, found: Pages) -> Table fails Problem {
+  var table = Table { layout: self, rows: [], skipped: found.skipped }, most_lines = 0
   for section in found.sections {
-    fitted = measure_section(section, heading)
+    layout = @fitted_to(section)
     for block in section.blocks {
-      table.rows.append(rows.read_rows(block, fitted, options.wrapping))
+      table.rows.append(read_rows(block, layout.columns, @wrapping))
+    }
+
+    line_count = section.blocks.sum(block => block.size)
+    if line_count > most_lines {
+      table.layout = layout
+      most_lines = line_count
     }
   }
 

@@ -1,7 +1,8 @@
 import ./lines { split_lines }
 
 fn column(start: Int, end: Int) -> Column {
-  Column { name: "", extent: Span { start, end }, alignment: :left, edge: start, content: :words }
+  extent = Span { start, end }
+  Column { name: "", heading: extent, extent, alignment: :left, edge: start, content: :words }
 }
 
 // Returns how many words each of three columns gets.

@@ -11,7 +11,8 @@ pub type Content = empty | numbers | words | phrases
 
 pub data Column {
   name: Text,
-  extent: Span,  // This covers the heading, and the values that didn't overflow.
+  heading: Span,  // Where its name is printed.
+  extent: Span,   // This covers the heading, and the values that didn't overflow.
   alignment: Alignment,
   edge: Int,  // Where the values end if they're aligned right, and otherwise where they start.
   content: Content,
@@ -38,4 +39,14 @@ pub fn looks_like_number(word: Str) -> Bool {
   }
 
   false
+}
+
+// Whether the columns run from left to right, with a channel between each two.
+pub fn are_in_order(columns: [Column]) -> Bool {
+  columns.all(
+    column => 0 <= column.extent.start <= column.edge <= column.extent.end <= Size.largest()
+  )
+    and every index in 1..columns.size {
+      columns[index - 1].extent.end < columns[index].extent.start
+    }
 }

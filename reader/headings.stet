@@ -58,6 +58,12 @@ pub fn Heading.add_label_column(edit self, printed: HeadingLines, body: [read Li
   }
 }
 
+// Whether this could be the heading of so many columns.
+pub fn Heading.has_columns(self, count: Int) -> Bool {
+  @lines.all(line => line.all(word => word.column < count))
+    and @lines.any(line => line.any(word => word.column + 1 == count))
+}
+
 pub fn Heading.word_texts(self) -> List<List<Text>> {
   @lines.map(line => line.map(word => word.text))
 }

@@ -67,7 +67,7 @@ fn describe(label: Label, samples: [Sample], column: Int) -> Column {
 
   var extent = label.span
   for value in values { extent = extent.union(value) }
-  Column { name: label.name, extent, alignment, edge, content }
+  Column { name: label.name, heading: label.span, extent, alignment, edge, content }
 }
 
 fn describe_all(labels: [Label], samples: [Sample]) -> List<Column> {

@@ -37,7 +37,7 @@ type Attempt {
 
 fn Attempt.rule_out(edit self, distance: Int = 0) {
   @is_plausible = false
-  @cost += implausible_cost + distance
+  @cost += implausible_cost + min(distance, hopeless_cost)
 }
 
 fn Attempt.reach(self) -> Int {

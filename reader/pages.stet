@@ -14,8 +14,9 @@ type Role = blank | body | skipped(SkipReason)
 pub data HeadingLines { lines: List<read Line>, underline: read Line? }
 
 // A run of pages whose headings are all in the same place. A row can't wrap from one of its blocks
-// to the next, since a blank line or a rule lies between them.
-pub data Section { heading: HeadingLines, blocks: List<List<read Line>> }
+// to the next, since a blank line or a rule lies between them. Only the first section may have no
+// heading.
+pub data Section { heading: HeadingLines?, blocks: List<List<read Line>> }
 
 pub data Pages { sections: List<Section>, skipped: List<SkippedLine> }
 
@@ -67,7 +68,7 @@ fn wording(line: Line) -> Text {
 // heading, if it's no longer than the first title, and otherwise the lines that repeat that title.
 fn mark_title(edit roles: List<Role>, lines: [Line], heading: Int, title: [Text]) {
   var above = List<Int>(), top = heading
-  while not lines[top].follows_form_feed and roles[top - 1] != :skipped(:heading) {
+  while top > 0 and not lines[top].follows_form_feed and roles[top - 1] != :skipped(:heading) {
     if roles[top - 1] == :body {
       if above.size == max(title.size, 1) { break }
       above.push(top - 1)
@@ -122,7 +123,9 @@ fn gather_sections(
   var sections = List<Section>(), has_gap = false, has_page_break = false
   for index, line in lines {
     if headings.get(index) is some(heading) {
-      is_same = sections.last() is some(last) and last.heading.is_placed_like(heading)
+      is_same = sections.last() is some(last)
+        and last.heading is some(earlier)
+        and earlier.is_placed_like(heading)
       if not is_same { sections.push(Section { heading, blocks: [] }) }
       has_page_break = true
     }
@@ -132,6 +135,8 @@ fn gather_sections(
       has_gap = true
       continue
     }
+
+    if sections.is_empty() { sections.push(Section { heading: none, blocks: [] }) }
 
     // A page may end in the middle of a row, so the margins around a page break don't count.
     edit blocks = sections[sections.size - 1].blocks
@@ -144,19 +149,25 @@ fn gather_sections(
   sections
 }
 
-// `starts` says where in `worded` the heading is printed, and can't be empty. Each printing takes
-// `height` of those lines, and whatever comes before the first is the title.
-pub fn split_pages(lines: [Line], worded: [Int], starts: [Int], height: Int) -> Pages {
+// `starts` says where in `worded` the heading is printed, and each printing takes `height` of those
+// lines. The first `title_size` of them are the title.
+pub fn split_pages(
+  lines: [Line],
+  worded: [Int],
+  starts: [Int],
+  height: Int,
+  title_size: Int,
+) -> Pages {
   from lines
 
   var roles = lines.map(first_role), headings = Map<Int, HeadingLines>()
-  for index in worded[..starts[0]] { roles[index] = :skipped(:title) }
+  for index in worded[..title_size] { roles[index] = :skipped(:title) }
   for start in starts {
     headings[worded[start]] = mark_heading(edit roles, lines, worded[start..start + height])
   }
 
-  title = worded[..starts[0]].map(index => wording(lines[index]))
-  for start in starts[1..] { mark_title(edit roles, lines, worded[start], title) }
+  title = worded[..title_size].map(index => wording(lines[index]))
+  for start in starts { mark_title(edit roles, lines, worded[start], title) }
 
   var skipped = List<SkippedLine>()
   for index, line in lines {

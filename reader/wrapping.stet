@@ -93,3 +93,11 @@ pub fn infer_continuation(
     else => :yes
   }
 }
+
+// Returns the name that this asks for, if no column has it.
+pub fn Wrapping.unknown_name(self, columns: [Column]) -> Str? {
+  from self
+
+  :when_blank(name) = self else return none
+  if columns.any(column => column.name == name) { none } else { name }
+}
