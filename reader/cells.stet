@@ -47,15 +47,31 @@ fn are_all_inside(words: [Word], runs: [Run], columns: [Column]) -> Bool {
   true
 }
 
-// Text can overflow and still leave every word inside some column, if one of its spaces falls on a
-// narrow channel. What gives it away is a later value that's out of line.
-pub fn looks_pushed(line: Line, runs: [Run], columns: [Column]) -> Bool {
-  var follows_text = false, may_be_pushed = false
+// Whether a cell's value has moved off its column's edge, or has taken in a later value.
+pub fn is_out_of_line(line: Line, run: Run, column: Column) -> Bool {
+  value = run.span(line.words) else return false
+  column.displacement(value) != 0
+    or any word in run.first + 1..run.end { not line.is_tight_before(word) }
+}
+
+// Every word may be inside some column, and yet the space on a narrow channel may really be part of
+// a value. This looks for signs of that, wherever text comes within one space of the next cell.
+pub fn has_doubtful_split(line: Line, runs: [Run], columns: [Column]) -> Bool {
+  var previous: Int? = none, may_be_pushed = false
   for index, run in runs {
-    value = run.span(line.words) else continue
-    if follows_text and line.is_tight_before(run.first) { may_be_pushed = true }
-    if may_be_pushed and columns[index].displacement(value) != 0 { return true }
-    follows_text = columns[index].alignment != :right
+    if run.size() == 0 { continue }
+    if previous is some(left)
+        and columns[left].content != :numbers
+        and line.is_tight_before(run.first) {
+      // If neither side has an edge there, any space nearby could be the channel.
+      has_edge = columns[left].alignment == :right or columns[index].alignment != :right
+      has_other_space = runs[left].size() + run.size() > 2
+      if not has_edge and has_other_space and columns[index].content != :numbers { return true }
+      may_be_pushed = true
+    }
+
+    if may_be_pushed and is_out_of_line(line, run, columns[index]) { return true }
+    previous = index
   }
 
   false
@@ -77,7 +93,8 @@ pub fn read_line(line: Line, columns: [Column]) -> Reading {
     words[word].span.start < columns[column + 1].extent.start
   })
 
-  if are_all_inside(words, by_position, columns) and not looks_pushed(line, by_position, columns) {
+  if are_all_inside(words, by_position, columns)
+      and not has_doubtful_split(line, by_position, columns) {
     return Reading { runs: by_position, fit: :aligned }
   }
 

@@ -6,23 +6,35 @@ import ./lines { Line, Span }
 // `dividers` has a position inside each channel. `clear_lines` are the lines with no text on any.
 pub data Channels { dividers: List<Int>, clear_lines: List<read Line> }
 
-// Returns the stretches of a gap where the fewest lines have text. That's usually none of them, but
-// a value that overflows may cross the whole gap.
-fn clearest_stretches(gap: Span, lines: [read Line]) -> List<Span> {
-  var crossings = List.filled(gap.end - gap.start, 0)
+// How many lines stand in the way at one position. `phrases` also counts those that only have the
+// space between two words there, and counts them twice if they have a wider space nearby.
+type Crossings { phrases: Int = 0, words: Int = 0 }
+
+type Stretch { span: Span, crossings: Crossings }
+
+// Divides a gap into stretches that are equally clear.
+fn stretches_of(gap: Span, lines: [read Line]) -> List<Stretch> {
+  var counts = List.filled(gap.width(), Crossings {})
   for line in lines {
-    for word in line.words[line.first_word_past(gap.start)..] {
-      if word.span.start >= gap.end { break }
-      for position in max(word.span.start, gap.start)..min(word.span.end, gap.end) {
-        crossings[position - gap.start] += 1
+    first = line.first_word_past(gap.start)
+    end = min(line.first_word_past(gap.end) + 1, line.words.size)
+    has_wide_space = any index in max(first, 1)..end { not line.is_tight_before(index) }
+    for index in first..end {
+      span = line.words[index].span
+      if line.is_tight_before(index) and gap.start < span.start <= gap.end {
+        counts[span.start - 1 - gap.start].phrases += if has_wide_space { 2 } else { 1 }
+      }
+
+      for position in max(span.start, gap.start)..min(span.end, gap.end) {
+        counts[position - gap.start].phrases += 1
+        counts[position - gap.start].words += 1
       }
     }
   }
 
-  fewest = crossings.min()
-  var stretches = List<Span>(), start = gap.start
-  for run in crossings.chunks_by(count => count) {
-    if run[0] == fewest { stretches.push(Span { start, end: start + run.size }) }
+  var stretches = List<Stretch>(), start = gap.start
+  for run in counts.chunks_by(count => count) {
+    stretches.push(Stretch { span: Span { start, end: start + run.size }, crossings: run[0] })
     start += run.size
   }
 
@@ -30,28 +42,29 @@ fn clearest_stretches(gap: Span, lines: [read Line]) -> List<Span> {
 }
 
 fn find_divider(left: Span, right: Span, lines: [read Line]) -> Int {
-  stretches = clearest_stretches(Span { start: left.end, end: right.start }, lines)
+  stretches = stretches_of(Span { start: left.end, end: right.start }, lines)
+  open = stretches.filter(each => each.crossings.phrases == 0).map(each => each.span)
 
-  // A narrower stretch may be no more than the space between two words of a value.
-  sure =
-    stretches.filter(each => each.width() > 1 and not lines.any(line => line.has_text_in(each)))
-
-  // Failing that, values that line up with a heading show where the channel should be.
+  // Values that line up with a heading show where the channel should be, even if some cross it.
   left_edges = count_edges(left, lines)
   right_edges = count_edges(right, lines)
   if right_edges.is_flush_left() {
-    is_clear = not lines.any(line => line.has_text_at(right.start - 1))
-    return if not is_clear and sure.last() is some(last) { last.end - 1 } else { right.start - 1 }
+    is_clear = stretches[stretches.size - 1].crossings.words == 0
+    return if not is_clear and open.last() is some(last) { last.end - 1 } else { right.start - 1 }
   }
 
-  if left_edges.is_flush_right() { return sure.first()?.start else left.end }
+  if left_edges.is_flush_right() { return open.first()?.start else left.end }
 
   // Text that stands between two headings goes to the one that would otherwise have none.
-  if left_edges.filled == 0 { return stretches[stretches.size - 1].end - 1 }
-  if right_edges.filled == 0 and sure.first() is some(first) { return first.start }
+  if left_edges.filled == 0 and open.last() is some(last) { return last.end - 1 }
+  if right_edges.filled == 0 and open.first() is some(first) { return first.start }
 
-  widest = stretches.max_by(each => (each.width(), each.start)) else panic("headings don't touch")
-  widest.end - 1
+  // Otherwise it's the clearest stretch, and of those the widest.
+  best = stretches.min_by(each => {
+    (each.crossings.phrases, each.crossings.words, -each.span.width(), -each.span.start)
+  })
+
+  (best else panic("headings don't touch")).span.end - 1
 }
 
 // Works from left to right. A line that crosses one channel has no say in the later ones, because

@@ -2,15 +2,9 @@
 
 import ./lines { Line, Span }
 
-// Counts how the lines' words sit against a heading's two ends. An end is `padded` if the word has
-// more than one space on that side, so that it isn't just the middle of a longer value.
-pub data Edges {
-  filled: Int = 0,
-  starts: Int = 0,
-  ends: Int = 0,
-  padded_starts: Int = 0,
-  padded_ends: Int = 0,
-}
+// Counts the lines that have text under a heading, and those where a word starts or ends just where
+// it does. A start is padded if it follows more than one space.
+pub data Edges { filled: Int = 0, starts: Int = 0, ends: Int = 0, padded_starts: Int = 0 }
 
 pub fn count_edges(heading: Span, lines: [read Line]) -> Edges {
   var edges = Edges {}
@@ -25,21 +19,20 @@ pub fn count_edges(heading: Span, lines: [read Line]) -> Edges {
     }
 
     last = line.first_word_past(heading.end - 1)
-    if line.words.get(last) is some(word) and word.span.end == heading.end {
-      edges.ends += 1
-      if not line.is_tight_before(last + 1) { edges.padded_ends += 1 }
-    }
+    if line.words.get(last)?.span.end == heading.end { edges.ends += 1 }
   }
 
   edges
 }
 
-// Whether most values start where the heading does.
+// Whether most values start where the heading does. If they end with it too, it takes padding to
+// show that they aren't the last words of longer values.
 pub fn Edges.is_flush_left(self) -> Bool {
-  @filled > 0 and 2 * @padded_starts >= @filled and @padded_starts >= @ends
+  (2 * @starts > @filled and @starts > @ends)
+    or (@filled > 0 and 2 * @padded_starts >= @filled and @padded_starts >= @ends)
 }
 
-pub fn Edges.is_flush_right(self) -> Bool { 2 * @padded_ends > @filled and @padded_ends > @starts }
+pub fn Edges.is_flush_right(self) -> Bool { 2 * @ends > @filled and @ends > @starts }
 
 // Whether every value starts where the heading does, and not because it's the same width.
 pub fn Edges.only_starts(self) -> Bool { @starts == @filled and @ends < @filled }

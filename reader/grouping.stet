@@ -1,5 +1,6 @@
 // Decides which words of a heading belong together, as in "Mounted on" but not "PID TTY".
 
+import unicode
 import ./edges { Edges, count_edges }
 import ./columns { looks_like_number }
 import ./lines { Line, Span }
@@ -138,13 +139,16 @@ pub fn group_by_underline(words: [Span], strokes: [Span]) -> List<Int>? {
   columns
 }
 
-// Whether a line starts with a label that's clear of the first heading, as in "Mem:   1024".
+// Whether a line starts with a label that's clear of the first heading, as in "Mem:   1024". One
+// space is enough after a marker, as in "* main".
 fn starts_with_label(line: Line, heading: Span) -> Bool {
   value = line.first_word_past(heading.start)
   if value == 0 or not line.has_text_in(heading) { return false }
-  not line.is_tight_before(value)
-    or (line.words[value].span.start == heading.start
-      and not looks_like_number(line.text_of(line.words[0])))
+  if not line.is_tight_before(value) { return true }
+
+  line.words[1].span.start == heading.start
+    and line.text_of(line.words[0]).chars
+      .all(char => not unicode.is_letter(char) and not char.is_digit())
 }
 
 // Whether there's a column with no heading at the left, as there is in the output of free.

@@ -1,6 +1,6 @@
 // Infers each column's extent, alignment and content from the lines under the headings.
 
-import ./cells { Run, deal, looks_pushed }
+import ./cells { Run, deal, is_out_of_line, has_doubtful_split }
 import ./channels { find_channels }
 import ./columns { Alignment, Column, Content, looks_like_number }
 import ./lines { Line, Span }
@@ -74,6 +74,29 @@ fn describe_all(labels: [Label], samples: [Sample]) -> List<Column> {
   List.filled_by(labels.size, column => describe(labels[column], samples, column))
 }
 
+fn Sample.is_tidy(self, columns: [Column]) -> Bool {
+  every index, run in @runs { not is_out_of_line(@line, run, columns[index]) }
+}
+
+// Whether a value is wider than any in the tidy lines, and it or a later one is out of line. An
+// indent, or a number that lines up at its point, is out of line without any such cause.
+fn Sample.pushes_later_values(self, draft: [Column], tidy: [Column]) -> Bool {
+  var has_overflowed = false
+  for index, run in @runs {
+    value = run.span(@line.words) else continue
+    is_out = is_out_of_line(@line, run, draft[index])
+    if has_overflowed and is_out { return true }
+
+    extent = tidy[index].extent
+    if value.end > extent.end and value.width() > extent.width() {
+      if is_out and draft[index].alignment == :right { return true }
+      has_overflowed = true
+    }
+  }
+
+  false
+}
+
 // The labels have to run from left to right, with a gap between each two.
 pub fn measure(labels: [Label], lines: [read Line]) -> List<Column> {
   channels = find_channels(labels.map(label => label.span), lines)
@@ -88,7 +111,12 @@ pub fn measure(labels: [Label], lines: [read Line]) -> List<Column> {
 
   // A line that overflowed without crossing a channel only shows once the alignments are known.
   draft = describe_all(labels, samples)
-  count = samples.size
-  samples.retain(sample => not looks_pushed(sample.line, sample.runs, draft))
-  if samples.size == count { draft } else { describe_all(labels, samples) }
+  if samples.all(sample => sample.is_tidy(draft)) { return draft }
+  tidy = describe_all(labels, samples.filter(sample => sample.is_tidy(draft)))
+  samples.retain(sample => {
+    not has_doubtful_split(sample.line, sample.runs, draft)
+      and not sample.pushes_later_values(draft, tidy)
+  })
+
+  describe_all(labels, samples)
 }

@@ -62,6 +62,7 @@ test "a cell says where it came from" {
 
 test "spaces inside a value are kept" {
   expect show(parse("DATE     N\nJan  5   1\nJan 15   2")) == "DATE|N\nJan  5|1\nJan 15|2"
+  expect show(parse("DATE   WHO\nJan  5 bob\nJan 15 al")) == "DATE|WHO\nJan  5|bob\nJan 15|al"
 }
 
 test "tabs line up columns too" {

@@ -124,4 +124,5 @@ test "a marker in the margin is a column, and a value that's wider than its head
   expect show(parse("  BRANCH  AGE\n* main    2d\n  fix     5h"))
     == "|BRANCH|AGE\n*|main|2d\n|fix|5h"
   expect names("   SIZE  N\n12.5 MB  1\n 1.0 GB  2") == "SIZE|N"
+  expect names("     AT  N\nlate pm  1\n    now  2") == "AT|N"
 }

@@ -77,3 +77,35 @@ test "a line that was padded by counting bytes is still read" {
 test "a line of prose is flagged" {
   expect last_row(people, "warning: some of the records couldn't be read").ends_with("(uncertain)")
 }
+
+test "a wide gap inside a cell gives away overflow that left every word inside a column" {
+  table = "NAME        NOTE\nAl          late\nBob Ray     on time"
+  expect last_row(table, "Ann Marie O Connor  away") == "Ann Marie O Connor|away (overflowed)"
+}
+
+test "a long word that stops short of the next column can still push values into other ones" {
+  table = """
+    NAME             IN    OUT  NOTE
+    Al                1      2  ok
+    Bob              10     20  ok
+    Cy              100  20000  ok
+    """
+  expect last_row(table, "Bartholomew             3      4  late")
+    == "Bartholomew|3|4|late (overflowed)"
+}
+
+test "overflow doesn't move the channel into the middle of another row's value" {
+  text = """
+    FILE            AGE
+    a       12 days ago
+    b             today
+    a-much-longer-name        today
+    """
+  expect show(parse(text))
+    == "FILE|AGE\na|12 days ago\nb|today\na-much-longer-name|today (overflowed)"
+}
+
+test "two phrases that meet with no edge between them are flagged" {
+  table = "JOB             AGE\nbackup    a day ago\nmail            now"
+  expect last_row(table, "log swap a week ago").ends_with("(uncertain)")
+}

@@ -1,0 +1,160 @@
+// Prints tables whose cells are known, the way that printf would, and reads them back.
+
+import random { Rng }
+import spacetable { Options, Row, parse }
+
+type Kind = number | word | phrase
+type Field { kind: Kind, width: Int, is_right: Bool }
+type Printer { fields: List<Field>, gutter: Int }
+
+fn random_printer(edit rng: Rng, gutter: Int) -> Printer {
+  fields = List.filled_by(rng.between(2, 6), _ => {
+    kind = Kind.all[rng.below(3)]
+    Field {
+      kind,
+      width: rng.between(4, 14),
+      is_right: rng.chance(if kind == :number { 0.8 } else { 0.1 }),
+    }
+  })
+
+  Printer { fields, gutter }
+}
+
+fn random_value(edit rng: Rng, kind: Kind, width: Int) -> Text {
+  var text = ""
+  for at in 0..width {
+    is_space =
+      kind == :phrase and 0 < at < width - 1 and not text.ends_with(" ") and rng.chance(0.25)
+    text.push_char(
+      if is_space {
+        ' '
+      } else {
+        Char(u8((if kind == :number { 48 } else { 97 }) + rng.below(10)))
+      }
+    )
+  }
+
+  text
+}
+
+// Any cell but one may be empty, and no value is wider than its field.
+fn Printer.random_row(self, edit rng: Rng, empty_chance: F64) -> List<Text> {
+  kept = rng.below(@fields.size)
+  List.filled_by(@fields.size, index => {
+    field = @fields[index]
+    if index != kept and rng.chance(empty_chance) { return "" }
+    random_value(edit rng, field.kind, rng.between(1, field.width))
+  })
+}
+
+fn Printer.random_rows(self, edit rng: Rng) -> List<List<Text>> {
+  List.filled_by(rng.between(2, 12), _ => @random_row(edit rng, 0.25))
+}
+
+// Every value fills its field, which shows the reader how wide the columns really are.
+fn Printer.full_row(self, edit rng: Rng) -> List<Text> {
+  @fields.map(field => random_value(edit rng, field.kind, field.width))
+}
+
+fn Printer.overflowing_row(self, edit rng: Rng) -> List<Text> {
+  var cells = @random_row(edit rng, 0.15)
+  index = rng.below(@fields.size)
+  cells[index] =
+    random_value(edit rng, @fields[index].kind, @fields[index].width + rng.between(1, 20))
+  cells
+}
+
+fn Printer.line(self, cells: [Text]) -> Text {
+  List
+    .filled_by(cells.size, index => {
+      field = @fields[index]
+      if field.is_right {
+        cells[index].pad_start(field.width)
+      } else {
+        cells[index].pad_end(field.width)
+      }
+    })
+    .join(" ".repeat(@gutter))
+}
+
+fn Printer.names(self) -> List<Text> { List.filled_by(@fields.size, index => "H{index}") }
+
+fn Printer.print(self, rows: [List<Text>]) -> Text {
+  ([@names()] + rows).map(cells => @line(cells)).join("\n")
+}
+
+fn texts(row: Row) -> List<Text> { row.cells.map(cell => cell.text) }
+
+// Whether a row's cells all sit where this printer would put them. Nothing could then tell the line
+// from one that had those cells.
+fn Printer.could_print(self, row: Row) -> Bool {
+  var start = 0
+  for index, field in @fields {
+    cell = row.cells[index]
+    if cell.pieces.first() is some(piece) {
+      found = if field.is_right { piece.span.end - field.width } else { piece.span.start }
+      if found != start or cell.text.contains("  ") { return false }
+    }
+
+    start += field.width + @gutter
+  }
+
+  true
+}
+
+fn Printer.is_misread(self, row: Row, printed: [Text]) -> Bool {
+  row.fit != :uncertain and texts(row) != printed and not @could_print(row)
+}
+
+// Where columns are one space apart, the words of "H0 H1" could be one name.
+fn Printer.options(self) -> Options {
+  Options {
+    wrapping: :one_line_rows,
+    headings: if @gutter == 1 { :named(@names()) } else { :one_line },
+  }
+}
+
+const table_count = 2000
+
+test "a table whose values fit is read exactly, whichever cells are empty" {
+  set_time_limit(120s)
+  gutter = each(2, 3)
+  for seed in 0..table_count {
+    var rng = random.new(seed)
+    printer = random_printer(edit rng, gutter)
+    rows = printer.random_rows(edit rng)
+    table = parse(printer.print(rows), printer.options())
+    expect table.rows.map(texts) == rows and table.rows.all(row => row.fit == :aligned)
+  }
+}
+
+test "a row that overflows is read correctly or flagged, and leaves the other rows alone" {
+  set_time_limit(120s)
+  gutter = each(1, 2)
+  var correct = 0, unflagged = 0
+  for seed in 0..table_count {
+    var rng = random.new(seed)
+    printer = random_printer(edit rng, gutter)
+    rows = printer.random_rows(edit rng) + [printer.full_row(edit rng)]
+    long = printer.overflowing_row(edit rng)
+
+    table = parse(printer.print(rows + [long]), printer.options())
+    found = table.rows[rows.size]
+    expect not printer.is_misread(found, long)
+    for index, cells in rows {
+      // With one space between columns, even a row that fits can be in doubt.
+      row = table.rows[index]
+      expect texts(row) == cells or (gutter == 1 and row.fit == :uncertain)
+    }
+
+    if texts(found) == long { correct += 1 }
+    if found.fit != :uncertain { unflagged += 1 }
+
+    layout = parse(printer.print(rows), printer.options()).layout
+    expect not printer.is_misread(layout.parse_rows(printer.line(long)).rows[0], long)
+  }
+
+  // Flagging every row would pass the checks above, and so would a poor guess at a flagged one.
+  expect 100 * correct >= 90 * table_count
+  expect 100 * unflagged >= (if gutter == 1 { 45 } else { 80 }) * table_count
+}
