@@ -53,12 +53,13 @@ pub Layout is Equal
 // If the columns move from page to page, `layout` is that of the pages with the most lines.
 pub data Table { layout: Layout, rows: List<Row>, skipped: List<SkippedLine> }
 
-pub type Problem = no_headings | jumbled_headings(Int) | no_such_column(Text)
+pub type Problem = no_headings | escape_code(Int) | jumbled_headings(Int) | no_such_column(Text)
 
 Problem is Shown {
   fn text(self) -> Text {
     match self {
       :no_headings => "the table's headings weren't found"
+      :escape_code(line) => "line {line} has a terminal escape code, so turn off colors"
       :jumbled_headings(line) => "the headings at line {line} overlap each other"
       :no_such_column(name) => "the table has no column named {name}"
     }
@@ -67,7 +68,7 @@ Problem is Shown {
 
 // Reads a table, and infers its layout from the headings and the rows under them.
 pub fn parse(text: Str, options: Options = Options {}) -> Table fails Problem {
-  all = split_lines(text)
+  all = plain_lines(text)
   worded = worded_lines(all)
   first = worded.find_where(at => all[at].number >= options.heading_line) else fail :no_headings
   words = heading_words(all, worded[first..], options.headings) else fail :no_headings
@@ -82,7 +83,7 @@ pub fn parse(text: Str, options: Options = Options {}) -> Table fails Problem {
 // Reads later output that has the same headings, which may come after a title. If they've moved, as
 // they do when a command sizes its columns to fit, the columns are measured again.
 pub fn Layout.parse(self, text: Str) -> Table fails Problem {
-  all = split_lines(text)
+  all = plain_lines(text)
   worded = worded_lines(all)
   starts = find_headings(all, worded, @heading.word_texts())
   title_size = starts.first() else fail :no_headings
@@ -92,10 +93,21 @@ pub fn Layout.parse(self, text: Str) -> Table fails Problem {
 // Reads later output that begins with rows and not with headings, such as the rest of a stream.
 // Those rows have to have the widths that this layout was inferred from.
 pub fn Layout.parse_rows(self, text: Str) -> Table fails Problem {
-  all = split_lines(text)
+  all = plain_lines(text)
   worded = worded_lines(all)
   starts = find_headings(all, worded, @heading.word_texts())
   @read_pages(split_pages(all, worded, starts, @heading.lines.size, 0))
+}
+
+// A color code takes no room on a screen but does in the text, so it would push values into the
+// wrong columns.
+fn plain_lines(text: Str) -> List<Line> fails Problem {
+  all = split_lines(text)
+  if all.first_where(line => line.text.contains("\u{1b}[")) is some(line) {
+    fail :escape_code(line.number)
+  }
+
+  all
 }
 
 // Returns the words on each line of the heading, given the lines that it may start at.

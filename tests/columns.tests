@@ -71,3 +71,4 @@ test "tabs line up columns too" {
 
 expect show(parse("NAME  AGE\n")) == "NAME|AGE"
 expect parse(each("", " \n\n")) fails :no_headings
+expect parse("A  B\n\u{1b}[1mx\u{1b}[0m  y") fails :escape_code(2)
