@@ -53,7 +53,15 @@ fn find_divider(left: Span, right: Span, lines: [read Line]) -> Int {
     return if not is_clear and open.last() is some(last) { last.end - 1 } else { right.start - 1 }
   }
 
-  if left_edges.is_flush_right() { return open.first()?.start else left.end }
+  // A word that follows only some of the values is a mark such as CR, and not the next value.
+  if left_edges.is_flush_right() {
+    is_always_followed = left_edges.tight_ends == left_edges.filled
+    return if not is_always_followed and open.first() is some(first) {
+      first.start
+    } else {
+      left.end
+    }
+  }
 
   // Text that stands between two headings goes to the one that would otherwise have none.
   if left_edges.filled == 0 and open.last() is some(last) { return last.end - 1 }

@@ -3,8 +3,15 @@
 import ./lines { Line, Span }
 
 // Counts the lines that have text under a heading, and those where a word starts or ends just where
-// it does. A start is padded if it follows more than one space.
-pub data Edges { filled: Int = 0, starts: Int = 0, ends: Int = 0, padded_starts: Int = 0 }
+// it does. A start is padded if it follows more than one space, and an end is tight if another word
+// follows after one.
+pub data Edges {
+  filled: Int = 0,
+  starts: Int = 0,
+  ends: Int = 0,
+  padded_starts: Int = 0,
+  tight_ends: Int = 0,
+}
 
 pub fn count_edges(heading: Span, lines: [read Line]) -> Edges {
   var edges = Edges {}
@@ -19,7 +26,10 @@ pub fn count_edges(heading: Span, lines: [read Line]) -> Edges {
     }
 
     last = line.first_word_past(heading.end - 1)
-    if line.words.get(last)?.span.end == heading.end { edges.ends += 1 }
+    if line.words.get(last)?.span.end == heading.end {
+      edges.ends += 1
+      if line.is_tight_before(last + 1) { edges.tight_ends += 1 }
+    }
   }
 
   edges

@@ -75,6 +75,17 @@ fn judge_bare_words(before: Edges?, after: Edges?) -> (Verdict, Verdict) {
   }
 }
 
+// Overflow can push every line away from the heading, as it does in vmstat. Two words still name
+// two columns if each line has a word for each of the heading's, and has whole numbers for these.
+fn counts_out_apart(index: Int, word_count: Int, lines: [read Line]) -> Bool {
+  not lines.is_empty() and lines.all(line => {
+    line.words.size == word_count
+      and line.words[index - 1..=index].all(
+        word => line.text_of(word).bytes.all(byte => byte.is_digit())
+      )
+  })
+}
+
 // Returns a verdict on the gap before each word. The first is `wide`.
 fn judge_gaps(words: [Span], lines: [read Line]) -> List<Verdict> {
   edges = words.map(word => count_edges(word, lines))
@@ -96,6 +107,12 @@ fn judge_gaps(words: [Span], lines: [read Line]) -> List<Verdict> {
     (opening, closing) = judge_bare_words(before, after)
     if before is not none { verdicts[first] = opening }
     if after is not none { verdicts[end] = closing }
+  }
+
+  for index in 1..words.size {
+    if verdicts[index] != :wide and counts_out_apart(index, words.size, lines) {
+      verdicts[index] = :apart
+    }
   }
 
   verdicts

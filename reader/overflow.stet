@@ -94,7 +94,8 @@ fn Attempt.begin_cell(edit self, line: Line, columns: [Column], word: Int, index
 
 fn Attempt.extend_cell(edit self, line: Line, columns: [Column], word: Int) {
   if not line.is_tight_before(word) {
-    @rule_out(if is_inside(line.words[word].span, columns, @column) { 0 } else { implausible_cost })
+    value = line.words[@first_word].span.union(line.words[word].span)
+    @rule_out(if is_inside(value, columns, @column) { 0 } else { implausible_cost })
   }
 
   if word > @first_word + 1 { return }

@@ -72,3 +72,17 @@ test "tabs line up columns too" {
 expect show(parse("NAME  AGE\n")) == "NAME|AGE"
 expect parse(each("", " \n\n")) fails :no_headings
 expect parse("A  B\n\u{1b}[1mx\u{1b}[0m  y") fails :escape_code(2)
+
+test "a wide space in every value isn't a channel, if the column before ends at its heading" {
+  text = """
+    PID                  STARTED COMMAND
+      2 Thu Jan  7 13:47:43 2027 init
+     31 Thu Jan  7 13:48:01 2027 sh
+    """
+  expect parse(text).rows[1].get("STARTED") == "Thu Jan  7 13:48:01 2027"
+}
+
+test "a mark after some numbers stays with them, but is flagged" {
+  text = "AMOUNT       BALANCE\n 12.50 CR       3.00\n  4.00         15.50"
+  expect show(parse(text)) == "AMOUNT|BALANCE\n12.50 CR|3.00 (uncertain)\n4.00|15.50"
+}

@@ -109,3 +109,15 @@ test "two phrases that meet with no edge between them are flagged" {
   table = "JOB             AGE\nbackup    a day ago\nmail            now"
   expect last_row(table, "log swap a week ago").ends_with("(uncertain)")
 }
+
+test "vmstat, where every row overflows" {
+  text = """
+     r  b   swpd   free   buff  cache   si   so    bi    bo   in   cs us sy id wa st
+     2  0      0 24074532   1644 459772    0    0   247   115   88 1343  8  1 92  0  0
+     1  0      0 24074532   1644 459772    0    0     0     0  327  332  2  2 96  0  0
+    """
+  table = parse(text)
+  expect table.layout.columns.size == 17
+  expect table.rows[0].cells.map(cell => cell.text).join("|")
+    == "2|0|0|24074532|1644|459772|0|0|247|115|88|1343|8|1|92|0|0"
+}
