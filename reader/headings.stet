@@ -108,7 +108,8 @@ pub fn Heading.labels(self, printed: HeadingLines) -> List<Label>? {
       if label.name.is_empty() {
         label = Label { name: word.text, span }
       } else {
-        label = Label { name: "{label.name} {word.text}", span: label.span.union(span) }
+        label.name.add(" {word.text}")
+        label.span = label.span.union(span)
       }
     }
   }
