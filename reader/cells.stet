@@ -24,27 +24,62 @@ pub fn Run.span(self, words: [Word]) -> Span? {
   Span { start: words[@first].span.start, end: words[@end - 1].span.end }
 }
 
+// Returns where these words start and end in their line, in bytes, or none if the cell is empty.
+pub fn Run.bytes(self, words: [Word]) -> (Int, Int)? {
+  if @size() == 0 { return none }
+  (words[@first].first_byte, words[@end - 1].end_byte)
+}
+
 // Deals out the words in order. Each column takes words for as long as `belongs` accepts their
 // indexes, and the last takes the rest, so no choice of `belongs` can drop or repeat a word.
 pub fn deal(word_count: Int, column_count: Int, belongs: fn(Int, Int) -> Bool) -> List<Run> {
+  require word_count >= 0 and column_count >= 1
+  claim result.size == column_count and share_out(result, word_count)
+  claim every column in 0..column_count - 1 {
+    takes_what_belongs(result[column], column, word_count, belongs)
+  }
+
   var runs = List<Run>(), next = 0
   for column in 0..column_count {
+    invariant runs.size == column and 0 <= next <= word_count and share_out(runs, next)
+    invariant column < column_count or next == word_count
+    invariant every done in 0..min(column, column_count - 1) {
+      takes_what_belongs(runs[done], done, word_count, belongs)
+    }
+
     first = next
-    while next < word_count and (column == column_count - 1 or belongs(next, column)) { next += 1 }
+    while next < word_count and (column == column_count - 1 or belongs(next, column)) {
+      invariant column == column_count - 1 or every word in first..next { belongs(word, column) }
+
+      next += 1
+    }
+
     runs.push(Run { first, end: next })
   }
 
   runs
 }
 
-fn are_all_inside(words: [Word], runs: [Run], columns: [Column]) -> Bool {
-  for column, run in runs {
-    for word in words[run.first..run.end] {
-      if not is_inside(word.span, columns, column) { return false }
-    }
+// Gives each word to the last column that starts no later than it does.
+pub fn deal_by_position(words: [Word], columns: [Column]) -> List<Run> {
+  require not columns.is_empty()
+  claim result.size == columns.size and share_out(result, words.size)
+  claim every column in 0..columns.size - 1 {
+    spec run = result[column]
+    spec limit = columns[column + 1].extent.start
+    (every word in run.first..run.end { words[word].span.start < limit })
+      and (run.end == words.size or words[run.end].span.start >= limit)
   }
 
-  true
+  deal(words.size, columns.size, (word, column) => {
+    words[word].span.start < columns[column + 1].extent.start
+  })
+}
+
+fn are_all_inside(words: [Word], runs: [Run], columns: [Column]) -> Bool {
+  every column, run in runs {
+    every word in run.first..run.end { is_inside(words[word].span, columns, column) }
+  }
 }
 
 // Whether a cell's value has moved off its column's edge, or has taken in a later value.
@@ -57,8 +92,12 @@ pub fn is_out_of_line(line: Line, run: Run, column: Column) -> Bool {
 // Every word may be inside some column, and yet the space on a narrow channel may really be part of
 // a value. This looks for signs of that, wherever text comes within one space of the next cell.
 pub fn has_doubtful_split(line: Line, runs: [Run], columns: [Column]) -> Bool {
+  claim if not has_tight_start(line, runs) { not result }
+
   var previous: Int? = none, may_be_pushed = false
   for index, run in runs {
+    invariant has_tight_start(line, runs) or not may_be_pushed
+
     if run.size() == 0 { continue }
     if previous is some(left)
         and columns[left].content != :numbers
@@ -86,13 +125,14 @@ fn covers_empty_cell(line: Line, runs: [Run], columns: [Column]) -> Bool {
   false
 }
 
-// There has to be at least one column.
 pub fn read_line(line: Line, columns: [Column]) -> Reading {
-  words = line.words
-  by_position = deal(words.size, columns.size, (word, column) => {
-    words[word].span.start < columns[column + 1].extent.start
-  })
+  require not columns.is_empty()
+  claim result.runs.size == columns.size and share_out(result.runs, line.words.size)
+  claim if result.fit == :aligned { are_in_own_columns(line.words, result.runs, columns) }
+  claim if result.fit == :overflowed { leaves_empty_cells_clear(line.words, result.runs, columns) }
 
+  words = line.words
+  by_position = deal_by_position(words, columns)
   if are_all_inside(words, by_position, columns)
       and not has_doubtful_split(line, by_position, columns) {
     return Reading { runs: by_position, fit: :aligned }
@@ -102,4 +142,50 @@ pub fn read_line(line: Line, columns: [Column]) -> Reading {
   runs = deal(words.size, columns.size, (word, column) => guess.owners[word] == column)
   is_certain = guess.is_certain and not covers_empty_cell(line, runs, columns)
   Reading { runs, fit: if is_certain { :overflowed } else { :uncertain } }
+}
+
+// Whether the runs have each of so many words exactly once, in order.
+pub spec fn share_out(runs: [Run], word_count: Int) -> Bool {
+  (every run in runs { 0 <= run.first <= run.end <= word_count })
+    and (every j in 0..runs.size {
+      every i in 0..j { runs[i].end <= runs[j].first }
+    })
+    and every word in 0..word_count {
+      any run in runs { run.first <= word < run.end }
+    }
+}
+
+pub spec fn are_in_own_columns(words: [Word], runs: [Run], columns: [Column]) -> Bool {
+  every column in 0..min(runs.size, columns.size) {
+    every index, word in words {
+      if runs[column].first <= index < runs[column].end { is_inside(word.span, columns, column) }
+    }
+  }
+}
+
+pub spec fn leaves_empty_cells_clear(words: [Word], runs: [Run], columns: [Column]) -> Bool {
+  every column in 0..min(runs.size, columns.size) {
+    if runs[column].first == runs[column].end {
+      every word in words { not word.span.overlaps(columns[column].extent) }
+    }
+  }
+}
+
+spec fn takes_what_belongs(
+  run: Run,
+  column: Int,
+  word_count: Int,
+  belongs: fn(Int, Int) -> Bool,
+) -> Bool {
+  (every word in run.first..run.end { belongs(word, column) })
+    and (run.end == word_count or not belongs(run.end, column))
+}
+
+// Whether some cell starts one space after the cell before it.
+pub spec fn has_tight_start(line: Line, runs: [Run]) -> Bool {
+  any run in runs {
+    0 < run.first < line.words.size
+      and run.first != run.end
+      and line.words[run.first].span.start == line.words[run.first - 1].span.end + 1
+  }
 }

@@ -27,13 +27,21 @@ pub type Line {
   pub readonly words: List<Word>,
   pub readonly follows_form_feed: Bool,
 }
+  claim are_in_order(@words) and are_whole(@words, @text) and cover(@words, @text, @text.size)
 
 // A no-break space isn't a blank, since it's there to hold a value such as "1 000" together.
 fn is_blank(byte: u8) -> Bool { byte == ' ' or byte == '\t' }
 
 fn find_words(text: Str) -> List<Word> {
+  claim are_in_order(result) and are_whole(result, text) and cover(result, text, text.size)
+
   var words = List<Word>(), at = 0, position = 0
   while at < text.size {
+    invariant 0 <= at <= text.size and position >= 0
+    invariant at == 0 or at == text.size or is_gap(text, at - 1) or is_gap(text, at)
+    invariant every word in words { word.end_byte <= at and word.span.end <= position }
+    invariant are_in_order(words) and are_whole(words, text) and cover(words, text, at)
+
     if is_blank(text[at]) {
       position += if text[at] == '\t' { tab_width - position % tab_width } else { 1 }
       at += 1
@@ -75,6 +83,8 @@ pub fn Line.first_word_past(self, position: Int) -> Int {
 }
 
 pub fn Line.has_text_in(self, span: Span) -> Bool {
+  claim result == @words.any(word => word.span.overlaps(span))
+
   @words.get(@first_word_past(span.start)) is some(word) and word.span.overlaps(span)
 }
 
@@ -96,4 +106,32 @@ pub fn Line.word_texts(self) -> List<Text> { @words.map(word => copy @text_of(wo
 
 pub fn Line.has_words(self, texts: [Text]) -> Bool {
   @words.size == texts.size and every index, word in @words { @text_of(word) == texts[index] }
+}
+
+// Whether a place in a line is a space, a tab or outside the line.
+pub spec fn is_gap(text: Str, at: Int) -> Bool {
+  at < 0 or at >= text.size or text[at] == ' ' or text[at] == '\t'
+}
+
+pub spec fn are_in_order(words: [Word]) -> Bool {
+  (every word in words { 0 <= word.span.start <= word.span.end }) and every j in 0..words.size {
+    every i in 0..j {
+      words[i].end_byte <= words[j].first_byte and words[i].span.end <= words[j].span.start
+    }
+  }
+}
+
+pub spec fn are_whole(words: [Word], text: Str) -> Bool {
+  every word in words {
+    0 <= word.first_byte < word.end_byte <= text.size
+      and is_gap(text, word.first_byte - 1)
+      and is_gap(text, word.end_byte)
+  }
+}
+
+// Whether every visible byte before `end` is in some word.
+pub spec fn cover(words: [Word], text: Str, end: Int) -> Bool {
+  every at in 0..end {
+    is_gap(text, at) or any word in words { word.first_byte <= at < word.end_byte }
+  }
 }

@@ -33,8 +33,7 @@ fn Row.lower_fit(edit self, fit: Fit) {
 fn Row.add_line(edit self, line: Line, reading: Reading) {
   for column, run in reading.runs {
     span = run.span(line.words) else continue
-    first_byte = line.words[run.first].first_byte
-    end_byte = line.words[run.end - 1].end_byte
+    (first_byte, end_byte) = run.bytes(line.words) else panic("the cell has words")
 
     edit cell = @cells[column]
     if not cell.pieces.is_empty() { cell.text.add(" ") }

@@ -1,0 +1,111 @@
+// The rules of NOTES.md, stated for any line and any columns. This file is only here for its
+// proofs.
+
+import ./reader/cells { Run, deal_by_position, has_tight_start, read_line }
+import ./reader/columns { Column, are_in_order }
+import ./reader/lines { Line, Span, is_gap }
+
+spec fn has_byte(run: Run, line: Line, at: Int) -> Bool {
+  run.bytes(line.words) is some((first, end)) and first <= at < end
+}
+
+// Whether a word is within a column's extent. The outer columns reach to the ends of the line.
+spec fn lies_in(word: Span, columns: [Column], index: Int) -> Bool {
+  (index == 0 or columns[index].extent.start <= word.start)
+    and (index == columns.size - 1 or word.end <= columns[index].extent.end)
+}
+
+pub proof fn every_visible_byte_is_in_a_cell(line: Line, columns: [Column], at: Int) {
+  require not columns.is_empty() and not is_gap(line.text, at)
+  claim if read_line(line, columns) returns reading {
+    any run in reading.runs { has_byte(run, line, at) }
+  }
+}
+
+pub proof fn no_byte_is_in_two_cells(line: Line, columns: [Column], at: Int, a: Int, b: Int) {
+  require 0 <= a < b < columns.size
+  claim if read_line(line, columns) returns reading {
+    not (has_byte(reading.runs[a], line, at) and has_byte(reading.runs[b], line, at))
+  }
+}
+
+pub proof fn no_word_is_cut(line: Line, columns: [Column], column: Int) {
+  require 0 <= column < columns.size
+  claim if read_line(line, columns) returns reading {
+    if reading.runs[column].bytes(line.words) is some((first, end)) {
+      is_gap(line.text, first - 1) and is_gap(line.text, end)
+    }
+  }
+}
+
+// `homes` has the column that each word lies in. However many columns have no word, each word goes
+// to its own, and the line isn't flagged. Only a single space between two columns can cast doubt.
+pub proof fn empty_cells_shift_nothing(line: Line, columns: [Column], homes: [Int]) {
+  require not columns.is_empty() and are_in_order(columns) and homes.size == line.words.size
+  require every index, word in line.words {
+    0 <= homes[index] < columns.size and lies_in(word.span, columns, homes[index])
+  }
+
+  require every index in 1..homes.size {
+    homes[index] == homes[index - 1]
+      or line.words[index].span.start != line.words[index - 1].span.end + 1
+  }
+
+  claim if read_line(line, columns) returns reading {
+    reading.fit == :aligned
+      and every index, home in homes { reading.runs[home].first <= index < reading.runs[home].end }
+  }
+
+  later_columns_are_further_right(columns)
+  spec runs = deal_by_position(line.words, columns)
+  prove every column, run in runs {
+    every index in run.first..run.end { homes[index] <= column }
+  }
+
+  prove every index, home in homes { home == columns.size - 1 or index < runs[home].end }
+  prove every index, home in homes { runs[home].first <= index < runs[home].end }
+  prove every column, run in runs {
+    every index in run.first..run.end { homes[index] == column }
+  }
+
+  prove not has_tight_start(line, runs)
+}
+
+pub proof fn aligned_words_lie_in_their_columns(
+  line: Line,
+  columns: [Column],
+  column: Int,
+  word: Int,
+) {
+  require 0 <= column < columns.size and 0 <= word < line.words.size
+  claim if read_line(line, columns) returns reading {
+    if reading.fit == :aligned and reading.runs[column].first <= word < reading.runs[column].end {
+      lies_in(line.words[word].span, columns, column)
+    }
+  }
+}
+
+pub proof fn text_over_an_empty_cell_is_flagged(
+  line: Line,
+  columns: [Column],
+  column: Int,
+  word: Int,
+) {
+  require are_in_order(columns) and 0 <= column < columns.size and 0 <= word < line.words.size
+  require line.words[word].span.start < columns[column].extent.end
+  require line.words[word].span.end > columns[column].extent.start
+  claim if read_line(line, columns) returns reading {
+    reading.runs[column].first < reading.runs[column].end or reading.fit == :uncertain
+  }
+
+  later_columns_are_further_right(columns)
+}
+
+proof fn later_columns_are_further_right(columns: [Column]) {
+  require are_in_order(columns)
+  claim every b in 0..columns.size {
+    every a in 0..b { columns[a].extent.end < columns[b].extent.start }
+  }
+
+  if columns.size > 1 { later_columns_are_further_right(columns[..columns.size - 1]) }
+}
