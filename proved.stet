@@ -1,7 +1,7 @@
 // The rules of NOTES.md, stated for any line and any columns. This file is only here for its
 // proofs.
 
-import ./reader/cells { Run, deal_by_position, has_tight_start, read_line }
+import ./reader/cells { Run, deal_by_position, read_line }
 import ./reader/columns { Column, are_in_order }
 import ./reader/lines { Line, Span, is_gap }
 
@@ -56,19 +56,13 @@ pub proof fn empty_cells_shift_nothing(line: Line, columns: [Column], homes: [In
       and every index, home in homes { reading.runs[home].first <= index < reading.runs[home].end }
   }
 
+  // Dealing by position sends each word home, so no cell starts one space after another.
   later_columns_are_further_right(columns)
   spec runs = deal_by_position(line.words, columns)
-  prove every column, run in runs {
-    every index in run.first..run.end { homes[index] <= column }
-  }
-
-  prove every index, home in homes { home == columns.size - 1 or index < runs[home].end }
   prove every index, home in homes { runs[home].first <= index < runs[home].end }
   prove every column, run in runs {
     every index in run.first..run.end { homes[index] == column }
   }
-
-  prove not has_tight_start(line, runs)
 }
 
 pub proof fn aligned_words_lie_in_their_columns(

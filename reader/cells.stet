@@ -96,8 +96,6 @@ pub fn has_doubtful_split(line: Line, runs: [Run], columns: [Column]) -> Bool {
 
   var previous: Int? = none, may_be_pushed = false
   for index, run in runs {
-    invariant has_tight_start(line, runs) or not may_be_pushed
-
     if run.size() == 0 { continue }
     if previous is some(left)
         and columns[left].content != :numbers

@@ -40,6 +40,8 @@ fn find_words(text: Str) -> List<Word> {
     invariant 0 <= at <= text.size and position >= 0
     invariant at == 0 or at == text.size or is_gap(text, at - 1) or is_gap(text, at)
     invariant every word in words { word.end_byte <= at and word.span.end <= position }
+
+    // This one could be inferred, but it shows how the claim is built up.
     invariant are_in_order(words) and are_whole(words, text) and cover(words, text, at)
 
     if is_blank(text[at]) {
