@@ -1,7 +1,9 @@
 # Notes
 
 ## Open questions about the spec
-- Is a line with a blank first cell a row of its own, or the rest of the row above? The spec asks for both empty cells and wrapped rows, and the text doesn't always say which it has. The reader joins only text that looks wrapped, and the caller can overrule it.
+- Is a line with a blank first cell a row of its own, or the rest of the row above? The spec asks for both empty cells and wrapped rows, and the text doesn't always say which it has. The reader joins only text that looks wrapped (see below), and the caller can overrule it.
+- Should a row be flagged when it could be an overflow, but also reads as a row that fits perfectly? It isn't, since that would flag every full value that ends one space before the next column.
+- Should the reader find the headings under a title by itself? It doesn't, because a wrong guess would drop rows. The caller gives their line or their names.
 
 ## Rules that must always hold
 1. An empty cell never shifts later values into the wrong column.
@@ -10,3 +12,35 @@
 4. A row whose overflow could be read in more than one way is flagged.
 5. A cell's positions point at its text in the input.
 6. No line vanishes: it's blank, or part of a row, or listed as skipped.
+
+## Other rules
+### Text
+- Only spaces and tabs separate words, so a no-break space doesn't. Tab stops are 8 apart.
+- Positions are a terminal's: a wide character takes two, and a combining accent none.
+- A line ends at LF, CR LF, CR or a form feed. A form feed doesn't advance the line number.
+- Text with a terminal escape code, such as a color, is refused.
+
+### Headings
+- Words that are two or more spaces apart name different columns. At one space, the rows decide, and with no rows the words are one name.
+- An underline with a stroke for each column overrules both.
+- A first column with values but no heading has the name "".
+- A name that's used again gets a number, as in "bytes (2)".
+
+### Overflow
+- A reading is plausible if each value is between its usual place and as far right as earlier values could have pushed it, has no run of spaces inside, and is a number if its column has only numbers.
+- The first and last columns reach to the ends of the line.
+- With a reused layout, a value that's wider than any seen before counts as overflow.
+
+### Wrapped rows
+- By default, a line carries on a row if its first cell is blank, and each of its values continues text, and not a number or a lone word, from the line above.
+- It also takes two of three signs: the line leaves another of the row's cells blank, it starts in lower case or follows a comma or a hyphen, and its first word wouldn't have fitted above. With just one sign, the lines are joined and the row is `:uncertain`.
+- A line also carries on a row whose last value overflowed, if it starts in a later column, as in `df`.
+- Pieces are joined with one space, even after a hyphen.
+- A blank line or a rule ends a row, but a page break doesn't.
+
+### Pages
+- Any line with exactly the headings' words is a repeated heading. If it's spaced differently, that page is measured by itself.
+- Above a repeated heading, lines that match the first title apart from digits are skipped. So are the lines since a form feed, if there's only one, or no more than that title had.
+- "Page 2", "Page 2 of 9" and "Page 2/9" are skipped if they stand apart from the rows.
+- A rule is a line of only `- = _ +` or drawn lines, with a stroke of three or more, or of two under the headings.
+- Totals and other footers are rows.
