@@ -1,11 +1,11 @@
 // Prints tables whose cells are known, the way that printf would, and reads them back.
 
 import random { Rng }
-import spacetable { Options, Row, parse }
+import spacetable { Options, Row, Table, parse }
 
 type Kind = number | word | phrase
 type Field { kind: Kind, width: Int, is_right: Bool }
-type Printer { fields: List<Field>, gutter: Int }
+type Printer { fields: List<Field>, names: List<Text>, gutter: Int }
 
 fn random_printer(edit rng: Rng, gutter: Int) -> Printer {
   fields = List.filled_by(rng.between(2, 6), _ => {
@@ -17,7 +17,7 @@ fn random_printer(edit rng: Rng, gutter: Int) -> Printer {
     }
   })
 
-  Printer { fields, gutter }
+  Printer { fields, names: List.filled_by(fields.size, index => "H{index}"), gutter }
 }
 
 fn random_value(edit rng: Rng, kind: Kind, width: Int) -> Text {
@@ -77,10 +77,8 @@ fn Printer.line(self, cells: [Text]) -> Text {
     .join(" ".repeat(@gutter))
 }
 
-fn Printer.names(self) -> List<Text> { List.filled_by(@fields.size, index => "H{index}") }
-
 fn Printer.print(self, rows: [List<Text>]) -> Text {
-  ([@names()] + rows).map(cells => @line(cells)).join("\n")
+  ([@names] + rows).map(cells => @line(cells)).join("\n")
 }
 
 fn texts(row: Row) -> List<Text> { row.cells.map(cell => cell.text) }
@@ -110,7 +108,7 @@ fn Printer.is_misread(self, row: Row, printed: [Text]) -> Bool {
 fn Printer.options(self) -> Options {
   Options {
     wrapping: :one_line_rows,
-    headings: if @gutter == 1 { :named(@names()) } else { :one_line },
+    headings: if @gutter == 1 { :named(@names) } else { :one_line },
   }
 }
 
@@ -157,4 +155,129 @@ test "a row that overflows is read correctly or flagged, and leaves the other ro
   // Flagging every row would pass the checks above, and so would a poor guess at a flagged one.
   expect 100 * correct >= 90 * table_count
   expect 100 * unflagged >= (if gutter == 1 { 45 } else { 80 }) * table_count
+}
+
+// Gives each column a name of one or two words, and widens its field if the name needs that.
+fn Printer.with_worded_names(self, edit rng: Rng) -> Printer {
+  var printer = copy self
+  for index in 0..@fields.size {
+    words = List.filled_by(rng.between(1, 2), _ => random_value(edit rng, :word, rng.between(2, 6)))
+    name = words.join(" ").upper_ascii()
+    printer.fields[index].width = max(@fields[index].width, name.size)
+    printer.names[index] = name
+  }
+
+  // The reader would give a number to a name that's used twice.
+  if Set.of(printer.names).size < @fields.size { @with_worded_names(edit rng) } else { printer }
+}
+
+type Entry { cells: List<Text>, is_long: Bool }
+
+// A table of 3 to 25 rows. One to three of them overflow, and the rest are more than half.
+type Report { printer: Printer, entries: List<Entry> }
+
+fn random_report(seed: Int, gutter: Int) -> Report {
+  var rng = random.new(seed)
+  narrow = random_printer(edit rng, gutter)
+  printer = narrow.with_worded_names(edit rng)
+  row_count = rng.between(3, 25)
+  long_count = min(rng.between(1, 3), (row_count - 1) / 2)
+
+  var entries = List.filled_by(row_count, index => {
+    if index < long_count {
+      return Entry { cells: printer.overflowing_row(edit rng), is_long: true }
+    }
+
+    Entry { cells: narrow.random_row(edit rng, 0.15), is_long: false }
+  })
+
+  rng.shuffle(edit entries)
+  Report { printer, entries }
+}
+
+fn Report.read(self) -> Table {
+  parse(@printer.print(@entries.map(entry => entry.cells)), Options { wrapping: :one_line_rows })
+}
+
+// Whether a reading of this report has the right names, and the right cells in each row that fits.
+fn Report.is_kept_by(self, table: Table) -> Bool {
+  table.layout.columns.map(column => column.name) == @printer.names
+    and every index, entry in @entries { entry.is_long or texts(table.rows[index]) == entry.cells }
+}
+
+fn Report.is_shown_by_rows_that_fit(self) -> Bool {
+  fitting = Report { ..self, entries: @entries.filter(entry => not entry.is_long) }
+  fitting.is_kept_by(fitting.read())
+}
+
+// Whether a row has some value that meets no word of the headings at either end of any of its own.
+fn Printer.is_out_of_line(self, cells: [Text]) -> Bool {
+  heading = " {@line(@names)} "
+  line = " {@line(cells)} "
+  var start = 1
+  for index, cell in cells {
+    end = start + max(cell.size, @fields[index].width)
+    lines_up = any at in start..min(end, heading.size - 1) {
+      line[at] != ' '
+        and heading[at] != ' '
+        and any side in [at - 1, at + 1] { line[side] == ' ' and heading[side] == ' ' }
+    }
+
+    if cell != "" and not lines_up { return true }
+    start = end + @gutter
+  }
+
+  false
+}
+
+const report_count = 3000
+
+test "rows that plainly overflow never change the columns, or the cells of the rows that fit" {
+  set_time_limit(120s)
+  gutter = each(2, 3)
+  var checked = 0
+  for seed in 0..report_count {
+    report = random_report(seed, gutter)
+    is_plain =
+      report.entries.all(entry => not entry.is_long or report.printer.is_out_of_line(entry.cells))
+    if not is_plain or not report.is_shown_by_rows_that_fit() { continue }
+
+    table = report.read()
+    expect report.is_kept_by(table)
+    for index, entry in report.entries {
+      expect not report.printer.is_misread(table.rows[index], entry.cells)
+    }
+
+    checked += 1
+  }
+
+  expect 3 * checked > report_count
+}
+
+// This takes in the long rows that look like rows that fit, and keeps README.md's figures true.
+test "any overflow seldom changes the columns, or gets a row misread with no flag" {
+  set_time_limit(120s)
+  (gutter, tables_per_spoiled, rows_per_misread) = each((1, 100, 50), (2, 400, 300))
+  var tables = 0, spoiled = 0, long_rows = 0, misread = 0
+  for seed in 0..report_count {
+    report = random_report(seed, gutter)
+    if not report.is_shown_by_rows_that_fit() { continue }
+    tables += 1
+    table = report.read()
+    if not report.is_kept_by(table) {
+      spoiled += 1
+      continue
+    }
+
+    for index, entry in report.entries {
+      if not entry.is_long { continue }
+      long_rows += 1
+      row = table.rows[index]
+      if row.fit != :uncertain and texts(row) != entry.cells { misread += 1 }
+    }
+  }
+
+  expect 10 * tables > 9 * report_count
+  expect spoiled * tables_per_spoiled <= tables
+  expect misread * rows_per_misread <= long_rows
 }
