@@ -1,9 +1,7 @@
 # Notes
 
 ## Open questions about the spec
-- Is a line with a blank first cell a row of its own, or the rest of the row above? The spec asks for both empty cells and wrapped rows, and the text doesn't always say which it has. The reader joins only text that looks wrapped (see below), and the caller can overrule it.
-- Should a row be flagged when it could be an overflow, but also reads as a row that fits perfectly? It isn't, since that would flag every full value that ends one space before the next column.
-- Should the reader find the headings under a title by itself? It doesn't, because a wrong guess would drop rows. The caller gives their line or their names.
+- What if a column's only value is in a row that overflows, and its heading is one space from the next? Rows that overflow mustn't change the columns, and yet a column with one value is a column. The reader keeps it if that row would otherwise have a wide gap inside a cell. If not, the two headings are one name, as the other rows show.
 
 ## Rules that must always hold
 1. An empty cell never shifts later values into the wrong column.
@@ -12,6 +10,7 @@
 4. A row whose overflow could be read in more than one way is flagged.
 5. A cell's positions point at its text in the input.
 6. No line vanishes: it's blank, or part of a row, or listed as skipped.
+7. A few rows that plainly overflow never change the columns, or the cells of the rows that fit. README.md says what's plain, and where the reader falls short.
 
 ## Other rules
 ### Text
@@ -22,12 +21,15 @@
 
 ### Headings
 - Words that are two or more spaces apart name different columns. At one space, the rows decide, and with no rows the words are one name.
+- The reader doesn't look for the headings under a title. The caller gives their line or their names.
 - An underline with a stroke for each column overrules both.
 - A first column with values but no heading has the name "".
 - A name that's used again gets a number, as in "bytes (2)".
 
 ### Overflow
 - A reading is plausible if each value is between its usual place and as far right as earlier values could have pushed it, has no run of spaces inside, and is a number if its column has only numbers.
+- A row that fits perfectly isn't flagged, even if it could also be an overflow.
+- Rows that overflow are left out of the inference only if as many rows then line up. That goes for named headings too, and for a page that's measured again.
 - The first and last columns reach to the ends of the line.
 - With a reused layout, a value that's wider than any seen before counts as overflow.
 

@@ -5,7 +5,8 @@ pub module
 import json { Json }
 import ./reader/cells
 import ./reader/columns { are_in_order }
-import ./reader/headings { Heading }
+import ./reader/fitting { Draft, infer_from_fitting }
+import ./reader/headings { Heading, stacks_of }
 import ./reader/lines { Line, split_lines }
 import ./reader/measuring { Label, measure }
 import ./reader/pages { HeadingLines, Pages, Section, find_headings, split_pages, worded_lines }
@@ -131,24 +132,31 @@ fn labels_of(heading: Heading, printed: HeadingLines) -> List<Label> fails Probl
 
 fn infer_layout(section: Section, options: Options) -> Layout fails Problem {
   printed = section.heading else panic("the text began with a heading")
-  body = section.body()
-  var heading = match options.headings {
-    :one_line | :stacked(_) => Heading.infer(printed, body)
-    :named(names) => Heading.of_names(names)
-  }
+  draft = infer_from_fitting(stacks_of(printed), section.body(), body => {
+    var heading = match options.headings {
+      :one_line | :stacked(_) => Heading.infer(printed, body)
+      :named(names) => Heading.of_names(names)
+    }
 
-  heading.add_label_column(printed, body)
-  measured = measure(labels_of(heading, printed), body)
-  if options.wrapping.unknown_name(measured) is some(name) { fail :no_such_column(name) }
-  Layout { columns: measured, heading, wrapping: options.wrapping }
+    heading.add_label_column(printed, body)
+    Draft { columns: measure(labels_of(heading, printed), body), heading }
+  })
+
+  if options.wrapping.unknown_name(draft.columns) is some(name) { fail :no_such_column(name) }
+  Layout { columns: draft.columns, heading: draft.heading, wrapping: options.wrapping }
 }
 
 // Returns this layout with its columns where a section has them.
 fn Layout.fitted_to(self, section: Section) -> Layout fails Problem {
-  var labels = labels_of(@heading, section.heading else return self)
+  printed = section.heading else return self
+  var labels = labels_of(@heading, printed)
   if labels.map(label => label.span) == @columns.map(column => column.heading) { return self }
   for index, column in @columns { labels[index].name = column.name }
-  Layout { ..self, columns: measure(labels, section.body()) }
+  draft = infer_from_fitting(stacks_of(printed), section.body(), body => {
+    Draft { heading: @heading, columns: measure(labels, body) }
+  })
+
+  Layout { ..self, columns: draft.columns }
 }
 
 fn Layout.read_pages(self, found: Pages) -> Table fails Problem {

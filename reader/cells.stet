@@ -82,11 +82,14 @@ fn are_all_inside(words: [Word], runs: [Run], columns: [Column]) -> Bool {
   }
 }
 
+pub fn has_wide_gap(line: Line, run: Run) -> Bool {
+  any word in run.first + 1..run.end { not line.is_tight_before(word) }
+}
+
 // Whether a cell's value has moved off its column's edge, or has taken in a later value.
 pub fn is_out_of_line(line: Line, run: Run, column: Column) -> Bool {
   value = run.span(line.words) else return false
-  column.displacement(value) != 0
-    or any word in run.first + 1..run.end { not line.is_tight_before(word) }
+  column.displacement(value) != 0 or has_wide_gap(line, run)
 }
 
 // Every word may be inside some column, and yet the space on a narrow channel may really be part of
@@ -112,6 +115,14 @@ pub fn has_doubtful_split(line: Line, runs: [Run], columns: [Column]) -> Bool {
   }
 
   false
+}
+
+// Whether a line is aligned, and each of its values keeps to its column's edge.
+pub fn fits_tidily(line: Line, columns: [Column]) -> Bool {
+  runs = deal_by_position(line.words, columns)
+  are_all_inside(line.words, runs, columns)
+    and not has_doubtful_split(line, runs, columns)
+    and every index, run in runs { not is_out_of_line(line, run, columns[index]) }
 }
 
 // Text over an empty cell may be that cell's value, run together with its neighbor's.

@@ -11,7 +11,7 @@ pub data HeadingWord { text: Text, column: Size }
 pub data Heading { lines: List<List<HeadingWord>> }
 
 // Returns the positions that a heading's words take up. Words that are stacked count as one.
-fn stacks_of(printed: HeadingLines) -> List<Span> {
+pub fn stacks_of(printed: HeadingLines) -> List<Span> {
   var stacks = List<Span>()
   for span in printed.lines.flat_map(line => line.spans()).sorted_by(span => span.start) {
     if stacks.last() is some(last) and span.start <= last.end {

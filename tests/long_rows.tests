@@ -1,6 +1,6 @@
 // A few rows that overflow mustn't change the columns that the other rows show.
 
-import spacetable { parse }
+import spacetable { Options, parse }
 import ./helpers { show }
 
 const part_headings = "PART    DESCRIPTION       UNIT PRICE  BIN\n"
@@ -92,4 +92,57 @@ test "a column with a value in only one row is still a column" {
     B2|Flat washer zinc|box|0.10|7
     C3|Spring||12.00|4
     """
+}
+
+test "a column with one value survives another row's overflow" {
+  table = parse(boxed_parts + "\nD4      Brass compression ring        0.75  9")
+  expect table.layout.columns == parse(boxed_parts).layout.columns
+}
+
+test "a column survives if its one value is in the row that overflows" {
+  text = """
+    PART  UNIT PRICE  BIN  NOTE
+    A1          4.50  12   ok
+    B2    box   0.10  123456789  ok
+    C3         12.00  4    low
+    """
+  expect show(parse(text)) == """
+    PART|UNIT|PRICE|BIN|NOTE
+    A1||4.50|12|ok
+    B2|box|0.10|123456789|ok (overflowed)
+    C3||12.00|4|low
+    """
+}
+
+test "a long value that pushes nothing after it leaves the columns alone too" {
+  (fitting, long) = each(
+    ("SERIAL NUMBER STATUS\nA1001         up\nA1002         down", "A1003-REPLACEMENT up"),
+    ("PART  UNIT PRICE\nA1          4.50\nB2          0.10", "WASHER-M10"),
+    ("QTY NOTE\n  7\n 82", "123456"),
+  )
+  expect parse("{fitting}\n{long}").layout.columns == parse(fitting).layout.columns
+}
+
+const stock = """
+  ITEM               IN STOCK  BIN
+  hex bolt       898578313649  12
+  nut               551444679  7
+  washer                  243  4
+  spring                    1  31
+
+  """
+
+test "long rows that agree with each other don't move a channel, however the names are known" {
+  text = stock + "pan head screw, 6     926313738  9\n".repeat(3)
+  moved = parse(stock.replace("  ", "   ")).layout
+  named = Options { headings: :named(["ITEM", "IN STOCK", "BIN"]) }
+  for table in [parse(text), parse(text, named), moved.parse(text)] {
+    expect table.layout.columns == parse(stock).layout.columns
+    expect table.rows[..4] == parse(stock).rows
+  }
+}
+
+test "a centered value that's wider than the rest isn't overflow" {
+  expect show(parse("ID  RUN STATE\n1       y\n2    stopped\n3       n"))
+    == "ID|RUN STATE\n1|y\n2|stopped\n3|n"
 }
