@@ -46,8 +46,7 @@ fn find_divider(left: Span, right: Span, lines: [read Line]) -> Int {
   open = stretches.filter(each => each.crossings.phrases == 0).map(each => each.span)
 
   // Values that line up with a heading show where the channel should be, even if some cross it.
-  left_edges = count_edges(left, lines)
-  right_edges = count_edges(right, lines)
+  [left_edges, right_edges] = count_edges([left, right], lines) else panic("there are two")
   if right_edges.is_flush_left() {
     is_clear = stretches[stretches.size - 1].crossings.words == 0
     return if not is_clear and open.last() is some(last) { last.end - 1 } else { right.start - 1 }

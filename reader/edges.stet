@@ -13,23 +13,28 @@ pub data Edges {
   tight_ends: Int = 0,
 }
 
-pub fn count_edges(heading: Span, lines: [read Line]) -> Edges {
-  var edges = Edges {}
+fn Edges.add_line(edit self, heading: Span, line: Line) {
+  if not line.has_text_in(heading) { return }
+  @filled += 1
+
+  first = line.first_word_past(heading.start)
+  if line.words[first].span.start == heading.start {
+    @starts += 1
+    if not line.is_tight_before(first) { @padded_starts += 1 }
+  }
+
+  last = line.first_word_past(heading.end - 1)
+  if line.words.get(last)?.span.end == heading.end {
+    @ends += 1
+    if line.is_tight_before(last + 1) { @tight_ends += 1 }
+  }
+}
+
+// Counts for all the headings in one pass, since fetching a line costs more than looking at it.
+pub fn count_edges(headings: [Span], lines: [read Line]) -> List<Edges> {
+  var edges = List.filled(headings.size, Edges {})
   for line in lines {
-    if not line.has_text_in(heading) { continue }
-    edges.filled += 1
-
-    first = line.first_word_past(heading.start)
-    if line.words[first].span.start == heading.start {
-      edges.starts += 1
-      if not line.is_tight_before(first) { edges.padded_starts += 1 }
-    }
-
-    last = line.first_word_past(heading.end - 1)
-    if line.words.get(last)?.span.end == heading.end {
-      edges.ends += 1
-      if line.is_tight_before(last + 1) { edges.tight_ends += 1 }
-    }
+    for index, heading in headings { edges[index].add_line(heading, line) }
   }
 
   edges

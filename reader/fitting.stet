@@ -28,14 +28,15 @@ fn meets_heading(line: Line, starts: Set<Int>, ends: Set<Int>) -> Bool {
 // Returns the stretches that no word of a row should cover, going by the heading's words.
 fn find_barriers(words: [Span], lines: [read Line]) -> List<Span> {
   var barriers = List<Span>()
-  for index, word in words {
+  for index, edges in count_edges(words, lines) {
+    word = words[index]
+
     // Words that are well apart name different columns, so no value is under both.
     if words.get(index - 1) is some(before) and word.start > before.end + 1 {
       barriers.push(Span { start: before.end - 1, end: word.start + 1 })
     }
 
     // It takes some padding to tell an edge from a space that a few phrases have in common.
-    edges = count_edges(word, lines)
     if edges.is_flush_left() and edges.padded_starts > 0 {
       barriers.push(Span { start: word.start - 1, end: word.start })
     } else if edges.is_flush_right() and edges.tight_ends < edges.ends {

@@ -88,7 +88,7 @@ fn counts_out_apart(index: Int, word_count: Int, lines: [read Line]) -> Bool {
 
 // Returns a verdict on the gap before each word. The first is `wide`.
 fn judge_gaps(words: [Span], lines: [read Line]) -> List<Verdict> {
-  edges = words.map(word => count_edges(word, lines))
+  edges = count_edges(words, lines)
   var verdicts = List.filled_by(words.size, index => {
     if index == 0 or words[index].start > words[index - 1].end + 1 { return Verdict.wide }
     if edges[index - 1].filled == 0 or edges[index].filled == 0 { return Verdict.together }
