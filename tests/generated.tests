@@ -257,7 +257,7 @@ test "rows that plainly overflow never change the columns, or the cells of the r
 // This takes in the long rows that look like rows that fit, and keeps README.md's figures true.
 test "any overflow seldom changes the columns, or gets a row misread with no flag" {
   set_time_limit(120s)
-  (gutter, tables_per_spoiled, rows_per_misread) = each((1, 100, 50), (2, 400, 300))
+  (gutter, tables_per_spoiled, rows_per_misread) = each((1, 150, 70), (2, 1000, 600))
   var tables = 0, spoiled = 0, long_rows = 0, misread = 0
   for seed in 0..report_count {
     report = random_report(seed, gutter)
