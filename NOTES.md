@@ -20,8 +20,8 @@
 - Text with a terminal escape code, such as a color, is refused.
 
 ### Headings
-- Words that are two or more spaces apart name different columns. At one space, the rows decide, and with no rows the words are one name.
 - The reader doesn't look for the headings under a title. The caller gives their line or their names.
+- Words that are two or more spaces apart name different columns. At one space, the rows decide, and with no rows the words are one name.
 - An underline with a stroke for each column overrules both.
 - A first column with values but no heading has the name "".
 - A name that's used again gets a number, as in "bytes (2)".
@@ -29,7 +29,7 @@
 ### Overflow
 - A reading is plausible if each value is between its usual place and as far right as earlier values could have pushed it, has no run of spaces inside, and is a number if its column has only numbers.
 - A row that fits perfectly isn't flagged, even if it could also be an overflow.
-- Rows that overflow are left out of the inference only if as many rows then line up. That goes for named headings too, and for a page that's measured again.
+- Rows that overflow are left out of the inference only if at least as many rows then line up. That goes for named headings too, and for a page that's measured again.
 - The first and last columns reach to the ends of the line.
 - With a reused layout, a value that's wider than any seen before counts as overflow.
 
