@@ -1,0 +1,104 @@
+// Amounts that line up at their decimal point fit their column, whatever sticks out after it.
+
+import spacetable { parse }
+import ./helpers { show }
+
+test "a trailing minus doesn't split a heading" {
+  text = """
+    PART    UNIT PRICE       TOTAL
+    A1           8.50-       8.00
+    B2          36.00      123.00-
+    C3           6.00   46,272.00
+    """
+  expect show(parse(text)) == """
+    PART|UNIT PRICE|TOTAL
+    A1|8.50-|8.00
+    B2|36.00|123.00-
+    C3|6.00|46,272.00
+    """
+}
+
+const ledger = """
+  ACCOUNT  NAME           OPENING      MOVEMENT
+  1001     Cash         33,482.50      3,802.50
+  1002     Bank             84.00          6.50
+  1100     Debtors       8,909.00          4.50CR
+  2001     Creditors     2,615.00CR   58,306.00CR
+  2100     Sales tax         4.00         22.50
+  """
+
+test "a CR past the end of its heading isn't overflow" {
+  expect show(parse(ledger)) == """
+    ACCOUNT|NAME|OPENING|MOVEMENT
+    1001|Cash|33,482.50|3,802.50
+    1002|Bank|84.00|6.50
+    1100|Debtors|8,909.00|4.50CR
+    2001|Creditors|2,615.00CR|58,306.00CR
+    2100|Sales tax|4.00|22.50
+    """
+}
+
+test "brackets aren't overflow" {
+  text = """
+    ACCOUNT   OWNER         BALANCE
+    1001      east          (322.50)
+    1002      north            2.50
+    1003      east           267.50
+    1004                 (24,324.00)
+    1005      south       76,089.00
+    1006      west            66.00
+    """
+  expect show(parse(text)) == """
+    ACCOUNT|OWNER|BALANCE
+    1001|east|(322.50)
+    1002|north|2.50
+    1003|east|267.50
+    1004||(24,324.00)
+    1005|south|76,089.00
+    1006|west|66.00
+    """
+}
+
+test "numbers with and without decimals stay in their columns" {
+  text = """
+    ITEM        WEIGHT  GRADE         COST
+    bolt         92                 388.50
+    nut          26.50  coarse        9.25
+    washer    3,492     fine        555
+    spring       26     coarse        2
+    rivet         7.75                6
+    """
+  expect show(parse(text)) == """
+    ITEM|WEIGHT|GRADE|COST
+    bolt|92||388.50
+    nut|26.50|coarse|9.25
+    washer|3,492|fine|555
+    spring|26|coarse|2
+    rivet|7.75||6
+    """
+}
+
+test "a long name in a ledger is flagged, and leaves the other rows alone" {
+  table = parse(ledger + "\n3001     Retained earnings        9.00CR       12.00")
+  expect table.layout == parse(ledger).layout and table.rows[..5] == parse(ledger).rows
+  expect table.rows[5].cells.map(cell => cell.text)
+    == ["3001", "Retained earnings", "9.00CR", "12.00"]
+  expect table.rows[5].fit != :aligned
+}
+
+test "a ledger's layout reads a later credit" {
+  expect show(parse(ledger).layout.parse_rows("2200     Wages due       306.50CR       18.00"))
+    == "ACCOUNT|NAME|OPENING|MOVEMENT\n2200|Wages due|306.50CR|18.00"
+}
+
+test "a number that really is too long overflows" {
+  text = """
+    ITEM     QTY  BIN
+    bolt      40  A12
+    nut      125  B7
+    spring     3  C4
+    rivet   123456  D9
+    """
+  expect show(parse(text))
+    == "ITEM|QTY|BIN\nbolt|40|A12\nnut|125|B7\nspring|3|C4\nrivet|123456|D9 (overflowed)"
+}
