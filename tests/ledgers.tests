@@ -1,0 +1,196 @@
+// Prints ledgers whose cells are known, with amounts lined up at the point, and reads them back.
+
+import random { Rng }
+import spacetable { Options, Row, Table, parse }
+
+table Sign | before: Str | after: Str {
+  unsigned | ""          | ""
+  minus    | ""          | "-"
+  plus     | ""          | "+"
+  credit   | ""          | "CR"
+  debit    | ""          | "DR"
+  brackets | "("         | ")"
+}
+
+// A field has `width` positions for text, or for what comes before an amount's point. An amount
+// then has room for its decimals and its sign. The heading ends `overhang` positions after `width`.
+type Style { digits: Int, decimals: Int, is_ragged: Bool, sign: Sign, overhang: Int }
+type Field { name: Text, width: Int, style: Style? }
+
+// A value, and how it's padded when it's printed.
+type Entry { text: Text, padded: Text }
+
+fn Style.tail_room(self) -> Int {
+  (if @decimals > 0 { @decimals + 1 } else { 0 }) + @sign.after.size
+}
+
+fn random_run(edit rng: Rng, alphabet: Str, size: Int) -> Text {
+  var text = ""
+  for _ in 0..size { text.push_char(Char(alphabet[rng.below(alphabet.size)])) }
+  text
+}
+
+fn random_field(edit rng: Rng, index: Int, is_amount: Bool) -> Field {
+  var name = random_run(edit rng, "ABCDEF", rng.between(1, 6)) + "{index}"
+  if rng.chance(0.4) {
+    name = "{random_run(edit rng, "ABCDEF", rng.between(2, 6))} {name}"
+  }
+
+  if not is_amount {
+    return Field { name, width: max(name.size, rng.between(4, 12)), style: none }
+  }
+
+  var style = Style {
+    digits: rng.between(2, 6),
+    decimals: [0, 1, 2, 2, 2, 3][rng.below(6)],
+    is_ragged: rng.chance(0.4),
+    sign: Sign.all[rng.below(Sign.all.size)],
+    overhang: 0,
+  }
+
+  // The heading ends over the sign, the last decimal or the last whole digit.
+  style.overhang = [style.tail_room(), style.tail_room() - style.sign.after.size, 0][rng.below(3)]
+  widest = 10.pow(style.digits - 1).with_commas().size + style.sign.before.size
+  Field { name, width: max(widest, name.size - style.overhang) + rng.below(3), style }
+}
+
+fn Field.heading(self) -> Text {
+  style = @style else return @name.pad_end(@width)
+  @name.pad_start(@width + style.overhang).pad_end(@width + style.tail_room())
+}
+
+fn Field.words(self, edit rng: Rng, size: Int) -> Entry {
+  var text = random_run(edit rng, "abcdef", size)
+  if size > 4 and rng.chance(0.3) { text = "{text[..size - 3]} {text[size - 2..]}" }
+  Entry { text, padded: text.pad_end(@width) }
+}
+
+fn Field.amount(self, edit rng: Rng, style: Style, whole: Str) -> Entry {
+  sign = if rng.chance(0.3) { style.sign } else { Sign.unsigned }
+  decimals = if style.is_ragged { rng.between(0, style.decimals) } else { style.decimals }
+  head = "{sign.before}{whole}"
+  tail = "{if decimals > 0 { "." } else { "" }}{random_run(edit rng, "0259", decimals)}{sign.after}"
+  Entry { text: head + tail, padded: head.pad_start(@width) + tail.pad_end(style.tail_room()) }
+}
+
+fn Field.fitting(self, edit rng: Rng) -> Entry {
+  style = @style else return @words(edit rng, rng.between(1, @width))
+  lowest = 10.pow(rng.below(style.digits))
+  @amount(edit rng, style, rng.between(lowest, 10 * lowest - 1).with_commas())
+}
+
+fn Field.too_long(self, edit rng: Rng) -> Entry {
+  style = @style else return @words(edit rng, @width + rng.between(1, 12))
+  @amount(edit rng, style, random_run(edit rng, "1234", @width + rng.between(1, 4)))
+}
+
+type Ledger { fields: List<Field>, gutter: Int, rows: List<List<Entry>> }
+
+// Any cell but the first may be empty.
+fn Ledger.fitting_row(self, edit rng: Rng) -> List<Entry> {
+  List.filled_by(@fields.size, index => {
+    field = @fields[index]
+    if index == 0 or rng.chance(0.8) { return field.fitting(edit rng) }
+    Entry { text: "", padded: " ".repeat(field.heading().size) }
+  })
+}
+
+// The last column has no end, so it's one of the others that overflows.
+fn Ledger.long_row(self, edit rng: Rng) -> List<Entry> {
+  var row = @fitting_row(edit rng)
+  index = rng.below(@fields.size - 1)
+  row[index] = @fields[index].too_long(edit rng)
+  row
+}
+
+fn random_ledger(edit rng: Rng, gutter: Int) -> Ledger {
+  fields = List.filled_by(rng.between(2, 6), index => {
+    is_amount = index > 0 and rng.chance(0.7)
+    random_field(edit rng, index, is_amount)
+  })
+
+  blank = Ledger { fields, gutter, rows: [] }
+  Ledger { ..blank, rows: List.filled_by(rng.between(3, 25), _ => blank.fitting_row(edit rng)) }
+}
+
+fn Ledger.line(self, row: [Entry]) -> Text {
+  row.map(entry => entry.padded).join(" ".repeat(@gutter))
+}
+
+fn Ledger.read(self) -> Table {
+  headings = @fields.map(field => field.heading()).join(" ".repeat(@gutter))
+  parse(([headings] + @rows.map(row => @line(row))).join("\n"), Options {})
+}
+
+// Amounts that stop before a heading's last word look just like a column beside an empty one.
+fn Ledger.has_ambiguous_heading(self) -> Bool {
+  any index, field in @fields {
+    field.style is not none
+      and field.heading().trim_end().find_last(' ') is some(space)
+      and field.name.has(' ')
+      and @rows.all(row => row[index].padded[space..].is_blank())
+  }
+}
+
+fn has_cells(row: Row, entries: [Entry]) -> Bool {
+  row.cells.map(cell => cell.text) == entries.map(entry => entry.text)
+}
+
+// Whether a table has this ledger's names, and starts with its rows, all of them aligned.
+fn Ledger.is_kept_by(self, table: Table) -> Bool {
+  table.layout.columns.map(column => column.name) == @fields.map(field => field.name)
+    and every index, row in @rows {
+      has_cells(table.rows[index], row) and table.rows[index].fit == :aligned
+    }
+}
+
+const ledger_count = 3000
+
+test "a ledger in which everything fits is read exactly, and no row is flagged" {
+  set_time_limit(120s)
+  gutter = each(2, 3)
+  var checked = 0
+  for seed in 0..ledger_count {
+    var rng = random.new(seed)
+    ledger = random_ledger(edit rng, gutter)
+    if ledger.has_ambiguous_heading() { continue }
+    expect ledger.is_kept_by(ledger.read())
+    checked += 1
+  }
+
+  expect 100 * checked > 98 * ledger_count
+}
+
+// These ceilings keep README.md's figures true.
+test "with one space between columns, a ledger that fits is seldom misread or flagged" {
+  set_time_limit(120s)
+  var spoiled = 0
+  for seed in 0..ledger_count {
+    var rng = random.new(seed)
+    ledger = random_ledger(edit rng, 1)
+    if not ledger.is_kept_by(ledger.read()) { spoiled += 1 }
+  }
+
+  expect spoiled * 70 <= ledger_count
+}
+
+test "a long row seldom spoils a ledger's other rows, or is misread with no flag" {
+  set_time_limit(120s)
+  var spoiled = 0, misread = 0
+  for seed in 0..ledger_count {
+    var rng = random.new(seed)
+    ledger = random_ledger(edit rng, 2)
+    if ledger.has_ambiguous_heading() { continue }
+    long = ledger.long_row(edit rng)
+    table = Ledger { ..ledger, rows: ledger.rows + [long] }.read()
+    found = table.rows[ledger.rows.size]
+    if not ledger.is_kept_by(table) {
+      spoiled += 1
+    } else if found.fit != :uncertain and not has_cells(found, long) {
+      misread += 1
+    }
+  }
+
+  expect spoiled * 600 <= ledger_count
+  expect misread * 600 <= ledger_count
+}
