@@ -1,7 +1,7 @@
 # Notes
 
 ## Open questions about the spec
-- What if a column's only value is in a row that overflows, and its heading is one space from the next? Rows that overflow mustn't change the columns, and yet a column with one value is a column. The reader keeps it if that row would otherwise have a wide gap inside a cell. If not, the two headings are one name, as the other rows show.
+None.
 
 ## Rules that must always hold
 1. An empty cell never shifts later values into the wrong column.
@@ -11,6 +11,7 @@
 5. A cell's positions point at its text in the input.
 6. No line vanishes: it's blank, or part of a row, or listed as skipped.
 7. A few rows that plainly overflow never change the columns, or the cells of the rows that fit. README.md says what's plain, and where the reader falls short.
+8. Amounts that line up and fit aren't taken for overflow.
 
 ## Other rules
 ### Text
@@ -26,10 +27,17 @@
 - A first column with values but no heading has the name "".
 - A name that's used again gets a number, as in "bytes (2)".
 
+### Amounts
+- An amount is one word that starts like a number and ends with a digit, or with a digit and a sign. So `80%`, `1.5G` and `4.50cr` aren't amounts, and `)` is a sign only if the word has a `(`.
+- A column has a point if most of its values are amounts that share it, and no more of them share an edge or a center. The heading votes too.
+- A value on its column's edge is in line even if it's off the point, as a plain 0 under 4.50 may be.
+- A word that isn't an amount, in a column where only amounts line up, casts doubt on its row if it's one space after a column of text.
+
 ### Overflow
 - A reading is plausible if each value is between its usual place and as far right as earlier values could have pushed it, has no run of spaces inside, and is a number if its column has only numbers.
 - A row that fits perfectly isn't flagged, even if it could also be an overflow.
 - Rows that overflow are left out of the inference only if at least as many rows then line up. That goes for named headings too, and for a page that's measured again.
+- A column whose only value is in a row that overflows, and whose heading is one space from the next, is kept if that row would otherwise have a wide gap inside a cell. If not, the two headings are one name.
 - The first and last columns reach to the ends of the line.
 - With a reused layout, a value that's wider than any seen before counts as overflow.
 

@@ -1,6 +1,6 @@
 // Shares out the words of one line among the columns.
 
-import ./columns { Column, is_inside }
+import ./columns { Column, Value, is_inside }
 import ./lines { Line, Span, Word }
 import ./overflow { guess_owners }
 
@@ -22,6 +22,10 @@ pub fn Run.size(self) -> Int { @end - @first }
 pub fn Run.span(self, words: [Word]) -> Span? {
   if @size() == 0 { return none }
   Span { start: words[@first].span.start, end: words[@end - 1].span.end }
+}
+
+pub fn Run.value(self, line: Line) -> Value? {
+  if @size() == 0 { none } else { Value.of(line, @first, @end) }
 }
 
 // Returns where these words start and end in their line, in bytes, or none if the cell is empty.
@@ -86,10 +90,15 @@ pub fn has_wide_gap(line: Line, run: Run) -> Bool {
   any word in run.first + 1..run.end { not line.is_tight_before(word) }
 }
 
-// Whether a cell's value has moved off its column's edge, or has taken in a later value.
+// Whether a cell's value has moved off its column's edge or point, or has taken in a later value.
 pub fn is_out_of_line(line: Line, run: Run, column: Column) -> Bool {
-  value = run.span(line.words) else return false
-  column.displacement(value) != 0 or has_wide_gap(line, run)
+  value = run.value(line) else return false
+  column.shift_of(value) != 0 or has_wide_gap(line, run)
+}
+
+// Whether a cell has something other than an amount, in a column where only amounts line up.
+fn is_stray(line: Line, run: Run, column: Column) -> Bool {
+  column.point is not none and run.value(line) is some(value) and not column.has_place_for(value)
 }
 
 // Every word may be inside some column, and yet the space on a narrow channel may really be part of
@@ -110,14 +119,18 @@ pub fn has_doubtful_split(line: Line, runs: [Run], columns: [Column]) -> Bool {
       may_be_pushed = true
     }
 
-    if may_be_pushed and is_out_of_line(line, run, columns[index]) { return true }
+    if may_be_pushed
+        and (is_out_of_line(line, run, columns[index]) or is_stray(line, run, columns[index])) {
+      return true
+    }
+
     previous = index
   }
 
   false
 }
 
-// Whether a line is aligned, and each of its values keeps to its column's edge.
+// Whether a line is aligned, and each of its values keeps to its column's edge or point.
 pub fn fits_tidily(line: Line, columns: [Column]) -> Bool {
   runs = deal_by_position(line.words, columns)
   are_all_inside(line.words, runs, columns)

@@ -27,6 +27,3 @@ test "the last column runs to the end of the line" {
 test "a word that runs into an empty cell stays whole, and is flagged" {
   expect word_counts("abcdefgh    d") == ([1, 0, 1], :uncertain)
 }
-
-expect columns.looks_like_number(each("7", "-3.50", "$12", "(40)", "80%", ".5", "10:45"))
-expect not columns.looks_like_number(each("", "-", "n/a", "v2"))

@@ -58,7 +58,7 @@ fn find_divider(left: Span, right: Span, lines: [read Line]) -> Int {
     return if not is_always_followed and open.first() is some(first) {
       first.start
     } else {
-      left.end
+      min(left_edges.end_of(left), right.start - 1)
     }
   }
 

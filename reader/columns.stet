@@ -1,6 +1,6 @@
 // What is known about a column, and how to tell whether a value sits properly in it.
 
-import ./lines { Span }
+import ./lines { Line, Span }
 
 // A column is `unknown` if it has no values, or if most of them don't line up with each other.
 pub type Alignment = left | right | center | unknown
@@ -16,6 +16,15 @@ pub data Column {
   alignment: Alignment,
   edge: Int,  // Where the values end if they're aligned right, and otherwise where they start.
   content: Content,
+  point: Int? = none,  // Where its amounts have their decimal point, or would, if they agree.
+}
+
+// Some words of a line that are taken as one value. It has a point only if it's one amount.
+pub data Value { span: Span, point: Int? }
+
+pub fn Value.of(line: Line, first: Int, end: Int) -> Value {
+  span = Span { start: line.words[first].span.start, end: line.words[end - 1].span.end }
+  Value { span, point: if end == first + 1 { line.point_of(line.words[first]) } else { none } }
 }
 
 // How far a value is to the right of where it should line up. It's 0 if there's no edge to go by.
@@ -27,18 +36,34 @@ pub fn Column.displacement(self, value: Span) -> Int {
   }
 }
 
+internal fn Column.has_edge(self) -> Bool { @alignment is :left | :right }
+
+fn Column.past_point(self, value: Value) -> Int? { (try value.point) - (try @point) }
+
+// Whether a value has an edge or a point to line up with.
+internal fn Column.has_place_for(self, value: Value) -> Bool {
+  @has_edge() or @past_point(value) is not none
+}
+
+// How far a value is to the right of its place. An amount goes by its point, unless it's on the
+// edge, as a plain 0 under 4.50 may be. `push` is how far earlier values may have moved it.
+internal fn Column.shift_of(self, value: Value, push: Int = 0) -> Int {
+  past_edge = @displacement(value.span)
+  if @has_edge() and (past_edge == 0 or past_edge == push) { return past_edge }
+  @past_point(value) else past_edge
+}
+
+// Whether a value was too wide to line up, and so sticks out on the right.
+internal fn Column.is_overfilled_by(self, value: Value, push: Int = 0) -> Bool {
+  (@alignment == :right or @past_point(value) is not none)
+    and value.span.start <= @extent.start + push
+    and @shift_of(value) > 0
+}
+
 // Whether a span lies inside a column. The outer columns reach to the ends of the line.
 pub fn is_inside(span: Span, columns: [Column], index: Int) -> Bool {
   (index == 0 or columns[index].extent.start <= span.start)
     and (index == columns.size - 1 or span.end <= columns[index].extent.end)
-}
-
-pub fn looks_like_number(word: Str) -> Bool {
-  for char in word.chars {
-    if char is not '+' | '-' | '(' | '.' | '$' | '£' | '€' | '¥' { return char.is_digit() }
-  }
-
-  false
 }
 
 // Whether the columns run from left to right, with a channel between each two.
@@ -46,6 +71,7 @@ pub fn are_in_order(columns: [Column]) -> Bool {
   columns.all(
     column => 0 <= column.extent.start <= column.edge <= column.extent.end <= Size.largest()
   )
+    and columns.all(column => column.point is not some(point) or 0 <= point <= column.extent.end)
     and every index in 1..columns.size {
       columns[index - 1].extent.end < columns[index].extent.start
     }

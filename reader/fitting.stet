@@ -12,11 +12,13 @@ import ./lines { Line, Span }
 // What some lines show: which of the heading's words belong together, and where each column lies.
 pub data Draft { heading: Heading, columns: List<Column> }
 
-// Whether each phrase has a word that starts or ends where one of the heading's does.
-fn meets_heading(line: Line, starts: Set<Int>, ends: Set<Int>) -> Bool {
+// Whether each phrase has a word that starts or ends where one of the heading's does, or that has
+// its point where the amounts under the heading do.
+fn meets_heading(line: Line, starts: Set<Int>, ends: Set<Int>, points: Set<Int>) -> Bool {
   var has_met = false
   for index, word in line.words {
     if starts.has(word.span.start) or ends.has(word.span.end) { has_met = true }
+    if not has_met and line.point_of(word) is some(point) { has_met = points.has(point) }
     if line.is_tight_before(index + 1) { continue }
     if not has_met { return false }
     has_met = false
@@ -40,7 +42,8 @@ fn find_barriers(words: [Span], lines: [read Line]) -> List<Span> {
     if edges.is_flush_left() and edges.padded_starts > 0 {
       barriers.push(Span { start: word.start - 1, end: word.start })
     } else if edges.is_flush_right() and edges.tight_ends < edges.ends {
-      barriers.push(Span { start: word.end, end: word.end + 1 })
+      end = edges.end_of(word)
+      barriers.push(Span { start: end, end: end + 1 })
     }
   }
 
@@ -57,7 +60,11 @@ fn has_word_over(line: Line, span: Span) -> Bool {
 fn lined_up(words: [Span], lines: [read Line]) -> List<read Line> {
   starts = Set.of(words.map(word => word.start))
   ends = Set.of(words.map(word => word.end))
-  var kept = lines.filter(line => meets_heading(line, starts, ends))
+
+  // One amount by itself may have been pushed there.
+  amounts = count_edges(words, lines).filter_map(edges => edges.amounts)
+  points = Set.of(amounts.filter(each => each.count > 1).map(each => each.point))
+  var kept = lines.filter(line => meets_heading(line, starts, ends, points))
 
   // If most lines miss the heading, that's just how this table is printed.
   if 2 * kept.size < lines.size { kept = copy lines }
@@ -71,11 +78,15 @@ fn lined_up(words: [Span], lines: [read Line]) -> List<read Line> {
 fn plainly_overflows(line: Line, columns: [Column]) -> Bool {
   var sticks_out = false
   for index, run in read_line(line, columns).runs {
-    value = run.span(line.words) else continue
-    if columns.get(index - 1) is some(left) and value.start < left.extent.end { return true }
-    if columns.get(index + 1) is some(right) and value.end >= right.extent.start { return true }
-    if value.end > columns[index].extent.end { sticks_out = true }
-    if sticks_out and columns[index].displacement(value) > 0 { return true }
+    value = run.value(line) else continue
+    span = value.span
+    if columns.get(index - 1) is some(left) and span.start < left.extent.end { return true }
+    if columns.get(index + 1) is some(right) and span.end >= right.extent.start { return true }
+    if span.end > columns[index].extent.end or columns[index].is_overfilled_by(value) {
+      sticks_out = true
+    }
+
+    if sticks_out and columns[index].shift_of(value) > 0 { return true }
   }
 
   false

@@ -1,8 +1,8 @@
 // Decides which words of a heading belong together, as in "Mounted on" but not "PID TTY".
 
 import unicode
+import ./amounts { looks_like_number }
 import ./edges { Edges, count_edges }
-import ./columns { looks_like_number }
 import ./lines { Line, Span }
 
 // What the rows say about the gap between two words of a heading.
@@ -59,8 +59,9 @@ fn Evidence.verdict(self) -> Verdict {
 
 // Judges the gaps on each side of some words that have nothing under them, given the words one
 // space away. A heading can stick out past its values only on the side where they don't line up.
+// Amounts may have room for longer tails than they show, so a heading can stick out past those too.
 fn judge_bare_words(before: Edges?, after: Edges?) -> (Verdict, Verdict) {
-  can_follow = before is some(edges) and not edges.only_ends()
+  can_follow = before is some(edges) and (not edges.only_ends() or edges.has_loose_tails())
   can_lead = after is some(edges) and not edges.only_starts()
   rather_leads = after is some(next)
     and next.only_ends()
@@ -70,6 +71,8 @@ fn judge_bare_words(before: Edges?, after: Edges?) -> (Verdict, Verdict) {
     (:together, :apart)
   } else if can_lead {
     (:apart, :together)
+  } else if before is none and after is some(edges) and edges.has_loose_tails() {
+    (:apart, :unsure)
   } else {
     (:apart, :apart)
   }

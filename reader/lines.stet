@@ -1,6 +1,7 @@
 // Splits text into lines and words, and works out where a terminal would show each word.
 
 import unicode
+import ./amounts { tail_width }
 
 const tab_width = 8
 const byte_order_mark = "\u{feff}"
@@ -78,6 +79,9 @@ pub fn split_lines(text: Str) -> List<Line> {
 }
 
 pub fn Line.text_of(self, word: Word) -> Str { @text[word.first_byte..word.end_byte] }
+
+// Returns the position of an amount's decimal point, or of where that would be.
+pub fn Line.point_of(self, word: Word) -> Int? { word.span.end - try tail_width(@text_of(word)) }
 
 // Returns the index of the first word that ends after a position, or else the number of words.
 pub fn Line.first_word_past(self, position: Int) -> Int {

@@ -1,8 +1,9 @@
 // Infers each column's extent, alignment and content from the lines under the headings.
 
+import ./amounts { looks_like_number }
 import ./cells { Run, deal, is_out_of_line, has_doubtful_split }
 import ./channels { find_channels }
-import ./columns { Alignment, Column, Content, looks_like_number }
+import ./columns { Alignment, Column, Content, Value }
 import ./lines { Line, Span }
 
 // A column's name, and where that's printed.
@@ -26,10 +27,10 @@ fn content_of(samples: [Sample], column: Int) -> Content {
 
 type Vote { position: Int = 0, count: Int = 0 }
 
-// Finds the position that the most spans have in common. In a tie, the earlier span wins.
-fn most_common(spans: [Span], position_of: fn(Span) -> Int) -> Vote {
+// Finds the position that the most voters have in common. In a tie, the earlier voter wins.
+fn most_common<T>(voters: [T], position_of: fn(T) -> Int) -> Vote {
   var counts = Map<Int, Int>(), best = Vote {}
-  for span in spans { counts.increment(position_of(span)) }
+  for voter in voters { counts.increment(position_of(voter)) }
   for position, count in counts {
     if count > best.count { best = Vote { position, count } }
   }
@@ -39,7 +40,7 @@ fn most_common(spans: [Span], position_of: fn(Span) -> Int) -> Vote {
 
 // The heading votes along with the values, which settles it when they're all one width. If it's
 // that wide too, numbers are taken to be aligned right, and anything else left.
-fn alignment_of(heading: Span, values: [Span], content: Content) -> (Alignment, Int) {
+fn alignment_of(heading: Span, values: [Span], content: Content) -> (Alignment, Vote) {
   voters = values + [heading]
   left = most_common(voters, span => span.start)
   right = most_common(voters, span => span.end)
@@ -50,24 +51,49 @@ fn alignment_of(heading: Span, values: [Span], content: Content) -> (Alignment, 
   // A center is only known to half a position, so more spans have to agree on one.
   flush = max(left.count, right.count)
   if centered > flush and 4 * centered > 3 * voters.size {
-    (:center, heading.start)
+    (:center, Vote { position: heading.start, count: centered })
   } else if values.is_empty() or 2 * flush <= values.size {
-    (:unknown, heading.start)
+    (:unknown, Vote { position: heading.start, count: flush })
   } else if right.count > left.count or (right.count == left.count and content == :numbers) {
-    (:right, right.position)
+    (:right, right)
   } else {
-    (:left, left.position)
+    (:left, left)
   }
 }
 
+// Returns the point that most of the values share, unless their alignment had more votes.
+fn point_of(heading: Span, values: [Value], content: Content, alignment_votes: Int) -> Int? {
+  point = most_common(values.filter_map(value => value.point), position => position)
+  if 2 * point.count <= values.size { return none }
+
+  // Where a mark stands a space after some numbers, and no tail sticks out, the edge says it all.
+  ends =
+    values.filter_map(value => if value.point == point.position { value.span.end } else { none })
+  if content == :phrases and ends.all(end => end == ends[0]) { return none }
+
+  // The heading votes for the point by ending over the tails.
+  has_heading = ends.any(end => point.position <= heading.end <= end)
+  votes = point.count + if has_heading { 1 } else { 0 }
+  if votes >= alignment_votes { point.position } else { none }
+}
+
 fn describe(label: Label, samples: [Sample], column: Int) -> Column {
-  values = samples.filter_map(sample => sample.runs[column].span(sample.line.words))
+  values = samples.filter_map(sample => sample.runs[column].value(sample.line))
   content = content_of(samples, column)
-  (alignment, edge) = alignment_of(label.span, values, content)
+  (alignment, vote) = alignment_of(label.span, values.map(value => value.span), content)
+  point = point_of(label.span, values, content, vote.count)
 
   var extent = label.span
-  for value in values { extent = extent.union(value) }
-  Column { name: label.name, heading: label.span, extent, alignment, edge, content }
+  for value in values { extent = extent.union(value.span) }
+  Column {
+    name: label.name,
+    heading: label.span,
+    extent,
+    alignment,
+    edge: vote.position,
+    content,
+    point,
+  }
 }
 
 fn describe_all(labels: [Label], samples: [Sample]) -> List<Column> {
@@ -79,16 +105,21 @@ fn Sample.is_tidy(self, columns: [Column]) -> Bool {
 }
 
 // Whether a value is wider than any in the tidy lines, and it or a later one is out of line. An
-// indent, or a number that lines up at its point, is out of line without any such cause.
+// indent is out of line without any such cause.
 fn Sample.pushes_later_values(self, draft: [Column], tidy: [Column]) -> Bool {
   var has_overflowed = false
   for index, run in @runs {
-    value = run.span(@line.words) else continue
+    value = run.value(@line) else continue
     is_out = is_out_of_line(@line, run, draft[index])
     if has_overflowed and is_out { return true }
 
+    if value.point is not none and tidy[index].point is not none {
+      if tidy[index].is_overfilled_by(value) { return true }
+      continue
+    }
+
     extent = tidy[index].extent
-    if value.end > extent.end and value.width() > extent.width() {
+    if value.span.end > extent.end and value.span.width() > extent.width() {
       if is_out and draft[index].alignment == :right { return true }
       has_overflowed = true
     }

@@ -7,8 +7,9 @@
 // readings so far. Its costs only choose the best guess: a guess counts as certain when no other
 // reading is plausible.
 
-import ./columns { Column, is_inside, looks_like_number }
-import ./lines { Line, Span }
+import ./amounts { looks_like_number }
+import ./columns { Column, Value, is_inside }
+import ./lines { Line }
 
 // The search follows at most this many readings. If it has to drop a plausible one, it's unsure.
 const beam_width = 32
@@ -44,23 +45,25 @@ fn Attempt.reach(self) -> Int {
   if @push > 0 { @push + push_tolerance } else { 0 }
 }
 
-fn Attempt.judge_position(edit self, column: Column, value: Span) {
-  if column.alignment is :center | :unknown {
-    distance = max(column.extent.start - value.end, value.start - column.extent.end - @reach())
+fn Attempt.judge_position(edit self, column: Column, value: Value) {
+  if not column.has_place_for(value) {
+    span = value.span
+    distance = max(column.extent.start - span.end, span.start - column.extent.end - @reach())
     if distance >= 0 { @rule_out(distance) }
     return
   }
 
-  // A value that's aligned right, and is too wide for its column, sticks out on the right.
-  displacement = column.displacement(value)
-  is_too_wide = column.alignment == :right and value.start <= column.extent.start + @reach()
+  displacement = column.shift_of(value, @push)
   if displacement < 0 {
     @rule_out(-displacement)
-  } else if displacement > @reach() and not is_too_wide {
+  } else if displacement > @reach() and not column.is_overfilled_by(value, @reach()) {
     @rule_out(displacement - @reach())
   } else if displacement != @shift {
     @cost += 1
   }
+
+  // Where most values keep to an edge, a longer or shorter tail than theirs is the exception.
+  if column.has_edge() and displacement != column.displacement(value.span) { @cost += unusual_cost }
 
   @shift = max(displacement, 0)
   @push = @shift
@@ -70,9 +73,9 @@ fn Attempt.judge_position(edit self, column: Column, value: Span) {
 fn Attempt.end_cell(edit self, line: Line, columns: [Column], end_word: Int) {
   if @column < 0 { return }
   column = columns[@column]
-  value = line.words[@first_word].span.union(line.words[end_word - 1].span)
+  value = Value.of(line, @first_word, end_word)
   if column.alignment != :left { @judge_position(column, value) }
-  @push = max(@push, value.end - column.extent.end)
+  @push = max(@push, value.span.end - column.extent.end)
 }
 
 // Leaves every column empty between the last cell and the given column.
@@ -86,7 +89,7 @@ fn Attempt.begin_cell(edit self, line: Line, columns: [Column], word: Int, index
   @first_word = word
 
   column = columns[index]
-  if column.alignment == :left { @judge_position(column, line.words[word].span) }
+  if column.alignment == :left { @judge_position(column, Value.of(line, word, word + 1)) }
   if column.content == :numbers and not looks_like_number(line.text_of(line.words[word])) {
     @rule_out()
   }

@@ -102,3 +102,27 @@ test "a number that really is too long overflows" {
   expect show(parse(text))
     == "ITEM|QTY|BIN\nbolt|40|A12\nnut|125|B7\nspring|3|C4\nrivet|123456|D9 (overflowed)"
 }
+
+test "a column has a point if its amounts line up there, and keeps its alignment" {
+  columns = parse(ledger).layout.columns
+  expect columns.map(column => column.point) == [none, none, 28, 42]
+  expect columns.map(column => column.alignment) == [:left, :left, :right, :right]
+}
+
+test "a heading may end over room for a sign that no amount has" {
+  expect show(parse("PART    UNIT PRICE\nA1           8.50\nB2           6.00"))
+    == "PART|UNIT PRICE\nA1|8.50\nB2|6.00"
+  expect show(parse("PART    NET TO\nA1      8.50\nB2     36.00"))
+    == "PART|NET TO\nA1|8.50\nB2|36.00"
+}
+
+test "a long name that spills into a column of decimals is flagged" {
+  text = """
+    NAME        WEIGHT
+    bolt         92
+    hex nut      26.50
+    flat washer zinc
+    rivet         7.7
+    """
+  expect parse(text).rows.map(row => row.fit == :aligned) == [true, true, false, true]
+}

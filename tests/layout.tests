@@ -54,10 +54,22 @@ test "a damaged layout is refused as it's read" {
   (before, after) = each(
     (`"extent":{"start":0,"end":5}`, `"extent":{"start":0,"end":9}`),
     (`"edge":0`, `"edge":-9223372036854775808`),
+    (`"point":16`, `"point":-9223372036854775808`),
     (`"column":3`, `"column":4`),
     (`"column":3`, `"column":2`),
     (`"name":"NODE"`, `"name":"HOST"`),
   )
   expect saved.contains(before)
   expect json.try_decode<Layout>(saved.replace(before, after)) is none
+}
+
+test "a layout that was saved before columns had points still loads" {
+  saved = `{"columns":[`
+    + `{"name":"ITEM","heading":{"start":0,"end":4},"extent":{"start":0,"end":4},`
+    + `"alignment":"left","edge":0,"content":"words"},`
+    + `{"name":"PRICE","heading":{"start":7,"end":12},"extent":{"start":7,"end":12},`
+    + `"alignment":"right","edge":12,"content":"numbers"}],`
+    + `"heading":{"lines":[[{"text":"ITEM","column":0},{"text":"PRICE","column":1}]]},`
+    + `"wrapping":"infer"}`
+  expect show(json.decode<Layout>(saved).parse_rows("nut    12.00")) == "ITEM|PRICE\nnut|12.00"
 }
