@@ -126,3 +126,29 @@ test "a long name that spills into a column of decimals is flagged" {
     """
   expect parse(text).rows.map(row => row.fit == :aligned) == [true, true, false, true]
 }
+
+const prices = """
+  ITEM           PRICE      BIN
+  hex bolt        4.50      A12
+  nut            12.00      B7
+  """
+
+test "a later amount that lines up fits, whatever the earlier ones were like" {
+  (line, cells) = each(
+    ("washer          0.05CR    C4", "washer|0.05CR|C4"),
+    ("washer          0.0525-   C4", "washer|0.0525-|C4"),
+    ("             (120.00)", "|(120.00)|"),
+    ("washer      1,200         C4", "washer|1,200|C4"),
+  )
+  expect show(parse(prices).layout.parse_rows(line)) == "ITEM|PRICE|BIN\n{cells}"
+}
+
+test "a later amount that reaches another column is flagged, though it lines up" {
+  line = each("washer          0.05250000CR", "hex bolt 12345678         C4")
+  expect parse(prices).layout.parse_rows(line).rows[0].fit != :aligned
+}
+
+test "a later credit doesn't claim the row under it" {
+  later = "washer          0.05CR\n                          C4"
+  expect show(parse(prices).layout.parse_rows(later)) == "ITEM|PRICE|BIN\nwasher|0.05CR|\n||C4"
+}
