@@ -194,3 +194,33 @@ test "a long row seldom spoils a ledger's other rows, or is misread with no flag
   expect spoiled * 600 <= ledger_count
   expect misread * 600 <= ledger_count
 }
+
+test "a ledger's layout takes any later amounts that fit, and never misreads a long row" {
+  set_time_limit(120s)
+  var checked = 0
+  for seed in 0..ledger_count {
+    var rng = random.new(seed)
+    ledger = random_ledger(edit rng, 2)
+    layout = ledger.read().layout
+
+    // It takes some amounts to show where a column's point is. Text may be no wider than before.
+    var row = ledger.fitting_row(edit rng)
+    for index, field in ledger.fields {
+      if field.style is none or layout.columns.get(index)?.point is none {
+        row[index] = ledger.rows[0][index]
+      } else {
+        checked += 1
+      }
+    }
+
+    if ledger.has_ambiguous_heading() { continue }
+    later = layout.parse_rows(ledger.line(row))
+    expect Ledger { ..ledger, rows: [row] }.is_kept_by(later)
+
+    long = ledger.long_row(edit rng)
+    found = layout.parse_rows(ledger.line(long)).rows[0]
+    expect found.fit == :uncertain or has_cells(found, long)
+  }
+
+  expect checked > 2 * ledger_count
+}
