@@ -39,7 +39,7 @@ None.
 - Rows that overflow are left out of the inference only if at least as many rows then line up. That goes for named headings too, and for a page that's measured again.
 - A column whose only value is in a row that overflows, and whose heading is one space from the next, is kept if that row would otherwise have a wide gap inside a cell. If not, the two headings are one name.
 - The first and last columns reach to the ends of the line.
-- With a reused layout, a value that's wider than any seen before counts as overflow.
+- With a reused layout, a value that's wider than any seen before counts as overflow, unless it's an amount at its column's point. That has to start at least two spaces after the extent of the column before, and end at least one before the next.
 
 ### Wrapped rows
 - By default, a line carries on a row if its first cell is blank, and each of its values continues text, and not a number or a lone word, from the line above.

@@ -3,7 +3,7 @@
 
 import ./reader/cells { Run, deal_by_position, read_line }
 import ./reader/columns { Column, are_in_order }
-import ./reader/lines { Line, Span, is_gap }
+import ./reader/lines { Line, Span, Word, is_gap }
 
 spec fn has_byte(run: Run, line: Line, at: Int) -> Bool {
   run.bytes(line.words) is some((first, end)) and first <= at < end
@@ -13,6 +13,19 @@ spec fn has_byte(run: Run, line: Line, at: Int) -> Bool {
 spec fn lies_in(word: Span, columns: [Column], index: Int) -> Bool {
   (index == 0 or columns[index].extent.start <= word.start)
     and (index == columns.size - 1 or word.end <= columns[index].extent.end)
+}
+
+// Whether a word is an amount at a column's point, that keeps clear of the columns beside it.
+spec fn hangs_from_point(line: Line, word: Word, columns: [Column], index: Int) -> Bool {
+  columns[index].point is some(point)
+    and word.span.start <= point
+    and line.point_of(word) == point
+    and (index == 0 or word.span.start >= columns[index - 1].extent.end + 2)
+    and (index == columns.size - 1 or word.span.end + 1 <= columns[index + 1].extent.start)
+}
+
+spec fn belongs_in(line: Line, word: Word, columns: [Column], index: Int) -> Bool {
+  lies_in(word.span, columns, index) or hangs_from_point(line, word, columns, index)
 }
 
 pub proof fn every_visible_byte_is_in_a_cell(line: Line, columns: [Column], at: Int) {
@@ -38,12 +51,13 @@ pub proof fn no_word_is_cut(line: Line, columns: [Column], column: Int) {
   }
 }
 
-// `homes` has the column that each word lies in. However many columns have no word, each word goes
-// to its own, and the line isn't flagged. Only a single space between two columns can cast doubt.
+// `homes` has the column that each word belongs in. However many columns have no word, each word
+// goes to its own, and the line isn't flagged. Only a single space between two columns can cast
+// doubt.
 pub proof fn empty_cells_shift_nothing(line: Line, columns: [Column], homes: [Int]) {
   require not columns.is_empty() and are_in_order(columns) and homes.size == line.words.size
   require every index, word in line.words {
-    0 <= homes[index] < columns.size and lies_in(word.span, columns, homes[index])
+    0 <= homes[index] < columns.size and belongs_in(line, word, columns, homes[index])
   }
 
   require every index in 1..homes.size {
@@ -65,7 +79,7 @@ pub proof fn empty_cells_shift_nothing(line: Line, columns: [Column], homes: [In
   }
 }
 
-pub proof fn aligned_words_lie_in_their_columns(
+pub proof fn aligned_words_belong_in_their_columns(
   line: Line,
   columns: [Column],
   column: Int,
@@ -74,7 +88,7 @@ pub proof fn aligned_words_lie_in_their_columns(
   require 0 <= column < columns.size and 0 <= word < line.words.size
   claim if read_line(line, columns) returns reading {
     if reading.fit == :aligned and reading.runs[column].first <= word < reading.runs[column].end {
-      lies_in(line.words[word].span, columns, column)
+      belongs_in(line, line.words[word], columns, column)
     }
   }
 }

@@ -1,11 +1,11 @@
 // Shares out the words of one line among the columns.
 
-import ./columns { Column, Value, is_inside }
+import ./columns { Column, Value, fits_in }
 import ./lines { Line, Span, Word }
 import ./overflow { guess_owners }
 
 // How well a line agreed with the columns:
-// - aligned: every word is inside its own column.
+// - aligned: every word fits in its own column.
 // - overflowed: some value isn't, but there's only one plausible way to read the line.
 // - uncertain: the cells are a best guess.
 pub type Fit = aligned | overflowed | uncertain
@@ -64,25 +64,25 @@ pub fn deal(word_count: Int, column_count: Int, belongs: fn(Int, Int) -> Bool) -
   runs
 }
 
-// Gives each word to the last column that starts no later than it does.
+// Gives each word to the first column that ends no earlier than it starts.
 pub fn deal_by_position(words: [Word], columns: [Column]) -> List<Run> {
   require not columns.is_empty()
   claim result.size == columns.size and share_out(result, words.size)
   claim every column in 0..columns.size - 1 {
     spec run = result[column]
-    spec limit = columns[column + 1].extent.start
-    (every word in run.first..run.end { words[word].span.start < limit })
-      and (run.end == words.size or words[run.end].span.start >= limit)
+    spec limit = columns[column].extent.end
+    (every word in run.first..run.end { words[word].span.start <= limit })
+      and (run.end == words.size or words[run.end].span.start > limit)
   }
 
   deal(words.size, columns.size, (word, column) => {
-    words[word].span.start < columns[column + 1].extent.start
+    words[word].span.start <= columns[column].extent.end
   })
 }
 
-fn are_all_inside(words: [Word], runs: [Run], columns: [Column]) -> Bool {
+fn all_fit(line: Line, runs: [Run], columns: [Column]) -> Bool {
   every column, run in runs {
-    every word in run.first..run.end { is_inside(words[word].span, columns, column) }
+    every word in run.first..run.end { fits_in(line, line.words[word], columns, column) }
   }
 }
 
@@ -133,7 +133,7 @@ pub fn has_doubtful_split(line: Line, runs: [Run], columns: [Column]) -> Bool {
 // Whether a line is aligned, and each of its values keeps to its column's edge or point.
 pub fn fits_tidily(line: Line, columns: [Column]) -> Bool {
   runs = deal_by_position(line.words, columns)
-  are_all_inside(line.words, runs, columns)
+  all_fit(line, runs, columns)
     and not has_doubtful_split(line, runs, columns)
     and every index, run in runs { not is_out_of_line(line, run, columns[index]) }
 }
@@ -150,13 +150,12 @@ fn covers_empty_cell(line: Line, runs: [Run], columns: [Column]) -> Bool {
 pub fn read_line(line: Line, columns: [Column]) -> Reading {
   require not columns.is_empty()
   claim result.runs.size == columns.size and share_out(result.runs, line.words.size)
-  claim if result.fit == :aligned { are_in_own_columns(line.words, result.runs, columns) }
+  claim if result.fit == :aligned { are_in_own_columns(line, result.runs, columns) }
   claim if result.fit == :overflowed { leaves_empty_cells_clear(line.words, result.runs, columns) }
 
   words = line.words
   by_position = deal_by_position(words, columns)
-  if are_all_inside(words, by_position, columns)
-      and not has_doubtful_split(line, by_position, columns) {
+  if all_fit(line, by_position, columns) and not has_doubtful_split(line, by_position, columns) {
     return Reading { runs: by_position, fit: :aligned }
   }
 
@@ -177,10 +176,10 @@ pub spec fn share_out(runs: [Run], word_count: Int) -> Bool {
     }
 }
 
-pub spec fn are_in_own_columns(words: [Word], runs: [Run], columns: [Column]) -> Bool {
+pub spec fn are_in_own_columns(line: Line, runs: [Run], columns: [Column]) -> Bool {
   every column in 0..min(runs.size, columns.size) {
-    every index, word in words {
-      if runs[column].first <= index < runs[column].end { is_inside(word.span, columns, column) }
+    every index, word in line.words {
+      if runs[column].first <= index < runs[column].end { fits_in(line, word, columns, column) }
     }
   }
 }

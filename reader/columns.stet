@@ -1,6 +1,6 @@
 // What is known about a column, and how to tell whether a value sits properly in it.
 
-import ./lines { Line, Span }
+import ./lines { Line, Span, Word }
 
 // A column is `unknown` if it has no values, or if most of them don't line up with each other.
 pub type Alignment = left | right | center | unknown
@@ -64,6 +64,20 @@ internal fn Column.is_overfilled_by(self, value: Value, push: Int = 0) -> Bool {
 pub fn is_inside(span: Span, columns: [Column], index: Int) -> Bool {
   (index == 0 or columns[index].extent.start <= span.start)
     and (index == columns.size - 1 or span.end <= columns[index].extent.end)
+}
+
+// Whether a word is an amount with its point at a column's, that keeps clear of the other columns.
+// It takes two spaces on the left, since after one it could be the end of a long value.
+fn lines_up_in(line: Line, word: Word, columns: [Column], index: Int) -> Bool {
+  columns[index].point is some(point)
+    and word.span.start <= point
+    and line.point_of(word) == point
+    and (index == 0 or columns[index - 1].extent.end + 1 < word.span.start)
+    and (index == columns.size - 1 or word.span.end < columns[index + 1].extent.start)
+}
+
+pub fn fits_in(line: Line, word: Word, columns: [Column], index: Int) -> Bool {
+  is_inside(word.span, columns, index) or lines_up_in(line, word, columns, index)
 }
 
 // Whether the columns run from left to right, with a channel between each two.

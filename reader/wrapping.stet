@@ -2,7 +2,7 @@
 
 import unicode
 import ./cells { Fit, Reading, read_line }
-import ./columns { Column }
+import ./columns { Column, fits_in }
 import ./lines { Line }
 
 // How to tell that a line carries on the row above:
@@ -26,9 +26,10 @@ pub fn fit_if_spilled(above: PlacedLine, below: PlacedLine, columns: [Column]) -
   if resumed <= last { return none }
 
   run = above.reading.runs[last]
-  end = (try run.span(above.line.words)).end
+  word = above.line.words[run.end - 1]
   next = columns[last + 1]
-  if end <= columns[last].extent.end and end + 1 < next.extent.start { return none }
+  is_short = word.span.end <= columns[last].extent.end or fits_in(above.line, word, columns, last)
+  if is_short and word.span.end + 1 < next.extent.start { return none }
 
   // The later words of a long value could be the start of the next cell, unless that's a number.
   is_one_value = run.size() == 1 or (next.content == :numbers and resumed == last + 1)
