@@ -152,3 +152,20 @@ test "a later credit doesn't claim the row under it" {
   later = "washer          0.05CR\n                          C4"
   expect show(parse(prices).layout.parse_rows(later)) == "ITEM|PRICE|BIN\nwasher|0.05CR|\n||C4"
 }
+
+test "an amount that's too long overflows, even if it only takes the room of a sign" {
+  text = """
+    ITEM     AMOUNT    BIN
+    bolt      40.00CR  A12
+    nut      125.00    B7
+    spring     3.00    C4
+    rivet    1234.00    D9
+    """
+  expect show(parse(text)) == """
+    ITEM|AMOUNT|BIN
+    bolt|40.00CR|A12
+    nut|125.00|B7
+    spring|3.00|C4
+    rivet|1234.00|D9 (overflowed)
+    """
+}
