@@ -1,7 +1,7 @@
 // Prints ledgers whose cells are known, with amounts lined up at the point, and reads them back.
 
 import random { Rng }
-import spacetable { Options, Row, Table, parse }
+import spacetable { Column, Row, Table, parse }
 
 table Sign | before: Str | after: Str {
   unsigned | ""          | ""
@@ -119,7 +119,7 @@ fn Ledger.line(self, row: [Entry]) -> Text {
 
 fn Ledger.read(self) -> Table {
   headings = @fields.map(field => field.heading()).join(" ".repeat(@gutter))
-  parse(([headings] + @rows.map(row => @line(row))).join("\n"), Options {})
+  parse(([headings] + @rows.map(row => @line(row))).join("\n"))
 }
 
 // Amounts that stop before a heading's last word look just like a column beside an empty one.
@@ -223,4 +223,47 @@ test "a ledger's layout takes any later amounts that fit, and never misreads a l
   }
 
   expect checked > 2 * ledger_count
+}
+
+// Whether a row has an amount that's too long for its field, in a column that has a point. One that
+// happens to keep to the column's edge looks like a value that fits.
+fn Ledger.shows_long_amount(self, row: [Entry], columns: [Column]) -> Bool {
+  var start = 0
+  for index, field in @fields {
+    column = columns[index]
+    if row[index].padded.size > field.heading().size {
+      edge = if column.alignment == :left { start } else { start + row[index].text.size }
+      is_on_edge = column.alignment is :left | :right and column.edge == edge
+      return field.style is not none and column.point is not none and not is_on_edge
+    }
+
+    start += field.heading().size + @gutter
+  }
+
+  false
+}
+
+test "a row with an amount that's too long is never aligned" {
+  set_time_limit(120s)
+  var checked = 0
+  for seed in 0..ledger_count {
+    var rng = random.new(seed)
+    ledger = random_ledger(edit rng, 2)
+    long = ledger.long_row(edit rng)
+    layout = ledger.read().layout
+    if ledger.has_ambiguous_heading() or not ledger.shows_long_amount(long, layout.columns) {
+      continue
+    }
+
+    expect layout.parse_rows(ledger.line(long)).rows[0].fit != :aligned
+    checked += 1
+
+    // In the table itself, an amount that pushes nothing may pass for the widest of a centered
+    // column.
+    if long[long.size - 1].text == "" { continue }
+    table = Ledger { ..ledger, rows: ledger.rows + [long] }.read()
+    expect table.rows[ledger.rows.size].fit != :aligned
+  }
+
+  expect 4 * checked > ledger_count
 }
