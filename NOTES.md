@@ -31,6 +31,7 @@ None.
 - An amount is one word that starts like a number and ends with a digit, or with a digit and a sign. So `80%`, `1.5G` and `4.50cr` aren't amounts, and `)` is a sign only if the word has a `(`.
 - A column has a point if most of its values are amounts that share it, and no more of them share an edge or a center. The heading votes too.
 - A value on its column's edge is in line even if it's off the point, as a plain 0 under 4.50 may be.
+- An amount that starts at the very left of its column, and has its point past the column's, overflows even if it's inside the extent. In a table that's being inferred, one that pushes nothing may pass for the widest value instead.
 - A word that isn't an amount, in a column where only amounts line up, casts doubt on its row if it's one space after a column of text.
 
 ### Overflow

@@ -2,30 +2,11 @@
 // proofs.
 
 import ./reader/cells { Run, deal_by_position, read_line }
-import ./reader/columns { Column, are_in_order }
-import ./reader/lines { Line, Span, Word, is_gap }
+import ./reader/columns { Column, are_in_order, belongs_in }
+import ./reader/lines { Line, is_gap }
 
 spec fn has_byte(run: Run, line: Line, at: Int) -> Bool {
   run.bytes(line.words) is some((first, end)) and first <= at < end
-}
-
-// Whether a word is within a column's extent. The outer columns reach to the ends of the line.
-spec fn lies_in(word: Span, columns: [Column], index: Int) -> Bool {
-  (index == 0 or columns[index].extent.start <= word.start)
-    and (index == columns.size - 1 or word.end <= columns[index].extent.end)
-}
-
-// Whether a word is an amount at a column's point, that keeps clear of the columns beside it.
-spec fn hangs_from_point(line: Line, word: Word, columns: [Column], index: Int) -> Bool {
-  columns[index].point is some(point)
-    and word.span.start <= point
-    and line.point_of(word) == point
-    and (index == 0 or word.span.start >= columns[index - 1].extent.end + 2)
-    and (index == columns.size - 1 or word.span.end + 1 <= columns[index + 1].extent.start)
-}
-
-spec fn belongs_in(line: Line, word: Word, columns: [Column], index: Int) -> Bool {
-  lies_in(word.span, columns, index) or hangs_from_point(line, word, columns, index)
 }
 
 pub proof fn every_visible_byte_is_in_a_cell(line: Line, columns: [Column], at: Int) {

@@ -1,6 +1,6 @@
 // Shares out the words of one line among the columns.
 
-import ./columns { Column, Value, fits_in }
+import ./columns { Column, Value, belongs_in, fits_in }
 import ./lines { Line, Span, Word }
 import ./overflow { guess_owners }
 
@@ -179,7 +179,7 @@ pub spec fn share_out(runs: [Run], word_count: Int) -> Bool {
 pub spec fn are_in_own_columns(line: Line, runs: [Run], columns: [Column]) -> Bool {
   every column in 0..min(runs.size, columns.size) {
     every index, word in line.words {
-      if runs[column].first <= index < runs[column].end { fits_in(line, word, columns, column) }
+      if runs[column].first <= index < runs[column].end { belongs_in(line, word, columns, column) }
     }
   }
 }

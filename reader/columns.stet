@@ -76,8 +76,21 @@ fn lines_up_in(line: Line, word: Word, columns: [Column], index: Int) -> Bool {
     and (index == columns.size - 1 or word.span.end < columns[index + 1].extent.start)
 }
 
+// Whether a word is an amount with more before its point than the column has room for. It may still
+// be inside the extent, where other amounts have their tails.
+fn is_too_long_for(line: Line, word: Word, column: Column) -> Bool {
+  column.point is not none
+    and word.span.start <= column.extent.start
+    and line.point_of(word) is some(point)
+    and column.is_overfilled_by(Value { span: word.span, point })
+}
+
+// Nothing is too long for the last column, since it reaches to the end of the line.
 pub fn fits_in(line: Line, word: Word, columns: [Column], index: Int) -> Bool {
-  is_inside(word.span, columns, index) or lines_up_in(line, word, columns, index)
+  claim result == belongs_in(line, word, columns, index)
+
+  if not is_inside(word.span, columns, index) { return lines_up_in(line, word, columns, index) }
+  index == columns.size - 1 or not is_too_long_for(line, word, columns[index])
 }
 
 // Whether the columns run from left to right, with a channel between each two.
@@ -89,4 +102,36 @@ pub fn are_in_order(columns: [Column]) -> Bool {
     and every index in 1..columns.size {
       columns[index - 1].extent.end < columns[index].extent.start
     }
+}
+
+// Whether a word is within a column's extent. The outer columns reach to the ends of the line.
+spec fn lies_in(word: Span, columns: [Column], index: Int) -> Bool {
+  (index == 0 or columns[index].extent.start <= word.start)
+    and (index == columns.size - 1 or word.end <= columns[index].extent.end)
+}
+
+// Whether a word is an amount at a column's point, that keeps clear of the columns beside it.
+spec fn hangs_from_point(line: Line, word: Word, columns: [Column], index: Int) -> Bool {
+  columns[index].point is some(point)
+    and word.span.start <= point
+    and line.point_of(word) == point
+    and (index == 0 or word.span.start >= columns[index - 1].extent.end + 2)
+    and (index == columns.size - 1 or word.span.end + 1 <= columns[index + 1].extent.start)
+}
+
+// Whether a word is an amount that starts at the very left of a column, and yet has its point past
+// the column's and isn't on its edge.
+spec fn has_too_many_digits(line: Line, word: Word, column: Column) -> Bool {
+  column.point is some(usual)
+    and line.point_of(word) is some(point)
+    and word.span.start <= column.extent.start
+    and point > usual
+    and not (column.alignment == :left and word.span.start == column.edge)
+    and not (column.alignment == :right and word.span.end == column.edge)
+}
+
+pub spec fn belongs_in(line: Line, word: Word, columns: [Column], index: Int) -> Bool {
+  is_too_long = index < columns.size - 1 and has_too_many_digits(line, word, columns[index])
+  (lies_in(word.span, columns, index) and not is_too_long)
+    or hangs_from_point(line, word, columns, index)
 }
