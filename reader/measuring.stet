@@ -12,17 +12,21 @@ pub data Label { name: Text, span: Span }
 // A line that's clear of every channel, with the words that lie between each two.
 type Sample { line: read Line, runs: List<Run> }
 
-fn content_of(samples: [Sample], column: Int) -> Content {
-  var content = Content.empty
-  for sample in samples {
-    run = sample.runs[column]
-    if run.size() > 1 { return :phrases }
-    if run.size() == 0 or content == :words { continue }
-    word = sample.line.text_of(sample.line.words[run.first])
-    content = if looks_like_number(word) { :numbers } else { :words }
-  }
+// What the samples have in one column.
+type Tally { values: List<Value> = [], content: Content = :empty }
 
-  content
+fn Tally.add(edit self, line: Line, run: Run) {
+  value = run.value(line) else return
+  @values.push(value)
+  if run.size() > 1 {
+    @content = :phrases
+  } else if @content is :empty | :numbers {
+    @content = if looks_like_number(line.text_of(line.words[run.first])) {
+      :numbers
+    } else {
+      :words
+    }
+  }
 }
 
 type Vote { position: Int = 0, count: Int = 0 }
@@ -77,9 +81,7 @@ fn point_of(heading: Span, values: [Value], content: Content, alignment_votes: I
   if votes >= alignment_votes { point.position } else { none }
 }
 
-fn describe(label: Label, samples: [Sample], column: Int) -> Column {
-  values = samples.filter_map(sample => sample.runs[column].value(sample.line))
-  content = content_of(samples, column)
+fn describe(label: Label, values: [Value], content: Content) -> Column {
   (alignment, vote) = alignment_of(label.span, values.map(value => value.span), content)
   point = point_of(label.span, values, content, vote.count)
 
@@ -96,8 +98,14 @@ fn describe(label: Label, samples: [Sample], column: Int) -> Column {
   }
 }
 
+// Tallies all the columns in one pass, since fetching a line costs more than looking at it.
 fn describe_all(labels: [Label], samples: [Sample]) -> List<Column> {
-  List.filled_by(labels.size, column => describe(labels[column], samples, column))
+  var tallies = List.filled(labels.size, Tally {})
+  for sample in samples {
+    for column, run in sample.runs { tallies[column].add(sample.line, run) }
+  }
+
+  List.filled_by(labels.size, at => describe(labels[at], tallies[at].values, tallies[at].content))
 }
 
 fn Sample.is_tidy(self, columns: [Column]) -> Bool {
