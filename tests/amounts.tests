@@ -169,3 +169,16 @@ test "an amount that's too long overflows, even if it only takes the room of a s
     rivet|1234.00|D9 (overflowed)
     """
 }
+
+// The cells of the flagged row are only a guess.
+test "a mark that's a space from its number isn't a sign" {
+  table = parse(ledger.replace("CR   ", " CR  ").replace("0CR", "0 CR"))
+  expect show(table) == """
+    ACCOUNT|NAME|OPENING|MOVEMENT
+    1001|Cash|33,482.50|3,802.50
+    1002|Bank|84.00|6.50
+    1100|Debtors|8,909.00|4.50 CR
+    2001|Creditors|2,615.00|CR  58,306.00 CR (uncertain)
+    2100|Sales tax|4.00|22.50
+    """
+}

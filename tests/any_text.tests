@@ -8,6 +8,9 @@ table Token | text: Str {
   letter    | "a"
   word      | "Name"
   number    | "12"
+  decimals  | ".50"
+  credit    | "CR"
+  bracketed | "(7)"
   long      | "a-very-long-word"
   wide      | "東京"
   accent    | "\u{301}"
