@@ -24,12 +24,13 @@ None.
 - The reader doesn't look for the headings under a title. The caller gives their line or their names.
 - Words that are two or more spaces apart name different columns. At one space, the rows decide, and with no rows the words are one name.
 - An underline with a stroke for each column overrules both.
+- Amounts may have room for longer tails than they show. So a heading's word with nothing under it can join a word one space away whose amounts don't all end with it, and isn't made an empty column.
 - A first column with values but no heading has the name "".
 - A name that's used again gets a number, as in "bytes (2)".
 
 ### Amounts
 - An amount is one word that starts like a number and ends with a digit, or with a digit and a sign. So `80%`, `1.5G` and `4.50cr` aren't amounts, and `)` is a sign only if the word has a `(`.
-- A column has a point if most of its values are amounts that share it, and no more of them share an edge or a center. The heading votes too.
+- A column has a point if most of its values are amounts that share it, and no more of them share an edge or a center. The heading votes too. It has none if some values have several words, as `12.50 CR` does, and its amounts all end alike.
 - A value on its column's edge is in line even if it's off the point, as a plain 0 under 4.50 may be.
 - An amount that starts at the very left of its column, and has its point past the column's, overflows even if it's inside the extent. In a table that's being inferred, one that pushes nothing may pass for the widest value instead.
 - A word that isn't an amount, in a column where only amounts line up, casts doubt on its row if it's one space after a column of text.

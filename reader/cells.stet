@@ -6,7 +6,7 @@ import ./overflow { guess_owners }
 
 // How well a line agreed with the columns:
 // - aligned: every word fits in its own column.
-// - overflowed: some value isn't, but there's only one plausible way to read the line.
+// - overflowed: some value doesn't, but there's only one plausible way to read the line.
 // - uncertain: the cells are a best guess.
 pub type Fit = aligned | overflowed | uncertain
 
