@@ -2,7 +2,7 @@
 // proofs.
 
 import ./reader/cells { Run, deal_by_position, read_line }
-import ./reader/columns { Column, are_in_order, belongs_in }
+import ./reader/columns { Column, are_in_order, belongs_in, stands_in }
 import ./reader/lines { Line, is_gap }
 
 spec fn has_byte(run: Run, line: Line, at: Int) -> Bool {
@@ -52,6 +52,32 @@ pub proof fn empty_cells_shift_nothing(line: Line, columns: [Column], homes: [In
   }
 
   // Dealing by position sends each word home, so no cell starts one space after another.
+  later_columns_are_further_right(columns)
+  spec runs = deal_by_position(line.words, columns)
+  prove every index, home in homes { runs[home].first <= index < runs[home].end }
+  prove every column, run in runs {
+    every index in run.first..run.end { homes[index] == column }
+  }
+}
+
+// The same goes for a line whose amounts may have too many digits, except that it needn't be
+// aligned.
+pub proof fn long_amounts_shift_nothing_unflagged(line: Line, columns: [Column], homes: [Int]) {
+  require not columns.is_empty() and are_in_order(columns) and homes.size == line.words.size
+  require every index, word in line.words {
+    0 <= homes[index] < columns.size and stands_in(line, word, columns, homes[index])
+  }
+
+  require every index in 1..homes.size {
+    homes[index] == homes[index - 1]
+      or line.words[index].span.start != line.words[index - 1].span.end + 1
+  }
+
+  claim if read_line(line, columns) returns reading {
+    reading.fit == :uncertain
+      or every index, home in homes { reading.runs[home].first <= index < reading.runs[home].end }
+  }
+
   later_columns_are_further_right(columns)
   spec runs = deal_by_position(line.words, columns)
   prove every index, home in homes { runs[home].first <= index < runs[home].end }

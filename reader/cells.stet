@@ -1,6 +1,6 @@
 // Shares out the words of one line among the columns.
 
-import ./columns { Column, Value, belongs_in, fits_in }
+import ./columns { Column, Value, belongs_in, fits_in, stays_in }
 import ./lines { Line, Span, Word }
 import ./overflow { guess_owners }
 
@@ -86,6 +86,12 @@ fn all_fit(line: Line, runs: [Run], columns: [Column]) -> Bool {
   }
 }
 
+fn all_stay_in(line: Line, runs: [Run], columns: [Column]) -> Bool {
+  every column, run in runs {
+    every word in run.first..run.end { stays_in(line, line.words[word], columns, column) }
+  }
+}
+
 pub fn has_wide_gap(line: Line, run: Run) -> Bool {
   any word in run.first + 1..run.end { not line.is_tight_before(word) }
 }
@@ -161,7 +167,13 @@ pub fn read_line(line: Line, columns: [Column]) -> Reading {
 
   guess = guess_owners(line, columns)
   runs = deal(words.size, columns.size, (word, column) => guess.owners[word] == column)
-  is_certain = guess.is_certain and not covers_empty_cell(line, runs, columns)
+
+  // An amount with too many digits may have pushed a later value right into another column, or that
+  // value may have been printed there.
+  has_rival = runs != by_position
+    and all_stay_in(line, by_position, columns)
+    and not has_doubtful_split(line, by_position, columns)
+  is_certain = guess.is_certain and not has_rival and not covers_empty_cell(line, runs, columns)
   Reading { runs, fit: if is_certain { :overflowed } else { :uncertain } }
 }
 

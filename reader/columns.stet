@@ -93,6 +93,13 @@ pub fn fits_in(line: Line, word: Word, columns: [Column], index: Int) -> Bool {
   index == columns.size - 1 or not is_too_long_for(line, word, columns[index])
 }
 
+// Whether a word would fit a column, if it didn't matter how many digits an amount has.
+pub fn stays_in(line: Line, word: Word, columns: [Column], index: Int) -> Bool {
+  claim result == stands_in(line, word, columns, index)
+
+  is_inside(word.span, columns, index) or lines_up_in(line, word, columns, index)
+}
+
 // Whether the columns run from left to right, with a channel between each two.
 pub fn are_in_order(columns: [Column]) -> Bool {
   columns.all(
@@ -134,4 +141,8 @@ pub spec fn belongs_in(line: Line, word: Word, columns: [Column], index: Int) ->
   is_too_long = index < columns.size - 1 and has_too_many_digits(line, word, columns[index])
   (lies_in(word.span, columns, index) and not is_too_long)
     or hangs_from_point(line, word, columns, index)
+}
+
+pub spec fn stands_in(line: Line, word: Word, columns: [Column], index: Int) -> Bool {
+  lies_in(word.span, columns, index) or hangs_from_point(line, word, columns, index)
 }

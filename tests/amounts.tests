@@ -170,6 +170,16 @@ test "an amount that's too long overflows, even if it only takes the room of a s
     """
 }
 
+test "a long amount can't take a value out of the column that it's in, without a flag" {
+  text = """
+    ITEM  AMOUNT    T  QTY
+    bolt   40.00CR  x  100
+    nut   125.00    y    7
+    """
+  expect show(parse(text).layout.parse_rows("cog   1234567       z  100"))
+    == "ITEM|AMOUNT|T|QTY\ncog|1234567|z|100 (uncertain)"
+}
+
 // The cells of the flagged row are only a guess.
 test "a mark that's a space from its number isn't a sign" {
   table = parse(ledger.replace("CR   ", " CR  ").replace("0CR", "0 CR"))
