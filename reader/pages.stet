@@ -83,12 +83,26 @@ fn mark_title(edit roles: List<Role>, lines: [Line], heading: Int, title: [Text]
   }
 }
 
+fn is_whole_number(word: Str) -> Bool { word != "" and word.bytes.all(byte => byte.is_digit()) }
+
+fn names_a_page(line: Line) -> Bool {
+  words = line.words.map(word => line.text_of(word).lower_ascii())
+  match words {
+    ["page", number] => {
+      (page, count) = number.cut('/')
+      is_whole_number(page) and (count is not some(digits) or is_whole_number(digits))
+    }
+    ["page", page, "of", count] => is_whole_number(page) and is_whole_number(count)
+    else => false
+  }
+}
+
 // A line such as "Page 2 of 9" is a page number if it stands apart from the rows.
 fn is_page_number(roles: [Role], lines: [Line], index: Int) -> Bool {
   roles[index] == :body
     and (roles.get(index - 1) == :blank or lines[index].follows_form_feed)
     and (roles.get(index + 1) != :body or lines[index + 1].follows_form_feed)
-    and wording(lines[index]).lower_ascii()[..] is "page  " | "page  of  " | "page / "
+    and names_a_page(lines[index])
 }
 
 // Marks one printing of the heading, given the indexes of its lines.

@@ -1,8 +1,10 @@
 // The rules that have to hold for any text at all, however little it looks like a table.
 
 import json
-import spacetable { Headings, Layout, Options, Table, Wrapping, parse }
+import random { Rng }
+import spacetable { Headings, Layout, Options, SkipReason, Table, Wrapping, parse }
 import unicode
+import ./skipping { heading_in, lines_to_skip }
 
 table Token | text: Str {
   letter    | "a"
@@ -18,6 +20,9 @@ table Token | text: Str {
   rule      | "---"
   dashes    | "--"
   page      | "Page 2"
+  page_of   | " of 9"
+  slash     | "/"
+  page_name | "page1 2"
   space     | " "
   gap       | "   "
   tab       | "\t"
@@ -48,8 +53,20 @@ fn line_number_at(text: Str, offset: Int) -> Int {
   text[..offset].replace("\r\n", "\n").bytes.count(byte => byte is '\n' | '\r') + 1
 }
 
+// Returns where a terminal's cursor is, once it has printed the text up to an offset.
+fn position_at(text: Str, offset: Int) -> Int {
+  line_start = (text.bytes[..offset].find_last_where(byte => byte is '\n' | '\r' | 12) else -1) + 1
+  var position = 0
+  for index, stretch in text[line_start..offset].split('\t').list() {
+    if index > 0 { position = (position + 1).round_up(8) }
+    position += unicode.display_width(stretch)
+  }
+
+  position
+}
+
 fn check_accounts_for(table: Table, text: Str) {
-  var uses = List.filled(text.size, 0)
+  var uses = List.filled(text.size, 0), read_up_to = 0
   for row in table.rows {
     expect row.cells.map(cell => cell.name) == table.layout.columns.map(column => column.name)
     for cell in row.cells {
@@ -60,10 +77,16 @@ fn check_accounts_for(table: Table, text: Str) {
         expect piece.end_byte == text.size or is_blank(text[piece.end_byte])
         for at in piece.first_byte..piece.end_byte { uses[at] += 1 }
 
-        words = text[piece.first_byte..piece.end_byte]
-        expect words.has('\t') or piece.span.end - piece.span.start == unicode.display_width(words)
+        expect not is_blank(text[piece.first_byte]) and not is_blank(text[piece.end_byte - 1])
+        expect piece.span.start == position_at(text, piece.first_byte)
+        expect piece.span.end == position_at(text, piece.end_byte)
       }
     }
+
+    // The rows are in the text's order, and each starts at its first piece.
+    pieces = row.cells.flat_map(cell => cell.pieces).sorted_by(piece => piece.first_byte)
+    expect row.line == pieces[0].line and read_up_to <= pieces[0].first_byte
+    read_up_to = pieces[pieces.size - 1].end_byte
   }
 
   expect uses.all(count => count <= 1)
@@ -71,23 +94,77 @@ fn check_accounts_for(table: Table, text: Str) {
   expect in_cells + table.skipped.sum(line => visible_bytes(line.text)) == visible_bytes(text)
 }
 
-test "every visible character is in one cell or a skipped line, and no word is cut" (
+type HeadingLine = Int where 1 <= it <= 4
+
+type Sample {
   first: List<Printed>,
   later: List<Printed>,
+  heading_line: HeadingLine,
   is_stacked: Bool,
   joins_by_name: Bool,
-) {
-  headings: Headings = if is_stacked { :stacked(2) } else { :one_line }
-  wrapping: Wrapping = if joins_by_name { :when_blank("a") } else { :infer }
-  text = text_of(first)
-  table = parse(text, Options { headings, wrapping }) catch _ { return }
+}
+
+// Reads the first text, and then the later one by its layout. Returns the tables that it checked.
+fn Sample.check(self) -> List<Table> {
+  headings: Headings = if @is_stacked { :stacked(2) } else { :one_line }
+  wrapping: Wrapping = if @joins_by_name { :when_blank("a") } else { :infer }
+  text = text_of(@first)
+  heading = heading_in(text, @heading_line, if @is_stacked { 2 } else { 1 })
+  table = parse(text, Options { heading_line: @heading_line, headings, wrapping }) catch _ {
+    return []
+  }
+
   check_accounts_for(table, text)
+  expect table.skipped == lines_to_skip(text, heading, @heading_line)
   expect json.decode<Layout>(json.encode(table.layout)) == table.layout
 
-  more = text_of(first + later)
-  check_accounts_for(table.layout.parse(more) catch :jumbled_headings(_) { return }, more)
-  rest = text_of(later)
-  check_accounts_for(table.layout.parse_rows(rest) catch :jumbled_headings(_) { return }, rest)
+  more = text_of(@first + @later)
+  again = table.layout.parse(more) catch :jumbled_headings(_) { return [table] }
+  check_accounts_for(again, more)
+  expect again.skipped == lines_to_skip(more, heading, 1)
+
+  rest = text_of(@later)
+  rows = table.layout.parse_rows(rest) catch :jumbled_headings(_) { return [table, again] }
+  check_accounts_for(rows, rest)
+  expect rows.skipped == lines_to_skip(rest, heading, none)
+  [table, again, rows]
+}
+
+test "every visible character is in one cell or a line to skip, and no word is cut" (
+  sample: Sample,
+) {
+  _ = Sample { ..sample, heading_line: 1 }.check()
+  _ = sample.check()
+}
+
+fn short_lines(edit rng: Rng) -> List<Printed> {
+  List.filled_by(rng.between(1, 12), _ => {
+    if rng.chance(0.3) { return Printed.repeated(u8(rng.below(4))) }
+    Printed.fresh(List.filled_by(rng.below(4), _ => Token.all[rng.below(Token.all.size)]))
+  })
+}
+
+// A long line of tokens is hardly ever a rule or a page number.
+test "the same holds for short lines, many of which are skipped" {
+  set_time_limit(120s)
+  var skips = Map<SkipReason, Int>(), rows = 0
+  for seed in 0..10_000 {
+    var rng = random.new(seed)
+    sample = Sample {
+      first: short_lines(edit rng),
+      later: short_lines(edit rng),
+      heading_line: rng.between(1, 4),
+      is_stacked: rng.chance(0.2),
+      joins_by_name: false,
+    }
+
+    for table in sample.check() {
+      rows += table.rows.size
+      for line in table.skipped { skips.increment(line.reason) }
+    }
+  }
+
+  expect rows > 50_000 and SkipReason.all.all(reason => (skips.get(reason) else 0) > 200)
 }
 
 test "no text or option makes the reader panic" (text: Text, options: Options) {

@@ -66,4 +66,11 @@ test "rows that only resemble a rule or a page number are kept" {
   expect show(parse("KEY   N\n-     -\n--    --\npage  12")) == "KEY|N\n-|-\n--|--\npage|12"
 }
 
+test "a row that stands apart isn't a page number just for having the same letters" {
+  expect skipped(parse("URL    HITS\n\n{each("page1  404", "page   /", "2page  7")}"))
+    == "1:heading"
+  expect skipped(parse("URL    HITS\n\n{each("Page 2", "PAGE 2 OF 9", "page 2/9")}"))
+    == "1:heading 3:page_number"
+}
+
 expect parse("A  B\n1  2", Options { heading_line: 3 }) fails :no_headings
