@@ -2,6 +2,7 @@
 
 import random { Rng }
 import spacetable { Options, Row, Table, parse }
+import ./shortfalls { Shortfall, expect_as_listed }
 
 type Kind = number | word | phrase
 type Field { kind: Kind, width: Int, is_right: Bool }
@@ -254,30 +255,33 @@ test "rows that plainly overflow never change the columns, or the cells of the r
   expect 3 * checked > report_count
 }
 
-// This takes in the long rows that look like rows that fit, and keeps README.md's figures true.
-test "any overflow seldom changes the columns, or gets a row misread with no flag" {
+// This takes in the long rows that look like rows that fit.
+test "long rows change only the listed tables, and only there are they misread with no flag" {
   set_time_limit(120s)
-  (gutter, tables_per_spoiled, rows_per_misread) = each((1, 150, 70), (2, 1000, 600))
-  var tables = 0, spoiled = 0, long_rows = 0, misread = 0
+  gutter = each(1, 2)
+  title = "printf, gutter {gutter}"
+  var unread = Shortfall { name: "{title}: wrong even without the long rows" }
+  var names = Shortfall { name: "{title}: long rows change the names" }
+  var cells = Shortfall { name: "{title}: long rows change other rows' cells" }
+  var misread = Shortfall { name: "{title}: a long row is misread with no flag" }
   for seed in 0..report_count {
     report = random_report(seed, gutter)
-    if not report.is_shown_by_rows_that_fit() { continue }
-    tables += 1
     table = report.read()
-    if not report.is_kept_by(table) {
-      spoiled += 1
-      continue
-    }
-
-    for index, entry in report.entries {
-      if not entry.is_long { continue }
-      long_rows += 1
-      row = table.rows[index]
-      if row.fit != :uncertain and texts(row) != entry.cells { misread += 1 }
+    if not report.is_shown_by_rows_that_fit() {
+      unread.seeds.push(seed)
+    } else if table.layout.columns.map(column => column.name) != report.printer.names {
+      names.seeds.push(seed)
+    } else if not report.is_kept_by(table) {
+      cells.seeds.push(seed)
+    } else {
+      // A seed is listed once for each such row.
+      for index, row in table.rows {
+        if row.fit != :uncertain and texts(row) != report.entries[index].cells {
+          misread.seeds.push(seed)
+        }
+      }
     }
   }
 
-  expect 10 * tables > 9 * report_count
-  expect spoiled * tables_per_spoiled <= tables
-  expect misread * rows_per_misread <= long_rows
+  expect_as_listed([unread, names, cells, misread])
 }

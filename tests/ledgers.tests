@@ -2,6 +2,7 @@
 
 import random { Rng }
 import spacetable { Column, Row, Table, parse }
+import ./shortfalls { Shortfall, expect_as_listed }
 
 table Sign | before: Str | after: Str {
   unsigned | ""          | ""
@@ -138,10 +139,9 @@ fn has_cells(row: Row, entries: [Entry]) -> Bool {
 
 // Whether a table has this ledger's names, and starts with its rows, all of them aligned.
 fn Ledger.is_kept_by(self, table: Table) -> Bool {
-  table.layout.columns.map(column => column.name) == @fields.map(field => field.name)
-    and every index, row in @rows {
-      has_cells(table.rows[index], row) and table.rows[index].fit == :aligned
-    }
+  @has_names_of(table) and every index, row in @rows {
+    has_cells(table.rows[index], row) and table.rows[index].fit == :aligned
+  }
 }
 
 const ledger_count = 3000
@@ -161,38 +161,67 @@ test "a ledger in which everything fits is read exactly, and no row is flagged" 
   expect 100 * checked > 98 * ledger_count
 }
 
-// These ceilings keep README.md's figures true.
-test "with one space between columns, a ledger that fits is seldom misread or flagged" {
-  set_time_limit(120s)
-  var spoiled = 0
-  for seed in 0..ledger_count {
-    var rng = random.new(seed)
-    ledger = random_ledger(edit rng, 1)
-    if not ledger.is_kept_by(ledger.read()) { spoiled += 1 }
-  }
+const survey_size = 10_000
 
-  expect spoiled * 70 <= ledger_count
+fn Ledger.has_names_of(self, table: Table) -> Bool {
+  table.layout.columns.map(column => column.name) == @fields.map(field => field.name)
 }
 
-test "a long row seldom spoils a ledger's other rows, or is misread with no flag" {
+// The ways that a ledger's names, and the rows that fit it, can be spoiled.
+type Spoiled { names: Shortfall, misread: Shortfall, flagged: Shortfall }
+
+fn Spoiled.new(title: Str) -> Spoiled {
+  Spoiled {
+    names: Shortfall { name: "{title}: wrong names" },
+    misread: Shortfall { name: "{title}: a row that fits is misread with no flag" },
+    flagged: Shortfall { name: "{title}: a row that fits is flagged" },
+  }
+}
+
+fn Spoiled.add(edit self, seed: Int, ledger: Ledger, table: Table) {
+  if not ledger.has_names_of(table) {
+    @names.seeds.push(seed)
+  } else if any index, row in ledger.rows { is_misread(table.rows[index], row) } {
+    @misread.seeds.push(seed)
+  } else {
+    @flagged.seeds.push(seed)
+  }
+}
+
+fn Spoiled.all(self) -> List<Shortfall> { [@names, @misread, @flagged] }
+
+fn is_misread(row: Row, entries: [Entry]) -> Bool {
+  row.fit != :uncertain and not has_cells(row, entries)
+}
+
+test "only the listed ledgers are misread or flagged, before and after a long row is added" {
   set_time_limit(120s)
-  var spoiled = 0, misread = 0
-  for seed in 0..ledger_count {
+  gutter = each(1, 2)
+  var plain = Spoiled("ledger, gutter {gutter}")
+  var by_long = Spoiled("ledger with a long row, gutter {gutter}")
+  var misread = Shortfall {
+    name: "ledger with a long row, gutter {gutter}: it's misread with no flag",
+  }
+
+  for seed in 0..survey_size {
     var rng = random.new(seed)
-    ledger = random_ledger(edit rng, 2)
-    if ledger.has_ambiguous_heading() { continue }
+    ledger = random_ledger(edit rng, gutter)
+    alone = ledger.read()
+    if not ledger.is_kept_by(alone) {
+      plain.add(seed, ledger, alone)
+      continue
+    }
+
     long = ledger.long_row(edit rng)
     table = Ledger { ..ledger, rows: ledger.rows + [long] }.read()
-    found = table.rows[ledger.rows.size]
     if not ledger.is_kept_by(table) {
-      spoiled += 1
-    } else if found.fit != :uncertain and not has_cells(found, long) {
-      misread += 1
+      by_long.add(seed, ledger, table)
+    } else if is_misread(table.rows[ledger.rows.size], long) {
+      misread.seeds.push(seed)
     }
   }
 
-  expect spoiled * 600 <= ledger_count
-  expect misread * 600 <= ledger_count
+  expect_as_listed(plain.all() + by_long.all() + [misread])
 }
 
 test "a ledger's layout takes any later amounts that fit, and never misreads a long row" {
