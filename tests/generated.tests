@@ -1,88 +1,10 @@
 // Prints tables whose cells are known, the way that printf would, and reads them back.
 
-import random { Rng }
+import random
 import spacetable { Options, Row, Table, parse }
 import ./shortfalls { Shortfall, expect_as_listed }
-
-type Kind = number | word | phrase
-type Field { kind: Kind, width: Int, is_right: Bool }
-type Printer { fields: List<Field>, names: List<Text>, gutter: Int }
-
-fn random_printer(edit rng: Rng, gutter: Int) -> Printer {
-  fields = List.filled_by(rng.between(2, 6), _ => {
-    kind = Kind.all[rng.below(3)]
-    Field {
-      kind,
-      width: rng.between(4, 14),
-      is_right: rng.chance(if kind == :number { 0.8 } else { 0.1 }),
-    }
-  })
-
-  Printer { fields, names: List.filled_by(fields.size, index => "H{index}"), gutter }
-}
-
-fn random_value(edit rng: Rng, kind: Kind, width: Int) -> Text {
-  var text = ""
-  for at in 0..width {
-    is_space =
-      kind == :phrase and 0 < at < width - 1 and not text.ends_with(" ") and rng.chance(0.25)
-    text.push_char(
-      if is_space {
-        ' '
-      } else {
-        Char(u8((if kind == :number { 48 } else { 97 }) + rng.below(10)))
-      }
-    )
-  }
-
-  text
-}
-
-// Any cell but one may be empty, and no value is wider than its field.
-fn Printer.random_row(self, edit rng: Rng, empty_chance: F64) -> List<Text> {
-  kept = rng.below(@fields.size)
-  List.filled_by(@fields.size, index => {
-    field = @fields[index]
-    if index != kept and rng.chance(empty_chance) { return "" }
-    random_value(edit rng, field.kind, rng.between(1, field.width))
-  })
-}
-
-fn Printer.random_rows(self, edit rng: Rng) -> List<List<Text>> {
-  List.filled_by(rng.between(2, 12), _ => @random_row(edit rng, 0.25))
-}
-
-// Every value fills its field, which shows the reader how wide the columns really are.
-fn Printer.full_row(self, edit rng: Rng) -> List<Text> {
-  @fields.map(field => random_value(edit rng, field.kind, field.width))
-}
-
-fn Printer.overflowing_row(self, edit rng: Rng) -> List<Text> {
-  var cells = @random_row(edit rng, 0.15)
-  index = rng.below(@fields.size)
-  cells[index] =
-    random_value(edit rng, @fields[index].kind, @fields[index].width + rng.between(1, 20))
-  cells
-}
-
-fn Printer.line(self, cells: [Text]) -> Text {
-  List
-    .filled_by(cells.size, index => {
-      field = @fields[index]
-      if field.is_right {
-        cells[index].pad_start(field.width)
-      } else {
-        cells[index].pad_end(field.width)
-      }
-    })
-    .join(" ".repeat(@gutter))
-}
-
-fn Printer.print(self, rows: [List<Text>]) -> Text {
-  ([@names] + rows).map(cells => @line(cells)).join("\n")
-}
-
-fn texts(row: Row) -> List<Text> { row.cells.map(cell => cell.text) }
+import ./helpers { names_of, texts }
+import ./printing { Printer, random_printer }
 
 // Whether a row's cells all sit where this printer would put them. Nothing could then tell the line
 // from one that had those cells.
@@ -158,20 +80,6 @@ test "a row that overflows is read correctly or flagged, and leaves the other ro
   expect 100 * unflagged >= (if gutter == 1 { 45 } else { 80 }) * table_count
 }
 
-// Gives each column a name of one or two words, and widens its field if the name needs that.
-fn Printer.with_worded_names(self, edit rng: Rng) -> Printer {
-  var printer = copy self
-  for index in 0..@fields.size {
-    words = List.filled_by(rng.between(1, 2), _ => random_value(edit rng, :word, rng.between(2, 6)))
-    name = words.join(" ").upper_ascii()
-    printer.fields[index].width = max(@fields[index].width, name.size)
-    printer.names[index] = name
-  }
-
-  // The reader would give a number to a name that's used twice.
-  if Set.of(printer.names).size < @fields.size { @with_worded_names(edit rng) } else { printer }
-}
-
 type Entry { cells: List<Text>, is_long: Bool }
 
 // A table of 3 to 25 rows. One to three of them overflow, and the rest are more than half.
@@ -202,7 +110,7 @@ fn Report.read(self) -> Table {
 
 // Whether a reading of this report has the right names, and the right cells in each row that fits.
 fn Report.is_kept_by(self, table: Table) -> Bool {
-  table.layout.columns.map(column => column.name) == @printer.names
+  names_of(table) == @printer.names
     and every index, entry in @entries { entry.is_long or texts(table.rows[index]) == entry.cells }
 }
 
@@ -269,7 +177,7 @@ test "long rows change only the listed tables, and only there are they misread w
     table = report.read()
     if not report.is_shown_by_rows_that_fit() {
       unread.seeds.push(seed)
-    } else if table.layout.columns.map(column => column.name) != report.printer.names {
+    } else if names_of(table) != report.printer.names {
       names.seeds.push(seed)
     } else if not report.is_kept_by(table) {
       cells.seeds.push(seed)

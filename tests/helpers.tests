@@ -1,9 +1,13 @@
-import spacetable { Table }
+import spacetable { Row, Table }
+
+pub fn texts(row: Row) -> List<Text> { row.cells.map(cell => cell.text) }
+
+pub fn names_of(table: Table) -> List<Text> { table.layout.columns.map(column => column.name) }
 
 // Writes out the names and then each row, with a bar between cells. A row that isn't aligned ends
 // with its fit.
 pub fn show(table: Table) -> Text {
-  var lines = [table.layout.columns.map(column => column.name).join("|")] + List<Text>()
+  var lines = [names_of(table).join("|")] + List<Text>()
   for row in table.rows {
     flag = if row.fit == :aligned { "" } else { " ({row.fit.name})" }
     lines.push(row.cells.map(cell => cell.text).join("|") + flag)
