@@ -1,10 +1,10 @@
-// Prints tables whose cells are known, the way that printf would, and reads them back.
+// Prints tables whose cells are known, and reads them back.
 
 import random
 import spacetable { Options, Row, Table, parse }
 import ./shortfalls { Shortfall, expect_as_listed }
 import ./helpers { names_of, texts }
-import ./printing { Printer, random_printer }
+import ./printing { Printer, Style, random_printer }
 
 // Whether a row's cells all sit where this printer would put them. Nothing could then tell the line
 // from one that had those cells.
@@ -13,7 +13,12 @@ fn Printer.could_print(self, row: Row) -> Bool {
   for index, field in @fields {
     cell = row.cells[index]
     if cell.pieces.first() is some(piece) {
-      found = if field.is_right { piece.span.end - field.width } else { piece.span.start }
+      found = if field.placement == :right {
+        piece.span.end - field.width
+      } else {
+        piece.span.start
+      }
+
       if found != start or cell.text.contains("  ") { return false }
     }
 
@@ -85,9 +90,9 @@ type Entry { cells: List<Text>, is_long: Bool }
 // A table of 3 to 25 rows. One to three of them overflow, and the rest are more than half.
 type Report { printer: Printer, entries: List<Entry> }
 
-fn random_report(seed: Int, gutter: Int) -> Report {
+fn random_report(seed: Int, gutter: Int, style: Style) -> Report {
   var rng = random.new(seed)
-  narrow = random_printer(edit rng, gutter)
+  narrow = random_printer(edit rng, gutter).in_style(edit rng, style)
   printer = narrow.with_worded_names(edit rng)
   row_count = rng.between(3, 25)
   long_count = min(rng.between(1, 3), (row_count - 1) / 2)
@@ -97,7 +102,7 @@ fn random_report(seed: Int, gutter: Int) -> Report {
       return Entry { cells: printer.overflowing_row(edit rng), is_long: true }
     }
 
-    Entry { cells: narrow.random_row(edit rng, 0.15), is_long: false }
+    Entry { cells: narrow.random_row(edit rng, style.empty_chance), is_long: false }
   })
 
   rng.shuffle(edit entries)
@@ -114,8 +119,12 @@ fn Report.is_kept_by(self, table: Table) -> Bool {
     and every index, entry in @entries { entry.is_long or texts(table.rows[index]) == entry.cells }
 }
 
+fn Report.without_long_rows(self) -> Report {
+  Report { ..self, entries: @entries.filter(entry => not entry.is_long) }
+}
+
 fn Report.is_shown_by_rows_that_fit(self) -> Bool {
-  fitting = Report { ..self, entries: @entries.filter(entry => not entry.is_long) }
+  fitting = @without_long_rows()
   fitting.is_kept_by(fitting.read())
 }
 
@@ -146,7 +155,7 @@ test "rows that plainly overflow never change the columns, or the cells of the r
   gutter = each(2, 3)
   var checked = 0
   for seed in 0..report_count {
-    report = random_report(seed, gutter)
+    report = random_report(seed, gutter, :printf)
     is_plain =
       report.entries.all(entry => not entry.is_long or report.printer.is_out_of_line(entry.cells))
     if not is_plain or not report.is_shown_by_rows_that_fit() { continue }
@@ -167,15 +176,21 @@ test "rows that plainly overflow never change the columns, or the cells of the r
 test "long rows change only the listed tables, and only there are they misread with no flag" {
   set_time_limit(120s)
   gutter = each(1, 2)
-  title = "printf, gutter {gutter}"
-  var unread = Shortfall { name: "{title}: wrong even without the long rows" }
+  style = each(Style.all)
+  title = "{style.name}, gutter {gutter}"
+  var unnamed = Shortfall { name: "{title}: wrong names with no long rows" }
+  var unread = Shortfall { name: "{title}: wrong cells with no long rows" }
   var names = Shortfall { name: "{title}: long rows change the names" }
   var cells = Shortfall { name: "{title}: long rows change other rows' cells" }
   var misread = Shortfall { name: "{title}: a long row is misread with no flag" }
   for seed in 0..report_count {
-    report = random_report(seed, gutter)
+    report = random_report(seed, gutter, style)
     table = report.read()
-    if not report.is_shown_by_rows_that_fit() {
+    fitting = report.without_long_rows()
+    alone = fitting.read()
+    if names_of(alone) != report.printer.names {
+      unnamed.seeds.push(seed)
+    } else if not fitting.is_kept_by(alone) {
       unread.seeds.push(seed)
     } else if names_of(table) != report.printer.names {
       names.seeds.push(seed)
@@ -191,5 +206,5 @@ test "long rows change only the listed tables, and only there are they misread w
     }
   }
 
-  expect_as_listed([unread, names, cells, misread])
+  expect_as_listed([unnamed, unread, names, cells, misread])
 }

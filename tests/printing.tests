@@ -3,8 +3,22 @@
 import random { Rng }
 
 pub type Kind = number | word | phrase
-pub data Field { kind: Kind, width: Int, is_right: Bool }
-pub data Printer { fields: List<Field>, names: List<Text>, gutter: Int }
+
+// A ragged value is anywhere in its field.
+pub type Placement = left | right | centered | ragged
+
+pub data Field { kind: Kind, width: Int, placement: Placement }
+
+// If it `catches_up`, later padding takes up what a long value pushed, as in ps.
+pub data Printer { fields: List<Field>, names: List<Text>, gutter: Int, catches_up: Bool = false }
+
+pub table Style | empty_chance: F64 | odd_placement: Placement? {
+  printf        | 0.15              | none
+  centered      | 0.15              | :centered
+  ragged        | 0.15              | :ragged
+  sparse        | 0.7               | none
+  ps            | 0.15              | none
+}
 
 pub fn random_printer(edit rng: Rng, gutter: Int) -> Printer {
   fields = List.filled_by(rng.between(2, 6), _ => {
@@ -12,11 +26,21 @@ pub fn random_printer(edit rng: Rng, gutter: Int) -> Printer {
     Field {
       kind,
       width: rng.between(4, 14),
-      is_right: rng.chance(if kind == :number { 0.8 } else { 0.1 }),
+      placement: if rng.chance(if kind == :number { 0.8 } else { 0.1 }) { :right } else { :left },
     }
   })
 
   Printer { fields, names: List.filled_by(fields.size, index => "H{index}"), gutter }
+}
+
+// About half of the fields get the style's placement, if it has one.
+pub fn Printer.in_style(self, edit rng: Rng, style: Style) -> Printer {
+  var printer = Printer { ..self, catches_up: style == :ps }
+  for edit field in printer.fields {
+    if style.odd_placement is some(placement) and rng.chance(0.5) { field.placement = placement }
+  }
+
+  printer
 }
 
 pub fn random_value(edit rng: Rng, kind: Kind, width: Int) -> Text {
@@ -63,17 +87,29 @@ pub fn Printer.overflowing_row(self, edit rng: Rng) -> List<Text> {
   cells
 }
 
+fn Field.indent_of(self, value: Str) -> Int {
+  room = max(@width - value.size, 0)
+  match @placement {
+    :left => 0
+    :right => room
+    :centered => room / 2
+    :ragged => value.bytes.sum(byte => Int(byte)) % (room + 1)
+  }
+}
+
 pub fn Printer.line(self, cells: [Text]) -> Text {
-  List
-    .filled_by(cells.size, index => {
-      field = @fields[index]
-      if field.is_right {
-        cells[index].pad_start(field.width)
-      } else {
-        cells[index].pad_end(field.width)
-      }
-    })
-    .join(" ".repeat(@gutter))
+  var line = "", start = 0
+  for index, value in cells {
+    field = @fields[index]
+    if value != "" {
+      earliest = if line == "" { 0 } else { line.size + @gutter }
+      line = line.pad_end(max(start + field.indent_of(value), earliest)) + value
+    }
+
+    start += @gutter + if @catches_up { field.width } else { max(field.width, value.size) }
+  }
+
+  line.pad_end(start - @gutter)
 }
 
 pub fn Printer.print(self, rows: [List<Text>]) -> Text {
