@@ -2,7 +2,8 @@
 
 import random { Rng }
 
-pub type Kind = number | word | phrase
+// The last three look like amounts with decimals, and aren't.
+pub type Kind = number | word | phrase | address | version | date
 
 // A ragged value is anywhere in its field.
 pub type Placement = left | right | centered | ragged
@@ -43,7 +44,38 @@ pub fn Printer.in_style(self, edit rng: Rng, style: Style) -> Printer {
   printer
 }
 
+// About half of the fields get addresses, versions or dates, and the room that those may take.
+pub fn Printer.with_dotted_values(self, edit rng: Rng) -> Printer {
+  var printer = copy self
+  for edit field in printer.fields {
+    (kind, width) = [(Kind.address, 15), (Kind.version, 8), (Kind.date, 10)][rng.below(3)]
+    if rng.chance(0.5) { field = Field { ..field, kind, width } }
+  }
+
+  printer
+}
+
+// Joins some numbers with dots. Each has from one digit up to its limit, to come nearest the width.
+fn random_dotted(edit rng: Rng, limits: [Int], width: Int) -> Text {
+  var sizes = List.filled(limits.size, 1)
+  while sizes.sum() < min(width - (limits.size - 1), limits.sum()) {
+    part = rng.below(limits.size)
+    if sizes[part] < limits[part] { sizes[part] += 1 }
+  }
+
+  sizes.map(size => random_run(edit rng, :number, size)).join(".")
+}
+
 pub fn random_value(edit rng: Rng, kind: Kind, width: Int) -> Text {
+  match kind {
+    :number | :word | :phrase => random_run(edit rng, kind, width)
+    :address => random_dotted(edit rng, [3, 3, 3, 3], width)
+    :version => random_dotted(edit rng, List.filled(if width < 5 { 2 } else { 3 }, 2), width)
+    :date => random_dotted(edit rng, [2, 2, 4], 10)
+  }
+}
+
+fn random_run(edit rng: Rng, kind: Kind, width: Int) -> Text {
   var text = ""
   for at in 0..width {
     is_space =

@@ -39,6 +39,22 @@ The seeds of the printed tables that are read wrongly. See shortfalls.tests.
 43 381 423 429 455 503 547 600 854 937 979 1028 1087 1106 1244 1347 1403 1439 1642 1882 2214 2247
 2249 2298 2355 2380 2447 2517 2554 2555 2583 2662 2747 2754 2907 2930 2944
 
+[fitting, gutter 1: a row is flagged]
+15 29 34 41 52 140 260 451 452 566 666 687 780 871 946 1006 1080 1133 1227 1417 1421 1607 1643 1742
+1752 1753 1794 1798 1807 1824 1881 1898 1949 1961 2015 2340 2358 2423 2532 2604 2628 2718 2731 2767
+2775 2858 2893 2899 2944 2980
+
+[fitting, gutter 1: wrong names]
+25 69 72 87 107 125 153 202 204 214 218 249 257 280 286 345 373 385 412 421 436 445 457 486 503 510
+515 536 547 548 555 577 587 601 608 612 673 688 694 695 760 764 809 810 852 883 929 955 969 976 1002
+1010 1060 1099 1237 1243 1308 1351 1352 1355 1430 1434 1437 1442 1452 1460 1486 1562 1571 1613 1643
+1660 1722 1735 1760 1797 1808 1825 1833 1850 1900 1918 1920 1934 1952 1979 2041 2043 2067 2088 2106
+2123 2139 2152 2154 2166 2167 2180 2205 2281 2340 2356 2388 2392 2407 2429 2430 2446 2457 2466 2476
+2485 2501 2505 2543 2569 2596 2601 2620 2634 2702 2865 2875 2885 2904 2932 2933 2972 2982 2988
+
+[fitting, gutter 2: wrong names]
+373 515 548 883 955 1060 1437 1850 2041 2043 2088 2152 2154 2180 2356 2430 2457 2865
+
 [ledger with a long row, gutter 1: a row that fits is flagged]
 794 1303 2417 3017 4602 6072 8506 8553
 
