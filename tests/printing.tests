@@ -18,6 +18,7 @@ pub table Style | empty_chance: F64 | odd_placement: Placement? {
   centered      | 0.15              | :centered
   ragged        | 0.15              | :ragged
   sparse        | 0.7               | none
+  dotted        | 0.15              | none
   ps            | 0.15              | none
 }
 
@@ -36,6 +37,7 @@ pub fn random_printer(edit rng: Rng, gutter: Int) -> Printer {
 
 // About half of the fields get the style's placement, if it has one.
 pub fn Printer.in_style(self, edit rng: Rng, style: Style) -> Printer {
+  if style == :dotted { return @with_dotted_values(edit rng) }
   var printer = Printer { ..self, catches_up: style == :ps }
   for edit field in printer.fields {
     if style.odd_placement is some(placement) and rng.chance(0.5) { field.placement = placement }
@@ -84,7 +86,7 @@ fn random_run(edit rng: Rng, kind: Kind, width: Int) -> Text {
       if is_space {
         ' '
       } else {
-        Char(u8((if kind == :number { 48 } else { 97 }) + rng.below(10)))
+        Char(u8((if kind is :word | :phrase { 97 } else { 48 }) + rng.below(10)))
       }
     )
   }
@@ -115,7 +117,7 @@ pub fn Printer.overflowing_row(self, edit rng: Rng) -> List<Text> {
   var cells = @random_row(edit rng, 0.15)
   index = rng.below(@fields.size)
   cells[index] =
-    random_value(edit rng, @fields[index].kind, @fields[index].width + rng.between(1, 20))
+    random_run(edit rng, @fields[index].kind, @fields[index].width + rng.between(1, 20))
   cells
 }
 

@@ -39,6 +39,31 @@ The seeds of the printed tables that are read wrongly. See shortfalls.tests.
 43 381 423 429 455 503 547 600 854 937 979 1028 1087 1106 1244 1347 1403 1439 1642 1882 2214 2247
 2249 2298 2355 2380 2447 2517 2554 2555 2583 2662 2747 2754 2907 2930 2944
 
+[dotted, gutter 1: a long row is misread with no flag]
+113 113 132 147 400 487 519 619 652 673 737 738 813 921 926 1049 1061 1182 1276 1323 1451 1527 1548
+1576 1594 1687 1690 1710 1836 1918 1948 2210 2250 2356 2581 2585 2679 2820 2900 2941 2957 2960
+
+[dotted, gutter 1: long rows change the names]
+63 212 343 552 887 1822 1935 2056 2064 2139 2305 2550 2619 2834 2934
+
+[dotted, gutter 1: wrong cells with no long rows]
+414 555 607 803 1284 1589 1850 2101
+
+[dotted, gutter 1: wrong names with no long rows]
+55 87 130 214 217 218 249 252 257 486 531 543 548 577 678 694 712 760 764 858 914 929 937 979 1012
+1026 1040 1052 1060 1062 1075 1093 1109 1199 1262 1308 1351 1375 1403 1434 1452 1460 1525 1628 1643
+1656 1751 1816 1848 1882 1886 2046 2076 2094 2161 2251 2254 2310 2341 2352 2369 2371 2392 2435 2460
+2466 2495 2514 2554 2580 2614 2714 2755 2827 2857 2865 2870 2965
+
+[dotted, gutter 2: a long row is misread with no flag]
+470 1116 1182 1567 2094
+
+[dotted, gutter 2: long rows change the names]
+2064 2139
+
+[dotted, gutter 2: wrong names with no long rows]
+130 218 543 548 1375 1403 1434 1452 1643 1848 2460 2495 2554 2714 2865
+
 [fitting, gutter 1: a row is flagged]
 15 29 34 41 52 140 260 451 452 566 666 687 780 871 946 1006 1080 1133 1227 1417 1421 1607 1643 1742
 1752 1753 1794 1798 1807 1824 1881 1898 1949 1961 2015 2340 2358 2423 2532 2604 2628 2718 2731 2767
