@@ -66,9 +66,11 @@ fn find_divider(left: Span, right: Span, lines: [read Line]) -> Int {
   if left_edges.filled == 0 and open.last() is some(last) { return last.end - 1 }
   if right_edges.filled == 0 and open.first() is some(first) { return first.start }
 
-  // Otherwise it's the clearest stretch, and of those the widest.
+  // Otherwise it's the clearest stretch, and of those the widest. A space in every line is still
+  // better than a place that's inside a word in most of them.
   best = stretches.min_by(each => {
-    (each.crossings.phrases, each.crossings.words, -each.span.width(), -each.span.start)
+    cuts_most = 2 * each.crossings.words > lines.size
+    (cuts_most, each.crossings.phrases, each.crossings.words, -each.span.width(), -each.span.start)
   })
 
   (best else panic("headings don't touch")).span.end - 1

@@ -1,4 +1,4 @@
-import spacetable { Piece, Span, parse }
+import spacetable { Options, Piece, Span, parse }
 import ./helpers { show }
 
 const stock = """
@@ -85,4 +85,14 @@ test "a wide space in every value isn't a channel, if the column before ends at 
 test "a mark after some numbers stays with them, but is flagged" {
   text = "AMOUNT       BALANCE\n 12.50 CR       3.00\n  4.00         15.50"
   expect show(parse(text)) == "AMOUNT|BALANCE\n12.50 CR|3.00 (uncertain)\n4.00|15.50"
+}
+
+test "a channel of one space is found, though the values are wider than their heading" {
+  text = """
+    ID    OPENED ON  CLOSE DATE
+    a     19.03.2026 21.03.2026
+    b     07.11.2026 02.01.2027
+    """
+  expect show(parse(text, Options { headings: :named(["ID", "OPENED ON", "CLOSE DATE"]) }))
+    == "ID|OPENED ON|CLOSE DATE\na|19.03.2026|21.03.2026\nb|07.11.2026|02.01.2027"
 }

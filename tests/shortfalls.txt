@@ -47,7 +47,7 @@ The seeds of the printed tables that are read wrongly. See shortfalls.tests.
 63 212 343 552 887 1822 1935 2056 2064 2139 2305 2550 2619 2834 2934
 
 [dotted, gutter 1: wrong cells with no long rows]
-414 555 607 803 1284 1589 1850 2101
+1850
 
 [dotted, gutter 1: wrong names with no long rows]
 55 87 130 214 217 218 249 252 257 486 531 543 548 577 678 694 712 760 764 858 914 929 937 979 1012
@@ -65,9 +65,8 @@ The seeds of the printed tables that are read wrongly. See shortfalls.tests.
 130 218 543 548 1375 1403 1434 1452 1643 1848 2460 2495 2554 2714 2865
 
 [fitting, gutter 1: a row is flagged]
-15 29 34 41 52 140 260 451 452 566 666 687 780 871 946 1006 1080 1133 1227 1417 1421 1607 1643 1742
-1752 1753 1794 1798 1807 1824 1881 1898 1949 1961 2015 2340 2358 2423 2532 2604 2628 2718 2731 2767
-2775 2858 2893 2899 2944 2980
+29 34 41 52 140 260 451 452 687 780 871 1006 1133 1417 1607 1643 1752 1794 1807 1824 1881 1898 1949
+1961 2015 2358 2423 2532 2604 2628 2718 2731 2767 2775 2858 2893 2899 2980
 
 [fitting, gutter 1: wrong names]
 25 69 72 87 107 125 153 202 204 214 218 249 257 280 286 345 373 385 412 421 436 445 457 486 503 510
@@ -179,8 +178,8 @@ The seeds of the printed tables that are read wrongly. See shortfalls.tests.
 1629 1690 1862 2024 2094 2098 2149 2157 2193 2229 2229 2255 2547 2574 2620 2740 2957
 
 [ragged, gutter 1: long rows change other rows' cells]
-85 326 585 769 851 1001 1055 1116 1123 1514 1587 1907 1955 1967 2041 2151 2203 2244 2262 2296 2572
-2670 2751 2839 2885 2969
+85 326 585 769 851 1001 1055 1116 1123 1459 1514 1587 1907 1955 1967 2041 2151 2203 2244 2262 2296
+2572 2670 2751 2839 2885 2969
 
 [ragged, gutter 1: long rows change the names]
 5 46 139 178 250 280 329 359 386 439 460 484 523 685 747 859 973 1128 1129 1139 1142 1191 1219 1304
@@ -191,12 +190,12 @@ The seeds of the printed tables that are read wrongly. See shortfalls.tests.
 7 164 192 206 236 274 292 338 362 413 419 452 457 462 463 471 492 497 499 500 505 534 544 545 554
 555 571 573 586 608 632 633 669 678 683 689 696 727 746 750 779 791 794 797 802 850 862 880 919 931
 935 946 954 968 979 984 988 996 1052 1057 1074 1084 1124 1131 1149 1171 1203 1278 1286 1291 1292
-1293 1305 1326 1355 1366 1371 1388 1396 1400 1405 1416 1424 1434 1439 1456 1459 1519 1524 1540 1560
-1567 1570 1583 1589 1608 1649 1653 1654 1674 1682 1709 1736 1744 1753 1757 1764 1845 1858 1864 1870
-1894 1928 1940 1946 1954 1963 1980 1987 1992 1999 2002 2018 2049 2059 2087 2110 2139 2146 2167 2175
-2215 2221 2233 2247 2278 2282 2304 2312 2331 2334 2344 2348 2371 2385 2416 2420 2429 2439 2473 2480
-2530 2548 2566 2568 2579 2588 2589 2606 2680 2703 2705 2734 2762 2766 2767 2786 2805 2817 2838 2845
-2933 2941 2946 2949 2952 2958 2995 2996
+1293 1305 1326 1355 1366 1371 1388 1396 1400 1405 1416 1424 1434 1439 1456 1519 1524 1540 1560 1567
+1570 1583 1589 1608 1649 1653 1654 1674 1682 1709 1736 1744 1753 1757 1764 1845 1858 1864 1870 1894
+1928 1940 1946 1954 1963 1980 1987 1992 1999 2002 2018 2049 2059 2087 2110 2139 2146 2167 2175 2215
+2221 2233 2247 2278 2282 2304 2312 2331 2334 2344 2348 2371 2385 2416 2420 2429 2439 2473 2480 2530
+2548 2566 2568 2579 2588 2589 2606 2680 2703 2705 2734 2762 2766 2767 2786 2805 2817 2838 2845 2933
+2941 2946 2949 2952 2958 2995 2996
 
 [ragged, gutter 1: wrong names with no long rows]
 0 2 4 19 20 24 25 27 29 33 43 51 52 54 60 64 67 70 72 73 75 77 81 84 91 93 94 95 103 116 124 127 132
