@@ -1,7 +1,7 @@
 // Decides whether a line carries on the row above it, or starts a row whose first cells are empty.
 
 import unicode
-import ./cells { Fit, Reading, read_line }
+import ./cells { Fit, Reading, has_wide_gap, read_line }
 import ./columns { Column, fits_in }
 import ./lines { Line }
 
@@ -29,11 +29,17 @@ pub fn fit_if_spilled(above: PlacedLine, below: PlacedLine, columns: [Column]) -
   word = above.line.words[run.end - 1]
   next = columns[last + 1]
   is_short = word.span.end <= columns[last].extent.end or fits_in(above.line, word, columns, last)
-  if is_short and word.span.end + 1 < next.extent.start { return none }
+
+  // A value that comes within one space of the next column may be too long, or just fill its own.
+  if is_short {
+    return if word.span.end + 1 < next.extent.start { none } else { :uncertain }
+  }
 
   // The later words of a long value could be the start of the next cell, unless that's a number.
-  is_one_value = run.size() == 1 or (next.content == :numbers and resumed == last + 1)
-  is_rest_aligned = read_line(above.line, columns[..=last]).fit == :aligned
+  is_one_value = run.size() == 1
+    or (next.content == :numbers and resumed == last + 1 and not has_wide_gap(above.line, run))
+  rest = read_line(above.line, columns[..=last])
+  is_rest_aligned = rest.fit == :aligned and rest.runs == above.reading.runs[..=last]
   if is_one_value and is_rest_aligned { :overflowed } else { :uncertain }
 }
 

@@ -112,6 +112,9 @@ The seeds of the printed tables that are read wrongly. See shortfalls.tests.
 [ledger, gutter 2: wrong names]
 9100
 
+[moved report, gutter 1: flagged]
+383 730 1294 1535 1583 1764 1888 1902 2096 2221 2513 2626
+
 [printf, gutter 1: a long row is misread with no flag]
 53 54 132 180 253 285 359 400 533 655 679 755 812 873 916 916 1184 1188 1216 1240 1244 1265 1292
 1314 1337 1380 1419 1463 1545 1629 1688 1694 1707 1710 1721 1844 1854 1930 1955 1957 1959 2066 2111
@@ -266,6 +269,18 @@ The seeds of the printed tables that are read wrongly. See shortfalls.tests.
 2745 2746 2747 2748 2754 2755 2756 2759 2760 2768 2773 2777 2783 2788 2795 2797 2806 2822 2823 2827
 2840 2842 2847 2849 2851 2853 2861 2871 2875 2877 2878 2894 2901 2906 2907 2910 2912 2928 2930 2944
 2948 2962 2968 2970 2988 2997
+
+[report, gutter 1: flagged]
+435 513 730 751 1294 1513 1535 1583 1764 1888 2071 2199 2221 2626 2888 2891 2899
+
+[report, gutter 1: split]
+516
+
+[report, gutter 2: misnamed]
+2460
+
+[report, gutter 3: misnamed]
+2460
 
 [sparse, gutter 1: a long row is misread with no flag]
 132 180 253 285 359 533 655 679 738 755 812 873 916 916 1188 1216 1240 1244 1265 1292 1314 1337 1348

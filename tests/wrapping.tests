@@ -60,6 +60,16 @@ test "a short name by itself doesn't claim the row under it" {
   expect show(parse(text)) == "REGION|CITY|SALES\nWest||\n|Reno|12"
 }
 
+test "a name that only fills its column doesn't claim the row under it without a flag" {
+  expect show(parse("REGION CITY\nWest   Reno\nIsland\n       Hilo"))
+    == "REGION|CITY\nWest|Reno\nIsland|Hilo (uncertain)"
+}
+
+test "two values with a wide gap aren't taken for one long name, as in df" {
+  layout = parse("NAME      SIZE  USED\nroot        10     5").layout
+  expect layout.parse_rows("boot  a\n            20     7").rows[0].fit == :uncertain
+}
+
 test "a blank line ends a row" {
   expect parse("ID  NOTE\n1   Call the\n\n    bank").rows.size == 2
 }
