@@ -2,6 +2,10 @@
 
 import unicode
 import ./amounts { tail_width }
+import ./source {
+  a_line_has_one_number, is_line_at, is_line_ending, is_visible, line_number_at, position_at,
+  start_of, width_between, word_start,
+}
 
 const tab_width = 8
 const byte_order_mark = "\u{feff}"
@@ -33,14 +37,18 @@ pub type Line {
 // A no-break space isn't a blank, since it's there to hold a value such as "1 000" together.
 fn is_blank(byte: u8) -> Bool { byte == ' ' or byte == '\t' }
 
-fn find_words(text: Str) -> List<Word> {
+// `text` is one line. It's at `offset` in the whole text.
+fn find_words(text: Str, whole: Str, offset: Int) -> List<Word> {
+  proved require is_line_at(whole, text, offset)
   claim are_in_order(result) and are_whole(result, text) and cover(result, text, text.size)
+  claim are_placed(result, whole, offset)
 
   var words = List<Word>(), at = 0, position = 0
   while at < text.size {
     invariant 0 <= at <= text.size and position >= 0
     invariant at == 0 or at == text.size or is_gap(text, at - 1) or is_gap(text, at)
     invariant every word in words { word.end_byte <= at and word.span.end <= position }
+    invariant position == position_at(whole, offset + at) and are_placed(words, whole, offset)
 
     // This one could be inferred, but it shows how the claim is built up.
     invariant are_in_order(words) and are_whole(words, text) and cover(words, text, at)
@@ -52,8 +60,16 @@ fn find_words(text: Str) -> List<Word> {
     }
 
     first_byte = at
-    while at < text.size and not is_blank(text[at]) { at += 1 }
-    span = Span { start: position, end: position + unicode.display_width(text[first_byte..at]) }
+    while at < text.size and not is_blank(text[at]) {
+      invariant word_start(whole, offset + at) == offset + first_byte
+      invariant at == first_byte or is_visible(whole, offset + at - 1)
+
+      at += 1
+    }
+
+    width = unicode.display_width(whole[offset + first_byte..offset + at])
+    prove width == width_between(whole, offset + first_byte, offset + at)
+    span = Span { start: position, end: position + width }
     words.push(Word { span, first_byte, end_byte: at })
     position = span.end
   }
@@ -63,12 +79,29 @@ fn find_words(text: Str) -> List<Word> {
 
 // A form feed ends a line too, but doesn't advance its number, so that numbers match an editor's.
 pub fn split_lines(text: Str) -> List<Line> {
+  claim every line in result { line.is_in(text) }
+  claim every at in 0..text.size {
+    if is_visible(text, at) { result.count(line => line.has_byte(at)) == 1 }
+  }
+
   var lines = List<Line>(), number = 1, follows_form_feed = false
   var offset = if text.starts_with(byte_order_mark) { byte_order_mark.size } else { 0 }
   while offset < text.size {
+    invariant start_of(text) <= offset <= text.size + 1
+    invariant offset >= text.size or offset == start_of(text) or is_line_ending(text[offset - 1])
+    invariant offset >= text.size or number == line_number_at(text, offset)
+    invariant every done in lines { done.is_in(text) }
+    invariant every at in 0..text.size {
+      if is_visible(text, at) {
+        lines.count(done => done.has_byte(at)) == if at < offset { 1 } else { 0 }
+      }
+    }
+
     end = offset + (text[offset..].find_in(line_endings) else text.size - offset)
     line = text[offset..end]
-    lines.push(Line { number, offset, text: line, words: find_words(line), follows_form_feed })
+    words = find_words(line, text, offset)
+    proof a_line_has_one_number(text, offset, end)
+    lines.push(Line { number, offset, text: line, words, follows_form_feed })
 
     follows_form_feed = text[end..].starts_with("\u{c}")
     if not follows_form_feed { number += 1 }
@@ -140,4 +173,24 @@ pub spec fn cover(words: [Word], text: Str, end: Int) -> Bool {
   every at in 0..end {
     is_gap(text, at) or any word in words { word.first_byte <= at < word.end_byte }
   }
+}
+
+// Whether the words of the line at `offset` are where a terminal would show them.
+pub spec fn are_placed(words: [Word], text: Str, offset: Int) -> Bool {
+  every word in words {
+    word.span.start == position_at(text, offset + word.first_byte)
+      and word.span.end == position_at(text, offset + word.end_byte)
+      and is_visible(text, offset + word.first_byte)
+      and is_visible(text, offset + word.end_byte - 1)
+  }
+}
+
+// `at` counts from the start of the whole text.
+pub spec fn Line.has_byte(self, at: Int) -> Bool { @offset <= at < @offset + @text.size }
+
+// Whether this is a line of the text, with the right number and its words in the right places.
+pub spec fn Line.is_in(self, text: Str) -> Bool {
+  is_line_at(text, @text, @offset)
+    and (every at in @offset..=@offset + @text.size { line_number_at(text, at) == @number })
+    and are_placed(@words, text, @offset)
 }

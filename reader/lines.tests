@@ -1,5 +1,5 @@
 fn spans_of(text: Str) -> List<(Int, Int)> {
-  find_words(text).map(word => (word.span.start, word.span.end))
+  split_lines(text)[0].words.map(word => (word.span.start, word.span.end))
 }
 
 expect spans_of(" ab  c ") == [(1, 3), (5, 6)]
