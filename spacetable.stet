@@ -7,10 +7,14 @@ import ./reader/cells
 import ./reader/columns { are_in_order }
 import ./reader/fitting { Draft, infer_from_fitting }
 import ./reader/headings { Heading, stacks_of }
-import ./reader/lines { Line, split_lines }
+import ./reader/lines { Line, are_lines_of, split_lines }
 import ./reader/measuring { Label, measure }
-import ./reader/pages { HeadingLines, Pages, Section, find_headings, split_pages, worded_lines }
-import ./reader/rows { read_rows }
+import ./reader/pages {
+  HeadingLines, Pages, Section, blocks_with, find_headings, is_skipped, sections_with, split_pages,
+  worded_lines,
+}
+import ./reader/rows { read_rows, uses_in }
+import ./reader/source { is_visible }
 import ./reader/wrapping
 
 pub type Alignment = columns.Alignment
@@ -69,6 +73,8 @@ Problem is Shown {
 
 // Reads a table, and infers its layout from the headings and the rows under them.
 pub fn parse(text: Str, options: Options = Options {}) -> Table fails Problem {
+  claim if succeeds { result.accounts_for(text) }
+
   all = plain_lines(text)
   worded = worded_lines(all)
   first = worded.find_where(at => all[at].number >= options.heading_line) else fail :no_headings
@@ -78,31 +84,37 @@ pub fn parse(text: Str, options: Options = Options {}) -> Table fails Problem {
 
   found = split_pages(all, worded, starts, words.size, title_size)
   longest = found.sections.max_by(section => section.body().size) else panic("there's a heading")
-  infer_layout(longest, options).read_pages(found)
+  infer_layout(longest, options).read_pages(text, found)
 }
 
 // Reads later output that has the same headings, which may come after a title. If they've moved, as
 // they do when a command sizes its columns to fit, the columns are measured again.
 pub fn Layout.parse(self, text: Str) -> Table fails Problem {
+  claim if succeeds { result.accounts_for(text) }
+
   all = plain_lines(text)
   worded = worded_lines(all)
   starts = find_headings(all, worded, @heading.word_texts())
   title_size = starts.first() else fail :no_headings
-  @read_pages(split_pages(all, worded, starts, @heading.lines.size, title_size))
+  @read_pages(text, split_pages(all, worded, starts, @heading.lines.size, title_size))
 }
 
 // Reads later output that begins with rows and not with headings, such as the rest of a stream.
 // Those rows have to have the widths that this layout was inferred from.
 pub fn Layout.parse_rows(self, text: Str) -> Table fails Problem {
+  claim if succeeds { result.accounts_for(text) }
+
   all = plain_lines(text)
   worded = worded_lines(all)
   starts = find_headings(all, worded, @heading.word_texts())
-  @read_pages(split_pages(all, worded, starts, @heading.lines.size, 0))
+  @read_pages(text, split_pages(all, worded, starts, @heading.lines.size, 0))
 }
 
 // A color code takes no room on a screen but does in the text, so it would push values into the
 // wrong columns.
 fn plain_lines(text: Str) -> List<Line> fails Problem {
+  claim if succeeds { are_lines_of(result, text) }
+
   all = split_lines(text)
   if all.first_where(line => line.text.contains("\u{1b}[")) is some(line) {
     fail :escape_code(line.number)
@@ -159,13 +171,41 @@ fn Layout.fitted_to(self, section: Section) -> Layout fails Problem {
   Layout { ..self, columns: draft.columns }
 }
 
-fn Layout.read_pages(self, found: Pages) -> Table fails Problem {
-  var table = Table { layout: self, rows: [], skipped: found.skipped }, most_lines = 0
-  for section in found.sections {
-    layout = @fitted_to(section)
-    for block in section.blocks {
-      table.rows.append(read_rows(block, layout.columns, @wrapping))
+fn Layout.read_blocks(self, text: Str, section: Section) -> List<Row> {
+  proved require section.is_in(text)
+  claim every row in result { row.is_in(text) }
+  claim every at in 0..text.size {
+    if is_visible(text, at) { uses_in(result, at) == blocks_with(section.blocks, at) }
+  }
+
+  var all = List<Row>()
+  for index, block in section.blocks {
+    invariant every row in all { row.is_in(text) }
+    invariant every at in 0..text.size {
+      if is_visible(text, at) { uses_in(all, at) == blocks_with(section.blocks[..index], at) }
     }
+
+    all.append(read_rows(text, block, @columns, @wrapping))
+  }
+
+  all
+}
+
+fn Layout.read_pages(self, text: Str, found: Pages) -> Table fails Problem {
+  proved require found.account_for(text)
+  claim if succeeds { result.accounts_for(text) }
+
+  var table = Table { layout: self, rows: [], skipped: found.skipped }, most_lines = 0
+  for index, section in found.sections {
+    invariant table.skipped == found.skipped and every row in table.rows { row.is_in(text) }
+    invariant every at in 0..text.size {
+      if is_visible(text, at) {
+        uses_in(table.rows, at) == sections_with(found.sections[..index], at)
+      }
+    }
+
+    layout = @fitted_to(section)
+    table.rows.append(layout.read_blocks(text, section))
 
     line_count = section.blocks.sum(block => block.size)
     if line_count > most_lines {
@@ -175,4 +215,14 @@ fn Layout.read_pages(self, found: Pages) -> Table fails Problem {
   }
 
   table
+}
+
+// Whether each cell has the text and the positions of its pieces, which are whole words, and each
+// visible byte of the text is in just one piece, or else in a line that's listed as skipped.
+pub spec fn Table.accounts_for(self, text: Str) -> Bool {
+  (every row in @rows { row.is_in(text) }) and every at in 0..text.size {
+    if is_visible(text, at) {
+      uses_in(@rows, at) == 1 or (uses_in(@rows, at) == 0 and is_skipped(@skipped, text, at))
+    }
+  }
 }

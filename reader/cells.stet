@@ -177,6 +177,12 @@ pub fn read_line(line: Line, columns: [Column]) -> Reading {
   Reading { runs, fit: if is_certain { :overflowed } else { :uncertain } }
 }
 
+// `at` counts from the start of the whole text.
+pub spec fn Run.has_byte(self, line: Line, at: Int) -> Bool {
+  0 <= @first < @end <= line.words.size
+    and line.words[@first].first_byte <= at - line.offset < line.words[@end - 1].end_byte
+}
+
 // Whether the runs have each of so many words exactly once, in order.
 pub spec fn share_out(runs: [Run], word_count: Int) -> Bool {
   (every run in runs { 0 <= run.first <= run.end <= word_count })

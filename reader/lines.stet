@@ -79,10 +79,7 @@ fn find_words(text: Str, whole: Str, offset: Int) -> List<Word> {
 
 // A form feed ends a line too, but doesn't advance its number, so that numbers match an editor's.
 pub fn split_lines(text: Str) -> List<Line> {
-  claim every line in result { line.is_in(text) }
-  claim every at in 0..text.size {
-    if is_visible(text, at) { result.count(line => line.has_byte(at)) == 1 }
-  }
+  claim are_lines_of(result, text)
 
   var lines = List<Line>(), number = 1, follows_form_feed = false
   var offset = if text.starts_with(byte_order_mark) { byte_order_mark.size } else { 0 }
@@ -193,4 +190,15 @@ pub spec fn Line.is_in(self, text: Str) -> Bool {
   is_line_at(text, @text, @offset)
     and (every at in @offset..=@offset + @text.size { line_number_at(text, at) == @number })
     and are_placed(@words, text, @offset)
+}
+
+pub spec fn lines_with(lines: [read Line], at: Int) -> Int {
+  lines.count(line => line.has_byte(at))
+}
+
+// Whether these are lines of the text, and each visible byte is in just one of them.
+pub spec fn are_lines_of(lines: [Line], text: Str) -> Bool {
+  (every line in lines { line.is_in(text) }) and every at in 0..text.size {
+    if is_visible(text, at) { lines.count(line => line.has_byte(at)) == 1 }
+  }
 }

@@ -1,7 +1,8 @@
 // Separates a table's rows from what's printed around them: titles, headings, rules and page
 // numbers.
 
-import ./lines { Line }
+import ./lines { Line, are_lines_of, lines_with }
+import ./source { is_line_at, is_visible, line_number_at }
 
 pub type SkipReason = title | heading | rule | page_number
 
@@ -67,6 +68,8 @@ fn wording(line: Line) -> Text {
 // Marks the title above a repeated heading. That's whatever comes between a form feed and the
 // heading, if it's no longer than the first title, and otherwise the lines that repeat that title.
 fn mark_title(edit roles: List<Role>, lines: [Line], heading: Int, title: [Text]) {
+  claim blanks_no_more(roles, old roles)
+
   var above = List<Int>(), top = heading
   while top > 0 and not lines[top].follows_form_feed and roles[top - 1] != :skipped(:heading) {
     if roles[top - 1] == :body {
@@ -78,6 +81,8 @@ fn mark_title(edit roles: List<Role>, lines: [Line], heading: Int, title: [Text]
   }
 
   for index in above {
+    invariant blanks_no_more(roles, old roles)
+
     if not lines[top].follows_form_feed and not title.has(wording(lines[index])) { return }
     roles[index] = :skipped(:title)
   }
@@ -108,9 +113,12 @@ fn is_page_number(roles: [Role], lines: [Line], index: Int) -> Bool {
 // Marks one printing of the heading, given the indexes of its lines.
 fn mark_heading(edit roles: List<Role>, lines: [Line], indexes: [Int]) -> HeadingLines {
   from lines
+  claim blanks_no_more(roles, old roles)
 
   var heading = HeadingLines { lines: [], underline: none }
   for index in indexes {
+    invariant blanks_no_more(roles, old roles)
+
     roles[index] = :skipped(:heading)
     heading.lines.push(lines[index])
   }
@@ -134,8 +142,42 @@ fn gather_sections(
   roles: [Role],
   take headings: Map<Int, HeadingLines>,
 ) -> List<Section> {
+  claim every text: Str {
+    if every line in lines { line.is_in(text) } {
+      every section in result { section.is_in(text) }
+    }
+  }
+
+  claim every at: Int {
+    0 <= sections_with(result, at) <= lines.count(line => line.has_byte(at))
+  }
+
+  claim every at: Int {
+    every index, line in lines {
+      if roles.get(index) == :body and line.has_byte(at) { sections_with(result, at) >= 1 }
+    }
+  }
+
   var sections = List<Section>(), has_gap = false, has_page_break = false
   for index, line in lines {
+    invariant every text: Str {
+      if every any_line in lines { any_line.is_in(text) } {
+        every section in sections { section.is_in(text) }
+      }
+    }
+
+    invariant every at: Int {
+      0 <= sections_with(sections, at) <= lines[..index].count(done => done.has_byte(at))
+    }
+
+    invariant every at: Int {
+      every done in 0..index {
+        if roles.get(done) == :body and lines[done].has_byte(at) {
+          sections_with(sections, at) >= 1
+        }
+      }
+    }
+
     if headings.get(index) is some(heading) {
       is_same = sections.last() is some(last)
         and last.heading is some(earlier)
@@ -153,9 +195,15 @@ fn gather_sections(
     if sections.is_empty() { sections.push(Section { heading: none, blocks: [] }) }
 
     // A page may end in the middle of a row, so the margins around a page break don't count.
+    spec before = sections
     edit blocks = sections[sections.size - 1].blocks
     if blocks.is_empty() or (has_gap and not has_page_break) { blocks.push([]) }
     blocks[blocks.size - 1].push(line)
+    prove every at: Int {
+      sections_with(sections, at)
+        == sections_with(before, at) + if line.has_byte(at) { 1 } else { 0 }
+    }
+
     has_gap = false
     has_page_break = false
   }
@@ -173,6 +221,9 @@ pub fn split_pages(
   title_size: Int,
 ) -> Pages {
   from lines
+  claim every text: Str {
+    if are_lines_of(lines, text) { result.account_for(text) }
+  }
 
   var roles = lines.map(first_role), headings = Map<Int, HeadingLines>()
   for index in worded[..title_size] { roles[index] = :skipped(:title) }
@@ -185,6 +236,16 @@ pub fn split_pages(
 
   var skipped = List<SkippedLine>()
   for index, line in lines {
+    invariant roles.size == lines.size
+      and every at, role in roles { role != :blank or lines[at].words.is_empty() }
+    invariant every done in 0..index {
+      if roles[done] is :skipped(_) {
+        any each in skipped {
+          each.line == lines[done].number and each.text == lines[done].text
+        }
+      }
+    }
+
     if is_page_number(roles, lines, index) { roles[index] = :skipped(:page_number) }
     if roles[index] is :skipped(reason) {
       skipped.push(SkippedLine { line: line.number, reason, text: line.text })
@@ -195,3 +256,42 @@ pub fn split_pages(
 }
 
 pub fn Section.body(self) -> List<read Line> { @blocks.flat_map(block => block) }
+
+spec fn blanks_no_more(roles: [Role], before: [Role]) -> Bool {
+  roles.size == before.size
+    and every index, role in roles { role != :blank or before[index] == :blank }
+}
+
+pub spec fn Section.is_in(self, text: Str) -> Bool {
+  every block in @blocks {
+    every line in block { line.is_in(text) }
+  }
+}
+
+// How many of the lines in some blocks have the text's byte at `at`.
+pub spec fn blocks_with(blocks: [List<read Line>], at: Int) -> Int {
+  blocks.sum(block => lines_with(block, at))
+}
+
+pub spec fn sections_with(sections: [Section], at: Int) -> Int {
+  sections.sum(section => blocks_with(section.blocks, at))
+}
+
+// Whether the line that has the text's byte at `at` is listed, with its number and all its text.
+pub spec fn is_skipped(skipped: [SkippedLine], text: Str, at: Int) -> Bool {
+  any each in skipped {
+    each.line == line_number_at(text, at) and any offset in 0..=at {
+      at < offset + each.text.size and is_line_at(text, each.text, offset)
+    }
+  }
+}
+
+// Whether each visible byte of the text is in just one line of the body, or else was skipped.
+pub spec fn Pages.account_for(self, text: Str) -> Bool {
+  (every section in @sections { section.is_in(text) }) and every at in 0..text.size {
+    if is_visible(text, at) {
+      sections_with(@sections, at) == 1
+        or (sections_with(@sections, at) == 0 and is_skipped(@skipped, text, at))
+    }
+  }
+}
