@@ -2,7 +2,9 @@
 // proofs.
 
 import ./reader/cells { Run, deal_by_position, read_line }
-import ./reader/columns { Column, are_in_order, belongs_in, stands_in }
+import ./reader/columns {
+  Column, are_in_order, belongs_in, later_columns_are_further_right, stands_in,
+}
 import ./reader/lines { Line, is_gap }
 
 spec fn has_byte(run: Run, line: Line, at: Int) -> Bool {
@@ -114,13 +116,4 @@ pub proof fn text_over_an_empty_cell_is_flagged(
   }
 
   later_columns_are_further_right(columns)
-}
-
-proof fn later_columns_are_further_right(columns: [Column]) {
-  require are_in_order(columns)
-  claim every b in 0..columns.size {
-    every a in 0..b { columns[a].extent.end < columns[b].extent.start }
-  }
-
-  if columns.size > 1 { later_columns_are_further_right(columns[..columns.size - 1]) }
 }

@@ -1,6 +1,9 @@
 // Shares out the words of one line among the columns.
 
-import ./columns { Column, Value, belongs_in, fits_in, stays_in }
+import ./columns {
+  Column, Value, are_in_order, belongs_in, fits_in, is_laid_out, later_columns_are_further_right,
+  stands_in, stays_in,
+}
 import ./lines { Line, Span, Word }
 import ./overflow { guess_owners }
 
@@ -67,13 +70,7 @@ pub fn deal(word_count: Int, column_count: Int, belongs: fn(Int, Int) -> Bool) -
 // Gives each word to the first column that ends no earlier than it starts.
 pub fn deal_by_position(words: [Word], columns: [Column]) -> List<Run> {
   require not columns.is_empty()
-  claim result.size == columns.size and share_out(result, words.size)
-  claim every column in 0..columns.size - 1 {
-    spec run = result[column]
-    spec limit = columns[column].extent.end
-    (every word in run.first..run.end { words[word].span.start <= limit })
-      and (run.end == words.size or words[run.end].span.start > limit)
-  }
+  claim are_by_position(words, result, columns)
 
   deal(words.size, columns.size, (word, column) => {
     words[word].span.start <= columns[column].extent.end
@@ -83,12 +80,6 @@ pub fn deal_by_position(words: [Word], columns: [Column]) -> List<Run> {
 fn all_fit(line: Line, runs: [Run], columns: [Column]) -> Bool {
   every column, run in runs {
     every word in run.first..run.end { fits_in(line, line.words[word], columns, column) }
-  }
-}
-
-fn all_stay_in(line: Line, runs: [Run], columns: [Column]) -> Bool {
-  every column, run in runs {
-    every word in run.first..run.end { stays_in(line, line.words[word], columns, column) }
   }
 }
 
@@ -144,6 +135,18 @@ pub fn fits_tidily(line: Line, columns: [Column]) -> Bool {
     and every index, run in runs { not is_out_of_line(line, run, columns[index]) }
 }
 
+// Whether each word could be just where it was printed, though some amount has too many digits.
+pub fn may_be_unpushed(line: Line, columns: [Column]) -> Bool {
+  require not columns.is_empty()
+  claim if are_in_order(columns) and is_laid_out(line, columns) { result }
+
+  runs = deal_by_position(line.words, columns)
+  proof position_sends_words_home(line, runs, columns)
+  not has_doubtful_split(line, runs, columns) and every column, run in runs {
+    every word in run.first..run.end { stays_in(line, line.words[word], columns, column) }
+  }
+}
+
 // Text over an empty cell may be that cell's value, run together with its neighbor's.
 fn covers_empty_cell(line: Line, runs: [Run], columns: [Column]) -> Bool {
   for index, run in runs {
@@ -158,9 +161,14 @@ pub fn read_line(line: Line, columns: [Column]) -> Reading {
   claim result.runs.size == columns.size and share_out(result.runs, line.words.size)
   claim if result.fit == :aligned { are_in_own_columns(line, result.runs, columns) }
   claim if result.fit == :overflowed { leaves_empty_cells_clear(line.words, result.runs, columns) }
+  claim if are_in_order(columns) and result.fit != :uncertain {
+    is_safe(line, result.runs, columns)
+  }
 
   words = line.words
   by_position = deal_by_position(words, columns)
+  proof position_sends_words_home(line, by_position, columns)
+  proof words_at_home_cover_no_other_cell(line, by_position, columns)
   if all_fit(line, by_position, columns) and not has_doubtful_split(line, by_position, columns) {
     return Reading { runs: by_position, fit: :aligned }
   }
@@ -170,9 +178,7 @@ pub fn read_line(line: Line, columns: [Column]) -> Reading {
 
   // An amount with too many digits may have pushed a later value right into another column, or that
   // value may have been printed there.
-  has_rival = runs != by_position
-    and all_stay_in(line, by_position, columns)
-    and not has_doubtful_split(line, by_position, columns)
+  has_rival = runs != by_position and may_be_unpushed(line, columns)
   is_certain = guess.is_certain and not has_rival and not covers_empty_cell(line, runs, columns)
   Reading { runs, fit: if is_certain { :overflowed } else { :uncertain } }
 }
@@ -227,4 +233,55 @@ pub spec fn has_tight_start(line: Line, runs: [Run]) -> Bool {
       and run.first != run.end
       and line.words[run.first].span.start == line.words[run.first - 1].span.end + 1
   }
+}
+
+pub spec fn are_by_position(words: [Word], runs: [Run], columns: [Column]) -> Bool {
+  runs.size == columns.size
+    and share_out(runs, words.size)
+    and every column in 0..columns.size - 1 {
+      run = runs[column]
+      limit = columns[column].extent.end
+      (every word in run.first..run.end { words[word].span.start <= limit })
+        and (run.end == words.size or words[run.end].span.start > limit)
+    }
+}
+
+pub spec fn stand_in_own_columns(line: Line, runs: [Run], columns: [Column]) -> Bool {
+  every column in 0..min(runs.size, columns.size) {
+    every index, word in line.words {
+      if runs[column].first <= index < runs[column].end { stands_in(line, word, columns, column) }
+    }
+  }
+}
+
+// What a reading has to do to go unflagged: it leaves no cell empty that has text over it, and if
+// each word stands in a column, it moves none to another.
+pub spec fn is_safe(line: Line, runs: [Run], columns: [Column]) -> Bool {
+  leaves_empty_cells_clear(line.words, runs, columns)
+    and (not is_laid_out(line, columns) or stand_in_own_columns(line, runs, columns))
+}
+
+proof fn position_sends_words_home(line: Line, runs: [Run], columns: [Column]) {
+  require are_by_position(line.words, runs, columns)
+  claim if are_in_order(columns) and is_laid_out(line, columns) {
+    stand_in_own_columns(line, runs, columns) and not has_tight_start(line, runs)
+  }
+
+  if are_in_order(columns) and is_laid_out(line, columns) {
+    later_columns_are_further_right(columns)
+    prove every index, word in line.words {
+      every home in 0..columns.size {
+        if stands_in(line, word, columns, home) { runs[home].first <= index < runs[home].end }
+      }
+    }
+  }
+}
+
+proof fn words_at_home_cover_no_other_cell(line: Line, runs: [Run], columns: [Column]) {
+  require runs.size == columns.size and share_out(runs, line.words.size)
+  claim if are_in_order(columns) and are_in_own_columns(line, runs, columns) {
+    leaves_empty_cells_clear(line.words, runs, columns)
+  }
+
+  if are_in_order(columns) { later_columns_are_further_right(columns) }
 }

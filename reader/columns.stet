@@ -146,3 +146,24 @@ pub spec fn belongs_in(line: Line, word: Word, columns: [Column], index: Int) ->
 pub spec fn stands_in(line: Line, word: Word, columns: [Column], index: Int) -> Bool {
   lies_in(word.span, columns, index) or hangs_from_point(line, word, columns, index)
 }
+
+// Whether each word of a line stands in some column, and no two in different columns are just one
+// position apart.
+pub spec fn is_laid_out(line: Line, columns: [Column]) -> Bool {
+  every index, word in line.words {
+    is_tight = index > 0 and word.span.start == line.words[index - 1].span.end + 1
+    any home in 0..columns.size {
+      stands_in(line, word, columns, home)
+        and (not is_tight or stands_in(line, line.words[index - 1], columns, home))
+    }
+  }
+}
+
+pub proof fn later_columns_are_further_right(columns: [Column]) {
+  require are_in_order(columns)
+  claim every b in 0..columns.size {
+    every a in 0..b { columns[a].extent.end < columns[b].extent.start }
+  }
+
+  if columns.size > 1 { later_columns_are_further_right(columns[..columns.size - 1]) }
+}

@@ -162,6 +162,7 @@ pub spec fn are_whole(words: [Word], text: Str) -> Bool {
     0 <= word.first_byte < word.end_byte <= text.size
       and is_gap(text, word.first_byte - 1)
       and is_gap(text, word.end_byte)
+      and every at in word.first_byte..word.end_byte { not is_gap(text, at) }
   }
 }
 
