@@ -173,14 +173,17 @@ fn Layout.fitted_to(self, section: Section) -> Layout fails Problem {
 
 fn Layout.read_blocks(self, text: Str, section: Section) -> List<Row> {
   proved require section.is_in(text)
-  claim every row in result { row.is_in(text) }
+  claim every row in result { row.is_in(text) and row.is_read_by(text, @columns) }
   claim every at in 0..text.size {
     if is_visible(text, at) { uses_in(result, at) == blocks_with(section.blocks, at) }
   }
 
+  claim result.size <= section.blocks.sum(block => block.size)
+
   var all = List<Row>()
   for index, block in section.blocks {
-    invariant every row in all { row.is_in(text) }
+    invariant all.size <= section.blocks[..index].sum(done => done.size)
+    invariant every row in all { row.is_in(text) and row.is_read_by(text, @columns) }
     invariant every at in 0..text.size {
       if is_visible(text, at) { uses_in(all, at) == blocks_with(section.blocks[..index], at) }
     }
@@ -195,6 +198,19 @@ fn Layout.read_pages(self, text: Str, found: Pages) -> Table fails Problem {
   proved require found.account_for(text)
   claim if succeeds { result.accounts_for(text) }
 
+  // Each row is read by the columns of its own page, which are the table's if they never move.
+  claim if succeeds {
+    every row in result.rows {
+      any section in found.sections {
+        @fitted_to(section) returns layout and row.is_read_by(text, layout.columns)
+      }
+    }
+  }
+
+  claim if succeeds and found.sections.size <= 1 {
+    every row in result.rows { row.is_read_by(text, result.layout.columns) }
+  }
+
   var table = Table { layout: self, rows: [], skipped: found.skipped }, most_lines = 0
   for index, section in found.sections {
     invariant table.skipped == found.skipped and every row in table.rows { row.is_in(text) }
@@ -202,6 +218,17 @@ fn Layout.read_pages(self, text: Str, found: Pages) -> Table fails Problem {
       if is_visible(text, at) {
         uses_in(table.rows, at) == sections_with(found.sections[..index], at)
       }
+    }
+
+    invariant every row in table.rows {
+      any done in found.sections {
+        @fitted_to(done) returns fitted and row.is_read_by(text, fitted.columns)
+      }
+    }
+
+    invariant if index == 0 { most_lines == 0 and table.rows.is_empty() }
+    invariant if index <= 1 {
+      every row in table.rows { row.is_read_by(text, table.layout.columns) }
     }
 
     layout = @fitted_to(section)

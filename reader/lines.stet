@@ -183,6 +183,10 @@ pub spec fn are_placed(words: [Word], text: Str, offset: Int) -> Bool {
   }
 }
 
+pub spec fn Line.is_clear_of(self, span: Span) -> Bool {
+  every word in @words { not word.span.overlaps(span) }
+}
+
 // `at` counts from the start of the whole text.
 pub spec fn Line.has_byte(self, at: Int) -> Bool { @offset <= at < @offset + @text.size }
 

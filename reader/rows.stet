@@ -1,10 +1,12 @@
 // Builds rows of named cells from the lines of a table's body.
 
 import ./cells { Fit, Run, read_line, share_out }
-import ./columns { Column }
+import ./columns { Column, are_in_order, belongs_in, is_laid_out, stands_in }
 import ./lines { Line, Span, lines_with }
 import ./source { is_line_ending, is_visible, line_number_at, position_at }
-import ./wrapping { Continuation, PlacedLine, Wrapping, fit_if_spilled, infer_continuation }
+import ./wrapping {
+  Continuation, PlacedLine, Wrapping, fit_if_spilled, infer_continuation, spills_onto,
+}
 
 // The part of a cell that's on one line. Lines count from 1. `span` is its place on the screen, and
 // `first_byte..end_byte` is its place in the whole text.
@@ -49,7 +51,8 @@ fn piece_of(line: Line, run: Run) -> Piece? {
 fn Row.add_line(edit self, text: Str, line: Line, runs: [Run]) {
   proved require @is_in(text) and line.is_in(text)
   proved require runs.size == @cells.size and share_out(runs, line.words.size)
-  claim @is_in(text) and @cells.size == runs.size
+  claim @is_in(text) and @cells.size == runs.size and @fit == old @fit and @line == old @line
+  claim every column, cell in @cells { cell.adds_to((old self).cells[column], line, runs[column]) }
   claim every at in 0..text.size {
     if is_visible(text, at) {
       @uses(at) == (old self).uses(at) + if line.has_byte(at) { 1 } else { 0 }
@@ -59,6 +62,14 @@ fn Row.add_line(edit self, text: Str, line: Line, runs: [Run]) {
   spec before = self
   for column, run in runs {
     invariant @is_in(text) and @cells.size == runs.size
+    invariant every index, cell in @cells {
+      if index < column {
+        cell.adds_to(before.cells[index], line, runs[index])
+      } else {
+        cell == before.cells[index]
+      }
+    }
+
     invariant every at in 0..text.size {
       @uses(at) == before.uses(at) + runs[..column].count(done => done.has_byte(line, at))
     }
@@ -93,6 +104,81 @@ fn Row.continuation(
   }
 }
 
+// Reads the row that starts with `placed[first]`. Returns it, and the index of the line after it.
+fn read_row(
+  text: Str,
+  placed: [PlacedLine],
+  first: Int,
+  columns: [Column],
+  wrapping: Wrapping,
+) -> (Row, Int) {
+  proved require 0 <= first < placed.size and are_in_order(columns)
+  proved require every each in placed { each.is_sound(text, columns) }
+  claim first < result.1 <= placed.size and result.0.line == placed[first].line.number
+  claim result.0.is_in(text) and result.0.is_read_by(text, columns)
+  claim every at in 0..text.size {
+    if is_visible(text, at) {
+      result.0.uses(at) == placed[first..result.1].count(each => each.line.has_byte(at))
+    }
+  }
+
+  // A row fits no better than any of its lines, and is only flagged for a reason.
+  claim every index in first..result.1 {
+    carries_flag(result.0.fit, placed, index, result.1, columns)
+  }
+
+  claim wrapping == :infer
+    or result.0.fit == :aligned
+    or any index in first..result.1 { placed[index].reading.fit == result.0.fit }
+  claim if result.1 == first + 1 { result.0.fit == placed[first].reading.fit }
+  claim if wrapping == :one_line_rows { result.1 == first + 1 }
+  claim if wrapping == :infer {
+    every index in first + 1..result.1 { not placed[index].fills(0) }
+  }
+
+  cells = columns.map(column => Cell { name: column.name, text: "", pieces: [] })
+  var row = Row { line: placed[first].line.number, cells, fit: :aligned }, next = first
+  loop {
+    invariant first <= next < placed.size
+      and row.is_in(text)
+      and row.line == placed[first].line.number
+    invariant row.is_made_of(placed, first, next, columns)
+    invariant every index in first..next { carries_flag(row.fit, placed, index, next + 1, columns) }
+    invariant wrapping == :infer
+      or row.fit == :aligned
+      or any index in first..next { placed[index].reading.fit == row.fit }
+    invariant if wrapping == :infer {
+      every index in first + 1..=next { not placed[index].fills(0) }
+    }
+
+    invariant if next == first { row.fit == :aligned } else { wrapping != :one_line_rows }
+    invariant every at in 0..text.size {
+      if is_visible(text, at) {
+        row.uses(at) == placed[first..next].count(each => each.line.has_byte(at))
+      }
+    }
+
+    above = placed[next]
+    row.add_line(text, above.line, above.reading.runs)
+    next += 1
+    prove row.is_made_of(placed, first, next, columns)
+
+    (fit, continuation) = if next == placed.size {
+      (above.reading.fit, Continuation.no)
+    } else if wrapping == :infer and fit_if_spilled(above, placed[next], columns) is some(fit) {
+      (fit, Continuation.yes)
+    } else {
+      (above.reading.fit, row.continuation(above, placed[next], columns, wrapping))
+    }
+
+    row.lower_fit(if continuation == :unsure { :uncertain } else { fit })
+    if continuation == :no { break }
+  }
+
+  proof sound_lines_make_a_sound_row(text, row, placed, first, next, columns)
+  (row, next)
+}
+
 // Reads lines that have no break between them, so that any of them may carry on the one before.
 pub fn read_rows(
   text: Str,
@@ -100,47 +186,29 @@ pub fn read_rows(
   columns: [Column],
   wrapping: Wrapping,
 ) -> List<Row> {
-  proved require every line in lines { line.is_in(text) }
-  claim every row in result { row.is_in(text) }
+  proved require are_in_order(columns) and every line in lines { line.is_in(text) }
+  claim every row in result { row.is_in(text) and row.is_read_by(text, columns) }
   claim every at in 0..text.size {
     if is_visible(text, at) { uses_in(result, at) == lines_with(lines, at) }
   }
 
+  claim result.size <= lines.size
+
   placed = lines.map(line => PlacedLine { line, reading: read_line(line, columns) })
+  prove every each in placed { each.is_sound(text, columns) }
   var rows = List<Row>(), next = 0
   while next < placed.size {
-    invariant 0 <= next <= placed.size and every done in rows { done.is_in(text) }
+    invariant rows.size <= next <= placed.size
+    invariant every done in rows { done.is_in(text) and done.is_read_by(text, columns) }
     invariant every at in 0..text.size {
-      if is_visible(text, at) { uses_in(rows, at) == lines_with(lines[..next], at) }
+      if is_visible(text, at) {
+        uses_in(rows, at) == placed[..next].count(each => each.line.has_byte(at))
+      }
     }
 
-    cells = columns.map(column => Cell { name: column.name, text: "", pieces: [] })
-    var row = Row { line: placed[next].line.number, cells, fit: :aligned }
-    loop {
-      invariant 0 <= next < placed.size and row.is_in(text) and row.cells.size == columns.size
-      invariant every at in 0..text.size {
-        if is_visible(text, at) {
-          uses_in(rows, at) + row.uses(at) == lines_with(lines[..next], at)
-        }
-      }
-
-      above = placed[next]
-      row.add_line(text, above.line, above.reading.runs)
-      next += 1
-
-      (fit, continuation) = if next == placed.size {
-        (above.reading.fit, Continuation.no)
-      } else if wrapping == :infer and fit_if_spilled(above, placed[next], columns) is some(fit) {
-        (fit, Continuation.yes)
-      } else {
-        (above.reading.fit, row.continuation(above, placed[next], columns, wrapping))
-      }
-
-      row.lower_fit(if continuation == :unsure { :uncertain } else { fit })
-      if continuation == :no { break }
-    }
-
+    (row, end) = read_row(text, placed, next, columns, wrapping)
     rows.push(row)
+    next = end
   }
 
   rows
@@ -183,6 +251,122 @@ pub spec fn Cell.uses(self, at: Int) -> Int {
 pub spec fn Row.uses(self, at: Int) -> Int { @cells.sum(cell => cell.uses(at)) }
 
 pub spec fn uses_in(rows: [Row], at: Int) -> Int { rows.sum(row => row.uses(at)) }
+
+spec fn Piece.is_of(self, line: Line, run: Run) -> Bool {
+  0 <= run.first < run.end <= line.words.size
+    and @first_byte == line.offset + line.words[run.first].first_byte
+    and @end_byte == line.offset + line.words[run.end - 1].end_byte
+}
+
+// Whether a piece on this line, in the cell of this column, bears out its row's fit.
+spec fn Piece.bears_out(self, row: Row, line: Line, columns: [Column], column: Int) -> Bool {
+  (every word in line.words {
+    if @first_byte <= line.offset + word.first_byte < @end_byte {
+      (row.fit != :aligned or belongs_in(line, word, columns, column))
+        and (not is_laid_out(line, columns) or stands_in(line, word, columns, column))
+    }
+  })
+    and every index in 0..min(row.cells.size, columns.size) {
+      not row.cells[index].pieces.is_empty() or line.is_clear_of(columns[index].extent)
+    }
+}
+
+// Whether a row has a cell named for each column, and its fit can be trusted. In an aligned row,
+// each word fits its cell's column. Unless the row is uncertain, no line has text over an empty
+// cell, and a line whose words all stand in columns has each of them in that column's cell.
+pub spec fn Row.is_read_by(self, text: Str, columns: [Column]) -> Bool {
+  opaque
+
+  @cells.size == columns.size and every column, cell in @cells {
+    cell.name == columns[column].name
+      and (@fit == :uncertain or every piece in cell.pieces {
+        any line: Line {
+          line.is_in(text)
+            and line.has_byte(piece.first_byte)
+            and piece.bears_out(self, line, columns, column)
+        }
+      })
+  }
+}
+
+// Whether a cell is an earlier one with a run's words added.
+spec fn Cell.adds_to(self, before: Cell, line: Line, run: Run) -> Bool {
+  @name == before.name
+    and if run.first == run.end {
+      @pieces == before.pieces
+    } else {
+      @pieces.last() is some(piece)
+        and piece.is_of(line, run)
+        and @pieces == before.pieces + [piece]
+    }
+}
+
+// Whether each cell has the runs that `placed[first..end]` have in its column.
+spec fn Row.is_made_of(
+  self,
+  placed: [PlacedLine],
+  first: Int,
+  end: Int,
+  columns: [Column],
+) -> Bool {
+  0 <= first <= end <= placed.size
+    and @cells.size == columns.size
+    and every column, cell in @cells {
+      cell.name == columns[column].name
+        and (every index in first..end {
+          not (placed[index].fills(column) and cell.pieces.is_empty())
+        })
+        and every piece in cell.pieces {
+          any index in first..end { gives(placed[index], piece, column) }
+        }
+    }
+}
+
+spec fn gives(placed: PlacedLine, piece: Piece, column: Int) -> Bool {
+  placed.reading.runs.get(column) is some(run) and piece.is_of(placed.line, run)
+}
+
+// Whether a row that ends before `placed[end]` is flagged as its line at `index` calls for. Only a
+// line that spills onto the next, as in df, may be uncertain in a row that's not.
+spec fn carries_flag(
+  fit: Fit,
+  placed: [PlacedLine],
+  index: Int,
+  end: Int,
+  columns: [Column],
+) -> Bool {
+  0 <= index < end <= placed.size and match fit {
+    :aligned => placed[index].reading.fit == :aligned
+    :overflowed => placed[index].reading.fit != :uncertain
+      or (index + 1 < end and spills_onto(placed[index], placed[index + 1], columns))
+    :uncertain => true
+  }
+}
+
+proof fn sound_lines_make_a_sound_row(
+  text: Str,
+  row: Row,
+  placed: [PlacedLine],
+  first: Int,
+  end: Int,
+  columns: [Column],
+) {
+  require row.is_made_of(placed, first, end, columns)
+  require every each in placed { each.is_sound(text, columns) }
+  require every index in first..end { carries_flag(row.fit, placed, index, end, columns) }
+  claim row.is_read_by(text, columns)
+
+  prove every column, cell in row.cells {
+    every piece in cell.pieces {
+      every index in first..end {
+        if row.fit != :uncertain and gives(placed[index], piece, column) {
+          placed[index].line.has_byte(piece.first_byte)
+            and piece.bears_out(row, placed[index].line, columns, column)
+        }
+      }
+    }
+  }
+}
 
 proof fn one_run_has_each_byte(text: Str, line: Line, runs: [Run], at: Int) {
   require line.is_in(text) and share_out(runs, line.words.size) and is_visible(text, at)

@@ -1,8 +1,10 @@
 // Decides whether a line carries on the row above it, or starts a row whose first cells are empty.
 
 import unicode
-import ./cells { Fit, Reading, has_wide_gap, read_line }
-import ./columns { Column, fits_in }
+import ./cells {
+  Fit, Reading, are_in_own_columns, has_wide_gap, is_safe, may_be_unpushed, read_line, share_out,
+}
+import ./columns { Column, are_in_order, fits_in, is_laid_out }
 import ./lines { Line }
 
 // How to tell that a line carries on the row above:
@@ -21,6 +23,11 @@ fn PlacedLine.has_value(self, column: Int) -> Bool { @reading.runs[column].size(
 // Recognizes the way that df wraps: a value is too long, so the rest of its row goes on the next
 // line, in the usual columns. Returns the upper line's fit given that, or none if it isn't so.
 pub fn fit_if_spilled(above: PlacedLine, below: PlacedLine, columns: [Column]) -> Fit? {
+  proved require share_out(above.reading.runs, above.line.words.size)
+  proved require share_out(below.reading.runs, below.line.words.size)
+  claim result != :aligned
+  claim if result == :overflowed and are_in_order(columns) { spills_onto(above, below, columns) }
+
   last = try above.reading.runs.find_last_where(run => run.size() > 0)
   resumed = try below.reading.runs.find_where(run => run.size() > 0)
   if resumed <= last { return none }
@@ -34,6 +41,15 @@ pub fn fit_if_spilled(above: PlacedLine, below: PlacedLine, columns: [Column]) -
   if is_short {
     return if word.span.end + 1 < next.extent.start { none } else { :uncertain }
   }
+
+  // Text over a cell that neither line fills may be its value, and so may a word that's inside one.
+  covers_empty_cell = any index, column in columns {
+    not above.has_value(index)
+      and not below.has_value(index)
+      and above.line.has_text_in(column.extent)
+  }
+
+  if covers_empty_cell or may_be_unpushed(above.line, columns) { return :uncertain }
 
   // The later words of a long value could be the start of the next cell, unless that's a number.
   is_one_value = run.size() == 1
@@ -107,4 +123,30 @@ pub fn Wrapping.unknown_name(self, columns: [Column]) -> Str? {
 
   :when_blank(name) = self else return none
   if columns.any(column => column.name == name) { none } else { name }
+}
+
+// Whether a line has a word that's out of place, and the next line starts in a later column and
+// fills each empty cell that it has text over.
+pub spec fn spills_onto(above: PlacedLine, below: PlacedLine, columns: [Column]) -> Bool {
+  not is_laid_out(above.line, columns) and every index, column in columns {
+    if above.fills(index) {
+      every earlier in 0..=index { not below.fills(earlier) }
+    } else {
+      below.fills(index) or above.line.is_clear_of(column.extent)
+    }
+  }
+}
+
+pub spec fn PlacedLine.fills(self, column: Int) -> Bool {
+  @reading.runs.get(column) is some(run) and run.first != run.end
+}
+
+// Whether this is a line of the text, with a reading that `read_line` might give it.
+pub spec fn PlacedLine.is_sound(self, text: Str, columns: [Column]) -> Bool {
+  runs = @reading.runs
+  @line.is_in(text)
+    and runs.size == columns.size
+    and share_out(runs, @line.words.size)
+    and (@reading.fit != :aligned or are_in_own_columns(@line, runs, columns))
+    and (@reading.fit == :uncertain or is_safe(@line, runs, columns))
 }

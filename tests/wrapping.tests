@@ -70,6 +70,12 @@ test "two values with a wide gap aren't taken for one long name, as in df" {
   expect layout.parse_rows("boot  a\n            20     7").rows[0].fit == :uncertain
 }
 
+test "a long name over a cell that the next line leaves empty is flagged" {
+  layout = parse("NAME      SIZE  USED\nroot        10     5").layout
+  expect show(layout.parse_rows("boot-volume-20\n                   7"))
+    == "NAME|SIZE|USED\nboot-volume-20||7 (uncertain)"
+}
+
 test "a blank line ends a row" {
   expect parse("ID  NOTE\n1   Call the\n\n    bank").rows.size == 2
 }
