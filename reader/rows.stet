@@ -1,5 +1,7 @@
 // Builds rows of named cells from the lines of a table's body.
 
+part row_rules, row_lemmas
+
 import ./cells { Fit, Run, read_line, share_out }
 import ./columns { Column, are_in_order, belongs_in, is_laid_out, stands_in }
 import ./lines { Line, Span, lines_with }
@@ -212,169 +214,4 @@ pub fn read_rows(
   }
 
   rows
-}
-
-// Whether a piece is whole words on one line of the text, and says rightly where they are.
-pub spec fn Piece.is_in(self, text: Str) -> Bool {
-  0 <= @first_byte < @end_byte <= text.size
-    and is_visible(text, @first_byte)
-    and not is_visible(text, @first_byte - 1)
-    and is_visible(text, @end_byte - 1)
-    and not is_visible(text, @end_byte)
-    and (every at in @first_byte..@end_byte { not is_line_ending(text[at]) })
-    and @line == line_number_at(text, @first_byte)
-    and @span.start == position_at(text, @first_byte)
-    and @span.end == position_at(text, @end_byte)
-}
-
-// What the text has at some pieces, with a space between each two.
-spec fn text_at(text: Str, pieces: [Piece]) -> [u8] {
-  last = pieces.last() else return []
-  if not (0 <= last.first_byte <= last.end_byte <= text.size) { return [] }
-  words = text.bytes[last.first_byte..last.end_byte]
-  if pieces.size == 1 { words } else { text_at(text, pieces[..pieces.size - 1]) + [' '] + words }
-}
-
-pub spec fn Cell.is_in(self, text: Str) -> Bool {
-  @text.bytes == text_at(text, @pieces) and every piece in @pieces { piece.is_in(text) }
-}
-
-pub spec fn Row.is_in(self, text: Str) -> Bool {
-  every cell in @cells { cell.is_in(text) }
-}
-
-// How many pieces have the text's byte at `at`.
-pub spec fn Cell.uses(self, at: Int) -> Int {
-  @pieces.count(piece => piece.first_byte <= at < piece.end_byte)
-}
-
-pub spec fn Row.uses(self, at: Int) -> Int { @cells.sum(cell => cell.uses(at)) }
-
-pub spec fn uses_in(rows: [Row], at: Int) -> Int { rows.sum(row => row.uses(at)) }
-
-spec fn Piece.is_of(self, line: Line, run: Run) -> Bool {
-  0 <= run.first < run.end <= line.words.size
-    and @first_byte == line.offset + line.words[run.first].first_byte
-    and @end_byte == line.offset + line.words[run.end - 1].end_byte
-}
-
-// Whether a piece on this line, in the cell of this column, bears out its row's fit.
-spec fn Piece.bears_out(self, row: Row, line: Line, columns: [Column], column: Int) -> Bool {
-  (every word in line.words {
-    if @first_byte <= line.offset + word.first_byte < @end_byte {
-      (row.fit != :aligned or belongs_in(line, word, columns, column))
-        and (not is_laid_out(line, columns) or stands_in(line, word, columns, column))
-    }
-  })
-    and every index in 0..min(row.cells.size, columns.size) {
-      not row.cells[index].pieces.is_empty() or line.is_clear_of(columns[index].extent)
-    }
-}
-
-// Whether a row has a cell named for each column, and its fit can be trusted. In an aligned row,
-// each word fits its cell's column. Unless the row is uncertain, no line has text over an empty
-// cell, and a line whose words all stand in columns has each of them in that column's cell.
-pub spec fn Row.is_read_by(self, text: Str, columns: [Column]) -> Bool {
-  opaque
-
-  @cells.size == columns.size and every column, cell in @cells {
-    cell.name == columns[column].name
-      and (@fit == :uncertain or every piece in cell.pieces {
-        any line: Line {
-          line.is_in(text)
-            and line.has_byte(piece.first_byte)
-            and piece.bears_out(self, line, columns, column)
-        }
-      })
-  }
-}
-
-// Whether a cell is an earlier one with a run's words added.
-spec fn Cell.adds_to(self, before: Cell, line: Line, run: Run) -> Bool {
-  @name == before.name
-    and if run.first == run.end {
-      @pieces == before.pieces
-    } else {
-      @pieces.last() is some(piece)
-        and piece.is_of(line, run)
-        and @pieces == before.pieces + [piece]
-    }
-}
-
-// Whether each cell has the runs that `placed[first..end]` have in its column.
-spec fn Row.is_made_of(
-  self,
-  placed: [PlacedLine],
-  first: Int,
-  end: Int,
-  columns: [Column],
-) -> Bool {
-  0 <= first <= end <= placed.size
-    and @cells.size == columns.size
-    and every column, cell in @cells {
-      cell.name == columns[column].name
-        and (every index in first..end {
-          not (placed[index].fills(column) and cell.pieces.is_empty())
-        })
-        and every piece in cell.pieces {
-          any index in first..end { gives(placed[index], piece, column) }
-        }
-    }
-}
-
-spec fn gives(placed: PlacedLine, piece: Piece, column: Int) -> Bool {
-  placed.reading.runs.get(column) is some(run) and piece.is_of(placed.line, run)
-}
-
-// Whether a row that ends before `placed[end]` is flagged as its line at `index` calls for. Only a
-// line that spills onto the next, as in df, may be uncertain in a row that's not.
-spec fn carries_flag(
-  fit: Fit,
-  placed: [PlacedLine],
-  index: Int,
-  end: Int,
-  columns: [Column],
-) -> Bool {
-  0 <= index < end <= placed.size and match fit {
-    :aligned => placed[index].reading.fit == :aligned
-    :overflowed => placed[index].reading.fit != :uncertain
-      or (index + 1 < end and spills_onto(placed[index], placed[index + 1], columns))
-    :uncertain => true
-  }
-}
-
-proof fn sound_lines_make_a_sound_row(
-  text: Str,
-  row: Row,
-  placed: [PlacedLine],
-  first: Int,
-  end: Int,
-  columns: [Column],
-) {
-  require row.is_made_of(placed, first, end, columns)
-  require every each in placed { each.is_sound(text, columns) }
-  require every index in first..end { carries_flag(row.fit, placed, index, end, columns) }
-  claim row.is_read_by(text, columns)
-
-  prove every column, cell in row.cells {
-    every piece in cell.pieces {
-      every index in first..end {
-        if row.fit != :uncertain and gives(placed[index], piece, column) {
-          placed[index].line.has_byte(piece.first_byte)
-            and piece.bears_out(row, placed[index].line, columns, column)
-        }
-      }
-    }
-  }
-}
-
-proof fn one_run_has_each_byte(text: Str, line: Line, runs: [Run], at: Int) {
-  require line.is_in(text) and share_out(runs, line.words.size) and is_visible(text, at)
-  claim runs.count(run => run.has_byte(line, at)) == if line.has_byte(at) { 1 } else { 0 }
-
-  prove line.has_byte(at) == any run in runs { run.has_byte(line, at) }
-
-  if runs.find_where(run => run.has_byte(line, at)) is some(found) {
-    prove every index, run in runs { run.has_byte(line, at) == (index == found) }
-  }
 }
