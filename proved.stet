@@ -80,12 +80,8 @@ pub proof fn long_amounts_shift_nothing_unflagged(line: Line, columns: [Column],
       or every index, home in homes { reading.runs[home].first <= index < reading.runs[home].end }
   }
 
-  later_columns_are_further_right(columns)
   spec runs = deal_by_position(line.words, columns)
   prove every index, home in homes { runs[home].first <= index < runs[home].end }
-  prove every column, run in runs {
-    every index in run.first..run.end { homes[index] == column }
-  }
 }
 
 pub proof fn aligned_words_belong_in_their_columns(
@@ -114,6 +110,4 @@ pub proof fn text_over_an_empty_cell_is_flagged(
   claim if read_line(line, columns) returns reading {
     reading.runs[column].first < reading.runs[column].end or reading.fit == :uncertain
   }
-
-  later_columns_are_further_right(columns)
 }

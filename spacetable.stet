@@ -183,7 +183,6 @@ fn Layout.read_blocks(self, text: Str, section: Section) -> List<Row> {
   var all = List<Row>()
   for index, block in section.blocks {
     invariant all.size <= section.blocks[..index].sum(done => done.size)
-    invariant every row in all { row.is_in(text) and row.is_read_by(text, @columns) }
     invariant every at in 0..text.size {
       if is_visible(text, at) { uses_in(all, at) == blocks_with(section.blocks[..index], at) }
     }
@@ -213,23 +212,13 @@ fn Layout.read_pages(self, text: Str, found: Pages) -> Table fails Problem {
 
   var table = Table { layout: self, rows: [], skipped: found.skipped }, most_lines = 0
   for index, section in found.sections {
-    invariant table.skipped == found.skipped and every row in table.rows { row.is_in(text) }
     invariant every at in 0..text.size {
       if is_visible(text, at) {
         uses_in(table.rows, at) == sections_with(found.sections[..index], at)
       }
     }
 
-    invariant every row in table.rows {
-      any done in found.sections {
-        @fitted_to(done) returns fitted and row.is_read_by(text, fitted.columns)
-      }
-    }
-
     invariant if index == 0 { most_lines == 0 and table.rows.is_empty() }
-    invariant if index <= 1 {
-      every row in table.rows { row.is_read_by(text, table.layout.columns) }
-    }
 
     layout = @fitted_to(section)
     table.rows.append(layout.read_blocks(text, section))

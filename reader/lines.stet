@@ -46,7 +46,6 @@ fn find_words(text: Str, whole: Str, offset: Int) -> List<Word> {
   var words = List<Word>(), at = 0, position = 0
   while at < text.size {
     invariant 0 <= at <= text.size and position >= 0
-    invariant at == 0 or at == text.size or is_gap(text, at - 1) or is_gap(text, at)
     invariant every word in words { word.end_byte <= at and word.span.end <= position }
     invariant position == position_at(whole, offset + at) and are_placed(words, whole, offset)
 
@@ -62,13 +61,11 @@ fn find_words(text: Str, whole: Str, offset: Int) -> List<Word> {
     first_byte = at
     while at < text.size and not is_blank(text[at]) {
       invariant word_start(whole, offset + at) == offset + first_byte
-      invariant at == first_byte or is_visible(whole, offset + at - 1)
 
       at += 1
     }
 
     width = unicode.display_width(whole[offset + first_byte..offset + at])
-    prove width == width_between(whole, offset + first_byte, offset + at)
     span = Span { start: position, end: position + width }
     words.push(Word { span, first_byte, end_byte: at })
     position = span.end
@@ -84,7 +81,6 @@ pub fn split_lines(text: Str) -> List<Line> {
   var lines = List<Line>(), number = 1, follows_form_feed = false
   var offset = if text.starts_with(byte_order_mark) { byte_order_mark.size } else { 0 }
   while offset < text.size {
-    invariant start_of(text) <= offset <= text.size + 1
     invariant offset >= text.size or offset == start_of(text) or is_line_ending(text[offset - 1])
     invariant offset >= text.size or number == line_number_at(text, offset)
     invariant every done in lines { done.is_in(text) }

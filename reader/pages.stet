@@ -81,8 +81,6 @@ fn mark_title(edit roles: List<Role>, lines: [Line], heading: Int, title: [Text]
   }
 
   for index in above {
-    invariant blanks_no_more(roles, old roles)
-
     if not lines[top].follows_form_feed and not title.has(wording(lines[index])) { return }
     roles[index] = :skipped(:title)
   }
@@ -117,8 +115,6 @@ fn mark_heading(edit roles: List<Role>, lines: [Line], indexes: [Int]) -> Headin
 
   var heading = HeadingLines { lines: [], underline: none }
   for index in indexes {
-    invariant blanks_no_more(roles, old roles)
-
     roles[index] = :skipped(:heading)
     heading.lines.push(lines[index])
   }

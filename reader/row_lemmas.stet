@@ -75,8 +75,4 @@ proof fn one_run_has_each_byte(text: Str, line: Line, runs: [Run], at: Int) {
   claim runs.count(run => run.has_byte(line, at)) == if line.has_byte(at) { 1 } else { 0 }
 
   prove line.has_byte(at) == any run in runs { run.has_byte(line, at) }
-
-  if runs.find_where(run => run.has_byte(line, at)) is some(found) {
-    prove every index, run in runs { run.has_byte(line, at) == (index == found) }
-  }
 }

@@ -63,7 +63,6 @@ fn Row.add_line(edit self, text: Str, line: Line, runs: [Run]) {
 
   spec before = self
   for column, run in runs {
-    invariant @is_in(text) and @cells.size == runs.size
     invariant every index, cell in @cells {
       if index < column {
         cell.adds_to(before.cells[index], line, runs[index])
@@ -197,11 +196,8 @@ pub fn read_rows(
   claim result.size <= lines.size
 
   placed = lines.map(line => PlacedLine { line, reading: read_line(line, columns) })
-  prove every each in placed { each.is_sound(text, columns) }
   var rows = List<Row>(), next = 0
   while next < placed.size {
-    invariant rows.size <= next <= placed.size
-    invariant every done in rows { done.is_in(text) and done.is_read_by(text, columns) }
     invariant every at in 0..text.size {
       if is_visible(text, at) {
         uses_in(rows, at) == placed[..next].count(each => each.line.has_byte(at))
