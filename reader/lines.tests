@@ -9,6 +9,11 @@ test "a tab moves to the next multiple of eight" {
   expect spans_of("a\tb\t\tc") == [(0, 1), (8, 9), (24, 25)]
 }
 
+test "a tab sets words apart, even if it's one position wide" {
+  expect split_lines("1234567 a")[0].is_tight_before(1)
+  expect not split_lines("1234567\ta")[0].is_tight_before(1)
+}
+
 test "a wide character takes two positions, and a combining accent takes none" {
   expect spans_of("東京 e\u{301} x") == [(0, 4), (5, 6), (7, 8)]
 }

@@ -75,6 +75,11 @@ test "an underline settles which words belong together" {
   expect names("Name  Age\n---------\nMary   30") == "Name|Age"
 }
 
+test "an underline settles nothing if a word has no stroke, or has two" {
+  expect names("Name    Age  Bin\n{each("----         ---", "- --    --------")}\nMary     30  A1")
+    == "Name|Age|Bin"
+}
+
 test "an underline shows how far a column reaches" {
   text = """
     id          name

@@ -53,6 +53,16 @@ test "each page may have its own widths" {
   expect show(parse(text)) == "NAME|LAST SEEN|STATE\na|yesterday|up\nb||down\na longer name||up"
 }
 
+test "the table's layout is that of the pages with the most lines" {
+  long = "A     B\n3     4\n5     6"
+  expect parse("A  B\n1  2\n{long}\nA   B\n7   8").layout == parse(long).layout
+}
+
+test "a rule may be drawn with any kind of stroke" {
+  stroke = each("-", "=", "_", "+", "─", "━", "═")
+  expect skipped(parse("A  B\n1  2\n{stroke.repeat(3)}")) == "1:heading 3:rule"
+}
+
 test "rows after a form feed are kept when the heading doesn't repeat" {
   expect show(parse("A   B\n1   2\n\u{c}3   4\n5   6\nA   B\n7   8")) == "A|B\n1|2\n3|4\n5|6\n7|8"
 }

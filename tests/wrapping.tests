@@ -55,6 +55,16 @@ test "a column of single words doesn't wrap, unless a list breaks off" {
   expect show(parse("ID  CITY\n1   Rome,\n    Oslo")) == "ID|CITY\n1|Rome, Oslo"
 }
 
+test "a lone word wraps after a hyphen, or if it starts a sentence" {
+  expect show(parse("ID  NOTE\n1   over-\n    due")) == "ID|NOTE\n1|over- due"
+  expect show(parse("ID  NOTE\n1   Paid\n    late")) == "ID|NOTE\n1|Paid late"
+}
+
+test "prose with no sign of wrapping starts a row" {
+  expect show(parse("TEAM  MEMBER\nred   Al Lee\n      Bo Ray\nblue  Christina Oakley"))
+    == "TEAM|MEMBER\nred|Al Lee\n|Bo Ray\nblue|Christina Oakley"
+}
+
 test "a short name by itself doesn't claim the row under it" {
   text = "REGION     CITY  SALES\nWest\n           Reno     12"
   expect show(parse(text)) == "REGION|CITY|SALES\nWest||\n|Reno|12"
