@@ -1,7 +1,8 @@
 # Notes
 
 ## Open questions about the spec
-None.
+- Is it worth a flag when a long amount pushes a later value wholly into another column's extent, even if only one reading is plausible? For now that row is `:uncertain`, so that rule 1 has no exception.
+- If a line is `:uncertain`, and its guess leaves empty a cell that the next line carries on, the next line becomes a row with no flag. Joining or flagging it would sometimes break rule 7, so it's left.
 
 ## Rules that must always hold
 1. An empty cell never shifts later values into the wrong column.
@@ -29,7 +30,7 @@ None.
 - A name that's used again gets a number, as in "bytes (2)".
 
 ### Amounts
-- An amount is one word that starts like a number and ends with a digit, or with a digit and a sign. So `80%`, `1.5G` and `4.50cr` aren't amounts, and `)` is a sign only if the word has a `(`.
+- An amount is one word that starts like a number and ends with a digit, or with a digit and a sign. So `80%`, `1.5G` and `4.50cr` aren't amounts, and `)` is a sign only if the word has a `(`. An address, a version or a date with dots passes for an amount, so its column may have a point.
 - A column has a point if most of its values are amounts that share it, and no more of them share an edge or a center. The heading votes too. It has none if some values have several words, as `12.50 CR` does, and its amounts all end alike.
 - A value on its column's edge is in line even if it's off the point, as a plain 0 under 4.50 may be.
 - An amount that starts at the very left of its column, and has its point past the column's, overflows even if it's inside the extent. In a table that's being inferred, one that pushes nothing may pass for the widest value instead.
@@ -38,6 +39,7 @@ None.
 ### Overflow
 - A reading is plausible if each value is between its usual place and as far right as earlier values could have pushed it, has no run of spaces inside, and is a number if its column has only numbers.
 - A row that fits perfectly isn't flagged, even if it could also be an overflow.
+- If every word stands in a column, with no doubt at a single space, a reading that moves a word to another column is `:uncertain`.
 - Rows that overflow are left out of the inference only if at least as many rows then line up. That goes for named headings too, and for a page that's measured again.
 - A column whose only value is in a row that overflows, and whose heading is one space from the next, is kept if that row would otherwise have a wide gap inside a cell. If not, the two headings are one name.
 - The first and last columns reach to the ends of the line.
@@ -46,9 +48,9 @@ None.
 ### Wrapped rows
 - By default, a line carries on a row if its first cell is blank, and each of its values continues text, and not a number or a lone word, from the line above.
 - It also takes two of three signs: the line leaves another of the row's cells blank, it starts in lower case or follows a comma or a hyphen, and its first word wouldn't have fitted above. With just one sign, the lines are joined and the row is `:uncertain`.
-- A line also carries on a row whose last value overflowed, if it starts in a later column, as in `df`.
+- A line also carries on a row whose last value overflowed, if it starts in a later column, as in `df`. So it does if that value only ends one space before the next column, but then the row is `:uncertain`. It's also `:uncertain` if the value has a wide gap inside, is over a cell that neither line fills, or stands in another column.
 - Pieces are joined with one space, even after a hyphen.
-- A blank line or a rule ends a row, but a page break doesn't.
+- A blank line or a rule ends a row, but a page break doesn't, unless the headings move there.
 
 ### Pages
 - Any line with exactly the headings' words is a repeated heading. If it's spaced differently, that page is measured by itself.

@@ -1,5 +1,5 @@
 // The rules of NOTES.md, stated for any line and any columns. This file is only here for its
-// proofs.
+// proofs. Those about whole rows and tables are in reader/rows.stet and spacetable.stet.
 
 import ./reader/cells { Run, deal_by_position, read_line }
 import ./reader/columns {

@@ -2,7 +2,10 @@
 // their number would let one table go wrong while another comes right, or a rare fault double. So
 // shortfalls.txt lists the seed of each, under the kind of fault.
 
+import ./printing { Style }
+
 const listed: Str = embed "shortfalls.txt"
+const readme: Str = embed "../README.md"
 
 // The seeds of the tables that went wrong in one way.
 pub data Shortfall { name: Text, seeds: List<Int> = [] }
@@ -10,6 +13,20 @@ pub data Shortfall { name: Text, seeds: List<Int> = [] }
 fn listed_seeds(name: Str) -> List<Int> {
   entry = listed.cut_text("[{name}]\n").1 else return []
   entry.cut('[').0.words().map(word => word.to_int() else panic("a seed is a number"))
+}
+
+test "README.md has the counts that are listed here" {
+  gutter = each(1, 2)
+  for style in Style.all {
+    counts = [
+      "wrong names with no long rows",
+      "wrong cells with no long rows",
+      "long rows change the names",
+      "long rows change other rows' cells",
+      "a long row is misread with no flag",
+    ].map(fault => "{listed_seeds("{style.name}, gutter {gutter}: {fault}").size}")
+    expect readme.contains("| {style.name} | {gutter} | {counts.join(" | ")} |")
+  }
 }
 
 // A seed under `worse` is a step back. If one is under `better`, take it off the list, and correct
