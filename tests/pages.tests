@@ -84,3 +84,21 @@ test "a row that stands apart isn't a page number just for having the same lette
 }
 
 expect parse("A  B\n1  2", Options { heading_line: 3 }) fails :no_headings
+
+test "output that starts in the middle of a page keeps the rows of its later pages" {
+  text = """
+     2   900
+     3   870
+     r  free
+     4   810
+     5   790
+     6   770
+     r  free
+     7   750
+    """
+  named = parse(text, Options { headings: :named(["r", "free"]) })
+  for table in [named, parse(" r  free\n 1   950").layout.parse(text)] {
+    expect show(table) == "r|free\n4|810\n5|790\n6|770\n7|750"
+    expect skipped(table) == "1:title 2:title 3:heading 7:heading"
+  }
+}
