@@ -55,6 +55,7 @@
 ### Pages
 - Any line with exactly the headings' words is a repeated heading. If it's spaced differently, that page is measured by itself.
 - Above a repeated heading, lines that match the first title apart from digits are skipped. So are the lines since a form feed, if there's only one, or no more than that title had.
+- What comes before the first heading is skipped, but it may be the rows of a page whose top was cut off. So later pages are only matched with the lines below the last one that a row matches, apart from digits. The rows that count start each page, and end at a break or where the next title could start.
 - "Page 2", "Page 2 of 9" and "Page 2/9" are skipped if they stand apart from the rows.
 - A rule is a line of only `- = _ +` or drawn lines, with a stroke of three or more, or of two under the headings.
 - Totals and other footers are rows.

@@ -65,9 +65,56 @@ fn wording(line: Line) -> Text {
   text
 }
 
+// What later pages may repeat of the first title: how many lines it has, and their wordings.
+type Title { size: Int, wordings: Set<Text> }
+
+// Returns a page's lines up to the first break, since what follows one may be a title or a footer.
+fn unbroken_rows(roles: [Role], lines: [Line], page: [Int]) -> List<Int> {
+  var rows = List<Int>()
+  for index in page {
+    if roles[index] != :body { continue }
+    if lines[index].follows_form_feed or (rows.last() is some(last) and index != last + 1) { break }
+    rows.push(index)
+  }
+
+  rows
+}
+
+// Text that starts in the middle of a page has rows before its first heading, and later rows
+// mustn't be taken for repeats of those. So the title starts below any line that's worded like a
+// row. The arguments are those of `split_pages`.
+fn find_title(
+  roles: [Role],
+  lines: [Line],
+  worded: [Int],
+  starts: [Int],
+  height: Int,
+  title_size: Int,
+) -> Title {
+  if title_size == 0 or starts.size < 2 { return Title { size: 0, wordings: Set() } }
+
+  above = worded[..title_size].map(index => wording(lines[index]))
+  var ends = Map<Text, Int>(), first = 0
+  for index, text in above { ends[text] = index + 1 }
+  for page, start in starts {
+    below = start + height
+    end = if starts.get(page + 1) is some(next) {
+      max(next - title_size, below)
+    } else {
+      worded.size
+    }
+
+    for index in unbroken_rows(roles, lines, worded[below..end]) {
+      if ends.get(wording(lines[index])) is some(after) { first = max(first, after) }
+    }
+  }
+
+  Title { size: title_size - first, wordings: Set.of(above[first..]) }
+}
+
 // Marks the title above a repeated heading. That's whatever comes between a form feed and the
 // heading, if it's no longer than the first title, and otherwise the lines that repeat that title.
-fn mark_title(edit roles: List<Role>, lines: [Line], heading: Int, title: [Text]) {
+fn mark_title(edit roles: List<Role>, lines: [Line], heading: Int, title: Title) {
   claim blanks_no_more(roles, old roles)
 
   var above = List<Int>(), top = heading
@@ -81,7 +128,7 @@ fn mark_title(edit roles: List<Role>, lines: [Line], heading: Int, title: [Text]
   }
 
   for index in above {
-    if not lines[top].follows_form_feed and not title.has(wording(lines[index])) { return }
+    if not lines[top].follows_form_feed and not title.wordings.has(wording(lines[index])) { return }
     roles[index] = :skipped(:title)
   }
 }
@@ -227,7 +274,7 @@ pub fn split_pages(
     headings[worded[start]] = mark_heading(edit roles, lines, worded[start..start + height])
   }
 
-  title = worded[..title_size].map(index => wording(lines[index]))
+  title = find_title(roles, lines, worded, starts, height, title_size)
   for start in starts { mark_title(edit roles, lines, worded[start], title) }
 
   var skipped = List<SkippedLine>()

@@ -102,3 +102,8 @@ test "output that starts in the middle of a page keeps the rows of its later pag
     expect skipped(table) == "1:title 2:title 3:heading 7:heading"
   }
 }
+
+test "a title is still skipped, if it also tops a last page that has no headings" {
+  text = "REPORT 1\nA   B\n1   2\nREPORT 2\nA   B\n3   4\n{each("\n", "\u{c}")}REPORT 3"
+  expect skipped(parse(text, Options { heading_line: 2 })) == "1:title 2:heading 4:title 5:heading"
+}

@@ -60,6 +60,28 @@ fn mark_later_title(edit lines: List<Printed>, heading: Int, first: [Printed]) {
   }
 }
 
+// Returns the lines above the first heading, from below the last one that's worded like a row. The
+// rows that count start each page, and end at a break or where the next title could start.
+fn first_title(lines: [Printed], tops: [Int], bottoms: [Int]) -> List<Printed> {
+  above = lines.filter(line => line.reason == :title)
+  var rows = List<Printed>()
+  for page, bottom in bottoms {
+    end = tops.get(page + 1) else lines.size
+    var under = indexes_of_rows(lines).filter(at => bottom < at < end)
+    if end < lines.size { under.truncate(max(under.size - above.size, 0)) }
+    for count, at in under {
+      if lines[at].starts_page or at != under[0] + count { break }
+      rows.push(lines[at])
+    }
+  }
+
+  last_row = above.find_last_where(line => {
+    rows.any(row => row.without_digits() == line.without_digits())
+  })
+
+  copy above[(last_row else -1) + 1..]
+}
+
 fn indexes_of_rows(lines: [Printed]) -> List<Int> {
   List.filled_by(lines.size, at => at).filter(at => lines[at].is_row())
 }
@@ -98,8 +120,8 @@ pub fn lines_to_skip(text: Str, heading: [List<Text>], heading_line: Int?) -> Li
     if heading_line is not none and at < tops[0] { lines[at].reason = :title }
   }
 
-  first_title = lines.filter(line => line.reason == :title)
-  for top in tops { mark_later_title(edit lines, top, first_title) }
+  title = first_title(lines, tops, bottoms)
+  for top in tops { mark_later_title(edit lines, top, title) }
 
   for at in indexes_of_rows(lines) {
     is_apart_above = lines[at].starts_page or (at > 0 and lines[at - 1].words.is_empty())
