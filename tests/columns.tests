@@ -96,3 +96,8 @@ test "a channel of one space is found, though the values are wider than their he
   expect show(parse(text, Options { headings: :named(["ID", "OPENED ON", "CLOSE DATE"]) }))
     == "ID|OPENED ON|CLOSE DATE\na|19.03.2026|21.03.2026\nb|07.11.2026|02.01.2027"
 }
+
+test "an escape code that isn't a color is refused too" {
+  code = each("\u{1b}]8;;file:a\u{1b}\\", "\u{1b}(B")
+  expect parse("A  B\n1  2\n3  {code}4") fails :escape_code(3)
+}
