@@ -14,7 +14,7 @@ import ./reader/pages {
   worded_lines,
 }
 import ./reader/rows { read_rows, uses_in }
-import ./reader/source { is_visible }
+import ./reader/source { is_plain, is_visible }
 import ./reader/wrapping
 
 pub type Alignment = columns.Alignment
@@ -73,7 +73,7 @@ Problem is Shown {
 
 // Reads a table, and infers its layout from the headings and the rows under them.
 pub fn parse(text: Str, options: Options = Options {}) -> Table fails Problem {
-  claim if succeeds { result.accounts_for(text) }
+  claim if succeeds { result.accounts_for(text) and is_plain(text) }
 
   all = plain_lines(text)
   worded = worded_lines(all)
@@ -90,7 +90,7 @@ pub fn parse(text: Str, options: Options = Options {}) -> Table fails Problem {
 // Reads later output that has the same headings, which may come after a title. If they've moved, as
 // they do when a command sizes its columns to fit, the columns are measured again.
 pub fn Layout.parse(self, text: Str) -> Table fails Problem {
-  claim if succeeds { result.accounts_for(text) }
+  claim if succeeds { result.accounts_for(text) and is_plain(text) }
 
   all = plain_lines(text)
   worded = worded_lines(all)
@@ -102,7 +102,7 @@ pub fn Layout.parse(self, text: Str) -> Table fails Problem {
 // Reads later output that begins with rows and not with headings, such as the rest of a stream.
 // Those rows have to have the widths that this layout was inferred from.
 pub fn Layout.parse_rows(self, text: Str) -> Table fails Problem {
-  claim if succeeds { result.accounts_for(text) }
+  claim if succeeds { result.accounts_for(text) and is_plain(text) }
 
   all = plain_lines(text)
   worded = worded_lines(all)
@@ -113,7 +113,7 @@ pub fn Layout.parse_rows(self, text: Str) -> Table fails Problem {
 // A color code takes no room on a screen but does in the text, so it would push values into the
 // wrong columns.
 fn plain_lines(text: Str) -> List<Line> fails Problem {
-  claim if succeeds { are_lines_of(result, text) }
+  claim if succeeds { are_lines_of(result, text) and is_plain(text) }
 
   all = split_lines(text)
   if all.first_where(line => line.text.contains("\u{1b}[")) is some(line) {

@@ -17,6 +17,11 @@ pub spec fn is_visible(text: Str, at: Int) -> Bool {
     and not is_line_ending(text[at])
 }
 
+// Every kind of escape code starts with this byte.
+pub spec fn is_plain(text: Str) -> Bool {
+  every at in 0..text.size { text[at] != 0x1b }
+}
+
 pub spec fn line_number_at(text: Str, at: Int) -> Int {
   if at <= 0 or at > text.size { return 1 }
   is_lone_return = text[at - 1] == '\r' and not (at < text.size and text[at] == '\n')
