@@ -19,7 +19,7 @@
 - Only spaces and tabs separate words, so a no-break space doesn't. Tab stops are 8 apart.
 - Positions are a terminal's: a wide character takes two, and a combining accent none.
 - A line ends at LF, CR LF, CR or a form feed. A form feed doesn't advance the line number.
-- Text with a terminal escape code, such as a color, is refused.
+- Text with a terminal escape code, such as a color or a link, is refused.
 
 ### Headings
 - The reader doesn't look for the headings under a title. The caller gives their line or their names.

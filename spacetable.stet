@@ -64,7 +64,7 @@ Problem is Shown {
   fn text(self) -> Text {
     match self {
       :no_headings => "the table's headings weren't found"
-      :escape_code(line) => "line {line} has a terminal escape code, so turn off colors"
+      :escape_code(line) => "line {line} has a terminal escape code, so turn off colors and links"
       :jumbled_headings(line) => "the headings at line {line} overlap each other"
       :no_such_column(name) => "the table has no column named {name}"
     }
@@ -110,15 +110,13 @@ pub fn Layout.parse_rows(self, text: Str) -> Table fails Problem {
   @read_pages(text, split_pages(all, worded, starts, @heading.lines.size, 0))
 }
 
-// A color code takes no room on a screen but does in the text, so it would push values into the
-// wrong columns.
+// An escape code, as for a color or a link, takes no room on a screen but does in the text, so it
+// would push values into the wrong columns.
 fn plain_lines(text: Str) -> List<Line> fails Problem {
   claim if succeeds { are_lines_of(result, text) and is_plain(text) }
 
   all = split_lines(text)
-  if all.first_where(line => line.text.contains("\u{1b}[")) is some(line) {
-    fail :escape_code(line.number)
-  }
+  if all.first_where(line => line.text.has(0x1b)) is some(line) { fail :escape_code(line.number) }
 
   all
 }
