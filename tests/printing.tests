@@ -2,8 +2,9 @@
 
 import random { Rng }
 
-// The last three look like amounts with decimals, and aren't.
-pub type Kind = number | word | phrase | address | version | date
+// Addresses, versions and dates look like amounts with decimals, and aren't. A stamp is padded
+// inside, as "Jan  5 10:00" and "Jan 15  2026" are, and sentences are two spaces apart.
+pub type Kind = number | word | phrase | address | version | date | stamp | sentences
 
 // A ragged value is anywhere in its field.
 pub type Placement = left | right | centered | ragged
@@ -74,6 +75,15 @@ pub fn random_value(edit rng: Rng, kind: Kind, width: Int) -> Text {
     :address => random_dotted(edit rng, [3, 3, 3, 3], width)
     :version => random_dotted(edit rng, List.filled(if width < 5 { 2 } else { 3 }, 2), width)
     :date => random_dotted(edit rng, [2, 2, 4], 10)
+    :stamp => {
+      day = "{rng.between(1, 20)}".pad_start(2)
+      "Jan {day} {["10:00", " 9:15", " 2026"][rng.below(3)]}"
+    }
+    :sentences => {
+      if width < 5 { return random_run(edit rng, :word, width) }
+      first = rng.between(1, width - 4)
+      "{random_run(edit rng, :phrase, first)}.  {random_run(edit rng, :phrase, width - 3 - first)}"
+    }
   }
 }
 

@@ -282,6 +282,12 @@ The seeds of the printed tables that are read wrongly. See shortfalls.tests.
 [report, gutter 3: misnamed]
 2460
 
+[sentences, gutter 2: not read exactly]
+340 1241 1674
+
+[sentences, gutter 3: not read exactly]
+340 1241 1674
+
 [sparse, gutter 1: a long row is misread with no flag]
 132 180 253 285 359 533 655 679 738 755 812 873 916 916 1188 1216 1240 1244 1265 1292 1314 1337 1348
 1380 1419 1463 1545 1629 1688 1694 1707 1721 1844 1854 1930 1955 1957 1959 2111 2128 2167 2229 2229
@@ -315,3 +321,9 @@ The seeds of the printed tables that are read wrongly. See shortfalls.tests.
 [sparse, gutter 2: wrong names with no long rows]
 59 86 568 696 739 757 760 787 858 877 946 967 1005 1007 1103 1294 1385 1408 1581 1813 1847 1977 2063
 2116 2141 2441 2457 2478 2586 2750 2865 2910
+
+[stamp, gutter 2: not read exactly]
+1294
+
+[stamp, gutter 3: not read exactly]
+1294
