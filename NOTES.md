@@ -37,7 +37,8 @@
 - A word that isn't an amount, in a column where only amounts line up, casts doubt on its row if it's one space after a column of text.
 
 ### Overflow
-- A reading is plausible if each value is between its usual place and as far right as earlier values could have pushed it, has no run of spaces inside, and is a number if its column has only numbers.
+- A reading is plausible if each value is between its usual place and as far right as earlier values could have pushed it, has no run of spaces inside but padding, and is a number if its column has only numbers.
+- Padding is two spaces after `.`, `?` or `!` in a column of phrases, or up to three before a number that's placed as in most of the column's values, as in `Jan  5`. Any other run of spaces inside a value is a sign of overflow.
 - A row that fits perfectly isn't flagged, even if it could also be an overflow.
 - If every word stands in a column, with no doubt at a single space, a reading that moves a word to another column is `:uncertain`.
 - Rows that overflow are left out of the inference only if at least as many rows then line up. That goes for named headings too, and for a page that's measured again.

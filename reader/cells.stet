@@ -90,7 +90,8 @@ pub fn has_wide_gap(line: Line, run: Run) -> Bool {
 // Whether a cell's value has moved off its column's edge or point, or has taken in a later value.
 pub fn is_out_of_line(line: Line, run: Run, column: Column) -> Bool {
   value = run.value(line) else return false
-  column.shift_of(value) != 0 or has_wide_gap(line, run)
+  column.shift_of(value) != 0
+    or any word in run.first + 1..run.end { not column.may_run_on(line, word) }
 }
 
 // Whether a cell has something other than an amount, in a column where only amounts line up.

@@ -1,5 +1,6 @@
 // What is known about a column, and how to tell whether a value sits properly in it.
 
+import ./amounts { looks_like_number }
 import ./lines { Line, Span, Word }
 
 // A column is `unknown` if it has no values, or if most of them don't line up with each other.
@@ -16,7 +17,8 @@ pub data Column {
   alignment: Alignment,
   edge: Int,  // Where the values end if they're aligned right, and otherwise where they start.
   content: Content,
-  point: Int? = none,  // Where its amounts have their decimal point, or would, if they agree.
+  point: Int? = none,      // Where its amounts have their decimal point, or would, if they agree.
+  slots: List<Span> = [],  // Where most values have a number after a word, as "Jan 15" has " 15".
 }
 
 // Some words of a line that are taken as one value. It has a point only if it's one amount.
@@ -58,6 +60,41 @@ internal fn Column.is_overfilled_by(self, value: Value, push: Int = 0) -> Bool {
   (@alignment == :right or @past_point(value) is not none)
     and value.span.start <= @extent.start + push
     and @shift_of(value) > 0
+}
+
+// Two spaces between a date and a time, and one for a missing digit. More would let a whole column
+// of numbers pass for a part of the values before it.
+const widest_padding = 3
+
+// Returns the positions that a word and its padding take up, if it's a number that closely follows
+// another word.
+pub fn slot_of(line: Line, index: Int) -> Span? {
+  word = line.words[index]
+  start = line.words[index - 1].span.end
+  is_close = word.span.start - start <= widest_padding
+  if is_close and looks_like_number(line.text_of(word)) {
+    Span { start, end: word.span.end }
+  } else {
+    none
+  }
+}
+
+fn starts_sentence(line: Line, index: Int) -> Bool {
+  before = line.words[index - 1]
+  line.words[index].span.start == before.span.end + 2
+    and line.text[before.end_byte - 1] is '.' | '?' | '!'
+}
+
+// Whether a word may follow the one before it in a value: after one space, after two that end a
+// sentence, or padded to fill a slot, as in "Jan  5". `push` is how far earlier values may have
+// moved it.
+internal fn Column.may_run_on(self, line: Line, index: Int, push: Int = 0) -> Bool {
+  if line.is_tight_before(index) { return true }
+  if @content == :phrases and starts_sentence(line, index) { return true }
+  found = slot_of(line, index) else return false
+  @slots.any(slot => {
+    found.start - push <= slot.start <= found.start and slot.end == slot.start + found.width()
+  })
 }
 
 // Whether a span lies inside a column. The outer columns reach to the ends of the line.

@@ -3,7 +3,7 @@
 import ./amounts { looks_like_number }
 import ./cells { Run, deal, is_out_of_line, has_doubtful_split }
 import ./channels { find_channels }
-import ./columns { Alignment, Column, Content, Value }
+import ./columns { Alignment, Column, Content, Value, slot_of }
 import ./lines { Line, Span }
 
 // A column's name, and where that's printed.
@@ -12,14 +12,17 @@ pub data Label { name: Text, span: Span }
 // A line that's clear of every channel, with the words that lie between each two.
 type Sample { line: read Line, runs: List<Run> }
 
-// What the samples have in one column.
-type Tally { values: List<Value> = [], content: Content = :empty }
+// What the samples have in one column. `slots` counts the values that have each slot.
+type Tally { values: List<Value> = [], content: Content = :empty, slots: Map<Span, Int> = Map() }
 
 fn Tally.add(edit self, line: Line, run: Run) {
   value = run.value(line) else return
   @values.push(value)
   if run.size() > 1 {
     @content = :phrases
+    for word in run.first + 1..run.end {
+      if slot_of(line, word) is some(slot) { @slots.increment(slot) }
+    }
   } else if @content is :empty | :numbers {
     @content = if looks_like_number(line.text_of(line.words[run.first])) {
       :numbers
@@ -27,6 +30,10 @@ fn Tally.add(edit self, line: Line, run: Run) {
       :words
     }
   }
+}
+
+fn Tally.usual_slots(self) -> List<Span> {
+  @slots.filter_map((slot, count) => if 2 * count > @values.size { slot } else { none })
 }
 
 type Vote { position: Int = 0, count: Int = 0 }
@@ -81,7 +88,9 @@ fn point_of(heading: Span, values: [Value], content: Content, alignment_votes: I
   if votes >= alignment_votes { point.position } else { none }
 }
 
-fn describe(label: Label, values: [Value], content: Content) -> Column {
+fn describe(label: Label, tally: Tally) -> Column {
+  values = tally.values
+  content = tally.content
   (alignment, vote) = alignment_of(label.span, values.map(value => value.span), content)
   point = point_of(label.span, values, content, vote.count)
 
@@ -95,6 +104,7 @@ fn describe(label: Label, values: [Value], content: Content) -> Column {
     edge: vote.position,
     content,
     point,
+    slots: tally.usual_slots(),
   }
 }
 
@@ -105,7 +115,7 @@ fn describe_all(labels: [Label], samples: [Sample]) -> List<Column> {
     for column, run in sample.runs { tallies[column].add(sample.line, run) }
   }
 
-  List.filled_by(labels.size, at => describe(labels[at], tallies[at].values, tallies[at].content))
+  List.filled_by(labels.size, at => describe(labels[at], tallies[at]))
 }
 
 fn Sample.is_tidy(self, columns: [Column]) -> Bool {

@@ -3,9 +3,9 @@
 // A value that's too wide pushes the later ones to the right. printf pushes them all by the same
 // amount, while ps lets later padding take up the excess. So a reading is *plausible* if each value
 // is somewhere from its usual place to as far as it could have been pushed, has no wide gap inside
-// it, and is a number where numbers belong. The search goes word by word, and keeps the few best
-// readings so far. Its costs only choose the best guess: a guess counts as certain when no other
-// reading is plausible.
+// it but its column's usual padding, and is a number where numbers belong. The search goes word by
+// word, and keeps the few best readings so far. Its costs only choose the best guess: a guess
+// counts as certain when no other reading is plausible.
 
 import ./amounts { looks_like_number }
 import ./columns { Column, Value, is_inside }
@@ -96,7 +96,7 @@ fn Attempt.begin_cell(edit self, line: Line, columns: [Column], word: Int, index
 }
 
 fn Attempt.extend_cell(edit self, line: Line, columns: [Column], word: Int) {
-  if not line.is_tight_before(word) {
+  if not columns[@column].may_run_on(line, word, @reach()) {
     value = line.words[@first_word].span.union(line.words[word].span)
     @rule_out(if is_inside(value, columns, @column) { 0 } else { implausible_cost })
   }
