@@ -101,3 +101,21 @@ test "an escape code that isn't a color is refused too" {
   code = each("\u{1b}]8;;file:a\u{1b}\\", "\u{1b}(B")
   expect parse("A  B\n1  2\n3  {code}4") fails :escape_code(3)
 }
+
+test "values that lie before a centered heading don't go to the column before" {
+  text = """
+         ID           OWNER
+    flat         al
+    bolt         ann
+    """
+  expect show(parse(text)) == "ID|OWNER\nflat|al\nbolt|ann"
+}
+
+test "a date stays with its time, though the time is just as wide as the heading" {
+  text = """
+    FILE                  SEEN
+    a.txt        4/9/27   4:15
+    b.txt       4/19/27   9:15
+    """
+  expect show(parse(text)) == "FILE|SEEN\na.txt|4/9/27   4:15\nb.txt|4/19/27   9:15"
+}
