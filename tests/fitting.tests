@@ -4,7 +4,7 @@
 import random { Rng }
 import spacetable { Headings, Options, Table, parse }
 import ./helpers { names_of, texts }
-import ./printing { Printer, random_printer }
+import ./printing { Field, Placement, Printer, random_printer }
 import ./shortfalls { Shortfall, expect_as_listed }
 
 const table_count = 3000
@@ -63,4 +63,35 @@ test "only the listed tables that fit are flagged, or have their headings groupe
   }
 
   expect_as_listed([flagged, names])
+}
+
+// Fields are often wider than any of their values, and then a value may lie wholly beside its
+// heading. About a third of those after the first have stamps, aligned right.
+fn roomy_sample(edit rng: Rng) -> Sample {
+  var narrow = random_printer(edit rng, 2)
+  for edit field in narrow.fields[1..] {
+    if rng.chance(0.3) { field = Field { kind: :stamp, width: 12, placement: :right } }
+  }
+
+  var printer = narrow.with_worded_names(edit rng)
+  for edit field in printer.fields { field.width += rng.below(9) }
+  Sample { printer, rows: narrow.random_rows(edit rng) }
+}
+
+test "however the headings are placed over their values, only the listed tables are misread" {
+  set_time_limit(120s)
+  placement = each(Placement.left, Placement.right, Placement.centered)
+  var misread = Shortfall { name: "{placement.name} headings: misread with no flag" }
+  for seed in 0..table_count {
+    var rng = random.new(seed)
+    sample = roomy_sample(edit rng)
+    var above = copy sample.printer
+    for edit field in above.fields { field.placement = placement }
+
+    lines = [above.line(above.names)] + sample.rows.map(row => sample.printer.line(row))
+    options = Options { headings: :named(above.names), wrapping: :one_line_rows }
+    if sample.is_misread(parse(lines.join("\n"), options)) { misread.seeds.push(seed) }
+  }
+
+  expect_as_listed([misread])
 }

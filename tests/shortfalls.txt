@@ -1,5 +1,11 @@
 The seeds of the printed tables that are read wrongly. See shortfalls.tests.
 
+[centered headings: misread with no flag]
+24 32 90 98 150 186 205 320 322 331 412 475 516 546 571 589 637 666 685 689 709 744 861 931 996 1028
+1072 1086 1099 1114 1138 1226 1325 1369 1403 1415 1495 1500 1528 1581 1635 1656 1658 1702 1703 1732
+1767 1782 1794 1821 1845 1869 1889 1902 1919 1953 1976 2033 2084 2102 2123 2154 2167 2253 2282 2285
+2331 2343 2371 2408 2447 2504 2575 2589 2613 2646 2655 2676 2681 2739 2861 2894 2948 2976 2979 2992
+
 [centered, gutter 1: a long row is misread with no flag]
 21 60 70 86 132 196 253 376 445 586 650 679 725 748 778 812 822 893 916 992 1000 1199 1312 1339 1362
 1378 1394 1547 1629 1690 1745 1780 1834 1862 1964 2024 2094 2098 2123 2149 2186 2193 2229 2229 2232
@@ -111,6 +117,10 @@ The seeds of the printed tables that are read wrongly. See shortfalls.tests.
 
 [ledger, gutter 2: wrong names]
 9100
+
+[left headings: misread with no flag]
+41 261 292 345 384 444 546 592 599 609 668 675 1025 1044 1122 1407 1409 1424 1470 1609 1655 1685
+1726 1732 1845 1861 1864 1875 1919 1999 2023 2132 2261 2478 2496 2503 2822 2872 2893 2948 2978
 
 [moved report, gutter 1: flagged]
 383 730 1294 1535 1583 1764 1888 1902 2096 2221 2513 2626
@@ -281,6 +291,10 @@ The seeds of the printed tables that are read wrongly. See shortfalls.tests.
 
 [report, gutter 3: misnamed]
 2460
+
+[right headings: misread with no flag]
+63 69 268 275 661 689 744 901 996 1145 1241 1308 1328 1355 1410 1523 1656 1881 1953 1985 2109 2150
+2154 2278 2531 2712 2744 2861 2974
 
 [sentences, gutter 2: not read exactly]
 340 1241 1674
