@@ -26,6 +26,7 @@
 - Words that are two or more spaces apart name different columns. At one space, the rows decide, and with no rows the words are one name.
 - An underline with a stroke for each column overrules both.
 - Amounts may have room for longer tails than they show. So a heading's word with nothing under it can join a word one space away whose amounts don't all end with it, and isn't made an empty column.
+- Text that lies wholly between two headings goes to one that would otherwise have none, and to the left one if both would.
 - A first column with values but no heading has the name "".
 - A name that's used again gets a number, as in "bytes (2)".
 

@@ -41,13 +41,28 @@ fn stretches_of(gap: Span, lines: [read Line]) -> List<Stretch> {
   stretches
 }
 
-fn find_divider(left: Span, right: Span, lines: [read Line]) -> Int {
+// `start` is where the left heading's column starts, as its values may lie before the heading.
+fn find_divider(start: Int, left: Span, right: Span, lines: [read Line]) -> Int {
   stretches = stretches_of(Span { start: left.end, end: right.start }, lines)
   open = stretches.filter(each => each.crossings.phrases == 0).map(each => each.span)
+  has_left_text = lines.any(line => line.has_text_in(Span { start, end: left.end }))
 
   // Values that line up with a heading show where the channel should be, even if some cross it.
   [left_edges, right_edges] = count_edges([left, right], lines) else panic("there are two")
-  if right_edges.is_flush_left() {
+
+  // If no value follows padding there, a phrase may only happen to have a word at the heading.
+  may_be_chance = right_edges.padded_starts == 0
+    and has_left_text
+    and not left_edges.is_flush_left()
+    and open.any(each => each.width() > 1)
+  if right_edges.is_flush_left() and not may_be_chance {
+    // Words that just fill the heading may be the ends of values, as "9:15" ends "1/7/27   9:15".
+    may_be_ends =
+      has_left_text and right_edges.ends >= right_edges.starts and open.last()?.end == right.start
+    if may_be_ends and open.max_by(each => (each.width(), each.start)) is some(widest) {
+      return widest.end - 1
+    }
+
     is_clear = stretches[stretches.size - 1].crossings.words == 0
     return if not is_clear and open.last() is some(last) { last.end - 1 } else { right.start - 1 }
   }
@@ -63,7 +78,7 @@ fn find_divider(left: Span, right: Span, lines: [read Line]) -> Int {
   }
 
   // Text that stands between two headings goes to the one that would otherwise have none.
-  if left_edges.filled == 0 and open.last() is some(last) { return last.end - 1 }
+  if not has_left_text and open.last() is some(last) { return last.end - 1 }
   if right_edges.filled == 0 and open.first() is some(first) { return first.start }
 
   // Otherwise it's the clearest stretch, and of those the widest. A space in every line is still
@@ -81,7 +96,8 @@ fn find_divider(left: Span, right: Span, lines: [read Line]) -> Int {
 pub fn find_channels(headings: [Span], lines: [read Line]) -> Channels {
   var dividers = List<Int>(), clear_lines = copy lines
   for index in 1..headings.size {
-    divider = find_divider(headings[index - 1], headings[index], clear_lines)
+    divider =
+      find_divider(dividers.last() else 0, headings[index - 1], headings[index], clear_lines)
     clear_lines.retain(line => not line.has_text_at(divider))
     dividers.push(divider)
   }

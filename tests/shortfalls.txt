@@ -19,8 +19,8 @@ The seeds of the printed tables that are read wrongly. See shortfalls.tests.
 1660 1680 1768 1791 1819 1849 1961 2160 2460 2559 2603 2638 2704 2712 2783 2828 2991
 
 [centered, gutter 1: wrong cells with no long rows]
-158 270 274 483 592 680 683 781 862 1115 1172 1282 1357 1371 1421 1466 1570 1668 2215 2401 2416 2591
-2599 2862
+158 270 274 483 592 680 683 781 862 1172 1282 1357 1371 1421 1466 1570 1668 2215 2401 2416 2591 2599
+2862
 
 [centered, gutter 1: wrong names with no long rows]
 43 185 198 218 252 257 288 359 381 385 403 423 429 455 503 543 547 557 577 600 611 762 766 808 827
