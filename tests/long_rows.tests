@@ -146,3 +146,8 @@ test "a centered value that's wider than the rest isn't overflow" {
   expect show(parse("ID  RUN STATE\n1       y\n2    stopped\n3       n"))
     == "ID|RUN STATE\n1|y\n2|stopped\n3|n"
 }
+
+test "an amount that a long value pushed under the next heading doesn't regroup the headings" {
+  fitting = "ITEM       IN STOCK NET COST\na\nspring          199    24.88"
+  expect parse(fitting + "\nwasher-xxx        526").layout.columns == parse(fitting).layout.columns
+}

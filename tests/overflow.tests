@@ -121,3 +121,10 @@ test "vmstat, where every row overflows" {
   expect table.rows[0].cells.map(cell => cell.text).join("|")
     == "2|0|0|24074532|1644|459772|0|0|247|115|88|1343|8|1|92|0|0"
 }
+
+// The search ends with one plausible reading, having dropped another along the way.
+test "a line is flagged if it has a second reading that there was no room to follow" {
+  layout = parse("A   B   C   D   E   F   G   H\nx y x y x y 12z x y x y x y x y").layout
+  line = "xxxxxxxxxx   bc  a   7 7 7   7 a bc bc 7 a   bc 7 bc   bc bc"
+  expect layout.parse_rows(line).rows[0].fit == :uncertain
+}
