@@ -2,7 +2,12 @@
 
 ## Open questions about the spec
 - Is it worth a flag when a long amount pushes a later value wholly into another column's extent, even if only one reading is plausible? For now that row is `:uncertain`, so that rule 1 has no exception.
-- If a line is `:uncertain`, and its guess leaves empty a cell that the next line carries on, the next line becomes a row with no flag. Joining or flagging it would sometimes break rule 7, so it's left.
+- If a line is `:uncertain`, and its guess leaves empty a cell that the next line carries on, the next line becomes a row with no flag. Joining or flagging it would sometimes break rule 7, so it's left. Under `Bartholomew Smith Pay the`, a wrapped `rent today` can thus be an `:aligned` row.
+- Should a doubt about the names be reported? `ACTIVE SUB` in `systemctl` and `PCPU WHAT` in `w` are each read as one column, and `GROSS COST` over only `92` and `7` as two. For now nothing says so. A flag would need a new field on the table.
+- Should a cell with a wide gap or a tab inside flag its row? For now a row whose words all fit is `:aligned`, so tab-separated text that doesn't line up, as in /proc/cgroups, gets two values in a cell with no flag. So can a table whose headings aren't aligned like its values. A flag would catch those, but also any value with a stray double space.
+- Is lower case a sign of wrapping in a column where every value starts that way? For now it is, so `ssh server` under `http proxy`, after a blank first cell, can join that row with no flag. Otherwise more lower-case prose would be `:uncertain`.
+- Should a layout remember the title? For now `parse_rows` has none to go by, so it reads later titles as rows, unless they're one line after a form feed. A title or heading that changes in more than its digits, as in `top -b`, or a heading that has the time in it, as in `sar`, becomes a row too.
+- Should a line that could be a row ever be skipped? For now these are, and are listed: `page  40` between blank lines, a lone row between a form feed and a heading, and `---` in every cell. So are rows above a heading that match the cut-off page at the top of the text, if no other row does, as can happen when a log is cut at both ends.
 
 ## Rules that must always hold
 1. An empty cell never shifts later values into the wrong column.
