@@ -8,6 +8,8 @@ pub fn looks_like_number(word: Str) -> Bool {
   false
 }
 
+pub fn is_currency_sign(word: Str) -> Bool { word is "$" | "€" | "£" | "¥" }
+
 fn sign_size(word: Str) -> Int {
   if word.ends_with("CR") or word.ends_with("DR") { return 2 }
   is_bracketed = word.ends_with(")") and word.has('(')

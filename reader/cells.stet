@@ -166,6 +166,8 @@ pub fn read_line(line: Line, columns: [Column]) -> Reading {
     is_safe(line, result.runs, columns)
   }
 
+  claim if result.fit != :uncertain { keeps_far_words_apart(line, result.runs) }
+
   words = line.words
   by_position = deal_by_position(words, columns)
   proof position_sends_words_home(line, by_position, columns)
@@ -260,6 +262,18 @@ pub spec fn stand_in_own_columns(line: Line, runs: [Run], columns: [Column]) -> 
 pub spec fn is_safe(line: Line, runs: [Run], columns: [Column]) -> Bool {
   leaves_empty_cells_clear(line.words, runs, columns)
     and (not is_laid_out(line, columns) or stand_in_own_columns(line, runs, columns))
+}
+
+// Whether no cell has two words that are far apart. The last may be free text, unless it follows an
+// empty cell.
+pub spec fn keeps_far_words_apart(line: Line, runs: [Run]) -> Bool {
+  every column, run in runs {
+    is_free_text =
+      column == runs.size - 1 and (column == 0 or runs[column - 1].first != runs[column - 1].end)
+    every word in 1..line.words.size {
+      if run.first < word < run.end { not line.is_far_before(word, is_free_text) }
+    }
+  }
 }
 
 proof fn position_sends_words_home(line: Line, runs: [Run], columns: [Column]) {

@@ -1,7 +1,7 @@
 // Splits text into lines and words, and works out where a terminal would show each word.
 
 import unicode
-import ./amounts { tail_width }
+import ./amounts { is_currency_sign, tail_width }
 import ./source {
   a_line_has_one_number, is_line_at, is_line_ending, is_visible, line_number_at, position_at,
   start_of, width_between, word_start,
@@ -181,6 +181,17 @@ pub spec fn are_placed(words: [Word], text: Str, offset: Int) -> Bool {
 
 pub spec fn Line.is_clear_of(self, span: Span) -> Bool {
   every word in @words { not word.span.overlaps(span) }
+}
+
+// Whether a tab comes between a word and the one before it, or more spaces than any padding has.
+// Spaces don't count beside a lone currency sign, or in free text.
+pub spec fn Line.is_far_before(self, index: Int, is_free_text: Bool) -> Bool {
+  before = @words[index - 1]
+  word = @words[index]
+  has_sign = is_currency_sign(@text_of(before)) or is_currency_sign(@text_of(word))
+  is_one_space = word.span.start == before.span.end + 1 and @text[word.first_byte - 1] == ' '
+  (not is_one_space and any at in before.end_byte..word.first_byte { @text[at] == '\t' })
+    or (word.span.start - before.span.end > 3 and not has_sign and not is_free_text)
 }
 
 // `at` counts from the start of the whole text.

@@ -48,6 +48,11 @@ spec fn Piece.bears_out(self, row: Row, line: Line, columns: [Column], column: I
         and (not is_laid_out(line, columns) or stands_in(line, word, columns, column))
     }
   })
+    and (every index in 1..line.words.size {
+      if @first_byte < line.offset + line.words[index].first_byte < @end_byte {
+        not line.is_far_before(index, is_free_text: column == columns.size - 1)
+      }
+    })
     and every index in 0..min(row.cells.size, columns.size) {
       not row.cells[index].pieces.is_empty() or line.is_clear_of(columns[index].extent)
     }
@@ -55,7 +60,8 @@ spec fn Piece.bears_out(self, row: Row, line: Line, columns: [Column], column: I
 
 // Whether a row has a cell named for each column, and its fit can be trusted. In an aligned row,
 // each word fits its cell's column. Unless the row is uncertain, no line has text over an empty
-// cell, and a line whose words all stand in columns has each of them in that column's cell.
+// cell, no piece has words that are far apart, and a line whose words all stand in columns has each
+// of them in that column's cell.
 pub spec fn Row.is_read_by(self, text: Str, columns: [Column]) -> Bool {
   opaque
 

@@ -2,7 +2,8 @@
 
 import unicode
 import ./cells {
-  Fit, Reading, are_in_own_columns, has_wide_gap, is_safe, may_be_unpushed, read_line, share_out,
+  Fit, Reading, are_in_own_columns, has_wide_gap, is_safe, keeps_far_words_apart, may_be_unpushed,
+  read_line, share_out,
 }
 import ./columns { Column, are_in_order, fits_in, is_laid_out }
 import ./lines { Line }
@@ -126,15 +127,17 @@ pub fn Wrapping.unknown_name(self, columns: [Column]) -> Str? {
 }
 
 // Whether a line has a word that's out of place, and the next line starts in a later column and
-// fills each empty cell that it has text over.
+// fills each empty cell that it has text over. None of its own cells has words that are far apart.
 pub spec fn spills_onto(above: PlacedLine, below: PlacedLine, columns: [Column]) -> Bool {
-  not is_laid_out(above.line, columns) and every index, column in columns {
-    if above.fills(index) {
-      every earlier in 0..=index { not below.fills(earlier) }
-    } else {
-      below.fills(index) or above.line.is_clear_of(column.extent)
+  keeps_far_words_apart(above.line, above.reading.runs)
+    and not is_laid_out(above.line, columns)
+    and every index, column in columns {
+      if above.fills(index) {
+        every earlier in 0..=index { not below.fills(earlier) }
+      } else {
+        below.fills(index) or above.line.is_clear_of(column.extent)
+      }
     }
-  }
 }
 
 pub spec fn PlacedLine.fills(self, column: Int) -> Bool {
@@ -149,4 +152,5 @@ pub spec fn PlacedLine.is_sound(self, text: Str, columns: [Column]) -> Bool {
     and share_out(runs, @line.words.size)
     and (@reading.fit != :aligned or are_in_own_columns(@line, runs, columns))
     and (@reading.fit == :uncertain or is_safe(@line, runs, columns))
+    and (@reading.fit == :uncertain or keeps_far_words_apart(@line, runs))
 }
