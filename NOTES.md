@@ -4,7 +4,6 @@
 - Is it worth a flag when a long amount pushes a later value wholly into another column's extent, even if only one reading is plausible? For now that row is `:uncertain`, so that rule 1 has no exception.
 - If a line is `:uncertain`, and its guess leaves empty a cell that the next line carries on, the next line becomes a row with no flag. Joining or flagging it would sometimes break rule 7, so it's left. Under `Bartholomew Smith Pay the`, a wrapped `rent today` can thus be an `:aligned` row.
 - Should a doubt about the names be reported? `ACTIVE SUB` in `systemctl` and `PCPU WHAT` in `w` are each read as one column, and `GROSS COST` over only `92` and `7` as two. For now nothing says so. A flag would need a new field on the table.
-- Should a cell with a wide gap or a tab inside flag its row? For now a row whose words all fit is `:aligned`, so tab-separated text that doesn't line up, as in /proc/cgroups, gets two values in a cell with no flag. So can a table whose headings aren't aligned like its values. A flag would catch those, but also any value with a stray double space.
 - Is lower case a sign of wrapping in a column where every value starts that way? For now it is, so `ssh server` under `http proxy`, after a blank first cell, can join that row with no flag. Otherwise more lower-case prose would be `:uncertain`.
 - Should a layout remember the title? For now `parse_rows` has none to go by, so it reads later titles as rows, unless they're one line after a form feed. A title or heading that changes in more than its digits, as in `top -b`, or a heading that has the time in it, as in `sar`, becomes a row too.
 - Should a line that could be a row ever be skipped? For now these are, and are listed: `page  40` between blank lines, a lone row between a form feed and a heading, and `---` in every cell. So are rows above a heading that match the cut-off page at the top of the text, if no other row does, as can happen when a log is cut at both ends.
@@ -18,6 +17,8 @@
 6. No line vanishes: it's blank, or part of a row, or listed as skipped.
 7. A few rows that plainly overflow never change the columns, or the cells of the rows that fit. README.md says what's plain, and where the reader falls short.
 8. Amounts that line up and fit aren't taken for overflow.
+9. A row with two values run together across a tab or a wide gap is never passed as sound, apart from the exceptions in README.md.
+10. Padded dates, lined-up amounts and indented commands that fit are `:aligned`.
 
 ## Other rules
 ### Text
@@ -40,12 +41,13 @@
 - A column has a point if most of its values are amounts that share it, and no more of them share an edge or a center. The heading votes too. It has none if some values have several words, as `12.50 CR` does, and its amounts all end alike.
 - A value on its column's edge is in line even if it's off the point, as a plain 0 under 4.50 may be.
 - An amount that starts at the very left of its column, and has its point past the column's, overflows even if it's inside the extent. In a table that's being inferred, one that pushes nothing may pass for the widest value instead.
+- A lone currency sign belongs to the amount after it, or else to the one before.
 - A word that isn't an amount, in a column where only amounts line up, casts doubt on its row if it's one space after a column of text.
 
 ### Overflow
 - A reading is plausible if each value is between its usual place and as far right as earlier values could have pushed it, has no run of spaces inside but padding, and is a number if its column has only numbers.
-- Padding is two spaces after `.`, `?` or `!` in a column of phrases, or up to three before a number that's placed as in most of the column's values, as in `Jan  5`. Any other run of spaces inside a value is a sign of overflow.
-- A row that fits perfectly isn't flagged, even if it could also be an overflow.
+- Any run of spaces inside a value is a sign of overflow, unless it's padding. In a row that overflows, padding may have been pushed along with its value.
+- A row that fits perfectly isn't flagged just because it could also be an overflow.
 - If every word stands in a column, with no doubt at a single space, a reading that moves a word to another column is `:uncertain`.
 - Rows that overflow are left out of the inference only if at least as many rows then line up. That goes for named headings too, and for a page that's measured again.
 - A column whose only value is in a row that overflows, and whose heading is one space from the next, is kept if that row would otherwise have a wide gap inside a cell. If not, the two headings are one name.

@@ -1,7 +1,7 @@
 // The rules of NOTES.md, stated for any line and any columns. This file is only here for its
 // proofs. Those about whole rows and tables are in reader/rows.stet and spacetable.stet.
 
-import ./reader/cells { Run, deal_by_position, read_line }
+import ./reader/cells { Run, deal_by_position, may_merge_values, read_line }
 import ./reader/columns {
   Column, are_in_order, belongs_in, later_columns_are_further_right, stands_in,
 }
@@ -35,8 +35,8 @@ pub proof fn no_word_is_cut(line: Line, columns: [Column], column: Int) {
 }
 
 // `homes` has the column that each word belongs in. However many columns have no word, each word
-// goes to its own, and the line isn't flagged. Only a single space between two columns can cast
-// doubt.
+// goes to its own, and the line is only flagged for a tab or a wide gap inside a cell. Only a
+// single space between two columns can cast any other doubt.
 pub proof fn empty_cells_shift_nothing(line: Line, columns: [Column], homes: [Int]) {
   require not columns.is_empty() and are_in_order(columns) and homes.size == line.words.size
   require every index, word in line.words {
@@ -49,7 +49,8 @@ pub proof fn empty_cells_shift_nothing(line: Line, columns: [Column], homes: [In
   }
 
   claim if read_line(line, columns) returns reading {
-    reading.fit == :aligned
+    is_merged = may_merge_values(line, reading.runs, columns, is_pushed: false)
+    reading.fit == (if is_merged { :uncertain } else { :aligned })
       and every index, home in homes { reading.runs[home].first <= index < reading.runs[home].end }
   }
 

@@ -10,7 +10,7 @@ import ./overflow { guess_owners }
 // How well a line agreed with the columns:
 // - aligned: every word fits in its own column.
 // - overflowed: some value doesn't, but there's only one plausible way to read the line.
-// - uncertain: the cells are a best guess.
+// - uncertain: the cells are a best guess, or one of them may be two values.
 pub type Fit = aligned | overflowed | uncertain
 
 // The words of a line that one cell gets, from index `first` up to but not including `end`.
@@ -78,6 +78,9 @@ pub fn deal_by_position(words: [Word], columns: [Column]) -> List<Run> {
 }
 
 fn all_fit(line: Line, runs: [Run], columns: [Column]) -> Bool {
+  proved require runs.size == columns.size and share_out(runs, line.words.size)
+  claim result == are_in_own_columns(line, runs, columns)
+
   every column, run in runs {
     every word in run.first..run.end { fits_in(line, line.words[word], columns, column) }
   }
@@ -150,11 +153,36 @@ pub fn may_be_unpushed(line: Line, columns: [Column]) -> Bool {
 
 // Text over an empty cell may be that cell's value, run together with its neighbor's.
 fn covers_empty_cell(line: Line, runs: [Run], columns: [Column]) -> Bool {
+  claim if not result { leaves_empty_cells_clear(line.words, runs, columns) }
+
   for index, run in runs {
     if run.size() == 0 and line.has_text_in(columns[index].extent) { return true }
   }
 
   false
+}
+
+// Whether some cell may be two values, since it has a tab between two words, or a run of spaces
+// that isn't padding. The last cell may be free text, unless it follows an empty one. If the line
+// `is_pushed`, its padding may be anywhere to the right of its place.
+pub fn may_merge_values(line: Line, runs: [Run], columns: [Column], is_pushed: Bool) -> Bool {
+  claim if result {
+    any run in runs { has_wide_gap(line, run) }
+  } else {
+    keeps_far_words_apart(line, runs)
+  }
+
+  any index, run in runs {
+    is_free_text = index == runs.size - 1 and (index == 0 or runs[index - 1].size() > 0)
+    any word in run.first + 1..run.end {
+      push = if is_pushed { line.words[word].span.start } else { 0 }
+      not line.is_tight_before(word)
+        and (line.has_tab_before(word)
+          or not (is_free_text
+            or columns[index].may_run_on(line, word, push)
+            or line.ends_price(word)))
+    }
+  }
 }
 
 pub fn read_line(line: Line, columns: [Column]) -> Reading {
@@ -173,7 +201,8 @@ pub fn read_line(line: Line, columns: [Column]) -> Reading {
   proof position_sends_words_home(line, by_position, columns)
   proof words_at_home_cover_no_other_cell(line, by_position, columns)
   if all_fit(line, by_position, columns) and not has_doubtful_split(line, by_position, columns) {
-    return Reading { runs: by_position, fit: :aligned }
+    is_merged = may_merge_values(line, by_position, columns, is_pushed: false)
+    return Reading { runs: by_position, fit: if is_merged { :uncertain } else { :aligned } }
   }
 
   guess = guess_owners(line, columns)
@@ -182,7 +211,10 @@ pub fn read_line(line: Line, columns: [Column]) -> Reading {
   // An amount with too many digits may have pushed a later value right into another column, or that
   // value may have been printed there.
   has_rival = runs != by_position and may_be_unpushed(line, columns)
-  is_certain = guess.is_certain and not has_rival and not covers_empty_cell(line, runs, columns)
+  is_certain = guess.is_certain
+    and not has_rival
+    and not covers_empty_cell(line, runs, columns)
+    and not may_merge_values(line, runs, columns, is_pushed: true)
   Reading { runs, fit: if is_certain { :overflowed } else { :uncertain } }
 }
 

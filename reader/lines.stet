@@ -132,6 +132,23 @@ pub fn Line.is_tight_before(self, index: Int) -> Bool {
     and @text[@words[index].first_byte - 1] == ' '
 }
 
+pub fn Line.has_tab_before(self, index: Int) -> Bool {
+  any at in @words[index - 1].end_byte..@words[index].first_byte { @text[at] == '\t' }
+}
+
+fn Line.is_amount(self, index: Int) -> Bool {
+  @words.get(index) is some(word) and @point_of(word) is not none
+}
+
+// Whether a word and the one before it are a lone currency sign and its amount. A sign that's
+// between two amounts goes with the later one.
+pub fn Line.ends_price(self, index: Int) -> Bool {
+  (is_currency_sign(@text_of(@words[index - 1])) and @is_amount(index))
+    or (is_currency_sign(@text_of(@words[index]))
+      and @is_amount(index - 1)
+      and not @is_amount(index + 1))
+}
+
 pub fn Line.spans(self) -> List<Span> { @words.map(word => word.span) }
 
 pub fn Line.word_texts(self) -> List<Text> { @words.map(word => copy @text_of(word)) }

@@ -1,10 +1,9 @@
 The seeds of the printed tables that are read wrongly. See shortfalls.tests.
 
 [centered headings: misread with no flag]
-24 32 90 98 150 186 205 320 322 331 412 475 516 546 571 589 637 666 685 689 709 744 861 931 996 1028
-1072 1086 1099 1114 1138 1226 1325 1369 1403 1415 1495 1500 1528 1581 1635 1656 1658 1702 1703 1732
-1767 1782 1794 1821 1845 1869 1889 1902 1919 1953 1976 2033 2084 2102 2123 2154 2167 2253 2282 2285
-2331 2343 2371 2408 2447 2504 2575 2589 2613 2646 2655 2676 2681 2739 2861 2894 2948 2976 2979 2992
+24 32 90 98 150 322 331 412 516 546 571 637 666 685 689 709 931 996 1072 1099 1114 1138 1226 1369
+1403 1415 1495 1581 1635 1656 1658 1702 1732 1767 1782 1794 1845 1889 1902 1919 1953 1976 2033 2084
+2123 2154 2167 2253 2282 2285 2331 2343 2371 2447 2504 2646 2655 2676 2739 2894 2948 2976 2992
 
 [centered, gutter 1: a long row is misread with no flag]
 21 60 70 86 132 196 253 376 445 586 650 679 725 748 778 812 822 893 916 992 1000 1199 1312 1339 1362
@@ -89,8 +88,8 @@ The seeds of the printed tables that are read wrongly. See shortfalls.tests.
 794 1303 2417 3017 4602 6072 8506 8553
 
 [ledger with a long row, gutter 1: it's misread with no flag]
-164 915 1146 2198 2205 2637 2748 3128 4905 5240 5483 5568 5981 6183 6546 6636 6893 6976 7605 8222
-8243 8294 8631 9392 9440 9602
+164 915 1146 2198 2205 2637 2748 3128 4905 5240 5483 5568 5981 6183 6546 6893 6976 7605 8222 8243
+8294 8631 9392 9440 9602
 
 [ledger with a long row, gutter 1: wrong names]
 405 416 1123 1314 1338 3160 3709 3711 3899 4122 4123 5668 5916 6653 6931 7668 9025 9664
@@ -99,7 +98,7 @@ The seeds of the printed tables that are read wrongly. See shortfalls.tests.
 794 1512 2273 4617
 
 [ledger with a long row, gutter 2: it's misread with no flag]
-164 2509 2796 3293 3619 4238 5590 6636 6711 9580 9703
+2509 2796 3293 3619 4238 5590 6711 9580 9703
 
 [ledger with a long row, gutter 2: wrong names]
 405 3754 3899 6931
@@ -119,8 +118,8 @@ The seeds of the printed tables that are read wrongly. See shortfalls.tests.
 9100
 
 [left headings: misread with no flag]
-41 261 292 345 384 444 546 592 599 609 668 675 1025 1044 1122 1407 1409 1424 1470 1609 1655 1685
-1726 1732 1845 1861 1864 1875 1919 1999 2023 2132 2261 2478 2496 2503 2822 2872 2893 2948 2978
+41 292 345 384 444 546 592 599 609 668 675 1122 1407 1409 1424 1470 1609 1655 1685 1726 1732 1845
+1861 1919 1999 2132 2261 2478 2496 2503 2822 2872 2893 2948 2978
 
 [moved report, gutter 1: flagged]
 383 730 1294 1535 1583 1764 1888 1902 2096 2221 2513 2626
@@ -293,8 +292,7 @@ The seeds of the printed tables that are read wrongly. See shortfalls.tests.
 2460
 
 [right headings: misread with no flag]
-63 69 268 275 661 689 744 901 996 1145 1241 1308 1328 1355 1410 1523 1656 1881 1953 1985 2109 2150
-2154 2278 2531 2712 2744 2861 2974
+63 69 268 661 901 996 1145 1308 1328 1355 1523 1656 1953 2109 2154 2278 2531 2744 2974
 
 [sentences, gutter 2: not read exactly]
 340 1241 1674
@@ -327,7 +325,7 @@ The seeds of the printed tables that are read wrongly. See shortfalls.tests.
 2727 2731 2732 2741 2750 2775 2783 2807 2845 2858 2862 2865 2869 2874 2892 2910 2928 2948 2971 2978
 
 [sparse, gutter 2: a long row is misread with no flag]
-82 180 409 491 723 1461 1729 2711 2965
+82 180 409 491 723 1729 2711 2965
 
 [sparse, gutter 2: long rows change the names]
 71 738 1242 2090 2562 2807
