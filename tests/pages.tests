@@ -1,4 +1,4 @@
-import spacetable { Options, Table, parse }
+import spacetable { Options, Table, Wrapping, parse }
 import ./helpers { show }
 
 fn skipped(table: Table) -> Text {
@@ -106,4 +106,120 @@ test "output that starts in the middle of a page keeps the rows of its later pag
 test "a title is still skipped, if it also tops a last page that has no headings" {
   text = "REPORT 1\nA   B\n1   2\nREPORT 2\nA   B\n3   4\n{each("\n", "\u{c}")}REPORT 3"
   expect skipped(parse(text, Options { heading_line: 2 })) == "1:title 2:heading 4:title 5:heading"
+}
+
+test "a log that's cut at both ends keeps a row that's worded like the one at its top" {
+  text = """
+    sdb     0.40      1200
+    Device   tps   kB_read
+    sda     2.10     88000
+    sdb     0.50      1300
+    Device   tps   kB_read
+    sda     2.30     89000
+    sdb     0.60      1400
+    Device   tps   kB_read
+    sda     2.20     90000
+    """
+  first = parse(text, Options { heading_line: 2 })
+  for table in [first, first.layout.parse(text)] {
+    expect show(table) == """
+      Device|tps|kB_read
+      sda|2.10|88000
+      sdb|0.50|1300 (uncertain)
+      sda|2.30|89000
+      sdb|0.60|1400 (uncertain)
+      sda|2.20|90000
+      """
+    expect table.rows.map(row => row.line) == [3, 4, 6, 7, 9]
+    expect skipped(table) == "1:title 2:heading 5:heading 8:heading"
+  }
+}
+
+fn after_form_feed(line: Str) -> Table {
+  parse("NAME   QTY\nbolt     1\n\u{c}{line}\nNAME   QTY\npin      3")
+}
+
+test "a lone row after a form feed is kept, even if it's wider than the rest" {
+  (line, cells) =
+    each(("nut      2", "nut|2"), ("washer   2", "washer|2"), ("nut  12345", "nut|12345"))
+  table = after_form_feed(line)
+  expect show(table) == "NAME|QTY\nbolt|1\n{cells} (uncertain)\npin|3"
+  expect skipped(table) == "1:heading 4:heading"
+}
+
+test "a title is skipped if it leaves a cell empty, is out of line, or has a word for a number" {
+  table =
+    after_form_feed(each("Stock, continued", "Stock", " Stock   2", "Stock   2", "Stock  two"))
+  expect show(table) == "NAME|QTY\nbolt|1\npin|3"
+    and skipped(table) == "1:heading 3:title 4:heading"
+}
+
+const units = "UNIT   COUNT\nline     900\n\npage      40\n\nword    8000"
+
+test "a row that reads like a page number is kept" {
+  expect show(parse(units)) == "UNIT|COUNT\nline|900\npage|40 (uncertain)\nword|8000"
+  expect skipped(parse(units)) == "1:heading"
+
+  numbered = parse(units.replace("page      40", "Page 2"))
+  expect show(numbered) == "UNIT|COUNT\nline|900\nword|8000"
+  expect skipped(numbered) == "1:heading 4:page_number"
+}
+
+test "such a row is kept if it's the only one, or comes before the headings of later rows" {
+  expect show(parse("UNIT   COUNT\n\npage      40")) == "UNIT|COUNT\npage|40 (uncertain)"
+  expect show(parse(units).layout.parse_rows("\u{c}char      12\nUNIT   COUNT\n\npage      40"))
+    == "UNIT|COUNT\nchar|12 (uncertain)\npage|40 (uncertain)"
+}
+
+test "such a row goes by the columns of the headings above it, and has no say in them" {
+  text =
+    "NAME   QTY\nbolt     1\nNAME      QTY\npin         3\n\u{c}washers     2\nNAME  QTY\nnut     4"
+  expect show(parse(text)) == "NAME|QTY\nbolt|1\npin|3\nwashers|2 (uncertain)\nnut|4"
+  expect after_form_feed("washer   2").layout == after_form_feed("Stock").layout
+}
+
+test "such a row may line up at a point or a center, have padding, or all but touch the next value" {
+  text = """
+    ITEM       STATE      PRICE        DUE
+    Hex bolt    ok         4.50  $    9.00
+    Nut       ordered    112.5   $  120.00
+    Pin        late        7     $   35.00
+    """
+  (line, is_kept) = each(
+    ("Cap         new        0.125 $    1.00", true),
+    ("Wing nut A  new        3.00  $    1.00", true),
+    ("Cap       new          3.00  $    1.00", false),
+    ("Cap         new     3.00     $    1.00", false),
+  )
+  table = parse("{text}\n\u{c}{line}\n{text}")
+  expect table.rows.any(row => row.line == 5) == is_kept
+}
+
+test "a title isn't a row just for ending with a number at the edge of the last column" {
+  text = "DESCRIPTION       AMOUNT\nHex bolt            4.50"
+  expect skipped(parse("{text}\n\u{c}STOCK REPORT     PAGE 10\n{text}"))
+    == "1:heading 3:title 4:heading"
+}
+
+const interrupted = """
+  ID  NOTE       QTY
+  A1  Call the     1
+  \u{c}B2  Pay the      2
+  ID  NOTE       QTY
+      bank
+  C3  Done         3
+  """
+
+test "nothing is joined to such a row or across it, and a row that it may have cut is flagged" {
+  options = Options { wrapping: each(Wrapping.infer, Wrapping.when_blank("QTY")) }
+  rest = "B2|Pay the|2 (uncertain)\n|bank| (uncertain)\nC3|Done|3"
+  expect show(parse(interrupted, options)) == "ID|NOTE|QTY\nA1|Call the|1 (uncertain)\n{rest}"
+  expect show(parse(interrupted.replace("Call the", "        "))) == "ID|NOTE|QTY\nA1||1\n{rest}"
+}
+
+test "the rows around such a row aren't flagged if nothing would have been joined" {
+  numbered = parse(interrupted.replace("bank", "bank         9"))
+  for table in [numbered, parse(interrupted, Options { wrapping: :one_line_rows })] {
+    expect table.rows.map(row => row.fit) == [:aligned, :uncertain, :aligned, :aligned]
+  }
 }
