@@ -4,7 +4,7 @@ import json
 import random { Rng }
 import spacetable { Headings, Layout, Options, SkipReason, Table, Wrapping, parse }
 import unicode
-import ./skipping { heading_in, lines_to_skip }
+import ./skipping { check_skipped, heading_in }
 
 table Token | text: Str {
   letter    | "a"
@@ -21,6 +21,7 @@ table Token | text: Str {
   dashes    | "--"
   page      | "Page 2"
   page_of   | " of 9"
+  footer    | "\t\t Page 3"
   slash     | "/"
   page_name | "page1 2"
   space     | " "
@@ -115,18 +116,18 @@ fn Sample.check(self) -> List<Table> {
   }
 
   check_accounts_for(table, text)
-  expect table.skipped == lines_to_skip(text, heading, @heading_line)
+  check_skipped(table, table.layout, text, heading, @heading_line)
   expect json.decode<Layout>(json.encode(table.layout)) == table.layout
 
   more = text_of(@first + @later)
   again = table.layout.parse(more) catch :jumbled_headings(_) { return [table] }
   check_accounts_for(again, more)
-  expect again.skipped == lines_to_skip(more, heading, 1)
+  check_skipped(again, table.layout, more, heading, 1)
 
   rest = text_of(@later)
   rows = table.layout.parse_rows(rest) catch :jumbled_headings(_) { return [table, again] }
   check_accounts_for(rows, rest)
-  expect rows.skipped == lines_to_skip(rest, heading, none)
+  check_skipped(rows, table.layout, rest, heading, none)
   [table, again, rows]
 }
 

@@ -1,7 +1,8 @@
 // A plain model of which lines are skipped, written from "Pages" in NOTES.md. It shares no code
 // with the reader.
 
-import spacetable { SkipReason, SkippedLine }
+import spacetable { Column, Layout, SkipReason, SkippedLine, Table }
+import ./fullness { could_be_full_row, is_plainly_full_row, spans_in }
 
 type Printed { number: Int, text: Text, words: List<Text>, starts_page: Bool, reason: SkipReason? }
 
@@ -95,8 +96,12 @@ pub fn heading_in(text: Str, heading_line: Int, height: Int) -> List<List<Text>>
 }
 
 // The heading is looked for from `heading_line` on. If that's none, the text starts with rows and
-// has no title.
-pub fn lines_to_skip(text: Str, heading: [List<Text>], heading_line: Int?) -> List<SkippedLine> {
+// has no title. Also returns the index of each heading's first line.
+fn marked_lines(
+  text: Str,
+  heading: [List<Text>],
+  heading_line: Int?,
+) -> (List<Printed>, List<Int>) {
   var lines = printed_lines(text)
   for edit line in lines {
     if line.has_stroke_of(3) { line.reason = :rule }
@@ -131,9 +136,79 @@ pub fn lines_to_skip(text: Str, heading: [List<Text>], heading_line: Int?) -> Li
     }
   }
 
-  lines.filter_map(line => SkippedLine {
-    line: line.number,
-    reason: try line.reason,
-    text: line.text,
+  (lines, tops)
+}
+
+// Returns the columns that the line at `at` is under. They're what the layout makes of the rows of
+// its page, and of the pages around it whose headings are in the same place.
+fn columns_at(lines: [Printed], tops: [Int], height: Int, at: Int, layout: Layout) -> List<Column> {
+  page = tops.find_last_where(top => top < at) else return layout.columns
+  headings = tops.map(top => {
+    copy lines[top..].filter(line => line.reason == :heading).first_items(height)
   })
+
+  places = headings.map(heading => heading.map(line => spans_in(line.text)))
+  first = (places[..page].find_last_where(place => place != places[page]) else -1) + 1
+  moved = places[page..].find_where(place => place != places[page])
+  section = lines[tops[first]..(moved.map(count => tops[page + count]) else lines.size)]
+
+  // Titles and page numbers have no say, so a rule takes the place of each.
+  texts = section.map(line => if line.reason is some(:title | :page_number) {
+    "\n---"
+  } else {
+    copy line.text
+  })
+
+  table = layout.parse(texts.join("\n"))
+  if not table.rows.is_empty() { return table.layout.columns }
+
+  // It takes a row to learn where the headings are. If they've moved, they're all there is to go
+  // by.
+  spans = layout.parse(texts.join("\n") + "\nx").layout.columns.map(column => column.heading)
+  if spans == layout.columns.map(column => column.heading) { return layout.columns }
+  spans.map(span => {
+    Column {
+      name: "",
+      heading: span,
+      extent: span,
+      alignment: :unknown,
+      edge: span.start,
+      content: :empty,
+    }
+  })
+}
+
+// Checks a table that `layout` read. The other arguments are those of `marked_lines`.
+pub fn check_skipped(
+  table: Table,
+  layout: Layout,
+  text: Str,
+  heading: [List<Text>],
+  heading_line: Int?,
+) {
+  (lines, tops) = marked_lines(text, heading, heading_line)
+  var listed = 0
+  for at, line in lines {
+    reason = line.reason else continue
+    is_listed = table.skipped.get(listed)
+      == SkippedLine { line: line.number, reason, text: line.text }
+    if is_listed { listed += 1 }
+    if reason is :heading | :rule or (heading_line is not none and at < tops[0]) {
+      expect is_listed
+      continue
+    }
+
+    columns = columns_at(lines, tops, heading.size, at, layout)
+    if is_listed {
+      expect not is_plainly_full_row(line.text, columns)
+    } else {
+      expect could_be_full_row(line.text, columns)
+      expect table.rows.any(row => {
+        words = row.cells.flat_map(cell => cell.text.words().map(word => copy word))
+        row.line == line.number and row.fit == :uncertain and words == line.words
+      })
+    }
+  }
+
+  expect listed == table.skipped.size
 }
