@@ -6,7 +6,6 @@
 - Should a doubt about the names be reported? `ACTIVE SUB` in `systemctl` and `PCPU WHAT` in `w` are each read as one column, and `GROSS COST` over only `92` and `7` as two. For now nothing says so. A flag would need a new field on the table.
 - Is lower case a sign of wrapping in a column where every value starts that way? For now it is, so `ssh server` under `http proxy`, after a blank first cell, can join that row with no flag. Otherwise more lower-case prose would be `:uncertain`.
 - Should a layout remember the title? For now `parse_rows` has none to go by, so it reads later titles as rows, unless they're one line after a form feed. A title or heading that changes in more than its digits, as in `top -b`, or a heading that has the time in it, as in `sar`, becomes a row too.
-- Should a line that could be a row ever be skipped? For now these are, and are listed: `page  40` between blank lines, a lone row between a form feed and a heading, and `---` in every cell. So are rows above a heading that match the cut-off page at the top of the text, if no other row does, as can happen when a log is cut at both ends.
 
 ## Rules that must always hold
 1. An empty cell never shifts later values into the wrong column.
@@ -19,6 +18,7 @@
 8. Amounts that line up and fit aren't taken for overflow.
 9. A row with two values run together across a tab or a wide gap is never passed as sound, apart from the exceptions in README.md.
 10. Padded dates, lined-up amounts and indented commands that fit are `:aligned`.
+11. Below the first headings, no line that looks like a full row is lost as a title or a page number.
 
 ## Other rules
 ### Text
@@ -66,5 +66,8 @@
 - Above a repeated heading, lines that match the first title apart from digits are skipped. So are the lines since a form feed, if there's only one, or no more than that title had.
 - What comes before the first heading is skipped, but it may be the rows of a page whose top was cut off. So later pages are only matched with the lines below the last one that a row matches, apart from digits. The rows that count start each page, and end at a break or where the next title could start.
 - "Page 2", "Page 2 of 9" and "Page 2/9" are skipped if they stand apart from the rows.
-- A rule is a line of only `- = _ +` or drawn lines, with a stroke of three or more, or of two under the headings.
+- Whether a title or a page number looks like a full row goes by the columns of the headings above it, in which it has no say. For `parse_rows`, every line is below the first headings.
+- A value there is lined up if it's on its column's edge, point or center, however wide it is. In a ragged column it may be anywhere, and in one with no other values it has to touch the heading.
+- Nothing is joined to a row that may be a title, or across it. Where a line would have been, both it and the row that it would have joined are `:uncertain`.
+- A rule is a line of only `- = _ +` or drawn lines, with a stroke of three or more, or of two under the headings. So `---` in every cell is a rule.
 - Totals and other footers are rows.

@@ -10,8 +10,8 @@ import ./reader/headings { Heading, stacks_of }
 import ./reader/lines { Line, are_lines_of, split_lines }
 import ./reader/measuring { Label, measure }
 import ./reader/pages {
-  HeadingLines, Pages, Section, blocks_with, find_headings, is_skipped, sections_with, split_pages,
-  worded_lines,
+  HeadingLines, Pages, Section, Skip, are_in, blocks_with, find_headings, is_skipped, list_skips,
+  sections_with, skips_with, split_pages, worded_lines,
 }
 import ./reader/rows { read_rows, uses_in }
 import ./reader/source { is_plain, is_visible }
@@ -169,26 +169,37 @@ fn Layout.fitted_to(self, section: Section) -> Layout fails Problem {
   Layout { ..self, columns: draft.columns }
 }
 
-fn Layout.read_blocks(self, text: Str, section: Section) -> List<Row> {
+// Returns a section's rows, and the titles and page numbers that were among them.
+fn Layout.read_blocks(self, text: Str, section: Section) -> (List<Row>, List<Skip>) {
+  from section
   proved require section.is_in(text)
-  claim every row in result { row.is_in(text) and row.is_read_by(text, @columns) }
+  claim every row in result.0 { row.is_in(text) and row.is_read_by(text, @columns) }
+  claim are_in(result.1, text)
   claim every at in 0..text.size {
-    if is_visible(text, at) { uses_in(result, at) == blocks_with(section.blocks, at) }
+    if is_visible(text, at) {
+      uses_in(result.0, at) + skips_with(result.1, at) == blocks_with(section.blocks, at)
+    }
   }
 
-  claim result.size <= section.blocks.sum(block => block.size)
+  claim result.0.size <= section.blocks.sum(block => block.size)
 
-  var all = List<Row>()
+  var all = List<Row>(), skips = List<Skip>()
   for index, block in section.blocks {
     invariant all.size <= section.blocks[..index].sum(done => done.size)
     invariant every at in 0..text.size {
-      if is_visible(text, at) { uses_in(all, at) == blocks_with(section.blocks[..index], at) }
+      if is_visible(text, at) {
+        uses_in(all, at) + skips_with(skips, at) == blocks_with(section.blocks[..index], at)
+      }
     }
 
-    all.append(read_rows(text, block, @columns, @wrapping))
+    (kept, dropped) = section.sift(block, @columns)
+    all.append(
+      read_rows(text, kept, @columns, @wrapping, line => section.suspects.has(line.offset))
+    )
+    skips.append(dropped)
   }
 
-  all
+  (all, skips)
 }
 
 fn Layout.read_pages(self, text: Str, found: Pages) -> Table fails Problem {
@@ -208,26 +219,35 @@ fn Layout.read_pages(self, text: Str, found: Pages) -> Table fails Problem {
     every row in result.rows { row.is_read_by(text, result.layout.columns) }
   }
 
-  var table = Table { layout: self, rows: [], skipped: found.skipped }, most_lines = 0
+  var table = Table { layout: self, rows: [], skipped: [] }
+  var skips = copy found.skips
+  var most_lines = 0
   for index, section in found.sections {
     invariant every at in 0..text.size {
       if is_visible(text, at) {
-        uses_in(table.rows, at) == sections_with(found.sections[..index], at)
+        uses_in(table.rows, at) + skips_with(skips, at)
+            == sections_with(found.sections[..index], at) + skips_with(found.skips, at)
+          and skips_with(skips, at) >= skips_with(found.skips, at)
       }
     }
 
     invariant if index == 0 { most_lines == 0 and table.rows.is_empty() }
 
     layout = @fitted_to(section)
-    table.rows.append(layout.read_blocks(text, section))
+    (new_rows, new_skips) = layout.read_blocks(text, section)
 
-    line_count = section.blocks.sum(block => block.size)
-    if line_count > most_lines {
+    // Suspects have no say in the layout, unless they're the only rows.
+    line_count = section.blocks.sum(block => block.size) - section.suspects.size
+    if line_count > most_lines or (table.rows.is_empty() and not new_rows.is_empty()) {
       table.layout = layout
       most_lines = line_count
     }
+
+    table.rows.append(new_rows)
+    skips.append(new_skips)
   }
 
+  table.skipped = list_skips(text, skips)
   table
 }
 

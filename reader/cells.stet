@@ -139,6 +139,44 @@ pub fn fits_tidily(line: Line, columns: [Column]) -> Bool {
     and every index, run in runs { not is_out_of_line(line, run, columns[index]) }
 }
 
+// Returns the words that could start the value in `next`, if none was pushed. Either value may be
+// wider than any that was measured.
+fn possible_starts(line: Line, column: Column, next: Column) -> List<Int> {
+  words = line.words
+  var starts = List<Int>(), at = words.partition_point(word => word.span.start <= column.extent.end)
+  if at > 0 and words[at - 1].span.overlaps(next.extent) and next.alignment != :unknown {
+    starts.push(at - 1)
+  }
+
+  while words.get(at) is some(word) and word.span.start <= next.extent.end {
+    runs_on = at > 0 and column.may_run_on(line, at)
+    if not runs_on and word.span.end > next.extent.start { break }
+
+    // Anything lines up in a column with no values, so it gets no part of a phrase that sticks out.
+    sticks_out = runs_on and words[at - 1].span.end > column.extent.end
+    if next.content != :empty or not sticks_out { starts.push(at) }
+    at += 1
+  }
+
+  starts + [at]
+}
+
+// Whether a line can be read with a value in every column, each of which is like that column's own.
+pub fn looks_like_full_row(line: Line, columns: [Column]) -> Bool {
+  var starts: List<Int> = [0]
+  for index, column in columns {
+    ends = if columns.get(index + 1) is some(next) {
+      possible_starts(line, column, next)
+    } else {
+      [line.words.size]
+    }
+
+    starts = ends.filter(end => starts.any(first => column.could_have(line, first, end)))
+  }
+
+  not starts.is_empty()
+}
+
 // Whether each word could be just where it was printed, though some amount has too many digits.
 pub fn may_be_unpushed(line: Line, columns: [Column]) -> Bool {
   require not columns.is_empty()

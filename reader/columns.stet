@@ -55,6 +55,27 @@ internal fn Column.shift_of(self, value: Value, push: Int = 0) -> Int {
   @past_point(value) else past_edge
 }
 
+// Whether a value is placed as this column's are. If it has none, the value has to be under it.
+fn Column.is_in_line(self, value: Value) -> Bool {
+  if @has_place_for(value) { return @shift_of(value) == 0 }
+  span = value.span
+  if @content == :empty {
+    return span.start <= @extent.end and @extent.start <= span.end
+  }
+
+  if @alignment == :unknown { return true }
+
+  // A center is only known to half a position.
+  [@heading, @extent].any(other => (span.start + span.end - other.start - other.end).abs() <= 1)
+}
+
+// Whether some words of a line are placed as this column's values are, and are a number if they all
+// are.
+internal fn Column.could_have(self, line: Line, first: Int, end: Int) -> Bool {
+  is_number = end == first + 1 and looks_like_number(line.text_of(line.words[first]))
+  first < end and (is_number or @content != :numbers) and @is_in_line(Value.of(line, first, end))
+}
+
 // Whether a value was too wide to line up, and so sticks out on the right.
 internal fn Column.is_overfilled_by(self, value: Value, push: Int = 0) -> Bool {
   (@alignment == :right or @past_point(value) is not none)

@@ -1,6 +1,8 @@
 // Separates a table's rows from what's printed around them: titles, headings, rules and page
 // numbers.
 
+import ./cells { looks_like_full_row }
+import ./columns { Column }
 import ./lines { Line, are_lines_of, lines_with }
 import ./source { is_line_at, is_visible, line_number_at }
 
@@ -9,17 +11,25 @@ pub type SkipReason = title | heading | rule | page_number
 // A line that isn't blank, and isn't part of any row.
 pub data SkippedLine { line: Int, reason: SkipReason, text: Text }
 
-type Role = blank | body | skipped(SkipReason)
+pub data Skip { line: read Line, reason: SkipReason }
+
+// A suspect is placed like a title or a page number, but is under a heading. It takes the columns
+// to tell whether it's really a row.
+type Role = blank | body | suspect(SkipReason) | skipped(SkipReason)
 
 // One printing of the heading.
 pub data HeadingLines { lines: List<read Line>, underline: read Line? }
 
 // A run of pages whose headings are all in the same place. A row can't wrap from one of its blocks
 // to the next, since a blank line or a rule lies between them. Only the first section may have no
-// heading.
-pub data Section { heading: HeadingLines?, blocks: List<List<read Line>> }
+// heading. The blocks include the `suspects`, which are keyed by their offsets.
+pub data Section {
+  heading: HeadingLines?,
+  blocks: List<List<read Line>> = [],
+  suspects: Map<Int, SkipReason> = Map(),
+}
 
-pub data Pages { sections: List<Section>, skipped: List<SkippedLine> }
+pub data Pages { sections: List<Section>, skips: List<Skip> }
 
 // Dashes also stand for missing values, so a rule needs a stroke that's longer than those.
 fn is_drawn(line: Line, shortest_stroke: Int) -> Bool {
@@ -129,7 +139,7 @@ fn mark_title(edit roles: List<Role>, lines: [Line], heading: Int, title: Title)
 
   for index in above {
     if not lines[top].follows_form_feed and not title.wordings.has(wording(lines[index])) { return }
-    roles[index] = :skipped(:title)
+    roles[index] = :suspect(:title)
   }
 }
 
@@ -197,7 +207,9 @@ fn gather_sections(
 
   claim every at: Int {
     every index, line in lines {
-      if roles.get(index) == :body and line.has_byte(at) { sections_with(result, at) >= 1 }
+      if roles.get(index) is some(:body | :suspect(_)) and line.has_byte(at) {
+        sections_with(result, at) >= 1
+      }
     }
   }
 
@@ -215,7 +227,7 @@ fn gather_sections(
 
     invariant every at: Int {
       every done in 0..index {
-        if roles.get(done) == :body and lines[done].has_byte(at) {
+        if roles.get(done) is some(:body | :suspect(_)) and lines[done].has_byte(at) {
           sections_with(sections, at) >= 1
         }
       }
@@ -225,30 +237,32 @@ fn gather_sections(
       is_same = sections.last() is some(last)
         and last.heading is some(earlier)
         and earlier.is_placed_like(heading)
-      if not is_same { sections.push(Section { heading, blocks: [] }) }
+      if not is_same { sections.push(Section { heading }) }
       has_page_break = true
     }
 
     if line.follows_form_feed { has_page_break = true }
-    if roles[index] != :body {
-      has_gap = true
-      continue
-    }
-
-    if sections.is_empty() { sections.push(Section { heading: none, blocks: [] }) }
+    is_row = roles[index] == :body
+    if not is_row { has_gap = true }
+    if roles[index] is :blank | :skipped(_) { continue }
+    if sections.is_empty() { sections.push(Section { heading: none }) }
 
     // A page may end in the middle of a row, so the margins around a page break don't count.
     spec before = sections
-    edit blocks = sections[sections.size - 1].blocks
-    if blocks.is_empty() or (has_gap and not has_page_break) { blocks.push([]) }
+    edit section = sections[sections.size - 1]
+    if roles[index] is :suspect(reason) { section.suspects[line.offset] = reason }
+    edit blocks = section.blocks
+    if blocks.is_empty() or (is_row and has_gap and not has_page_break) { blocks.push([]) }
     blocks[blocks.size - 1].push(line)
     prove every at: Int {
       sections_with(sections, at)
         == sections_with(before, at) + if line.has_byte(at) { 1 } else { 0 }
     }
 
-    has_gap = false
-    has_page_break = false
+    if is_row {
+      has_gap = false
+      has_page_break = false
+    }
   }
 
   sections
@@ -277,28 +291,68 @@ pub fn split_pages(
   title = find_title(roles, lines, worded, starts, height, title_size)
   for start in starts { mark_title(edit roles, lines, worded[start], title) }
 
-  var skipped = List<SkippedLine>()
+  var skips = List<Skip>()
   for index, line in lines {
     invariant roles.size == lines.size
       and every at, role in roles { role != :blank or lines[at].words.is_empty() }
     invariant every done in 0..index {
       if roles[done] is :skipped(_) {
-        any each in skipped {
-          each.line == lines[done].number and each.text == lines[done].text
-        }
+        any skip in skips { skip.line == lines[done] }
       }
     }
 
-    if is_page_number(roles, lines, index) { roles[index] = :skipped(:page_number) }
-    if roles[index] is :skipped(reason) {
-      skipped.push(SkippedLine { line: line.number, reason, text: line.text })
+    invariant every text: Str {
+      if every any_line in lines { any_line.is_in(text) } { are_in(skips, text) }
+    }
+
+    if is_page_number(roles, lines, index) { roles[index] = :suspect(:page_number) }
+    if roles[index] is :skipped(reason) { skips.push(Skip { line, reason }) }
+  }
+
+  Pages { sections: gather_sections(lines, roles, headings), skips }
+}
+
+// Returns the lines that are surely rows. Only they have a say in the columns.
+pub fn Section.body(self) -> List<read Line> {
+  @blocks.flat_map(block => block.filter(line => not @suspects.has(line.offset)))
+}
+
+// Returns a block without the suspects that don't look like full rows, and then those.
+pub fn Section.sift(self, block: [read Line], columns: [Column]) -> (List<read Line>, List<Skip>) {
+  from block
+  claim every text: Str {
+    if every line in block { line.is_in(text) } {
+      (every line in result.0 { line.is_in(text) }) and are_in(result.1, text)
     }
   }
 
-  Pages { sections: gather_sections(lines, roles, headings), skipped }
+  claim every at: Int {
+    lines_with(result.0, at) + skips_with(result.1, at) == lines_with(block, at)
+  }
+
+  var kept = List<read Line>(), skips = List<Skip>()
+  for line in block {
+    if @suspects.get(line.offset) is some(reason) and not looks_like_full_row(line, columns) {
+      skips.push(Skip { line, reason })
+    } else {
+      kept.push(line)
+    }
+  }
+
+  (kept, skips)
 }
 
-pub fn Section.body(self) -> List<read Line> { @blocks.flat_map(block => block) }
+// Lists the skipped lines in the text's order.
+pub fn list_skips(text: Str, skips: [Skip]) -> List<SkippedLine> {
+  proved require are_in(skips, text)
+  claim every at in 0..text.size {
+    if skips_with(skips, at) > 0 { is_skipped(result, text, at) }
+  }
+
+  skips.sorted_by(skip => skip.line.offset).map(skip => {
+    SkippedLine { line: skip.line.number, reason: skip.reason, text: skip.line.text }
+  })
+}
 
 spec fn blanks_no_more(roles: [Role], before: [Role]) -> Bool {
   roles.size == before.size
@@ -320,6 +374,14 @@ pub spec fn sections_with(sections: [Section], at: Int) -> Int {
   sections.sum(section => blocks_with(section.blocks, at))
 }
 
+pub spec fn skips_with(skips: [Skip], at: Int) -> Int {
+  skips.count(skip => skip.line.has_byte(at))
+}
+
+pub spec fn are_in(skips: [Skip], text: Str) -> Bool {
+  every skip in skips { skip.line.is_in(text) }
+}
+
 // Whether the line that has the text's byte at `at` is listed, with its number and all its text.
 pub spec fn is_skipped(skipped: [SkippedLine], text: Str, at: Int) -> Bool {
   any each in skipped {
@@ -329,12 +391,14 @@ pub spec fn is_skipped(skipped: [SkippedLine], text: Str, at: Int) -> Bool {
   }
 }
 
-// Whether each visible byte of the text is in just one line of the body, or else was skipped.
+// Whether each visible byte of the text is in just one line of a section, or else was skipped.
 pub spec fn Pages.account_for(self, text: Str) -> Bool {
-  (every section in @sections { section.is_in(text) }) and every at in 0..text.size {
-    if is_visible(text, at) {
-      sections_with(@sections, at) == 1
-        or (sections_with(@sections, at) == 0 and is_skipped(@skipped, text, at))
+  (every section in @sections { section.is_in(text) })
+    and are_in(@skips, text)
+    and every at in 0..text.size {
+      if is_visible(text, at) {
+        sections_with(@sections, at) == 1
+          or (sections_with(@sections, at) == 0 and skips_with(@skips, at) > 0)
+      }
     }
-  }
 }

@@ -164,7 +164,7 @@ fn read_row(
     next += 1
     prove row.is_made_of(placed, first, next, columns)
 
-    (fit, continuation) = if next == placed.size {
+    (fit, continuation) = if next == placed.size or above.is_suspect or placed[next].is_suspect {
       (above.reading.fit, Continuation.no)
     } else if wrapping == :infer and fit_if_spilled(above, placed[next], columns) is some(fit) {
       (fit, Continuation.yes)
@@ -180,12 +180,31 @@ fn read_row(
   (row, next)
 }
 
+// Whether a row only ended before `placed[end]` because a suspect has to be a row of its own.
+fn Row.may_be_cut(
+  self,
+  placed: [PlacedLine],
+  end: Int,
+  columns: [Column],
+  wrapping: Wrapping,
+) -> Bool {
+  proved require every each in placed { share_out(each.reading.runs, each.line.words.size) }
+
+  above = placed[end - 1]
+  if end == placed.size or above.is_suspect == placed[end].is_suspect { return false }
+  below = placed[end..].first_where(each => not each.is_suspect) else return false
+  (wrapping == :infer and fit_if_spilled(above, below, columns) is not none)
+    or @continuation(above, below, columns, wrapping) != :no
+}
+
 // Reads lines that have no break between them, so that any of them may carry on the one before.
+// A suspect is flagged, and so are both parts of a row that it may have cut in two.
 pub fn read_rows(
   text: Str,
   lines: [read Line],
   columns: [Column],
   wrapping: Wrapping,
+  is_suspect: fn(Line) -> Bool,
 ) -> List<Row> {
   proved require are_in_order(columns) and every line in lines { line.is_in(text) }
   claim every row in result { row.is_in(text) and row.is_read_by(text, columns) }
@@ -195,8 +214,13 @@ pub fn read_rows(
 
   claim result.size <= lines.size
 
-  placed = lines.map(line => PlacedLine { line, reading: read_line(line, columns) })
-  var rows = List<Row>(), next = 0
+  placed = lines.map(line => PlacedLine {
+    line,
+    reading: read_line(line, columns),
+    is_suspect: is_suspect(line),
+  })
+
+  var rows = List<Row>(), next = 0, follows_cut = false
   while next < placed.size {
     invariant every at in 0..text.size {
       if is_visible(text, at) {
@@ -205,7 +229,10 @@ pub fn read_rows(
     }
 
     (row, end) = read_row(text, placed, next, columns, wrapping)
-    rows.push(row)
+    is_cut = row.may_be_cut(placed, end, columns, wrapping)
+    is_doubtful = placed[next].is_suspect or is_cut or follows_cut
+    rows.push(if is_doubtful { Row { ..row, fit: :uncertain } } else { row })
+    follows_cut = is_cut or (follows_cut and placed[next].is_suspect)
     next = end
   }
 

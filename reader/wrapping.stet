@@ -14,8 +14,8 @@ import ./lines { Line }
 // - when_blank: its cell in the named column is blank.
 pub type Wrapping = infer | one_line_rows | when_blank(Text)
 
-// A line, with its words shared out among the columns.
-pub data PlacedLine { line: read Line, reading: Reading }
+// A line, with its words shared out among the columns. A suspect may be a title or a page number.
+pub data PlacedLine { line: read Line, reading: Reading, is_suspect: Bool }
 
 pub type Continuation = no | unsure | yes
 

@@ -168,13 +168,26 @@ fn Report.read(self, joins_by_name: Bool) -> Table {
   })
 }
 
-type Outcome = exact | flagged | split | misnamed
+type Outcome = exact | flagged | split | misnamed | title_kept
+
+// A title or a page number may happen to look like a full row, and is then kept as one.
+fn Report.check(self, table: Table) -> Outcome {
+  kept = @skipped.filter(line => not table.skipped.has(line))
+  expect table.skipped == @skipped.filter(line => not kept.has(line))
+  for line in kept {
+    expect line.reason is :title | :page_number
+    expect table.rows.any(row => row.line == line.line and row.fit == :uncertain)
+  }
+
+  rows = table.rows.filter(row => not kept.any(line => line.line == row.line))
+  outcome = @check_rows(Table { ..table, rows })
+  if kept.is_empty() { outcome } else { :title_kept }
+}
 
 // With one space between columns, even a row that fits can be in doubt. If the guess at its cells
 // is wrong, the line that carries it on may then pass for a new row. And a heading is split, as in
 // vmstat, if a page of one line happens to have just as many words.
-fn Report.check(self, table: Table) -> Outcome {
-  expect table.skipped == @skipped
+fn Report.check_rows(self, table: Table) -> Outcome {
   if names_of(table) != @printer.names { return :misnamed }
   if table.rows.size > @rows.size and table.rows.any(row => row.fit == :uncertain) { return :split }
   expect table.rows.map(row => row.line) == @rows.map(row => row[0].lines[0])
@@ -190,7 +203,7 @@ fn Report.check(self, table: Table) -> Outcome {
 
 // `outcomes` has the seed of each report that was read.
 fn expect_exact_or_listed(title: Str, gutter: Int, outcomes: [(Int, Outcome)]) {
-  expect_as_listed([Outcome.flagged, :split, :misnamed].map(fault => Shortfall {
+  expect_as_listed([Outcome.flagged, :split, :misnamed, :title_kept].map(fault => Shortfall {
     name: "{title}, gutter {gutter}: {fault.name}",
     seeds: outcomes.filter_map(((seed, outcome)) => if outcome == fault { seed } else { none }),
   }))

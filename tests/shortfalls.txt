@@ -124,6 +124,13 @@ The seeds of the printed tables that are read wrongly. See shortfalls.tests.
 [moved report, gutter 1: flagged]
 383 730 1294 1535 1583 1764 1888 1902 2096 2221 2513 2626
 
+[moved report, gutter 1: title_kept]
+2 30 45 273 641 667 921 1017 1066 1112 1302 1419 1717 2114 2316 2372 2434 2467 2507 2515 2541 2552
+2623 2671 2719 2846 2857 2880 2934
+
+[moved report, gutter 2: title_kept]
+30 396 610 904 917 921 1111 1438 1790 2229 2541 2552 2577 2756 2846 2890 2910 2936
+
 [printf, gutter 1: a long row is misread with no flag]
 53 54 132 180 253 285 359 400 533 655 679 755 812 873 916 916 1184 1188 1216 1240 1244 1265 1292
 1314 1337 1380 1419 1463 1545 1629 1688 1694 1707 1710 1721 1844 1854 1930 1955 1957 1959 2066 2111
@@ -285,11 +292,23 @@ The seeds of the printed tables that are read wrongly. See shortfalls.tests.
 [report, gutter 1: split]
 516
 
+[report, gutter 1: title_kept]
+45 159 221 273 641 667 921 1017 1066 1289 1302 1945 2114 2213 2265 2270 2372 2397 2419 2434 2467
+2507 2515 2541 2671 2735 2846 2857 2880 2898
+
 [report, gutter 2: misnamed]
 2460
 
+[report, gutter 2: title_kept]
+82 221 399 610 904 917 921 1289 1438 1551 1786 1790 2213 2270 2291 2419 2494 2541 2615 2645 2756
+2846 2890 2910 2998
+
 [report, gutter 3: misnamed]
 2460
+
+[report, gutter 3: title_kept]
+37 42 221 537 710 755 756 921 927 1063 1188 1214 1302 1314 1373 1413 1640 2133 2162 2209 2270 2372
+2386 2419 2621 2787 2791 2846 2998
 
 [right headings: misread with no flag]
 63 69 268 661 901 996 1145 1308 1328 1355 1523 1656 1953 2109 2154 2278 2531 2744 2974
