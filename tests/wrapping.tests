@@ -1,5 +1,5 @@
-import spacetable { Options, parse }
-import ./helpers { show }
+import spacetable { Options, Table, parse }
+import ./helpers { show, texts }
 
 const tickets = """
   ID  SUMMARY             OWNER    HOURS
@@ -105,4 +105,46 @@ test "the first column can wrap, if another column marks each row" {
   expect show(parse(text, Options { wrapping: :when_blank("QTY") }))
     == "ITEM|QTY\nLarge blue widget|2\nNut|5"
   expect parse(text, Options { wrapping: :when_blank("Qty") }) fails :no_such_column("Qty")
+}
+
+const chores = """
+  NAME       NOTE        QTY
+  Ann Lee    Buy milk      1
+  Bob Ray    Call home     2
+  Bartholomew Smith Pay the 3
+             rent today
+  Cy Young   Fix door      4
+  """
+
+fn flagged_lines(table: Table) -> List<Int> {
+  table.rows.filter(row => row.fit != :aligned).map(row => row.line)
+}
+
+test "what may be the end of a wrapped cell is flagged, if the line above is uncertain" {
+  table = parse(chores)
+  expect table.rows.map(row => row.fit) == [:aligned, :aligned, :uncertain, :uncertain, :aligned]
+  expect texts(table.rows[3]) == ["", "rent today", ""]
+
+  unwrapped = parse(chores, Options { wrapping: :one_line_rows })
+  expect flagged_lines(unwrapped) == [4] and unwrapped.rows.map(texts) == table.rows.map(texts)
+}
+
+test "it isn't flagged if it has a first cell or a number" {
+  line = each("Al         rent today", "           rent today    5")
+  expect flagged_lines(parse(chores.replace("           rent today", line))) == [4]
+}
+
+test "that flag doesn't spread to later rows" {
+  expect flagged_lines(parse(chores.replace("rent today", "Rent\n           Mop"))) == [4, 5]
+}
+
+fn chores_broken_by(line: Str) -> Table { parse(chores.replace("the 3\n", "the 3\n{line}\n")) }
+
+test "that flag crosses a page break, even if the headings move" {
+  heading = each("NAME       NOTE        QTY", " NAME      NOTE        QTY")
+  expect flagged_lines(chores_broken_by("\n{heading}")) == [4, 7]
+}
+
+test "that flag doesn't cross a blank line or a rule" {
+  expect flagged_lines(chores_broken_by(each("", "-----"))) == [4]
 }
