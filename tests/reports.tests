@@ -259,3 +259,52 @@ test "rows with no prose are never joined without a flag, whichever cells are em
     }
   }
 }
+
+test "a row of one line has its line's fit, unless it may carry on a line that's uncertain" {
+  set_time_limit(120s)
+  gutter = each(1, 2)
+  var loose_ends = 0
+  for seed in 0..report_count {
+    var rng = random.new(seed)
+    printer = wrapping_printer(edit rng, gutter)
+    var report = Report {
+      printer,
+      form: Form { ..random_form(edit rng), has_title: false, has_page_numbers: false },
+    }
+
+    report.start_page()
+    for _ in 0..12 {
+      var cells = printer.fields.map(field => random_cell(edit rng, field))
+      if rng.chance(0.2) {
+        cells[0] = [random_value(edit rng, :phrase, rng.between(10, 30))]
+      }
+
+      for edit cell in cells {
+        if rng.chance(0.2) { cell.clear() }
+      }
+
+      report.print_row(cells, rng.below(8))
+    }
+
+    // Where rows never wrap, each has the cells and the fit of one line.
+    options = Options { headings: :named(printer.names) }
+    lines = parse(report.text(), Options { ..options, wrapping: :one_line_rows }).rows
+    table = parse(report.text(), options)
+    for row in table.rows {
+      at = lines.find_where(line => line.line == row.line) else panic("a row starts at a line")
+      is_loose_end = lines.get(at - 1)?.fit == :uncertain
+        and every index, column in table.layout.columns {
+          lines[at].cells[index].text == "" or (index > 0 and column.content != :numbers)
+        }
+
+      if is_loose_end {
+        expect row.fit == :uncertain
+        loose_ends += 1
+      } else if row.cells == lines[at].cells {
+        expect row.fit == lines[at].fit
+      }
+    }
+  }
+
+  expect loose_ends > 50
+}
