@@ -2,7 +2,6 @@
 
 ## Open questions about the spec
 - Is it worth a flag when a long amount pushes a later value wholly into another column's extent, even if only one reading is plausible? For now that row is `:uncertain`, so that rule 1 has no exception.
-- If a line is `:uncertain`, and its guess leaves empty a cell that the next line carries on, the next line becomes a row with no flag. Joining or flagging it would sometimes break rule 7, so it's left. Under `Bartholomew Smith Pay the`, a wrapped `rent today` can thus be an `:aligned` row.
 - Should a doubt about the names be reported? `ACTIVE SUB` in `systemctl` and `PCPU WHAT` in `w` are each read as one column, and `GROSS COST` over only `92` and `7` as two. For now nothing says so. A flag would need a new field on the table.
 - Is lower case a sign of wrapping in a column where every value starts that way? For now it is, so `ssh server` under `http proxy`, after a blank first cell, can join that row with no flag. Otherwise more lower-case prose would be `:uncertain`.
 - Should a layout remember the title? For now `parse_rows` has none to go by, so it reads later titles as rows, unless they're one line after a form feed. A title or heading that changes in more than its digits, as in `top -b`, or a heading that has the time in it, as in `sar`, becomes a row too.
@@ -60,6 +59,7 @@
 - A line also carries on a row whose last value overflowed, if it starts in a later column, as in `df`. So it does if that value only ends one space before the next column, but then the row is `:uncertain`. It's also `:uncertain` if the value has a wide gap inside, is over a cell that neither line fills, or stands in another column.
 - Pieces are joined with one space, even after a hyphen.
 - A blank line or a rule ends a row, but a page break doesn't, unless the headings move there.
+- The line "just above" another may be across any page break, but not across a blank line or a rule within a page.
 
 ### Pages
 - Any line with exactly the headings' words is a repeated heading. If it's spaced differently, that page is measured by itself.

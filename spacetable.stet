@@ -170,7 +170,13 @@ fn Layout.fitted_to(self, section: Section) -> Layout fails Problem {
 }
 
 // Returns a section's rows, and the titles and page numbers that were among them.
-fn Layout.read_blocks(self, text: Str, section: Section) -> (List<Row>, List<Skip>) {
+// `is_under_doubt` says whether the page before it ended with an uncertain line.
+fn Layout.read_blocks(
+  self,
+  text: Str,
+  section: Section,
+  is_under_doubt: Bool,
+) -> (List<Row>, List<Skip>) {
   from section
   proved require section.is_in(text)
   claim every row in result.0 { row.is_in(text) and row.is_read_by(text, @columns) }
@@ -194,7 +200,14 @@ fn Layout.read_blocks(self, text: Str, section: Section) -> (List<Row>, List<Ski
 
     (kept, dropped) = section.sift(block, @columns)
     all.append(
-      read_rows(text, kept, @columns, @wrapping, line => section.suspects.has(line.offset))
+      read_rows(
+        text,
+        kept,
+        @columns,
+        @wrapping,
+        is_under_doubt and index == 0,
+        line => section.suspects.has(line.offset),
+      )
     )
     skips.append(dropped)
   }
@@ -221,7 +234,7 @@ fn Layout.read_pages(self, text: Str, found: Pages) -> Table fails Problem {
 
   var table = Table { layout: self, rows: [], skipped: [] }
   var skips = copy found.skips
-  var most_lines = 0
+  var most_lines = 0, is_under_doubt = false
   for index, section in found.sections {
     invariant every at in 0..text.size {
       if is_visible(text, at) {
@@ -234,7 +247,8 @@ fn Layout.read_pages(self, text: Str, found: Pages) -> Table fails Problem {
     invariant if index == 0 { most_lines == 0 and table.rows.is_empty() }
 
     layout = @fitted_to(section)
-    (new_rows, new_skips) = layout.read_blocks(text, section)
+    (new_rows, new_skips) = layout.read_blocks(text, section, is_under_doubt)
+    if not new_rows.is_empty() { is_under_doubt = section.ends_in_doubt(layout.columns) }
 
     // Suspects have no say in the layout, unless they're the only rows.
     line_count = section.blocks.sum(block => block.size) - section.suspects.size

@@ -1,7 +1,7 @@
 // Separates a table's rows from what's printed around them: titles, headings, rules and page
 // numbers.
 
-import ./cells { looks_like_full_row }
+import ./cells { looks_like_full_row, read_line }
 import ./columns { Column }
 import ./lines { Line, are_lines_of, lines_with }
 import ./source { is_line_at, is_visible, line_number_at }
@@ -317,7 +317,19 @@ pub fn Section.body(self) -> List<read Line> {
   @blocks.flat_map(block => block.filter(line => not @suspects.has(line.offset)))
 }
 
-// Returns a block without the suspects that don't look like full rows, and then those.
+fn Section.reason_to_skip(self, line: Line, columns: [Column]) -> SkipReason? {
+  reason = try @suspects.get(line.offset)
+  if looks_like_full_row(line, columns) { none } else { reason }
+}
+
+// Whether the last line of the last row is uncertain by its own reading.
+pub fn Section.ends_in_doubt(self, columns: [Column]) -> Bool {
+  block = @blocks.last() else return false
+  last = block.last_where(line => @reason_to_skip(line, columns) is none) else return false
+  read_line(last, columns).fit == :uncertain
+}
+
+// Returns a block's lines that are in rows, and those that are skipped.
 pub fn Section.sift(self, block: [read Line], columns: [Column]) -> (List<read Line>, List<Skip>) {
   from block
   claim every text: Str {
@@ -332,7 +344,7 @@ pub fn Section.sift(self, block: [read Line], columns: [Column]) -> (List<read L
 
   var kept = List<read Line>(), skips = List<Skip>()
   for line in block {
-    if @suspects.get(line.offset) is some(reason) and not looks_like_full_row(line, columns) {
+    if @reason_to_skip(line, columns) is some(reason) {
       skips.push(Skip { line, reason })
     } else {
       kept.push(line)

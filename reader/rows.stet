@@ -199,11 +199,13 @@ fn Row.may_be_cut(
 
 // Reads lines that have no break between them, so that any of them may carry on the one before.
 // A suspect is flagged, and so are both parts of a row that it may have cut in two.
+// `is_under_doubt` says whether the line before the first was uncertain.
 pub fn read_rows(
   text: Str,
   lines: [read Line],
   columns: [Column],
   wrapping: Wrapping,
+  is_under_doubt: Bool,
   is_suspect: fn(Line) -> Bool,
 ) -> List<Row> {
   proved require are_in_order(columns) and every line in lines { line.is_in(text) }
@@ -230,7 +232,16 @@ pub fn read_rows(
 
     (row, end) = read_row(text, placed, next, columns, wrapping)
     is_cut = row.may_be_cut(placed, end, columns, wrapping)
-    is_doubtful = placed[next].is_suspect or is_cut or follows_cut
+
+    // A wrong guess at the line above may be all that kept this one from carrying it on.
+    follows_doubt = if next == 0 {
+      is_under_doubt
+    } else {
+      placed[next - 1].reading.fit == :uncertain
+    }
+
+    is_loose_end = wrapping == :infer and follows_doubt and placed[next].may_be_wrapped(columns)
+    is_doubtful = placed[next].is_suspect or is_cut or follows_cut or is_loose_end
     rows.push(if is_doubtful { Row { ..row, fit: :uncertain } } else { row })
     follows_cut = is_cut or (follows_cut and placed[next].is_suspect)
     next = end

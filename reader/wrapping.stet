@@ -60,6 +60,13 @@ pub fn fit_if_spilled(above: PlacedLine, below: PlacedLine, columns: [Column]) -
   if is_one_value and is_rest_aligned { :overflowed } else { :uncertain }
 }
 
+// Whether a line could carry on some row, whatever that row's cells are.
+pub fn PlacedLine.may_be_wrapped(self, columns: [Column]) -> Bool {
+  every index, column in columns {
+    not @has_value(index) or (index > 0 and column.content != :numbers)
+  }
+}
+
 // The signs that one cell's text was wrapped from a line to the next.
 type Signs { is_prose: Bool, reads_on: Bool, had_no_room: Bool }
 
