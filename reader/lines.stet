@@ -3,8 +3,8 @@
 import unicode
 import ./amounts { is_currency_sign, tail_width }
 import ./source {
-  a_line_has_one_number, is_line_at, is_line_ending, is_visible, line_number_at, position_at,
-  start_of, width_between, word_start,
+  a_line_has_one_number, is_line_at, is_visible, line_number_at, position_at, starts_line,
+  width_between, word_start,
 }
 
 const tab_width = 8
@@ -81,7 +81,7 @@ pub fn split_lines(text: Str) -> List<Line> {
   var lines = List<Line>(), number = 1, follows_form_feed = false
   var offset = if text.starts_with(byte_order_mark) { byte_order_mark.size } else { 0 }
   while offset < text.size {
-    invariant offset >= text.size or offset == start_of(text) or is_line_ending(text[offset - 1])
+    invariant offset >= text.size or starts_line(text, offset)
     invariant offset >= text.size or number == line_number_at(text, offset)
     invariant every done in lines { done.is_in(text) }
     invariant every at in 0..text.size {

@@ -3,18 +3,32 @@
 
 import unicode
 
-// Where the text starts, after any byte order mark.
-pub spec fn start_of(text: Str) -> Int {
-  if text.size >= 3 and text[0] == 0xef and text[1] == 0xbb and text[2] == 0xbf { 3 } else { 0 }
-}
-
 pub spec fn is_line_ending(byte: u8) -> Bool { byte == '\n' or byte == '\r' or byte == 0x0c }
 
+// Whether `at` is the start of the text, or just after a line ending.
+spec fn is_at_margin(text: Str, at: Int) -> Bool {
+  at == 0 or (0 < at <= text.size and is_line_ending(text[at - 1]))
+}
+
+// Whether a line opens with a byte order mark at `at`. The line itself starts after that.
+spec fn has_mark_at(text: Str, at: Int) -> Bool {
+  is_at_margin(text, at)
+    and at + 3 <= text.size
+    and text[at] == 0xef
+    and text[at + 1] == 0xbb
+    and text[at + 2] == 0xbf
+}
+
+pub spec fn starts_line(text: Str, at: Int) -> Bool {
+  has_mark_at(text, at - 3) or (is_at_margin(text, at) and not has_mark_at(text, at))
+}
+
 pub spec fn is_visible(text: Str, at: Int) -> Bool {
-  start_of(text) <= at < text.size
+  0 <= at < text.size
     and text[at] != ' '
     and text[at] != '\t'
     and not is_line_ending(text[at])
+    and not (has_mark_at(text, at) or has_mark_at(text, at - 1) or has_mark_at(text, at - 2))
 }
 
 // Every kind of escape code starts with this byte.
@@ -47,7 +61,7 @@ pub spec fn width_between(text: Str, first: Int, end: Int) -> Int {
 pub spec fn position_at(text: Str, at: Int) -> Int {
   decreases at
 
-  if at <= start_of(text) or at > text.size or is_line_ending(text[at - 1]) { return 0 }
+  if at <= 0 or at > text.size or is_at_margin(text, at) or starts_line(text, at) { return 0 }
   if text[at - 1] == ' ' { return position_at(text, at - 1) + 1 }
   if text[at - 1] == '\t' { return (position_at(text, at - 1) / 8 + 1) * 8 }
   first = word_start(text, at - 1)
@@ -57,12 +71,11 @@ pub spec fn position_at(text: Str, at: Int) -> Int {
 // Whether `line` is the whole of a line of the text, that starts at `offset`.
 pub spec fn is_line_at(text: Str, line: Str, offset: Int) -> Bool {
   end = offset + line.size
-  start_of(text) <= offset
+  starts_line(text, offset)
     and end <= text.size
     and (every at in offset..end {
       text[at] == line[at - offset] and not is_line_ending(text[at])
     })
-    and (offset == start_of(text) or is_line_ending(text[offset - 1]))
     and (end == text.size or is_line_ending(text[end]))
 }
 
