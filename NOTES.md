@@ -24,6 +24,7 @@
 - Only spaces and tabs separate words, so a no-break space doesn't. Tab stops are 8 apart.
 - Positions are a terminal's: a wide character takes two, and a combining accent none.
 - A line ends at LF, CR LF, CR or a form feed. A form feed doesn't advance the line number.
+- One byte order mark at the start of a line is passed over, so it's in no cell or skipped line. Any other is part of a word.
 - Text with a terminal escape code, such as a color or a link, is refused.
 
 ### Headings

@@ -3,7 +3,7 @@
 import unicode
 import ./amounts { is_currency_sign, tail_width }
 import ./source {
-  a_line_has_one_number, is_line_at, is_visible, line_number_at, position_at, starts_line,
+  a_line_has_one_number, is_at_margin, is_line_at, is_visible, line_number_at, position_at,
   width_between, word_start,
 }
 
@@ -78,10 +78,9 @@ fn find_words(text: Str, whole: Str, offset: Int) -> List<Word> {
 pub fn split_lines(text: Str) -> List<Line> {
   claim are_lines_of(result, text)
 
-  var lines = List<Line>(), number = 1, follows_form_feed = false
-  var offset = if text.starts_with(byte_order_mark) { byte_order_mark.size } else { 0 }
+  var lines = List<Line>(), number = 1, offset = 0, follows_form_feed = false
   while offset < text.size {
-    invariant offset >= text.size or starts_line(text, offset)
+    invariant offset >= text.size or is_at_margin(text, offset)
     invariant offset >= text.size or number == line_number_at(text, offset)
     invariant every done in lines { done.is_in(text) }
     invariant every at in 0..text.size {
@@ -90,6 +89,7 @@ pub fn split_lines(text: Str) -> List<Line> {
       }
     }
 
+    if text[offset..].starts_with(byte_order_mark) { offset += byte_order_mark.size }
     end = offset + (text[offset..].find_in(line_endings) else text.size - offset)
     line = text[offset..end]
     words = find_words(line, text, offset)

@@ -6,7 +6,7 @@ import unicode
 pub spec fn is_line_ending(byte: u8) -> Bool { byte == '\n' or byte == '\r' or byte == 0x0c }
 
 // Whether `at` is the start of the text, or just after a line ending.
-spec fn is_at_margin(text: Str, at: Int) -> Bool {
+pub spec fn is_at_margin(text: Str, at: Int) -> Bool {
   at == 0 or (0 < at <= text.size and is_line_ending(text[at - 1]))
 }
 
@@ -19,7 +19,7 @@ spec fn has_mark_at(text: Str, at: Int) -> Bool {
     and text[at + 2] == 0xbf
 }
 
-pub spec fn starts_line(text: Str, at: Int) -> Bool {
+spec fn starts_line(text: Str, at: Int) -> Bool {
   has_mark_at(text, at - 3) or (is_at_margin(text, at) and not has_mark_at(text, at))
 }
 
