@@ -1,10 +1,7 @@
 # Notes
 
 ## Open questions about the spec
-- Is it worth a flag when a long amount pushes a later value wholly into another column's extent, even if only one reading is plausible? For now that row is `:uncertain`, so that rule 1 has no exception.
-- Should a doubt about the names be reported? `ACTIVE SUB` in `systemctl` and `PCPU WHAT` in `w` are each read as one column, and `GROSS COST` over only `92` and `7` as two. For now nothing says so. A flag would need a new field on the table.
-- Is lower case a sign of wrapping in a column where every value starts that way? For now it is, so `ssh server` under `http proxy`, after a blank first cell, can join that row with no flag. Otherwise more lower-case prose would be `:uncertain`.
-- Should a layout remember the title? For now `parse_rows` has none to go by, so it reads later titles as rows, unless they're one line after a form feed. A title or heading that changes in more than its digits, as in `top -b`, or a heading that has the time in it, as in `sar`, becomes a row too.
+None.
 
 ## Rules that must always hold
 1. An empty cell never shifts later values into the wrong column.
@@ -48,7 +45,7 @@
 - A reading is plausible if each value is between its usual place and as far right as earlier values could have pushed it, has no run of spaces inside but padding, and is a number if its column has only numbers.
 - Any run of spaces inside a value is a sign of overflow, unless it's padding. In a row that overflows, padding may have been pushed along with its value.
 - A row that fits perfectly isn't flagged just because it could also be an overflow.
-- If every word stands in a column, with no doubt at a single space, a reading that moves a word to another column is `:uncertain`.
+- If every word stands in a column, with no doubt at a single space, a reading that moves a word to another column is `:uncertain`. That's so when a long amount pushes a value wholly into another column.
 - Rows that overflow are left out of the inference only if at least as many rows then line up. That goes for named headings too, and for a page that's measured again.
 - A column whose only value is in a row that overflows, and whose heading is one space from the next, is kept if that row would otherwise have a wide gap inside a cell. If not, the two headings are one name.
 - The first and last columns reach to the ends of the line.
