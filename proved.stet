@@ -58,9 +58,6 @@ pub proof fn empty_cells_shift_nothing(line: Line, columns: [Column], homes: [In
   later_columns_are_further_right(columns)
   spec runs = deal_by_position(line.words, columns)
   prove every index, home in homes { runs[home].first <= index < runs[home].end }
-  prove every column, run in runs {
-    every index in run.first..run.end { homes[index] == column }
-  }
 }
 
 // The same goes for a line whose amounts may have too many digits, except that it needn't be

@@ -192,6 +192,8 @@ fn Layout.read_blocks(
   var all = List<Row>(), skips = List<Skip>()
   for index, block in section.blocks {
     invariant all.size <= section.blocks[..index].sum(done => done.size)
+
+    // This one could be inferred, but it shows that each line goes to a row or is skipped.
     invariant every at in 0..text.size {
       if is_visible(text, at) {
         uses_in(all, at) + skips_with(skips, at) == blocks_with(section.blocks[..index], at)
