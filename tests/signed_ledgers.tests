@@ -1,0 +1,196 @@
+// Prints ledgers whose cells are known, with a currency sign at the left of each amount's field,
+// and reads them back.
+
+import json
+import random { Rng }
+import spacetable { Layout, Options, Row, Table, parse }
+import ./helpers { names_of, texts }
+
+type Placement = left | right | centered
+
+// The rows in which a column's amounts have their sign.
+type Signing = every_row | first_row | some_rows
+
+// A nil's dash ends `nil_indent` positions before the digits would.
+type Style {
+  sign: Text,
+  signing: Signing,
+  digits: Int,
+  has_cents: Bool,
+  has_brackets: Bool,
+  nil_chance: F64,
+  nil_indent: Int,
+}
+
+type Field { name: Text, width: Int, heading: Placement, style: Style? }
+
+fn letters(edit rng: Rng, alphabet: Str, size: Int) -> Text {
+  List.filled_by(size, _ => "{Char(alphabet[rng.below(alphabet.size)])}").join("")
+}
+
+fn random_field(edit rng: Rng, index: Int, is_amount: Bool) -> Field {
+  var name = letters(edit rng, "ABCDEF", rng.between(1, 6)) + "{index}"
+  if rng.chance(0.3) {
+    name = "{letters(edit rng, "ABCDEF", rng.between(2, 6))} {name}"
+  }
+
+  if not is_amount {
+    return Field { name, width: max(name.size, rng.between(4, 12)), heading: :left, style: none }
+  }
+
+  style = Style {
+    sign: ["$", "€", "£", "¥"][rng.below(4)],
+    signing: [Signing.every_row, :every_row, :first_row, :some_rows][rng.below(4)],
+    digits: rng.between(2, 6),
+    has_cents: rng.chance(0.8),
+    has_brackets: rng.chance(0.4),
+    nil_chance: [0.0, 0.1, 0.5][rng.below(3)],
+    nil_indent: [0, 0, 2][rng.below(3)],
+  }
+
+  widest = style.amount(10.pow(style.digits - 1), "00", is_negative: true).size
+  width = max(name.size, widest + rng.between(2, 10))
+  Field { name, width, heading: Placement.all[rng.below(3)], style }
+}
+
+// Returns an amount, along with any room after it for a bracket.
+fn Style.amount(self, whole: Int, cents: Str, is_negative: Bool) -> Text {
+  digits = whole.with_commas() + if @has_cents { ".{cents}" } else { "" }
+  if not @has_brackets { digits } else if is_negative { "({digits})" } else { "{digits} " }
+}
+
+fn Field.heading_text(self) -> Text {
+  room = @width - @name.size
+  indent = match @heading {
+    :left => 0
+    :right => room
+    :centered => room / 2
+  }
+
+  (" ".repeat(indent) + @name).pad_end(@width)
+}
+
+fn words(edit rng: Rng, size: Int) -> Text {
+  text = letters(edit rng, "abcdef", size)
+  if size > 4 and rng.chance(0.3) { "{text[..size - 3]} {text[size - 2..]}" } else { text }
+}
+
+// Returns a value as it's printed, with its padding.
+fn Field.fitting(self, edit rng: Rng, is_first: Bool) -> Text {
+  style = @style else return words(edit rng, rng.between(1, @width)).pad_end(@width)
+  is_signed =
+    is_first or style.signing == :every_row or (style.signing == :some_rows and rng.chance(0.5))
+  amount = if is_signed and not is_first and rng.chance(style.nil_chance) {
+    "-" + " ".repeat(style.nil_indent + if style.has_brackets { 1 } else { 0 })
+  } else {
+    lowest = 10.pow(rng.below(style.digits))
+    whole = rng.between(lowest, 10 * lowest - 1)
+    style.amount(whole, letters(edit rng, "0259", 2), is_negative: rng.chance(0.3))
+  }
+
+  (if is_signed { style.sign } else { " " }) + amount.pad_start(@width - 1)
+}
+
+type Ledger { fields: List<Field>, gutter: Int, rows: List<List<Text>> = [] }
+
+// The first row has a value in every column. In the others, any cell but the first may be empty.
+fn Ledger.fitting_row(self, edit rng: Rng, is_first: Bool = false) -> List<Text> {
+  List.filled_by(@fields.size, index => {
+    is_empty = index > 0 and not is_first and rng.chance(0.2)
+    if is_empty {
+      " ".repeat(@fields[index].width)
+    } else {
+      @fields[index].fitting(edit rng, is_first)
+    }
+  })
+}
+
+fn random_ledger(edit rng: Rng, gutter: Int) -> Ledger {
+  fields = List.filled_by(rng.between(2, 6), index => {
+    is_amount = rng.chance(if index == 0 { 0.1 } else { 0.7 })
+    random_field(edit rng, index, is_amount)
+  })
+
+  blank = Ledger { fields, gutter }
+  rows = List.filled_by(rng.between(2, 15), index => blank.fitting_row(edit rng, index == 0))
+  Ledger { ..blank, rows }
+}
+
+fn Ledger.names(self) -> List<Text> { @fields.map(field => field.name) }
+
+fn Ledger.lines(self, rows: [List<Text>]) -> Text {
+  rows.map(row => row.join(" ".repeat(@gutter))).join("\n")
+}
+
+fn Ledger.text(self) -> Text { @lines([@fields.map(field => field.heading_text())] + @rows) }
+
+fn Ledger.read(self, is_named: Bool) -> Table {
+  parse(@text(), Options { headings: if is_named { :named(@names()) } else { :one_line } })
+}
+
+fn has_cells(row: Row, printed: [Text]) -> Bool {
+  texts(row) == printed.map(text => copy text.trim())
+}
+
+// Whether a table has this ledger's names, and starts with its rows, all of them aligned.
+fn Ledger.is_kept_by(self, table: Table) -> Bool {
+  names_of(table) == @names() and every index, row in @rows {
+    has_cells(table.rows[index], row) and table.rows[index].fit == :aligned
+  }
+}
+
+const ledger_count = 3000
+
+test "a ledger in which everything fits is read exactly, and no row is flagged" {
+  set_time_limit(120s)
+  gutter = each(2, 3)
+  is_named = each(false, true)
+  for seed in 0..ledger_count {
+    var rng = random.new(seed)
+    ledger = random_ledger(edit rng, gutter)
+    expect ledger.is_kept_by(ledger.read(is_named))
+  }
+}
+
+test "a saved layout takes any later amounts that fit, with their signs" {
+  set_time_limit(120s)
+  for seed in 0..ledger_count {
+    var rng = random.new(seed)
+    ledger = random_ledger(edit rng, 2)
+    layout = json.decode<Layout>(json.encode(ledger.read(is_named: true).layout))
+
+    // Like a first row, this one has every sign. Text may be no wider than before.
+    var row = ledger.fitting_row(edit rng, is_first: true)
+    for index, field in ledger.fields {
+      if field.style is none { row[index] = ledger.rows[0][index] }
+    }
+
+    later = Ledger { ..ledger, rows: [row] }
+    expect later.is_kept_by(layout.parse_rows(later.lines([row])))
+    expect later.is_kept_by(layout.parse(later.text()))
+  }
+}
+
+test "a layout that has never seen a sign reads the same rows with their signs" {
+  set_time_limit(120s)
+  var checked = 0
+  for seed in 0..ledger_count {
+    var rng = random.new(seed)
+    ledger = random_ledger(edit rng, 2)
+    unsigned = Ledger {
+      ..ledger,
+      rows: ledger.rows.map(row => row.map(text => without_sign(text))),
+    }
+
+    table = unsigned.read(is_named: true)
+    if not unsigned.is_kept_by(table) { continue }
+    expect ledger.is_kept_by(table.layout.parse_rows(ledger.lines(ledger.rows)))
+    checked += 1
+  }
+
+  expect 10 * checked > 8 * ledger_count
+}
+
+fn without_sign(text: Str) -> Text {
+  text.replace("$", " ").replace("€", " ").replace("£", " ").replace("¥", " ")
+}
