@@ -8,7 +8,7 @@ import ./reader/columns {
 import ./reader/lines { Line, is_gap }
 
 spec fn has_byte(run: Run, line: Line, at: Int) -> Bool {
-  run.bytes(line.words) is some((first, end)) and first <= at < end
+  run.bytes(line) is some((first, end)) and first <= at < end
 }
 
 pub proof fn every_visible_byte_is_in_a_cell(line: Line, columns: [Column], at: Int) {
@@ -28,7 +28,7 @@ pub proof fn no_byte_is_in_two_cells(line: Line, columns: [Column], at: Int, a: 
 pub proof fn no_word_is_cut(line: Line, columns: [Column], column: Int) {
   require 0 <= column < columns.size
   claim if read_line(line, columns) returns reading {
-    if reading.runs[column].bytes(line.words) is some((first, end)) {
+    if reading.runs[column].bytes(line) is some((first, end)) {
       is_gap(line.text, first - 1) and is_gap(line.text, end)
     }
   }

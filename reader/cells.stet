@@ -21,20 +21,20 @@ pub data Reading { runs: List<Run>, fit: Fit }
 
 pub fn Run.size(self) -> Int { @end - @first }
 
-// Returns the positions that these words take up, or none if the cell is empty.
-pub fn Run.span(self, words: [Word]) -> Span? {
+// Returns the positions that these words and their signs take up, or none if the cell is empty.
+pub fn Run.span(self, line: Line) -> Span? {
   if @size() == 0 { return none }
-  Span { start: words[@first].span.start, end: words[@end - 1].span.end }
+  Span { start: line.head_of(@first).span.start, end: line.words[@end - 1].span.end }
 }
 
 pub fn Run.value(self, line: Line) -> Value? {
   if @size() == 0 { none } else { Value.of(line, @first, @end) }
 }
 
-// Returns where these words start and end in their line, in bytes, or none if the cell is empty.
-pub fn Run.bytes(self, words: [Word]) -> (Int, Int)? {
+// Returns where the cell's text starts and ends in its line, in bytes, or none if it's empty.
+pub fn Run.bytes(self, line: Line) -> (Int, Int)? {
   if @size() == 0 { return none }
-  (words[@first].first_byte, words[@end - 1].end_byte)
+  (line.head_of(@first).first_byte, line.words[@end - 1].end_byte)
 }
 
 // Deals out the words in order. Each column takes words for as long as `belongs` accepts their
@@ -259,7 +259,7 @@ pub fn read_line(line: Line, columns: [Column]) -> Reading {
 // `at` counts from the start of the whole text.
 pub spec fn Run.has_byte(self, line: Line, at: Int) -> Bool {
   0 <= @first < @end <= line.words.size
-    and line.words[@first].first_byte <= at - line.offset < line.words[@end - 1].end_byte
+    and line.head_of(@first).first_byte <= at - line.offset < line.words[@end - 1].end_byte
 }
 
 // Whether the runs have each of so many words exactly once, in order.

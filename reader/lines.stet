@@ -25,11 +25,14 @@ pub fn Span.union(self, other: Span) -> Span {
 // A run of visible characters. `first_byte` and `end_byte` count from the start of its line.
 pub data Word { span: Span, first_byte: Int, end_byte: Int }
 
+// A lone currency sign can be joined to the amount after it. It's then not one of the `words`, so
+// it has no say in where that amount fits. `signs` has each word's sign, or is empty.
 pub type Line {
   pub readonly number: Int,
   pub readonly offset: Int,  // Where the line starts in the whole text, in bytes.
   pub readonly text: Str,
   pub readonly words: List<Word>,
+  pub readonly signs: List<Word?> = [],
   pub readonly follows_form_feed: Bool,
 }
   claim are_in_order(@words) and are_whole(@words, @text) and cover(@words, @text, @text.size)
@@ -106,6 +109,11 @@ pub fn split_lines(text: Str) -> List<Line> {
 
 pub fn Line.text_of(self, word: Word) -> Str { @text[word.first_byte..word.end_byte] }
 
+pub fn Line.sign_of(self, index: Int) -> Word? { try @signs.get(index) }
+
+// Returns the sign that's joined to a word, or else the word itself.
+pub fn Line.head_of(self, index: Int) -> Word { @sign_of(index) else @words[index] }
+
 // Returns the position of an amount's decimal point, or of where that would be.
 pub fn Line.point_of(self, word: Word) -> Int? { word.span.end - try tail_width(@text_of(word)) }
 
@@ -136,8 +144,33 @@ pub fn Line.has_tab_before(self, index: Int) -> Bool {
   any at in @words[index - 1].end_byte..@words[index].first_byte { @text[at] == '\t' }
 }
 
+// Whether a word is an amount that has no sign joined to it.
 fn Line.is_amount(self, index: Int) -> Bool {
-  @words.get(index) is some(word) and @point_of(word) is not none
+  @words.get(index) is some(word) and @point_of(word) is not none and @sign_of(index) is none
+}
+
+// Whether a word is a lone currency sign, and the next is an amount or a dash for nil.
+pub fn Line.is_leading_sign(self, index: Int) -> Bool {
+  is_currency_sign(@text_of(@words[index]))
+    and @words.get(index + 1) is some(next)
+    and @sign_of(index + 1) is none
+    and (@point_of(next) is not none or @text_of(next) == "-")
+}
+
+// Returns this line with some of its leading signs joined. `joins` is given the index of each.
+pub fn Line.with_signs(self, joins: fn(Int) -> Bool) -> Line {
+  from self
+
+  var words = List<Word>(), signs = List<Word?>(), at = 0
+  while at < @words.size {
+    is_joined = @is_leading_sign(at) and joins(at)
+    signs.push(if is_joined { @words[at] } else { @sign_of(at) })
+    if is_joined { at += 1 }
+    words.push(@words[at])
+    at += 1
+  }
+
+  Line { ..self, words, signs }
 }
 
 // Whether a word and the one before it are a lone currency sign and its amount. A sign that's

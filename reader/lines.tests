@@ -30,3 +30,17 @@ test "every kind of line ending is recognized" {
 test "a line's offset leads back to its text" (text: Text) {
   for line in split_lines(text) { expect text[line.offset..].starts_with(line.text) }
 }
+
+// Returns each word with its sign, once every leading sign has been joined.
+fn joined_words(text: Str) -> List<Text> {
+  line = split_lines(text)[0].with_signs(_ => true)
+  List.filled_by(line.words.size, at => {
+    copy text[line.head_of(at).first_byte..line.words[at].end_byte]
+  })
+}
+
+test "a lone sign can be joined to an amount or a dash, and to nothing else" {
+  expect joined_words("a $  4.50 £ (7) €\t-") == ["a", "$  4.50", "£ (7)", "€\t-"]
+  expect joined_words("$ $ 1 US$ 2 $ 80% $ -- $")
+    == ["$", "$ 1", "US$", "2", "$", "80%", "$", "--", "$"]
+}

@@ -45,8 +45,8 @@ fn Cell.add_piece(edit self, text: Str, piece: Piece) {
 }
 
 fn piece_of(line: Line, run: Run) -> Piece? {
-  (first, end) = try run.bytes(line.words)
-  span = try run.span(line.words)
+  (first, end) = try run.bytes(line)
+  span = try run.span(line)
   Piece { line: line.number, span, first_byte: line.offset + first, end_byte: line.offset + end }
 }
 
