@@ -5,15 +5,16 @@ pub module
 import json { Json }
 import ./reader/cells
 import ./reader/columns { are_in_order }
-import ./reader/fitting { Draft, infer_from_fitting }
+import ./reader/fitting { Draft, infer_with_signs }
 import ./reader/headings { Heading, stacks_of }
-import ./reader/lines { Line, are_lines_of, split_lines }
+import ./reader/lines { Line, are_lines_of, borrow_all, split_lines }
 import ./reader/measuring { Label, measure }
 import ./reader/pages {
   HeadingLines, Pages, Section, Skip, are_in, blocks_with, find_headings, is_skipped, list_skips,
   sections_with, skips_with, split_pages, worded_lines,
 }
 import ./reader/rows { read_rows, uses_in }
+import ./reader/signs { Signs }
 import ./reader/source { is_plain, is_visible }
 import ./reader/wrapping
 
@@ -142,7 +143,7 @@ fn labels_of(heading: Heading, printed: HeadingLines) -> List<Label> fails Probl
 
 fn infer_layout(section: Section, options: Options) -> Layout fails Problem {
   printed = section.heading else panic("the text began with a heading")
-  draft = infer_from_fitting(stacks_of(printed), section.body(), body => {
+  draft = infer_with_signs(stacks_of(printed), section.body(), body => {
     var heading = match options.headings {
       :one_line | :stacked(_) => Heading.infer(printed, body)
       :named(names) => Heading.of_names(names)
@@ -162,7 +163,7 @@ fn Layout.fitted_to(self, section: Section) -> Layout fails Problem {
   var labels = labels_of(@heading, printed)
   if labels.map(label => label.span) == @columns.map(column => column.heading) { return self }
   for index, column in @columns { labels[index].name = column.name }
-  draft = infer_from_fitting(stacks_of(printed), section.body(), body => {
+  draft = infer_with_signs(stacks_of(printed), section.body(), body => {
     Draft { heading: @heading, columns: measure(labels, body) }
   })
 
@@ -175,6 +176,7 @@ fn Layout.read_blocks(
   self,
   text: Str,
   section: Section,
+  signs: Signs,
   is_under_doubt: Bool,
 ) -> (List<Row>, List<Skip>) {
   from section
@@ -200,11 +202,12 @@ fn Layout.read_blocks(
       }
     }
 
-    (kept, dropped) = section.sift(block, @columns)
+    (kept, dropped) = section.sift(block, signs)
+    joined = signs.join_all(kept)
     all.append(
       read_rows(
         text,
-        kept,
+        if joined is some(lines) { borrow_all(lines) } else { kept },
         @columns,
         @wrapping,
         is_under_doubt and index == 0,
@@ -249,8 +252,9 @@ fn Layout.read_pages(self, text: Str, found: Pages) -> Table fails Problem {
     invariant if index == 0 { most_lines == 0 and table.rows.is_empty() }
 
     layout = @fitted_to(section)
-    (new_rows, new_skips) = layout.read_blocks(text, section, is_under_doubt)
-    if not new_rows.is_empty() { is_under_doubt = section.ends_in_doubt(layout.columns) }
+    signs = Signs(section.body(), layout.columns)
+    (new_rows, new_skips) = layout.read_blocks(text, section, signs, is_under_doubt)
+    if not new_rows.is_empty() { is_under_doubt = section.ends_in_doubt(signs) }
 
     // Suspects have no say in the layout, unless they're the only rows.
     line_count = section.blocks.sum(block => block.size) - section.suspects.size

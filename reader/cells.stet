@@ -99,7 +99,10 @@ pub fn is_out_of_line(line: Line, run: Run, column: Column) -> Bool {
 
 // Whether a cell has something other than an amount, in a column where only amounts line up.
 fn is_stray(line: Line, run: Run, column: Column) -> Bool {
-  column.point is not none and run.value(line) is some(value) and not column.has_place_for(value)
+  column.point is not none
+    and run.value(line) is some(value)
+    and not value.is_nil
+    and not column.has_place_for(value)
 }
 
 // Every word may be inside some column, and yet the space on a narrow channel may really be part of
@@ -205,12 +208,12 @@ fn covers_empty_cell(line: Line, runs: [Run], columns: [Column]) -> Bool {
 // `is_pushed`, its padding may be anywhere to the right of its place.
 pub fn may_merge_values(line: Line, runs: [Run], columns: [Column], is_pushed: Bool) -> Bool {
   claim if result {
-    any run in runs { has_wide_gap(line, run) }
+    line.has_tab_after_sign() or any run in runs { has_wide_gap(line, run) }
   } else {
     keeps_far_words_apart(line, runs)
   }
 
-  any index, run in runs {
+  line.has_tab_after_sign() or any index, run in runs {
     is_free_text = index == runs.size - 1 and (index == 0 or runs[index - 1].size() > 0)
     any word in run.first + 1..run.end {
       push = if is_pushed { line.words[word].span.start } else { 0 }

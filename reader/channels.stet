@@ -8,7 +8,12 @@ pub data Channels { dividers: List<Int>, clear_lines: List<read Line> }
 
 // How many lines stand in the way at one position. `phrases` also counts those that only have the
 // space between two words there, and counts them twice if they have a wider space nearby.
-type Crossings { phrases: Int = 0, words: Int = 0 }
+// A price is a sign and its amount, along with the spaces between them.
+type Crossings { phrases: Int = 0, words: Int = 0, has_price: Bool = false }
+
+// A price that stops short of the next heading is surer to be one value than any phrase is. One
+// that reaches it only breaks a tie, since its sign may turn out to be in a column of its own.
+const price_weight = 3
 
 type Stretch { span: Span, crossings: Crossings }
 
@@ -23,6 +28,13 @@ fn stretches_of(gap: Span, lines: [read Line]) -> List<Stretch> {
       span = line.words[index].span
       if line.is_tight_before(index) and gap.start < span.start <= gap.end {
         counts[span.start - 1 - gap.start].phrases += if has_wide_space { 2 } else { 1 }
+      }
+
+      if line.sign_of(index) is some(sign) {
+        for position in max(sign.span.start, gap.start)..min(span.end, gap.end) {
+          counts[position - gap.start].has_price = true
+          if span.end <= gap.end { counts[position - gap.start].phrases += price_weight }
+        }
       }
 
       for position in max(span.start, gap.start)..min(span.end, gap.end) {
@@ -45,7 +57,10 @@ fn stretches_of(gap: Span, lines: [read Line]) -> List<Stretch> {
 fn find_divider(start: Int, left: Span, right: Span, lines: [read Line]) -> Int {
   stretches = stretches_of(Span { start: left.end, end: right.start }, lines)
   open = stretches.filter(each => each.crossings.phrases == 0).map(each => each.span)
-  has_left_text = lines.any(line => line.has_text_in(Span { start, end: left.end }))
+  has_left_text = lines.any(line => {
+    first = line.first_word_past(start)
+    first < line.words.size and line.head_of(first).span.start < left.end
+  })
 
   // Values that line up with a heading show where the channel should be, even if some cross it.
   [left_edges, right_edges] = count_edges([left, right], lines) else panic("there are two")
@@ -84,8 +99,9 @@ fn find_divider(start: Int, left: Span, right: Span, lines: [read Line]) -> Int 
   // Otherwise it's the clearest stretch, and of those the widest. A space in every line is still
   // better than a place that's inside a word in most of them.
   best = stretches.min_by(each => {
-    cuts_most = 2 * each.crossings.words > lines.size
-    (cuts_most, each.crossings.phrases, each.crossings.words, -each.span.width(), -each.span.start)
+    Crossings { phrases, words, has_price } = each.crossings
+    cuts_most = 2 * words > lines.size
+    (cuts_most, phrases, words, has_price, -each.span.width(), -each.span.start)
   })
 
   (best else panic("headings don't touch")).span.end - 1

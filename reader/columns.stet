@@ -19,14 +19,23 @@ pub data Column {
   content: Content,
   point: Int? = none,      // Where its amounts have their decimal point, or would, if they agree.
   slots: List<Span> = [],  // Where most values have a number after a word, as "Jan 15" has " 15".
+  // Where values start with a lone currency sign that has an amount after it.
+  signs: List<Int> = [],
 }
 
-// Some words of a line that are taken as one value. It has a point only if it's one amount.
-pub data Value { span: Span, point: Int? }
+// Some words of a line that are taken as one value. It has a point only if it's one amount. A
+// sign's dash for nil has no place to line up with, since it may be printed anywhere in its field.
+pub data Value { span: Span, point: Int? = none, is_nil: Bool = false }
 
+// A sign is only part of the span if there's no padding after it, as in "$ 4.50".
 pub fn Value.of(line: Line, first: Int, end: Int) -> Value {
-  span = Span { start: line.words[first].span.start, end: line.words[end - 1].span.end }
-  Value { span, point: if end == first + 1 { line.point_of(line.words[first]) } else { none } }
+  word = line.words[first]
+  head = line.head_of(first).span
+  start = if head.end + 1 == word.span.start { head.start } else { word.span.start }
+  span = Span { start, end: line.words[end - 1].span.end }
+  if end > first + 1 { return Value { span } }
+  point = line.point_of(word)
+  Value { span, point, is_nil: point is none and line.sign_of(first) is not none }
 }
 
 // How far a value is to the right of where it should line up. It's 0 if there's no edge to go by.
@@ -44,12 +53,13 @@ fn Column.past_point(self, value: Value) -> Int? { (try value.point) - (try @poi
 
 // Whether a value has an edge or a point to line up with.
 internal fn Column.has_place_for(self, value: Value) -> Bool {
-  @has_edge() or @past_point(value) is not none
+  (@has_edge() and not value.is_nil) or @past_point(value) is not none
 }
 
 // How far a value is to the right of its place. An amount goes by its point, unless it's on the
 // edge, as a plain 0 under 4.50 may be. `push` is how far earlier values may have moved it.
 internal fn Column.shift_of(self, value: Value, push: Int = 0) -> Int {
+  if value.is_nil { return 0 }
   past_edge = @displacement(value.span)
   if @has_edge() and (past_edge == 0 or past_edge == push) { return past_edge }
   @past_point(value) else past_edge
@@ -59,7 +69,7 @@ internal fn Column.shift_of(self, value: Value, push: Int = 0) -> Int {
 fn Column.is_in_line(self, value: Value) -> Bool {
   if @has_place_for(value) { return @shift_of(value) == 0 }
   span = value.span
-  if @content == :empty {
+  if @content == :empty or value.is_nil {
     return span.start <= @extent.end and @extent.start <= span.end
   }
 
@@ -72,7 +82,7 @@ fn Column.is_in_line(self, value: Value) -> Bool {
 // Whether some words of a line are placed as this column's values are, and are a number if they all
 // are.
 internal fn Column.could_have(self, line: Line, first: Int, end: Int) -> Bool {
-  is_number = end == first + 1 and looks_like_number(line.text_of(line.words[first]))
+  is_number = end == first + 1 and line.is_number(first)
   first < end and (is_number or @content != :numbers) and @is_in_line(Value.of(line, first, end))
 }
 
@@ -102,7 +112,7 @@ pub fn slot_of(line: Line, index: Int) -> Span? {
 
 fn starts_sentence(line: Line, index: Int) -> Bool {
   before = line.words[index - 1]
-  line.words[index].span.start == before.span.end + 2
+  line.head_of(index).span.start == before.span.end + 2
     and line.text[before.end_byte - 1] is '.' | '?' | '!'
 }
 
@@ -110,7 +120,7 @@ fn starts_sentence(line: Line, index: Int) -> Bool {
 // sentence, or padded to fill a slot, as in "Jan  5". `push` is how far earlier values may have
 // moved it.
 internal fn Column.may_run_on(self, line: Line, index: Int, push: Int = 0) -> Bool {
-  if line.is_tight_before(index) { return true }
+  if line.is_tight_before(index) or line.has_tight_sign(index) { return true }
   if @content == :phrases and starts_sentence(line, index) { return true }
   found = slot_of(line, index) else return false
   @slots.any(slot => {

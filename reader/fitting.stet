@@ -7,7 +7,9 @@ import ./cells { fits_tidily, has_wide_gap, read_line }
 import ./columns { Column }
 import ./edges { count_edges }
 import ./headings { Heading }
-import ./lines { Line, Span }
+import ./lines { Line, Span, borrow_all }
+import ./measuring { Label, measure }
+import ./signs { Signs }
 
 // What some lines show: which of the heading's words belong together, and where each column lies.
 pub data Draft { heading: Heading, columns: List<Column> }
@@ -113,7 +115,7 @@ fn Draft.improves_on(self, from_all: Draft, lines: [read Line]) -> Bool {
 
 // Returns what `infer` makes of the lines that don't plainly overflow, or of all the lines if most
 // of them do. `words` has the places of the heading's words.
-pub fn infer_from_fitting<E>(
+fn infer_from_fitting<E>(
   words: [Span],
   lines: [read Line],
   infer: fn([read Line]) -> Draft fails E,
@@ -129,4 +131,23 @@ pub fn infer_from_fitting<E>(
   are_same = fitting.map(line => line.offset) == trusted.map(line => line.offset)
   from_fitting = if are_same { draft } else { infer(fitting) }
   if from_fitting.improves_on(from_all, lines) { from_fitting } else { from_all }
+}
+
+// Does the same with the signs joined to their amounts. It takes the columns to tell which signs
+// are under another column's heading, so they're measured again if any is. The heading isn't
+// inferred again, since that could split it for a sign's sake.
+pub fn infer_with_signs<E>(
+  words: [Span],
+  lines: [read Line],
+  infer: fn([read Line]) -> Draft fails E,
+) -> Draft fails E {
+  all_joined = Signs(lines, []).join_all(lines) else return infer_from_fitting(words, lines, infer)
+  draft = infer_from_fitting(words, borrow_all(all_joined), infer)
+  settled = Signs(lines, draft.columns).join_all(lines) else panic("some line has a sign")
+  if settled == all_joined { return draft }
+
+  labels = draft.columns.map(column => Label { name: column.name, span: column.heading })
+  infer_from_fitting(words, borrow_all(settled), body => {
+    Draft { heading: draft.heading, columns: measure(labels, body) }
+  })
 }

@@ -1,7 +1,7 @@
 // Splits text into lines and words, and works out where a terminal would show each word.
 
 import unicode
-import ./amounts { is_currency_sign, tail_width }
+import ./amounts { is_currency_sign, looks_like_number, tail_width }
 import ./source {
   a_line_has_one_number, is_at_margin, is_line_at, is_visible, line_number_at, position_at,
   width_between, word_start,
@@ -107,12 +107,23 @@ pub fn split_lines(text: Str) -> List<Line> {
   lines
 }
 
+pub fn borrow_all(lines: [Line]) -> List<read Line> {
+  var all = List<read Line>()
+  for line in lines { all.push(line) }
+  all
+}
+
 pub fn Line.text_of(self, word: Word) -> Str { @text[word.first_byte..word.end_byte] }
 
 pub fn Line.sign_of(self, index: Int) -> Word? { try @signs.get(index) }
 
 // Returns the sign that's joined to a word, or else the word itself.
 pub fn Line.head_of(self, index: Int) -> Word { @sign_of(index) else @words[index] }
+
+// Whether a word starts like a number, or is a dash for nil with its sign.
+pub fn Line.is_number(self, index: Int) -> Bool {
+  looks_like_number(@text_of(@words[index])) or @sign_of(index) is not none
+}
 
 // Returns the position of an amount's decimal point, or of where that would be.
 pub fn Line.point_of(self, word: Word) -> Int? { word.span.end - try tail_width(@text_of(word)) }
@@ -140,8 +151,19 @@ pub fn Line.is_tight_before(self, index: Int) -> Bool {
     and @text[@words[index].first_byte - 1] == ' '
 }
 
+// Whether a word's sign is one space after the word before.
+pub fn Line.has_tight_sign(self, index: Int) -> Bool {
+  @sign_of(index) is some(sign) and sign.span.start == @words[index - 1].span.end + 1
+}
+
 pub fn Line.has_tab_before(self, index: Int) -> Bool {
   any at in @words[index - 1].end_byte..@words[index].first_byte { @text[at] == '\t' }
+}
+
+pub fn Line.has_tab_after_sign(self) -> Bool {
+  any index, entry in @signs {
+    entry is some(sign) and any at in sign.end_byte..@words[index].first_byte { @text[at] == '\t' }
+  }
 }
 
 // Whether a word is an amount that has no sign joined to it.
@@ -155,6 +177,11 @@ pub fn Line.is_leading_sign(self, index: Int) -> Bool {
     and @words.get(index + 1) is some(next)
     and @sign_of(index + 1) is none
     and (@point_of(next) is not none or @text_of(next) == "-")
+}
+
+// Whether a word is a leading sign that isn't one space after another word.
+pub fn Line.is_clear_sign(self, index: Int) -> Bool {
+  @is_leading_sign(index) and not @is_tight_before(index)
 }
 
 // Returns this line with some of its leading signs joined. `joins` is given the index of each.

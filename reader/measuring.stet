@@ -1,6 +1,5 @@
 // Infers each column's extent, alignment and content from the lines under the headings.
 
-import ./amounts { looks_like_number }
 import ./cells { Run, deal, is_out_of_line, has_doubtful_split }
 import ./channels { find_channels }
 import ./columns { Alignment, Column, Content, Value, slot_of }
@@ -12,23 +11,30 @@ pub data Label { name: Text, span: Span }
 // A line that's clear of every channel, with the words that lie between each two.
 type Sample { line: read Line, runs: List<Run> }
 
-// What the samples have in one column. `slots` counts the values that have each slot.
-type Tally { values: List<Value> = [], content: Content = :empty, slots: Map<Span, Int> = Map() }
+// What the samples have in one column. `slots` counts the values that have each slot. Dashes for
+// nil are kept apart from the `values`, as they have no say in how those line up.
+type Tally {
+  values: List<Value> = [],
+  nils: List<Span> = [],
+  content: Content = :empty,
+  slots: Map<Span, Int> = Map(),
+  signs: Set<Int> = Set(),
+}
 
 fn Tally.add(edit self, line: Line, run: Run) {
   value = run.value(line) else return
-  @values.push(value)
+  if value.is_nil { @nils.push(value.span) } else { @values.push(value) }
+  if line.sign_of(run.first) is not none or line.is_clear_sign(run.first) {
+    _ = @signs.add(line.head_of(run.first).span.start)
+  }
+
   if run.size() > 1 {
     @content = :phrases
     for word in run.first + 1..run.end {
       if slot_of(line, word) is some(slot) { @slots.increment(slot) }
     }
   } else if @content is :empty | :numbers {
-    @content = if looks_like_number(line.text_of(line.words[run.first])) {
-      :numbers
-    } else {
-      :words
-    }
+    @content = if line.is_number(run.first) { :numbers } else { :words }
   }
 }
 
@@ -88,14 +94,21 @@ fn point_of(heading: Span, values: [Value], content: Content, alignment_votes: I
   if votes >= alignment_votes { point.position } else { none }
 }
 
-fn describe(label: Label, tally: Tally) -> Column {
-  values = tally.values
+fn starting_by(margin: Int, span: Span) -> Span { Span { ..span, start: max(span.start, margin) } }
+
+// `margin` is the first position that's clear of the column before. A sign may be left of that, as
+// the channels only keep the amounts apart, and then it's no part of the extent.
+fn describe(label: Label, tally: Tally, margin: Int) -> Column {
+  spans = tally.values.map(value => starting_by(margin, value.span))
   content = tally.content
-  (alignment, vote) = alignment_of(label.span, values.map(value => value.span), content)
-  point = point_of(label.span, values, content, vote.count)
+  (alignment, vote) = alignment_of(label.span, spans, content)
+  point = point_of(label.span, tally.values, content, vote.count)
+  signs = tally.signs.keys().filter(sign => sign >= margin)
 
   var extent = label.span
-  for value in values { extent = extent.union(value.span) }
+  for span in spans { extent = extent.union(span) }
+  for span in tally.nils { extent = extent.union(starting_by(margin, span)) }
+  for sign in signs { extent.start = min(extent.start, sign) }
   Column {
     name: label.name,
     heading: label.span,
@@ -105,6 +118,7 @@ fn describe(label: Label, tally: Tally) -> Column {
     content,
     point,
     slots: tally.usual_slots(),
+    signs,
   }
 }
 
@@ -115,7 +129,13 @@ fn describe_all(labels: [Label], samples: [Sample]) -> List<Column> {
     for column, run in sample.runs { tallies[column].add(sample.line, run) }
   }
 
-  List.filled_by(labels.size, at => describe(labels[at], tallies[at]))
+  var columns = List<Column>()
+  for at, label in labels {
+    margin = if columns.last() is some(before) { before.extent.end + 1 } else { 0 }
+    columns.push(describe(label, tallies[at], margin))
+  }
+
+  columns
 }
 
 fn Sample.is_tidy(self, columns: [Column]) -> Bool {

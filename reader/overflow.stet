@@ -7,7 +7,6 @@
 // word, and keeps the few best readings so far. Its costs only choose the best guess: a guess
 // counts as certain when no other reading is plausible.
 
-import ./amounts { looks_like_number }
 import ./columns { Column, Value, is_inside }
 import ./lines { Line }
 
@@ -90,9 +89,7 @@ fn Attempt.begin_cell(edit self, line: Line, columns: [Column], word: Int, index
 
   column = columns[index]
   if column.alignment == :left { @judge_position(column, Value.of(line, word, word + 1)) }
-  if column.content == :numbers and not looks_like_number(line.text_of(line.words[word])) {
-    @rule_out()
-  }
+  if column.content == :numbers and not line.is_number(word) { @rule_out() }
 }
 
 fn Attempt.extend_cell(edit self, line: Line, columns: [Column], word: Int) {

@@ -2,8 +2,8 @@
 // numbers.
 
 import ./cells { looks_like_full_row, read_line }
-import ./columns { Column }
 import ./lines { Line, are_lines_of, lines_with }
+import ./signs { Signs }
 import ./source { is_line_at, is_visible, line_number_at }
 
 pub type SkipReason = title | heading | rule | page_number
@@ -317,20 +317,20 @@ pub fn Section.body(self) -> List<read Line> {
   @blocks.flat_map(block => block.filter(line => not @suspects.has(line.offset)))
 }
 
-fn Section.reason_to_skip(self, line: Line, columns: [Column]) -> SkipReason? {
+fn Section.reason_to_skip(self, line: Line, signs: Signs) -> SkipReason? {
   reason = try @suspects.get(line.offset)
-  if looks_like_full_row(line, columns) { none } else { reason }
+  if looks_like_full_row(signs.join(line), signs.columns) { none } else { reason }
 }
 
 // Whether the last line of the last row is uncertain by its own reading.
-pub fn Section.ends_in_doubt(self, columns: [Column]) -> Bool {
+pub fn Section.ends_in_doubt(self, signs: Signs) -> Bool {
   block = @blocks.last() else return false
-  last = block.last_where(line => @reason_to_skip(line, columns) is none) else return false
-  read_line(last, columns).fit == :uncertain
+  last = block.last_where(line => @reason_to_skip(line, signs) is none) else return false
+  read_line(signs.join(last), signs.columns).fit == :uncertain
 }
 
 // Returns a block's lines that are in rows, and those that are skipped.
-pub fn Section.sift(self, block: [read Line], columns: [Column]) -> (List<read Line>, List<Skip>) {
+pub fn Section.sift(self, block: [read Line], signs: Signs) -> (List<read Line>, List<Skip>) {
   from block
   claim every text: Str {
     if every line in block { line.is_in(text) } {
@@ -344,7 +344,7 @@ pub fn Section.sift(self, block: [read Line], columns: [Column]) -> (List<read L
 
   var kept = List<read Line>(), skips = List<Skip>()
   for line in block {
-    if @reason_to_skip(line, columns) is some(reason) {
+    if @reason_to_skip(line, signs) is some(reason) {
       skips.push(Skip { line, reason })
     } else {
       kept.push(line)

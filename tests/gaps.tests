@@ -92,7 +92,8 @@ test "any other gap beside a sign is flagged" {
 }
 
 test "a sign that's cut off from the amount after it doesn't belong to the one before" {
-  expect later("3   12           $  4.50") == "3|12           $|4.50 (uncertain)"
+  expect later("3   1  $            4.50") == "3|1  $|4.50 (uncertain)"
+  expect later("3   12           $  4.50") == "3|12|$  4.50"
 }
 
 test "spaces in the last column only count after an empty cell" {
@@ -158,15 +159,34 @@ test "a line that fits keeps its cells, and is flagged just if one of them may b
     cells = pairs.map(pair => pair.map(each => each.before + each.gap + each.after) else "")
 
     // Each cell is followed by enough tabs to reach the next column.
-    line = cells.map(cell => cell + "\t".repeat(4 - width_of(cell) / 8)).join("")
-    row = layout.parse_rows(line).rows.first() else continue
+    padded = cells.map(cell => cell + "\t".repeat(4 - width_of(cell) / 8))
+    row = layout.parse_rows(padded.join("")).rows.first() else continue
     is_doubtful = any index, cell in pairs {
       next = pairs[index + 1..].filter_map(later => later?.before).first() else ""
       cell is some(pair) and pair.may_be_two_values(index == 2 and pairs[1] is not none, next)
     }
 
-    expect texts(row) == cells and row.fit == if is_doubtful { :uncertain } else { :aligned }
+    // A sign that's moved brings some tabs into its new cell.
+    expected = with_signs_moved(pairs, padded)
+    expect texts(row) == expected
+    expect row.fit == if is_doubtful or expected != cells { :uncertain } else { :aligned }
   }
+}
+
+// Returns the cells, where a sign that stands apart at the end of one has gone to a later amount.
+fn with_signs_moved(pairs: [Pair?], padded: [Text]) -> List<Text> {
+  var cells = copy padded
+  for index, cell in pairs {
+    pair = cell else continue
+    next = index + 1 + (pairs[index + 1..].find_where(later => later is not none) else continue)
+    if pair.after is "$" | "€" and pair.gap != " " and is_amount(pairs[next]?.before else "") {
+      tabs = padded[index][padded[index].trim_end().size..] + padded[index + 1..next].join("")
+      cells[index] = cells[index].trim_end().trim_suffix(pair.after)
+      cells[next] = pair.after + tabs + cells[next]
+    }
+  }
+
+  cells.map(cell => copy cell.trim())
 }
 
 fn width_of(cell: Str) -> Int {

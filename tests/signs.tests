@@ -1,7 +1,7 @@
 // A lone currency sign is in the cell of the amount after it, however far apart they're printed.
 
 import json
-import spacetable { Layout, Options, parse }
+import spacetable { Layout, Options, Span, parse }
 import ./helpers { show }
 
 const paid = """
@@ -132,4 +132,98 @@ test "a sign that ends a phrase stays with it" {
     """
   expect show(parse(text))
     == "REF|MEMO|AMOUNT\nA1|Paid in $|800.00\nA2|Bank fees|4.50\nA3|Rent|12.00"
+}
+
+test "a sign that's one space after a word goes with its amount if another row's does" {
+  text = """
+    ITEM            PAID
+    Nuts      $    90.99
+    Hex bolts $     4.50
+    """
+  cells = "ITEM|PAID\nNuts|$    90.99\nHex bolts|$     4.50"
+  expect show(parse(text)) == cells
+  expect show(saved_layout(text).parse_rows("Wing nuts $     1.00"))
+    == "ITEM|PAID\nWing nuts|$     1.00"
+
+  // Here the layout has seen no sign, so the other row has to be in the later text.
+  expect show(saved_layout(text.replace("$", " ")).parse(text)) == cells
+}
+
+test "a sign at another position doesn't take one from the phrase that it ends" {
+  text = """
+    MEMO              AMOUNT
+    Paid in $         800.00
+    Paid in €    €     12.00
+    Bank fees    $      4.50
+    """
+  expect show(parse(text))
+    == "MEMO|AMOUNT\nPaid in $|800.00\nPaid in €|€     12.00\nBank fees|$      4.50"
+}
+
+test "a sign goes with its amount even where other rows have the text before it" {
+  text = """
+    ITEM                  PAID
+    Hex bolts, zinc      12.00
+    Nuts     $           90.99
+    """
+  expect show(parse(text)) == "ITEM|PAID\nHex bolts, zinc|12.00\nNuts|$           90.99"
+}
+
+test "a sign inside a phrase is no reason to flag it" {
+  text = """
+    NOTE             QTY
+    Done.  $ 5 off     1
+    It was $ 5 off     2
+    $ 5 off            3
+    """
+  expect show(parse(text)) == "NOTE|QTY\nDone.  $ 5 off|1\nIt was $ 5 off|2\n$ 5 off|3"
+}
+
+test "a sign with no amount is a value in the column that it's in" {
+  text = """
+    ITEM           DEBIT       CREDIT
+    Rent      £   800.00  £
+    Fees      £           £  2,000.00
+    """
+  expect show(parse(text)) == "ITEM|DEBIT|CREDIT\nRent|£   800.00|£\nFees|£|£  2,000.00"
+}
+
+test "a tab after a sign keeps it with its amount, and flags the row" {
+  expect show(parse(paid).layout.parse_rows("Pins     $\t   1.00"))
+    == "ITEM|PAID\nPins|$\t   1.00 (uncertain)"
+}
+
+test "a cell's piece and its column's extent start at the sign" {
+  table = parse(paid)
+  piece = table.rows[0].cells[1].pieces[0]
+  expect paid[piece.first_byte..piece.end_byte] == "$        90.99"
+  expect piece.span == Span { start: 9, end: 23 }
+
+  column = table.layout.columns[1]
+  expect column.extent == piece.span and column.signs == [9]
+  expect column.alignment == :right and column.point == 20 and column.content == :numbers
+}
+
+test "signs go with their amounts on a page that's measured again" {
+  later = "ITEM          PAID\nHex bolts     $      4.50\nPins          $         -"
+  expect show(parse(paid).layout.parse(later))
+    == "ITEM|PAID\nHex bolts|$      4.50\nPins|$         -"
+}
+
+test "a row with a sign isn't lost as a title, or joined to the row above" {
+  text = "{paid}\n\u{c}Pins     $         1.00\n{paid}\n         $         2.00"
+  rows = parse(text).rows
+  expect rows[3].get("PAID") == "$         1.00" and rows[3].fit == :uncertain
+  expect rows[7].get("PAID") == "$         2.00" and rows[7].fit == :aligned
+}
+
+test "a layout that was saved with the signs in the wrong column reads them rightly" {
+  saved = `{"columns":[`
+    + `{"name":"ITEM","heading":{"start":0,"end":4},"extent":{"start":0,"end":10},`
+    + `"alignment":"left","edge":0,"content":"phrases","point":null,"slots":[]},`
+    + `{"name":"PAID","heading":{"start":19,"end":23},"extent":{"start":15,"end":23},`
+    + `"alignment":"right","edge":23,"content":"numbers","point":20,"slots":[]}],`
+    + `"heading":{"lines":[[{"text":"ITEM","column":0},{"text":"PAID","column":1}]]},`
+    + `"wrapping":"infer"}`
+  expect json.decode<Layout>(saved).parse(paid).rows == parse(paid).rows
 }

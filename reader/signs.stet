@@ -1,0 +1,58 @@
+// Decides which lone currency signs go with the amount after them.
+
+import ./cells { read_line }
+import ./columns { Column }
+import ./lines { Line }
+
+// `usual` has the positions where some row has a leading sign that can't be part of the word
+// before.
+pub type Signs { pub readonly columns: [Column], usual: Set<Int> }
+
+// With no columns, no sign is held back by a heading.
+pub fn Signs.new(rows: [read Line], columns: [Column]) -> Signs {
+  from columns
+
+  var usual = Set.of(columns.flat_map(column => column.signs))
+  for line in rows {
+    for index, word in line.words {
+      if line.is_clear_sign(index) { _ = usual.add(word.span.start) }
+    }
+  }
+
+  Signs { columns, usual }
+}
+
+// Returns the positions of the joined signs that are under another column's heading. It takes a
+// reading of the line to tell which column each amount is in.
+fn Signs.held_back(self, line: Line) -> List<Int> {
+  var held = List<Int>()
+  if @columns.is_empty() { return held }
+  for index, run in read_line(line, @columns).runs {
+    if run.size() == 0 { continue }
+    sign = line.sign_of(run.first) else continue
+    if @columns[..index].any(other => other.heading.overlaps(sign.span)) {
+      held.push(sign.span.start)
+    }
+  }
+
+  held
+}
+
+// Returns a line with each sign joined that goes with its amount.
+pub fn Signs.join(self, line: Line) -> Line {
+  from line
+
+  free = line.with_signs(at => line.is_clear_sign(at) or @usual.has(line.words[at].span.start))
+  held = @held_back(free)
+  if held.is_empty() { return free }
+  kept = Set.of(free.signs.filter_map(sign => sign?.span.start)).difference(Set.of(held))
+  line.with_signs(at => kept.has(line.words[at].span.start))
+}
+
+// Returns none if no line has a leading sign, which saves copying them.
+pub fn Signs.join_all(self, lines: [read Line]) -> List<Line>? {
+  from lines
+
+  has_signs = lines.any(line => any at in 0..line.words.size { line.is_leading_sign(at) })
+  if has_signs { lines.map(line => @join(line)) } else { none }
+}
