@@ -17,7 +17,28 @@ type Evidence {
   numbered: Int = 0,  // The word before the gap has a digit, as an id or a time does.
 }
 
-fn gather_evidence(left: Span, right: Span, lines: [read Line]) -> Evidence {
+// Returns the sign of the first amount that's under a heading's word or past it. The amount has to
+// end by `limit`, or else it's in a later column than the word.
+fn sign_from(word: Span, limit: Int, line: Line) -> Span? {
+  next = line.first_word_past(word.start)
+  sign = try line.sign_of(next)
+  if line.words[next].span.end <= limit { sign.span } else { none }
+}
+
+// Returns for each word the start of the next one that's surely in another column.
+fn limits_of(words: [Span]) -> List<Int> {
+  var limits = List.filled(words.size, Int.max_value())
+  for index in reverse 1..words.size {
+    is_wide = words[index].start > words[index - 1].end + 1
+    limits[index - 1] = if is_wide { words[index].start } else { limits[index] }
+  }
+
+  limits
+}
+
+// A sign counts towards the word on the right, where it starts a value. It doesn't count towards
+// the one on the left, or it would split "UNIT PRICE" from under "UNIT".
+fn gather_evidence(left: Span, right: Span, limit: Int, lines: [read Line]) -> Evidence {
   var evidence = Evidence {}
   for line in lines {
     if line.has_text_at(left.end) {
@@ -26,7 +47,8 @@ fn gather_evidence(left: Span, right: Span, lines: [read Line]) -> Evidence {
     }
 
     if line.has_text_in(left) { evidence.left += 1 }
-    if not line.has_text_in(right) { continue }
+    has_sign = sign_from(right, limit, line) is some(sign) and sign.overlaps(right)
+    if not has_sign and not line.has_text_in(right) { continue }
     evidence.right += 1
 
     next = line.first_word_past(right.start)
@@ -49,7 +71,7 @@ fn gather_evidence(left: Span, right: Span, lines: [read Line]) -> Evidence {
 // fewer to show that if nothing else sets the two sides apart.
 fn Evidence.verdict(self) -> Verdict {
   separate = min(@left, @right)
-  if @padded > 0 {
+  if @padded > 0 and separate > 0 {
     return if 2 * separate >= @crossing { :apart } else { :together }
   }
 
@@ -92,18 +114,28 @@ fn counts_out_apart(index: Int, word_count: Int, lines: [read Line]) -> Bool {
 // Returns a verdict on the gap before each word. The first is `wide`.
 fn judge_gaps(words: [Span], lines: [read Line]) -> List<Verdict> {
   edges = count_edges(words, lines)
+  limits = limits_of(words)
+
+  // A word isn't bare if it's over a sign, or over the spaces between that and its amount.
+  is_bare = List.filled_by(words.size, at => {
+    edges[at].filled == 0
+      and not lines.any(
+        line => sign_from(words[at], limits[at], line) is some(sign) and sign.start < words[at].end
+      )
+  })
+
   var verdicts = List.filled_by(words.size, index => {
     if index == 0 or words[index].start > words[index - 1].end + 1 { return Verdict.wide }
-    if edges[index - 1].filled == 0 or edges[index].filled == 0 { return Verdict.together }
-    gather_evidence(words[index - 1], words[index], lines).verdict()
+    if is_bare[index - 1] or is_bare[index] { return Verdict.together }
+    gather_evidence(words[index - 1], words[index], limits[index], lines).verdict()
   })
 
   var end = 0
   while end < words.size {
     first = end
     end += 1
-    if edges[first].filled > 0 { continue }
-    while end < words.size and edges[end].filled == 0 and verdicts[end] != :wide { end += 1 }
+    if not is_bare[first] { continue }
+    while end < words.size and is_bare[end] and verdicts[end] != :wide { end += 1 }
 
     before = if verdicts[first] != :wide { edges[first - 1] } else { none }
     after = if end < words.size and verdicts[end] != :wide { edges[end] } else { none }

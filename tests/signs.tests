@@ -227,3 +227,42 @@ test "a layout that was saved with the signs in the wrong column reads them righ
     + `"wrapping":"infer"}`
   expect json.decode<Layout>(saved).parse(paid).rows == parse(paid).rows
 }
+
+test "a heading may be over a sign, its amount, or the spaces between them" {
+  heading = each("UNIT PRICE", "  UNIT PRICE", "     UNIT PRICE", "        UNIT PRICE")
+  text = "ITEM {heading.pad_end(18)} BIN\nNut  $             9.99 A1\nCog  $            21.25 A23"
+  expect show(parse(text))
+    == "ITEM|UNIT PRICE|BIN\nNut|$             9.99|A1\nCog|$            21.25|A23"
+}
+
+test "the names or an underline split heading words that are one space apart" {
+  heading = "ITEM   CUR AMOUNT"
+  rows = "Bolts  $     4.50\nNuts   €   120.00"
+  expect show(parse("{heading}\n{rows}")) == "ITEM|CUR AMOUNT\nBolts|$     4.50\nNuts|€   120.00"
+
+  split = "ITEM|CUR|AMOUNT\nBolts|$|4.50\nNuts|€|120.00"
+  named = Options { headings: :named(["ITEM", "CUR", "AMOUNT"]) }
+  expect show(parse("{heading}\n{rows}", named)) == split
+  expect show(parse("{heading}\n-----  --- ------\n{rows}")) == split
+}
+
+test "a sign stays under its heading if other values split that from the next" {
+  text = """
+    ITEM   CUR AMOUNT
+    Bolts  $     4.50
+    Nuts   €   120.00
+    Pins   $     1.00
+    Pumps  CHF   9.00
+    """
+  expect show(parse(text))
+    == "ITEM|CUR|AMOUNT\nBolts|$|4.50\nNuts|€|120.00\nPins|$|1.00\nPumps|CHF|9.00"
+}
+
+test "a sign under a heading's last word doesn't split it either, and stays there" {
+  text = """
+    ITEM CUR    AMOUNT
+    Nut  $        4.50
+    Cog  €      120.00
+    """
+  expect show(parse(text)) == "ITEM CUR|AMOUNT\nNut  $|4.50 (uncertain)\nCog  €|120.00 (uncertain)"
+}
