@@ -203,6 +203,17 @@ fn covers_empty_cell(line: Line, runs: [Run], columns: [Column]) -> Bool {
   false
 }
 
+// A sign that ends one cell may have been pushed there from the start of the next, if that column's
+// values have had their signs no further right.
+fn may_strand_sign(line: Line, runs: [Run], columns: [Column]) -> Bool {
+  any index, run in runs {
+    run.size() > 0
+      and run.first > 0
+      and columns[index].signs.any(usual => usual <= line.words[run.first - 1].span.start)
+      and line.is_leading_sign(run.first - 1)
+  }
+}
+
 // Whether some cell may be two values, since it has a tab between two words, or a run of spaces
 // that isn't padding. The last cell may be free text, unless it follows an empty one. If the line
 // `is_pushed`, its padding may be anywhere to the right of its place.
@@ -255,6 +266,7 @@ pub fn read_line(line: Line, columns: [Column]) -> Reading {
   is_certain = guess.is_certain
     and not has_rival
     and not covers_empty_cell(line, runs, columns)
+    and not may_strand_sign(line, runs, columns)
     and not may_merge_values(line, runs, columns, is_pushed: true)
   Reading { runs, fit: if is_certain { :overflowed } else { :uncertain } }
 }

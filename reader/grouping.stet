@@ -13,6 +13,8 @@ type Evidence {
   crossing: Int = 0,  // A word runs across the gap.
   left: Int = 0,      // A word stops short of the gap, under the heading's word before it.
   right: Int = 0,     // A word starts past the gap, under the heading's word after it.
+  both: Int = 0,      // The line counts for both the left and the right.
+  spanning: Int = 0,  // A sign is before the gap, and its amount is past it.
   padded: Int = 0,    // Padding shows that the two sides aren't one phrase.
   numbered: Int = 0,  // The word before the gap has a digit, as an id or a time does.
 }
@@ -37,7 +39,7 @@ fn limits_of(words: [Span]) -> List<Int> {
 }
 
 // A sign counts towards the word on the right, where it starts a value. It doesn't count towards
-// the one on the left, or it would split "UNIT PRICE" from under "UNIT".
+// the one on the left, or a sign under "UNIT" would split "UNIT PRICE".
 fn gather_evidence(left: Span, right: Span, limit: Int, lines: [read Line]) -> Evidence {
   var evidence = Evidence {}
   for line in lines {
@@ -46,10 +48,13 @@ fn gather_evidence(left: Span, right: Span, limit: Int, lines: [read Line]) -> E
       continue
     }
 
-    if line.has_text_in(left) { evidence.left += 1 }
-    has_sign = sign_from(right, limit, line) is some(sign) and sign.overlaps(right)
-    if not has_sign and not line.has_text_in(right) { continue }
+    has_left = line.has_text_in(left)
+    if has_left { evidence.left += 1 }
+    sign = sign_from(right, limit, line)
+    if sign is some(span) and span.start < right.start { evidence.spanning += 1 }
+    if not line.has_text_in(right) and sign?.overlaps(right) != true { continue }
     evidence.right += 1
+    if has_left { evidence.both += 1 }
 
     next = line.first_word_past(right.start)
     if not line.is_tight_before(next) {
@@ -71,11 +76,14 @@ fn gather_evidence(left: Span, right: Span, limit: Int, lines: [read Line]) -> E
 // fewer to show that if nothing else sets the two sides apart.
 fn Evidence.verdict(self) -> Verdict {
   separate = min(@left, @right)
-  if @padded > 0 and separate > 0 {
-    return if 2 * separate >= @crossing { :apart } else { :together }
+
+  // A sign and its amount are like one word, unless some line has a value on each side.
+  crossing = @crossing + if @both == 0 { @spanning } else { 0 }
+  if @padded > 0 {
+    return if 2 * separate >= crossing { :apart } else { :together }
   }
 
-  if separate <= 3 * @crossing { return :together }
+  if separate <= 3 * crossing { return :together }
   if @numbered == @right { :apart } else { :unsure }
 }
 

@@ -103,12 +103,14 @@ fn describe(label: Label, tally: Tally, margin: Int) -> Column {
   content = tally.content
   (alignment, vote) = alignment_of(label.span, spans, content)
   point = point_of(label.span, tally.values, content, vote.count)
-  signs = tally.signs.keys().filter(sign => sign >= margin)
 
   var extent = label.span
   for span in spans { extent = extent.union(span) }
   for span in tally.nils { extent = extent.union(starting_by(margin, span)) }
-  for sign in signs { extent.start = min(extent.start, sign) }
+  for sign in tally.signs {
+    if sign >= margin { extent.start = min(extent.start, sign) }
+  }
+
   Column {
     name: label.name,
     heading: label.span,
@@ -118,7 +120,7 @@ fn describe(label: Label, tally: Tally, margin: Int) -> Column {
     content,
     point,
     slots: tally.usual_slots(),
-    signs,
+    signs: tally.signs.keys(),
   }
 }
 

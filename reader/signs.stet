@@ -22,16 +22,24 @@ pub fn Signs.new(rows: [read Line], columns: [Column]) -> Signs {
   Signs { columns, usual }
 }
 
+fn is_under(position: Int, columns: [Column]) -> Bool {
+  columns.any(column => column.heading.start <= position < column.heading.end)
+}
+
 // Returns the positions of the joined signs that are under another column's heading. It takes a
 // reading of the line to tell which column each amount is in.
 fn Signs.held_back(self, line: Line) -> List<Int> {
   var held = List<Int>()
   if @columns.is_empty() { return held }
   for index, run in read_line(line, @columns).runs {
-    if run.size() == 0 { continue }
-    sign = line.sign_of(run.first) else continue
-    if @columns[..index].any(other => other.heading.overlaps(sign.span)) {
-      held.push(sign.span.start)
+    value = run.value(line) else continue
+    position = line.sign_of(run.first)?.span.start else continue
+
+    // A long value may have pushed a sign out from under its heading, as far as it did the amount.
+    unpushed = position - max(@columns[index].shift_of(value), 0)
+    if is_under(position, @columns[..index])
+        or (@usual.has(unpushed) and is_under(unpushed, @columns[..index])) {
+      held.push(position)
     }
   }
 

@@ -319,6 +319,21 @@ The seeds of the printed tables that are read wrongly. See shortfalls.tests.
 [sentences, gutter 3: not read exactly]
 340 1241 1674
 
+[signed ledger, gutter 1: a long row changes the others]
+564 854 1092 2177 2345 2542
+
+[signed ledger, gutter 1: a long row is misread with no flag]
+1 93 729 1098 1146 1177 1213 1984 2011 2602
+
+[signed ledger, gutter 1: misread or flagged]
+94 840 1568
+
+[signed ledger, gutter 2: a long row changes the others]
+564 597 715 1092 2002
+
+[signed ledger, gutter 2: a long row is misread with no flag]
+248
+
 [sparse, gutter 1: a long row is misread with no flag]
 132 180 253 285 359 533 655 679 738 755 812 873 916 916 1188 1216 1240 1244 1265 1292 1314 1337 1348
 1380 1419 1463 1545 1629 1688 1694 1707 1721 1844 1854 1930 1955 1957 1959 2111 2128 2167 2229 2229

@@ -5,6 +5,7 @@ import json
 import random { Rng }
 import spacetable { Layout, Options, Row, Table, parse }
 import ./helpers { names_of, texts }
+import ./shortfalls { Shortfall, expect_as_listed }
 
 type Placement = left | right | centered
 
@@ -91,6 +92,11 @@ fn Field.fitting(self, edit rng: Rng, is_first: Bool) -> Text {
   (if is_signed { style.sign } else { " " }) + amount.pad_start(@width - 1)
 }
 
+fn Field.too_long(self, edit rng: Rng) -> Text {
+  style = @style else return words(edit rng, @width + rng.between(1, 12))
+  "{style.sign} {letters(edit rng, "1234", @width - 2)}{style.amount(1, "00", is_negative: false)}"
+}
+
 type Ledger { fields: List<Field>, gutter: Int, rows: List<List<Text>> = [] }
 
 // The first row has a value in every column. In the others, any cell but the first may be empty.
@@ -103,6 +109,14 @@ fn Ledger.fitting_row(self, edit rng: Rng, is_first: Bool = false) -> List<Text>
       @fields[index].fitting(edit rng, is_first)
     }
   })
+}
+
+// The last column has no end, so it's one of the others that overflows.
+fn Ledger.long_row(self, edit rng: Rng) -> List<Text> {
+  var row = @fitting_row(edit rng)
+  index = rng.below(@fields.size - 1)
+  row[index] = @fields[index].too_long(edit rng)
+  row
 }
 
 fn random_ledger(edit rng: Rng, gutter: Int) -> Ledger {
@@ -193,4 +207,47 @@ test "a layout that has never seen a sign reads the same rows with their signs" 
 
 fn without_sign(text: Str) -> Text {
   text.replace("$", " ").replace("€", " ").replace("£", " ").replace("¥", " ")
+}
+
+// Whether some column's signs are all one space after another word, and so may be part of that.
+fn Ledger.has_ambiguous_signs(self) -> Bool {
+  @gutter == 1 and any index, field in @fields {
+    index > 0
+      and field.style is some(style)
+      and @rows.all(
+        row => not row[index].starts_with(style.sign) or not row[index - 1].ends_with(" ")
+      )
+  }
+}
+
+test "only the listed ledgers are misread or flagged, before and after a long row is added" {
+  set_time_limit(120s)
+  gutter = each(1, 2)
+  title = "signed ledger, gutter {gutter}"
+  var plain = Shortfall { name: "{title}: misread or flagged" }
+  var by_long = Shortfall { name: "{title}: a long row changes the others" }
+  var misread = Shortfall { name: "{title}: a long row is misread with no flag" }
+  for seed in 0..ledger_count {
+    var rng = random.new(seed)
+    ledger = random_ledger(edit rng, gutter)
+    if ledger.has_ambiguous_signs() { continue }
+    if not ledger.is_kept_by(ledger.read(is_named: false)) {
+      plain.seeds.push(seed)
+      continue
+    }
+
+    long = ledger.long_row(edit rng)
+    table = Ledger { ..ledger, rows: ledger.rows + [long] }.read(is_named: false)
+    if not ledger.is_kept_by(table) {
+      by_long.seeds.push(seed)
+    } else if is_misread(table.rows[ledger.rows.size], long) {
+      misread.seeds.push(seed)
+    }
+  }
+
+  expect_as_listed([plain, by_long, misread])
+}
+
+fn is_misread(row: Row, printed: [Text]) -> Bool {
+  row.fit != :uncertain and not has_cells(row, printed)
 }

@@ -2,7 +2,7 @@
 
 import json
 import spacetable { Layout, Options, Span, parse }
-import ./helpers { show }
+import ./helpers { names_of, show }
 
 const paid = """
   ITEM               PAID
@@ -265,4 +265,44 @@ test "a sign under a heading's last word doesn't split it either, and stays ther
     Cog  €      120.00
     """
   expect show(parse(text)) == "ITEM CUR|AMOUNT\nNut  $|4.50 (uncertain)\nCog  €|120.00 (uncertain)"
+}
+
+// Shows what becomes of a long row, in its table and by that table's saved layout.
+fn long_row(text: Str, line: Str) -> Text {
+  alone = show(saved_layout(text).parse_rows(line)).cut('\n').1 else ""
+  expect show(parse("{text}\n{line}")) == "{show(parse(text))}\n{alone}"
+  alone
+}
+
+test "a sign is pushed along with its amount" {
+  expect long_row(paid, "Long hex bolts    $         4.50")
+    == "Long hex bolts|$         4.50 (overflowed)"
+}
+
+test "a sign that's pushed along one space after a long value may be part of it, and is flagged" {
+  expect long_row(paid, "Long hex bolts $         4.50") == "Long hex bolts $|4.50 (uncertain)"
+}
+
+test "a sign that's pushed out from under its own heading stays in that column" {
+  expect long_row(currencies, "Hex bolts    €          4.50") == "Hex bolts|€|4.50 (overflowed)"
+}
+
+test "an amount that's too long keeps its sign" {
+  text = """
+    ITEM    PAID        BIN
+    Nuts    $    90.99  A1
+    Cable   $ 7,210.25  A22
+    """
+  expect long_row(text, "Works   $ 12,345,678.90  A3") == "Works|$ 12,345,678.90|A3 (overflowed)"
+}
+
+test "a long name that reaches under a heading's first word doesn't split the heading" {
+  text = """
+    ITEM    UNIT PRICE
+    Nuts    $     9.99
+    Cable   $    21.25
+    Pumps   $     8.08
+    Machine oil
+    """
+  expect names_of(parse(text)) == ["ITEM", "UNIT PRICE"]
 }
