@@ -16,6 +16,26 @@ pub proof fn every_visible_byte_is_in_a_cell(line: Line, columns: [Column], at: 
   claim if read_line(line, columns) returns reading {
     any run in reading.runs { has_byte(run, line, at) }
   }
+
+  prove any index, word in line.words { line.head_of(index).first_byte <= at < word.end_byte }
+  prove every j in 0..line.words.size {
+    every i in 0..=j { line.head_of(i).first_byte <= line.head_of(j).first_byte }
+  }
+}
+
+pub proof fn a_joined_sign_is_in_its_amounts_cell(
+  line: Line,
+  columns: [Column],
+  column: Int,
+  word: Int,
+) {
+  require 0 <= column < columns.size
+  claim if read_line(line, columns) returns reading {
+    run = reading.runs[column]
+    if run.first <= word < run.end and line.sign_of(word) is some(sign) {
+      has_byte(run, line, sign.first_byte) and has_byte(run, line, line.words[word].first_byte)
+    }
+  }
 }
 
 pub proof fn no_byte_is_in_two_cells(line: Line, columns: [Column], at: Int, a: Int, b: Int) {

@@ -214,6 +214,14 @@ fn may_strand_sign(line: Line, runs: [Run], columns: [Column]) -> Bool {
   }
 }
 
+// Whether a tab comes before a word, or a run of spaces that isn't let off.
+fn is_set_apart(line: Line, word: Int, column: Column, is_free_text: Bool, push: Int) -> Bool {
+  claim result or not line.is_far_before(word, is_free_text)
+
+  line.has_tab_before(word)
+    or not (is_free_text or column.may_run_on(line, word, push) or line.ends_price(word))
+}
+
 // Whether some cell may be two values, since it has a tab between two words, or a run of spaces
 // that isn't padding. The last cell may be free text, unless it follows an empty one. If the line
 // `is_pushed`, its padding may be anywhere to the right of its place.
@@ -224,15 +232,13 @@ pub fn may_merge_values(line: Line, runs: [Run], columns: [Column], is_pushed: B
     keeps_far_words_apart(line, runs)
   }
 
-  line.has_tab_after_sign() or any index, run in runs {
+  if line.has_tab_after_sign() { return true }
+  any index, run in runs {
     is_free_text = index == runs.size - 1 and (index == 0 or runs[index - 1].size() > 0)
     any word in run.first + 1..run.end {
       push = if is_pushed { line.words[word].span.start } else { 0 }
       not line.is_tight_before(word)
-        and (line.has_tab_before(word)
-          or not (is_free_text
-            or columns[index].may_run_on(line, word, push)
-            or line.ends_price(word)))
+        and is_set_apart(line, word, columns[index], is_free_text, push)
     }
   }
 }
@@ -352,7 +358,7 @@ pub spec fn is_safe(line: Line, runs: [Run], columns: [Column]) -> Bool {
 // Whether no cell has two words that are far apart. The last may be free text, unless it follows an
 // empty cell.
 pub spec fn keeps_far_words_apart(line: Line, runs: [Run]) -> Bool {
-  every column, run in runs {
+  line.has_only_spaces_after_signs() and every column, run in runs {
     is_free_text =
       column == runs.size - 1 and (column == 0 or runs[column - 1].first != runs[column - 1].end)
     every word in 1..line.words.size {

@@ -35,7 +35,10 @@ pub type Line {
   pub readonly signs: List<Word?> = [],
   pub readonly follows_form_feed: Bool,
 }
-  claim are_in_order(@words) and are_whole(@words, @text) and cover(@words, @text, @text.size)
+  claim are_in_order(@words)
+    and are_whole(@words, @text)
+    and are_signs_of(@signs, @words, @text)
+    and cover(@words, @signs, @text, @text.size)
 
 // A no-break space isn't a blank, since it's there to hold a value such as "1 000" together.
 fn is_blank(byte: u8) -> Bool { byte == ' ' or byte == '\t' }
@@ -43,7 +46,7 @@ fn is_blank(byte: u8) -> Bool { byte == ' ' or byte == '\t' }
 // `text` is one line. It's at `offset` in the whole text.
 fn find_words(text: Str, whole: Str, offset: Int) -> List<Word> {
   proved require is_line_at(whole, text, offset)
-  claim are_in_order(result) and are_whole(result, text) and cover(result, text, text.size)
+  claim are_in_order(result) and are_whole(result, text) and cover(result, [], text, text.size)
   claim are_placed(result, whole, offset)
 
   var words = List<Word>(), at = 0, position = 0
@@ -53,7 +56,7 @@ fn find_words(text: Str, whole: Str, offset: Int) -> List<Word> {
     invariant position == position_at(whole, offset + at) and are_placed(words, whole, offset)
 
     // This one could be inferred, but it shows how the claim is built up.
-    invariant are_in_order(words) and are_whole(words, text) and cover(words, text, at)
+    invariant are_in_order(words) and are_whole(words, text) and cover(words, [], text, at)
 
     if is_blank(text[at]) {
       position += if text[at] == '\t' { tab_width - position % tab_width } else { 1 }
@@ -108,6 +111,11 @@ pub fn split_lines(text: Str) -> List<Line> {
 }
 
 pub fn borrow_all(lines: [Line]) -> List<read Line> {
+  claim result.size == lines.size and every index, line in lines { result[index] == line }
+  claim every at: Int {
+    lines_with(result, at) == lines.count(line => line.has_byte(at))
+  }
+
   var all = List<read Line>()
   for line in lines { all.push(line) }
   all
@@ -161,6 +169,8 @@ pub fn Line.has_tab_before(self, index: Int) -> Bool {
 }
 
 pub fn Line.has_tab_after_sign(self) -> Bool {
+  claim result == not @has_only_spaces_after_signs()
+
   any index, entry in @signs {
     entry is some(sign) and any at in sign.end_byte..@words[index].first_byte { @text[at] == '\t' }
   }
@@ -187,9 +197,19 @@ pub fn Line.is_clear_sign(self, index: Int) -> Bool {
 // Returns this line with some of its leading signs joined. `joins` is given the index of each.
 pub fn Line.with_signs(self, joins: fn(Int) -> Bool) -> Line {
   from self
+  claim result.is_like(self)
 
   var words = List<Word>(), signs = List<Word?>(), at = 0
   while at < @words.size {
+    invariant 0 <= at <= @words.size and signs.size == words.size
+    invariant are_in_order(words) and are_whole(words, @text) and are_signs_of(signs, words, @text)
+    invariant if at == 0 { words.is_empty() } else { words.last() == @words[at - 1] }
+    invariant cover(words, signs, @text, if at == 0 { 0 } else { @words[at - 1].end_byte })
+    invariant every word in words { @words.has(word) }
+    invariant every entry in signs {
+      entry is not some(sign) or @words.has(sign) or @signs.has(entry)
+    }
+
     is_joined = @is_leading_sign(at) and joins(at)
     signs.push(if is_joined { @words[at] } else { @sign_of(at) })
     if is_joined { at += 1 }
@@ -230,34 +250,72 @@ pub spec fn are_in_order(words: [Word]) -> Bool {
   }
 }
 
+spec fn is_whole(word: Word, text: Str) -> Bool {
+  0 <= word.first_byte < word.end_byte <= text.size
+    and is_gap(text, word.first_byte - 1)
+    and is_gap(text, word.end_byte)
+    and every at in word.first_byte..word.end_byte { not is_gap(text, at) }
+}
+
 pub spec fn are_whole(words: [Word], text: Str) -> Bool {
-  every word in words {
-    0 <= word.first_byte < word.end_byte <= text.size
-      and is_gap(text, word.first_byte - 1)
-      and is_gap(text, word.end_byte)
-      and every at in word.first_byte..word.end_byte { not is_gap(text, at) }
+  every word in words { is_whole(word, text) }
+}
+
+// Whether each sign is a lone currency sign that comes just before its word, which is an amount or
+// a dash.
+pub spec fn are_signs_of(signs: [Word?], words: [Word], text: Str) -> Bool {
+  signs.size <= words.size and every index, entry in signs {
+    if entry is some(sign) {
+      word = words[index]
+      is_whole(sign, text)
+        and sign.end_byte <= word.first_byte
+        and sign.span.start <= word.span.start
+        and (every at in sign.end_byte..word.first_byte { is_gap(text, at) })
+        and (every earlier in 0..index { words[earlier].end_byte <= sign.first_byte })
+        and is_price(sign, word, text)
+    }
   }
 }
 
-// Whether every visible byte before `end` is in some word.
-pub spec fn cover(words: [Word], text: Str, end: Int) -> Bool {
+spec fn is_price(sign: Word, amount: Word, text: Str) -> Bool {
+  text.slice(sign.first_byte, sign.end_byte) is some(first)
+    and text.slice(amount.first_byte, amount.end_byte) is some(second)
+    and is_currency_sign(first)
+    and (second == "-" or tail_width(second) is not none)
+}
+
+// Whether every visible byte before `end` is in some word, or in its sign.
+pub spec fn cover(words: [Word], signs: [Word?], text: Str, end: Int) -> Bool {
   every at in 0..end {
-    is_gap(text, at) or any word in words { word.first_byte <= at < word.end_byte }
+    is_gap(text, at) or any index, word in words {
+      (if signs.get(index) is some(some(sign)) { sign } else { word }).first_byte
+        <= at
+        < word.end_byte
+    }
   }
 }
 
 // Whether the words of the line at `offset` are where a terminal would show them.
 pub spec fn are_placed(words: [Word], text: Str, offset: Int) -> Bool {
-  every word in words {
-    word.span.start == position_at(text, offset + word.first_byte)
-      and word.span.end == position_at(text, offset + word.end_byte)
-      and is_visible(text, offset + word.first_byte)
-      and is_visible(text, offset + word.end_byte - 1)
-  }
+  every word in words { is_placed(word, text, offset) }
+}
+
+spec fn is_placed(word: Word, text: Str, offset: Int) -> Bool {
+  word.span.start == position_at(text, offset + word.first_byte)
+    and word.span.end == position_at(text, offset + word.end_byte)
+    and is_visible(text, offset + word.first_byte)
+    and is_visible(text, offset + word.end_byte - 1)
 }
 
 pub spec fn Line.is_clear_of(self, span: Span) -> Bool {
   every word in @words { not word.span.overlaps(span) }
+}
+
+pub spec fn Line.has_only_spaces_after_signs(self) -> Bool {
+  every index, entry in @signs {
+    entry is not some(sign)
+      or every at in sign.end_byte..@words[index].first_byte { @text[at] == ' ' }
+  }
 }
 
 // Whether a tab comes between a word and the one before it, or more spaces than any padding has.
@@ -268,7 +326,7 @@ pub spec fn Line.is_far_before(self, index: Int, is_free_text: Bool) -> Bool {
   has_sign = is_currency_sign(@text_of(before)) or is_currency_sign(@text_of(word))
   is_one_space = word.span.start == before.span.end + 1 and @text[word.first_byte - 1] == ' '
   (not is_one_space and any at in before.end_byte..word.first_byte { @text[at] == '\t' })
-    or (word.span.start - before.span.end > 3 and not has_sign and not is_free_text)
+    or (@head_of(index).span.start - before.span.end > 3 and not has_sign and not is_free_text)
 }
 
 // `at` counts from the start of the whole text.
@@ -279,6 +337,14 @@ pub spec fn Line.is_in(self, text: Str) -> Bool {
   is_line_at(text, @text, @offset)
     and (every at in @offset..=@offset + @text.size { line_number_at(text, at) == @number })
     and are_placed(@words, text, @offset)
+    and every entry in @signs { entry is not some(sign) or is_placed(sign, text, @offset) }
+}
+
+// Whether this is the same line as another, but for which of its signs are joined.
+pub spec fn Line.is_like(self, other: Line) -> Bool {
+  @offset == other.offset and @text.size == other.text.size and every text: Str {
+    if other.is_in(text) { @is_in(text) }
+  }
 }
 
 pub spec fn lines_with(lines: [read Line], at: Int) -> Int {

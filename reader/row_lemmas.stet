@@ -4,7 +4,7 @@ part of rows
 
 spec fn Piece.is_of(self, line: Line, run: Run) -> Bool {
   0 <= run.first < run.end <= line.words.size
-    and @first_byte == line.offset + line.words[run.first].first_byte
+    and @first_byte == line.offset + line.head_of(run.first).first_byte
     and @end_byte == line.offset + line.words[run.end - 1].end_byte
 }
 

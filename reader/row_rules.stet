@@ -42,14 +42,15 @@ pub spec fn uses_in(rows: [Row], at: Int) -> Int { rows.sum(row => row.uses(at))
 
 // Whether a piece on this line, in the cell of this column, bears out its row's fit.
 spec fn Piece.bears_out(self, row: Row, line: Line, columns: [Column], column: Int) -> Bool {
-  (every word in line.words {
-    if @first_byte <= line.offset + word.first_byte < @end_byte {
-      (row.fit != :aligned or belongs_in(line, word, columns, column))
-        and (not is_laid_out(line, columns) or stands_in(line, word, columns, column))
-    }
-  })
+  line.has_only_spaces_after_signs()
+    and (every word in line.words {
+      if @first_byte <= line.offset + word.first_byte < @end_byte {
+        (row.fit != :aligned or belongs_in(line, word, columns, column))
+          and (not is_laid_out(line, columns) or stands_in(line, word, columns, column))
+      }
+    })
     and (every index in 1..line.words.size {
-      if @first_byte < line.offset + line.words[index].first_byte < @end_byte {
+      if @first_byte < line.offset + line.head_of(index).first_byte < @end_byte {
         not line.is_far_before(index, is_free_text: column == columns.size - 1)
       }
     })

@@ -2,7 +2,7 @@
 
 import ./cells { read_line }
 import ./columns { Column }
-import ./lines { Line }
+import ./lines { Line, lines_with }
 
 // `usual` has the positions where some row has a leading sign that can't be part of the word
 // before.
@@ -49,6 +49,7 @@ fn Signs.held_back(self, line: Line) -> List<Int> {
 // Returns a line with each sign joined that goes with its amount.
 pub fn Signs.join(self, line: Line) -> Line {
   from line
+  claim result.is_like(line)
 
   free = line.with_signs(at => line.is_clear_sign(at) or @usual.has(line.words[at].span.start))
   held = @held_back(free)
@@ -60,6 +61,15 @@ pub fn Signs.join(self, line: Line) -> Line {
 // Returns none if no line has a leading sign, which saves copying them.
 pub fn Signs.join_all(self, lines: [read Line]) -> List<Line>? {
   from lines
+  claim if result is some(joined) {
+    joined.size == lines.size and every index, line in lines { joined[index].is_like(line) }
+  }
+
+  claim if result is some(joined) {
+    every at: Int {
+      joined.count(line => line.has_byte(at)) == lines_with(lines, at)
+    }
+  }
 
   has_signs = lines.any(line => any at in 0..line.words.size { line.is_leading_sign(at) })
   if has_signs { lines.map(line => @join(line)) } else { none }
