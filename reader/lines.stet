@@ -189,6 +189,12 @@ pub fn Line.is_leading_sign(self, index: Int) -> Bool {
     and (@point_of(next) is not none or @text_of(next) == "-")
 }
 
+// Most lines have no currency sign at all, which their bytes show sooner than their words do.
+pub fn Line.has_leading_sign(self) -> Bool {
+  (@text.has('$') or not @text.is_ascii())
+    and any index in 0..@words.size { @is_leading_sign(index) }
+}
+
 // Whether a word is a leading sign that isn't one space after another word.
 pub fn Line.is_clear_sign(self, index: Int) -> Bool {
   @is_leading_sign(index) and not @is_tight_before(index)

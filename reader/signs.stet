@@ -14,6 +14,7 @@ pub fn Signs.new(rows: [read Line], columns: [Column]) -> Signs {
 
   var usual = Set.of(columns.flat_map(column => column.signs))
   for line in rows {
+    if not line.has_leading_sign() { continue }
     for index, word in line.words {
       if line.is_clear_sign(index) { _ = usual.add(word.span.start) }
     }
@@ -71,6 +72,5 @@ pub fn Signs.join_all(self, lines: [read Line]) -> List<Line>? {
     }
   }
 
-  has_signs = lines.any(line => any at in 0..line.words.size { line.is_leading_sign(at) })
-  if has_signs { lines.map(line => @join(line)) } else { none }
+  if lines.any(line => line.has_leading_sign()) { lines.map(line => @join(line)) } else { none }
 }
