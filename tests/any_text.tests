@@ -24,6 +24,9 @@ table Token | text: Str {
   footer    | "\t\t Page 3"
   slash     | "/"
   page_name | "page1 2"
+  sign      | "$"
+  padded    | " €   "
+  nil       | "-"
   space     | " "
   gap       | "   "
   tab       | "\t"
@@ -166,6 +169,38 @@ test "the same holds for short lines, many of which are skipped" {
   }
 
   expect rows > 50_000 and SkipReason.all.all(reason => (skips.get(reason) else 0) > 200)
+}
+
+// Signs at every position, so that many are under a heading or in another column's extent.
+fn signed_line(edit rng: Rng) -> Printed {
+  values = [Token.sign, :sign, :number, :bracketed, :nil, :word, :long]
+  gaps = [Token.space, :space, :gap, :gap, :gap, :tab]
+  pairs = List.filled_by(rng.between(1, 7), _ => {
+    [values[rng.below(values.size)], gaps[rng.below(gaps.size)]] + List<Token>()
+  })
+
+  :fresh(pairs.flat_map(pair => copy pair))
+}
+
+test "the same holds for lines that are full of signs" {
+  set_time_limit(120s)
+  var prices = 0
+  for seed in 0..5000 {
+    var rng = random.new(seed)
+    sample = Sample {
+      first: List.filled_by(rng.between(2, 8), _ => signed_line(edit rng)),
+      later: List.filled_by(rng.between(1, 4), _ => signed_line(edit rng)),
+      heading_line: 1,
+      is_stacked: rng.chance(0.2),
+      joins_by_name: false,
+    }
+
+    for table in sample.check() {
+      prices += table.rows.sum(row => row.cells.count(cell => cell.text.starts_with("$   ")))
+    }
+  }
+
+  expect prices > 5000
 }
 
 test "no text or option makes the reader panic" (text: Text, options: Options) {

@@ -27,6 +27,13 @@ fn words_in(line: Str) -> List<Word> {
   List.filled_by(texts.size, at => Word { text: texts[at], span: spans[at] })
 }
 
+// Whether some words start with a lone sign, and then a dash or a word with a digit.
+fn is_price(words: [Word]) -> Bool {
+  words.size > 1
+    and words[0].text is "$" | "€"
+    and (words[1].text == "-" or words[1].text.bytes.any(byte => byte.is_digit()))
+}
+
 fn is_on_edge(value: [Word], column: Column) -> Bool {
   (column.alignment == :left and value[0].span.start == column.edge)
     or (column.alignment == :right and value[value.size - 1].span.end == column.edge)
@@ -46,9 +53,10 @@ fn is_plain_value(value: [Word], column: Column) -> Bool {
 }
 
 // Whether every word is inside a column's extent, and each column's words make a value like its
-// own.
+// own. A sign may go with a later amount, whichever extent it's in.
 pub fn is_plainly_full_row(line: Str, columns: [Column]) -> Bool {
   words = words_in(line)
+  if any at in 1..words.size { is_price(words[at - 1..=at]) } { return false }
   values = columns.map(column => words.filter(word => {
     column.extent.start <= word.span.start and word.span.end <= column.extent.end
   }))
@@ -58,6 +66,11 @@ pub fn is_plainly_full_row(line: Str, columns: [Column]) -> Bool {
 }
 
 fn could_be_value(value: [Word], column: Column) -> Bool {
+  if is_price(value) {
+    is_placed = value.size == 2 and (value[1].text == "-" or is_on_edge(value, column))
+    if is_placed or could_be_value(value[1..], column) { return true }
+  }
+
   span = value[0].span
   has_number = value.size == 1 and value[0].text.bytes.any(byte => byte.is_digit())
   is_at_point = has_number and column.point is some(point) and span.start <= point <= span.end
