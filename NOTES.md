@@ -1,7 +1,7 @@
 # Notes
 
 ## Open questions about the spec
-None.
+- If every sign under the `UNIT` of `UNIT PRICE` is one space after another word, the two exceptions for signs disagree. One says that the heading isn't split, and the other that such signs are read like any other word, which splits it. The reader follows the second, since not splitting would put the signs with their amounts when no row shows that they belong there.
 
 ## Rules that must always hold
 1. An empty cell never shifts later values into the wrong column.
@@ -15,6 +15,9 @@ None.
 9. A row with two values run together across a tab or a wide gap is never passed as sound, apart from the exceptions in README.md.
 10. Padded dates, lined-up amounts and indented commands that fit are `:aligned`.
 11. Below the first headings, no line that looks like a full row is lost as a title or a page number.
+12. A currency sign stays with its amount, apart from the exceptions in README.md.
+13. A ledger in which everything fits has no row flagged because of signs that stay with their amounts.
+14. The rules for lone currency signs have no effect on a table that has none.
 
 ## Other rules
 ### Text
@@ -38,8 +41,16 @@ None.
 - A column has a point if most of its values are amounts that share it, and no more of them share an edge or a center. The heading votes too. It has none if some values have several words, as `12.50 CR` does, and its amounts all end alike.
 - A value on its column's edge is in line even if it's off the point, as a plain 0 under 4.50 may be.
 - An amount that starts at the very left of its column, and has its point past the column's, overflows even if it's inside the extent. In a table that's being inferred, one that pushes nothing may pass for the widest value instead.
-- A lone currency sign belongs to the amount after it, or else to the one before.
 - A word that isn't an amount, in a column where only amounts line up, casts doubt on its row if it's one space after a column of text.
+
+### Currency signs
+- A sign that goes with the amount after it makes one number with it, so their column can be one of `numbers`, and have a point. The extent takes in the sign, unless the column before has text there.
+- A sign's dash for nil counts as a number, and is in line anywhere in its column.
+- A heading includes its own stroke of the underline, so a sign under that stays in its column.
+- A sign that an overflow has pushed out from under its heading stays in that column, if its amount has moved just as far and another row shows where it was.
+- The other row that decides a sign one space after a word has to be in the same run of pages with the headings in one place, or in the table that the layout came from. A possible title doesn't count.
+- In a row that overflows, a sign that's left at the end of one cell makes the row `:uncertain`, if the amount after it is in a column that has had signs no further right.
+- Spaces before a sign that ends a value, as in `4.50  €`, don't flag the row unless an amount follows.
 
 ### Overflow
 - A reading is plausible if each value is between its usual place and as far right as earlier values could have pushed it, has no run of spaces inside but padding, and is a number if its column has only numbers.

@@ -19,8 +19,7 @@ pub data Column {
   content: Content,
   point: Int? = none,      // Where its amounts have their decimal point, or would, if they agree.
   slots: List<Span> = [],  // Where most values have a number after a word, as "Jan 15" has " 15".
-  // Where values start with a lone currency sign that has an amount after it.
-  signs: List<Int> = [],
+  signs: List<Int> = [],   // Where its values start with a lone currency sign.
 }
 
 // Some words of a line that are taken as one value. It has a point only if it's one amount. A
