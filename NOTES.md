@@ -1,7 +1,7 @@
 # Notes
 
 ## Open questions about the spec
-- If every sign under the `UNIT` of `UNIT PRICE` is one space after another word, the two exceptions for signs disagree. One says that the heading isn't split, and the other that such signs are read like any other word, which splits it. The reader follows the second, since not splitting would put the signs with their amounts when no row shows that they belong there.
+- Which is a total's own group, when one was first seen as `(continued)`? The reader takes it to be the group whose opening line the total reaches back to, even if that's at an outer level. A continued group further in doesn't count. So a grand total on a last page that's read by itself differs, though its rows plainly began earlier.
 
 ## Rules that must always hold
 1. An empty cell never shifts later values into the wrong column.
@@ -18,6 +18,10 @@
 12. A currency sign stays with its amount, apart from the exceptions in README.md.
 13. A ledger in which everything fits has no row flagged because of signs that stay with their amounts.
 14. The rules for lone currency signs have no effect on a table that has none.
+15. A labelled line is never a row or part of one, has no say in the columns, and doesn't vanish.
+16. A figure agrees only if it's exactly the sum of the rows that it covers, none of them uncertain.
+17. Every row is in the groups that are open at its first line, and no two totals of one level cover it.
+18. With labels, time stays in proportion to the text.
 
 ## Other rules
 ### Text
@@ -51,6 +55,7 @@
 - The other row that decides a sign one space after a word has to be in the same run of pages with the headings in one place, or in the table that the layout came from. A possible title doesn't count.
 - In a row that overflows, a sign that's left at the end of one cell makes the row `:uncertain`, if the amount after it is in a column that has had signs no further right.
 - Spaces before a sign that ends a value, as in `4.50  €`, don't flag the row unless an amount follows.
+- If every sign under the `UNIT` of `UNIT PRICE` is one space after another word, they're read like any other word, which splits the heading.
 
 ### Overflow
 - A reading is plausible if each value is between its usual place and as far right as earlier values could have pushed it, has no run of spaces inside but padding, and is a number if its column has only numbers.
@@ -79,4 +84,20 @@
 - A value there is lined up if it's on its column's edge, point or center, however wide it is. In a ragged column it may be anywhere, and in one with no other values it has to touch the heading.
 - Nothing is joined to a row that may be a title, or across it. Where a line would have been, both it and the row that it would have joined are `:uncertain`.
 - A rule is a line of only `- = _ +` or drawn lines, with a stroke of three or more, or of two under the headings. So `---` in every cell is a rule.
-- Totals and other footers are rows.
+- Totals and other footers are rows, unless they're labelled.
+
+### Labels and groups
+- Labels are compared word by word, with their case. So two that differ only in spacing are repeats. They're checked before the text is, and when a layout is loaded.
+- Labels have no say in where `parse` takes its first headings from. A later printing of stacked headings may have labelled lines between its own, unless one is worded just like a line of the headings.
+- A rule is labelled if it starts with a label, even under the headings.
+- A row after a total or a new group can't be the end of a wrapped cell, so it isn't flagged as one, even across a page break.
+- `(continued)` may be in any mix of cases, and needn't have a space before it.
+- A group's value keeps its inner spacing, and its position is where it was first seen. An empty value is placed at the end of its label.
+
+### Totals
+- A total's figures go by the extents of the columns under the headings above it, or by the layout's if there are none above it. The outer columns don't reach to the ends of the line for this.
+- A figure has at most one lone currency sign. One before it is its own, unless that's under another column's heading and more than a space away. One after it is its own if that's one space away or in its column.
+- A sign that two figures could own goes to the later, unless it's one space after the earlier and no row's value starts with a sign there.
+- Several marks of a negative amount, as in `(-5)`, don't cancel. An amount can't be added if it has two currency signs, two leading `+` or `-`, an unclosed bracket, or over 18 digits on either side of its point. Nor can a column whose running sum passes 20 digits.
+- A sum is written with a leading `-` if it's negative, no commas or currency sign, and as many decimals as any of its cells.
+- For `parse_rows`, a total that reaches back to the start of the text is unchecked even if the text starts with headings.
