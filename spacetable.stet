@@ -7,6 +7,7 @@ import ./reader/cells
 import ./reader/columns { are_in_order }
 import ./reader/fitting { Draft, infer_with_signs }
 import ./reader/headings { Heading, stacks_of }
+import ./reader/labels as labelling { Labels }
 import ./reader/lines { Line, are_lines_of, borrow_all, split_lines }
 import ./reader/measuring { Label, measure }
 import ./reader/pages {
@@ -23,6 +24,8 @@ pub type Cell = rows.Cell
 pub type Column = columns.Column
 pub type Content = columns.Content
 pub type Fit = cells.Fit
+pub type LabelFault = labelling.LabelFault
+pub type Level = labelling.Level
 pub type Piece = rows.Piece
 pub type Row = rows.Row
 pub type SkipReason = pages.SkipReason
@@ -39,19 +42,30 @@ pub type Height = Int where it >= 1
 pub type Headings = one_line | stacked(Height) | named(List<Text>)
 
 // The headings are looked for from the line numbered `heading_line` on, passing over blank lines
-// and rules. Whatever comes before them is a title.
+// and rules. Whatever comes before them is a title. A report's `levels` go from the outermost in,
+// and `notes` has the labels of other lines that aren't rows.
 pub data Options {
   heading_line: Int = 1,
   headings: Headings = :one_line,
   wrapping: Wrapping = :infer,
+  levels: List<Level> = [],
+  notes: List<Text> = [],
 }
+
+fn Options.labels(self) -> Labels { Labels { levels: @levels, notes: @notes } }
 
 // What was learned about a table, for reading later output of the same kind. It can be kept as
 // JSON.
-pub type Layout { pub readonly columns: List<Column>, heading: Heading, wrapping: Wrapping }
+pub type Layout {
+  pub readonly columns: List<Column>,
+  heading: Heading,
+  wrapping: Wrapping,
+  labels: Labels = Labels {},
+}
   where are_in_order(columns)
     and heading.has_columns(columns.size)
     and wrapping.unknown_name(columns) is none
+    and labels.fault() is none
 
 pub Layout is Json
 pub Layout is Equal
@@ -59,7 +73,12 @@ pub Layout is Equal
 // If the columns move from page to page, `layout` is that of the pages with the most lines.
 pub data Table { layout: Layout, rows: List<Row>, skipped: List<SkippedLine> }
 
-pub type Problem = no_headings | escape_code(Int) | jumbled_headings(Int) | no_such_column(Text)
+pub type Problem =
+  | no_headings
+  | escape_code(Int)
+  | jumbled_headings(Int)
+  | no_such_column(Text)
+  | bad_label(LabelFault)
 
 Problem is Shown {
   fn text(self) -> Text {
@@ -68,6 +87,9 @@ Problem is Shown {
       :escape_code(line) => "line {line} has a terminal escape code, so turn off colors and links"
       :jumbled_headings(line) => "the headings at line {line} overlap each other"
       :no_such_column(name) => "the table has no column named {name}"
+      :bad_label(:blank) => "a label is blank"
+      :bad_label(:repeated(label)) => "the label {label} is given twice"
+      :bad_label(:missing(at)) => "levels[{at}] has neither an opening label nor a total label"
     }
   }
 }
@@ -76,6 +98,7 @@ Problem is Shown {
 pub fn parse(text: Str, options: Options = Options {}) -> Table fails Problem {
   claim if succeeds { result.accounts_for(text) and is_plain(text) }
 
+  if options.labels().fault() is some(fault) { fail :bad_label(fault) }
   all = plain_lines(text)
   worded = worded_lines(all)
   first = worded.find_where(at => all[at].number >= options.heading_line) else fail :no_headings
@@ -154,7 +177,12 @@ fn infer_layout(section: Section, options: Options) -> Layout fails Problem {
   })
 
   if options.wrapping.unknown_name(draft.columns) is some(name) { fail :no_such_column(name) }
-  Layout { columns: draft.columns, heading: draft.heading, wrapping: options.wrapping }
+  Layout {
+    columns: draft.columns,
+    heading: draft.heading,
+    wrapping: options.wrapping,
+    labels: options.labels(),
+  }
 }
 
 // Returns this layout with its columns where a section has them.

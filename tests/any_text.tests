@@ -204,5 +204,7 @@ test "the same holds for lines that are full of signs" {
 }
 
 test "no text or option makes the reader panic" (text: Text, options: Options) {
-  _ = parse(text, options) catch _ { return }
+  // Most generated labels are refused before the text is looked at.
+  _ = parse(text, Options { ..options, levels: [], notes: [] }) catch _ {}
+  _ = parse(text, options) catch _ {}
 }
