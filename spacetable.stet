@@ -11,7 +11,7 @@ import ./reader/labels as labelling { Labels }
 import ./reader/lines { Line, are_lines_of, borrow_all, split_lines }
 import ./reader/measuring { Label, measure }
 import ./reader/pages {
-  HeadingLines, Pages, Section, Skip, are_in, blocks_with, find_headings, is_skipped, list_skips,
+  HeadingLines, Pages, Section, Skip, Survey, are_in, blocks_with, is_skipped, list_skips,
   sections_with, skips_with, split_pages, worded_lines,
 }
 import ./reader/rows { read_rows, uses_in }
@@ -103,10 +103,10 @@ pub fn parse(text: Str, options: Options = Options {}) -> Table fails Problem {
   worded = worded_lines(all)
   first = worded.find_where(at => all[at].number >= options.heading_line) else fail :no_headings
   words = heading_words(all, worded[first..], options.headings) else fail :no_headings
-  starts = find_headings(all, worded[first..], words).map(at => first + at)
-  title_size = starts.first() else fail :no_headings
+  survey = Survey(all, worded, first, words, options.labels())
+  title_size = survey.starts.first() else fail :no_headings
 
-  found = split_pages(all, worded, starts, words.size, title_size)
+  found = split_pages(all, survey, words.size, title_size)
   longest = found.sections.max_by(section => section.body().size) else panic("there's a heading")
   infer_layout(longest, options).read_pages(text, found)
 }
@@ -117,10 +117,9 @@ pub fn Layout.parse(self, text: Str) -> Table fails Problem {
   claim if succeeds { result.accounts_for(text) and is_plain(text) }
 
   all = plain_lines(text)
-  worded = worded_lines(all)
-  starts = find_headings(all, worded, @heading.word_texts())
-  title_size = starts.first() else fail :no_headings
-  @read_pages(text, split_pages(all, worded, starts, @heading.lines.size, title_size))
+  survey = Survey(all, worded_lines(all), 0, @heading.word_texts(), @labels)
+  title_size = survey.starts.first() else fail :no_headings
+  @read_pages(text, split_pages(all, survey, @heading.lines.size, title_size))
 }
 
 // Reads later output that begins with rows and not with headings, such as the rest of a stream.
@@ -129,9 +128,8 @@ pub fn Layout.parse_rows(self, text: Str) -> Table fails Problem {
   claim if succeeds { result.accounts_for(text) and is_plain(text) }
 
   all = plain_lines(text)
-  worded = worded_lines(all)
-  starts = find_headings(all, worded, @heading.word_texts())
-  @read_pages(text, split_pages(all, worded, starts, @heading.lines.size, 0))
+  survey = Survey(all, worded_lines(all), 0, @heading.word_texts(), @labels)
+  @read_pages(text, split_pages(all, survey, @heading.lines.size, 0))
 }
 
 // An escape code, as for a color or a link, takes no room on a screen but does in the text, so it

@@ -1,5 +1,7 @@
 // The labels that start a report's group lines, totals and notes.
 
+import ./lines { Line }
+
 // One level of a report's groups. It needs at least one of its labels.
 pub data Level { opening: Text? = none, total: Text? = none }
 
@@ -11,6 +13,9 @@ pub type LabelFault = blank | repeated(Text) | missing(Int)
 
 // What a label says that its line is. Each number is a level's index.
 pub type Meaning = opening(Int) | total(Int) | note
+
+// The label that a line starts with, which takes `size` of its words.
+pub data Tag { meaning: Meaning, size: Int }
 
 type Entry { words: List<Text>, meaning: Meaning }
 
@@ -38,4 +43,16 @@ pub fn Labels.fault(self) -> LabelFault? {
   }
 
   none
+}
+
+// Returns the longest label that each line starts with, keyed by the line's index and in order.
+pub fn Labels.find_in(self, lines: [Line]) -> Map<Int, Tag> {
+  entries = @entries().sorted_by(entry => -entry.words.size)
+  var tags = Map<Int, Tag>()
+  for index, line in lines {
+    entry = entries.first_where(each => line.starts_with(each.words)) else continue
+    tags[index] = Tag { meaning: entry.meaning, size: entry.words.size }
+  }
+
+  tags
 }

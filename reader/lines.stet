@@ -243,6 +243,10 @@ pub fn Line.has_words(self, texts: [Text]) -> Bool {
   @words.size == texts.size and every index, word in @words { @text_of(word) == texts[index] }
 }
 
+pub fn Line.starts_with(self, texts: [Text]) -> Bool {
+  @words.size >= texts.size and every index, text in texts { @text_of(@words[index]) == text }
+}
+
 // Whether a place in a line is a space, a tab or outside the line.
 pub spec fn is_gap(text: Str, at: Int) -> Bool {
   at < 0 or at >= text.size or text[at] == ' ' or text[at] == '\t'

@@ -1,12 +1,13 @@
-// Separates a table's rows from what's printed around them: titles, headings, rules and page
-// numbers.
+// Separates a table's rows from what's printed around them: titles, headings, rules, page numbers
+// and labelled lines.
 
 import ./cells { looks_like_full_row, read_line }
+import ./labels { Labels, Meaning, Tag }
 import ./lines { Line, are_lines_of, lines_with }
 import ./signs { Signs }
 import ./source { is_line_at, is_visible, line_number_at }
 
-pub type SkipReason = title | heading | rule | page_number
+pub type SkipReason = title | heading | rule | page_number | group | total | note
 
 // A line that isn't blank, and isn't part of any row.
 pub data SkippedLine { line: Int, reason: SkipReason, text: Text }
@@ -16,6 +17,19 @@ pub data Skip { line: read Line, reason: SkipReason }
 // A suspect is placed like a title or a page number, but is under a heading. It takes the columns
 // to tell whether it's really a row.
 type Role = blank | body | suspect(SkipReason) | skipped(SkipReason)
+
+// Other lines are read as if the labelled ones were blank.
+fn Role.acts_as_blank(self) -> Bool { self is :blank | :skipped(:group | :total | :note) }
+
+table reason_for(meaning: Meaning) -> SkipReason {
+  :opening(_) => :group
+  :total(_)   => :total
+  :note       => :note
+}
+
+// `worded` has the indexes of the lines that aren't blank, rules or labelled, and `starts` says
+// where among those the heading is printed. `tags` has the labelled lines, keyed by their indexes.
+pub data Survey { worded: List<Int>, starts: List<Int>, tags: Map<Int, Tag> }
 
 // One printing of the heading.
 pub data HeadingLines { lines: List<read Line>, underline: read Line? }
@@ -47,7 +61,7 @@ pub fn worded_lines(lines: [Line]) -> List<Int> {
 }
 
 // Returns where each printing of the heading starts in `worded`, however its words are spaced.
-pub fn find_headings(lines: [Line], worded: [Int], heading: [List<Text>]) -> List<Int> {
+fn find_headings(lines: [Line], worded: [Int], heading: [List<Text>]) -> List<Int> {
   var found = List<Int>(), at = 0
   while at + heading.size <= worded.size {
     if every row in 0..heading.size { lines[worded[at + row]].has_words(heading[row]) } {
@@ -59,6 +73,29 @@ pub fn find_headings(lines: [Line], worded: [Int], heading: [List<Text>]) -> Lis
   }
 
   found
+}
+
+// Finds the labelled lines, and the headings from `worded[first]` on. A heading's lines are never
+// labelled, whatever they start with.
+pub fn Survey.new(
+  lines: [Line],
+  worded: [Int],
+  first: Int,
+  heading: [List<Text>],
+  labels: Labels,
+) -> Survey {
+  var tags = labels.find_in(lines)
+  candidates = worded[first..].filter(index => {
+    not tags.has(index) or heading.any(words => lines[index].has_words(words))
+  })
+
+  tops = find_headings(lines, candidates, heading)
+  in_headings = Set.of(tops.flat_map(top => copy candidates[top..top + heading.size]))
+  tags.retain((index, _) => not in_headings.has(index))
+
+  rest = worded.filter(index => not tags.has(index))
+  starts = tops.map(top => rest.partition_point(index => index < candidates[top]))
+  Survey { worded: rest, starts, tags }
 }
 
 // What's left of a line without its spacing and its digits, which differ from page to page.
@@ -160,7 +197,7 @@ fn names_a_page(line: Line) -> Bool {
 // A line such as "Page 2 of 9" is a page number if it stands apart from the rows.
 fn is_page_number(roles: [Role], lines: [Line], index: Int) -> Bool {
   roles[index] == :body
-    and (roles.get(index - 1) == :blank or lines[index].follows_form_feed)
+    and ((index > 0 and roles[index - 1].acts_as_blank()) or lines[index].follows_form_feed)
     and (roles.get(index + 1) != :body or lines[index + 1].follows_form_feed)
     and names_a_page(lines[index])
 }
@@ -177,7 +214,7 @@ fn mark_heading(edit roles: List<Role>, lines: [Line], indexes: [Int]) -> Headin
   }
 
   below = indexes[indexes.size - 1] + 1
-  if lines.get(below) is some(line) and is_drawn(line, 2) {
+  if lines.get(below) is some(line) and is_drawn(line, 2) and not roles[below].acts_as_blank() {
     roles[below] = :skipped(:rule)
     heading.underline = line
   }
@@ -268,21 +305,17 @@ fn gather_sections(
   sections
 }
 
-// `starts` says where in `worded` the heading is printed, and each printing takes `height` of those
-// lines. The first `title_size` of them are the title.
-pub fn split_pages(
-  lines: [Line],
-  worded: [Int],
-  starts: [Int],
-  height: Int,
-  title_size: Int,
-) -> Pages {
+// Each printing of the heading takes `height` of the survey's worded lines. The first `title_size`
+// of them are the title.
+pub fn split_pages(lines: [Line], survey: Survey, height: Int, title_size: Int) -> Pages {
   from lines
   claim every text: Str {
     if are_lines_of(lines, text) { result.account_for(text) }
   }
 
+  Survey { worded, starts, tags } = survey
   var roles = lines.map(first_role), headings = Map<Int, HeadingLines>()
+  for index, tag in tags { roles[index] = :skipped(reason_for(tag.meaning)) }
   for index in worded[..title_size] { roles[index] = :skipped(:title) }
   for start in starts {
     headings[worded[start]] = mark_heading(edit roles, lines, worded[start..start + height])

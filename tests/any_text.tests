@@ -168,7 +168,8 @@ test "the same holds for short lines, many of which are skipped" {
     }
   }
 
-  expect rows > 50_000 and SkipReason.all.all(reason => (skips.get(reason) else 0) > 200)
+  reasons = [SkipReason.title, :heading, :rule, :page_number]
+  expect rows > 50_000 and reasons.all(reason => (skips.get(reason) else 0) > 200)
 }
 
 // Signs at every position, so that many are under a heading or in another column's extent.

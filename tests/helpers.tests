@@ -15,3 +15,7 @@ pub fn show(table: Table) -> Text {
 
   lines.join("\n")
 }
+
+pub fn skipped(table: Table) -> Text {
+  table.skipped.map(each => "{each.line}:{each.reason.name}").join(" ")
+}

@@ -1,9 +1,5 @@
 import spacetable { Options, Table, Wrapping, parse }
-import ./helpers { show }
-
-fn skipped(table: Table) -> Text {
-  table.skipped.map(each => "{each.line}:{each.reason.name}").join(" ")
-}
+import ./helpers { show, skipped }
 
 const report = """
   ACME STOCK REPORT     PAGE 9
