@@ -6,6 +6,7 @@ import json { Json }
 import ./reader/cells
 import ./reader/columns { are_in_order }
 import ./reader/fitting { Draft, infer_with_signs }
+import ./reader/groups as grouped { Outline, open_at }
 import ./reader/headings { Heading, stacks_of }
 import ./reader/labels as labelling { Labels }
 import ./reader/lines { Line, are_lines_of, borrow_all, split_lines }
@@ -24,6 +25,7 @@ pub type Cell = rows.Cell
 pub type Column = columns.Column
 pub type Content = columns.Content
 pub type Fit = cells.Fit
+pub type Group = grouped.Group
 pub type LabelFault = labelling.LabelFault
 pub type Level = labelling.Level
 pub type Piece = rows.Piece
@@ -71,7 +73,20 @@ pub Layout is Json
 pub Layout is Equal
 
 // If the columns move from page to page, `layout` is that of the pages with the most lines.
-pub data Table { layout: Layout, rows: List<Row>, skipped: List<SkippedLine> }
+// `groups` has a list for each level, in the text's order.
+pub data Table {
+  layout: Layout,
+  rows: List<Row>,
+  skipped: List<SkippedLine>,
+  groups: List<List<Group>> = [],
+}
+
+// Returns the group that one of this table's rows is in at a level, if any. Levels count from 0.
+pub fn Table.group_of(self, row: Row, level: Int) -> read Group? {
+  from self
+
+  open_at(try @groups.get(level), row)
+}
 
 pub type Problem =
   | no_headings
@@ -108,7 +123,7 @@ pub fn parse(text: Str, options: Options = Options {}) -> Table fails Problem {
 
   found = split_pages(all, survey, words.size, title_size)
   longest = found.sections.max_by(section => section.body().size) else panic("there's a heading")
-  infer_layout(longest, options).read_pages(text, found)
+  infer_layout(longest, options).read_pages(text, found, survey.outline)
 }
 
 // Reads later output that has the same headings, which may come after a title. If they've moved, as
@@ -119,7 +134,7 @@ pub fn Layout.parse(self, text: Str) -> Table fails Problem {
   all = plain_lines(text)
   survey = Survey(all, worded_lines(all), 0, @heading.word_texts(), @labels)
   title_size = survey.starts.first() else fail :no_headings
-  @read_pages(text, split_pages(all, survey, @heading.lines.size, title_size))
+  @read_pages(text, split_pages(all, survey, @heading.lines.size, title_size), survey.outline)
 }
 
 // Reads later output that begins with rows and not with headings, such as the rest of a stream.
@@ -129,7 +144,7 @@ pub fn Layout.parse_rows(self, text: Str) -> Table fails Problem {
 
   all = plain_lines(text)
   survey = Survey(all, worded_lines(all), 0, @heading.word_texts(), @labels)
-  @read_pages(text, split_pages(all, survey, @heading.lines.size, 0))
+  @read_pages(text, split_pages(all, survey, @heading.lines.size, 0), survey.outline)
 }
 
 // An escape code, as for a color or a link, takes no room on a screen but does in the text, so it
@@ -246,7 +261,7 @@ fn Layout.read_blocks(
   (all, skips)
 }
 
-fn Layout.read_pages(self, text: Str, found: Pages) -> Table fails Problem {
+fn Layout.read_pages(self, text: Str, found: Pages, outline: Outline) -> Table fails Problem {
   proved require found.account_for(text)
   claim if succeeds { result.accounts_for(text) }
 
@@ -263,7 +278,7 @@ fn Layout.read_pages(self, text: Str, found: Pages) -> Table fails Problem {
     every row in result.rows { row.is_read_by(text, result.layout.columns) }
   }
 
-  var table = Table { layout: self, rows: [], skipped: [] }
+  var table = Table { layout: self, rows: [], skipped: [], groups: outline.groups }
   var skips = copy found.skips
   var most_lines = 0, is_under_doubt = false
   for index, section in found.sections {
@@ -279,6 +294,7 @@ fn Layout.read_pages(self, text: Str, found: Pages) -> Table fails Problem {
 
     layout = @fitted_to(section)
     signs = Signs(section.body(), layout.columns)
+    if section.follows_boundary { is_under_doubt = false }
     (new_rows, new_skips) = layout.read_blocks(text, section, signs, is_under_doubt)
     if not new_rows.is_empty() { is_under_doubt = section.ends_in_doubt(signs) }
 

@@ -2,6 +2,7 @@
 // and labelled lines.
 
 import ./cells { looks_like_full_row, read_line }
+import ./groups { Outline }
 import ./labels { Labels, Meaning, Tag }
 import ./lines { Line, are_lines_of, lines_with }
 import ./signs { Signs }
@@ -29,18 +30,19 @@ table reason_for(meaning: Meaning) -> SkipReason {
 
 // `worded` has the indexes of the lines that aren't blank, rules or labelled, and `starts` says
 // where among those the heading is printed. `tags` has the labelled lines, keyed by their indexes.
-pub data Survey { worded: List<Int>, starts: List<Int>, tags: Map<Int, Tag> }
+pub data Survey { worded: List<Int>, starts: List<Int>, tags: Map<Int, Tag>, outline: Outline }
 
 // One printing of the heading.
 pub data HeadingLines { lines: List<read Line>, underline: read Line? }
 
 // A run of pages whose headings are all in the same place. A row can't wrap from one of its blocks
-// to the next, since a blank line or a rule lies between them. Only the first section may have no
-// heading. The blocks include the `suspects`, which are keyed by their offsets.
+// to the next, since a blank line, a rule or a labelled line lies between them. Only the first
+// section may have no heading. The blocks include the `suspects`, which are keyed by their offsets.
 pub data Section {
   heading: HeadingLines?,
   blocks: List<List<read Line>> = [],
   suspects: Map<Int, SkipReason> = Map(),
+  follows_boundary: Bool = false,  // Whether a total or a new group is just before its first block.
 }
 
 pub data Pages { sections: List<Section>, skips: List<Skip> }
@@ -84,6 +86,8 @@ pub fn Survey.new(
   heading: [List<Text>],
   labels: Labels,
 ) -> Survey {
+  from lines
+
   var tags = labels.find_in(lines)
   candidates = worded[first..].filter(index => {
     not tags.has(index) or heading.any(words => lines[index].has_words(words))
@@ -95,7 +99,8 @@ pub fn Survey.new(
 
   rest = worded.filter(index => not tags.has(index))
   starts = tops.map(top => rest.partition_point(index => index < candidates[top]))
-  Survey { worded: rest, starts, tags }
+  outline = Outline(lines, tags, labels.levels.size)
+  Survey { worded: rest, starts, tags, outline }
 }
 
 // What's left of a line without its spacing and its digits, which differ from page to page.
@@ -227,11 +232,14 @@ fn HeadingLines.is_placed_like(self, other: HeadingLines) -> Bool {
 }
 
 // Gathers the body's lines under their headings. `headings` is keyed by the index of a first line.
+// `boundaries` has the offsets of the lines that no row carries on past.
 fn gather_sections(
   lines: [Line],
   roles: [Role],
   take headings: Map<Int, HeadingLines>,
+  boundaries: Set<Int>,
 ) -> List<Section> {
+  from lines, headings
   claim every text: Str {
     if every line in lines { line.is_in(text) } {
       every section in result { section.is_in(text) }
@@ -250,7 +258,7 @@ fn gather_sections(
     }
   }
 
-  var sections = List<Section>(), has_gap = false, has_page_break = false
+  var sections = List<Section>(), has_gap = false, has_page_break = false, has_boundary = false
   for index, line in lines {
     invariant every text: Str {
       if every any_line in lines { any_line.is_in(text) } {
@@ -279,6 +287,7 @@ fn gather_sections(
     }
 
     if line.follows_form_feed { has_page_break = true }
+    if boundaries.has(line.offset) { has_boundary = true }
     is_row = roles[index] == :body
     if not is_row { has_gap = true }
     if roles[index] is :blank | :skipped(_) { continue }
@@ -288,14 +297,19 @@ fn gather_sections(
     spec before = sections
     edit section = sections[sections.size - 1]
     if roles[index] is :suspect(reason) { section.suspects[line.offset] = reason }
+    if section.blocks.is_empty() { section.follows_boundary = has_boundary }
     edit blocks = section.blocks
-    if blocks.is_empty() or (is_row and has_gap and not has_page_break) { blocks.push([]) }
+    if blocks.is_empty() or has_boundary or (is_row and has_gap and not has_page_break) {
+      blocks.push([])
+    }
+
     blocks[blocks.size - 1].push(line)
     prove every at: Int {
       sections_with(sections, at)
         == sections_with(before, at) + if line.has_byte(at) { 1 } else { 0 }
     }
 
+    has_boundary = false
     if is_row {
       has_gap = false
       has_page_break = false
@@ -313,7 +327,7 @@ pub fn split_pages(lines: [Line], survey: Survey, height: Int, title_size: Int) 
     if are_lines_of(lines, text) { result.account_for(text) }
   }
 
-  Survey { worded, starts, tags } = survey
+  Survey { worded, starts, tags, outline } = survey
   var roles = lines.map(first_role), headings = Map<Int, HeadingLines>()
   for index, tag in tags { roles[index] = :skipped(reason_for(tag.meaning)) }
   for index in worded[..title_size] { roles[index] = :skipped(:title) }
@@ -342,7 +356,8 @@ pub fn split_pages(lines: [Line], survey: Survey, height: Int, title_size: Int) 
     if roles[index] is :skipped(reason) { skips.push(Skip { line, reason }) }
   }
 
-  Pages { sections: gather_sections(lines, roles, headings), skips }
+  boundaries = Set.of(outline.boundaries.map(boundary => boundary.line.offset))
+  Pages { sections: gather_sections(lines, roles, headings, boundaries), skips }
 }
 
 // Returns the lines that are surely rows. Only they have a say in the columns.

@@ -30,6 +30,17 @@ pub fn Row.get(self, name: Str) -> Str? {
   (try @cell(name)).text
 }
 
+// Returns where a row's first word starts in the whole text. That tells apart two rows that have
+// one line number, as they do with a form feed between them.
+internal fn Row.first_byte(self) -> Int {
+  var first = Int.max_value()
+  for cell in @cells {
+    if cell.pieces.first() is some(piece) { first = min(first, piece.first_byte) }
+  }
+
+  first
+}
+
 // A row fits only as well as the worst of its lines.
 fn Row.lower_fit(edit self, fit: Fit) {
   if @fit == :aligned or fit == :uncertain { @fit = fit }
