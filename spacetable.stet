@@ -6,7 +6,7 @@ import json { Json }
 import ./reader/cells
 import ./reader/columns { are_in_order }
 import ./reader/fitting { Draft, infer_with_signs }
-import ./reader/groups as grouped { Outline, open_at }
+import ./reader/groups { Outline, open_at }
 import ./reader/headings { Heading, stacks_of }
 import ./reader/labels as labelling { Labels }
 import ./reader/lines { Line, are_lines_of, borrow_all, split_lines }
@@ -18,6 +18,7 @@ import ./reader/pages {
 import ./reader/rows { read_rows, uses_in }
 import ./reader/signs { Signs }
 import ./reader/source { is_plain, is_visible }
+import ./reader/totals { read_totals }
 import ./reader/wrapping
 
 pub type Alignment = columns.Alignment
@@ -25,7 +26,7 @@ pub type Cell = rows.Cell
 pub type Column = columns.Column
 pub type Content = columns.Content
 pub type Fit = cells.Fit
-pub type Group = grouped.Group
+pub type Group = groups.Group
 pub type LabelFault = labelling.LabelFault
 pub type Level = labelling.Level
 pub type Piece = rows.Piece
@@ -33,6 +34,7 @@ pub type Row = rows.Row
 pub type SkipReason = pages.SkipReason
 pub type SkippedLine = pages.SkippedLine
 pub type Span = lines.Span
+pub type Total = totals.Total
 pub type Wrapping = wrapping.Wrapping
 
 pub type Height = Int where it >= 1
@@ -79,6 +81,7 @@ pub data Table {
   rows: List<Row>,
   skipped: List<SkippedLine>,
   groups: List<List<Group>> = [],
+  totals: List<Total> = [],
 }
 
 // Returns the group that one of this table's rows is in at a level, if any. Levels count from 0.
@@ -310,6 +313,7 @@ fn Layout.read_pages(self, text: Str, found: Pages, outline: Outline) -> Table f
   }
 
   table.skipped = list_skips(text, skips)
+  table.totals = read_totals(outline.boundaries, outline.groups.size, table.rows)
   table
 }
 

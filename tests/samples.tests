@@ -51,3 +51,15 @@ pub const funds = """
   TOTAL 4100            4.50          -
   TOTAL FUND 10     1,604.50      25.00
   """
+
+pub const bills = """
+  REF  MEMO                AMOUNT
+  A1   Rent for the yard   800.00
+  A2   Fee     late          4.50
+  A3   Light and power      20.00
+  TOTAL                    824.50
+  A4   Water and drains     12.00
+  A5   Stamps                3.00
+  TOTAL                     15.00
+  TOTAL                     15.00
+  """
