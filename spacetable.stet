@@ -5,6 +5,7 @@ pub module
 import json { Json }
 import ./reader/cells
 import ./reader/columns { are_in_order }
+import ./reader/figures { Grid }
 import ./reader/fitting { Draft, infer_with_signs }
 import ./reader/groups { Outline, open_at }
 import ./reader/headings { Heading, stacks_of }
@@ -25,6 +26,7 @@ pub type Alignment = columns.Alignment
 pub type Cell = rows.Cell
 pub type Column = columns.Column
 pub type Content = columns.Content
+pub type Figure = figures.Figure
 pub type Fit = cells.Fit
 pub type Group = groups.Group
 pub type LabelFault = labelling.LabelFault
@@ -283,6 +285,7 @@ fn Layout.read_pages(self, text: Str, found: Pages, outline: Outline) -> Table f
 
   var table = Table { layout: self, rows: [], skipped: [], groups: outline.groups }
   var skips = copy found.skips
+  var grids: List<Grid> = [Grid(0, @columns)]
   var most_lines = 0, is_under_doubt = false
   for index, section in found.sections {
     invariant every at in 0..text.size {
@@ -296,6 +299,10 @@ fn Layout.read_pages(self, text: Str, found: Pages, outline: Outline) -> Table f
     invariant if index == 0 { most_lines == 0 and table.rows.is_empty() }
 
     layout = @fitted_to(section)
+    if section.heading is some(printed) {
+      grids.push(Grid(printed.lines[0].offset, layout.columns))
+    }
+
     signs = Signs(section.body(), layout.columns)
     if section.follows_boundary { is_under_doubt = false }
     (new_rows, new_skips) = layout.read_blocks(text, section, signs, is_under_doubt)
@@ -313,7 +320,7 @@ fn Layout.read_pages(self, text: Str, found: Pages, outline: Outline) -> Table f
   }
 
   table.skipped = list_skips(text, skips)
-  table.totals = read_totals(outline.boundaries, outline.groups.size, table.rows)
+  table.totals = read_totals(outline.boundaries, outline.groups.size, table.rows, grids)
   table
 }
 

@@ -55,7 +55,7 @@ fn Cell.add_piece(edit self, text: Str, piece: Piece) {
   @pieces.push(piece)
 }
 
-fn piece_of(line: Line, run: Run) -> Piece? {
+internal fn piece_of(line: Line, run: Run) -> Piece? {
   (first, end) = try run.bytes(line)
   span = try run.span(line)
   Piece { line: line.number, span, first_byte: line.offset + first, end_byte: line.offset + end }

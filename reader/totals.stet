@@ -1,11 +1,19 @@
 // Works out which rows each of a report's totals covers.
 
+import ./figures { Figure, Grid }
 import ./groups { Boundary }
 import ./lines { Line }
 import ./rows { Row }
 
 // A total covers the table's rows from the index `first_row` up to but not including `end_row`.
-pub data Total { line: Int, level: Int, caption: Text, first_row: Int, end_row: Int }
+pub data Total {
+  line: Int,
+  level: Int,
+  caption: Text,
+  first_row: Int,
+  end_row: Int,
+  figures: List<Figure>,
+}
 
 // Returns how many words a total's caption has, counting those of its label.
 fn caption_size(line: Line, label_size: Int) -> Int {
@@ -14,7 +22,13 @@ fn caption_size(line: Line, label_size: Int) -> Int {
   size
 }
 
-pub fn read_totals(boundaries: [Boundary], level_count: Size, rows: [Row]) -> List<Total> {
+// The grids are in order, and the first starts where the text does.
+pub fn read_totals(
+  boundaries: [Boundary],
+  level_count: Size,
+  rows: [Row],
+  grids: [Grid],
+) -> List<Total> {
   // `starts` has the first row that each level's next total would cover.
   var totals = List<Total>(), starts = List.filled(level_count, 0), end_row = 0
   for boundary in boundaries {
@@ -24,7 +38,16 @@ pub fn read_totals(boundaries: [Boundary], level_count: Size, rows: [Row]) -> Li
     if kind is :total(label_size) {
       size = caption_size(line, label_size)
       caption = line.text[line.words[0].first_byte..line.words[size - 1].end_byte]
-      totals.push(Total { line: line.number, level, caption, first_row: starts[level], end_row })
+      grid = grids[grids.partition_point(each => each.offset <= line.offset) - 1]
+      figures = grid.find_figures(line, size)
+      totals.push(Total {
+        line: line.number,
+        level,
+        caption,
+        first_row: starts[level],
+        end_row,
+        figures,
+      })
     }
 
     for inner in level..level_count { starts[inner] = end_row }

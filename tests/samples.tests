@@ -63,3 +63,11 @@ pub const bills = """
   TOTAL                     15.00
   TOTAL                     15.00
   """
+
+pub const orders = """
+  ITEM     QTY           PAID     FEE     COST
+  Nuts     1.5   $      0.10     1.00    $2.00
+  Cable    2.5   $      0.20      n/a    €3.00
+  Pumps    1.0   $     (1.00)    2.00    $1.00
+  TOTAL    5     $     (0.70)    3.00    $6.00
+  """

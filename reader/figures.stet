@@ -1,0 +1,89 @@
+// Finds the figures on a total's line, with their currency signs and their columns.
+
+import unicode
+import ./amounts { is_currency_sign }
+import ./cells { Run }
+import ./columns { Column }
+import ./lines { Line, Span }
+import ./rows { Piece, piece_of }
+
+// `column` is an index into the layout's columns, and so into each row's cells.
+pub data Figure { text: Text, piece: Piece, column: Int? }
+
+// The columns of the lines from the byte `offset` on. `signs` has the positions where their values
+// start with a lone currency sign.
+pub type Grid { pub readonly offset: Int, columns: List<Column>, signs: Set<Int> }
+
+pub fn Grid.new(offset: Int, columns: [Column]) -> Grid {
+  Grid { offset, columns, signs: Set.of(columns.flat_map(column => column.signs)) }
+}
+
+// Returns the rightmost column whose extent a span overlaps.
+fn Grid.column_at(self, span: Span) -> Int? {
+  index = @columns.partition_point(column => column.extent.start < span.end) - 1
+  if (try @columns.get(index)).extent.overlaps(span) { index } else { none }
+}
+
+fn is_figure(line: Line, index: Int) -> Bool {
+  line.words.get(index) is some(word)
+    and (line.point_of(word) is not none or line.text_of(word) == "-")
+}
+
+fn is_sign(line: Line, index: Int) -> Bool {
+  line.words.get(index) is some(word) and is_currency_sign(line.text_of(word))
+}
+
+// Returns the column of a figure's digits, or else of its dash.
+fn Grid.column_of(self, line: Line, figure: Int) -> Int? {
+  word = line.words[figure]
+  text = line.text_of(word)
+  first = text.bytes.find_where(byte => byte.is_digit()) else return @column_at(word.span)
+  last = text.bytes.find_last_where(byte => byte.is_digit()) else panic("there's a digit")
+  @column_at(Span {
+    start: word.span.start + unicode.display_width(text[..first]),
+    end: word.span.end - unicode.display_width(text[last + 1..]),
+  })
+}
+
+// Whether the word before a figure is a sign that could be its own. A total is often wider than its
+// column, so a sign that's close to it may be under any heading.
+fn Grid.has_sign_before(self, line: Line, figure: Int) -> Bool {
+  if not is_sign(line, figure - 1) { return false }
+  sign = line.words[figure - 1].span
+  under = @column_at(sign) else return true
+  line.is_tight_before(figure)
+    or under == @column_of(line, figure)
+    or not @columns[under].heading.overlaps(sign)
+}
+
+// Whether the word after a figure is its sign, and not the next figure's.
+fn Grid.has_sign_after(self, line: Line, figure: Int) -> Bool {
+  if not is_sign(line, figure + 1) { return false }
+  sign = line.words[figure + 1].span
+  is_close = line.is_tight_before(figure + 1)
+  if is_figure(line, figure + 2) and @has_sign_before(line, figure + 2) {
+    return is_close and not @signs.has(sign.start)
+  }
+
+  is_close or (@column_at(sign) is some(under) and under == @column_of(line, figure))
+}
+
+// Returns the figures that follow a caption of so many words.
+pub fn Grid.find_figures(self, line: Line, caption_size: Int) -> List<Figure> {
+  var figures = List<Figure>(), taken = caption_size
+  for index in caption_size..line.words.size {
+    if not is_figure(line, index) { continue }
+    run = if index > taken and @has_sign_before(line, index) {
+      Run { first: index - 1, end: index + 1 }
+    } else {
+      Run { first: index, end: index + if @has_sign_after(line, index) { 2 } else { 1 } }
+    }
+
+    piece = piece_of(line, run) else panic("the run has a word")
+    text = line.text[piece.first_byte - line.offset..piece.end_byte - line.offset]
+    figures.push(Figure { text, piece, column: @column_of(line, index) })
+    taken = run.end
+  }
+
+  figures
+}
