@@ -22,6 +22,8 @@ import ./reader/source { is_plain, is_visible }
 import ./reader/totals { read_totals }
 import ./reader/wrapping
 
+pub type Check = figures.Check
+
 pub type Alignment = columns.Alignment
 pub type Cell = rows.Cell
 pub type Column = columns.Column
@@ -149,7 +151,8 @@ pub fn Layout.parse_rows(self, text: Str) -> Table fails Problem {
 
   all = plain_lines(text)
   survey = Survey(all, worded_lines(all), 0, @heading.word_texts(), @labels)
-  @read_pages(text, split_pages(all, survey, @heading.lines.size, 0), survey.outline)
+  found = split_pages(all, survey, @heading.lines.size, 0)
+  @read_pages(text, found, survey.outline, starts_midway: true)
 }
 
 // An escape code, as for a color or a link, takes no room on a screen but does in the text, so it
@@ -266,7 +269,13 @@ fn Layout.read_blocks(
   (all, skips)
 }
 
-fn Layout.read_pages(self, text: Str, found: Pages, outline: Outline) -> Table fails Problem {
+fn Layout.read_pages(
+  self,
+  text: Str,
+  found: Pages,
+  outline: Outline,
+  starts_midway: Bool = false,
+) -> Table fails Problem {
   proved require found.account_for(text)
   claim if succeeds { result.accounts_for(text) }
 
@@ -320,7 +329,7 @@ fn Layout.read_pages(self, text: Str, found: Pages, outline: Outline) -> Table f
   }
 
   table.skipped = list_skips(text, skips)
-  table.totals = read_totals(outline.boundaries, outline.groups.size, table.rows, grids)
+  table.totals = read_totals(outline, table.rows, grids, starts_midway)
   table
 }
 

@@ -7,8 +7,14 @@ import ./columns { Column }
 import ./lines { Line, Span }
 import ./rows { Piece, piece_of }
 
+// How a figure compares with the sum of its column, in the rows that its total covers:
+// - agrees: they're exactly equal.
+// - differs: they aren't, and this is the sum, as in "-1204.50".
+// - unchecked: there's no telling.
+pub type Check = agrees | differs(Text) | unchecked
+
 // `column` is an index into the layout's columns, and so into each row's cells.
-pub data Figure { text: Text, piece: Piece, column: Int? }
+pub data Figure { text: Text, piece: Piece, column: Int?, check: Check = :unchecked }
 
 // The columns of the lines from the byte `offset` on. `signs` has the positions where their values
 // start with a lone currency sign.

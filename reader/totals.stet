@@ -1,7 +1,8 @@
 // Works out which rows each of a report's totals covers.
 
+import ./checking { check_figures }
 import ./figures { Figure, Grid }
-import ./groups { Boundary }
+import ./groups { Boundary, Outline }
 import ./lines { Line }
 import ./rows { Row }
 
@@ -22,35 +23,52 @@ fn caption_size(line: Line, label_size: Int) -> Int {
   size
 }
 
-// The grids are in order, and the first starts where the text does.
+// The first row that a level's next total would cover. It `is_cut_off` if that total's rows may
+// have begun before the text did.
+type Start { row: Int, is_cut_off: Bool }
+
+// `rows` has all the rows above the total.
+fn read_total(
+  line: Line,
+  level: Int,
+  label_size: Int,
+  grid: Grid,
+  rows: [Row],
+  start: Start,
+) -> Total {
+  size = caption_size(line, label_size)
+  figures = grid.find_figures(line, size)
+  Total {
+    line: line.number,
+    level,
+    caption: line.text[line.words[0].first_byte..line.words[size - 1].end_byte],
+    first_row: start.row,
+    end_row: rows.size,
+    figures: if start.is_cut_off { figures } else { check_figures(figures, rows[start.row..]) },
+  }
+}
+
+// The grids are in order, and the first starts where the text does. That `starts_midway` if it's
+// read without its headings.
 pub fn read_totals(
-  boundaries: [Boundary],
-  level_count: Size,
+  outline: Outline,
   rows: [Row],
   grids: [Grid],
+  starts_midway: Bool,
 ) -> List<Total> {
-  // `starts` has the first row that each level's next total would cover.
-  var totals = List<Total>(), starts = List.filled(level_count, 0), end_row = 0
-  for boundary in boundaries {
+  var starts = List.filled(outline.groups.size, Start { row: 0, is_cut_off: starts_midway })
+  var totals = List<Total>(), above = 0
+  for boundary in outline.boundaries {
     Boundary { line, level, kind } = boundary
-    while end_row < rows.size and rows[end_row].first_byte() < line.offset { end_row += 1 }
+    while above < rows.size and rows[above].first_byte() < line.offset { above += 1 }
 
     if kind is :total(label_size) {
-      size = caption_size(line, label_size)
-      caption = line.text[line.words[0].first_byte..line.words[size - 1].end_byte]
       grid = grids[grids.partition_point(each => each.offset <= line.offset) - 1]
-      figures = grid.find_figures(line, size)
-      totals.push(Total {
-        line: line.number,
-        level,
-        caption,
-        first_row: starts[level],
-        end_row,
-        figures,
-      })
+      totals.push(read_total(line, level, label_size, grid, rows[..above], starts[level]))
     }
 
-    for inner in level..level_count { starts[inner] = end_row }
+    next = Start { row: above, is_cut_off: kind == :opening(is_continued: true) }
+    for inner in level..starts.size { starts[inner] = next }
   }
 
   totals
