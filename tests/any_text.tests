@@ -2,8 +2,9 @@
 
 import json
 import random { Rng }
-import spacetable { Headings, Layout, Options, SkipReason, Table, Wrapping, parse }
+import spacetable { Headings, Layout, Level, Options, Problem, SkipReason, Table, Wrapping, parse }
 import unicode
+import ./outlining { Model }
 import ./skipping { check_skipped, heading_in }
 
 table Token | text: Str {
@@ -202,6 +203,90 @@ test "the same holds for lines that are full of signs" {
   }
 
   expect prices > 5000
+}
+
+const labelled = Options {
+  levels: [
+    Level { opening: "Name", total: "a a" },
+    Level { opening: "東京" },
+    Level { opening: "Name a", total: "a" },
+  ],
+  notes: ["CR", "--"],
+}
+
+// Most lines start with a label.
+fn labelled_text(edit rng: Rng) -> Text {
+  starts = ["", "", "", "12   ", "Name ", "a a  ", "東京 ", " Name\ta ", "a  ", "CR "]
+  lines = text_of(short_lines(edit rng) + [signed_line(edit rng)]).split('\n').map(line => {
+    "{starts[rng.below(starts.size)]}{line}{if rng.chance(0.1) { " (Continued)" } else { "" }}"
+  })
+
+  List.filled_by(rng.between(2, 30), _ => copy lines[rng.below(lines.size)]).join("\n")
+}
+
+// `read_plainly` reads a text in the way that the table was read, but with no labels.
+fn check_labelled(
+  table: Table,
+  text: Str,
+  options: Options,
+  read_plainly: fn(Str) -> Table fails Problem,
+) {
+  check_accounts_for(table, text)
+  model = Model(text, options, table)
+  model.check(table)
+
+  plain = read_plainly(model.blanked())
+  expect table.layout.columns == plain.layout.columns
+  expect table.skipped.filter(skip => skip.reason is not :group | :total | :note) == plain.skipped
+
+  // Otherwise, a row may carry on past a blank line where it doesn't past a total.
+  if options.wrapping == :one_line_rows or options.levels.is_empty() {
+    expect table.rows == plain.rows
+  }
+
+  var taken = 0
+  for figure in table.totals.flat_map(total => total.figures) {
+    piece = figure.piece
+    expect taken <= piece.first_byte and figure.text == text[piece.first_byte..piece.end_byte]
+    taken = piece.end_byte
+  }
+}
+
+test "with labels, the other lines are read as if the labelled ones were blank" {
+  set_time_limit(120s)
+  var skips = Map<SkipReason, Int>()
+  for seed in 0..10_000 {
+    var rng = random.new(seed)
+    plain = Options {
+      heading_line: rng.between(1, 4),
+      headings: if rng.chance(0.3) { :stacked(2) } else { :one_line },
+      wrapping: if rng.chance(0.4) { :one_line_rows } else { :infer },
+    }
+
+    options = if rng.chance(0.7) {
+      Options { ..plain, levels: labelled.levels, notes: labelled.notes }
+    } else {
+      Options { ..plain, notes: ["Name", "a", "---"] }
+    }
+
+    text = labelled_text(edit rng)
+    table = parse(text, options) catch :no_headings | :jumbled_headings(_) { continue }
+    check_labelled(table, text, options, blanked => parse(blanked, plain))
+    for line in table.skipped { skips.increment(line.reason) }
+
+    layout = parse(Model(text, options, table).blanked(), plain).layout
+    more = "{labelled_text(edit rng)}\n{text}"
+    again = table.layout.parse(more) catch :jumbled_headings(_) { continue }
+    check_labelled(again, more, options, blanked => layout.parse(blanked))
+    check_labelled(
+      table.layout.parse_rows(more),
+      more,
+      options,
+      blanked => layout.parse_rows(blanked),
+    )
+  }
+
+  expect SkipReason.all.all(reason => (skips.get(reason) else 0) > 200)
 }
 
 test "no text or option makes the reader panic" (text: Text, options: Options) {
