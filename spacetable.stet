@@ -308,7 +308,7 @@ fn Layout.read_pages(
     invariant if index == 0 { most_lines == 0 and table.rows.is_empty() }
 
     layout = @fitted_to(section)
-    if section.heading is some(printed) {
+    if not outline.boundaries.is_empty() and section.heading is some(printed) {
       grids.push(Grid(printed.lines[0].offset, layout.columns))
     }
 

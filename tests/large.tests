@@ -1,4 +1,5 @@
 import spacetable { parse }
+import ./samples { by_region }
 
 test "a long report keeps every row, across its pages" {
   set_time_limit(120s)
@@ -20,4 +21,29 @@ test "a line with too many readings to follow is flagged, and keeps all its word
   row = parse("A     B     C\nx y   x y   x y\n{line}").rows[1]
   expect row.fit == :uncertain
   expect row.cells.filter(cell => cell.text != "").map(cell => cell.text).join(" ") == line
+}
+
+// Each of these would take many minutes, if the reader's time went by the square of their size.
+const many = 100_000
+
+test "a long group's value isn't read again for each row, or each time that it's carried on" {
+  set_time_limit(120s)
+  value = "a{" ".repeat(10 * many)}b"
+  table = parse("REF\nREGION: {value}\n" + "x\nREGION: a b\n".repeat(many), by_region)
+  expect table.rows.size == many
+  expect table.rows.all(row => table.group_of(row, 1)?.value.size == value.size)
+}
+
+test "a column isn't added again for each figure in it" {
+  set_time_limit(120s)
+  heading = "QTY\n{"-".repeat(3 * many + 5)}\n"
+  table = parse(heading + "1\n".repeat(many) + "TOTAL" + "  1".repeat(many), by_region)
+  expect table.totals[0].figures.count(figure => figure.check == :differs("{many}")) == many
+}
+
+test "each of many totals only looks at its own rows" {
+  set_time_limit(120s)
+  table = parse("REF  QTY\n" + "REGION: a\nx      1\nTOTAL  1\n".repeat(many), by_region)
+  expect table.groups[1].size == many
+  expect table.totals.count(total => total.figures[0].check == :agrees) == many
 }

@@ -134,3 +134,11 @@ pub fn Model.check(self, table: Table) {
   @check_groups(table)
   @check_totals(table)
 }
+
+// Says of each total whether its rows may have begun before the text did.
+pub fn Model.cut_off_totals(self, has_no_headings: Bool) -> List<Bool> {
+  @labelled.filter(line => line.reason == :total).map(total => {
+    start = @last_before(total.offset, total.level) else return has_no_headings
+    start.reason == :group and start.is_continued
+  })
+}
