@@ -356,6 +356,12 @@ pub fn split_pages(lines: [Line], survey: Survey, height: Int, title_size: Int) 
     if roles[index] is :skipped(reason) { skips.push(Skip { line, reason }) }
   }
 
+  prove every at: Int {
+    every index, line in lines {
+      if roles[index] is :skipped(_) and line.has_byte(at) { skips_with(skips, at) > 0 }
+    }
+  }
+
   boundaries = Set.of(outline.boundaries.map(boundary => boundary.line.offset))
   Pages { sections: gather_sections(lines, roles, headings, boundaries), skips }
 }
