@@ -19,7 +19,7 @@ import ./reader/pages {
 import ./reader/rows { read_rows, uses_in }
 import ./reader/signs { Signs }
 import ./reader/source { is_plain, is_visible }
-import ./reader/totals { read_totals }
+import ./reader/totals { are_sound, read_totals }
 import ./reader/wrapping
 
 pub type Check = figures.Check
@@ -119,6 +119,7 @@ Problem is Shown {
 // Reads a table, and infers its layout from the headings and the rows under them.
 pub fn parse(text: Str, options: Options = Options {}) -> Table fails Problem {
   claim if succeeds { result.accounts_for(text) and is_plain(text) }
+  claim if succeeds { are_sound(result.totals, result.rows) }
 
   if options.labels().fault() is some(fault) { fail :bad_label(fault) }
   all = plain_lines(text)
@@ -137,6 +138,7 @@ pub fn parse(text: Str, options: Options = Options {}) -> Table fails Problem {
 // they do when a command sizes its columns to fit, the columns are measured again.
 pub fn Layout.parse(self, text: Str) -> Table fails Problem {
   claim if succeeds { result.accounts_for(text) and is_plain(text) }
+  claim if succeeds { are_sound(result.totals, result.rows) }
 
   all = plain_lines(text)
   survey = Survey(all, worded_lines(all), 0, @heading.word_texts(), @labels)
@@ -148,6 +150,7 @@ pub fn Layout.parse(self, text: Str) -> Table fails Problem {
 // Those rows have to have the widths that this layout was inferred from.
 pub fn Layout.parse_rows(self, text: Str) -> Table fails Problem {
   claim if succeeds { result.accounts_for(text) and is_plain(text) }
+  claim if succeeds { are_sound(result.totals, result.rows) }
 
   all = plain_lines(text)
   survey = Survey(all, worded_lines(all), 0, @heading.word_texts(), @labels)
@@ -278,6 +281,7 @@ fn Layout.read_pages(
 ) -> Table fails Problem {
   proved require found.account_for(text)
   claim if succeeds { result.accounts_for(text) }
+  claim if succeeds { are_sound(result.totals, result.rows) }
 
   // Each row is read by the columns of its own page, which are the table's if they never move.
   claim if succeeds {

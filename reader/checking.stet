@@ -5,8 +5,14 @@ import ./figures { Check, Figure }
 import ./rows { Row }
 
 fn sum_of(rows: [Row], column: Int) -> Exact? {
+  claim if result is some(total) {
+    can_add(rows, column) and total.units == exact_sum(rows, column)
+  }
+
   var sum = Exact {}
-  for row in rows {
+  for index, row in rows {
+    invariant can_add(rows[..index], column) and sum.units == exact_sum(rows[..index], column)
+
     if row.fit == :uncertain { return none }
     sum = try sum.plus(try Exact.read(row.cells[column].text))
   }
@@ -22,8 +28,15 @@ fn compare(text: Str, sum: Exact) -> Check {
 
 // Any number of figures may share a column, so it's only added up for the first of them.
 pub fn check_figures(figures: [Figure], rows: [Row]) -> List<Figure> {
+  claim every figure in result { is_rightly_checked(figure, rows) }
+
   var checked = List<Figure>(), summed: Int? = none, column_sum: Exact? = none
   for figure in figures {
+    invariant every done in checked { is_rightly_checked(done, rows) }
+    invariant if column_sum is some(total) {
+      summed is some(at) and can_add(rows, at) and total.units == exact_sum(rows, at)
+    }
+
     if figure.column != summed {
       summed = figure.column
       column_sum = if summed is some(column) { sum_of(rows, column) } else { none }
@@ -34,4 +47,24 @@ pub fn check_figures(figures: [Figure], rows: [Row]) -> List<Figure> {
   }
 
   checked
+}
+
+spec fn value_in(row: Row, column: Int) -> Exact? { Exact.read((try row.cells.get(column)).text) }
+
+spec fn can_add(rows: [Row], column: Int) -> Bool {
+  every row in rows { row.fit != :uncertain and value_in(row, column) is not none }
+}
+
+spec fn exact_sum(rows: [Row], column: Int) -> Int {
+  rows.sum(row => value_in(row, column)?.units else 0)
+}
+
+// Whether a figure is either unchecked, or covers no uncertain row and agrees just if it's exactly
+// the sum of its column.
+pub spec fn is_rightly_checked(figure: Figure, rows: [Row]) -> Bool {
+  figure.check == :unchecked
+    or (figure.column is some(column)
+      and can_add(rows, column)
+      and Exact.read(figure.text) is some(printed)
+      and (figure.check == :agrees) == (printed.units == exact_sum(rows, column)))
 }

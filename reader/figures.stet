@@ -76,6 +76,8 @@ fn Grid.has_sign_after(self, line: Line, figure: Int) -> Bool {
 
 // Returns the figures that follow a caption of so many words.
 pub fn Grid.find_figures(self, line: Line, caption_size: Int) -> List<Figure> {
+  claim every figure in result { figure.check == :unchecked }
+
   var figures = List<Figure>(), taken = caption_size
   for index in caption_size..line.words.size {
     if not is_figure(line, index) { continue }

@@ -1,6 +1,6 @@
 // Works out which rows each of a report's totals covers.
 
-import ./checking { check_figures }
+import ./checking { check_figures, is_rightly_checked }
 import ./figures { Figure, Grid }
 import ./groups { Boundary, Outline }
 import ./lines { Line }
@@ -27,7 +27,6 @@ fn caption_size(line: Line, label_size: Int) -> Int {
 // have begun before the text did.
 type Start { row: Int, is_cut_off: Bool }
 
-// `rows` has all the rows above the total.
 fn read_total(
   line: Line,
   level: Int,
@@ -35,7 +34,12 @@ fn read_total(
   grid: Grid,
   rows: [Row],
   start: Start,
+  end_row: Int,
 ) -> Total {
+  proved require 0 <= start.row <= end_row <= rows.size
+  claim result.is_true_of(rows)
+  claim result.level == level and result.first_row == start.row and result.end_row == end_row
+
   size = caption_size(line, label_size)
   figures = grid.find_figures(line, size)
   Total {
@@ -43,8 +47,12 @@ fn read_total(
     level,
     caption: line.text[line.words[0].first_byte..line.words[size - 1].end_byte],
     first_row: start.row,
-    end_row: rows.size,
-    figures: if start.is_cut_off { figures } else { check_figures(figures, rows[start.row..]) },
+    end_row,
+    figures: if start.is_cut_off {
+      figures
+    } else {
+      check_figures(figures, rows[start.row..end_row])
+    },
   }
 }
 
@@ -56,15 +64,25 @@ pub fn read_totals(
   grids: [Grid],
   starts_midway: Bool,
 ) -> List<Total> {
+  claim are_sound(result, rows)
+
   var starts = List.filled(outline.groups.size, Start { row: 0, is_cut_off: starts_midway })
   var totals = List<Total>(), above = 0
   for boundary in outline.boundaries {
+    invariant 0 <= above <= rows.size and every start in starts { 0 <= start.row <= above }
+    invariant are_sound(totals, rows)
+
+    // A level's next total starts no earlier than its last one ended.
+    invariant every total in totals {
+      0 <= total.level < starts.size and total.end_row <= starts[total.level].row
+    }
+
     Boundary { line, level, kind } = boundary
     while above < rows.size and rows[above].first_byte() < line.offset { above += 1 }
 
     if kind is :total(label_size) {
       grid = grids[grids.partition_point(each => each.offset <= line.offset) - 1]
-      totals.push(read_total(line, level, label_size, grid, rows[..above], starts[level]))
+      totals.push(read_total(line, level, label_size, grid, rows, starts[level], above))
     }
 
     next = Start { row: above, is_cut_off: kind == :opening(is_continued: true) }
@@ -72,4 +90,18 @@ pub fn read_totals(
   }
 
   totals
+}
+
+spec fn Total.is_true_of(self, rows: [Row]) -> Bool {
+  0 <= @first_row <= @end_row <= rows.size
+    and every figure in @figures { is_rightly_checked(figure, rows[@first_row..@end_row]) }
+}
+
+// Whether each figure's check can be trusted, and no two totals of one level cover the same row.
+pub spec fn are_sound(totals: [Total], rows: [Row]) -> Bool {
+  every index, total in totals {
+    total.is_true_of(rows) and every earlier in 0..index {
+      totals[earlier].level != total.level or totals[earlier].end_row <= total.first_row
+    }
+  }
 }
