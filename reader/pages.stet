@@ -167,7 +167,7 @@ fn find_title(
 // Marks the title above a repeated heading. That's whatever comes between a form feed and the
 // heading, if it's no longer than the first title, and otherwise the lines that repeat that title.
 fn mark_title(edit roles: List<Role>, lines: [Line], heading: Int, title: Title) {
-  claim blanks_no_more(roles, old roles)
+  claim blanks_no_more(roles, old roles) and skips_no_less(roles, old roles)
 
   var above = List<Int>(), top = heading
   while top > 0 and not lines[top].follows_form_feed and roles[top - 1] != :skipped(:heading) {
@@ -210,7 +210,7 @@ fn is_page_number(roles: [Role], lines: [Line], index: Int) -> Bool {
 // Marks one printing of the heading, given the indexes of its lines.
 fn mark_heading(edit roles: List<Role>, lines: [Line], indexes: [Int]) -> HeadingLines {
   from lines
-  claim blanks_no_more(roles, old roles)
+  claim blanks_no_more(roles, old roles) and skips_no_less(roles, old roles)
 
   var heading = HeadingLines { lines: [], underline: none }
   for index in indexes {
@@ -258,6 +258,14 @@ fn gather_sections(
     }
   }
 
+  claim every at: Int {
+    if sections_with(result, at) > 0 {
+      any index, line in lines {
+        line.has_byte(at) and roles.get(index) is some(:body | :suspect(_))
+      }
+    }
+  }
+
   var sections = List<Section>(), has_gap = false, has_page_break = false, has_boundary = false
   for index, line in lines {
     invariant every text: Str {
@@ -274,6 +282,14 @@ fn gather_sections(
       every done in 0..index {
         if roles.get(done) is some(:body | :suspect(_)) and lines[done].has_byte(at) {
           sections_with(sections, at) >= 1
+        }
+      }
+    }
+
+    invariant every at: Int {
+      if sections_with(sections, at) > 0 {
+        any done in 0..index {
+          lines[done].has_byte(at) and roles.get(done) is some(:body | :suspect(_))
         }
       }
     }
@@ -327,6 +343,19 @@ pub fn split_pages(lines: [Line], survey: Survey, height: Int, title_size: Int) 
     if are_lines_of(lines, text) { result.account_for(text) }
   }
 
+  // Rows and columns only come from the sections, and no labelled line is in one.
+  claim every text: Str {
+    if are_lines_of(lines, text) {
+      every index, line in lines {
+        every at in 0..text.size {
+          if survey.tags.has(index) and line.has_byte(at) and is_visible(text, at) {
+            sections_with(result.sections, at) == 0
+          }
+        }
+      }
+    }
+  }
+
   Survey { worded, starts, tags, outline } = survey
   var roles = lines.map(first_role), headings = Map<Int, HeadingLines>()
   for index, tag in tags { roles[index] = :skipped(reason_for(tag.meaning)) }
@@ -342,6 +371,7 @@ pub fn split_pages(lines: [Line], survey: Survey, height: Int, title_size: Int) 
   for index, line in lines {
     invariant roles.size == lines.size
       and every at, role in roles { role != :blank or lines[at].words.is_empty() }
+    invariant every at, role in roles { role is :skipped(_) or not tags.has(at) }
     invariant every done in 0..index {
       if roles[done] is :skipped(_) {
         any skip in skips { skip.line == lines[done] }
@@ -423,6 +453,11 @@ pub fn list_skips(text: Str, skips: [Skip]) -> List<SkippedLine> {
 spec fn blanks_no_more(roles: [Role], before: [Role]) -> Bool {
   roles.size == before.size
     and every index, role in roles { role != :blank or before[index] == :blank }
+}
+
+spec fn skips_no_less(roles: [Role], before: [Role]) -> Bool {
+  roles.size == before.size
+    and every index, role in roles { role is :skipped(_) or before[index] is not :skipped(_) }
 }
 
 pub spec fn Section.is_in(self, text: Str) -> Bool {
