@@ -66,6 +66,8 @@ pub fn read_totals(
 ) -> List<Total> {
   claim are_sound(result, rows)
 
+  if outline.boundaries.is_empty() { return [] }
+  offsets = rows.map(row => row.first_byte())
   var starts = List.filled(outline.groups.size, Start { row: 0, is_cut_off: starts_midway })
   var totals = List<Total>(), above = 0
   for boundary in outline.boundaries {
@@ -78,7 +80,7 @@ pub fn read_totals(
     }
 
     Boundary { line, level, kind } = boundary
-    while above < rows.size and rows[above].first_byte() < line.offset { above += 1 }
+    while above < rows.size and offsets[above] < line.offset { above += 1 }
 
     if kind is :total(label_size) {
       grid = grids[grids.partition_point(each => each.offset <= line.offset) - 1]
