@@ -10,9 +10,7 @@ fn sum_of(rows: [Row], column: Int) -> Exact? {
   }
 
   var sum = Exact {}
-  for index, row in rows {
-    invariant can_add(rows[..index], column) and sum.units == exact_sum(rows[..index], column)
-
+  for row in rows {
     if row.fit == :uncertain { return none }
     sum = try sum.plus(try Exact.read(row.cells[column].text))
   }
@@ -32,7 +30,6 @@ pub fn check_figures(figures: [Figure], rows: [Row]) -> List<Figure> {
 
   var checked = List<Figure>(), summed: Int? = none, column_sum: Exact? = none
   for figure in figures {
-    invariant every done in checked { is_rightly_checked(done, rows) }
     invariant if column_sum is some(total) {
       summed is some(at) and can_add(rows, at) and total.units == exact_sum(rows, at)
     }

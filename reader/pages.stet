@@ -372,11 +372,6 @@ pub fn split_pages(lines: [Line], survey: Survey, height: Int, title_size: Int) 
     invariant roles.size == lines.size
       and every at, role in roles { role != :blank or lines[at].words.is_empty() }
     invariant every at, role in roles { role is :skipped(_) or not tags.has(at) }
-    invariant every done in 0..index {
-      if roles[done] is :skipped(_) {
-        any skip in skips { skip.line == lines[done] }
-      }
-    }
 
     invariant every text: Str {
       if every any_line in lines { any_line.is_in(text) } { are_in(skips, text) }

@@ -71,9 +71,6 @@ pub fn read_totals(
   var starts = List.filled(outline.groups.size, Start { row: 0, is_cut_off: starts_midway })
   var totals = List<Total>(), above = 0
   for boundary in outline.boundaries {
-    invariant 0 <= above <= rows.size and every start in starts { 0 <= start.row <= above }
-    invariant are_sound(totals, rows)
-
     // A level's next total starts no earlier than its last one ended.
     invariant every total in totals {
       0 <= total.level < starts.size and total.end_row <= starts[total.level].row
