@@ -1,7 +1,8 @@
 // The limits that README.md gives, each with what it tells a caller to do.
 
-import spacetable { Options, Wrapping, parse }
+import spacetable { Level, Options, Wrapping, parse }
 import ./helpers { show }
+import ./samples { by_region, with_totals }
 
 test "a list in lower case is joined, unless the caller says how rows wrap" {
   text = "HOST  SERVICE\nweb   http proxy\n      ssh server"
@@ -29,4 +30,30 @@ test "an empty column takes the end of a padded value, unless the layout has see
   expect show(parse(text)) == "USER|WHEN|NOTE\nann|Jan 15|9:15\nbob|Jan 17|9:15"
   expect show(parse("{text}  late").layout.parse(text))
     == "USER|WHEN|NOTE\nann|Jan 15  9:15|\nbob|Jan 17  9:15|"
+}
+
+test "a customer named TOTAL WINE is a total, unless the label is longer" {
+  text = "CUSTOMER      DUE\nBaker        1.00\nTOTAL WINE   2.00\nTOTAL DUE    3.00"
+  expect parse(text, with_totals).totals.map(total => total.caption) == ["TOTAL WINE", "TOTAL DUE"]
+
+  table = parse(text, Options { levels: [Level { total: "TOTAL DUE" }] })
+  expect table.rows.size == 2 and table.totals[0].figures[0].check == :agrees
+}
+
+test "a group line at the top is taken for the headings, unless the caller says where they are" {
+  text = "REGION: NORTH\nNAME   QTY\nbolt     1"
+  expect parse(text, by_region).skipped[0].reason == :heading
+
+  options = each(
+    Options { ..by_region, heading_line: 2 },
+    Options { ..by_region, headings: :named(["NAME", "QTY"]) },
+  )
+  expect parse(text, options).groups[1][0].value == "NORTH"
+}
+
+test "a mark that's a space from its figure is passed over, unless that space is moved" {
+  text = "NAME     DUE\nBaker   1.00\nTOTAL   1.00 CR"
+  expect parse(text, with_totals).totals[0].figures[0].check == :agrees
+  expect parse(text.replace(" CR", "CR "), with_totals).totals[0].figures[0].check
+    == :differs("1.00")
 }
