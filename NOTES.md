@@ -1,7 +1,8 @@
 # Notes
 
 ## Open questions about the spec
-- Which is a total's own group, when one was first seen as `(continued)`? The reader takes it to be the group whose opening line the total reaches back to, even if that's at an outer level. A continued group further in doesn't count. So a grand total on a last page that's read by itself differs, though its rows plainly began earlier.
+- Does a filled amount count toward a total? The reader adds only what's printed, so an amount that's printed once for three rows is added once, and naming a column to fill changes no figure's check.
+- Should a value be filled from an `:uncertain` row, even one that may be a title? The reader fills from it as from any row. Fits go by what's printed, so the rows that take the value aren't flagged.
 
 ## Rules that must always hold
 1. An empty cell never shifts later values into the wrong column.
@@ -22,6 +23,9 @@
 16. A figure agrees only if it's exactly the sum of the rows that it covers, none of them uncertain.
 17. Every row is in the groups that are open at its first line, and no two totals of one level cover it.
 18. With labels, time stays in proportion to the text.
+19. A printed value is never replaced, and a filled one is printed further up in the same column.
+20. With no columns to fill, nothing is filled, and filling takes no time.
+21. Filling has no say in the columns, in which lines make up a row, or in a row's fit.
 
 ## Other rules
 ### Text
@@ -100,4 +104,10 @@
 - A sign that two figures could own goes to the later, unless it's one space after the earlier and no row's value starts with a sign there.
 - Several marks of a negative amount, as in `(-5)`, don't cancel. An amount can't be added if it has two currency signs, two leading `+` or `-`, an unclosed bracket, or over 18 digits on either side of its point. Nor can a column whose running sum passes 20 digits.
 - A sum is written with a leading `-` if it's negative, no commas or currency sign, and as many decimals as any of its cells.
+- A total is unchecked for a `(continued)` group only if it reaches back to that group's opening, at its own level or an outer one. So a grand total on a last page that's read by itself differs.
 - For `parse_rows`, a total that reaches back to the start of the text is unchecked even if the text starts with headings.
+
+### Filling down
+- A name may be given twice, and "" names a first column with no heading. The names are checked when a layout is loaded, too.
+- A value on any of a row's lines counts as printed in that row.
+- A total or a new group at any level stops the filling of every column.
