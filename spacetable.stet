@@ -6,6 +6,7 @@ import json { Json }
 import ./reader/cells
 import ./reader/columns { are_in_order }
 import ./reader/figures { Grid }
+import ./reader/filling { first_unknown }
 import ./reader/fitting { Draft, infer_with_signs }
 import ./reader/groups { Outline, open_at }
 import ./reader/headings { Heading, stacks_of }
@@ -51,13 +52,15 @@ pub type Headings = one_line | stacked(Height) | named(List<Text>)
 
 // The headings are looked for from the line numbered `heading_line` on, passing over blank lines
 // and rules. Whatever comes before them is a title. A report's `levels` go from the outermost in,
-// and `notes` has the labels of other lines that aren't rows.
+// and `notes` has the labels of other lines that aren't rows. `fill_down` names the columns in
+// which a blank means "as above", in any order.
 pub data Options {
   heading_line: Int = 1,
   headings: Headings = :one_line,
   wrapping: Wrapping = :infer,
   levels: List<Level> = [],
   notes: List<Text> = [],
+  fill_down: List<Text> = [],
 }
 
 fn Options.labels(self) -> Labels { Labels { levels: @levels, notes: @notes } }
@@ -69,11 +72,13 @@ pub type Layout {
   heading: Heading,
   wrapping: Wrapping,
   labels: Labels = Labels {},
+  fill_down: List<Text> = [],
 }
   where are_in_order(columns)
     and heading.has_columns(columns.size)
     and wrapping.unknown_name(columns) is none
     and labels.fault() is none
+    and first_unknown(fill_down, columns) is none
 
 pub Layout is Json
 pub Layout is Equal
@@ -201,11 +206,13 @@ fn infer_layout(section: Section, options: Options) -> Layout fails Problem {
   })
 
   if options.wrapping.unknown_name(draft.columns) is some(name) { fail :no_such_column(name) }
+  if first_unknown(options.fill_down, draft.columns) is some(name) { fail :no_such_column(name) }
   Layout {
     columns: draft.columns,
     heading: draft.heading,
     wrapping: options.wrapping,
     labels: options.labels(),
+    fill_down: options.fill_down,
   }
 }
 

@@ -290,7 +290,8 @@ test "with labels, the other lines are read as if the labelled ones were blank" 
 }
 
 test "no text or option makes the reader panic" (text: Text, options: Options) {
-  // Most generated labels are refused before the text is looked at.
-  _ = parse(text, Options { ..options, levels: [], notes: [] }) catch _ {}
+  // Most generated labels are refused before the text is looked at, and most names to fill
+  // before the rows are read.
+  _ = parse(text, Options { ..options, levels: [], notes: [], fill_down: [] }) catch _ {}
   _ = parse(text, options) catch _ {}
 }
