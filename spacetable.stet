@@ -6,7 +6,7 @@ import json { Json }
 import ./reader/cells
 import ./reader/columns { are_in_order }
 import ./reader/figures { Grid }
-import ./reader/filling { first_unknown }
+import ./reader/filling { fill_rows, first_unknown }
 import ./reader/fitting { Draft, infer_with_signs }
 import ./reader/groups { Outline, open_at }
 import ./reader/headings { Heading, stacks_of }
@@ -339,6 +339,7 @@ fn Layout.read_pages(
     skips.append(new_skips)
   }
 
+  fill_rows(edit table.rows, @columns, @fill_down)
   table.skipped = list_skips(text, skips)
   table.totals = read_totals(outline, table.rows, grids, starts_midway)
   table

@@ -17,13 +17,33 @@ pub data Piece { line: Int, span: Span, first_byte: Int, end_byte: Int }
 // A cell's text is its pieces, with a space between each two. An empty cell has none.
 pub data Cell { name: Text, text: Text, pieces: List<Piece> }
 
-// A row has a cell for every column, in order. `line` is the line that it starts on.
-pub data Row { line: Int, cells: List<Cell>, fit: Fit }
+// A row has a cell for every column, in order, with just what's printed there. `line` is the line
+// that it starts on. `filled` is empty unless some value was filled down. Then it has, for each
+// column, the cell further up that fills it, if any.
+pub data Row { line: Int, cells: List<Cell>, fit: Fit, filled: List<Frozen<Cell>?> = [] }
 
-// Returns the cell in the named column, or none if the table has no such column.
-pub fn Row.cell(self, name: Str) -> read Cell? { @cells.first_where(cell => cell.name == name) }
+fn Row.column_of(self, name: Str) -> Int? { @cells.find_where(cell => cell.name == name) }
 
-// Returns the text in the named column, or none if the table has no such column.
+internal fn Row.prints(self, column: Int) -> Bool { not @cells[column].pieces.is_empty() }
+
+// Returns the cell further up that fills a column, if any.
+internal fn Row.source(self, column: Int) -> read Frozen<Cell>? { try @filled.get(column) }
+
+// Returns the cell in the named column, or none if the table has no such column. For a value that
+// was filled down, it's the cell further up where that's printed.
+pub fn Row.cell(self, name: Str) -> read Cell? {
+  from self
+
+  column = try @column_of(name)
+  if @source(column) is some(above) { above.value } else { @cells[column] }
+}
+
+// Whether the value in the named column was filled down.
+pub fn Row.is_filled(self, name: Str) -> Bool {
+  @column_of(name) is some(column) and @source(column) is not none
+}
+
+// Returns the text in the named column, printed or filled, or none if the table has no such column.
 pub fn Row.get(self, name: Str) -> Str? {
   from self
 

@@ -1,5 +1,6 @@
 import json
-import spacetable { Layout, Options, parse }
+import spacetable { Layout, Options, Span, Table, parse }
+import ./helpers { show }
 
 const invoices = """
   CUST  NAME               INVOICE    AMOUNT  NOTE
@@ -12,6 +13,105 @@ const invoices = """
   """
 
 const by_customer = Options { fill_down: ["CUST", "NAME"] }
+
+// Writes out each row's line and its values in some columns, with a ^ after one that was filled.
+fn values(table: Table, names: [Text]) -> List<Text> {
+  table.rows.map(row => {
+    texts = names.map(name => {
+      "{row.get(name) else panic("there's no {name}")}{if row.is_filled(name) { "^" } else { "" }}"
+    })
+
+    "{row.line} {texts.join("|")}{if row.fit == :aligned { "" } else { " ({row.fit.name})" }}"
+  })
+}
+
+fn places(table: Table, row: Int, name: Str) -> List<(Int, Span)> {
+  cell = table.rows[row].cell(name) else panic("there's no {name}")
+  cell.pieces.map(piece => (piece.line, piece.span))
+}
+
+test "a blank takes the whole value above it, and says where that's printed" {
+  table = parse(invoices, by_customer)
+  expect values(table, ["CUST", "NAME", "NOTE"]) == [
+    "2 1001|Baker and Sons|late",
+    "3 1001^|Baker and Sons^|",
+    "4 1002|Northern Hardware and tools|",
+    "6 1002^|Northern Hardware and tools^|",
+    "7 1002^|Northern Hardware and tools^|paid",
+  ]
+  expect places(table, 1, "CUST") == [(2, Span { start: 0, end: 4 })]
+  expect places(table, each(3, 4), "NAME").map(place => place.0) == [4, 5]
+  expect table.rows.map(row => row.filled.size) == [0, 5, 0, 5, 5]
+  expect table.rows[1].get("TOWN") is none and not table.rows[1].is_filled("TOWN")
+}
+
+test "a row's own cells have only what's printed" {
+  expect show(parse(invoices, by_customer)) == show(parse(invoices))
+  expect values(parse(invoices), ["CUST", "NAME"])[1] == "3 |"
+}
+
+const shops = """
+  REGION  TOWN     SHOP    QTY
+  North   Leeds    Baker     4
+                   Diaz     12
+          York     Evans     7
+  South            Fox       1
+                   Gray      2
+  -       Dover    Hill      3
+                   Ito       5
+  """
+
+test "nothing is filled to the right of a printed value, in whatever order the names come" {
+  fill_down = each("TOWN REGION", "REGION TOWN", "TOWN REGION TOWN").words().map(name => copy name)
+  expect values(parse(shops, Options { fill_down }), ["REGION", "TOWN"]) == [
+    "2 North|Leeds",
+    "3 North^|Leeds^",
+    "4 North^|York",
+    "5 South|",
+    "6 South^|",
+    "7 -|Dover",
+    "8 -^|Dover^",
+  ]
+}
+
+test "a value in a column that isn't filled stops nothing" {
+  expect values(parse(shops, Options { fill_down: ["TOWN"] }), ["REGION", "TOWN"])[3..5]
+    == ["5 South|York^", "6 |York^"]
+}
+
+test "a saved layout fills across a blank line, but not from one call to the next" {
+  layout = json.decode<Layout>(json.encode(parse(invoices, by_customer).layout))
+  text = """
+                             A10026       5.00
+    1003  Diaz               A10027      15.25
+
+                             A10028       8.00
+    """
+  table = layout.parse_rows(text)
+  expect values(table, ["CUST", "NAME"]) == ["1 |", "2 1003|Diaz", "4 1003^|Diaz^"]
+  expect places(table, 2, each("CUST", "NAME")).map(place => place.0) == [2]
+  expect layout.parse_rows(text) == table
+  expect layout.parse(invoices) == parse(invoices, by_customer)
+}
+
+test "filling goes on when the headings move" {
+  text = """
+    HOST  PORT  STATE
+    web     80  open
+           443  open
+    HOST       PORT  STATE
+               8080  closed
+    database   5432  open
+               5433  closed
+    """
+  expect values(parse(text, Options { fill_down: ["HOST"] }), ["HOST"])
+    == ["2 web", "3 web^", "5 web^", "6 database", "7 database^"]
+}
+
+test "a first column with no heading can be filled" {
+  text = "        USED  FREE\nMem:      12     4\n           7     9"
+  expect values(parse(text, Options { fill_down: [""] }), [""]) == ["2 Mem:", "3 Mem:^"]
+}
 
 test "a name that the table doesn't have is refused" {
   expect parse(invoices, Options { fill_down: ["CUSTOMER"] }) fails :no_such_column("CUSTOMER")
