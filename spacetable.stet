@@ -339,7 +339,7 @@ fn Layout.read_pages(
     skips.append(new_skips)
   }
 
-  fill_rows(edit table.rows, @columns, @fill_down)
+  fill_rows(edit table.rows, @columns, @fill_down, outline.boundaries)
   table.skipped = list_skips(text, skips)
   table.totals = read_totals(outline, table.rows, grids, starts_midway)
   table

@@ -1,6 +1,7 @@
 // Fills down the blanks that mean "as above".
 
 import ./columns { Column }
+import ./groups { Boundary }
 import ./rows { Cell, Row }
 
 // Returns the first of some names that no column has.
@@ -31,10 +32,18 @@ fn taken_from(above: Row, row: Row, is_named: [Bool]) -> List<Frozen<Cell>?> {
   taken
 }
 
-pub fn fill_rows(edit rows: List<Row>, columns: [Column], names: [Text]) {
+// Whether a total or a new group comes between two rows. The boundaries are in the text's order.
+fn are_parted(above: Row, row: Row, boundaries: [Boundary]) -> Bool {
+  start = above.first_byte()
+  next = boundaries.get(boundaries.partition_point(each => each.line.offset <= start))
+  next is some(boundary) and boundary.line.offset <= row.first_byte()
+}
+
+pub fn fill_rows(edit rows: List<Row>, columns: [Column], names: [Text], boundaries: [Boundary]) {
   if names.is_empty() { return }
   is_named = columns.map(column => names.has(column.name))
   for index in 1..rows.size {
+    if are_parted(rows[index - 1], rows[index], boundaries) { continue }
     rows[index].filled = taken_from(rows[index - 1], rows[index], is_named)
   }
 }

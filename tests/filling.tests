@@ -1,6 +1,7 @@
 import json
-import spacetable { Layout, Options, Span, Table, parse }
+import spacetable { Layout, Level, Options, Span, Table, parse }
 import ./helpers { show }
+import ./samples { by_fund, with_totals }
 
 const invoices = """
   CUST  NAME               INVOICE    AMOUNT  NOTE
@@ -106,6 +107,58 @@ test "filling goes on when the headings move" {
     """
   expect values(parse(text, Options { fill_down: ["HOST"] }), ["HOST"])
     == ["2 web", "3 web^", "5 web^", "6 database", "7 database^"]
+}
+
+test "filling goes on across a note and a page break, and stops at a total or a new group" {
+  text = """
+    CUST  INVOICE    AMOUNT
+    REGION: NORTH
+    1001  A10021      10.00
+    CARRIED FORWARD   10.00
+    \u{c}CUST  INVOICE    AMOUNT
+    REGION: NORTH (continued)
+          A10022       2.50
+    TOTAL             12.50
+          A10023       4.00
+    1002  A10024       6.00
+    REGION: SOUTH
+          A10025       7.00
+    """
+  levels = [Level { opening: "REGION:", total: "TOTAL" }]
+  table = parse(text, Options { levels, notes: ["CARRIED FORWARD"], fill_down: ["CUST"] })
+  expect values(table, ["CUST"]) == ["3 1001", "7 1001^", "9 ", "10 1002", "12 "]
+  expect table.totals.map(total => total.figures.map(figure => figure.check)) == [[:agrees]]
+}
+
+test "only a total or a new group stops it, at any level and even with no line number of its own" {
+  (between, value) = each(
+    ("", "a"),
+    ("--------", "a"),
+    ("\nPage 2\n", "a"),
+    ("FUND 1\nACCOUNT 2", "a"),
+    ("ACCOUNT 2 (continued)", "a"),
+    ("ACCOUNT 3 (continued)", ""),
+    ("ACCOUNT 3\nACCOUNT 2", ""),
+    ("FUND 3", ""),
+    ("TOTAL", ""),
+    ("TOTAL FUND", ""),
+  )
+  ending = each("\n", "\u{c}")
+  text = "REF  QTY\nFUND 1\nACCOUNT 2\na      1{ending}{between}{ending}       2\n       3"
+  table = parse(text, Options { ..by_fund, heading_line: 1, fill_down: ["REF"] })
+  expect table.rows.map(row => "{row.get("REF") else "?"}") == ["a", value, value]
+}
+
+test "a filled amount isn't added to a total" {
+  text = "ITEM   FEE\nNuts     5\nPins\nTOTAL    5"
+  table = parse(text, Options { ..with_totals, fill_down: ["FEE"] })
+  expect values(table, ["FEE"]) == ["2 5", "3 5^"] and table.totals[0].figures[0].check == :agrees
+}
+
+test "a value from an uncertain row doesn't flag the rows that take it" {
+  text = "NAME         QTY\nAnn Lee        1\nBo    Ray      2\n               3"
+  expect values(parse(text, Options { fill_down: ["NAME"] }), ["NAME"])
+    == ["2 Ann Lee", "3 Bo    Ray (uncertain)", "4 Bo    Ray^"]
 }
 
 test "a first column with no heading can be filled" {
