@@ -4,6 +4,7 @@ import json
 import random { Rng }
 import spacetable { Headings, Layout, Level, Options, Problem, SkipReason, Table, Wrapping, parse }
 import unicode
+import ./looking_up { check_filled, random_names }
 import ./outlining { Model }
 import ./skipping { check_skipped, heading_in }
 
@@ -287,6 +288,33 @@ test "with labels, the other lines are read as if the labelled ones were blank" 
   }
 
   expect SkipReason.all.all(reason => (skips.get(reason) else 0) > 200)
+}
+
+test "values are filled as a slow model fills them, and nothing else changes" {
+  set_time_limit(120s)
+  var filled = 0
+  for seed in 0..10_000 {
+    var rng = random.new(seed)
+    options = Options {
+      ..if rng.chance(0.7) { labelled } else { Options {} },
+      wrapping: if rng.chance(0.4) { :one_line_rows } else { :infer },
+    }
+
+    text = "REF   MEMO  QTY  DUE\n".repeat(rng.below(2)) + labelled_text(edit rng)
+    plain = parse(text, options) catch :no_headings | :jumbled_headings(_) { continue }
+    names = random_names(edit rng, plain)
+    table = parse(text, Options { ..options, fill_down: names })
+    filled += check_filled(table, plain, names, Model(text, options, plain).stops())
+
+    layout = json.decode<Layout>(json.encode(table.layout))
+    more = "{labelled_text(edit rng)}\n{text}"
+    again = plain.layout.parse(more) catch :jumbled_headings(_) { continue }
+    stops = Model(more, options, again).stops()
+    filled += check_filled(layout.parse(more), again, names, stops)
+    filled += check_filled(layout.parse_rows(more), plain.layout.parse_rows(more), names, stops)
+  }
+
+  expect filled > 20_000
 }
 
 test "no text or option makes the reader panic" (text: Text, options: Options) {

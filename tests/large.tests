@@ -1,4 +1,4 @@
-import spacetable { parse }
+import spacetable { Options, parse }
 import ./samples { by_region }
 
 test "a long report keeps every row, across its pages" {
@@ -46,4 +46,20 @@ test "each of many totals only looks at its own rows" {
   table = parse("REF  QTY\n" + "REGION: a\nx      1\nTOTAL  1\n".repeat(many), by_region)
   expect table.groups[1].size == many
   expect table.totals.count(total => total.figures[0].check == :agrees) == many
+}
+
+test "a long value isn't copied for each row that it fills" {
+  set_time_limit(120s)
+  options = Options { wrapping: :when_blank("QTY"), fill_down: ["NAME"] }
+  text = "NAME  QTY\nword    1\n" + "word\n".repeat(many) + "        2\n".repeat(many)
+  table = parse(text, options)
+  expect table.rows.size == many + 1
+  expect table.rows.all(row => row.cell("NAME")?.pieces.size == many + 1)
+}
+
+test "filling doesn't look through all the groups for each row" {
+  set_time_limit(120s)
+  text = "REF  QTY\n" + "REGION: a\n       1\nx      2\n       3\nTOTAL  6\n".repeat(many)
+  table = parse(text, Options { ..by_region, fill_down: ["REF"] })
+  expect every index, row in table.rows { row.is_filled("REF") == (index % 3 == 2) }
 }

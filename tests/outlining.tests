@@ -135,6 +135,9 @@ pub fn Model.check(self, table: Table) {
   @check_totals(table)
 }
 
+// Returns where each total and each new group is printed.
+pub fn Model.stops(self) -> List<Int> { @boundaries.map(line => line.offset) }
+
 // Says of each total whether its rows may have begun before the text did.
 pub fn Model.cut_off_totals(self, has_no_headings: Bool) -> List<Bool> {
   @labelled.filter(line => line.reason == :total).map(total => {

@@ -4,6 +4,7 @@ import json
 import random { Rng }
 import spacetable { Layout, Options, SkipReason, SkippedLine, Table, parse }
 import ./helpers { names_of, texts }
+import ./looking_up { check_filled, random_names }
 import ./printing { Field, Printer, random_printer, random_value }
 import ./shortfalls { Shortfall, expect_as_listed }
 
@@ -160,11 +161,12 @@ fn random_report(edit rng: Rng, printer: Printer) -> Report {
 
 fn Report.text(self) -> Text { @lines.join(@form.line_ending) }
 
-fn Report.read(self, joins_by_name: Bool) -> Table {
+fn Report.read(self, joins_by_name: Bool, fill_down: [Text] = []) -> Table {
   parse(@text(), Options {
     heading_line: if @form.has_title { 2 } else { 1 },
     headings: if @printer.gutter == 1 { :named(@printer.names) } else { :one_line },
     wrapping: if joins_by_name { :when_blank(@printer.names[0]) } else { :infer },
+    fill_down,
   })
 }
 
@@ -241,6 +243,24 @@ test "a saved layout follows headings that have moved right or left, in all but 
   }
 
   expect_exact_or_listed("moved report", gutter, outcomes)
+}
+
+test "wrapped values are filled across pages, as a slow model fills them" {
+  set_time_limit(120s)
+  var filled = 0
+  for seed in 0..report_count {
+    var rng = random.new(seed)
+    printer = wrapping_printer(edit rng, 2)
+    report = random_report(edit rng, printer)
+    plain = report.read(joins_by_name: seed % 4 == 1)
+
+    // Every row prints its first column, so naming that would leave nothing to fill.
+    names = random_names(edit rng, plain).filter(name => name != plain.layout.columns[0].name)
+    table = report.read(joins_by_name: seed % 4 == 1, fill_down: names)
+    filled += check_filled(table, plain, names, [])
+  }
+
+  expect filled > report_count
 }
 
 test "rows with no prose are never joined without a flag, whichever cells are empty" {
