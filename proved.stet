@@ -1,11 +1,14 @@
-// The rules of NOTES.md, stated for any line and any columns. This file is only here for its
-// proofs. Those about whole rows and tables are in reader/rows.stet and spacetable.stet.
+// The rules of NOTES.md, stated for any line and any columns, or any rows that were filled down.
+// This file is only here for its proofs. The other rules about whole rows and tables are in
+// reader/rows.stet and spacetable.stet.
 
 import ./reader/cells { Run, deal_by_position, may_merge_values, read_line }
 import ./reader/columns {
   Column, are_in_order, belongs_in, later_columns_are_further_right, stands_in,
 }
+import ./reader/filling { are_filled_from_above }
 import ./reader/lines { Line, is_gap }
+import ./reader/rows { Row }
 
 spec fn has_byte(run: Run, line: Line, at: Int) -> Bool {
   run.bytes(line) is some((first, end)) and first <= at < end
@@ -128,4 +131,26 @@ pub proof fn text_over_an_empty_cell_is_flagged(
   claim if read_line(line, columns) returns reading {
     reading.runs[column].first < reading.runs[column].end or reading.fit == :uncertain
   }
+}
+
+// What a caller gets by asking for a column by name is the row's own cell, unless that's empty and
+// the row says that it's filled. Then it's a cell that an earlier row prints in the same column.
+pub proof fn a_value_is_its_own_or_printed_above(rows: [Row], index: Int, column: Int) {
+  require are_filled_from_above(rows) and 0 <= index < rows.size
+  require 0 <= column < rows[index].cells.size
+
+  spec row = rows[index]
+  spec own = row.cells[column]
+
+  require every left in 0..column { row.cells[left].name != own.name }
+
+  claim row.cell(own.name) is some(cell)
+    and row.get(own.name) == cell.text
+    and if row.is_filled(own.name) {
+      own.pieces.is_empty()
+        and not cell.pieces.is_empty()
+        and any earlier in 0..index { rows[earlier].cells.get(column) == cell }
+    } else {
+      cell == own
+    }
 }

@@ -6,7 +6,7 @@ import json { Json }
 import ./reader/cells
 import ./reader/columns { are_in_order }
 import ./reader/figures { Grid }
-import ./reader/filling { fill_rows, first_unknown }
+import ./reader/filling { are_filled_from_above, fill_rows, first_unknown }
 import ./reader/fitting { Draft, infer_with_signs }
 import ./reader/groups { Outline, open_at }
 import ./reader/headings { Heading, stacks_of }
@@ -17,7 +17,7 @@ import ./reader/pages {
   HeadingLines, Pages, Section, Skip, Survey, are_in, blocks_with, is_skipped, list_skips,
   sections_with, skips_with, split_pages, worded_lines,
 }
-import ./reader/rows { read_rows, uses_in }
+import ./reader/rows { are_unfilled, filling_keeps_the_reading, read_rows, uses_in }
 import ./reader/signs { Signs }
 import ./reader/source { is_plain, is_visible }
 import ./reader/totals { are_sound, read_totals }
@@ -125,6 +125,8 @@ Problem is Shown {
 pub fn parse(text: Str, options: Options = Options {}) -> Table fails Problem {
   claim if succeeds { result.accounts_for(text) and is_plain(text) }
   claim if succeeds { are_sound(result.totals, result.rows) }
+  claim if succeeds { are_filled_from_above(result.rows) }
+  claim if succeeds and options.fill_down.is_empty() { are_unfilled(result.rows) }
 
   if options.labels().fault() is some(fault) { fail :bad_label(fault) }
   all = plain_lines(text)
@@ -144,6 +146,8 @@ pub fn parse(text: Str, options: Options = Options {}) -> Table fails Problem {
 pub fn Layout.parse(self, text: Str) -> Table fails Problem {
   claim if succeeds { result.accounts_for(text) and is_plain(text) }
   claim if succeeds { are_sound(result.totals, result.rows) }
+  claim if succeeds { are_filled_from_above(result.rows) }
+  claim if succeeds and @fill_down.is_empty() { are_unfilled(result.rows) }
 
   all = plain_lines(text)
   survey = Survey(all, worded_lines(all), 0, @heading.word_texts(), @labels)
@@ -156,6 +160,8 @@ pub fn Layout.parse(self, text: Str) -> Table fails Problem {
 pub fn Layout.parse_rows(self, text: Str) -> Table fails Problem {
   claim if succeeds { result.accounts_for(text) and is_plain(text) }
   claim if succeeds { are_sound(result.totals, result.rows) }
+  claim if succeeds { are_filled_from_above(result.rows) }
+  claim if succeeds and @fill_down.is_empty() { are_unfilled(result.rows) }
 
   all = plain_lines(text)
   survey = Survey(all, worded_lines(all), 0, @heading.word_texts(), @labels)
@@ -241,7 +247,7 @@ fn Layout.read_blocks(
   from section
   proved require section.is_in(text)
   claim every row in result.0 { row.is_in(text) and row.is_read_by(text, @columns) }
-  claim are_in(result.1, text)
+  claim are_unfilled(result.0) and are_in(result.1, text)
   claim every at in 0..text.size {
     if is_visible(text, at) {
       uses_in(result.0, at) + skips_with(result.1, at) == blocks_with(section.blocks, at)
@@ -289,6 +295,8 @@ fn Layout.read_pages(
   proved require found.account_for(text)
   claim if succeeds { result.accounts_for(text) }
   claim if succeeds { are_sound(result.totals, result.rows) }
+  claim if succeeds { are_filled_from_above(result.rows) }
+  claim if succeeds and @fill_down.is_empty() { are_unfilled(result.rows) }
 
   // Each row is read by the columns of its own page, which are the table's if they never move.
   claim if succeeds {
@@ -339,7 +347,9 @@ fn Layout.read_pages(
     skips.append(new_skips)
   }
 
+  spec printed_rows = table.rows
   fill_rows(edit table.rows, @columns, @fill_down, outline.boundaries)
+  proof filling_keeps_the_reading(text, table.rows, printed_rows)
   table.skipped = list_skips(text, skips)
   table.totals = read_totals(outline, table.rows, grids, starts_midway)
   table

@@ -2,7 +2,7 @@
 
 import ./columns { Column }
 import ./groups { Boundary }
-import ./rows { Cell, Row }
+import ./rows { Cell, Row, are_printed_alike, are_unfilled }
 
 // Returns the first of some names that no column has.
 pub fn first_unknown(names: [Text], columns: [Column]) -> read Text? {
@@ -19,6 +19,12 @@ fn value_in(row: Row, column: Int) -> Frozen<Cell>? {
 
 // Returns what a row takes from the one above it. `is_named` says which columns are to be filled.
 fn taken_from(above: Row, row: Row, is_named: [Bool]) -> List<Frozen<Cell>?> {
+  claim result.size <= is_named.size
+  claim every column in 0..is_named.size {
+    source_in(result, column)
+      == if is_open(row, column, is_named) { value_of(above, column) } else { none }
+  }
+
   var taken = List<Frozen<Cell>?>()
   for column in 0..is_named.size {
     if not is_named[column] { continue }
@@ -34,16 +40,91 @@ fn taken_from(above: Row, row: Row, is_named: [Bool]) -> List<Frozen<Cell>?> {
 
 // Whether a total or a new group comes between two rows. The boundaries are in the text's order.
 fn are_parted(above: Row, row: Row, boundaries: [Boundary]) -> Bool {
+  claim if are_in_text_order(boundaries) { result == has_boundary_between(above, row, boundaries) }
+
   start = above.first_byte()
   next = boundaries.get(boundaries.partition_point(each => each.line.offset <= start))
   next is some(boundary) and boundary.line.offset <= row.first_byte()
 }
 
 pub fn fill_rows(edit rows: List<Row>, columns: [Column], names: [Text], boundaries: [Boundary]) {
+  spec named = columns.map(column => names.has(column.name))
+
+  proved require are_unfilled(rows)
+  claim are_printed_alike(rows, old rows) and are_filled_from_above(rows)
+  claim if names.is_empty() { rows == old rows }
+  claim if are_in_text_order(boundaries) {
+    every index in 1..rows.size {
+      takes_its_due(rows[index - 1], rows[index], named, boundaries)
+    }
+  }
+
   if names.is_empty() { return }
   is_named = columns.map(column => names.has(column.name))
   for index in 1..rows.size {
+    invariant are_printed_alike(rows, old rows) and are_filled_from_above(rows)
+    invariant every later in index..rows.size { rows[later].filled.is_empty() }
+    invariant if are_in_text_order(boundaries) {
+      every done in 1..min(index, rows.size) {
+        takes_its_due(rows[done - 1], rows[done], named, boundaries)
+      }
+    }
+
     if are_parted(rows[index - 1], rows[index], boundaries) { continue }
     rows[index].filled = taken_from(rows[index - 1], rows[index], is_named)
+  }
+}
+
+spec fn are_in_text_order(boundaries: [Boundary]) -> Bool {
+  every later, boundary in boundaries {
+    every earlier in 0..later { boundaries[earlier].line.offset <= boundary.line.offset }
+  }
+}
+
+spec fn has_boundary_between(above: Row, row: Row, boundaries: [Boundary]) -> Bool {
+  any each in boundaries { above.first_byte() < each.line.offset <= row.first_byte() }
+}
+
+spec fn source_in(filled: [Frozen<Cell>?], column: Int) -> Cell? {
+  (try (try filled.get(column))).value
+}
+
+spec fn printed_in(row: Row, column: Int) -> Cell? {
+  cell = try row.cells.get(column)
+  if cell.pieces.is_empty() { none } else { cell }
+}
+
+spec fn value_of(row: Row, column: Int) -> Cell? {
+  printed_in(row, column) else source_in(row.filled, column)
+}
+
+// Whether a column is named, and a row prints nothing in it or in a named one to its left.
+spec fn is_open(row: Row, column: Int, is_named: [Bool]) -> Bool {
+  is_named.get(column) == true
+    and every left in 0..=column { is_named.get(left) != true or printed_in(row, left) is none }
+}
+
+// Whether a row takes the value above it in each open column, unless a boundary parts them, and
+// takes nothing else.
+spec fn takes_its_due(above: Row, row: Row, is_named: [Bool], boundaries: [Boundary]) -> Bool {
+  every column: Int {
+    source_in(row.filled, column)
+      == if is_open(row, column, is_named) and not has_boundary_between(above, row, boundaries) {
+        value_of(above, column)
+      } else {
+        none
+      }
+  }
+}
+
+// Whether only empty cells are filled, each by one that's printed in its column in an earlier row.
+pub spec fn are_filled_from_above(rows: [Row]) -> Bool {
+  every index, row in rows {
+    every column in 0..row.filled.size {
+      if source_in(row.filled, column) is some(source) {
+        printed_in(row, column) is none
+          and any earlier in 0..index { printed_in(rows[earlier], column) == source }
+      }
+    }
   }
 }

@@ -40,6 +40,19 @@ pub spec fn Row.uses(self, at: Int) -> Int { @cells.sum(cell => cell.uses(at)) }
 
 pub spec fn uses_in(rows: [Row], at: Int) -> Int { rows.sum(row => row.uses(at)) }
 
+pub spec fn are_unfilled(rows: [Row]) -> Bool {
+  every row in rows { row.filled.is_empty() }
+}
+
+// Whether two lists of rows differ only in what's filled.
+pub spec fn are_printed_alike(rows: [Row], others: [Row]) -> Bool {
+  rows.size == others.size and every index, row in rows {
+    row.line == others[index].line
+      and row.cells == others[index].cells
+      and row.fit == others[index].fit
+  }
+}
+
 // Whether a piece on this line, in the cell of this column, bears out its row's fit.
 spec fn Piece.bears_out(self, row: Row, line: Line, columns: [Column], column: Int) -> Bool {
   line.has_only_spaces_after_signs()

@@ -85,6 +85,7 @@ fn Row.add_line(edit self, text: Str, line: Line, runs: [Run]) {
   proved require @is_in(text) and line.is_in(text)
   proved require runs.size == @cells.size and share_out(runs, line.words.size)
   claim @is_in(text) and @cells.size == runs.size and @fit == old @fit and @line == old @line
+  claim @filled == old @filled
   claim every column, cell in @cells { cell.adds_to((old self).cells[column], line, runs[column]) }
   claim every at in 0..text.size {
     if is_visible(text, at) {
@@ -147,7 +148,7 @@ fn read_row(
   proved require 0 <= first < placed.size and are_in_order(columns)
   proved require every each in placed { each.is_sound(text, columns) }
   claim first < result.1 <= placed.size and result.0.line == placed[first].line.number
-  claim result.0.is_in(text) and result.0.is_read_by(text, columns)
+  claim result.0.is_in(text) and result.0.is_read_by(text, columns) and result.0.filled.is_empty()
   claim every at in 0..text.size {
     if is_visible(text, at) {
       result.0.uses(at) == placed[first..result.1].count(each => each.line.has_byte(at))
@@ -174,6 +175,7 @@ fn read_row(
     invariant first <= next < placed.size
       and row.is_in(text)
       and row.line == placed[first].line.number
+      and row.filled.is_empty()
     invariant row.is_made_of(placed, first, next, columns)
     invariant every index in first..next { carries_flag(row.fit, placed, index, next + 1, columns) }
     invariant wrapping == :infer
@@ -245,7 +247,7 @@ pub fn read_rows(
     if is_visible(text, at) { uses_in(result, at) == lines_with(lines, at) }
   }
 
-  claim result.size <= lines.size
+  claim result.size <= lines.size and are_unfilled(result)
 
   placed = lines.map(line => PlacedLine {
     line,
