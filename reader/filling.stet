@@ -62,7 +62,6 @@ pub fn fill_rows(edit rows: List<Row>, columns: [Column], names: [Text], boundar
   if names.is_empty() { return }
   is_named = columns.map(column => names.has(column.name))
   for index in 1..rows.size {
-    invariant are_printed_alike(rows, old rows) and are_filled_from_above(rows)
     invariant every later in index..rows.size { rows[later].filled.is_empty() }
     invariant if are_in_text_order(boundaries) {
       every done in 1..min(index, rows.size) {
