@@ -148,3 +148,61 @@ test "that flag crosses a page break, even if the headings move" {
 test "that flag doesn't cross a blank line or a rule" {
   expect flagged_lines(chores_broken_by(each("", "-----"))) == [4]
 }
+
+test "a line with an amount under an amount is a row, whatever else the column holds" {
+  (first, second, last) = each(
+    ("120.00", "245.50", " 12.50 CR"),
+    ("120.00", "245.50", "no fee"),
+    ("120.00", "no fee", " 12.50"),
+    ("120 MB", "245 MB", " 12 kB"),
+  )
+  text = """
+    CUST  ITEM        AMOUNT     NOTE
+    1001  Hex bolt    {first}     late
+          Wing nut    {second}
+    1002  Washer      {last}
+    """
+  expect show(parse(text)) == """
+    CUST|ITEM|AMOUNT|NOTE
+    1001|Hex bolt|{first}|late
+    |Wing nut|{second}|
+    1002|Washer|{last.trim()}|
+    """
+}
+
+test "amounts with their signs after them are rows too, and can be filled" {
+  text = """
+    CUST  NAME              AMOUNT
+    1001  Baker and Sons  120.00 €
+                          245.50 €
+                           31.00 €
+    1002  Diaz             12.50 €
+    """
+  rows = parse(text, Options { fill_down: ["CUST", "NAME"] }).rows
+  expect rows.map(row => row.cells[2].text) == ["120.00 €", "245.50 €", "31.00 €", "12.50 €"]
+  expect rows.map(row => row.get("NAME") == "Baker and Sons") == [true, true, true, false]
+  expect rows.all(row => row.fit == :aligned)
+}
+
+test "a long wrapped line doesn't bring the next row's amount into its own row" {
+  layout = parse("REF  MEMO           AMOUNT\nA1   Rent for yard   10.00").layout
+  text = """
+    A1   Rent for yard   10.00
+         and-the-old-shed
+                         20.00
+    """
+  expect layout.parse_rows(text).rows.map(row => row.cells[2].text) == ["10.00", "20.00"]
+}
+
+test "an amount under words may be their wrapped end, and they may go on below it" {
+  text = """
+    REF  MEMO             AMOUNT
+    A1   Paid on invoice   10.00
+         10021
+    A2   Rent for yard     20.00
+    """
+  expect show(parse(text))
+    == "REF|MEMO|AMOUNT\nA1|Paid on invoice 10021|10.00\nA2|Rent for yard|20.00"
+  expect parse(text.replace("10021", "10021\n     in full")).rows[0].get("MEMO")
+    == "Paid on invoice 10021 in full"
+}
