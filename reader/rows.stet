@@ -2,6 +2,7 @@
 
 part row_rules, row_lemmas
 
+import ./amounts { is_just_an_amount, is_quantity, most_amount_words }
 import ./cells { Fit, Run, read_line, share_out }
 import ./columns { Column, are_in_order, belongs_in, is_laid_out, stands_in }
 import ./lines { Line, Span, lines_with }
@@ -75,6 +76,13 @@ fn Cell.add_piece(edit self, text: Str, piece: Piece) {
   @pieces.push(piece)
 }
 
+// Whether a value on a later line can't be this cell's wrapped end. Counting the pieces first saves
+// reading a long cell again for each of its lines.
+fn Cell.is_closed_to(self, value: Str) -> Bool {
+  @pieces.size <= most_amount_words
+    and (is_just_an_amount(@text) or (is_quantity(@text) and is_quantity(value)))
+}
+
 internal fn piece_of(line: Line, run: Run) -> Piece? {
   (first, end) = try run.bytes(line)
   span = try run.span(line)
@@ -116,6 +124,15 @@ fn Row.add_line(edit self, text: Str, line: Line, runs: [Run]) {
     }
   } by {
     one_run_has_each_byte(text, line, runs, at)
+  }
+}
+
+// Whether a line is a row of its own, however wrapped it looks: it has a first cell, or a value
+// that can't be added to this row's.
+fn Row.is_closed_to(self, below: PlacedLine) -> Bool {
+  below.has_value(0) or any column, run in below.reading.runs {
+    run.bytes(below.line) is some((first, end))
+      and @cells[column].is_closed_to(below.line.text[first..end])
   }
 }
 
@@ -199,6 +216,8 @@ fn read_row(
 
     (fit, continuation) = if next == placed.size or above.is_suspect or placed[next].is_suspect {
       (above.reading.fit, Continuation.no)
+    } else if wrapping == :infer and row.is_closed_to(placed[next]) {
+      (above.reading.fit, Continuation.no)
     } else if wrapping == :infer and fit_if_spilled(above, placed[next], columns) is some(fit) {
       (fit, Continuation.yes)
     } else {
@@ -226,6 +245,7 @@ fn Row.may_be_cut(
   above = placed[end - 1]
   if end == placed.size or above.is_suspect == placed[end].is_suspect { return false }
   below = placed[end..].first_where(each => not each.is_suspect) else return false
+  if wrapping == :infer and @is_closed_to(below) { return false }
   (wrapping == :infer and fit_if_spilled(above, below, columns) is not none)
     or @continuation(above, below, columns, wrapping) != :no
 }

@@ -19,7 +19,7 @@ pub data PlacedLine { line: read Line, reading: Reading, is_suspect: Bool }
 
 pub type Continuation = no | unsure | yes
 
-fn PlacedLine.has_value(self, column: Int) -> Bool { @reading.runs[column].size() > 0 }
+pub fn PlacedLine.has_value(self, column: Int) -> Bool { @reading.runs[column].size() > 0 }
 
 // Recognizes the way that df wraps: a value is too long, so the rest of its row goes on the next
 // line, in the usual columns. Returns the upper line's fit given that, or none if it isn't so.

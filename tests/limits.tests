@@ -12,6 +12,14 @@ test "a list in lower case is joined, unless the caller says how rows wrap" {
   expect show(parse(text, Options { wrapping })) == "HOST|SERVICE\nweb|http proxy\n|ssh server"
 }
 
+test "an amount under words is joined, unless the caller says how rows wrap" {
+  text = "REF  AMOUNT\nA1   no fee\n     245.50"
+  expect parse(text).rows.map(row => row.cells[1].text) == ["no fee 245.50"]
+
+  wrapping = each(Wrapping.one_line_rows, Wrapping.when_blank("AMOUNT"))
+  expect show(parse(text, Options { wrapping })) == "REF|AMOUNT\nA1|no fee\n|245.50"
+}
+
 test "a later title is read as a row, unless the text starts with the first" {
   page = "Shop\nNAME   QTY\nbolt     1\n"
   layout = parse(page, Options { heading_line: 2 }).layout
