@@ -1,5 +1,5 @@
 import json
-import spacetable { Check, Layout, Options, Table, parse }
+import spacetable { Check, Figure, Layout, Options, Table, parse }
 import ./helpers { show }
 import ./samples { bills, by_fund, by_region, funds, orders, regions, with_totals }
 
@@ -103,4 +103,59 @@ test "a continued group has no say in an outer level's total" {
   last_page = funds.cut('\u{c}').1 else panic("there are two pages")
   expect checks(parse(last_page, by_fund))
     == [:unchecked, :unchecked, :agrees, :agrees, :differs("804.50"), :agrees]
+}
+
+fn figures_under_bolts(line: Str) -> List<Figure> {
+  text = "ITEM          AMOUNT\nBolt      $    10.00\nNut       $     2.50\n{line}"
+  parse(text, with_totals).totals[0].figures
+}
+
+test "a figure with a loose mark is unchecked" {
+  figures = figures_under_bolts(
+    each(
+      "TOTAL          12.50 CR",
+      "TOTAL    -$    12.50",
+      "TOTAL        - 12.50",
+      "TOTAL        ( 12.50 )",
+      "TOTAL   - $    12.50",
+      "TOTAL  - $     12.50",
+    )
+  )
+  expect figures.any(figure => figure.column == 1)
+  expect figures.all(figure => figure.check == :unchecked)
+}
+
+test "a word with a digit is a figure, and is unchecked if it isn't an amount" {
+  (line, text) = each(
+    ("TOTAL          13.50*", "13.50*"),
+    ("TOTAL         −12.50", "−12.50"),
+    ("TOTAL    ($    12.50)", "12.50)"),
+    ("TOTAL           １３", "１３"),
+  )
+  [figure] = figures_under_bolts(line) else panic("there should be one figure")
+  expect figure.text == text and figure.column == 1 and figure.check == :unchecked
+}
+
+test "stars, DR and a currency sign aren't loose marks" {
+  line = each("TOTAL          12.50 **", "TOTAL          12.50 DR", "TOTAL     $    12.50")
+  expect figures_under_bolts(line).map(figure => figure.check) == [:agrees]
+}
+
+test "figures that share a column are unchecked, and a nil in another column isn't a mark" {
+  text = """
+    ITEM    DEBIT CREDIT
+    Rent   950.00
+    Sale          950.00
+    Rent   900.00
+    Sale          950.00
+    TOTAL  1,900.00 1,900.00
+    Sale          450.00
+    Sale          500.00
+    TOTAL       - 950.00
+    Rent   900.00
+    TOTAL  900.00      -
+    """
+  table = parse(text, with_totals)
+  expect table.totals[0].figures.all(figure => figure.column == 2)
+  expect checks(table) == [:unchecked, :unchecked, :agrees, :agrees, :agrees, :agrees]
 }
