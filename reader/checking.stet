@@ -27,6 +27,7 @@ fn compare(text: Str, sum: Exact) -> Check {
 // Any number of figures may share a column, so it's only added up for the first of them.
 pub fn check_figures(figures: [Figure], rows: [Row]) -> List<Figure> {
   claim every figure in result { is_rightly_checked(figure, rows) }
+  claim are_only_checked_alone(result)
 
   var checked = List<Figure>(), summed: Int? = none, column_sum: Exact? = none
   for figure in figures {
@@ -64,4 +65,11 @@ pub spec fn is_rightly_checked(figure: Figure, rows: [Row]) -> Bool {
       and can_add(rows, column)
       and Exact.read(figure.text) is some(printed)
       and (figure.check == :agrees) == (printed.units == exact_sum(rows, column)))
+}
+
+// Whether figures that share a column are all unchecked.
+pub spec fn are_only_checked_alone(figures: [Figure]) -> Bool {
+  every figure in figures {
+    figure.check == :unchecked or figures.count(other => other.column == figure.column) == 1
+  }
 }

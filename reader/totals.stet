@@ -1,6 +1,6 @@
 // Works out which rows each of a report's totals covers.
 
-import ./checking { check_figures, is_rightly_checked }
+import ./checking { are_only_checked_alone, check_figures, is_rightly_checked }
 import ./figures { Figure, Grid }
 import ./groups { Boundary, Outline }
 import ./lines { Line }
@@ -93,6 +93,7 @@ pub fn read_totals(
 
 spec fn Total.is_true_of(self, rows: [Row]) -> Bool {
   0 <= @first_row <= @end_row <= rows.size
+    and are_only_checked_alone(@figures)
     and every figure in @figures { is_rightly_checked(figure, rows[@first_row..@end_row]) }
 }
 
