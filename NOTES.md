@@ -27,6 +27,7 @@
 20. With no columns to fill, nothing is filled, and filling takes no time.
 21. Filling has no say in the columns, in which lines make up a row, or in a row's fit.
 22. With the default wrapping, a cell that's just an amount never has a later line's value joined to it.
+23. A figure never agrees if it shares its column or has a loose mark, and every digit after a total's caption is in a figure.
 
 ## Other rules
 ### Text
@@ -104,6 +105,8 @@
 - A total's figures go by the extents of the columns under the headings above it, or by the layout's if there are none above it. The outer columns don't reach to the ends of the line for this.
 - A figure has at most one lone currency sign. One before it is its own, unless that's under another column's heading and more than a space away. One after it is its own if that's one space away or in its column.
 - A sign that two figures could own goes to the later, unless it's one space after the earlier and no row's value starts with a sign there.
+- A digit of any script makes a word a figure, though an amount only has 0 to 9.
+- A dash in no column is a loose mark as well as a figure. It marks the next figure even if it has taken the sign between them, as in `- $  4.50`. A mark between two figures leaves both unchecked.
 - Several marks of a negative amount, as in `(-5)`, don't cancel. An amount can't be added if it has two currency signs, two leading `+` or `-`, an unclosed bracket, or over 18 digits on either side of its point. Nor can a column whose running sum passes 20 digits.
 - A sum is written with a leading `-` if it's negative, no commas or currency sign, and as many decimals as any of its cells.
 - A total is unchecked for a `(continued)` group only if it reaches back to that group's opening, at its own level or an outer one. So a grand total on a last page that's read by itself differs.

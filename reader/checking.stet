@@ -1,7 +1,7 @@
 // Compares a total's figures with the sums of the rows that it covers.
 
 import ./exact { Exact }
-import ./figures { Check, Figure }
+import ./figures { Check, Figure, FoundFigure }
 import ./rows { Row }
 
 fn sum_of(rows: [Row], column: Int) -> Exact? {
@@ -24,27 +24,28 @@ fn compare(text: Str, sum: Exact) -> Check {
   if printed.units == sum.units { :agrees } else { :differs(sum.plain_text()) }
 }
 
-// Any number of figures may share a column, so it's only added up for the first of them.
-pub fn check_figures(figures: [Figure], rows: [Row]) -> List<Figure> {
+// Of figures that share a column, any may have stuck out from another.
+pub fn check_figures(figures: [FoundFigure], rows: [Row]) -> List<Figure> {
   claim every figure in result { is_rightly_checked(figure, rows) }
   claim are_only_checked_alone(result)
 
-  var checked = List<Figure>(), summed: Int? = none, column_sum: Exact? = none
-  for figure in figures {
-    invariant if column_sum is some(total) {
-      summed is some(at) and can_add(rows, at) and total.units == exact_sum(rows, at)
-    }
-
-    if figure.column != summed {
-      summed = figure.column
-      column_sum = if summed is some(column) { sum_of(rows, column) } else { none }
-    }
-
-    check = if column_sum is some(sum) { compare(figure.text, sum) } else { :unchecked }
-    checked.push(Figure { ..figure, check })
+  var counts = Map<Int?, Int>()
+  for found in figures { counts.increment(found.figure.column) }
+  prove every column: Int? {
+    (counts.get(column) else 0) == figures.count(found => found.figure.column == column)
   }
 
-  checked
+  figures.map(found => {
+    FoundFigure { figure, has_loose_mark } = found
+    is_clear = not has_loose_mark and counts.get(figure.column) == 1
+    check = if is_clear and figure.column is some(column) and sum_of(rows, column) is some(sum) {
+      compare(figure.text, sum)
+    } else {
+      :unchecked
+    }
+
+    Figure { ..figure, check }
+  })
 }
 
 spec fn value_in(row: Row, column: Int) -> Exact? { Exact.read((try row.cells.get(column)).text) }

@@ -16,6 +16,9 @@ pub type Check = agrees | differs(Text) | unchecked
 // `column` is an index into the layout's columns, and so into each row's cells.
 pub data Figure { text: Text, piece: Piece, column: Int?, check: Check = :unchecked }
 
+// A figure that's yet to be checked. A loose mark beside it may make it negative.
+pub data FoundFigure { figure: Figure, has_loose_mark: Bool }
+
 // The columns of the lines from the byte `offset` on. `signs` has the positions where their values
 // start with a lone currency sign.
 pub type Grid { pub readonly offset: Int, columns: List<Column>, signs: Set<Int> }
@@ -31,8 +34,8 @@ fn Grid.column_at(self, span: Span) -> Int? {
 }
 
 fn is_figure(line: Line, index: Int) -> Bool {
-  line.words.get(index) is some(word)
-    and (line.point_of(word) is not none or line.text_of(word) == "-")
+  text = line.text_of(line.words.get(index) else return false)
+  text == "-" or text.chars.any(unicode.is_digit)
 }
 
 fn is_sign(line: Line, index: Int) -> Bool {
@@ -74,11 +77,21 @@ fn Grid.has_sign_after(self, line: Line, figure: Int) -> Bool {
   is_close or (@column_at(sign) is some(under) and under == @column_of(line, figure))
 }
 
-// Returns the figures that follow a caption of so many words.
-pub fn Grid.find_figures(self, line: Line, caption_size: Int) -> List<Figure> {
-  claim every figure in result { figure.check == :unchecked }
+// Whether a word is CR, or is only brackets and dashes, apart from any currency sign. A dash that's
+// in a column is that column's nil.
+fn Grid.is_loose_mark(self, line: Line, index: Int) -> Bool {
+  text = line.text_of(line.words.get(index) else return false)
+  if text == "-" { return @column_of(line, index) is none }
+  marks = text.chars.filter(char => not is_currency_sign("{char}"))
+  marks is ['C' | 'c', 'R' | 'r']
+    or (not marks.is_empty() and marks.all(char => char is '(' | ')' | '-' | '−'))
+}
 
-  var figures = List<Figure>(), taken = caption_size
+// Returns the figures that follow a caption of so many words.
+pub fn Grid.find_figures(self, line: Line, caption_size: Int) -> List<FoundFigure> {
+  claim every found in result { found.figure.check == :unchecked }
+
+  var figures = List<FoundFigure>(), taken = caption_size, previous: Int? = none
   for index in caption_size..line.words.size {
     if not is_figure(line, index) { continue }
     run = if index > taken and @has_sign_before(line, index) {
@@ -89,7 +102,16 @@ pub fn Grid.find_figures(self, line: Line, caption_size: Int) -> List<Figure> {
 
     piece = piece_of(line, run) else panic("the run has a word")
     text = line.text[piece.first_byte - line.offset..piece.end_byte - line.offset]
-    figures.push(Figure { text, piece, column: @column_of(line, index) })
+
+    // The figure before may have taken a sign that's between them, as the dash does in "- $ 4.50".
+    before = if run.first > taken { run.first - 1 } else { previous }
+    figures.push(FoundFigure {
+      figure: Figure { text, piece, column: @column_of(line, index) },
+      has_loose_mark: @is_loose_mark(line, run.end)
+        or (before is some(word) and @is_loose_mark(line, word)),
+    })
+
+    previous = index
     taken = run.end
   }
 

@@ -49,7 +49,7 @@ fn read_total(
     first_row: start.row,
     end_row,
     figures: if start.is_cut_off {
-      figures
+      figures.map(found => found.figure)
     } else {
       check_figures(figures, rows[start.row..end_row])
     },

@@ -41,7 +41,7 @@ test "a figure's column is the rightmost that its digits or dash overlap" {
     ("TOTAL                  €(1)", "none=€(1)"),
     ("TOTAL                  €1", "NET=€1"),
     ("TOTAL            1   2  -  -          3", "NET=1|NET=2|NET=-|none=-|none=3"),
-    ("TOTAL 7          80%  **  --  n/a  $", ""),
+    ("TOTAL 7          80%  **  --  n/a  $", "NET=80%"),
   )
   expect figures_of(parse("{prices}\n{line}", with_totals)) == [figures]
 }

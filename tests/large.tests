@@ -34,11 +34,11 @@ test "a long group's value isn't read again for each row, or each time that it's
   expect table.rows.all(row => table.group_of(row, 1)?.value.size == value.size)
 }
 
-test "a column isn't added again for each figure in it" {
+test "neither a column nor its figures are gone through again for each figure in it" {
   set_time_limit(120s)
   heading = "QTY\n{"-".repeat(3 * many + 5)}\n"
   table = parse(heading + "1\n".repeat(many) + "TOTAL" + "  1".repeat(many), by_region)
-  expect table.totals[0].figures.count(figure => figure.check == :differs("{many}")) == many
+  expect table.totals[0].figures.count(figure => figure.check == :unchecked) == many
 }
 
 test "each of many totals only looks at its own rows" {

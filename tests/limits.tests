@@ -59,9 +59,14 @@ test "a group line at the top is taken for the headings, unless the caller says 
   expect parse(text, options).groups[1][0].value == "NORTH"
 }
 
-test "a mark that's a space from its figure is passed over, unless that space is moved" {
+test "a mark that's a space from its figure leaves it unchecked, unless that space is moved" {
   text = "NAME     DUE\nBaker   1.00\nTOTAL   1.00 CR"
-  expect parse(text, with_totals).totals[0].figures[0].check == :agrees
+  expect parse(text, with_totals).totals[0].figures[0].check == :unchecked
   expect parse(text.replace(" CR", "CR "), with_totals).totals[0].figures[0].check
     == :differs("1.00")
+}
+
+test "any other word beside a figure is passed over" {
+  text = "NAME     DUE\nBaker   1.00\nTOTAL   1.00 {each("CREDIT", "(CR)")}"
+  expect parse(text, with_totals).totals[0].figures[0].check == :agrees
 }

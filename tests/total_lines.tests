@@ -61,6 +61,7 @@ fn right_check(figure: Figure, words: [Word], figures: [Figure]) -> Check {
 
   after = words.filter(word => word.first_byte >= figure.piece.end_byte)
   if is_mark(before, before.size - 1, figures) or is_mark(after, 0, figures) { return :unchecked }
+  if figure.text.count("$") > 1 { return :unchecked }
   match words.filter(word => word.is_in(figure) and word.kind != :sign).map(word => word.kind) {
     [:right] => :agrees
     [:wrong] | [:nil] => :differs(if figure.column == 3 { "5.000000" } else { "5.000" })
