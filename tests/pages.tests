@@ -1,5 +1,6 @@
 import spacetable { Options, Table, Wrapping, parse }
 import ./helpers { show, skipped }
+import ./samples { with_totals }
 
 const report = """
   ACME STOCK REPORT     PAGE 9
@@ -218,4 +219,44 @@ test "the rows around such a row aren't flagged if nothing would have been joine
   for table in [numbered, parse(interrupted, Options { wrapping: :one_line_rows })] {
     expect table.rows.map(row => row.fit) == [:aligned, :uncertain, :aligned, :aligned]
   }
+}
+
+test "an amount stays in its column when the headings move back" {
+  text = """
+    ITEM               BIN      AMOUNT
+    Hex bolt                     10.00
+    Wing nut                     20.00
+    ITEM                 BIN      AMOUNT
+    Pin                             5.00
+    ITEM               BIN      AMOUNT
+    Spring washer               300.00
+    TOTAL                       335.00
+    """
+  table = parse(text, with_totals)
+  expect show(table)
+    == "ITEM|BIN|AMOUNT\nHex bolt||10.00\nWing nut||20.00\nPin||5.00\nSpring washer||300.00"
+  expect table.totals[0].figures.map(figure => figure.check) == [:agrees]
+}
+
+test "rows that fit stay apart when the headings move back" {
+  text = """
+    DATE   ITEM             AMOUNT
+    01/02  Rent             500.00
+    01/03  Wages            120.00
+    01/04  Tax               30.00
+    DATE     ITEM             AMOUNT
+    01/05    Desk              80.00
+    DATE   ITEM             AMOUNT
+    01/07  Free samples
+                             15.00
+    """
+  expect show(parse(text)) == """
+    DATE|ITEM|AMOUNT
+    01/02|Rent|500.00
+    01/03|Wages|120.00
+    01/04|Tax|30.00
+    01/05|Desk|80.00
+    01/07|Free samples|
+    ||15.00
+    """
 }
