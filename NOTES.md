@@ -58,7 +58,7 @@
 - A sign's dash for nil counts as a number, and is in line anywhere in its column.
 - A heading includes its own stroke of the underline, so a sign under that stays in its column.
 - A sign that an overflow has pushed out from under its heading stays in that column, if its amount has moved just as far and another row shows where it was.
-- The other row that decides a sign one space after a word has to be in the same run of pages with the headings in one place, or in the table that the layout came from. A possible title doesn't count.
+- The other row that decides a sign one space after a word has to be on a page with the headings in the same place, or in the table that the layout came from. A possible title doesn't count.
 - In a row that overflows, a sign that's left at the end of one cell makes the row `:uncertain`, if the amount after it is in a column that has had signs no further right.
 - Spaces before a sign that ends a value, as in `4.50  €`, don't flag the row unless an amount follows.
 - If every sign under the `UNIT` of `UNIT PRICE` is one space after another word, they're read like any other word, which splits the heading.
@@ -83,7 +83,7 @@
 - The line "just above" another may be across any page break, but not across a blank line or a rule within a page.
 
 ### Pages
-- Any line with exactly the headings' words is a repeated heading. If it's spaced differently, that page is measured by itself.
+- Any line with exactly the headings' words is a repeated heading. All the pages that have it in one place are measured together, whatever pages come between them, and apart from the rest.
 - Above a repeated heading, lines that match the first title apart from digits are skipped. So are the lines since a form feed, if there's only one, or no more than that title had.
 - What comes before the first heading is skipped, but it may be the rows of a page whose top was cut off. So later pages are only matched with the lines below the last one that a row matches, apart from digits. The rows that count start each page, and end at a break or where the next title could start.
 - "Page 2", "Page 2 of 9" and "Page 2/9" are skipped if they stand apart from the rows.

@@ -17,6 +17,7 @@ import ./reader/pages {
   HeadingLines, Pages, Section, Skip, Survey, are_in, blocks_with, is_skipped, list_skips,
   sections_with, skips_with, split_pages, worded_lines,
 }
+import ./reader/placements { Placement, Placements }
 import ./reader/rows { are_unfilled, filling_keeps_the_reading, read_rows, uses_in }
 import ./reader/signs { Signs }
 import ./reader/source { is_plain, is_visible }
@@ -137,8 +138,9 @@ pub fn parse(text: Str, options: Options = Options {}) -> Table fails Problem {
   title_size = survey.starts.first() else fail :no_headings
 
   found = split_pages(all, survey, words.size, title_size)
-  longest = found.sections.max_by(section => section.body().size) else panic("there's a heading")
-  infer_layout(longest, options).read_pages(text, found, survey.outline)
+  placements = Placements(found.sections)
+  longest = placements.all.max_by(each => each.body.size) else panic("there's a heading")
+  infer_layout(longest, options).read_pages(text, found, placements, survey.outline)
 }
 
 // Reads later output that has the same headings, which may come after a title. If they've moved, as
@@ -152,7 +154,8 @@ pub fn Layout.parse(self, text: Str) -> Table fails Problem {
   all = plain_lines(text)
   survey = Survey(all, worded_lines(all), 0, @heading.word_texts(), @labels)
   title_size = survey.starts.first() else fail :no_headings
-  @read_pages(text, split_pages(all, survey, @heading.lines.size, title_size), survey.outline)
+  found = split_pages(all, survey, @heading.lines.size, title_size)
+  @read_pages(text, found, Placements(found.sections), survey.outline)
 }
 
 // Reads later output that begins with rows and not with headings, such as the rest of a stream.
@@ -166,7 +169,7 @@ pub fn Layout.parse_rows(self, text: Str) -> Table fails Problem {
   all = plain_lines(text)
   survey = Survey(all, worded_lines(all), 0, @heading.word_texts(), @labels)
   found = split_pages(all, survey, @heading.lines.size, 0)
-  @read_pages(text, found, survey.outline, starts_midway: true)
+  @read_pages(text, found, Placements(found.sections), survey.outline, starts_midway: true)
 }
 
 // An escape code, as for a color or a link, takes no room on a screen but does in the text, so it
@@ -199,9 +202,9 @@ fn labels_of(heading: Heading, printed: HeadingLines) -> List<Label> fails Probl
   heading.labels(printed) else fail :jumbled_headings(printed.lines[0].number)
 }
 
-fn infer_layout(section: Section, options: Options) -> Layout fails Problem {
-  printed = section.heading else panic("the text began with a heading")
-  draft = infer_with_signs(stacks_of(printed), section.body(), body => {
+fn infer_layout(placement: Placement, options: Options) -> Layout fails Problem {
+  printed = placement.heading else panic("the text began with a heading")
+  draft = infer_with_signs(stacks_of(printed), placement.body, body => {
     var heading = match options.headings {
       :one_line | :stacked(_) => Heading.infer(printed, body)
       :named(names) => Heading.of_names(names)
@@ -222,13 +225,13 @@ fn infer_layout(section: Section, options: Options) -> Layout fails Problem {
   }
 }
 
-// Returns this layout with its columns where a section has them.
-fn Layout.fitted_to(self, section: Section) -> Layout fails Problem {
-  printed = section.heading else return self
+// Returns this layout with its columns where some pages have them.
+fn Layout.fitted_to(self, placement: Placement) -> Layout fails Problem {
+  printed = placement.heading else return self
   var labels = labels_of(@heading, printed)
   if labels.map(label => label.span) == @columns.map(column => column.heading) { return self }
   for index, column in @columns { labels[index].name = column.name }
-  draft = infer_with_signs(stacks_of(printed), section.body(), body => {
+  draft = infer_with_signs(stacks_of(printed), placement.body, body => {
     Draft { heading: @heading, columns: measure(labels, body) }
   })
 
@@ -289,6 +292,7 @@ fn Layout.read_pages(
   self,
   text: Str,
   found: Pages,
+  placements: Placements,
   outline: Outline,
   starts_midway: Bool = false,
 ) -> Table fails Problem {
@@ -301,8 +305,8 @@ fn Layout.read_pages(
   // Each row is read by the columns of its own page, which are the table's if they never move.
   claim if succeeds {
     every row in result.rows {
-      any section in found.sections {
-        @fitted_to(section) returns layout and row.is_read_by(text, layout.columns)
+      any placement in placements.all {
+        @fitted_to(placement) returns layout and row.is_read_by(text, layout.columns)
       }
     }
   }
@@ -310,6 +314,18 @@ fn Layout.read_pages(
   claim if succeeds and found.sections.size <= 1 {
     every row in result.rows { row.is_read_by(text, result.layout.columns) }
   }
+
+  var layouts = List<Layout>()
+  for at, placement in placements.all {
+    invariant layouts.size == at and every done in 0..at {
+      @fitted_to(placements.all[done]) returns layout and layout == layouts[done]
+    }
+
+    layouts.push(@fitted_to(placement))
+  }
+
+  var all_signs = List<Signs>()
+  for at, placement in placements.all { all_signs.push(Signs(placement.body, layouts[at].columns)) }
 
   var table = Table { layout: self, rows: [], skipped: [], groups: outline.groups }
   var skips = copy found.skips
@@ -326,18 +342,19 @@ fn Layout.read_pages(
 
     invariant if index == 0 { most_lines == 0 and table.rows.is_empty() }
 
-    layout = @fitted_to(section)
+    place = placements.of_sections[index]
+    layout = layouts[place]
     if not outline.boundaries.is_empty() and section.heading is some(printed) {
       grids.push(Grid(printed.lines[0].offset, layout.columns))
     }
 
-    signs = Signs(section.body(), layout.columns)
+    signs = all_signs[place]
     if section.follows_boundary { is_under_doubt = false }
     (new_rows, new_skips) = layout.read_blocks(text, section, signs, is_under_doubt)
     if not new_rows.is_empty() { is_under_doubt = section.ends_in_doubt(signs) }
 
     // Suspects have no say in the layout, unless they're the only rows.
-    line_count = section.blocks.sum(block => block.size) - section.suspects.size
+    line_count = placements.all[place].body.size
     if line_count > most_lines or (table.rows.is_empty() and not new_rows.is_empty()) {
       table.layout = layout
       most_lines = line_count

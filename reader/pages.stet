@@ -4,7 +4,7 @@
 import ./cells { looks_like_full_row, read_line }
 import ./groups { Outline }
 import ./labels { Labels, Meaning, Tag }
-import ./lines { Line, are_lines_of, lines_with }
+import ./lines { Line, Span, are_lines_of, lines_with }
 import ./signs { Signs }
 import ./source { is_line_at, is_visible, line_number_at }
 
@@ -227,8 +227,10 @@ fn mark_heading(edit roles: List<Role>, lines: [Line], indexes: [Int]) -> Headin
   heading
 }
 
+pub fn HeadingLines.word_spans(self) -> List<List<Span>> { @lines.map(line => line.spans()) }
+
 fn HeadingLines.is_placed_like(self, other: HeadingLines) -> Bool {
-  @lines.map(line => line.spans()) == other.lines.map(line => line.spans())
+  @word_spans() == other.word_spans()
 }
 
 // Gathers the body's lines under their headings. `headings` is keyed by the index of a first line.

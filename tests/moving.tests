@@ -4,17 +4,17 @@ import random { Rng }
 import spacetable { Fit, Table, parse }
 import ./helpers { texts }
 import ./printing { Printer, random_printer }
+import ./samples { with_totals }
 
 type Page { number: Int, place: Int, text: Text, row_count: Int }
 
-// A page's first row has a first cell, so that it can't carry on the page before.
+// A page ends with a total, so that the next can't carry on its last row.
 fn random_page(edit rng: Rng, narrowest: Printer, number: Int) -> Page {
   place = rng.below(3)
   var printer = copy narrowest
   for edit field in printer.fields { field.width += place }
-  var rows = List.filled_by(rng.between(1, 4), _ => printer.random_row(edit rng, 0.3))
-  rows[0][0] = "{number}"
-  Page { number, place, text: printer.print(rows), row_count: rows.size }
+  rows = List.filled_by(rng.between(1, 4), _ => printer.random_row(edit rng, 0.3))
+  Page { number, place, text: "{printer.print(rows)}\nTOTAL", row_count: rows.size }
 }
 
 fn text_of(pages: [Page]) -> Text { pages.map(page => page.text).join("\n") }
@@ -25,7 +25,7 @@ fn rows_by_page(table: Table, pages: [Page]) -> Map<Int, List<(List<Text>, Fit)>
   for page in pages {
     rows = table.rows.filter(row => top < row.line <= top + page.row_count)
     found[page.number] = rows.map(row => (texts(row), row.fit))
-    top += 1 + page.row_count
+    top += 2 + page.row_count
   }
 
   found
@@ -41,12 +41,12 @@ test "a page reads the same whether or not it's next to the others with its head
       page => mixed.find_where(other => other.place == page.place) else panic("it's there")
     )
 
-    table = parse(text_of(mixed))
-    other = parse(text_of(together))
+    table = parse(text_of(mixed), with_totals)
+    other = parse(text_of(together), with_totals)
     expect rows_by_page(table, mixed) == rows_by_page(other, together)
     expect table.layout == other.layout
 
-    layout = parse(mixed[0].text).layout
+    layout = parse(mixed[0].text, with_totals).layout
     expect rows_by_page(layout.parse(text_of(mixed)), mixed)
       == rows_by_page(layout.parse(text_of(together)), together)
   }

@@ -140,7 +140,7 @@ fn marked_lines(
 }
 
 // Returns the columns that the line at `at` is under. They're what the layout makes of the rows of
-// its page, and of the pages around it whose headings are in the same place.
+// its page, and of the other pages whose headings are in the same place.
 fn columns_at(lines: [Printed], tops: [Int], height: Int, at: Int, layout: Layout) -> List<Column> {
   page = tops.find_last_where(top => top < at) else return layout.columns
   headings = tops.map(top => {
@@ -148,12 +148,15 @@ fn columns_at(lines: [Printed], tops: [Int], height: Int, at: Int, layout: Layou
   })
 
   places = headings.map(heading => heading.map(line => spans_in(line.text)))
-  first = (places[..page].find_last_where(place => place != places[page]) else -1) + 1
-  moved = places[page..].find_where(place => place != places[page])
-  section = lines[tops[first]..(moved.map(count => tops[page + count]) else lines.size)]
+  var alike = List<Printed>()
+  for index, top in tops {
+    if places[index] == places[page] {
+      alike.extend(lines[top..(tops.get(index + 1) else lines.size)])
+    }
+  }
 
   // Titles and page numbers have no say, so a rule takes the place of each.
-  texts = section.map(line => if line.reason is some(:title | :page_number) {
+  texts = alike.map(line => if line.reason is some(:title | :page_number) {
     "\n---"
   } else {
     copy line.text

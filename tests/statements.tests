@@ -156,7 +156,7 @@ test "every right figure agrees, and every one that's a cent out gives the sum" 
 
   // A short page that's measured by itself can have a row flagged, as when an amount's only
   // neighbor in its column is a dash.
-  expect flagged == [685, 871, 956, 1243, 2648]
+  expect flagged == [685, 871, 956, 2648]
 }
 
 test "a statement that's read from any line on has just its whole totals checked" {
