@@ -116,7 +116,9 @@ fn Sample.check(self) -> List<Table> {
   wrapping: Wrapping = if @joins_by_name { :when_blank("a") } else { :infer }
   text = text_of(@first)
   heading = heading_in(text, @heading_line, if @is_stacked { 2 } else { 1 })
-  table = parse(text, Options { heading_line: @heading_line, headings, wrapping }) catch _ {
+  table = parse(text, Options { heading_line: @heading_line, headings, wrapping }) catch problem {
+    // Headings that are on one line can't overlap, however they move.
+    expect @is_stacked or problem is not :jumbled_headings(_)
     return []
   }
 
@@ -125,12 +127,20 @@ fn Sample.check(self) -> List<Table> {
   expect json.decode<Layout>(json.encode(table.layout)) == table.layout
 
   more = text_of(@first + @later)
-  again = table.layout.parse(more) catch :jumbled_headings(_) { return [table] }
+  again = table.layout.parse(more) catch :jumbled_headings(_) {
+    expect @is_stacked
+    return [table]
+  }
+
   check_accounts_for(again, more)
   check_skipped(again, table.layout, more, heading, 1)
 
   rest = text_of(@later)
-  rows = table.layout.parse_rows(rest) catch :jumbled_headings(_) { return [table, again] }
+  rows = table.layout.parse_rows(rest) catch :jumbled_headings(_) {
+    expect @is_stacked
+    return [table, again]
+  }
+
   check_accounts_for(rows, rest)
   check_skipped(rows, table.layout, rest, heading, none)
   [table, again, rows]
