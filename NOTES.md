@@ -44,6 +44,8 @@
 - Amounts may have room for longer tails than they show. So a heading's word with nothing under it can join a word one space away whose amounts don't all end with it, and isn't made an empty column.
 - Text that lies wholly between two headings goes to one that would otherwise have none, and to the left one if both would.
 - A first column with values but no heading has the name "".
+- A page leaves no room for such a column if its first heading starts at the margin. Nor does it if the headings have moved, one of the first heading's values starts at the margin, and no word is wholly left of that heading.
+- An absent column's cells are blank like any others, for filling and for `:when_blank`.
 - A name that's used again gets a number, as in "bytes (2)".
 
 ### Amounts

@@ -3,11 +3,15 @@
 pub module
 
 import json { Json }
+import ./reader/absent {
+  filling_keeps_the_reading, is_read_under, present, with_absent_cells, with_absent_columns,
+}
 import ./reader/cells
 import ./reader/columns { are_in_order }
 import ./reader/figures { Grid }
 import ./reader/filling { are_filled_from_above, fill_rows, first_unknown }
 import ./reader/fitting { Draft, infer_with_signs }
+import ./reader/grouping { fills_margin }
 import ./reader/groups { Outline, open_at }
 import ./reader/headings { Heading, stacks_of }
 import ./reader/labels as labelling { Labels }
@@ -18,7 +22,7 @@ import ./reader/pages {
   sections_with, skips_with, split_pages, worded_lines,
 }
 import ./reader/placements { Placement, Placements }
-import ./reader/rows { are_unfilled, filling_keeps_the_reading, read_rows, uses_in }
+import ./reader/rows { are_unfilled, read_rows, uses_in }
 import ./reader/signs { Signs }
 import ./reader/source { is_plain, is_visible }
 import ./reader/totals { are_sound, read_totals }
@@ -75,7 +79,8 @@ pub type Layout {
   labels: Labels = Labels {},
   fill_down: List<Text> = [],
 }
-  where are_in_order(columns)
+  where are_in_order(present(columns))
+    and columns.any(column => not column.is_absent)
     and heading.has_columns(columns.size)
     and wrapping.unknown_name(columns) is none
     and labels.fault() is none
@@ -214,10 +219,11 @@ fn infer_layout(placement: Placement, options: Options) -> Layout fails Problem 
     Draft { columns: measure(labels_of(heading, printed), body), heading }
   })
 
-  if options.wrapping.unknown_name(draft.columns) is some(name) { fail :no_such_column(name) }
-  if first_unknown(options.fill_down, draft.columns) is some(name) { fail :no_such_column(name) }
+  inferred = with_absent_columns(draft.columns, labels_of(draft.heading, printed))
+  if options.wrapping.unknown_name(inferred) is some(name) { fail :no_such_column(name) }
+  if first_unknown(options.fill_down, inferred) is some(name) { fail :no_such_column(name) }
   Layout {
-    columns: draft.columns,
+    columns: inferred,
     heading: draft.heading,
     wrapping: options.wrapping,
     labels: options.labels(),
@@ -230,12 +236,16 @@ fn Layout.fitted_to(self, placement: Placement) -> Layout fails Problem {
   printed = placement.heading else return self
   var labels = labels_of(@heading, printed)
   if labels.map(label => label.span) == @columns.map(column => column.heading) { return self }
+  if labels[0].name.is_empty() and fills_margin(labels[1].span, placement.body) {
+    labels[0].is_absent = true
+  }
+
   for index, column in @columns { labels[index].name = column.name }
   draft = infer_with_signs(stacks_of(printed), placement.body, body => {
     Draft { heading: @heading, columns: measure(labels, body) }
   })
 
-  Layout { ..self, columns: draft.columns }
+  Layout { ..self, columns: with_absent_columns(draft.columns, labels) }
 }
 
 // Returns a section's rows, and the titles and page numbers that were among them.
@@ -249,7 +259,7 @@ fn Layout.read_blocks(
 ) -> (List<Row>, List<Skip>) {
   from section
   proved require section.is_in(text)
-  claim every row in result.0 { row.is_in(text) and row.is_read_by(text, @columns) }
+  claim every row in result.0 { row.is_in(text) and is_read_under(row, text, @columns) }
   claim are_unfilled(result.0) and are_in(result.1, text)
   claim every at in 0..text.size {
     if is_visible(text, at) {
@@ -259,9 +269,11 @@ fn Layout.read_blocks(
 
   claim result.0.size <= section.blocks.sum(block => block.size)
 
+  printed = present(@columns)
   var all = List<Row>(), skips = List<Skip>()
   for index, block in section.blocks {
     invariant all.size <= section.blocks[..index].sum(done => done.size)
+    invariant every row in all { row.is_in(text) and row.is_read_by(text, printed) }
 
     // This one could be inferred, but it shows that each line goes to a row or is skipped.
     invariant every at in 0..text.size {
@@ -276,7 +288,7 @@ fn Layout.read_blocks(
       read_rows(
         text,
         if joined is some(lines) { borrow_all(lines) } else { kept },
-        @columns,
+        printed,
         @wrapping,
         is_under_doubt and index == 0,
         line => section.suspects.has(line.offset),
@@ -285,7 +297,7 @@ fn Layout.read_blocks(
     skips.append(dropped)
   }
 
-  (all, skips)
+  (with_absent_cells(all, @columns), skips)
 }
 
 fn Layout.read_pages(
@@ -306,13 +318,13 @@ fn Layout.read_pages(
   claim if succeeds {
     every row in result.rows {
       any placement in placements.all {
-        @fitted_to(placement) returns layout and row.is_read_by(text, layout.columns)
+        @fitted_to(placement) returns layout and is_read_under(row, text, layout.columns)
       }
     }
   }
 
   claim if succeeds and found.sections.size <= 1 {
-    every row in result.rows { row.is_read_by(text, result.layout.columns) }
+    every row in result.rows { is_read_under(row, text, result.layout.columns) }
   }
 
   var layouts = List<Layout>()
@@ -324,8 +336,9 @@ fn Layout.read_pages(
     layouts.push(@fitted_to(placement))
   }
 
+  printed_columns = layouts.map(layout => present(layout.columns))
   var all_signs = List<Signs>()
-  for at, placement in placements.all { all_signs.push(Signs(placement.body, layouts[at].columns)) }
+  for at, placement in placements.all { all_signs.push(Signs(placement.body, printed_columns[at])) }
 
   var table = Table { layout: self, rows: [], skipped: [], groups: outline.groups }
   var skips = copy found.skips

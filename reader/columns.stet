@@ -17,9 +17,10 @@ pub data Column {
   alignment: Alignment,
   edge: Int,  // Where the values end if they're aligned right, and otherwise where they start.
   content: Content,
-  point: Int? = none,      // Where its amounts have their decimal point, or would, if they agree.
-  slots: List<Span> = [],  // Where most values have a number after a word, as "Jan 15" has " 15".
-  signs: List<Int> = [],   // Where its values start with a lone currency sign.
+  point: Int? = none,       // Where its amounts have their decimal point, or would, if they agree.
+  slots: List<Span> = [],   // Where most values have a number after a word, as "Jan 15" has " 15".
+  signs: List<Int> = [],    // Where its values start with a lone currency sign.
+  is_absent: Bool = false,  // Whether it's unnamed, and these pages leave no room for it.
 }
 
 // Some words of a line that are taken as one value. It has a point only if it's one amount. A

@@ -19,18 +19,24 @@ pub data Figure { text: Text, piece: Piece, column: Int?, check: Check = :unchec
 // A figure that's yet to be checked. A loose mark beside it may make it negative.
 pub data FoundFigure { figure: Figure, has_loose_mark: Bool }
 
-// The columns of the lines from the byte `offset` on. `signs` has the positions where their values
-// start with a lone currency sign.
-pub type Grid { pub readonly offset: Int, columns: List<Column>, signs: Set<Int> }
+// The columns of the lines from the byte `offset` on. `present` has the indexes of those that
+// aren't absent, and `signs` the positions where their values start with a lone currency sign.
+pub type Grid {
+  pub readonly offset: Int,
+  columns: List<Column>,
+  present: List<Int>,
+  signs: Set<Int>,
+}
 
 pub fn Grid.new(offset: Int, columns: [Column]) -> Grid {
-  Grid { offset, columns, signs: Set.of(columns.flat_map(column => column.signs)) }
+  present = List.filled_by(columns.size, at => at).filter(at => not columns[at].is_absent)
+  Grid { offset, columns, present, signs: Set.of(columns.flat_map(column => column.signs)) }
 }
 
 // Returns the rightmost column whose extent a span overlaps.
 fn Grid.column_at(self, span: Span) -> Int? {
-  index = @columns.partition_point(column => column.extent.start < span.end) - 1
-  if (try @columns.get(index)).extent.overlaps(span) { index } else { none }
+  index = try @present.get(@present.partition_point(at => @columns[at].extent.start < span.end) - 1)
+  if @columns[index].extent.overlaps(span) { index } else { none }
 }
 
 fn is_figure(line: Line, index: Int) -> Bool {

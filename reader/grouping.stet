@@ -216,3 +216,12 @@ pub fn has_row_labels(first_heading: Span, lines: [read Line]) -> Bool {
   2 * lines.count(line => starts_with_label(line, first_heading))
     > lines.count(line => line.words[0].span.start < first_heading.start)
 }
+
+// Whether the first heading's own values take up the room at its left, as they may if they're
+// aligned right.
+pub fn fills_margin(first_heading: Span, lines: [read Line]) -> Bool {
+  lines.all(line => line.words[0].span.end > first_heading.start)
+    and lines.any(
+      line => line.head_of(0).span.start == 0 and line.words[0].span.end <= first_heading.end
+    )
+}

@@ -81,7 +81,8 @@ fn make_names_unique(edit labels: List<Label>) {
 }
 
 fn are_apart(labels: [Label]) -> Bool {
-  every index in 1..labels.size { labels[index - 1].span.end < labels[index].span.start }
+  spans = labels.filter_map(label => if label.is_absent { none } else { label.span })
+  every index in 1..spans.size { spans[index - 1].end < spans[index].start }
 }
 
 // An underline often spans its whole column, and so says more about the extent than a name does.
@@ -114,6 +115,7 @@ pub fn Heading.labels(self, printed: HeadingLines) -> List<Label>? {
     }
   }
 
+  if labels[0].name.is_empty() and labels[1].span.start == 0 { labels[0].is_absent = true }
   if not are_apart(labels) { return none }
   make_names_unique(edit labels)
   stretched = stretched_to(strokes_of(printed), labels)

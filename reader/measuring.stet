@@ -5,8 +5,8 @@ import ./channels { find_channels }
 import ./columns { Alignment, Column, Content, Value, slot_of }
 import ./lines { Line, Span }
 
-// A column's name, and where that's printed.
-pub data Label { name: Text, span: Span }
+// A column's name, and where that's printed. The column `is_absent` if there's no room for it.
+pub data Label { name: Text, span: Span, is_absent: Bool = false }
 
 // A line that's clear of every channel, with the words that lie between each two.
 type Sample { line: read Line, runs: List<Run> }
@@ -168,8 +168,10 @@ fn Sample.pushes_later_values(self, draft: [Column], tidy: [Column]) -> Bool {
   false
 }
 
-// The labels have to run from left to right, with a gap between each two.
-pub fn measure(labels: [Label], lines: [read Line]) -> List<Column> {
+// Returns a column for each label that isn't absent. Those have to run from left to right, with a
+// gap between each two.
+pub fn measure(all_labels: [Label], lines: [read Line]) -> List<Column> {
+  labels = all_labels.filter(label => not label.is_absent)
   channels = find_channels(labels.map(label => label.span), lines)
   var samples = List<Sample>()
   for line in channels.clear_lines {

@@ -76,12 +76,3 @@ proof fn one_run_has_each_byte(text: Str, line: Line, runs: [Run], at: Int) {
 
   prove line.has_byte(at) == any run in runs { run.has_byte(line, at) }
 }
-
-pub proof fn filling_keeps_the_reading(text: Str, rows: [Row], before: [Row]) {
-  require are_printed_alike(rows, before)
-  claim every index, row in rows {
-    every columns: [Column] {
-      if before[index].is_read_by(text, columns) { row.is_read_by(text, columns) }
-    }
-  }
-}

@@ -148,7 +148,8 @@ fn Row.continuation(
     :infer => infer_continuation(above, below, columns, column => @cells[column].text != "")
     :one_line_rows => :no
     :when_blank(name) => {
-      key = columns.find_where(column => column.name == name) else panic("the name was checked")
+      // The name was checked, so its column is only missing if it's absent, and then it's blank.
+      key = columns.find_where(column => column.name == name) else return :yes
       if below.reading.runs[key].size() == 0 { :yes } else { :no }
     }
   }

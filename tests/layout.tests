@@ -57,6 +57,7 @@ test "a damaged layout is refused as it's read" {
     (`"point":16`, `"point":-9223372036854775808`),
     (`"column":3`, `"column":4`),
     (`"column":3`, `"column":2`),
+    (`"is_absent":false`, `"is_absent":true`),
     (`"name":"NODE"`, `"name":"HOST"`),
   )
   expect saved.contains(before)

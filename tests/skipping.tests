@@ -167,9 +167,11 @@ fn columns_at(lines: [Printed], tops: [Int], height: Int, at: Int, layout: Layou
 
   // It takes a row to learn where the headings are. If they've moved, they're all there is to go
   // by.
-  spans = layout.parse(texts.join("\n") + "\nx").layout.columns.map(column => column.heading)
+  moved = layout.parse(texts.join("\n") + "\nx").layout.columns
+  spans = moved.map(column => column.heading)
   if spans == layout.columns.map(column => column.heading) { return layout.columns }
-  spans.map(span => {
+  moved.map(column => {
+    span = column.heading
     Column {
       name: "",
       heading: span,
@@ -177,6 +179,7 @@ fn columns_at(lines: [Printed], tops: [Int], height: Int, at: Int, layout: Layou
       alignment: :unknown,
       edge: span.start,
       content: :empty,
+      is_absent: column.is_absent,
     }
   })
 }
@@ -201,7 +204,7 @@ pub fn check_skipped(
       continue
     }
 
-    columns = columns_at(lines, tops, heading.size, at, layout)
+    columns = columns_at(lines, tops, heading.size, at, layout).filter(each => not each.is_absent)
     if is_listed {
       expect not is_plainly_full_row(line.text, columns)
     } else {

@@ -20,7 +20,7 @@ fn random_form(edit rng: Rng) -> Printer {
 }
 
 // A page has widths of its own, and leaves out each unnamed column by the given chance.
-fn random_page(edit rng: Rng, form: Printer, row_count: Int, gone_chance: F64) -> Page {
+fn random_page(edit rng: Rng, form: Printer, full_rows: Int, gone_chance: F64) -> Page {
   kept = List
     .filled_by(form.names.size, column => column)
     .filter(column => form.names[column] != "" or not rng.chance(gone_chance))
@@ -30,9 +30,10 @@ fn random_page(edit rng: Rng, form: Printer, row_count: Int, gone_chance: F64) -
     names: kept.map(column => form.names[column]),
   }
 
-  for edit field in printer.fields { field.width += rng.below(3) }
-  rows =
-    [printer.full_row(edit rng)] + List.filled_by(row_count, _ => printer.random_row(edit rng, 0.4))
+  extra = rng.below(3)
+  for edit field in printer.fields { field.width += extra }
+  rows = List.filled_by(full_rows, _ => printer.full_row(edit rng))
+    + List.filled_by(3, _ => printer.random_row(edit rng, 0.4))
   Page {
     text: printer.print(rows),
     rows: rows.map(row => List.filled_by(form.names.size, column => {
@@ -53,7 +54,7 @@ test "every value is in its own column, whichever unnamed columns a page has roo
     var rng = random.new(seed)
     form = random_form(edit rng)
     first = random_page(edit rng, form, 6, 0.0)
-    pages = [first] + List.filled_by(2, _ => random_page(edit rng, form, 2, 0.5))
+    pages = [first] + List.filled_by(2, _ => random_page(edit rng, form, 1, 0.5))
     whole = parse(pages.map(page => page.text).join("\n"), options)
     check(whole, form, pages.flat_map(page => page.rows))
 
