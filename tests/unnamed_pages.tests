@@ -8,10 +8,8 @@ import ./printing { Printer, random_printer }
 
 type Page { text: Text, rows: List<List<Text>> }
 
-// The first column has no name.
-fn random_form(edit rng: Rng) -> Printer {
-  var form = random_printer(edit rng, 2)
-  form.names[0] = ""
+fn random_form(edit rng: Rng, gutter: Int) -> Printer {
+  var form = random_printer(edit rng, gutter)
   for edit field in form.fields {
     if field.kind == :phrase { field.kind = :word }
   }
@@ -19,11 +17,21 @@ fn random_form(edit rng: Rng) -> Printer {
   form
 }
 
-// A page has widths of its own, and leaves out each unnamed column by the given chance.
-fn random_page(edit rng: Rng, form: Printer, full_rows: Int, gone_chance: F64) -> Page {
-  kept = List
-    .filled_by(form.names.size, column => column)
-    .filter(column => form.names[column] != "" or not rng.chance(gone_chance))
+// A page has widths of its own, and leaves out each unnamed column by the given chance. Of several
+// in a row, the later ones go too, or there would be no telling which had gone.
+fn random_page(
+  edit rng: Rng,
+  form: Printer,
+  full_rows: Int,
+  gone_chance: F64,
+  is_underlined: Bool = false,
+) -> Page {
+  var is_gone = false
+  kept = List.filled_by(form.names.size, column => column).filter(column => {
+    is_gone = form.names[column] == "" and (is_gone or rng.chance(gone_chance))
+    not is_gone
+  })
+
   var printer = Printer {
     ..form,
     fields: kept.map(column => form.fields[column]),
@@ -34,8 +42,9 @@ fn random_page(edit rng: Rng, form: Printer, full_rows: Int, gone_chance: F64) -
   for edit field in printer.fields { field.width += extra }
   rows = List.filled_by(full_rows, _ => printer.full_row(edit rng))
     + List.filled_by(3, _ => printer.random_row(edit rng, 0.4))
+  underline = printer.fields.map(field => "-".repeat(field.width))
   Page {
-    text: printer.print(rows),
+    text: printer.print(if is_underlined { [underline] + rows } else { copy rows }),
     rows: rows.map(row => List.filled_by(form.names.size, column => {
       if kept.find(column) is some(at) { copy row[at] } else { "" }
     })),
@@ -43,26 +52,56 @@ fn random_page(edit rng: Rng, form: Printer, full_rows: Int, gone_chance: F64) -
 }
 
 fn check(table: Table, form: Printer, rows: [List<Text>]) {
-  expect names_of(table) == form.names
+  expect names_of(table) == List.filled_by(form.names.size, column => {
+    uses = form.names[..=column].count(name => name == form.names[column])
+    if uses == 1 { copy form.names[column] } else { " ({uses})" }
+  })
+
   expect table.rows.map(texts) == rows and table.rows.all(row => row.fit == :aligned)
 }
 
-test "every value is in its own column, whichever unnamed columns a page has room for" {
-  set_time_limit(120s)
+// `first` is a page that has every column.
+fn check_pages(form: Printer, first: Page, pages: [Page]) {
   options = Options { wrapping: :one_line_rows }
+  whole = parse(pages.map(page => page.text).join("\n"), options)
+  check(whole, form, pages.flat_map(page => page.rows))
+
+  // Each page is also read by the layout that was saved from the one before.
+  var table = parse(first.text, options)
+  for page in pages {
+    table = json.decode<Layout>(json.encode(table.layout)).parse(page.text)
+    check(table, form, page.rows)
+  }
+}
+
+test "every value is in its own column, whether or not a page has room for an unnamed first one" {
+  set_time_limit(120s)
   for seed in 0..2000 {
     var rng = random.new(seed)
-    form = random_form(edit rng)
+    var form = random_form(edit rng, 2)
+    form.names[0] = ""
     first = random_page(edit rng, form, 6, 0.0)
-    pages = [first] + List.filled_by(2, _ => random_page(edit rng, form, 1, 0.5))
-    whole = parse(pages.map(page => page.text).join("\n"), options)
-    check(whole, form, pages.flat_map(page => page.rows))
+    check_pages(form, first, [first] + List.filled_by(2, _ => random_page(edit rng, form, 1, 0.5)))
+  }
+}
 
-    // Each page is also read by the layout that was saved from the one before.
-    var table = parse(first.text, options)
-    for page in pages {
-      table = json.decode<Layout>(json.encode(table.layout)).parse(page.text)
-      check(table, form, page.rows)
+test "so it is with underlined columns that have no names, wherever they stand and on any page" {
+  set_time_limit(120s)
+  for seed in 0..2000 {
+    var rng = random.new(seed)
+    var form = if seed % 2 == 0 { random_printer(edit rng, 2) } else { random_form(edit rng, 1) }
+    named = rng.below(form.names.size)
+    for column in 0..form.names.size {
+      if column != named and rng.chance(0.5) { form.names[column] = "" }
     }
+
+    var pages = [0.0, 0.3, 0.3].map(gone_chance => {
+      full_rows = rng.between(1, 4)
+      random_page(edit rng, form, full_rows, gone_chance, is_underlined: true)
+    })
+
+    first = copy pages[0]
+    rng.shuffle(edit pages)
+    check_pages(form, first, pages)
   }
 }
