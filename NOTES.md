@@ -3,6 +3,7 @@
 ## Open questions about the spec
 - Does a filled amount count toward a total? The reader adds only what's printed, so an amount that's printed once for three rows is added once, and naming a column to fill changes no figure's check.
 - Should a value be filled from an `:uncertain` row, even one that may be a title? The reader fills from it as from any row. Fits go by what's printed, so the rows that take the value aren't flagged.
+- Should a saved layout gain a column when later output has values under a stroke that isn't one of its own? The reader adds it to that table and its layout, or the values would go to the next column with no flag. The old columns keep their names, but not always their indexes.
 
 ## Rules that must always hold
 1. An empty cell never shifts later values into the wrong column.
@@ -44,7 +45,10 @@
 - Amounts may have room for longer tails than they show. So a heading's word with nothing under it can join a word one space away whose amounts don't all end with it, and isn't made an empty column.
 - Text that lies wholly between two headings goes to one that would otherwise have none, and to the left one if both would.
 - A first column with values but no heading has the name "".
-- A page leaves no room for such a column if its first heading starts at the margin. Nor does it if the headings have moved, one of the first heading's values starts at the margin, and no word is wholly left of that heading.
+- With no stroke of its own, it has no room on a page whose first heading starts at the margin. Nor has it if the headings have moved, one of the first heading's values starts at the margin, and no word is wholly left of that heading.
+- A stroke with no heading has values if any row has one there, on any page, even if the names are given. A sign before an amount doesn't count, and nor does a phrase that runs from one stroke into the next, or anything after it.
+- Such a column keeps to the same stroke, counting from the heading before. If a page has too few there, the strokes with no column are taken to have gone, and then the last ones. If it has none, the column takes the last values that are clear of the headings on both sides, and is absent if there are none.
+- The headings have moved if such a stroke has, even by itself. On a page with no underline, it's where it last was under the same headings.
 - An absent column's cells are blank like any others, for filling and for `:when_blank`.
 - A name that's used again gets a number, as in "bytes (2)".
 

@@ -4,7 +4,8 @@ pub module
 
 import json { Json }
 import ./reader/absent {
-  filling_keeps_the_reading, is_read_under, present, with_absent_cells, with_absent_columns,
+  absent_column, filling_keeps_the_reading, is_read_under, present, with_absent_cells,
+  with_absent_columns,
 }
 import ./reader/cells
 import ./reader/columns { are_in_order }
@@ -13,7 +14,7 @@ import ./reader/filling { are_filled_from_above, fill_rows, first_unknown }
 import ./reader/fitting { Draft, infer_with_signs }
 import ./reader/grouping { fills_margin }
 import ./reader/groups { Outline, open_at }
-import ./reader/headings { Heading, stacks_of }
+import ./reader/headings { Heading, next_unnamed }
 import ./reader/labels as labelling { Labels }
 import ./reader/lines { Line, are_lines_of, borrow_all, split_lines }
 import ./reader/measuring { Label, measure }
@@ -144,8 +145,7 @@ pub fn parse(text: Str, options: Options = Options {}) -> Table fails Problem {
 
   found = split_pages(all, survey, words.size, title_size)
   placements = Placements(found.sections)
-  longest = placements.all.max_by(each => each.body.size) else panic("there's a heading")
-  infer_layout(longest, options).read_pages(text, found, placements, survey.outline)
+  infer_layout(placements.all, options).read_pages(text, found, placements, survey.outline)
 }
 
 // Reads later output that has the same headings, which may come after a title. If they've moved, as
@@ -160,7 +160,8 @@ pub fn Layout.parse(self, text: Str) -> Table fails Problem {
   survey = Survey(all, worded_lines(all), 0, @heading.word_texts(), @labels)
   title_size = survey.starts.first() else fail :no_headings
   found = split_pages(all, survey, @heading.lines.size, title_size)
-  @read_pages(text, found, Placements(found.sections), survey.outline)
+  placements = Placements(found.sections)
+  @with_stroke_columns(placements.all).read_pages(text, found, placements, survey.outline)
 }
 
 // Reads later output that begins with rows and not with headings, such as the rest of a stream.
@@ -174,7 +175,9 @@ pub fn Layout.parse_rows(self, text: Str) -> Table fails Problem {
   all = plain_lines(text)
   survey = Survey(all, worded_lines(all), 0, @heading.word_texts(), @labels)
   found = split_pages(all, survey, @heading.lines.size, 0)
-  @read_pages(text, found, Placements(found.sections), survey.outline, starts_midway: true)
+  placements = Placements(found.sections)
+  @with_stroke_columns(placements.all)
+    .read_pages(text, found, placements, survey.outline, starts_midway: true)
 }
 
 // An escape code, as for a color or a link, takes no room on a screen but does in the text, so it
@@ -203,23 +206,27 @@ fn heading_words(all: [Line], worded: [Int], headings: Headings) -> List<List<Te
   }
 }
 
-fn labels_of(heading: Heading, printed: HeadingLines) -> List<Label> fails Problem {
-  heading.labels(printed) else fail :jumbled_headings(printed.lines[0].number)
+fn labels_of(heading: Heading, printed: HeadingLines, body: [read Line]) -> List<Label>
+    fails Problem {
+  heading.labels(printed, body) else fail :jumbled_headings(printed.lines[0].number)
 }
 
-fn infer_layout(placement: Placement, options: Options) -> Layout fails Problem {
-  printed = placement.heading else panic("the text began with a heading")
-  draft = infer_with_signs(stacks_of(printed), placement.body, body => {
+// The pages with the most lines decide, except that a stroke may have its values on any.
+fn infer_layout(placements: [Placement], options: Options) -> Layout fails Problem {
+  longest = placements.max_by(each => each.body.size) else panic("there's a heading")
+  printed = longest.heading else panic("the text began with a heading")
+  draft = infer_with_signs(longest.guides(), longest.body, body => {
     var heading = match options.headings {
       :one_line | :stacked(_) => Heading.infer(printed, body)
       :named(names) => Heading.of_names(names)
     }
 
     heading.add_label_column(printed, body)
-    Draft { columns: measure(labels_of(heading, printed), body), heading }
+    for placement in placements { _ = heading.add_stroke_columns(placement) }
+    Draft { columns: measure(labels_of(heading, printed, longest.body), body), heading }
   })
 
-  inferred = with_absent_columns(draft.columns, labels_of(draft.heading, printed))
+  inferred = with_absent_columns(draft.columns, labels_of(draft.heading, printed, longest.body))
   if options.wrapping.unknown_name(inferred) is some(name) { fail :no_such_column(name) }
   if first_unknown(options.fill_down, inferred) is some(name) { fail :no_such_column(name) }
   Layout {
@@ -231,17 +238,29 @@ fn infer_layout(placement: Placement, options: Options) -> Layout fails Problem 
   }
 }
 
+// Returns this layout with a column for each stroke that has values and had none before. Such a
+// column is absent until the layout is fitted to a page that has it.
+fn Layout.with_stroke_columns(self, placements: [Placement]) -> Layout {
+  var heading = copy @heading, all = copy @columns
+  for placement in placements {
+    for index in heading.add_stroke_columns(placement) {
+      all.insert(index, absent_column(next_unnamed(all.map(column => column.name))))
+    }
+  }
+
+  if all.size == @columns.size { self } else { Layout { ..self, heading, columns: all } }
+}
+
 // Returns this layout with its columns where some pages have them.
 fn Layout.fitted_to(self, placement: Placement) -> Layout fails Problem {
   printed = placement.heading else return self
-  var labels = labels_of(@heading, printed)
+  var labels = labels_of(@heading, printed, placement.body)
   if labels.map(label => label.span) == @columns.map(column => column.heading) { return self }
-  if labels[0].name.is_empty() and fills_margin(labels[1].span, placement.body) {
-    labels[0].is_absent = true
-  }
+  is_at_margin = labels[0].name.is_empty() and labels[0].span.end == 0
+  if is_at_margin and fills_margin(labels[1].span, placement.body) { labels[0].is_absent = true }
 
   for index, column in @columns { labels[index].name = column.name }
-  draft = infer_with_signs(stacks_of(printed), placement.body, body => {
+  draft = infer_with_signs(placement.guides(), placement.body, body => {
     Draft { heading: @heading, columns: measure(labels, body) }
   })
 

@@ -7,19 +7,22 @@ import ./rows { Cell, Row, are_printed_alike, are_unfilled, uses_in }
 
 pub fn present(columns: [Column]) -> List<Column> { columns.filter(column => not column.is_absent) }
 
+pub fn absent_column(label: Label) -> Column {
+  Column {
+    name: label.name,
+    heading: label.span,
+    extent: label.span,
+    alignment: :unknown,
+    edge: label.span.start,
+    content: :empty,
+    is_absent: true,
+  }
+}
+
 // Returns a column for every label, given those that were measured for the labels that are present.
 pub fn with_absent_columns(take columns: List<Column>, labels: [Label]) -> List<Column> {
   for index, label in labels {
-    if not label.is_absent { continue }
-    columns.insert(index, Column {
-      name: label.name,
-      heading: label.span,
-      extent: label.span,
-      alignment: :unknown,
-      edge: label.span.start,
-      content: :empty,
-      is_absent: true,
-    })
+    if label.is_absent { columns.insert(index, absent_column(label)) }
   }
 
   columns

@@ -1,31 +1,33 @@
 // A table's heading: its words, and the column that each of them names.
 
 import ./grouping { group_by_underline, group_words, has_row_labels }
-import ./lines { Line, Span }
+import ./lines { Line, Span, merge_spans }
 import ./measuring { Label }
 import ./pages { HeadingLines }
+import ./placements { Placement }
+import ./strokes { BareStroke, find_bare_strokes, find_stray_values, room_between }
 
 pub data HeadingWord { text: Text, column: Size }
 
-// The words of each line. Only the first column may have none, and then its name is empty.
-pub data Heading { lines: List<List<HeadingWord>> }
+// A column that has a stroke of the underline in place of a name. `rank` is that stroke's.
+pub data StrokeColumn { column: Size, rank: Size }
+
+// The words of each line. A column with none has an empty name. It's either among the `strokes`,
+// which are in order, or is the first column and has the margin to itself.
+pub data Heading { lines: List<List<HeadingWord>>, strokes: List<StrokeColumn> = [] }
 
 // Returns the positions that a heading's words take up. Words that are stacked count as one.
 pub fn stacks_of(printed: HeadingLines) -> List<Span> {
-  var stacks = List<Span>()
-  for span in printed.lines.flat_map(line => line.spans()).sorted_by(span => span.start) {
-    if stacks.last() is some(last) and span.start <= last.end {
-      stacks[stacks.size - 1] = last.union(span)
-    } else {
-      stacks.push(span)
-    }
-  }
-
-  stacks
+  merge_spans(printed.lines.flat_map(line => line.spans()))
 }
 
-fn strokes_of(printed: HeadingLines) -> List<Span> {
+pub fn strokes_of(printed: HeadingLines) -> List<Span> {
   if printed.underline is some(line) { line.spans() } else { [] }
+}
+
+pub fn bare_strokes_of(printed: HeadingLines) -> List<BareStroke> {
+  underline = printed.underline else return []
+  find_bare_strokes(stacks_of(printed), underline.spans())
 }
 
 pub fn Heading.infer(printed: HeadingLines, body: [read Line]) -> Heading {
@@ -50,18 +52,66 @@ pub fn Heading.of_names(names: [Text]) -> Heading {
   Heading { lines: [words] }
 }
 
+fn Heading.insert_column(edit self, at: Int) {
+  for edit line in @lines {
+    for edit word in line {
+      if word.column >= at { word.column += 1 }
+    }
+  }
+
+  for edit stroke in @strokes {
+    if stroke.column >= at { stroke.column += 1 }
+  }
+}
+
 // Adds a column with no name at the left, if the rows have labels there.
 pub fn Heading.add_label_column(edit self, printed: HeadingLines, body: [read Line]) {
-  if not has_row_labels(stacks_of(printed)[0], body) { return }
-  for edit line in @lines {
-    for edit word in line { word.column += 1 }
+  if has_row_labels(stacks_of(printed)[0], body) { @insert_column(0) }
+}
+
+fn Heading.has_label_column(self) -> Bool { not @marks_column(0) }
+
+// Whether a column has a word or a stroke.
+fn Heading.marks_column(self, column: Int) -> Bool {
+  @lines.any(line => line.any(word => word.column == column))
+    or @strokes.any(stroke => stroke.column == column)
+}
+
+// Gives a column to each stroke that has values on some pages, unless one already stands there.
+// Returns the indexes of the new columns, in order.
+pub fn Heading.add_stroke_columns(edit self, placement: Placement) -> List<Int> {
+  if placement.strokes.is_empty() { return [] }
+  printed = placement.heading else panic("strokes are under a heading")
+
+  // Headings that overlap are refused when their page is read.
+  labels = @labels(printed, []) else return []
+  var added = List<Int>()
+  for stroke in placement.strokes {
+    if labels.any(label => label.span.overlaps(stroke.span)) { continue }
+    var column = added.size
+      + (labels.find_where(label => label.span.start > stroke.span.start) else labels.size)
+    if column == 1 and @has_label_column() {
+      column = 0
+    } else {
+      @insert_column(column)
+      added.push(column)
+    }
+
+    @strokes.insert(@strokes.partition_point(each => each.column < column), StrokeColumn {
+      column,
+      rank: stroke.rank,
+    })
   }
+
+  added
 }
 
 // Whether this could be the heading of so many columns.
 pub fn Heading.has_columns(self, count: Int) -> Bool {
-  @lines.all(line => line.all(word => word.column < count))
-    and @lines.any(line => line.any(word => word.column + 1 == count))
+  @lines.any(line => not line.is_empty())
+    and @lines.all(line => line.all(word => word.column < count))
+    and @strokes.all(stroke => stroke.column < count)
+    and @marks_column(count - 1)
 }
 
 pub fn Heading.word_texts(self) -> List<List<Text>> {
@@ -80,8 +130,21 @@ fn make_names_unique(edit labels: List<Label>) {
   }
 }
 
+const unplaced = Label { name: "", span: Span { start: 0, end: 0 }, is_absent: true }
+
+// Returns the label of one more unnamed column, which is yet to be placed.
+pub fn next_unnamed(names: [Text]) -> Label {
+  var labels = names.map(name => Label { ..unplaced, name }) + [unplaced]
+  make_names_unique(edit labels)
+  labels[names.size]
+}
+
+fn places_of(labels: [Label]) -> List<Span> {
+  labels.filter_map(label => if label.is_absent { none } else { label.span })
+}
+
 fn are_apart(labels: [Label]) -> Bool {
-  spans = labels.filter_map(label => if label.is_absent { none } else { label.span })
+  spans = places_of(labels)
   every index in 1..spans.size { spans[index - 1].end < spans[index].start }
 }
 
@@ -97,14 +160,63 @@ fn stretched_to(strokes: [Span], labels: [Label]) -> List<Label> {
   })
 }
 
+fn within(room: Span, spans: [Span]) -> List<Span> {
+  spans.filter(span => room.start <= span.start and span.end <= room.end)
+}
+
+// Puts each column that has a stroke for a name at its stroke. Where two headings have no stroke
+// between them, it goes by the values there.
+fn Heading.place_stroke_columns(
+  self,
+  edit labels: List<Label>,
+  printed: HeadingLines,
+  body: [read Line],
+) {
+  named = places_of(labels)
+  bare = bare_strokes_of(printed).map(stroke => stroke.span)
+  var strays: List<Span>? = none
+  for run in @runs_of_strokes() {
+    after = run[0].column + run.size
+    room = room_between(labels.get(run[0].column - 1)?.span, labels.get(after)?.span)
+    var places = within(room, bare)
+    if places.is_empty() and after == 1 {
+      places = within(room, [unplaced.span])  // A first column only needs the margin.
+    } else if places.is_empty() {
+      found = strays.take() else find_stray_values(named, body)
+      places = copy within(room, found).last_items(run.size)
+      strays = found
+    }
+
+    // If strokes have gone, they're taken to be those with no column, and then the last ones.
+    var next = 0
+    for index, stroke in run {
+      next = max(next, min(stroke.rank, places.size - (run.size - index)))
+      span = places.get(next) else break
+      labels[stroke.column] = Label { name: labels[stroke.column].name, span }
+      next += 1
+    }
+  }
+}
+
+// Groups the columns that have strokes for names, and no other column between them.
+fn Heading.runs_of_strokes(self) -> List<List<StrokeColumn>> {
+  var runs = List<List<StrokeColumn>>()
+  for index, stroke in @strokes {
+    if index == 0 or @strokes[index - 1].column + 1 != stroke.column { runs.push([]) }
+    runs[runs.size - 1].push(stroke)
+  }
+
+  runs
+}
+
 // Returns each column's name and place in one printing of this heading, which has to have the same
 // words. Returns none if they've moved so that two columns overlap.
-pub fn Heading.labels(self, printed: HeadingLines) -> List<Label>? {
+pub fn Heading.labels(self, printed: HeadingLines, body: [read Line]) -> List<Label>? {
   var labels = List<Label>()
   for row, line in @lines {
     for index, word in line {
       span = printed.lines[row].words[index].span
-      labels.grow_to(word.column + 1, Label { name: "", span: Span { start: 0, end: 0 } })
+      labels.grow_to(word.column + 1, unplaced)
       edit label = labels[word.column]
       if label.name.is_empty() {
         label = Label { name: word.text, span }
@@ -115,9 +227,11 @@ pub fn Heading.labels(self, printed: HeadingLines) -> List<Label>? {
     }
   }
 
-  if labels[0].name.is_empty() and labels[1].span.start == 0 { labels[0].is_absent = true }
-  if not are_apart(labels) { return none }
+  for stroke in @strokes { labels.grow_to(stroke.column + 1, unplaced) }
+  if @has_label_column() and labels[1].span.start > 0 { labels[0].is_absent = false }
   make_names_unique(edit labels)
   stretched = stretched_to(strokes_of(printed), labels)
-  if are_apart(stretched) { stretched } else { labels }
+  if are_apart(stretched) { labels = stretched }
+  if not @strokes.is_empty() { @place_stroke_columns(edit labels, printed, body) }
+  if are_apart(labels) { labels } else { none }
 }

@@ -22,6 +22,20 @@ pub fn Span.union(self, other: Span) -> Span {
   Span { start: min(@start, other.start), end: max(@end, other.end) }
 }
 
+// Returns the stretches that some spans cover, from left to right. Spans that touch count as one.
+pub fn merge_spans(spans: [Span]) -> List<Span> {
+  var merged = List<Span>()
+  for span in spans.sorted_by(span => span.start) {
+    if merged.last() is some(last) and span.start <= last.end {
+      merged[merged.size - 1] = last.union(span)
+    } else {
+      merged.push(span)
+    }
+  }
+
+  merged
+}
+
 // A run of visible characters. `first_byte` and `end_byte` count from the start of its line.
 pub data Word { span: Span, first_byte: Int, end_byte: Int }
 

@@ -3,6 +3,7 @@
 
 import ./cells { looks_like_full_row, read_line }
 import ./groups { Outline }
+import ./headings { bare_strokes_of }
 import ./labels { Labels, Meaning, Tag }
 import ./lines { Line, Span, are_lines_of, lines_with }
 import ./signs { Signs }
@@ -229,8 +230,10 @@ fn mark_heading(edit roles: List<Role>, lines: [Line], indexes: [Int]) -> Headin
 
 pub fn HeadingLines.word_spans(self) -> List<List<Span>> { @lines.map(line => line.spans()) }
 
-fn HeadingLines.is_placed_like(self, other: HeadingLines) -> Bool {
-  @word_spans() == other.word_spans()
+// A stroke with no heading may move by itself. It's taken to stay on a page with no underline.
+fn HeadingLines.is_placed_like(self, later: HeadingLines) -> Bool {
+  @word_spans() == later.word_spans()
+    and (later.underline is none or bare_strokes_of(later) == bare_strokes_of(self))
 }
 
 // Gathers the body's lines under their headings. `headings` is keyed by the index of a first line.

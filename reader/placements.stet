@@ -1,10 +1,17 @@
 // Brings together the pages whose headings are in the same place, so that they're measured as one.
 
-import ./lines { Line, Span }
+import ./headings { bare_strokes_of, stacks_of, strokes_of }
+import ./lines { Line, Span, merge_spans }
 import ./pages { HeadingLines, Section }
+import ./strokes { BareStroke, with_values }
 
 // The first printing of a heading in some place, and the lines that are surely rows under any.
-pub data Placement { heading: HeadingLines?, body: List<read Line> = [] }
+// `strokes` has those of its underline that have values there, but no heading.
+pub data Placement {
+  heading: HeadingLines?,
+  body: List<read Line> = [],
+  strokes: List<BareStroke> = [],
+}
 
 // `of_sections` has the index of each section's placement.
 pub data Placements { all: List<Placement>, of_sections: List<Int> }
@@ -12,13 +19,32 @@ pub data Placements { all: List<Placement>, of_sections: List<Int> }
 pub fn Placements.new(sections: [Section]) -> Placements {
   from sections
 
-  var all = List<Placement>(), of_sections = List<Int>(), indexes = Map<List<List<Span>>?, Int>()
+  var all = List<Placement>(), of_sections = List<Int>()
+  var indexes = Map<(List<List<Span>>, List<BareStroke>), Int>()
+  var latest_strokes = Map<List<List<Span>>, List<BareStroke>>()
   for section in sections {
-    index = copy indexes.get_or_insert(section.heading?.word_spans(), all.size)
+    words = section.heading?.word_spans() else []
+    edit strokes = latest_strokes.get_or_insert(words, [])
+    if section.heading is some(printed) and printed.underline is not none {
+      strokes = bare_strokes_of(printed)
+    }
+
+    index = copy indexes.get_or_insert((words, strokes), all.size)
     if index == all.size { all.push(Placement { heading: section.heading }) }
     all[index].body.append(section.body())
     of_sections.push(index)
   }
 
+  for edit placement in all {
+    printed = placement.heading else continue
+    placement.strokes = with_values(bare_strokes_of(printed), strokes_of(printed), placement.body)
+  }
+
   Placements { all, of_sections }
+}
+
+// Returns what the values may line up with: the heading's words, and the strokes in place of any.
+pub fn Placement.guides(self) -> List<Span> {
+  printed = @heading else return []
+  merge_spans(stacks_of(printed) + @strokes.map(stroke => stroke.span))
 }

@@ -216,6 +216,36 @@ test "the same holds for lines that are full of signs" {
   expect prices > 5000
 }
 
+// The heading's words and its strokes are each placed anywhere.
+fn underlined_page(edit rng: Rng) -> Text {
+  heading = ["a", "Name"].map(word => " ".repeat(rng.below(9)) + word).join(" ")
+  strokes =
+    List.filled_by(rng.below(7), _ => " ".repeat(rng.below(2)) + "-".repeat(rng.between(1, 8)))
+  rows = List.filled_by(rng.below(4), _ => signed_line(edit rng))
+  "{heading}\n{strokes.join(" ")}\n{text_of(rows)}\n"
+}
+
+test "every character is accounted for under strokes that have no headings, however they move" {
+  set_time_limit(120s)
+  var unnamed = 0
+  for seed in 0..6000 {
+    var rng = random.new(seed)
+    text = List.filled_by(3, _ => underlined_page(edit rng)).join("")
+    table = parse(text)
+    check_accounts_for(table, text)
+    unnamed += table.layout.columns.count(column => column.name == " (2)")
+
+    later = "{text_of([signed_line(edit rng)])}\n{underlined_page(edit rng)}"
+    again = json.decode<Layout>(json.encode(table.layout)).parse_rows(later)
+    check_accounts_for(again, later)
+    names = Set.of(again.layout.columns.map(column => column.name))
+    expect names.size == again.layout.columns.size
+    expect table.layout.columns.all(column => names.has(column.name))
+  }
+
+  expect unnamed > 500
+}
+
 const labelled = Options {
   levels: [
     Level { opening: "Name", total: "a a" },

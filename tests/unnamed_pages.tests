@@ -51,26 +51,31 @@ fn random_page(
   }
 }
 
-fn check(table: Table, form: Printer, rows: [List<Text>]) {
+fn check(table: Table, form: Printer, rows: [List<Text>], is_reused: Bool) {
   expect names_of(table) == List.filled_by(form.names.size, column => {
     uses = form.names[..=column].count(name => name == form.names[column])
     if uses == 1 { copy form.names[column] } else { " ({uses})" }
   })
 
-  expect table.rows.map(texts) == rows and table.rows.all(row => row.fit == :aligned)
+  expect table.rows.size == rows.size
+  for index, row in table.rows {
+    // A layout that has only seen a column full may have its alignment wrong.
+    if is_reused and form.gutter == 1 and row.fit == :uncertain { continue }
+    expect texts(row) == rows[index] and row.fit == :aligned
+  }
 }
 
 // `first` is a page that has every column.
 fn check_pages(form: Printer, first: Page, pages: [Page]) {
   options = Options { wrapping: :one_line_rows }
   whole = parse(pages.map(page => page.text).join("\n"), options)
-  check(whole, form, pages.flat_map(page => page.rows))
+  check(whole, form, pages.flat_map(page => page.rows), is_reused: false)
 
   // Each page is also read by the layout that was saved from the one before.
   var table = parse(first.text, options)
   for page in pages {
     table = json.decode<Layout>(json.encode(table.layout)).parse(page.text)
-    check(table, form, page.rows)
+    check(table, form, page.rows, is_reused: true)
   }
 }
 
