@@ -155,10 +155,35 @@ test "a filled amount isn't added to a total" {
   expect values(table, ["FEE"]) == ["2 5", "3 5^"] and table.totals[0].figures[0].check == :agrees
 }
 
-test "a value from an uncertain row doesn't flag the rows that take it" {
+test "a value from an uncertain row flags the rows that take it" {
   text = "NAME         QTY\nAnn Lee        1\nBo    Ray      2\n               3"
   expect values(parse(text, Options { fill_down: ["NAME"] }), ["NAME"])
-    == ["2 Ann Lee", "3 Bo    Ray (uncertain)", "4 Bo    Ray^"]
+    == ["2 Ann Lee", "3 Bo    Ray (uncertain)", "4 Bo    Ray^ (uncertain)"]
+}
+
+test "so it does further down, but a sound value that's taken past such a row flags nothing" {
+  text = """
+    CUST  NAME            MEMO           AMOUNT
+    1001  Baker and Sons  Rent for yard   10.00
+                          Fee     late    20.00
+                          Light            1.00
+    1002  Diaz     Ltd    Water            2.00
+                          Stamps           5.00
+                          Power            6.00
+    1003  Evans           Rent             7.00
+                          Light            8.00
+    """
+  expect values(parse(text, by_customer), ["CUST"]) == [
+    "2 1001",
+    "3 1001^ (uncertain)",
+    "4 1001^",
+    "5 1002 (uncertain)",
+    "6 1002^ (uncertain)",
+    "7 1002^ (uncertain)",
+    "8 1003",
+    "9 1003^",
+  ]
+  expect parse(text).rows.filter(row => row.fit != :aligned).map(row => row.line) == [3, 5]
 }
 
 test "a first column with no heading can be filled" {
