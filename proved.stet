@@ -135,6 +135,7 @@ pub proof fn text_over_an_empty_cell_is_flagged(
 
 // What a caller gets by asking for a column by name is the row's own cell, unless that's empty and
 // the row says that it's filled. Then it's a cell that an earlier row prints in the same column.
+// Unless the row is uncertain, that earlier one isn't.
 pub proof fn a_value_is_its_own_or_printed_above(rows: [Row], index: Int, column: Int) {
   require are_filled_from_above(rows) and 0 <= index < rows.size
   require 0 <= column < rows[index].cells.size
@@ -147,9 +148,10 @@ pub proof fn a_value_is_its_own_or_printed_above(rows: [Row], index: Int, column
   claim row.cell(own.name) is some(cell)
     and row.get(own.name) == cell.text
     and if row.is_filled(own.name) {
-      own.pieces.is_empty()
-        and not cell.pieces.is_empty()
-        and any earlier in 0..index { rows[earlier].cells.get(column) == cell }
+      own.pieces.is_empty() and not cell.pieces.is_empty() and any earlier in 0..index {
+        rows[earlier].cells.get(column) == cell
+          and (row.fit == :uncertain or rows[earlier].fit != :uncertain)
+      }
     } else {
       cell == own
     }

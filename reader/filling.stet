@@ -117,12 +117,15 @@ spec fn takes_its_due(above: Row, row: Row, is_named: [Bool], boundaries: [Bound
 }
 
 // Whether only empty cells are filled, each by one that's printed in its column in an earlier row.
+// If that row is uncertain, so is the one that takes its value.
 pub spec fn are_filled_from_above(rows: [Row]) -> Bool {
   every index, row in rows {
     every column in 0..row.filled.size {
       if source_in(row.filled, column) is some(source) {
-        printed_in(row, column) is none
-          and any earlier in 0..index { printed_in(rows[earlier], column) == source }
+        printed_in(row, column) is none and any earlier in 0..index {
+          printed_in(rows[earlier], column) == source
+            and (rows[earlier].fit != :uncertain or row.fit == :uncertain)
+        }
       }
     }
   }

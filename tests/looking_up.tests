@@ -34,11 +34,12 @@ fn printed_in(rows: [Row], index: Int, column: Int, names: [Text], stops: [Int])
 // the totals and the new groups. Returns how many values were filled.
 pub fn check_filled(table: Table, plain: Table, names: [Text], stops: [Int]) -> Int {
   expect table.layout.columns == plain.layout.columns
-  expect table.rows.map(row => Row { ..row, filled: [] }) == plain.rows
+  expect table.rows.size == plain.rows.size
   expect Table { ..table, layout: plain.layout, rows: plain.rows } == plain
 
   var count = 0
   for index, row in table.rows {
+    var fit = plain.rows[index].fit
     for column, cell in row.cells {
       at = printed_in(plain.rows, index, column, names, stops) else index
       source = plain.rows[at].cells[column]
@@ -46,10 +47,13 @@ pub fn check_filled(table: Table, plain: Table, names: [Text], stops: [Int]) -> 
       expect row.is_filled(cell.name) == (at != index)
       if at != index {
         expect source.pieces.all(piece => piece.end_byte < start_of(row))
+        if plain.rows[at].fit == :uncertain { fit = :uncertain }
+        expect row.fit == :uncertain or table.rows[at].fit != :uncertain
         count += 1
       }
     }
 
+    expect Row { ..row, filled: [] } == Row { ..plain.rows[index], fit }
     expect row.filled.is_empty() == not row.cells.any(cell => row.is_filled(cell.name))
   }
 
