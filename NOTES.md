@@ -1,8 +1,6 @@
 # Notes
 
 ## Open questions about the spec
-- Does a filled amount count toward a total? The reader adds only what's printed, so an amount that's printed once for three rows is added once, and naming a column to fill changes no figure's check.
-- Should a value be filled from an `:uncertain` row, even one that may be a title? The reader fills from it as from any row. Fits go by what's printed, so the rows that take the value aren't flagged.
 - Should a saved layout gain a column when later output has values under a stroke that isn't one of its own? The reader adds it to that table and its layout, or the values would go to the next column with no flag. The old columns keep their names, but not always their indexes.
 
 ## Rules that must always hold
@@ -26,9 +24,10 @@
 18. With labels, time stays in proportion to the text.
 19. A printed value is never replaced, and a filled one is printed further up in the same column.
 20. With no columns to fill, nothing is filled, and filling takes no time.
-21. Filling has no say in the columns, in which lines make up a row, or in a row's fit.
+21. Filling has no say in the columns or in which lines make up a row, and none in a row's fit but for rule 24.
 22. With the default wrapping, a cell that's just an amount never has a later line's value joined to it.
 23. A figure never agrees if it shares its column or has a loose mark, and every digit after a total's caption is in a figure.
+24. A value that's printed in an `:uncertain` row is only ever given by `:uncertain` rows.
 
 ## Other rules
 ### Text
@@ -119,6 +118,6 @@
 - For `parse_rows`, a total that reaches back to the start of the text is unchecked even if the text starts with headings.
 
 ### Filling down
-- A name may be given twice, and "" names a first column with no heading. The names are checked when a layout is loaded, too.
+- A name may be given twice, and "" names a column with no heading. The names are checked when a layout is loaded, too.
 - A value on any of a row's lines counts as printed in that row.
 - A total or a new group at any level stops the filling of every column.

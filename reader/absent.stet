@@ -87,7 +87,7 @@ pub spec fn is_read_under(row: Row, text: Str, columns: [Column]) -> Bool {
 
   any printed: Row {
     printed.is_read_by(text, present(columns))
-      and printed.fit == row.fit
+      and (row.fit == printed.fit or row.fit == :uncertain)
       and are_spread(row.cells, printed.cells, columns)
   }
 }

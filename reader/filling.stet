@@ -47,6 +47,17 @@ fn are_parted(above: Row, row: Row, boundaries: [Boundary]) -> Bool {
   next is some(boundary) and boundary.line.offset <= row.first_byte()
 }
 
+// Records that the row at `index` is the latest to print each of its values.
+fn note_printed(edit printed_at: List<Int>, row: Row, index: Int) {
+  claim printed_at.size == (old printed_at).size and every column, at in printed_at {
+    at == if printed_in(row, column) is none { (old printed_at)[column] } else { index }
+  }
+
+  for column in 0..printed_at.size {
+    if row.prints(column) { printed_at[column] = index }
+  }
+}
+
 pub fn fill_rows(edit rows: List<Row>, columns: [Column], names: [Text], boundaries: [Boundary]) {
   spec named = columns.map(column => names.has(column.name))
 
@@ -59,8 +70,13 @@ pub fn fill_rows(edit rows: List<Row>, columns: [Column], names: [Text], boundar
     }
   }
 
+  claim every index, row in rows {
+    row.fit == (old rows)[index].fit or takes_doubtful_value(rows, index)
+  }
+
   if names.is_empty() { return }
   is_named = columns.map(column => names.has(column.name))
+  var printed_at = List.filled(columns.size, 0)
   for index in 1..rows.size {
     invariant every later in index..rows.size { rows[later].filled.is_empty() }
     invariant if are_in_text_order(boundaries) {
@@ -69,8 +85,20 @@ pub fn fill_rows(edit rows: List<Row>, columns: [Column], names: [Text], boundar
       }
     }
 
+    invariant printed_at.size == columns.size and every column in 0..columns.size {
+      if index <= rows.size and source_in(rows[index - 1].filled, column) is some(source) {
+        0 <= printed_at[column] < index and printed_in(rows[printed_at[column]], column) == source
+      }
+    }
+
+    note_printed(edit printed_at, rows[index - 1], index - 1)
     if are_parted(rows[index - 1], rows[index], boundaries) { continue }
     rows[index].filled = taken_from(rows[index - 1], rows[index], is_named)
+    is_doubtful = any column, at in printed_at {
+      rows[index].source(column) is not none and rows[at].fit == :uncertain
+    }
+
+    if is_doubtful { rows[index].fit = :uncertain }
   }
 }
 
@@ -113,6 +141,15 @@ spec fn takes_its_due(above: Row, row: Row, is_named: [Bool], boundaries: [Bound
       } else {
         none
       }
+  }
+}
+
+// Whether a row is filled with a value that an uncertain row above it prints.
+spec fn takes_doubtful_value(rows: [Row], index: Int) -> Bool {
+  rows.get(index) is some(row) and any column in 0..row.filled.size {
+    source_in(row.filled, column) is some(source) and any earlier in 0..index {
+      rows[earlier].fit == :uncertain and printed_in(rows[earlier], column) == source
+    }
   }
 }
 

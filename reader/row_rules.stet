@@ -44,12 +44,12 @@ pub spec fn are_unfilled(rows: [Row]) -> Bool {
   every row in rows { row.filled.is_empty() }
 }
 
-// Whether two lists of rows differ only in what's filled.
+// Whether some rows differ from others only in what's filled, and in being uncertain.
 pub spec fn are_printed_alike(rows: [Row], others: [Row]) -> Bool {
   rows.size == others.size and every index, row in rows {
     row.line == others[index].line
       and row.cells == others[index].cells
-      and row.fit == others[index].fit
+      and (row.fit == others[index].fit or row.fit == :uncertain)
   }
 }
 
