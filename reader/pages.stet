@@ -3,7 +3,7 @@
 
 import ./cells { looks_like_full_row, read_line }
 import ./groups { Outline }
-import ./headings { bare_strokes_of }
+import ./headings { bare_strokes_of, strokes_of }
 import ./labels { Labels, Meaning, Tag }
 import ./lines { Line, Span, are_lines_of, lines_with }
 import ./signs { Signs }
@@ -232,8 +232,10 @@ pub fn HeadingLines.word_spans(self) -> List<List<Span>> { @lines.map(line => li
 
 // A stroke with no heading may move by itself. It's taken to stay on a page with no underline.
 fn HeadingLines.is_placed_like(self, later: HeadingLines) -> Bool {
-  @word_spans() == later.word_spans()
-    and (later.underline is none or bare_strokes_of(later) == bare_strokes_of(self))
+  if @word_spans() != later.word_spans() { return false }
+  later.underline is none
+    or strokes_of(later) == strokes_of(self)
+    or bare_strokes_of(later) == bare_strokes_of(self)
 }
 
 // Gathers the body's lines under their headings. `headings` is keyed by the index of a first line.

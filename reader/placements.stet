@@ -29,7 +29,7 @@ pub fn Placements.new(sections: [Section]) -> Placements {
       strokes = bare_strokes_of(printed)
     }
 
-    index = copy indexes.get_or_insert((words, strokes), all.size)
+    index = copy indexes.get_or_insert((words, copy strokes), all.size)
     if index == all.size { all.push(Placement { heading: section.heading }) }
     all[index].body.append(section.body())
     of_sections.push(index)
