@@ -44,7 +44,7 @@
 - Amounts may have room for longer tails than they show. So a heading's word with nothing under it can join a word one space away whose amounts don't all end with it, and isn't made an empty column.
 - Text that lies wholly between two headings goes to one that would otherwise have none, and to the left one if both would.
 - A first column with values but no heading has the name "".
-- With no stroke of its own, it has no room on a page whose first heading starts at the margin. Nor has it if the headings have moved, one of the first heading's values starts at the margin, and no word is wholly left of that heading.
+- With no stroke of its own, it has no room on a page whose first heading starts at the margin. Nor has it if the headings have moved, a word runs from the margin to just where that heading ends, no word is wholly left of the heading, and its column wasn't aligned left.
 - A stroke with no heading has values if any row has one there, on any page, even if the names are given. A sign before an amount doesn't count, and nor does a phrase that runs from one stroke into the next, or anything after it.
 - Such a column keeps to the same stroke, counting from the heading before. If a page has too few there, the strokes with no column are taken to have gone, and then the last ones. If it has none, the column takes the last values that are clear of the headings on both sides, and is absent if there are none.
 - The headings have moved if such a stroke has, even by itself. On a page with no underline, it's where it last was under the same headings.

@@ -257,7 +257,11 @@ fn Layout.fitted_to(self, placement: Placement) -> Layout fails Problem {
   var labels = labels_of(@heading, printed, placement.body)
   if labels.map(label => label.span) == @columns.map(column => column.heading) { return self }
   is_at_margin = labels[0].name.is_empty() and labels[0].span.end == 0
-  if is_at_margin and fills_margin(labels[1].span, placement.body) { labels[0].is_absent = true }
+  if is_at_margin
+      and @columns[1].alignment != :left
+      and fills_margin(labels[1].span, placement.body) {
+    labels[0].is_absent = true
+  }
 
   for index, column in @columns { labels[index].name = column.name }
   draft = infer_with_signs(placement.guides(), placement.body, body => {

@@ -222,6 +222,6 @@ pub fn has_row_labels(first_heading: Span, lines: [read Line]) -> Bool {
 pub fn fills_margin(first_heading: Span, lines: [read Line]) -> Bool {
   lines.all(line => line.words[0].span.end > first_heading.start)
     and lines.any(
-      line => line.head_of(0).span.start == 0 and line.words[0].span.end <= first_heading.end
+      line => line.head_of(0).span.start == 0 and line.words[0].span.end == first_heading.end
     )
 }

@@ -70,3 +70,10 @@ test "any other word beside a figure is passed over" {
   text = "NAME     DUE\nBaker   1.00\nTOTAL   1.00 {each("CREDIT", "(CR)")}"
   expect parse(text, with_totals).totals[0].figures[0].check == :agrees
 }
+
+test "an unnamed first column is missed if the longest pages lack it, unless a layout has it" {
+  first = "  BRANCH  AGE\n* main    2d\n"
+  text = "{first}BRANCH  AGE\nfix     5h\ndocs    1h"
+  expect parse(text).rows[0].get("BRANCH") == "* main"
+  expect parse(first).layout.parse(text).rows[0].get("BRANCH") == "main"
+}

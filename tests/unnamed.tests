@@ -45,6 +45,13 @@ test "it still counts among the columns, for figures, filling and wrapping" {
     == "|ITEM|QTY\n*|Nuts Pins|1 2\n|Caps Taps|3 4"
 }
 
+test "a value that's aligned right may take up its room, but a long label doesn't" {
+  layout = saved(parse("      USED  FREE\nMem:    12     4"))
+  expect show(layout.parse(" USED  FREE\n12345     4")) == "|USED|FREE\n|12345|4"
+  expect show(layout.parse("     USED  FREE\n       12     4\nBuffers:      4"))
+    == "|USED|FREE\n|12|4\nBuffers:||4 (uncertain)"
+}
+
 const counts = """
   name       town
   ---------- ---------- -----------
