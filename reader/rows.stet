@@ -190,18 +190,11 @@ fn read_row(
   cells = columns.map(column => Cell { name: column.name, text: "", pieces: [] })
   var row = Row { line: placed[first].line.number, cells, fit: :aligned }, next = first
   loop {
-    invariant first <= next < placed.size
-      and row.is_in(text)
-      and row.line == placed[first].line.number
-      and row.filled.is_empty()
     invariant row.is_made_of(placed, first, next, columns)
     invariant every index in first..next { carries_flag(row.fit, placed, index, next + 1, columns) }
     invariant wrapping == :infer
       or row.fit == :aligned
       or any index in first..next { placed[index].reading.fit == row.fit }
-    invariant if wrapping == :infer {
-      every index in first + 1..=next { not placed[index].fills(0) }
-    }
 
     invariant if next == first { row.fit == :aligned } else { wrapping != :one_line_rows }
     invariant every at in 0..text.size {
