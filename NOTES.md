@@ -1,8 +1,5 @@
 # Notes
 
-## Open questions about the spec
-- Should a saved layout gain a column when later output has values under a stroke that isn't one of its own? The reader adds it to that table and its layout, or the values would go to the next column with no flag. The old columns keep their names, but not always their indexes.
-
 ## Rules that must always hold
 1. An empty cell never shifts later values into the wrong column.
 2. Every visible character in a data row belongs to exactly one cell.
@@ -11,23 +8,16 @@
 5. A cell's positions point at its text in the input.
 6. No line vanishes: it's blank, or part of a row, or listed as skipped.
 7. A few rows that plainly overflow never change the columns, or the cells of the rows that fit. README.md says what's plain, and where the reader falls short.
-8. Amounts that line up and fit aren't taken for overflow.
+8. A row that fits isn't flagged for its lined-up amounts, its indented commands, or the currency signs that stay with their amounts. Nor is it for a padded date, so long as most of that column's values have a number in the same place.
 9. A row with two values run together across a tab or a wide gap is never passed as sound, apart from the exceptions in README.md.
-10. Padded dates, lined-up amounts and indented commands that fit are `:aligned`.
-11. Below the first headings, no line that looks like a full row is lost as a title or a page number.
-12. A currency sign stays with its amount, apart from the exceptions in README.md.
-13. A ledger in which everything fits has no row flagged because of signs that stay with their amounts.
-14. The rules for lone currency signs have no effect on a table that has none.
-15. A labelled line is never a row or part of one, has no say in the columns, and doesn't vanish.
-16. A figure agrees only if it's exactly the sum of the rows that it covers, none of them uncertain.
-17. Every row is in the groups that are open at its first line, and no two totals of one level cover it.
-18. With labels, time stays in proportion to the text.
-19. A printed value is never replaced, and a filled one is printed further up in the same column.
-20. With no columns to fill, nothing is filled, and filling takes no time.
-21. Filling has no say in the columns or in which lines make up a row, and none in a row's fit but for rule 24.
-22. With the default wrapping, a cell that's just an amount never has a later line's value joined to it.
-23. A figure never agrees if it shares its column or has a loose mark, and every digit after a total's caption is in a figure.
-24. A value that's printed in an `:uncertain` row is only ever given by `:uncertain` rows.
+10. Below the first headings, no line that looks like a full row is lost as a title or a page number.
+11. A currency sign stays with its amount, apart from the exceptions in README.md.
+12. A labelled line is never a row or part of one, and has no say in the columns.
+13. A figure agrees only if it's exactly the sum of the rows that it covers, none of them uncertain, and it neither shares its column nor has a loose mark. Every digit after a total's caption is in a figure.
+14. Every row is in the groups that are open at its first line, and no two totals of one level cover it.
+15. With labels, time stays in proportion to the text.
+16. A printed value is never replaced, and a filled one is printed further up in the same column.
+17. Filling has no say in the columns, or in which lines make up a row. Its only say in a row's fit is that a value printed in an `:uncertain` row is only ever given by `:uncertain` rows.
 
 ## Other rules
 ### Text
@@ -35,21 +25,17 @@
 - Positions are a terminal's: a wide character takes two, and a combining accent none.
 - A line ends at LF, CR LF, CR or a form feed. A form feed doesn't advance the line number.
 - One byte order mark at the start of a line is passed over, so it's in no cell or skipped line. Any other is part of a word.
-- Text with a terminal escape code, such as a color or a link, is refused.
 
 ### Headings
-- The reader doesn't look for the headings under a title. The caller gives their line or their names.
 - Words that are two or more spaces apart name different columns. At one space, the rows decide, and with no rows the words are one name.
 - An underline with a stroke for each column overrules both.
 - Amounts may have room for longer tails than they show. So a heading's word with nothing under it can join a word one space away whose amounts don't all end with it, and isn't made an empty column.
 - Text that lies wholly between two headings goes to one that would otherwise have none, and to the left one if both would.
-- A first column with values but no heading has the name "".
-- With no stroke of its own, it has no room on a page whose first heading starts at the margin. Nor has it if the headings have moved, a word runs from the margin to just where that heading ends, no word is wholly left of the heading, and its column wasn't aligned left.
+- An unnamed first column with no stroke of its own has no room on a page whose first heading starts at the margin. Nor has it if the headings have moved, a word runs from the margin to just where that heading ends, no word is wholly left of the heading, and its column wasn't aligned left.
 - A stroke with no heading has values if any row has one there, on any page, even if the names are given. A sign before an amount doesn't count, and nor does a phrase that runs from one stroke into the next, or anything after it.
 - Such a column keeps to the same stroke, counting from the heading before. If a page has too few there, the strokes with no column are taken to have gone, and then the last ones. If it has none, the column takes the last values that are clear of the headings on both sides, and is absent if there are none.
 - The headings have moved if such a stroke has, even by itself. On a page with no underline, it's where it last was under the same headings.
 - An absent column's cells are blank like any others, for filling and for `:when_blank`.
-- A name that's used again gets a number, as in "bytes (2)".
 
 ### Amounts
 - An amount is one word that starts like a number and ends with a digit, or with a digit and a sign. So `80%`, `1.5G` and `4.50cr` aren't amounts, and `)` is a sign only if the word has a `(`. An address, a version or a date with dots passes for an amount, so its column may have a point.
@@ -96,7 +82,6 @@
 - A value there is lined up if it's on its column's edge, point or center, however wide it is. In a ragged column it may be anywhere, and in one with no other values it has to touch the heading.
 - Nothing is joined to a row that may be a title, or across it. Where a line would have been, both it and the row that it would have joined are `:uncertain`.
 - A rule is a line of only `- = _ +` or drawn lines, with a stroke of three or more, or of two under the headings. So `---` in every cell is a rule.
-- Totals and other footers are rows, unless they're labelled.
 
 ### Labels and groups
 - Labels are compared word by word, with their case. So two that differ only in spacing are repeats. They're checked before the text is, and when a layout is loaded.
