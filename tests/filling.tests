@@ -1,6 +1,6 @@
 import json
 import spacetable { Layout, Level, Options, Span, Table, parse }
-import ./helpers { show }
+import ./helpers { refusal, show }
 import ./samples { by_fund, with_totals }
 
 const invoices = """
@@ -195,6 +195,17 @@ test "a name that the table doesn't have is refused" {
   expect parse(invoices, Options { fill_down: ["CUSTOMER"] }) fails :no_such_column("CUSTOMER")
   expect parse(invoices, Options { fill_down: ["NAME", "cust"] }) fails :no_such_column("cust")
   expect parse(invoices, Options { fill_down: [""] }) fails :no_such_column("")
+}
+
+test "a fault in the text is refused first, then a name for wrapping, and then one to fill" {
+  text = "ITEM  QTY\nBolt    4"
+  options = Options { wrapping: :when_blank("Qty"), fill_down: ["Item"] }
+  expect refusal(text, options) == "the table has no column named Qty"
+  expect refusal(text, Options { ..options, wrapping: :infer })
+    == "the table has no column named Item"
+  expect refusal("{text}\n\u{1b}[0m", options)
+    == "line 3 has a terminal escape code, so turn off colors and links"
+  expect refusal("", options) == "the table's headings weren't found"
 }
 
 test "a saved layout keeps the names, which are checked as it's loaded" {

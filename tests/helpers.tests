@@ -1,4 +1,4 @@
-import spacetable { Row, Table }
+import spacetable { Options, Row, Table, parse }
 
 pub fn texts(row: Row) -> List<Text> { row.cells.map(cell => cell.text) }
 
@@ -18,4 +18,9 @@ pub fn show(table: Table) -> Text {
 
 pub fn skipped(table: Table) -> Text {
   table.skipped.map(each => "{each.line}:{each.reason.name}").join(" ")
+}
+
+pub fn refusal(text: Str, options: Options) -> Text {
+  _ = parse(text, options) catch problem { return "{problem}" }
+  "accepted"
 }

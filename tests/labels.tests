@@ -1,14 +1,9 @@
 import json
 import spacetable { Layout, Level, Options, parse }
-import ./helpers { show, skipped }
+import ./helpers { refusal, show, skipped }
 import ./samples { by_fund, by_region, funds, regions, with_totals }
 
 const any_texts: List<Text> = ["A  B\n1  2", "", "\u{1b}[1m"]
-
-fn refusal(options: Options) -> Text {
-  _ = parse(each(any_texts), options) catch problem { return "{problem}" }
-  "accepted"
-}
 
 test "a blank label is refused" {
   blank = each("", "   ", " \t")
@@ -17,7 +12,7 @@ test "a blank label is refused" {
     Options { levels: [Level { opening: blank, total: "TOTAL" }] },
     Options { levels: [Level { total: blank }] },
   )
-  expect refusal(options) == "a label is blank"
+  expect refusal(each(any_texts), options) == "a label is blank"
 }
 
 test "a repeated label is refused, however it's spaced" {
@@ -29,11 +24,11 @@ test "a repeated label is refused, however it's spaced" {
     Options { levels: [Level { ..level, opening: again }] },
     Options { notes: ["TOTAL", again] },
   )
-  expect refusal(options) == "the label TOTAL is given twice"
+  expect refusal(each(any_texts), options) == "the label TOTAL is given twice"
 }
 
 test "a level with neither label is refused" {
-  expect refusal(Options { levels: [Level { total: "TOTAL" }, Level {}] })
+  expect refusal(each(any_texts), Options { levels: [Level { total: "TOTAL" }, Level {}] })
     == "levels[1] has neither an opening label nor a total label"
 }
 

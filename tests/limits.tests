@@ -1,7 +1,7 @@
 // The limits that README.md gives, each with what it tells a caller to do.
 
 import spacetable { Level, Options, Wrapping, parse }
-import ./helpers { show }
+import ./helpers { show, skipped }
 import ./samples { by_region, with_totals }
 
 test "a list in lower case is joined, unless the caller says how rows wrap" {
@@ -76,4 +76,26 @@ test "an unnamed first column is missed if the longest pages lack it, unless a l
   text = "{first}BRANCH  AGE\nfix     5h\ndocs    1h"
   expect parse(text).rows[0].get("BRANCH") == "* main"
   expect parse(first).layout.parse(text).rows[0].get("BRANCH") == "main"
+}
+
+test "a row for someone named Page is a page number, unless the blank lines are taken out" {
+  text = "NAME    AGE  TOWN\n\nBaker    31  York\n\nPage     45\n\nDiaz     28  Leeds"
+  table = parse(text)
+  expect show(table) == "NAME|AGE|TOWN\nBaker|31|York\nDiaz|28|Leeds"
+  expect skipped(table) == "1:heading 5:page_number"
+  expect show(parse(text.replace("\n\n", "\n")))
+    == "NAME|AGE|TOWN\nBaker|31|York\nPage|45|\nDiaz|28|Leeds"
+}
+
+test "a padded date among other values is flagged, unless its day has two digits" {
+  text = """
+    ITEM      DUE           QTY
+    Bolt      never           1
+    Nut       Jan  5 2027     2
+    Pin       never           3
+    Cap       never           4
+    """
+  (day, flag) = each((" 5", " (uncertain)"), ("15", ""), ("05", ""))
+  expect show(parse(text.replace(" 5", day)))
+    == "ITEM|DUE|QTY\nBolt|never|1\nNut|Jan {day} 2027|2{flag}\nPin|never|3\nCap|never|4"
 }

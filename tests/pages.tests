@@ -260,3 +260,23 @@ test "rows that fit stay apart when the headings move back" {
     ||15.00
     """
 }
+
+test "a row that may be a title only flags the lines around it if they could have been joined" {
+  text = """
+    ID  NOTE       AMOUNT
+    A1  Call the    10.00
+    \u{c}B2  Pay the      2.00
+    ID  NOTE       AMOUNT
+        bank       no fee
+    C3  Done         3.00
+    """
+  expect show(parse(text)) == """
+    ID|NOTE|AMOUNT
+    A1|Call the|10.00
+    B2|Pay the|2.00 (uncertain)
+    |bank|no fee
+    C3|Done|3.00
+    """
+  expect parse(text.replace("no fee", "")).rows.map(row => (row.line, row.fit))
+    == [(2, :uncertain), (3, :uncertain), (5, :uncertain), (6, :aligned)]
+}

@@ -86,6 +86,23 @@ test "it follows its stroke, or its values if it has none, and is empty if it ha
   expect show(parse("{counts}\n{later}")) == "{counted}\n{rows}"
 }
 
+test "its stroke may move by itself, be left off a page, and move back" {
+  text = """
+    name   town
+    ------ ------ ---
+    Baker  York    12
+    name   town
+    ------ ------       ---
+    Diaz                  3
+    name   town
+    Evans  Leeds          7
+    name   town
+    ------ ------ ---
+    Fox             5
+    """
+  expect show(parse(text)) == "{counted}\nFox||5"
+}
+
 test "such columns may stand anywhere, and a stroke with no values isn't one" {
   text = """
         name          town
