@@ -14,13 +14,14 @@ import ./reader/filling { are_filled_from_above, fill_rows, first_unknown }
 import ./reader/fitting { Draft, infer_with_signs }
 import ./reader/grouping { fills_margin }
 import ./reader/groups { Outline, open_at }
+import ./reader/heading_lines { HeadingLines }
 import ./reader/headings { Heading, next_unnamed }
 import ./reader/labels as labelling { Labels }
 import ./reader/lines { Line, are_lines_of, borrow_all, split_lines }
 import ./reader/measuring { Label, measure }
 import ./reader/pages {
-  HeadingLines, Pages, Section, Skip, Survey, are_in, blocks_with, is_skipped, list_skips,
-  sections_with, skips_with, split_pages, worded_lines,
+  Pages, Section, Skip, Survey, are_in, blocks_with, is_skipped, list_skips, sections_with,
+  skips_with, split_pages, worded_lines,
 }
 import ./reader/placements { Placement, Placements }
 import ./reader/rows { are_unfilled, read_rows, uses_in }

@@ -1,9 +1,9 @@
 // A table's heading: its words, and the column that each of them names.
 
 import ./grouping { group_by_underline, group_words, has_row_labels }
+import ./heading_lines { HeadingLines }
 import ./lines { Line, Span, merge_spans }
 import ./measuring { Label }
-import ./pages { HeadingLines }
 import ./placements { Placement }
 import ./strokes { BareStroke, find_bare_strokes, find_stray_values, room_between }
 
@@ -16,23 +16,9 @@ pub data StrokeColumn { column: Size, rank: Size }
 // which are in order, or is the first column and has the margin to itself.
 pub data Heading { lines: List<List<HeadingWord>>, strokes: List<StrokeColumn> = [] }
 
-// Returns the positions that a heading's words take up. Words that are stacked count as one.
-pub fn stacks_of(printed: HeadingLines) -> List<Span> {
-  merge_spans(printed.lines.flat_map(line => line.spans()))
-}
-
-pub fn strokes_of(printed: HeadingLines) -> List<Span> {
-  if printed.underline is some(line) { line.spans() } else { [] }
-}
-
-pub fn bare_strokes_of(printed: HeadingLines) -> List<BareStroke> {
-  underline = printed.underline else return []
-  find_bare_strokes(stacks_of(printed), underline.spans())
-}
-
 pub fn Heading.infer(printed: HeadingLines, body: [read Line]) -> Heading {
-  stacks = stacks_of(printed)
-  columns = group_by_underline(stacks, strokes_of(printed)) else group_words(stacks, body)
+  stacks = printed.stacks()
+  columns = group_by_underline(stacks, printed.strokes()) else group_words(stacks, body)
   lines = printed.lines.map(line => line.words.map(word => {
     stack = stacks.partition_point(each => each.end < word.span.start)
     HeadingWord { text: line.text_of(word), column: columns[stack] }
@@ -66,7 +52,7 @@ fn Heading.insert_column(edit self, at: Int) {
 
 // Adds a column with no name at the left, if the rows have labels there.
 pub fn Heading.add_label_column(edit self, printed: HeadingLines, body: [read Line]) {
-  if has_row_labels(stacks_of(printed)[0], body) { @insert_column(0) }
+  if has_row_labels(printed.stacks()[0], body) { @insert_column(0) }
 }
 
 fn Heading.has_label_column(self) -> Bool { not @marks_column(0) }
@@ -173,7 +159,7 @@ fn Heading.place_stroke_columns(
   body: [read Line],
 ) {
   named = places_of(labels)
-  bare = bare_strokes_of(printed).map(stroke => stroke.span)
+  bare = printed.bare_strokes().map(stroke => stroke.span)
   var strays: List<Span>? = none
   for run in @runs_of_strokes() {
     after = run[0].column + run.size
@@ -230,7 +216,7 @@ pub fn Heading.labels(self, printed: HeadingLines, body: [read Line]) -> List<La
   for stroke in @strokes { labels.grow_to(stroke.column + 1, unplaced) }
   if @has_label_column() and labels[1].span.start > 0 { labels[0].is_absent = false }
   make_names_unique(edit labels)
-  stretched = stretched_to(strokes_of(printed), labels)
+  stretched = stretched_to(printed.strokes(), labels)
   if are_apart(stretched) { labels = stretched }
   if not @strokes.is_empty() { @place_stroke_columns(edit labels, printed, body) }
   if are_apart(labels) { labels } else { none }

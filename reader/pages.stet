@@ -3,7 +3,7 @@
 
 import ./cells { looks_like_full_row, read_line }
 import ./groups { Outline }
-import ./headings { bare_strokes_of, strokes_of }
+import ./heading_lines { HeadingLines, HeadingPlace }
 import ./labels { Labels, Meaning, Tag }
 import ./lines { Line, Span, are_lines_of, lines_with }
 import ./signs { Signs }
@@ -32,9 +32,6 @@ table reason_for(meaning: Meaning) -> SkipReason {
 // `worded` has the indexes of the lines that aren't blank, rules or labelled, and `starts` says
 // where among those the heading is printed. `tags` has the labelled lines, keyed by their indexes.
 pub data Survey { worded: List<Int>, starts: List<Int>, tags: Map<Int, Tag>, outline: Outline }
-
-// One printing of the heading.
-pub data HeadingLines { lines: List<read Line>, underline: read Line? }
 
 // A run of pages whose headings are all in the same place. A row can't wrap from one of its blocks
 // to the next, since a blank line, a rule or a labelled line lies between them. Only the first
@@ -228,16 +225,6 @@ fn mark_heading(edit roles: List<Role>, lines: [Line], indexes: [Int]) -> Headin
   heading
 }
 
-pub fn HeadingLines.word_spans(self) -> List<List<Span>> { @lines.map(line => line.spans()) }
-
-// A stroke with no heading may move by itself. It's taken to stay on a page with no underline.
-fn HeadingLines.is_placed_like(self, later: HeadingLines) -> Bool {
-  if @word_spans() != later.word_spans() { return false }
-  later.underline is none
-    or strokes_of(later) == strokes_of(self)
-    or bare_strokes_of(later) == bare_strokes_of(self)
-}
-
 // Gathers the body's lines under their headings. `headings` is keyed by the index of a first line.
 // `boundaries` has the offsets of the lines that no row carries on past.
 fn gather_sections(
@@ -274,6 +261,7 @@ fn gather_sections(
   }
 
   var sections = List<Section>(), has_gap = false, has_page_break = false, has_boundary = false
+  var section_place = HeadingPlace {}
   for index, line in lines {
     invariant every text: Str {
       if every any_line in lines { any_line.is_in(text) } {
@@ -302,10 +290,13 @@ fn gather_sections(
     }
 
     if headings.get(index) is some(heading) {
-      is_same = sections.last() is some(last)
-        and last.heading is some(earlier)
-        and earlier.is_placed_like(heading)
-      if not is_same { sections.push(Section { heading }) }
+      // Most pages repeat the heading exactly, which saves working out its place.
+      if sections.last()?.heading is not some(first) or not heading.has_text_of(first) {
+        place = heading.place_after(section_place)
+        if place != section_place { sections.push(Section { heading }) }
+        section_place = place
+      }
+
       has_page_break = true
     }
 

@@ -1,8 +1,8 @@
 // Brings together the pages whose headings are in the same place, so that they're measured as one.
 
-import ./headings { bare_strokes_of, stacks_of, strokes_of }
+import ./heading_lines { HeadingLines, HeadingPlace }
 import ./lines { Line, Span, merge_spans }
-import ./pages { HeadingLines, Section }
+import ./pages { Section }
 import ./strokes { BareStroke, with_values }
 
 // The first printing of a heading in some place, and the lines that are surely rows under any.
@@ -20,16 +20,11 @@ pub fn Placements.new(sections: [Section]) -> Placements {
   from sections
 
   var all = List<Placement>(), of_sections = List<Int>()
-  var indexes = Map<(List<List<Span>>, List<BareStroke>), Int>()
-  var latest_strokes = Map<List<List<Span>>, List<BareStroke>>()
+  var indexes = Map<HeadingPlace, Int>(), latest_places = Map<List<List<Span>>, HeadingPlace>()
   for section in sections {
-    words = section.heading?.word_spans() else []
-    edit strokes = latest_strokes.get_or_insert(words, [])
-    if section.heading is some(printed) and printed.underline is not none {
-      strokes = bare_strokes_of(printed)
-    }
-
-    index = copy indexes.get_or_insert((words, copy strokes), all.size)
+    edit place = latest_places.get_or_insert(section.heading?.word_spans() else [], HeadingPlace {})
+    if section.heading is some(printed) { place = printed.place_after(place) }
+    index = copy indexes.get_or_insert(place, all.size)
     if index == all.size { all.push(Placement { heading: section.heading }) }
     all[index].body.append(section.body())
     of_sections.push(index)
@@ -37,7 +32,7 @@ pub fn Placements.new(sections: [Section]) -> Placements {
 
   for edit placement in all {
     printed = placement.heading else continue
-    placement.strokes = with_values(bare_strokes_of(printed), strokes_of(printed), placement.body)
+    placement.strokes = with_values(printed.bare_strokes(), printed.strokes(), placement.body)
   }
 
   Placements { all, of_sections }
@@ -46,5 +41,5 @@ pub fn Placements.new(sections: [Section]) -> Placements {
 // Returns what the values may line up with: the heading's words, and the strokes in place of any.
 pub fn Placement.guides(self) -> List<Span> {
   printed = @heading else return []
-  merge_spans(stacks_of(printed) + @strokes.map(stroke => stroke.span))
+  merge_spans(printed.stacks() + @strokes.map(stroke => stroke.span))
 }

@@ -99,3 +99,11 @@ test "a padded date among other values is flagged, unless its day has two digits
   expect show(parse(text.replace(" 5", day)))
     == "ITEM|DUE|QTY\nBolt|never|1\nNut|Jan {day} 2027|2{flag}\nPin|never|3\nCap|never|4"
 }
+
+test "after the headings move back with no underline, one that returns ends a wrapped row" {
+  underline = "--  ---------  ---\n"
+  pages =
+    "id  note\n{underline}A1  Call Bo     12\nid   note\nB2   Done\nid  note\nC3  Pay the      7"
+  expect show(parse("{pages}\nid  note\n{underline}    bank")).ends_with("C3|Pay the|7\n|bank|")
+  expect show(parse("{pages}\nid  note\n    bank")).ends_with("C3|Pay the bank|7")
+}
