@@ -9,6 +9,7 @@ import ./reader/absent {
 }
 import ./reader/cells
 import ./reader/columns { are_in_order }
+import ./reader/documents { Document, find_document }
 import ./reader/figures { Grid }
 import ./reader/filling { are_filled_from_above, fill_rows, first_unknown }
 import ./reader/fitting { Draft, infer_with_signs }
@@ -23,7 +24,7 @@ import ./reader/pages {
   Pages, Section, Skip, Survey, are_in, blocks_with, is_skipped, list_skips, sections_with,
   skips_with, split_pages, worded_lines,
 }
-import ./reader/placements { Placement, Placements }
+import ./reader/placements { Placement }
 import ./reader/rows { are_unfilled, read_rows, uses_in }
 import ./reader/signs { Signs }
 import ./reader/source { is_plain, is_visible }
@@ -141,12 +142,9 @@ pub fn parse(text: Str, options: Options = Options {}) -> Table fails Problem {
   worded = worded_lines(all)
   first = worded.find_where(at => all[at].number >= options.heading_line) else fail :no_headings
   words = heading_words(all, worded[first..], options.headings) else fail :no_headings
-  survey = Survey(all, worded, first, words, options.labels())
-  title_size = survey.starts.first() else fail :no_headings
-
-  found = split_pages(all, survey, words.size, title_size)
-  placements = Placements(found.sections)
-  infer_layout(placements.all, options).read_pages(text, found, placements, survey.outline)
+  document = find_document(all, worded, first, words, options.labels(), starts_midway: false)
+    else fail :no_headings
+  infer_layout(document.placements, options).read_pages(text, document)
 }
 
 // Reads later output that has the same headings, which may come after a title. If they've moved, as
@@ -157,12 +155,7 @@ pub fn Layout.parse(self, text: Str) -> Table fails Problem {
   claim if succeeds { are_filled_from_above(result.rows) }
   claim if succeeds and @fill_down.is_empty() { are_unfilled(result.rows) }
 
-  all = plain_lines(text)
-  survey = Survey(all, worded_lines(all), 0, @heading.word_texts(), @labels)
-  title_size = survey.starts.first() else fail :no_headings
-  found = split_pages(all, survey, @heading.lines.size, title_size)
-  placements = Placements(found.sections)
-  @with_stroke_columns(placements.all).read_pages(text, found, placements, survey.outline)
+  @read_later(text, starts_midway: false)
 }
 
 // Reads later output that begins with rows and not with headings, such as the rest of a stream.
@@ -173,12 +166,14 @@ pub fn Layout.parse_rows(self, text: Str) -> Table fails Problem {
   claim if succeeds { are_filled_from_above(result.rows) }
   claim if succeeds and @fill_down.is_empty() { are_unfilled(result.rows) }
 
+  @read_later(text, starts_midway: true)
+}
+
+fn Layout.read_later(self, text: Str, starts_midway: Bool) -> Table fails Problem {
   all = plain_lines(text)
-  survey = Survey(all, worded_lines(all), 0, @heading.word_texts(), @labels)
-  found = split_pages(all, survey, @heading.lines.size, 0)
-  placements = Placements(found.sections)
-  @with_stroke_columns(placements.all)
-    .read_pages(text, found, placements, survey.outline, starts_midway: true)
+  document = find_document(all, worded_lines(all), 0, @heading.word_texts(), @labels, starts_midway)
+    else fail :no_headings
+  @with_stroke_columns(document.placements).read_pages(text, document)
 }
 
 // An escape code, as for a color or a link, takes no room on a screen but does in the text, so it
@@ -324,15 +319,8 @@ fn Layout.read_blocks(
   (with_absent_cells(all, @columns), skips)
 }
 
-fn Layout.read_pages(
-  self,
-  text: Str,
-  found: Pages,
-  placements: Placements,
-  outline: Outline,
-  starts_midway: Bool = false,
-) -> Table fails Problem {
-  proved require found.account_for(text)
+fn Layout.read_pages(self, text: Str, document: Document) -> Table fails Problem {
+  proved require document.pages.account_for(text)
   claim if succeeds { result.accounts_for(text) }
   claim if succeeds { are_sound(result.totals, result.rows) }
   claim if succeeds { are_filled_from_above(result.rows) }
@@ -341,20 +329,21 @@ fn Layout.read_pages(
   // Each row is read by the columns of its own page, which are the table's if they never move.
   claim if succeeds {
     every row in result.rows {
-      any placement in placements.all {
+      any placement in document.placements {
         @fitted_to(placement) returns layout and is_read_under(row, text, layout.columns)
       }
     }
   }
 
-  claim if succeeds and found.sections.size <= 1 {
+  claim if succeeds and document.pages.sections.size <= 1 {
     every row in result.rows { is_read_under(row, text, result.layout.columns) }
   }
 
+  Document { pages, placements, outline, starts_midway } = document
   var layouts = List<Layout>()
-  for at, placement in placements.all {
+  for at, placement in placements {
     invariant layouts.size == at and every done in 0..at {
-      @fitted_to(placements.all[done]) returns layout and layout == layouts[done]
+      @fitted_to(placements[done]) returns layout and layout == layouts[done]
     }
 
     layouts.push(@fitted_to(placement))
@@ -362,24 +351,24 @@ fn Layout.read_pages(
 
   printed_columns = layouts.map(layout => present(layout.columns))
   var all_signs = List<Signs>()
-  for at, placement in placements.all { all_signs.push(Signs(placement.body, printed_columns[at])) }
+  for at, placement in placements { all_signs.push(Signs(placement.body, printed_columns[at])) }
 
   var table = Table { layout: self, rows: [], skipped: [], groups: outline.groups }
-  var skips = copy found.skips
+  var skips = copy pages.skips
   var grids: List<Grid> = [Grid(0, @columns)]
   var most_lines = 0, is_under_doubt = false
-  for index, section in found.sections {
+  for index, section in pages.sections {
     invariant every at in 0..text.size {
       if is_visible(text, at) {
         uses_in(table.rows, at) + skips_with(skips, at)
-            == sections_with(found.sections[..index], at) + skips_with(found.skips, at)
-          and skips_with(skips, at) >= skips_with(found.skips, at)
+            == sections_with(pages.sections[..index], at) + skips_with(pages.skips, at)
+          and skips_with(skips, at) >= skips_with(pages.skips, at)
       }
     }
 
     invariant if index == 0 { most_lines == 0 and table.rows.is_empty() }
 
-    place = placements.of_sections[index]
+    place = section.placement
     layout = layouts[place]
     if not outline.boundaries.is_empty() and section.heading is some(printed) {
       grids.push(Grid(printed.lines[0].offset, layout.columns))
@@ -391,7 +380,7 @@ fn Layout.read_pages(
     if not new_rows.is_empty() { is_under_doubt = section.ends_in_doubt(signs) }
 
     // Suspects have no say in the layout, unless they're the only rows.
-    line_count = placements.all[place].body.size
+    line_count = placements[place].body.size
     if line_count > most_lines or (table.rows.is_empty() and not new_rows.is_empty()) {
       table.layout = layout
       most_lines = line_count

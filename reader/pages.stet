@@ -41,6 +41,7 @@ pub data Section {
   blocks: List<List<read Line>> = [],
   suspects: Map<Int, SkipReason> = Map(),
   follows_boundary: Bool = false,  // Whether a total or a new group is just before its first block.
+  placement: Int = 0,  // Its index among the placements, once `find_placements` has set it.
 }
 
 pub data Pages { sections: List<Section>, skips: List<Skip> }
@@ -387,11 +388,6 @@ pub fn split_pages(lines: [Line], survey: Survey, height: Int, title_size: Int) 
 
   boundaries = Set.of(outline.boundaries.map(boundary => boundary.line.offset))
   Pages { sections: gather_sections(lines, roles, headings, boundaries), skips }
-}
-
-// Returns the lines that are surely rows. Only they have a say in the columns.
-pub fn Section.body(self) -> List<read Line> {
-  @blocks.flat_map(block => block.filter(line => not @suspects.has(line.offset)))
 }
 
 fn Section.reason_to_skip(self, line: Line, signs: Signs) -> SkipReason? {

@@ -6,28 +6,31 @@ import ./pages { Section }
 import ./strokes { BareStroke, with_values }
 
 // The first printing of a heading in some place, and the lines that are surely rows under any.
-// `strokes` has those of its underline that have values there, but no heading.
+// Only they have a say in the columns. `strokes` has those of its underline that have values
+// there, but no heading.
 pub data Placement {
   heading: HeadingLines?,
   body: List<read Line> = [],
   strokes: List<BareStroke> = [],
 }
 
-// `of_sections` has the index of each section's placement.
-pub data Placements { all: List<Placement>, of_sections: List<Int> }
+// Returns the placements in the order that they're first seen, and tells each section its own.
+pub fn find_placements(edit sections: List<Section>) -> List<Placement> {
+  claim sections.size == (old sections).size
+    and every index, section in sections { section.blocks == (old sections)[index].blocks }
 
-pub fn Placements.new(sections: [Section]) -> Placements {
-  from sections
-
-  var all = List<Placement>(), of_sections = List<Int>()
+  var all = List<Placement>()
   var indexes = Map<HeadingPlace, Int>(), latest_places = Map<List<List<Span>>, HeadingPlace>()
-  for section in sections {
+  for edit section in sections {
     edit place = latest_places.get_or_insert(section.heading?.word_spans() else [], HeadingPlace {})
     if section.heading is some(printed) { place = printed.place_after(place) }
-    index = copy indexes.get_or_insert(place, all.size)
-    if index == all.size { all.push(Placement { heading: section.heading }) }
-    all[index].body.append(section.body())
-    of_sections.push(index)
+    section.placement = indexes.get_or_insert(place, all.size)
+    if section.placement == all.size { all.push(Placement { heading: section.heading }) }
+    for block in section.blocks {
+      for line in block {
+        if not section.suspects.has(line.offset) { all[section.placement].body.push(line) }
+      }
+    }
   }
 
   for edit placement in all {
@@ -35,7 +38,7 @@ pub fn Placements.new(sections: [Section]) -> Placements {
     placement.strokes = with_values(printed.bare_strokes(), printed.strokes(), placement.body)
   }
 
-  Placements { all, of_sections }
+  all
 }
 
 // Returns what the values may line up with: the heading's words, and the strokes in place of any.
