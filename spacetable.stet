@@ -144,7 +144,7 @@ pub fn parse(text: Str, options: Options = Options {}) -> Table fails Problem {
   words = heading_words(all, worded[first..], options.headings) else fail :no_headings
   document = find_document(all, worded, first, words, options.labels(), starts_midway: false)
     else fail :no_headings
-  infer_layout(document.placements, options).read_pages(text, document)
+  infer_layout(document.placements, options).read_table(text, document)
 }
 
 // Reads later output that has the same headings, which may come after a title. If they've moved, as
@@ -173,7 +173,7 @@ fn Layout.read_later(self, text: Str, starts_midway: Bool) -> Table fails Proble
   all = plain_lines(text)
   document = find_document(all, worded_lines(all), 0, @heading.word_texts(), @labels, starts_midway)
     else fail :no_headings
-  @with_stroke_columns(document.placements).read_pages(text, document)
+  @with_stroke_columns(document.placements).read_table(text, document)
 }
 
 // An escape code, as for a color or a link, takes no room on a screen but does in the text, so it
@@ -267,18 +267,40 @@ fn Layout.fitted_to(self, placement: Placement) -> Layout fails Problem {
   Layout { ..self, columns: with_absent_columns(draft.columns, labels) }
 }
 
+// Reads the pages of one placement, by a layout that's fitted to them. `line_count` is how many of
+// their lines are surely rows.
+type PageReader { layout: Layout, signs: Signs, line_count: Int }
+  claim @signs.columns == present(@layout.columns)
+
+// Returns a reader for each placement.
+fn Layout.readers_for(self, placements: [Placement]) -> List<PageReader> fails Problem {
+  claim if succeeds {
+    result.size == placements.size and every at, reader in result {
+      @fitted_to(placements[at]) returns layout and layout == reader.layout
+    }
+  }
+
+  placements.map(placement => {
+    layout = @fitted_to(placement)
+    signs = Signs(placement.body, present(layout.columns))
+    PageReader { layout, signs, line_count: placement.body.size }
+  })
+}
+
 // Returns a section's rows, and the titles and page numbers that were among them.
 // `is_under_doubt` says whether the page before it ended with an uncertain line.
-fn Layout.read_blocks(
+fn PageReader.read_blocks(
   self,
   text: Str,
   section: Section,
-  signs: Signs,
   is_under_doubt: Bool,
 ) -> (List<Row>, List<Skip>) {
   from section
   proved require section.is_in(text)
-  claim every row in result.0 { row.is_in(text) and is_read_under(row, text, @columns) }
+  claim every row in result.0 {
+    row.is_in(text) and is_read_under(row, text, @layout.columns)
+  }
+
   claim are_unfilled(result.0) and are_in(result.1, text)
   claim every at in 0..text.size {
     if is_visible(text, at) {
@@ -288,7 +310,7 @@ fn Layout.read_blocks(
 
   claim result.0.size <= section.blocks.sum(block => block.size)
 
-  printed = present(@columns)
+  printed = @signs.columns
   var all = List<Row>(), skips = List<Skip>()
   for index, block in section.blocks {
     invariant all.size <= section.blocks[..index].sum(done => done.size)
@@ -301,14 +323,14 @@ fn Layout.read_blocks(
       }
     }
 
-    (kept, dropped) = section.sift(block, signs)
-    joined = signs.join_all(kept)
+    (kept, dropped) = section.sift(block, @signs)
+    joined = @signs.join_all(kept)
     all.append(
       read_rows(
         text,
         if joined is some(lines) { borrow_all(lines) } else { kept },
         printed,
-        @wrapping,
+        @layout.wrapping,
         is_under_doubt and index == 0,
         line => section.suspects.has(line.offset),
       )
@@ -316,10 +338,75 @@ fn Layout.read_blocks(
     skips.append(dropped)
   }
 
-  (with_absent_cells(all, @columns), skips)
+  (with_absent_cells(all, @layout.columns), skips)
 }
 
-fn Layout.read_pages(self, text: Str, document: Document) -> Table fails Problem {
+// A table's rows before any are filled, and all the lines that are in none. The sections before
+// `first_section` have no rows.
+type Body { rows: List<Row>, skips: List<Skip>, first_section: Int }
+
+fn read_sections(text: Str, pages: Pages, readers: [PageReader]) -> Body {
+  from pages
+  proved require pages.account_for(text)
+  claim are_unfilled(result.rows) and are_in(result.skips, text)
+  claim every at in 0..text.size {
+    if is_visible(text, at) {
+      uses_in(result.rows, at) == 1
+        or (uses_in(result.rows, at) == 0 and skips_with(result.skips, at) > 0)
+    }
+  }
+
+  claim every row in result.rows {
+    row.is_in(text) and any index, section in pages.sections {
+      index >= result.first_section
+        and readers.get(section.placement) is some(reader)
+        and is_read_under(row, text, reader.layout.columns)
+    }
+  }
+
+  var all = List<Row>(), skips = copy pages.skips, first_section = 0, is_under_doubt = false
+  for index, section in pages.sections {
+    invariant every at in 0..text.size {
+      if is_visible(text, at) {
+        uses_in(all, at) + skips_with(skips, at)
+            == sections_with(pages.sections[..index], at) + skips_with(pages.skips, at)
+          and skips_with(skips, at) >= skips_with(pages.skips, at)
+      }
+    }
+
+    reader = readers[section.placement]
+    if section.follows_boundary { is_under_doubt = false }
+    (new_rows, new_skips) = reader.read_blocks(text, section, is_under_doubt)
+    if not new_rows.is_empty() { is_under_doubt = section.ends_in_doubt(reader.signs) }
+    all.append(new_rows)
+    skips.append(new_skips)
+    if all.is_empty() { first_section = index + 1 }
+  }
+
+  Body { rows: all, skips, first_section }
+}
+
+// Returns the layout of the pages with the most lines, and of the first if several have as many.
+fn longest_layout(sections: [Section], readers: [PageReader]) -> read Layout? {
+  from readers
+
+  longest = try sections.max_by(section => readers[section.placement].line_count)
+  readers[longest.placement].layout
+}
+
+// Returns the columns that totals go by: this layout's at first, and then those of each heading.
+fn Layout.grids_for(self, document: Document, readers: [PageReader]) -> List<Grid> {
+  var grids: List<Grid> = [Grid(0, @columns)]
+  if document.outline.boundaries.is_empty() { return grids }
+  for section in document.pages.sections {
+    printed = section.heading else continue
+    grids.push(Grid(printed.lines[0].offset, readers[section.placement].layout.columns))
+  }
+
+  grids
+}
+
+fn Layout.read_table(self, text: Str, document: Document) -> Table fails Problem {
   proved require document.pages.account_for(text)
   claim if succeeds { result.accounts_for(text) }
   claim if succeeds { are_sound(result.totals, result.rows) }
@@ -340,62 +427,21 @@ fn Layout.read_pages(self, text: Str, document: Document) -> Table fails Problem
   }
 
   Document { pages, placements, outline, starts_midway } = document
-  var layouts = List<Layout>()
-  for at, placement in placements {
-    invariant layouts.size == at and every done in 0..at {
-      @fitted_to(placements[done]) returns layout and layout == layouts[done]
-    }
+  readers = @readers_for(placements)
+  var body = read_sections(text, pages, readers)
 
-    layouts.push(@fitted_to(placement))
+  spec printed_rows = body.rows
+  fill_rows(edit body.rows, @columns, @fill_down, outline.boundaries)
+  proof filling_keeps_the_reading(text, body.rows, printed_rows)
+
+  // The choice of layout starts at the first rows, even if all of those may be titles.
+  Table {
+    layout: longest_layout(pages.sections[body.first_section..], readers) else self,
+    skipped: list_skips(text, body.skips),
+    groups: outline.groups,
+    totals: read_totals(outline, body.rows, @grids_for(document, readers), starts_midway),
+    rows: take body.rows,
   }
-
-  printed_columns = layouts.map(layout => present(layout.columns))
-  var all_signs = List<Signs>()
-  for at, placement in placements { all_signs.push(Signs(placement.body, printed_columns[at])) }
-
-  var table = Table { layout: self, rows: [], skipped: [], groups: outline.groups }
-  var skips = copy pages.skips
-  var grids: List<Grid> = [Grid(0, @columns)]
-  var most_lines = 0, is_under_doubt = false
-  for index, section in pages.sections {
-    invariant every at in 0..text.size {
-      if is_visible(text, at) {
-        uses_in(table.rows, at) + skips_with(skips, at)
-            == sections_with(pages.sections[..index], at) + skips_with(pages.skips, at)
-          and skips_with(skips, at) >= skips_with(pages.skips, at)
-      }
-    }
-
-    invariant if index == 0 { most_lines == 0 and table.rows.is_empty() }
-
-    place = section.placement
-    layout = layouts[place]
-    if not outline.boundaries.is_empty() and section.heading is some(printed) {
-      grids.push(Grid(printed.lines[0].offset, layout.columns))
-    }
-
-    signs = all_signs[place]
-    if section.follows_boundary { is_under_doubt = false }
-    (new_rows, new_skips) = layout.read_blocks(text, section, signs, is_under_doubt)
-    if not new_rows.is_empty() { is_under_doubt = section.ends_in_doubt(signs) }
-
-    // Suspects have no say in the layout, unless they're the only rows.
-    line_count = placements[place].body.size
-    if line_count > most_lines or (table.rows.is_empty() and not new_rows.is_empty()) {
-      table.layout = layout
-      most_lines = line_count
-    }
-
-    table.rows.append(new_rows)
-    skips.append(new_skips)
-  }
-
-  spec printed_rows = table.rows
-  fill_rows(edit table.rows, @columns, @fill_down, outline.boundaries)
-  proof filling_keeps_the_reading(text, table.rows, printed_rows)
-  table.skipped = list_skips(text, skips)
-  table.totals = read_totals(outline, table.rows, grids, starts_midway)
-  table
 }
 
 // Whether each cell has the text and the positions of its pieces, which are whole words, and each

@@ -6,12 +6,10 @@ import ./lines { Line, lines_with }
 
 // `usual` has the positions where some row has a leading sign that can't be part of the word
 // before.
-pub type Signs { pub readonly columns: [Column], usual: Set<Int> }
+pub type Signs { pub readonly columns: List<Column>, usual: Set<Int> }
 
 // With no columns, no sign is held back by a heading.
-pub fn Signs.new(rows: [read Line], columns: [Column]) -> Signs {
-  from columns
-
+pub fn Signs.new(rows: [read Line], take columns: List<Column>) -> Signs {
   var usual = Set.of(columns.flat_map(column => column.signs))
   for line in rows {
     if not line.has_leading_sign() { continue }
