@@ -1,0 +1,76 @@
+// Infers a layout, and fits it to other pages.
+
+part of spacetable
+
+import ./absent { absent_column, with_absent_columns }
+import ./fitting { Draft, infer_with_signs }
+import ./grouping { fills_margin }
+import ./heading_lines { HeadingLines }
+import ./headings { next_unnamed }
+import ./measuring { Label, measure }
+import ./placements { Placement }
+
+fn labels_of(heading: Heading, printed: HeadingLines, body: [read Line]) -> List<Label>
+    fails Problem {
+  heading.labels(printed, body) else fail :jumbled_headings(printed.lines[0].number)
+}
+
+// The pages with the most lines decide, except that a stroke may have its values on any.
+fn infer_layout(placements: [Placement], options: Options) -> Layout fails Problem {
+  longest = placements.max_by(each => each.body.size) else panic("there's a heading")
+  printed = longest.heading else panic("the text began with a heading")
+  draft = infer_with_signs(longest.guides(), longest.body, body => {
+    var heading = match options.headings {
+      :one_line | :stacked(_) => Heading.infer(printed, body)
+      :named(names) => Heading.of_names(names)
+    }
+
+    heading.add_label_column(printed, body)
+    for placement in placements { _ = heading.add_stroke_columns(placement) }
+    Draft { columns: measure(labels_of(heading, printed, longest.body), body), heading }
+  })
+
+  inferred = with_absent_columns(draft.columns, labels_of(draft.heading, printed, longest.body))
+  if options.wrapping.unknown_name(inferred) is some(name) { fail :no_such_column(name) }
+  if first_unknown(options.fill_down, inferred) is some(name) { fail :no_such_column(name) }
+  Layout {
+    columns: inferred,
+    heading: draft.heading,
+    wrapping: options.wrapping,
+    labels: options.labels(),
+    fill_down: options.fill_down,
+  }
+}
+
+// Returns this layout with a column for each stroke that has values and had none before. Such a
+// column is absent until the layout is fitted to a page that has it.
+fn Layout.with_stroke_columns(self, placements: [Placement]) -> Layout {
+  var heading = copy @heading, all = copy @columns
+  for placement in placements {
+    for index in heading.add_stroke_columns(placement) {
+      all.insert(index, absent_column(next_unnamed(all.map(column => column.name))))
+    }
+  }
+
+  if all.size == @columns.size { self } else { Layout { ..self, heading, columns: all } }
+}
+
+// Returns this layout with its columns where some pages have them.
+fn Layout.fitted_to(self, placement: Placement) -> Layout fails Problem {
+  printed = placement.heading else return self
+  var labels = labels_of(@heading, printed, placement.body)
+  if labels.map(label => label.span) == @columns.map(column => column.heading) { return self }
+  is_at_margin = labels[0].name.is_empty() and labels[0].span.end == 0
+  if is_at_margin
+      and @columns[1].alignment != :left
+      and fills_margin(labels[1].span, placement.body) {
+    labels[0].is_absent = true
+  }
+
+  for index, column in @columns { labels[index].name = column.name }
+  draft = infer_with_signs(placement.guides(), placement.body, body => {
+    Draft { heading: @heading, columns: measure(labels, body) }
+  })
+
+  Layout { ..self, columns: with_absent_columns(draft.columns, labels) }
+}
