@@ -2,27 +2,43 @@
 // such column, and then that's put back with empty cells.
 
 import ./columns { Column }
-import ./measuring { Label }
+import ./lines { Span }
+import ./margin { left_margin }
+import ./measuring { Anchor }
 import ./rows { Cell, Row, are_printed_alike, are_unfilled, uses_in }
 
 pub fn present(columns: [Column]) -> List<Column> { columns.filter(column => not column.is_absent) }
 
-pub fn absent_column(label: Label) -> Column {
+pub fn absent_column(name: Str) -> Column {
   Column {
-    name: label.name,
-    heading: label.span,
-    extent: label.span,
+    name,
+    heading: left_margin,
+    extent: left_margin,
     alignment: :unknown,
-    edge: label.span.start,
+    edge: 0,
     content: :empty,
     is_absent: true,
   }
 }
 
-// Returns a column for every label, given those that were measured for the labels that are present.
-pub fn with_absent_columns(take columns: List<Column>, labels: [Label]) -> List<Column> {
-  for index, label in labels {
-    if label.is_absent { columns.insert(index, absent_column(label)) }
+// Returns an anchor for each column that has a span, and so is present.
+pub fn present_anchors(names: [Text], spans: [Span?]) -> List<Anchor> {
+  var anchors = List<Anchor>()
+  for index, name in names {
+    if spans[index] is some(span) { anchors.push(Anchor { name, span }) }
+  }
+
+  anchors
+}
+
+// Returns a column for every name, given those that were measured from `present_anchors`.
+pub fn with_absent_columns(
+  take columns: List<Column>,
+  names: [Text],
+  spans: [Span?],
+) -> List<Column> {
+  for index, name in names {
+    if spans[index] is none { columns.insert(index, absent_column(name)) }
   }
 
   columns

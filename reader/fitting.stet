@@ -8,7 +8,7 @@ import ./columns { Column }
 import ./edges { count_edges }
 import ./headings { Heading }
 import ./lines { Line, Span, borrow_all }
-import ./measuring { Label, measure }
+import ./measuring { Anchor, measure }
 import ./signs { Signs }
 
 // What some lines show: which of the heading's words belong together, and where each column lies.
@@ -146,8 +146,8 @@ pub fn infer_with_signs<E>(
   settled = Signs(lines, draft.columns).join_all(lines) else panic("some line has a sign")
   if settled == all_joined { return draft }
 
-  labels = draft.columns.map(column => Label { name: column.name, span: column.heading })
+  anchors = draft.columns.map(column => Anchor { name: column.name, span: column.heading })
   infer_from_fitting(words, borrow_all(settled), body => {
-    Draft { heading: draft.heading, columns: measure(labels, body) }
+    Draft { heading: draft.heading, columns: measure(anchors, body) }
   })
 }

@@ -1,6 +1,5 @@
 // Decides which words of a heading belong together, as in "Mounted on" but not "PID TTY".
 
-import unicode
 import ./amounts { looks_like_number }
 import ./edges { Edges, count_edges }
 import ./lines { Line, Span }
@@ -197,31 +196,4 @@ pub fn group_by_underline(words: [Span], strokes: [Span]) -> List<Int>? {
   }
 
   columns
-}
-
-// Whether a line starts with a label that's clear of the first heading, as in "Mem:   1024". One
-// space is enough after a marker, as in "* main".
-fn starts_with_label(line: Line, heading: Span) -> Bool {
-  value = line.first_word_past(heading.start)
-  if value == 0 or not line.has_text_in(heading) { return false }
-  if not line.is_tight_before(value) { return true }
-
-  line.words[1].span.start == heading.start
-    and line.text_of(line.words[0]).chars
-      .all(char => not unicode.is_letter(char) and not char.is_digit())
-}
-
-// Whether there's a column with no heading at the left, as there is in the output of free.
-pub fn has_row_labels(first_heading: Span, lines: [read Line]) -> Bool {
-  2 * lines.count(line => starts_with_label(line, first_heading))
-    > lines.count(line => line.words[0].span.start < first_heading.start)
-}
-
-// Whether the first heading's own values take up the room at its left, as they may if they're
-// aligned right.
-pub fn fills_margin(first_heading: Span, lines: [read Line]) -> Bool {
-  lines.all(line => line.words[0].span.end > first_heading.start)
-    and lines.any(
-      line => line.head_of(0).span.start == 0 and line.words[0].span.end == first_heading.end
-    )
 }

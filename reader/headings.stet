@@ -1,19 +1,20 @@
 // A table's heading: its words, and the column that each of them names.
 
-import ./grouping { group_by_underline, group_words, has_row_labels }
+part locating
+
+import ./grouping { group_by_underline, group_words }
 import ./heading_lines { HeadingLines }
-import ./lines { Line, Span, merge_spans }
-import ./measuring { Label }
+import ./lines { Line, Span }
+import ./margin { MarginColumn, has_margin_values }
 import ./placements { Placement }
-import ./strokes { BareStroke, find_bare_strokes, find_stray_values, room_between }
 
 pub data HeadingWord { text: Text, column: Size }
 
 // A column that has a stroke of the underline in place of a name. `rank` is that stroke's.
 pub data StrokeColumn { column: Size, rank: Size }
 
-// The words of each line. A column with none has an empty name. It's either among the `strokes`,
-// which are in order, or is the first column and has the margin to itself.
+// The words of each line. A column with none has an empty name. It's among the `strokes`,
+// which are in order, or is the margin column, or both.
 pub data Heading { lines: List<List<HeadingWord>>, strokes: List<StrokeColumn> = [] }
 
 pub fn Heading.infer(printed: HeadingLines, body: [read Line]) -> Heading {
@@ -50,17 +51,23 @@ fn Heading.insert_column(edit self, at: Int) {
   }
 }
 
-// Adds a column with no name at the left, if the rows have labels there.
-pub fn Heading.add_label_column(edit self, printed: HeadingLines, body: [read Line]) {
-  if has_row_labels(printed.stacks()[0], body) { @insert_column(0) }
+fn Heading.is_named(self, column: Int) -> Bool {
+  @lines.any(line => line.any(word => word.column == column))
 }
 
-fn Heading.has_label_column(self) -> Bool { not @marks_column(0) }
+// Returns the rank of the stroke that a column has in place of a name, if it has one.
+fn Heading.rank_of(self, column: Int) -> Size? {
+  @strokes.first_where(stroke => stroke.column == column)?.rank
+}
 
-// Whether a column has a word or a stroke.
-fn Heading.marks_column(self, column: Int) -> Bool {
-  @lines.any(line => line.any(word => word.column == column))
-    or @strokes.any(stroke => stroke.column == column)
+// Returns the first column, if that's a margin column.
+fn Heading.margin_column(self) -> MarginColumn? {
+  if not @is_named(0) and @is_named(1) { MarginColumn { rank: @rank_of(0) } } else { none }
+}
+
+// Adds a margin column, if the rows have values there.
+pub fn Heading.add_margin_column(edit self, printed: HeadingLines, body: [read Line]) {
+  if has_margin_values(printed.stacks()[0], body) { @insert_column(0) }
 }
 
 // Gives a column to each stroke that has values on some pages, unless one already stands there.
@@ -70,13 +77,16 @@ pub fn Heading.add_stroke_columns(edit self, placement: Placement) -> List<Int> 
   printed = placement.heading else panic("strokes are under a heading")
 
   // Headings that overlap are refused when their page is read.
-  labels = @labels(printed, []) else return []
+  spans = @locate(printed, [], []) else return []
   var added = List<Int>()
   for stroke in placement.strokes {
-    if labels.any(label => label.span.overlaps(stroke.span)) { continue }
-    var column = added.size
-      + (labels.find_where(label => label.span.start > stroke.span.start) else labels.size)
-    if column == 1 and @has_label_column() {
+    if spans.any(span => span?.overlaps(stroke.span) == true) { continue }
+    next = spans.find_where(each => each is some(span) and span.start > stroke.span.start)
+    var column = added.size + (next else spans.size)
+
+    // The values left of the first heading may already have the margin column. Their stroke is then
+    // that column's own, since a new one would take them from it.
+    if column == 1 and @margin_column() == MarginColumn { rank: none } {
       column = 0
     } else {
       @insert_column(column)
@@ -97,127 +107,49 @@ pub fn Heading.has_columns(self, count: Int) -> Bool {
   @lines.any(line => not line.is_empty())
     and @lines.all(line => line.all(word => word.column < count))
     and @strokes.all(stroke => stroke.column < count)
-    and @marks_column(count - 1)
+    and (@is_named(count - 1) or @rank_of(count - 1) is not none)
 }
 
 pub fn Heading.word_texts(self) -> List<List<Text>> {
   @lines.map(line => line.map(word => word.text))
 }
 
+fn Heading.column_count(self) -> Int {
+  var count = 0
+  for line in @lines {
+    for word in line { count = max(count, word.column + 1) }
+  }
+
+  for stroke in @strokes { count = max(count, stroke.column + 1) }
+  count
+}
+
+pub fn Heading.names(self) -> List<Text> {
+  var names = List<Text>.filled(@column_count(), "")
+  for line in @lines {
+    for word in line {
+      edit name = names[word.column]
+      if not name.is_empty() { name.add(" ") }
+      name.add(word.text)
+    }
+  }
+
+  made_unique(names)
+}
+
+// Returns the name for one more unnamed column.
+pub fn next_unnamed(names: [Text]) -> Text { made_unique(names + [""])[names.size] }
+
 // A name that's taken gets a number, so that every column can be asked for by name.
-fn make_names_unique(edit labels: List<Label>) {
-  var taken = Set.of(labels.map(label => label.name)), uses = Map<Text, Int>()
-  for edit label in labels {
-    edit count = uses.get_or_insert(label.name, 0)
+fn made_unique(take names: List<Text>) -> List<Text> {
+  var taken = Set.of(names), uses = Map<Text, Int>()
+  for edit name in names {
+    edit count = uses.get_or_insert(name, 0)
     count += 1
     if count == 1 { continue }
-    while not taken.add("{label.name} ({count})") { count += 1 }
-    label.name = "{label.name} ({count})"
-  }
-}
-
-const unplaced = Label { name: "", span: Span { start: 0, end: 0 }, is_absent: true }
-
-// Returns the label of one more unnamed column, which is yet to be placed.
-pub fn next_unnamed(names: [Text]) -> Label {
-  var labels = names.map(name => Label { ..unplaced, name }) + [unplaced]
-  make_names_unique(edit labels)
-  labels[names.size]
-}
-
-fn places_of(labels: [Label]) -> List<Span> {
-  labels.filter_map(label => if label.is_absent { none } else { label.span })
-}
-
-fn are_apart(labels: [Label]) -> Bool {
-  spans = places_of(labels)
-  every index in 1..spans.size { spans[index - 1].end < spans[index].start }
-}
-
-// An underline often spans its whole column, and so says more about the extent than a name does.
-fn stretched_to(strokes: [Span], labels: [Label]) -> List<Label> {
-  labels.map(label => {
-    stroke = strokes.get(strokes.partition_point(each => each.end <= label.span.start))
-    if stroke is some(span) and span.overlaps(label.span) {
-      Label { ..label, span: label.span.union(span) }
-    } else {
-      label
-    }
-  })
-}
-
-fn within(room: Span, spans: [Span]) -> List<Span> {
-  spans.filter(span => room.start <= span.start and span.end <= room.end)
-}
-
-// Puts each column that has a stroke for a name at its stroke. Where two headings have no stroke
-// between them, it goes by the values there.
-fn Heading.place_stroke_columns(
-  self,
-  edit labels: List<Label>,
-  printed: HeadingLines,
-  body: [read Line],
-) {
-  named = places_of(labels)
-  bare = printed.bare_strokes().map(stroke => stroke.span)
-  var strays: List<Span>? = none
-  for run in @runs_of_strokes() {
-    after = run[0].column + run.size
-    room = room_between(labels.get(run[0].column - 1)?.span, labels.get(after)?.span)
-    var places = within(room, bare)
-    if places.is_empty() and after == 1 {
-      places = within(room, [unplaced.span])  // A first column only needs the margin.
-    } else if places.is_empty() {
-      found = strays.take() else find_stray_values(named, body)
-      places = copy within(room, found).last_items(run.size)
-      strays = found
-    }
-
-    // If strokes have gone, they're taken to be those with no column, and then the last ones.
-    var next = 0
-    for index, stroke in run {
-      next = max(next, min(stroke.rank, places.size - (run.size - index)))
-      span = places.get(next) else break
-      labels[stroke.column] = Label { name: labels[stroke.column].name, span }
-      next += 1
-    }
-  }
-}
-
-// Groups the columns that have strokes for names, and no other column between them.
-fn Heading.runs_of_strokes(self) -> List<List<StrokeColumn>> {
-  var runs = List<List<StrokeColumn>>()
-  for index, stroke in @strokes {
-    if index == 0 or @strokes[index - 1].column + 1 != stroke.column { runs.push([]) }
-    runs[runs.size - 1].push(stroke)
+    while not taken.add("{name} ({count})") { count += 1 }
+    name = "{name} ({count})"
   }
 
-  runs
-}
-
-// Returns each column's name and place in one printing of this heading, which has to have the same
-// words. Returns none if they've moved so that two columns overlap.
-pub fn Heading.labels(self, printed: HeadingLines, body: [read Line]) -> List<Label>? {
-  var labels = List<Label>()
-  for row, line in @lines {
-    for index, word in line {
-      span = printed.lines[row].words[index].span
-      labels.grow_to(word.column + 1, unplaced)
-      edit label = labels[word.column]
-      if label.name.is_empty() {
-        label = Label { name: word.text, span }
-      } else {
-        label.name.add(" {word.text}")
-        label.span = label.span.union(span)
-      }
-    }
-  }
-
-  for stroke in @strokes { labels.grow_to(stroke.column + 1, unplaced) }
-  if @has_label_column() and labels[1].span.start > 0 { labels[0].is_absent = false }
-  make_names_unique(edit labels)
-  stretched = stretched_to(printed.strokes(), labels)
-  if are_apart(stretched) { labels = stretched }
-  if not @strokes.is_empty() { @place_stroke_columns(edit labels, printed, body) }
-  if are_apart(labels) { labels } else { none }
+  names
 }

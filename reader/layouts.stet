@@ -2,17 +2,21 @@
 
 part of spacetable
 
-import ./absent { absent_column, with_absent_columns }
+import ./absent { absent_column, present_anchors, with_absent_columns }
 import ./fitting { Draft, infer_with_signs }
-import ./grouping { fills_margin }
 import ./heading_lines { HeadingLines }
 import ./headings { next_unnamed }
-import ./measuring { Label, measure }
+import ./margin { left_margin }
+import ./measuring { measure }
 import ./placements { Placement }
 
-fn labels_of(heading: Heading, printed: HeadingLines, body: [read Line]) -> List<Label>
-    fails Problem {
-  heading.labels(printed, body) else fail :jumbled_headings(printed.lines[0].number)
+fn locate_columns(
+  heading: Heading,
+  printed: HeadingLines,
+  body: [read Line],
+  measured: [Column],
+) -> List<Span?> fails Problem {
+  heading.locate(printed, body, measured) else fail :jumbled_headings(printed.lines[0].number)
 }
 
 // The pages with the most lines decide, except that a stroke may have its values on any.
@@ -25,12 +29,14 @@ fn infer_layout(placements: [Placement], options: Options) -> Layout fails Probl
       :named(names) => Heading.of_names(names)
     }
 
-    heading.add_label_column(printed, body)
+    heading.add_margin_column(printed, body)
     for placement in placements { _ = heading.add_stroke_columns(placement) }
-    Draft { columns: measure(labels_of(heading, printed, longest.body), body), heading }
+    spans = locate_columns(heading, printed, longest.body, [])
+    Draft { columns: measure(present_anchors(heading.names(), spans), body), heading }
   })
 
-  inferred = with_absent_columns(draft.columns, labels_of(draft.heading, printed, longest.body))
+  spans = locate_columns(draft.heading, printed, longest.body, [])
+  inferred = with_absent_columns(draft.columns, draft.heading.names(), spans)
   if options.wrapping.unknown_name(inferred) is some(name) { fail :no_such_column(name) }
   if first_unknown(options.fill_down, inferred) is some(name) { fail :no_such_column(name) }
   Layout {
@@ -58,19 +64,17 @@ fn Layout.with_stroke_columns(self, placements: [Placement]) -> Layout {
 // Returns this layout with its columns where some pages have them.
 fn Layout.fitted_to(self, placement: Placement) -> Layout fails Problem {
   printed = placement.heading else return self
-  var labels = labels_of(@heading, printed, placement.body)
-  if labels.map(label => label.span) == @columns.map(column => column.heading) { return self }
-  is_at_margin = labels[0].name.is_empty() and labels[0].span.end == 0
-  if is_at_margin
-      and @columns[1].alignment != :left
-      and fills_margin(labels[1].span, placement.body) {
-    labels[0].is_absent = true
-  }
+  spans = locate_columns(@heading, printed, placement.body, @columns)
 
-  for index, column in @columns { labels[index].name = column.name }
+  // An absent column has the margin for its heading.
+  is_unmoved = every index, column in @columns { column.heading == (spans[index] else left_margin) }
+  if is_unmoved { return self }
+
+  names = @columns.map(column => column.name)
+  anchors = present_anchors(names, spans)
   draft = infer_with_signs(placement.guides(), placement.body, body => {
-    Draft { heading: @heading, columns: measure(labels, body) }
+    Draft { heading: @heading, columns: measure(anchors, body) }
   })
 
-  Layout { ..self, columns: with_absent_columns(draft.columns, labels) }
+  Layout { ..self, columns: with_absent_columns(draft.columns, names, spans) }
 }

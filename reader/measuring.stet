@@ -5,8 +5,8 @@ import ./channels { find_channels }
 import ./columns { Alignment, Column, Content, Value, slot_of }
 import ./lines { Line, Span }
 
-// A column's name, and where that's printed. The column `is_absent` if there's no room for it.
-pub data Label { name: Text, span: Span, is_absent: Bool = false }
+// What a column is measured from: its name, and the span of its words, its stroke or the margin.
+pub data Anchor { name: Text, span: Span }
 
 // A line that's clear of every channel, with the words that lie between each two.
 type Sample { line: read Line, runs: List<Run> }
@@ -98,13 +98,13 @@ fn starting_by(margin: Int, span: Span) -> Span { Span { ..span, start: max(span
 
 // `margin` is the first position that's clear of the column before. A sign may be left of that, as
 // the channels only keep the amounts apart, and then it's no part of the extent.
-fn describe(label: Label, tally: Tally, margin: Int) -> Column {
+fn describe(anchor: Anchor, tally: Tally, margin: Int) -> Column {
   spans = tally.values.map(value => starting_by(margin, value.span))
   content = tally.content
-  (alignment, vote) = alignment_of(label.span, spans, content)
-  point = point_of(label.span, tally.values, content, vote.count)
+  (alignment, vote) = alignment_of(anchor.span, spans, content)
+  point = point_of(anchor.span, tally.values, content, vote.count)
 
-  var extent = label.span
+  var extent = anchor.span
   for span in spans { extent = extent.union(span) }
   for span in tally.nils { extent = extent.union(starting_by(margin, span)) }
   for sign in tally.signs {
@@ -112,8 +112,8 @@ fn describe(label: Label, tally: Tally, margin: Int) -> Column {
   }
 
   Column {
-    name: label.name,
-    heading: label.span,
+    name: anchor.name,
+    heading: anchor.span,
     extent,
     alignment,
     edge: vote.position,
@@ -125,16 +125,16 @@ fn describe(label: Label, tally: Tally, margin: Int) -> Column {
 }
 
 // Tallies all the columns in one pass, since fetching a line costs more than looking at it.
-fn describe_all(labels: [Label], samples: [Sample]) -> List<Column> {
-  var tallies = List.filled(labels.size, Tally {})
+fn describe_all(anchors: [Anchor], samples: [Sample]) -> List<Column> {
+  var tallies = List.filled(anchors.size, Tally {})
   for sample in samples {
     for column, run in sample.runs { tallies[column].add(sample.line, run) }
   }
 
   var columns = List<Column>()
-  for at, label in labels {
+  for at, anchor in anchors {
     margin = if columns.last() is some(before) { before.extent.end + 1 } else { 0 }
-    columns.push(describe(label, tallies[at], margin))
+    columns.push(describe(anchor, tallies[at], margin))
   }
 
   columns
@@ -168,14 +168,13 @@ fn Sample.pushes_later_values(self, draft: [Column], tidy: [Column]) -> Bool {
   false
 }
 
-// Returns a column for each label that isn't absent. Those have to run from left to right, with a
-// gap between each two.
-pub fn measure(all_labels: [Label], lines: [read Line]) -> List<Column> {
-  labels = all_labels.filter(label => not label.is_absent)
-  channels = find_channels(labels.map(label => label.span), lines)
+// Returns a column for each anchor. Those have to run from left to right, with a gap between each
+// two.
+pub fn measure(anchors: [Anchor], lines: [read Line]) -> List<Column> {
+  channels = find_channels(anchors.map(anchor => anchor.span), lines)
   var samples = List<Sample>()
   for line in channels.clear_lines {
-    runs = deal(line.words.size, labels.size, (word, column) => {
+    runs = deal(line.words.size, anchors.size, (word, column) => {
       line.words[word].span.start <= channels.dividers[column]
     })
 
@@ -183,13 +182,13 @@ pub fn measure(all_labels: [Label], lines: [read Line]) -> List<Column> {
   }
 
   // A line that overflowed without crossing a channel only shows once the alignments are known.
-  draft = describe_all(labels, samples)
+  draft = describe_all(anchors, samples)
   if samples.all(sample => sample.is_tidy(draft)) { return draft }
-  tidy = describe_all(labels, samples.filter(sample => sample.is_tidy(draft)))
+  tidy = describe_all(anchors, samples.filter(sample => sample.is_tidy(draft)))
   samples.retain(sample => {
     not has_doubtful_split(sample.line, sample.runs, draft)
       and not sample.pushes_later_values(draft, tidy)
   })
 
-  describe_all(labels, samples)
+  describe_all(anchors, samples)
 }

@@ -36,6 +36,10 @@ pub fn room_between(left: Span?, right: Span?) -> Span {
   }
 }
 
+pub fn within(room: Span, spans: [Span]) -> List<Span> {
+  spans.filter(span => room.start <= span.start and span.end <= room.end)
+}
+
 // Returns where a line's phrases are, without any leading signs. A word that starts just where a
 // place does starts a phrase. One that runs from a place into the next has overflowed, and may have
 // pushed the rest, so it and they are left out.
