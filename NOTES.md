@@ -66,7 +66,7 @@
 
 ### Wrapped rows
 - By default, a line carries on a row if its first cell is blank, and each of its values continues text, and not a number or a lone word, from the line above.
-- It also takes two of three signs: the line leaves another of the row's cells blank, it starts in lower case or follows a comma or a hyphen, and its first word wouldn't have fitted above. With just one sign, the lines are joined and the row is `:uncertain`.
+- It also takes two of three clues: the line leaves another of the row's cells blank, it starts in lower case or follows a comma or a hyphen, and its first word wouldn't have fitted above. With just one clue, the lines are joined and the row is `:uncertain`.
 - A line also carries on a row whose last value overflowed, if it starts in a later column, as in `df`. So it does if that value only ends one space before the next column, but then the row is `:uncertain`. It's also `:uncertain` if the value has a wide gap inside, is over a cell that neither line fills, or stands in another column.
 - Whether a cell is just an amount, or a number and one word, goes by all of its lines so far. That number comes first, and is any word that starts like one, or an amount after its sign. So `80% full` counts, and `Jan 15` doesn't.
 - Pieces are joined with one space, even after a hyphen.

@@ -2,14 +2,11 @@
 
 part row_rules, row_lemmas
 
-import ./amounts { is_just_an_amount, is_quantity, most_amount_words }
 import ./cells { Fit, Run, read_line, share_out }
 import ./columns { Column, are_in_order, belongs_in, is_laid_out, stands_in }
 import ./lines { Line, Span, lines_with }
 import ./source { is_line_ending, is_visible, line_number_at, position_at }
-import ./wrapping {
-  Continuation, PlacedLine, Wrapping, fit_if_spilled, infer_continuation, spills_onto,
-}
+import ./wrapping { PlacedLine, Wrapping, fit_if_continued, may_be_cut, spills_onto }
 
 // The part of a cell that's on one line. Lines count from 1. `span` is its place on the screen, and
 // `first_byte..end_byte` is its place in the whole text.
@@ -76,13 +73,6 @@ fn Cell.add_piece(edit self, text: Str, piece: Piece) {
   @pieces.push(piece)
 }
 
-// Whether a value on a later line can't be this cell's wrapped end. Counting the pieces first saves
-// reading a long cell again for each of its lines.
-fn Cell.is_closed_to(self, value: Str) -> Bool {
-  @pieces.size <= most_amount_words
-    and (is_just_an_amount(@text) or (is_quantity(@text) and is_quantity(value)))
-}
-
 internal fn piece_of(line: Line, run: Run) -> Piece? {
   (first, end) = try run.bytes(line)
   span = try run.span(line)
@@ -124,34 +114,6 @@ fn Row.add_line(edit self, text: Str, line: Line, runs: [Run]) {
     }
   } by {
     one_run_has_each_byte(text, line, runs, at)
-  }
-}
-
-// Whether a line is a row of its own, however wrapped it looks: it has a first cell, or a value
-// that can't be added to this row's.
-fn Row.is_closed_to(self, below: PlacedLine) -> Bool {
-  below.has_value(0) or any column, run in below.reading.runs {
-    run.bytes(below.line) is some((first, end))
-      and @cells[column].is_closed_to(below.line.text[first..end])
-  }
-}
-
-// Whether a line carries on a row. `above` is that row's last line.
-fn Row.continuation(
-  self,
-  above: PlacedLine,
-  below: PlacedLine,
-  columns: [Column],
-  wrapping: Wrapping,
-) -> Continuation {
-  match wrapping {
-    :infer => infer_continuation(above, below, columns, column => @cells[column].text != "")
-    :one_line_rows => :no
-    :when_blank(name) => {
-      // The name was checked, so its column is only missing if it's absent, and then it's blank.
-      key = columns.find_where(column => column.name == name) else return :yes
-      if below.reading.runs[key].size() == 0 { :yes } else { :no }
-    }
   }
 }
 
@@ -208,40 +170,13 @@ fn read_row(
     next += 1
     prove row.is_made_of(placed, first, next, columns)
 
-    (fit, continuation) = if next == placed.size or above.is_suspect or placed[next].is_suspect {
-      (above.reading.fit, Continuation.no)
-    } else if wrapping == :infer and row.is_closed_to(placed[next]) {
-      (above.reading.fit, Continuation.no)
-    } else if wrapping == :infer and fit_if_spilled(above, placed[next], columns) is some(fit) {
-      (fit, Continuation.yes)
-    } else {
-      (above.reading.fit, row.continuation(above, placed[next], columns, wrapping))
-    }
-
-    row.lower_fit(if continuation == :unsure { :uncertain } else { fit })
-    if continuation == :no { break }
+    continued = fit_if_continued(row.cells, placed, next, columns, wrapping)
+    row.lower_fit(continued else above.reading.fit)
+    if continued is none { break }
   }
 
   proof sound_lines_make_a_sound_row(text, row, placed, first, next, columns)
   (row, next)
-}
-
-// Whether a row only ended before `placed[end]` because a suspect has to be a row of its own.
-fn Row.may_be_cut(
-  self,
-  placed: [PlacedLine],
-  end: Int,
-  columns: [Column],
-  wrapping: Wrapping,
-) -> Bool {
-  proved require every each in placed { share_out(each.reading.runs, each.line.words.size) }
-
-  above = placed[end - 1]
-  if end == placed.size or above.is_suspect == placed[end].is_suspect { return false }
-  below = placed[end..].first_where(each => not each.is_suspect) else return false
-  if wrapping == :infer and @is_closed_to(below) { return false }
-  (wrapping == :infer and fit_if_spilled(above, below, columns) is not none)
-    or @continuation(above, below, columns, wrapping) != :no
 }
 
 // Reads lines that have no break between them, so that any of them may carry on the one before.
@@ -278,7 +213,7 @@ pub fn read_rows(
     }
 
     (row, end) = read_row(text, placed, next, columns, wrapping)
-    is_cut = row.may_be_cut(placed, end, columns, wrapping)
+    is_cut = may_be_cut(row.cells, placed, end, columns, wrapping)
 
     // A wrong guess at the line above may be all that kept this one from carrying it on.
     follows_doubt = if next == 0 {
@@ -287,7 +222,7 @@ pub fn read_rows(
       placed[next - 1].reading.fit == :uncertain
     }
 
-    is_loose_end = wrapping == :infer and follows_doubt and placed[next].may_be_wrapped(columns)
+    is_loose_end = follows_doubt and placed[next].may_be_wrapped(columns, wrapping)
     is_doubtful = placed[next].is_suspect or is_cut or follows_cut or is_loose_end
     rows.push(if is_doubtful { Row { ..row, fit: :uncertain } } else { row })
     follows_cut = is_cut or (follows_cut and placed[next].is_suspect)

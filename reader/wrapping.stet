@@ -1,12 +1,14 @@
 // Decides whether a line carries on the row above it, or starts a row whose first cells are empty.
 
 import unicode
+import ./amounts { is_just_an_amount, is_quantity, most_amount_words }
 import ./cells {
   Fit, Reading, are_in_own_columns, has_wide_gap, is_safe, keeps_far_words_apart, may_be_unpushed,
   read_line, share_out,
 }
 import ./columns { Column, are_in_order, fits_in, is_laid_out }
 import ./lines { Line }
+import ./rows { Cell }
 
 // How to tell that a line carries on the row above:
 // - infer: its first cell is blank, and its text looks wrapped.
@@ -17,13 +19,91 @@ pub type Wrapping = infer | one_line_rows | when_blank(Text)
 // A line, with its words shared out among the columns. A suspect may be a title or a page number.
 pub data PlacedLine { line: read Line, reading: Reading, is_suspect: Bool }
 
-pub type Continuation = no | unsure | yes
+fn PlacedLine.has_value(self, column: Int) -> Bool { @reading.runs[column].size() > 0 }
 
-pub fn PlacedLine.has_value(self, column: Int) -> Bool { @reading.runs[column].size() > 0 }
+// Decides whether `placed[next]` carries on the row above it, which has these cells so far. If it
+// does, returns the fit that the line above then gives that row. A suspect is a row of its own.
+pub fn fit_if_continued(
+  cells: [Cell],
+  placed: [PlacedLine],
+  next: Int,
+  columns: [Column],
+  wrapping: Wrapping,
+) -> Fit? {
+  proved require every each in placed { share_out(each.reading.runs, each.line.words.size) }
+
+  above = placed[next - 1]
+  below = try placed.get(next)
+  if above.is_suspect or below.is_suspect { return none }
+  fit_if_joined(cells, above, below, columns, wrapping)
+}
+
+// Whether a row only ended before `placed[end]` because a suspect has to be a row of its own.
+pub fn may_be_cut(
+  cells: [Cell],
+  placed: [PlacedLine],
+  end: Int,
+  columns: [Column],
+  wrapping: Wrapping,
+) -> Bool {
+  proved require every each in placed { share_out(each.reading.runs, each.line.words.size) }
+
+  above = placed[end - 1]
+  if end == placed.size or above.is_suspect == placed[end].is_suspect { return false }
+  below = placed[end..].first_where(each => not each.is_suspect) else return false
+  fit_if_joined(cells, above, below, columns, wrapping) is not none
+}
+
+// Whether a line could be inferred to carry on some row, whatever that row's cells are.
+pub fn PlacedLine.may_be_wrapped(self, columns: [Column], wrapping: Wrapping) -> Bool {
+  wrapping == :infer and every index, column in columns {
+    not @has_value(index) or (index > 0 and column.content != :numbers)
+  }
+}
+
+// These are all the rules for joining a line to a row whose last line is `above`, in their order.
+// Returns the upper line's fit once they're joined, or none if they aren't.
+fn fit_if_joined(
+  cells: [Cell],
+  above: PlacedLine,
+  below: PlacedLine,
+  columns: [Column],
+  wrapping: Wrapping,
+) -> Fit? {
+  proved require share_out(above.reading.runs, above.line.words.size)
+  proved require share_out(below.reading.runs, below.line.words.size)
+
+  match wrapping {
+    :infer => {
+      if below.has_value(0) or adds_to_closed_cell(below, cells) { return none }
+      fit_if_spilled(above, below, columns) else fit_if_wrapped(cells, above, below, columns)
+    }
+    :one_line_rows => none
+    :when_blank(name) => {
+      // The name was checked, so its column is only missing if it's absent, and then it's blank.
+      key = columns.find_where(column => column.name == name)
+      if key is some(index) and below.has_value(index) { none } else { above.reading.fit }
+    }
+  }
+}
+
+fn adds_to_closed_cell(below: PlacedLine, cells: [Cell]) -> Bool {
+  any column, run in below.reading.runs {
+    run.bytes(below.line) is some((first, end))
+      and is_closed_to(cells[column], below.line.text[first..end])
+  }
+}
+
+// Whether a value on a later line can't be a cell's wrapped end. Counting the pieces first saves
+// reading a long cell again for each of its lines.
+fn is_closed_to(cell: Cell, value: Str) -> Bool {
+  cell.pieces.size <= most_amount_words
+    and (is_just_an_amount(cell.text) or (is_quantity(cell.text) and is_quantity(value)))
+}
 
 // Recognizes the way that df wraps: a value is too long, so the rest of its row goes on the next
 // line, in the usual columns. Returns the upper line's fit given that, or none if it isn't so.
-pub fn fit_if_spilled(above: PlacedLine, below: PlacedLine, columns: [Column]) -> Fit? {
+fn fit_if_spilled(above: PlacedLine, below: PlacedLine, columns: [Column]) -> Fit? {
   proved require share_out(above.reading.runs, above.line.words.size)
   proved require share_out(below.reading.runs, below.line.words.size)
   claim result != :aligned
@@ -60,22 +140,15 @@ pub fn fit_if_spilled(above: PlacedLine, below: PlacedLine, columns: [Column]) -
   if is_one_value and is_rest_aligned { :overflowed } else { :uncertain }
 }
 
-// Whether a line could carry on some row, whatever that row's cells are.
-pub fn PlacedLine.may_be_wrapped(self, columns: [Column]) -> Bool {
-  every index, column in columns {
-    not @has_value(index) or (index > 0 and column.content != :numbers)
-  }
-}
-
-// The signs that one cell's text was wrapped from a line to the next.
-type Signs { is_prose: Bool, reads_on: Bool, had_no_room: Bool }
+// The clues that one cell's text was wrapped from a line to the next.
+type Clues { is_prose: Bool, reads_on: Bool, had_no_room: Bool }
 
 fn starts_with(text: Str, test: fn(Char) -> Bool) -> Bool {
   text.decode_char(0) is some((char, _)) and test(char)
 }
 
 // Both lines have to have a value in the column.
-fn signs_of(above: PlacedLine, below: PlacedLine, columns: [Column], index: Int) -> Signs {
+fn clues_of(above: PlacedLine, below: PlacedLine, columns: [Column], index: Int) -> Clues {
   upper = above.line.words[above.reading.runs[index].first..above.reading.runs[index].end]
   lower = below.line.words[below.reading.runs[index].first..below.reading.runs[index].end]
   last_word = above.line.text_of(upper[upper.size - 1])
@@ -87,7 +160,7 @@ fn signs_of(above: PlacedLine, below: PlacedLine, columns: [Column], index: Int)
   has_phrases = columns[index].content == :phrases or upper.size > 1 or lower.size > 1
   width = upper[0].span.union(upper[upper.size - 1].span).width() + 1 + lower[0].span.width()
 
-  Signs {
+  Clues {
     is_prose: has_phrases or breaks_off or is_sentence,
     reads_on: breaks_off or is_lower,
     had_no_room: width > columns[index].extent.width(),
@@ -95,33 +168,26 @@ fn signs_of(above: PlacedLine, below: PlacedLine, columns: [Column], index: Int)
 }
 
 // Only prose wraps, and only from a cell that had some text on the line above. Beyond that, any one
-// sign could be chance, so it takes two to be sure. `row_has_value` is about the row so far.
-pub fn infer_continuation(
-  above: PlacedLine,
-  below: PlacedLine,
-  columns: [Column],
-  row_has_value: fn(Int) -> Bool,
-) -> Continuation {
-  if below.has_value(0) { return :no }
-
+// clue could be chance, so it takes two to be sure.
+fn fit_if_wrapped(cells: [Cell], above: PlacedLine, below: PlacedLine, columns: [Column]) -> Fit? {
   var leaves_cell_blank = false, reads_on = false, had_no_room = true
   for index in 1..columns.size {
     if not below.has_value(index) {
-      if row_has_value(index) { leaves_cell_blank = true }
+      if cells[index].text != "" { leaves_cell_blank = true }
       continue
     }
 
-    if not above.has_value(index) { return :no }
-    signs = signs_of(above, below, columns, index)
-    if not signs.is_prose { return :no }
-    if signs.reads_on { reads_on = true }
-    if not signs.had_no_room { had_no_room = false }
+    if not above.has_value(index) { return none }
+    clues = clues_of(above, below, columns, index)
+    if not clues.is_prose { return none }
+    if clues.reads_on { reads_on = true }
+    if not clues.had_no_room { had_no_room = false }
   }
 
-  match [leaves_cell_blank, reads_on, had_no_room].count(sign => sign) {
-    0 => :no
-    1 => :unsure
-    else => :yes
+  match [leaves_cell_blank, reads_on, had_no_room].count(clue => clue) {
+    0 => none
+    1 => :uncertain
+    else => above.reading.fit
   }
 }
 
