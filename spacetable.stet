@@ -8,9 +8,9 @@ part reader/tables, reader/layouts, reader/sections
 import json { Json }
 import ./reader/absent { present }
 import ./reader/cells
-import ./reader/columns { are_in_order }
+import ./reader/columns { are_in_order, unknown_name }
 import ./reader/figures
-import ./reader/filling { are_filled_from_above, first_unknown }
+import ./reader/filling { are_filled_from_above }
 import ./reader/groups { open_at }
 import ./reader/headings { Heading }
 import ./reader/labels as labelling { Labels }
@@ -19,7 +19,7 @@ import ./reader/pages { is_skipped }
 import ./reader/rows { are_unfilled, uses_in }
 import ./reader/source { is_plain, is_visible }
 import ./reader/totals { are_sound }
-import ./reader/wrapping
+import ./reader/wrapping { key_names }
 
 pub type Alignment = columns.Alignment
 pub type Cell = rows.Cell
@@ -74,9 +74,8 @@ pub type Layout {
   where are_in_order(present(columns))
     and columns.any(column => not column.is_absent)
     and heading.has_columns(columns.size)
-    and wrapping.unknown_name(columns) is none
     and labels.fault() is none
-    and first_unknown(fill_down, columns) is none
+    and unknown_name(key_names(wrapping) + fill_down, columns) is none
 
 pub Layout is Json
 pub Layout is Equal

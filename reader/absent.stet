@@ -78,7 +78,7 @@ pub fn with_absent_cells(take rows: List<Row>, columns: [Column]) -> List<Row> {
   claim every text: Str {
     every index, row in old rows {
       if row.is_in(text) and row.is_read_by(text, present(columns)) {
-        result[index].is_in(text) and is_read_under(result[index], text, columns)
+        result[index].is_in(text) and is_read_by_present_columns(result[index], text, columns)
       }
     }
   }
@@ -98,7 +98,7 @@ spec fn are_spread(cells: [Cell], printed: [Cell], columns: [Column]) -> Bool {
 }
 
 // Whether a row is one that's read by the columns that are present, with empty cells for the rest.
-pub spec fn is_read_under(row: Row, text: Str, columns: [Column]) -> Bool {
+pub spec fn is_read_by_present_columns(row: Row, text: Str, columns: [Column]) -> Bool {
   opaque
 
   any printed: Row {
@@ -112,7 +112,9 @@ pub proof fn filling_keeps_the_reading(text: Str, rows: [Row], before: [Row]) {
   require are_printed_alike(rows, before)
   claim every index, row in rows {
     every columns: [Column] {
-      if is_read_under(before[index], text, columns) { is_read_under(row, text, columns) }
+      if is_read_by_present_columns(before[index], text, columns) {
+        is_read_by_present_columns(row, text, columns)
+      }
     }
   }
 }

@@ -168,6 +168,13 @@ pub fn stays_in(line: Line, word: Word, columns: [Column], index: Int) -> Bool {
   is_inside(word.span, columns, index) or lines_up_in(line, word, columns, index)
 }
 
+// Returns the first of some names that no column has.
+pub fn unknown_name(names: [Text], columns: [Column]) -> read Text? {
+  from names
+
+  names.first_where(name => not columns.any(column => column.name == name))
+}
+
 // Whether the columns run from left to right, with a channel between each two.
 pub fn are_in_order(columns: [Column]) -> Bool {
   columns.all(

@@ -4,13 +4,6 @@ import ./columns { Column }
 import ./groups { Boundary }
 import ./rows { Cell, Row, are_printed_alike, are_unfilled }
 
-// Returns the first of some names that no column has.
-pub fn first_unknown(names: [Text], columns: [Column]) -> read Text? {
-  from names
-
-  names.first_where(name => not columns.any(column => column.name == name))
-}
-
 // Returns the cell that a row gets its value from in a column, if it has one. A value may be of any
 // length, so all the rows that take it share one copy.
 fn value_in(row: Row, column: Int) -> Frozen<Cell>? {

@@ -2,7 +2,7 @@
 
 part locating
 
-import ./grouping { group_by_underline, group_words }
+import ./heading_gaps { columns_by_underline, columns_by_values }
 import ./heading_lines { HeadingLines }
 import ./lines { Line, Span }
 import ./margin { MarginColumn, has_margin_values }
@@ -19,7 +19,7 @@ pub data Heading { lines: List<List<HeadingWord>>, strokes: List<StrokeColumn> =
 
 pub fn Heading.infer(printed: HeadingLines, body: [read Line]) -> Heading {
   stacks = printed.stacks()
-  columns = group_by_underline(stacks, printed.strokes()) else group_words(stacks, body)
+  columns = columns_by_underline(stacks, printed.strokes()) else columns_by_values(stacks, body)
   lines = printed.lines.map(line => line.words.map(word => {
     stack = stacks.partition_point(each => each.end < word.span.start)
     HeadingWord { text: line.text_of(word), column: columns[stack] }

@@ -37,8 +37,8 @@ fn infer_layout(placements: [Placement], options: Options) -> Layout fails Probl
 
   spans = locate_columns(draft.heading, printed, longest.body, [])
   inferred = with_absent_columns(draft.columns, draft.heading.names(), spans)
-  if options.wrapping.unknown_name(inferred) is some(name) { fail :no_such_column(name) }
-  if first_unknown(options.fill_down, inferred) is some(name) { fail :no_such_column(name) }
+  asked_for = key_names(options.wrapping) + options.fill_down
+  if unknown_name(asked_for, inferred) is some(name) { fail :no_such_column(name) }
   Layout {
     columns: inferred,
     heading: draft.heading,

@@ -2,7 +2,7 @@
 
 part of spacetable
 
-import ./absent { is_read_under, with_absent_cells }
+import ./absent { is_read_by_present_columns, with_absent_cells }
 import ./lines { borrow_all }
 import ./pages { Pages, Section, Skip, are_in, blocks_with, sections_with, skips_with }
 import ./rows { read_rows }
@@ -39,7 +39,7 @@ fn PageReader.read_blocks(
   from section
   proved require section.is_in(text)
   claim every row in result.0 {
-    row.is_in(text) and is_read_under(row, text, @layout.columns)
+    row.is_in(text) and is_read_by_present_columns(row, text, @layout.columns)
   }
 
   claim are_unfilled(result.0) and are_in(result.1, text)
@@ -101,7 +101,7 @@ fn read_sections(text: Str, pages: Pages, readers: [PageReader]) -> Body {
     row.is_in(text) and any index, section in pages.sections {
       index >= result.first_section
         and readers.get(section.placement) is some(reader)
-        and is_read_under(row, text, reader.layout.columns)
+        and is_read_by_present_columns(row, text, reader.layout.columns)
     }
   }
 

@@ -1,6 +1,6 @@
 // Finds the strokes of an underline that have no heading, and the values that have none.
 
-import ./grouping { group_by_underline }
+import ./heading_gaps { columns_by_underline }
 import ./lines { Line, Span, merge_spans }
 
 // A stroke with no heading over it. `rank` counts the others between it and the heading before.
@@ -9,7 +9,7 @@ pub data BareStroke { span: Span, rank: Size }
 // There are none unless each of the heading's words has one stroke. A word may stick out past its
 // own, so the bare strokes are cut short where they'd touch one.
 pub fn find_bare_strokes(words: [Span], strokes: [Span]) -> List<BareStroke> {
-  if group_by_underline(words, strokes) is none { return [] }
+  if columns_by_underline(words, strokes) is none { return [] }
   var bare = List<BareStroke>(), rank = 0
   for stroke in strokes {
     next = words.partition_point(word => word.end <= stroke.start)

@@ -64,13 +64,14 @@ fn Layout.read_table(self, text: Str, document: Document) -> Table fails Problem
   claim if succeeds {
     every row in result.rows {
       any placement in document.placements {
-        @fitted_to(placement) returns layout and is_read_under(row, text, layout.columns)
+        @fitted_to(placement) returns layout
+          and is_read_by_present_columns(row, text, layout.columns)
       }
     }
   }
 
   claim if succeeds and document.pages.sections.size <= 1 {
-    every row in result.rows { is_read_under(row, text, result.layout.columns) }
+    every row in result.rows { is_read_by_present_columns(row, text, result.layout.columns) }
   }
 
   Document { pages, placements, outline, starts_midway } = document

@@ -6,7 +6,7 @@ import ./cells {
   Fit, Reading, are_in_own_columns, has_wide_gap, is_safe, keeps_far_words_apart, may_be_unpushed,
   read_line, share_out,
 }
-import ./columns { Column, are_in_order, fits_in, is_laid_out }
+import ./columns { Column, are_in_order, fits_in, is_laid_out, unknown_name }
 import ./lines { Line }
 import ./rows { Cell }
 
@@ -191,12 +191,18 @@ fn fit_if_wrapped(cells: [Cell], above: PlacedLine, below: PlacedLine, columns: 
   }
 }
 
-// Returns the name that this asks for, if no column has it.
+// Returns the names of the columns that a way of wrapping goes by.
+pub fn key_names(wrapping: Wrapping) -> List<Text> {
+  if wrapping is :when_blank(name) { [name] } else { [] }
+}
+
+// Returns the name that this asks for, if no column has it. The reader doesn't call this, but the
+// package's callers can.
 pub fn Wrapping.unknown_name(self, columns: [Column]) -> Str? {
   from self
 
   :when_blank(name) = self else return none
-  if columns.any(column => column.name == name) { none } else { name }
+  if unknown_name(key_names(self), columns) is none { none } else { name }
 }
 
 // Whether a line has a word that's out of place, and the next line starts in a later column and

@@ -1,4 +1,4 @@
-import spacetable { Options, Table, parse }
+import spacetable { Options, Table, Wrapping, parse }
 import ./helpers { show, texts }
 
 const tickets = """
@@ -205,4 +205,10 @@ test "an amount under words may be their wrapped end, and they may go on below i
     == "REF|MEMO|AMOUNT\nA1|Paid on invoice 10021|10.00\nA2|Rent for yard|20.00"
   expect parse(text.replace("10021", "10021\n     in full")).rows[0].get("MEMO")
     == "Paid on invoice 10021 in full"
+}
+
+test "a caller can ask whether a table lacks the column that wrapping goes by" {
+  columns = parse(tickets).layout.columns
+  expect Wrapping.when_blank("Hours").unknown_name(columns) == "Hours"
+  expect each(Wrapping.when_blank("HOURS"), Wrapping.infer).unknown_name(columns) is none
 }

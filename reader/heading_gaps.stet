@@ -1,4 +1,4 @@
-// Decides which words of a heading belong together, as in "Mounted on" but not "PID TTY".
+// Decides which gaps in a heading lie between two columns, as in "PID TTY" but not "Mounted on".
 
 import ./amounts { looks_like_number }
 import ./edges { Edges, count_edges }
@@ -161,7 +161,7 @@ fn judge_gaps(words: [Span], lines: [read Line]) -> List<Verdict> {
 }
 
 // Returns the column of each word, counting from 0. The words have to run from left to right.
-pub fn group_words(words: [Span], lines: [read Line]) -> List<Int> {
+pub fn columns_by_values(words: [Span], lines: [read Line]) -> List<Int> {
   verdicts = judge_gaps(words, lines)
 
   // "Full Name" over "John Smith" could be one column or two. It's one if the table keeps its other
@@ -183,7 +183,7 @@ pub fn group_words(words: [Span], lines: [read Line]) -> List<Int> {
 
 // Returns the column of each word, if the underline has one stroke for each column. It doesn't if
 // it's unbroken, or if some word has no stroke to itself.
-pub fn group_by_underline(words: [Span], strokes: [Span]) -> List<Int>? {
+pub fn columns_by_underline(words: [Span], strokes: [Span]) -> List<Int>? {
   if strokes.size < 2 { return none }
   var columns = List<Int>(), previous = -1, column = -1
   for word in words {
