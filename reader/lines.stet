@@ -4,7 +4,7 @@ import unicode
 import ./amounts { is_currency_sign, looks_like_number, tail_width }
 import ./source {
   a_line_has_one_number, is_at_margin, is_line_at, is_visible, line_number_at, position_at,
-  width_between, word_start,
+  word_start,
 }
 
 const tab_width = 8

@@ -1,6 +1,6 @@
 // Infers each column's extent, alignment and content from the lines under the headings.
 
-import ./cells { Run, deal, is_out_of_line, has_doubtful_split }
+import ./cells { Run, deal, has_doubtful_split, is_out_of_line }
 import ./channels { find_channels }
 import ./columns { Alignment, Column, Content, Value, slot_of }
 import ./lines { Line, Span }

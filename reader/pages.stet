@@ -5,7 +5,7 @@ import ./cells { looks_like_full_row, read_line }
 import ./groups { Outline }
 import ./heading_lines { HeadingLines, HeadingPlace }
 import ./labels { Labels, Meaning, Tag }
-import ./lines { Line, Span, are_lines_of, lines_with }
+import ./lines { Line, are_lines_of, lines_with }
 import ./signs { Signs }
 import ./source { is_line_at, is_visible, line_number_at }
 

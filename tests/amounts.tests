@@ -1,7 +1,7 @@
 // Amounts that line up at their decimal point fit their column, whatever sticks out after it.
 
 import spacetable { parse }
-import ./helpers { show }
+import ./helpers { show, texts }
 
 test "a trailing minus doesn't split a heading" {
   text = """
@@ -81,8 +81,7 @@ test "numbers with and without decimals stay in their columns" {
 test "a long name in a ledger is flagged, and leaves the other rows alone" {
   table = parse(ledger + "\n3001     Retained earnings        9.00CR       12.00")
   expect table.layout == parse(ledger).layout and table.rows[..5] == parse(ledger).rows
-  expect table.rows[5].cells.map(cell => cell.text)
-    == ["3001", "Retained earnings", "9.00CR", "12.00"]
+  expect texts(table.rows[5]) == ["3001", "Retained earnings", "9.00CR", "12.00"]
   expect table.rows[5].fit != :aligned
 }
 

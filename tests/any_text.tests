@@ -1,9 +1,9 @@
 // The rules that have to hold for any text at all, however little it looks like a table.
 
-import json
 import random { Rng }
-import spacetable { Headings, Layout, Level, Options, Problem, SkipReason, Table, Wrapping, parse }
+import spacetable { Headings, Level, Options, Problem, SkipReason, Table, Wrapping, parse }
 import unicode
+import ./helpers { names_of, reloaded }
 import ./looking_up { check_filled, random_names }
 import ./outlining { Model }
 import ./skipping { check_skipped, heading_in }
@@ -74,7 +74,7 @@ fn position_at(text: Str, offset: Int) -> Int {
 fn check_accounts_for(table: Table, text: Str) {
   var uses = List.filled(text.size, 0), read_up_to = 0
   for row in table.rows {
-    expect row.cells.map(cell => cell.name) == table.layout.columns.map(column => column.name)
+    expect row.cells.map(cell => cell.name) == names_of(table)
     for cell in row.cells {
       expect cell.text == cell.pieces.map(piece => text[piece.first_byte..piece.end_byte]).join(" ")
       for piece in cell.pieces {
@@ -124,7 +124,7 @@ fn Sample.check(self) -> List<Table> {
 
   check_accounts_for(table, text)
   check_skipped(table, table.layout, text, heading, @heading_line)
-  expect json.decode<Layout>(json.encode(table.layout)) == table.layout
+  expect reloaded(table.layout) == table.layout
 
   more = text_of(@first + @later)
   again = table.layout.parse(more) catch :jumbled_headings(_) {
@@ -233,14 +233,14 @@ test "every character is accounted for under strokes that have no headings, howe
     text = List.filled_by(3, _ => underlined_page(edit rng)).join("")
     table = parse(text)
     check_accounts_for(table, text)
-    unnamed += table.layout.columns.count(column => column.name == " (2)")
+    unnamed += names_of(table).count(name => name == " (2)")
 
     later = "{text_of([signed_line(edit rng)])}\n{underlined_page(edit rng)}"
-    again = json.decode<Layout>(json.encode(table.layout)).parse_rows(later)
+    again = reloaded(table.layout).parse_rows(later)
     check_accounts_for(again, later)
-    names = Set.of(again.layout.columns.map(column => column.name))
+    names = Set.of(names_of(again))
     expect names.size == again.layout.columns.size
-    expect table.layout.columns.all(column => names.has(column.name))
+    expect names_of(table).all(name => names.has(name))
   }
 
   expect unnamed > 500
@@ -346,7 +346,7 @@ test "values are filled as a slow model fills them, and nothing else changes" {
     table = parse(text, Options { ..options, fill_down: names })
     filled += check_filled(table, plain, names, Model(text, options, plain).stops())
 
-    layout = json.decode<Layout>(json.encode(table.layout))
+    layout = reloaded(table.layout)
     more = "{labelled_text(edit rng)}\n{text}"
     again = plain.layout.parse(more) catch :jumbled_headings(_) { continue }
     stops = Model(more, options, again).stops()

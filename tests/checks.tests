@@ -1,6 +1,5 @@
-import json
-import spacetable { Check, Figure, Layout, Options, Table, parse }
-import ./helpers { show }
+import spacetable { Check, Figure, Options, Table, parse }
+import ./helpers { reloaded, show }
 import ./samples { bills, by_fund, by_region, funds, orders, regions, with_totals }
 
 fn checks(table: Table) -> List<Check> {
@@ -68,7 +67,7 @@ test "sums are exact to 18 digits, and one that's far longer is unchecked" {
 }
 
 test "a total is unchecked if it reaches back to the start of rows that have no headings" {
-  layout = json.decode<Layout>(json.encode(parse(regions, by_region).layout))
+  layout = reloaded(parse(regions, by_region).layout)
   text = """
     3001  Evans                   20.00       1
           TOTAL EAST              75.00

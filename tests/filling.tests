@@ -1,6 +1,6 @@
 import json
 import spacetable { Layout, Level, Options, Span, Table, parse }
-import ./helpers { refusal, show }
+import ./helpers { expect_damage_is_refused, refusal, reloaded, show }
 import ./samples { by_fund, with_totals }
 
 const invoices = """
@@ -81,7 +81,7 @@ test "a value in a column that isn't filled stops nothing" {
 }
 
 test "a saved layout fills across a blank line, but not from one call to the next" {
-  layout = json.decode<Layout>(json.encode(parse(invoices, by_customer).layout))
+  layout = reloaded(parse(invoices, by_customer).layout)
   text = """
                              A10026       5.00
     1003  Diaz               A10027      15.25
@@ -210,9 +210,8 @@ test "a fault in the text is refused first, then a name for wrapping, and then o
 
 test "a saved layout keeps the names, which are checked as it's loaded" {
   layout = parse(invoices, by_customer).layout
-  saved = json.encode(layout)
-  expect json.decode<Layout>(saved) == layout and layout != parse(invoices).layout
-  expect json.try_decode<Layout>(saved.replace(`["CUST","NAME"]`, `["CUST","TOWN"]`)) is none
+  expect reloaded(layout) == layout and layout != parse(invoices).layout
+  expect_damage_is_refused(layout, `["CUST","NAME"]`, `["CUST","TOWN"]`)
 }
 
 test "a layout that was saved before there was filling has no columns to fill" {

@@ -2,9 +2,9 @@
 
 import random
 import spacetable { Options, Row, Table, parse }
-import ./shortfalls { Shortfall, expect_as_listed }
 import ./helpers { names_of, texts }
 import ./printing { Printer, Style, random_printer }
+import ./shortfalls { Shortfall, expect_as_listed }
 
 // Whether a row's cells all sit where this printer would put them. Nothing could then tell the line
 // from one that had those cells.

@@ -1,9 +1,7 @@
 import spacetable { Options, parse }
-import ./helpers { show }
+import ./helpers { names_of, show }
 
-fn names(text: Str) -> Text {
-  parse(text).layout.columns.map(column => column.name).join("|")
-}
+fn names(text: Str) -> Text { names_of(parse(text)).join("|") }
 
 test "docker ps, where values run under both words of a heading" {
   text = """

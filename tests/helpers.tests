@@ -1,4 +1,7 @@
-import spacetable { Options, Row, Table, parse }
+// What tests of every kind share.
+
+import json
+import spacetable { Layout, Options, Row, Table, parse }
 
 pub fn texts(row: Row) -> List<Text> { row.cells.map(cell => cell.text) }
 
@@ -10,7 +13,7 @@ pub fn show(table: Table) -> Text {
   var lines = [names_of(table).join("|")] + List<Text>()
   for row in table.rows {
     flag = if row.fit == :aligned { "" } else { " ({row.fit.name})" }
-    lines.push(row.cells.map(cell => cell.text).join("|") + flag)
+    lines.push(texts(row).join("|") + flag)
   }
 
   lines.join("\n")
@@ -23,4 +26,14 @@ pub fn skipped(table: Table) -> Text {
 pub fn refusal(text: Str, options: Options) -> Text {
   _ = parse(text, options) catch problem { return "{problem}" }
   "accepted"
+}
+
+// Saves a layout, and loads it again.
+pub fn reloaded(layout: Layout) -> Layout { json.decode<Layout>(json.encode(layout)) }
+
+// Checks that a saved layout doesn't load once some of its JSON is replaced.
+pub fn expect_damage_is_refused(layout: Layout, before: Str, after: Str) {
+  saved = json.encode(layout)
+  expect saved.contains(before)
+  expect json.try_decode<Layout>(saved.replace(before, after)) is none
 }

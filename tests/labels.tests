@@ -1,6 +1,5 @@
-import json
-import spacetable { Layout, Level, Options, parse }
-import ./helpers { refusal, show, skipped }
+import spacetable { Level, Options, parse }
+import ./helpers { expect_damage_is_refused, refusal, reloaded, show, skipped }
 import ./samples { by_fund, by_region, funds, regions, with_totals }
 
 const any_texts: List<Text> = ["A  B\n1  2", "", "\u{1b}[1m"]
@@ -35,12 +34,10 @@ test "a level with neither label is refused" {
 test "a saved layout keeps its labels, and is refused if they're damaged" {
   options = Options { levels: [Level { total: "TOTAL" }], notes: ["END"] }
   layout = parse("A  B\n1  2", options).layout
-  saved = json.encode(layout)
-  expect json.decode<Layout>(saved) == layout and layout != parse("A  B\n1  2").layout
+  expect reloaded(layout) == layout and layout != parse("A  B\n1  2").layout
 
   (before, after) = each((`"END"`, `" "`), (`"END"`, `"TOTAL"`), (`"total":"TOTAL"`, ""))
-  expect saved.contains(before)
-  expect json.try_decode<Layout>(saved.replace(before, after)) is none
+  expect_damage_is_refused(layout, before, after)
 }
 
 test "labelled lines are skipped, and the rest are rows" {

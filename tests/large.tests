@@ -1,4 +1,5 @@
 import spacetable { Options, parse }
+import ./helpers { texts }
 import ./samples { by_region }
 
 test "a long report keeps every row, across its pages" {
@@ -20,7 +21,7 @@ test "a line with too many readings to follow is flagged, and keeps all its word
   line = "abcdefgh ".repeat(20_000).trim()
   row = parse("A     B     C\nx y   x y   x y\n{line}").rows[1]
   expect row.fit == :uncertain
-  expect row.cells.filter(cell => cell.text != "").map(cell => cell.text).join(" ") == line
+  expect texts(row).filter(text => text != "").join(" ") == line
 }
 
 // Each of these would take many minutes, if the reader's time went by the square of their size.

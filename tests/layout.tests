@@ -1,6 +1,6 @@
 import json
 import spacetable { Layout, Options, parse }
-import ./helpers { show, skipped }
+import ./helpers { expect_damage_is_refused, reloaded, show, skipped }
 
 const pods = """
   NAME    RESTARTS   LAST SEEN   NODE
@@ -44,13 +44,13 @@ test "rows can be read without their headings" {
 
 test "a layout reads back from JSON, with its rule for wrapping" {
   layout = parse(pods, Options { wrapping: :when_blank("NODE") }).layout
-  loaded = json.decode<Layout>(json.encode(layout))
+  loaded = reloaded(layout)
   expect loaded == layout
   expect loaded.parse_rows("mail           1   today       east\nrelay").rows.size == 1
 }
 
 test "a damaged layout is refused as it's read" {
-  saved = json.encode(parse(pods, Options { wrapping: :when_blank("NODE") }).layout)
+  layout = parse(pods, Options { wrapping: :when_blank("NODE") }).layout
   (before, after) = each(
     (`"extent":{"start":0,"end":5}`, `"extent":{"start":0,"end":9}`),
     (`"edge":0`, `"edge":-9223372036854775808`),
@@ -60,8 +60,7 @@ test "a damaged layout is refused as it's read" {
     (`"is_absent":false`, `"is_absent":true`),
     (`"name":"NODE"`, `"name":"HOST"`),
   )
-  expect saved.contains(before)
-  expect json.try_decode<Layout>(saved.replace(before, after)) is none
+  expect_damage_is_refused(layout, before, after)
 }
 
 test "a layout that was saved before columns had points still loads" {

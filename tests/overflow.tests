@@ -1,5 +1,5 @@
 import spacetable { parse }
-import ./helpers { show }
+import ./helpers { show, texts }
 
 const people = """
   NAME       AGE  CITY       ZIP
@@ -118,7 +118,7 @@ test "vmstat, where every row overflows" {
     """
   table = parse(text)
   expect table.layout.columns.size == 17
-  expect table.rows[0].cells.map(cell => cell.text).join("|")
+  expect texts(table.rows[0]).join("|")
     == "2|0|0|24074532|1644|459772|0|0|247|115|88|1343|8|1|92|0|0"
 }
 

@@ -1,9 +1,8 @@
 // Prints reports whose cells are known, with wrapped rows and pages, and reads them back.
 
-import json
 import random { Rng }
-import spacetable { Layout, Options, SkipReason, SkippedLine, Table, parse }
-import ./helpers { names_of, texts }
+import spacetable { Options, SkipReason, SkippedLine, Table, parse }
+import ./helpers { names_of, reloaded, texts }
 import ./looking_up { check_filled, random_names }
 import ./printing { Field, Printer, random_printer, random_value }
 import ./shortfalls { Shortfall, expect_as_listed }
@@ -238,7 +237,7 @@ test "a saved layout follows headings that have moved right or left, in all but 
     wider = widened(narrow.printer, edit rng)
     wide = random_report(edit rng, wider)
     (first, later) = if rng.chance(0.5) { (narrow, wide) } else { (wide, narrow) }
-    layout = json.decode<Layout>(json.encode(first.read(joins_by_name: seed % 4 == 1).layout))
+    layout = reloaded(first.read(joins_by_name: seed % 4 == 1).layout)
     outcomes.push((seed, later.check(layout.parse(later.text()))))
   }
 

@@ -1,10 +1,9 @@
 // Prints ledgers whose cells are known, with a currency sign at the left of each amount's field,
 // and reads them back.
 
-import json
 import random { Rng }
-import spacetable { Layout, Options, Row, Table, parse }
-import ./helpers { names_of, texts }
+import spacetable { Options, Row, Table, parse }
+import ./helpers { names_of, reloaded, texts }
 import ./shortfalls { Shortfall, expect_as_listed }
 
 type Placement = left | right | centered
@@ -171,7 +170,7 @@ test "a saved layout takes any later amounts that fit, with their signs" {
   for seed in 0..ledger_count {
     var rng = random.new(seed)
     ledger = random_ledger(edit rng, 2)
-    layout = json.decode<Layout>(json.encode(ledger.read(is_named: true).layout))
+    layout = reloaded(ledger.read(is_named: true).layout)
 
     // Like a first row, this one has every sign. Text may be no wider than before.
     var row = ledger.fitting_row(edit rng, is_first: true)

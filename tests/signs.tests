@@ -2,7 +2,7 @@
 
 import json
 import spacetable { Layout, Options, Span, parse }
-import ./helpers { names_of, show }
+import ./helpers { names_of, reloaded, show }
 
 const paid = """
   ITEM               PAID
@@ -10,8 +10,6 @@ const paid = """
   Cable    $     7,210.25
   Pumps    $        88.08
   """
-
-fn saved_layout(text: Str) -> Layout { json.decode<Layout>(json.encode(parse(text).layout)) }
 
 test "a sign at the left of its field is in its amount's cell" {
   options = each(Options {}, Options { headings: :named(["ITEM", "PAID"]) })
@@ -31,7 +29,7 @@ test "a saved layout reads later signs, and an amount that fills the field" {
     Plant    $   147,219.35
     Works    $12,345,678.90
     """
-  expect show(saved_layout(paid).parse_rows(later)) == """
+  expect show(reloaded(parse(paid).layout).parse_rows(later)) == """
     ITEM|PAID
     Pins|$         1.00
     Plant|$   147,219.35
@@ -142,11 +140,11 @@ test "a sign that's one space after a word goes with its amount if another row's
     """
   cells = "ITEM|PAID\nNuts|$    90.99\nHex bolts|$     4.50"
   expect show(parse(text)) == cells
-  expect show(saved_layout(text).parse_rows("Wing nuts $     1.00"))
+  expect show(reloaded(parse(text).layout).parse_rows("Wing nuts $     1.00"))
     == "ITEM|PAID\nWing nuts|$     1.00"
 
   // Here the layout has seen no sign, so the other row has to be in the later text.
-  expect show(saved_layout(text.replace("$", " ")).parse(text)) == cells
+  expect show(reloaded(parse(text.replace("$", " ")).layout).parse(text)) == cells
 }
 
 test "a sign at another position doesn't take one from the phrase that it ends" {
@@ -269,7 +267,7 @@ test "a sign under a heading's last word doesn't split it either, and stays ther
 
 // Shows what becomes of a long row, in its table and by that table's saved layout.
 fn long_row(text: Str, line: Str) -> Text {
-  alone = show(saved_layout(text).parse_rows(line)).cut('\n').1 else ""
+  alone = show(reloaded(parse(text).layout).parse_rows(line)).cut('\n').1 else ""
   expect show(parse("{text}\n{line}")) == "{show(parse(text))}\n{alone}"
   alone
 }

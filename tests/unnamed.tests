@@ -1,11 +1,9 @@
 // Columns that have no heading.
 
 import json
-import spacetable { Layout, Options, Table, parse }
-import ./helpers { names_of, show }
+import spacetable { Layout, Options, parse }
+import ./helpers { names_of, reloaded, show }
 import ./samples { with_totals }
-
-fn saved(table: Table) -> Layout { json.decode<Layout>(json.encode(table.layout)) }
 
 const marked = """
     UNIT       ACTIVE
@@ -20,10 +18,11 @@ const unmarked = """
   """
 
 test "an unnamed column is empty in later output that has no room for it, and can come back" {
-  table = saved(parse(marked)).parse(unmarked)
+  table = reloaded(parse(marked).layout).parse(unmarked)
   expect show(table) == "|UNIT|ACTIVE\n|a.service|active\n|b.service|active"
-  expect show(saved(table).parse_rows("c.service  active")) == "|UNIT|ACTIVE\n|c.service|active"
-  expect saved(table).parse(marked) == parse(marked)
+  expect show(reloaded(table.layout).parse_rows("c.service  active"))
+    == "|UNIT|ACTIVE\n|c.service|active"
+  expect reloaded(table.layout).parse(marked) == parse(marked)
 }
 
 test "so it is on a later page" {
@@ -46,7 +45,7 @@ test "it still counts among the columns, for figures, filling and wrapping" {
 }
 
 test "a value that's aligned right may take up its room, but a long label doesn't" {
-  layout = saved(parse("      USED  FREE\nMem:    12     4"))
+  layout = reloaded(parse("      USED  FREE\nMem:    12     4").layout)
   expect show(layout.parse(" USED  FREE\n12345     4")) == "|USED|FREE\n|12345|4"
   expect show(layout.parse("     USED  FREE\n       12     4\nBuffers:      4"))
     == "|USED|FREE\n|12|4\nBuffers:||4 (uncertain)"
@@ -82,7 +81,7 @@ test "it follows its stroke, or its values if it has none, and is empty if it ha
     ("name   town\nFox            5\nGray   Dover  41", "Fox||5\nGray|Dover|41"),
     ("name town\n---- -----\nFox\nGray Kings Lynn", "Fox||\nGray|Kings Lynn|"),
   )
-  expect show(saved(parse(counts)).parse(later)) == "name|town|\n{rows}"
+  expect show(reloaded(parse(counts).layout).parse(later)) == "name|town|\n{rows}"
   expect show(parse("{counts}\n{later}")) == "{counted}\n{rows}"
 }
 
@@ -112,12 +111,12 @@ test "such columns may stand anywhere, and a stroke with no values isn't one" {
     """
   table = parse(text)
   expect show(table) == "|name| (2)|town| (3)\n1|Baker|a|York|12\n2|Diaz|b||3"
-  expect show(saved(table).parse(" " + text.replace("\n", "\n "))) == show(table)
+  expect show(reloaded(table.layout).parse(" " + text.replace("\n", "\n "))) == show(table)
 }
 
 test "a layout gains a column when a stroke first has values, and keeps its names" {
   top = "name       town\n----- ---- ----- ---\n"
-  layout = saved(parse("{top}Baker      York   12"))
+  layout = reloaded(parse("{top}Baker      York   12").layout)
   expect show(layout.parse("{top}      late Leeds   3")) == "name| (2)|town|\n|late|Leeds|3"
 }
 

@@ -1,9 +1,8 @@
 // Prints pages whose cells are known, with unnamed columns that come and go.
 
-import json
 import random { Rng }
-import spacetable { Layout, Options, Table, parse }
-import ./helpers { names_of, texts }
+import spacetable { Options, Table, parse }
+import ./helpers { names_of, reloaded, texts }
 import ./printing { Printer, random_printer }
 
 type Page { text: Text, rows: List<List<Text>> }
@@ -74,7 +73,7 @@ fn check_pages(form: Printer, first: Page, pages: [Page]) {
   // Each page is also read by the layout that was saved from the one before.
   var table = parse(first.text, options)
   for page in pages {
-    table = json.decode<Layout>(json.encode(table.layout)).parse(page.text)
+    table = reloaded(table.layout).parse(page.text)
     check(table, form, page.rows, is_reused: true)
   }
 }
