@@ -1,7 +1,9 @@
 // Prints ledgers whose cells are known, with amounts lined up at the point, and reads them back.
 
 import random { Rng }
-import spacetable { Column, Row, Table, parse }
+import spacetable { Column, Table, parse }
+import ./helpers { names_of }
+import ./ledger_printing { Ledger, LedgerField, is_misread, random_name, random_run, random_words }
 import ./shortfalls { Shortfall, expect_as_listed }
 
 table Sign | before: Str | after: Str {
@@ -18,25 +20,12 @@ table Sign | before: Str | after: Str {
 type Style { digits: Int, decimals: Int, is_ragged: Bool, sign: Sign, overhang: Int }
 type Field { name: Text, width: Int, style: Style? }
 
-// A value, and how it's padded when it's printed.
-type Entry { text: Text, padded: Text }
-
 fn Style.tail_room(self) -> Int {
   (if @decimals > 0 { @decimals + 1 } else { 0 }) + @sign.after.size
 }
 
-fn random_run(edit rng: Rng, alphabet: Str, size: Int) -> Text {
-  var text = ""
-  for _ in 0..size { text.push_char(Char(alphabet[rng.below(alphabet.size)])) }
-  text
-}
-
 fn random_field(edit rng: Rng, index: Int, is_amount: Bool) -> Field {
-  var name = random_run(edit rng, "ABCDEF", rng.between(1, 6)) + "{index}"
-  if rng.chance(0.4) {
-    name = "{random_run(edit rng, "ABCDEF", rng.between(2, 6))} {name}"
-  }
-
+  name = random_name(edit rng, index, two_word_chance: 0.4)
   if not is_amount {
     return Field { name, width: max(name.size, rng.between(4, 12)), style: none }
   }
@@ -55,56 +44,40 @@ fn random_field(edit rng: Rng, index: Int, is_amount: Bool) -> Field {
   Field { name, width: max(widest, name.size - style.overhang) + rng.below(3), style }
 }
 
-fn Field.heading(self) -> Text {
-  style = @style else return @name.pad_end(@width)
-  @name.pad_start(@width + style.overhang).pad_end(@width + style.tail_room())
-}
-
-fn Field.words(self, edit rng: Rng, size: Int) -> Entry {
-  var text = random_run(edit rng, "abcdef", size)
-  if size > 4 and rng.chance(0.3) { text = "{text[..size - 3]} {text[size - 2..]}" }
-  Entry { text, padded: text.pad_end(@width) }
-}
-
-fn Field.amount(self, edit rng: Rng, style: Style, whole: Str) -> Entry {
+fn Field.amount(self, edit rng: Rng, style: Style, whole: Str) -> Text {
   sign = if rng.chance(0.3) { style.sign } else { Sign.unsigned }
   decimals = if style.is_ragged { rng.between(0, style.decimals) } else { style.decimals }
   head = "{sign.before}{whole}"
   tail = "{if decimals > 0 { "." } else { "" }}{random_run(edit rng, "0259", decimals)}{sign.after}"
-  Entry { text: head + tail, padded: head.pad_start(@width) + tail.pad_end(style.tail_room()) }
+  head.pad_start(@width) + tail.pad_end(style.tail_room())
 }
 
-fn Field.fitting(self, edit rng: Rng) -> Entry {
-  style = @style else return @words(edit rng, rng.between(1, @width))
+fn Field.fitting(self, edit rng: Rng) -> Text {
+  style = @style else return random_words(edit rng, rng.between(1, @width)).pad_end(@width)
   lowest = 10.pow(rng.below(style.digits))
   @amount(edit rng, style, rng.between(lowest, 10 * lowest - 1).with_commas())
 }
 
-fn Field.too_long(self, edit rng: Rng) -> Entry {
-  style = @style else return @words(edit rng, @width + rng.between(1, 12))
-  @amount(edit rng, style, random_run(edit rng, "1234", @width + rng.between(1, 4)))
+Field is LedgerField {
+  fn column_name(self) -> Text { @name }
+
+  fn heading_text(self) -> Text {
+    style = @style else return @name.pad_end(@width)
+    @name.pad_start(@width + style.overhang).pad_end(@width + style.tail_room())
+  }
+
+  fn random_cell(self, edit rng: Rng, may_be_empty: Bool) -> Text {
+    if not may_be_empty or rng.chance(0.8) { return @fitting(edit rng) }
+    " ".repeat(@heading_text().size)
+  }
+
+  fn too_long(self, edit rng: Rng) -> Text {
+    style = @style else return random_words(edit rng, @width + rng.between(1, 12))
+    @amount(edit rng, style, random_run(edit rng, "1234", @width + rng.between(1, 4)))
+  }
 }
 
-type Ledger { fields: List<Field>, gutter: Int, rows: List<List<Entry>> }
-
-// Any cell but the first may be empty.
-fn Ledger.fitting_row(self, edit rng: Rng) -> List<Entry> {
-  List.filled_by(@fields.size, index => {
-    field = @fields[index]
-    if index == 0 or rng.chance(0.8) { return field.fitting(edit rng) }
-    Entry { text: "", padded: " ".repeat(field.heading().size) }
-  })
-}
-
-// The last column has no end, so it's one of the others that overflows.
-fn Ledger.long_row(self, edit rng: Rng) -> List<Entry> {
-  var row = @fitting_row(edit rng)
-  index = rng.below(@fields.size - 1)
-  row[index] = @fields[index].too_long(edit rng)
-  row
-}
-
-fn random_ledger(edit rng: Rng, gutter: Int) -> Ledger {
+fn random_ledger(edit rng: Rng, gutter: Int) -> Ledger<Field> {
   fields = List.filled_by(rng.between(2, 6), index => {
     is_amount = index > 0 and rng.chance(0.7)
     random_field(edit rng, index, is_amount)
@@ -114,33 +87,15 @@ fn random_ledger(edit rng: Rng, gutter: Int) -> Ledger {
   Ledger { ..blank, rows: List.filled_by(rng.between(3, 25), _ => blank.fitting_row(edit rng)) }
 }
 
-fn Ledger.line(self, row: [Entry]) -> Text {
-  row.map(entry => entry.padded).join(" ".repeat(@gutter))
-}
-
-fn Ledger.read(self) -> Table {
-  headings = @fields.map(field => field.heading()).join(" ".repeat(@gutter))
-  parse(([headings] + @rows.map(row => @line(row))).join("\n"))
-}
+fn Ledger.read(self) -> Table { parse(@text()) }
 
 // Amounts that stop before a heading's last word look just like a column beside an empty one.
-fn Ledger.has_ambiguous_heading(self) -> Bool {
-  any index, field in @fields {
+fn has_ambiguous_heading(ledger: Ledger<Field>) -> Bool {
+  any index, field in ledger.fields {
     field.style is not none
-      and field.heading().trim_end().find_last(' ') is some(space)
+      and field.heading_text().trim_end().find_last(' ') is some(space)
       and field.name.has(' ')
-      and @rows.all(row => row[index].padded[space..].is_blank())
-  }
-}
-
-fn has_cells(row: Row, entries: [Entry]) -> Bool {
-  row.cells.map(cell => cell.text) == entries.map(entry => entry.text)
-}
-
-// Whether a table has this ledger's names, and starts with its rows, all of them aligned.
-fn Ledger.is_kept_by(self, table: Table) -> Bool {
-  @has_names_of(table) and every index, row in @rows {
-    has_cells(table.rows[index], row) and table.rows[index].fit == :aligned
+      and ledger.rows.all(row => row[index][space..].is_blank())
   }
 }
 
@@ -153,7 +108,7 @@ test "a ledger in which everything fits is read exactly, and no row is flagged" 
   for seed in 0..ledger_count {
     var rng = random.new(seed)
     ledger = random_ledger(edit rng, gutter)
-    if ledger.has_ambiguous_heading() { continue }
+    if has_ambiguous_heading(ledger) { continue }
     expect ledger.is_kept_by(ledger.read())
     checked += 1
   }
@@ -162,10 +117,6 @@ test "a ledger in which everything fits is read exactly, and no row is flagged" 
 }
 
 const survey_size = 10_000
-
-fn Ledger.has_names_of(self, table: Table) -> Bool {
-  table.layout.columns.map(column => column.name) == @fields.map(field => field.name)
-}
 
 // The ways that a ledger's names, and the rows that fit it, can be spoiled.
 type Spoiled { names: Shortfall, misread: Shortfall, flagged: Shortfall }
@@ -178,8 +129,8 @@ fn Spoiled.new(title: Str) -> Spoiled {
   }
 }
 
-fn Spoiled.add(edit self, seed: Int, ledger: Ledger, table: Table) {
-  if not ledger.has_names_of(table) {
+fn Spoiled.add(edit self, seed: Int, ledger: Ledger<Field>, table: Table) {
+  if names_of(table) != ledger.names() {
     @names.seeds.push(seed)
   } else if any index, row in ledger.rows { is_misread(table.rows[index], row) } {
     @misread.seeds.push(seed)
@@ -189,10 +140,6 @@ fn Spoiled.add(edit self, seed: Int, ledger: Ledger, table: Table) {
 }
 
 fn Spoiled.all(self) -> List<Shortfall> { [@names, @misread, @flagged] }
-
-fn is_misread(row: Row, entries: [Entry]) -> Bool {
-  row.fit != :uncertain and not has_cells(row, entries)
-}
 
 test "only the listed ledgers are misread or flagged, before and after a long row is added" {
   set_time_limit(120s)
@@ -242,13 +189,13 @@ test "a ledger's layout takes any later amounts that fit, and never misreads a l
       }
     }
 
-    if ledger.has_ambiguous_heading() { continue }
-    later = layout.parse_rows(ledger.line(row))
+    if has_ambiguous_heading(ledger) { continue }
+    later = layout.parse_rows(ledger.lines([row]))
     expect Ledger { ..ledger, rows: [row] }.is_kept_by(later)
 
     long = ledger.long_row(edit rng)
-    found = layout.parse_rows(ledger.line(long)).rows[0]
-    expect found.fit == :uncertain or has_cells(found, long)
+    found = layout.parse_rows(ledger.lines([long])).rows[0]
+    expect not is_misread(found, long)
   }
 
   expect checked > 2 * ledger_count
@@ -256,17 +203,17 @@ test "a ledger's layout takes any later amounts that fit, and never misreads a l
 
 // Whether a row has an amount that's too long for its field, in a column that has a point. One that
 // happens to keep to the column's edge looks like a value that fits.
-fn Ledger.shows_long_amount(self, row: [Entry], columns: [Column]) -> Bool {
+fn shows_long_amount(ledger: Ledger<Field>, row: [Text], columns: [Column]) -> Bool {
   var start = 0
-  for index, field in @fields {
+  for index, field in ledger.fields {
     column = columns[index]
-    if row[index].padded.size > field.heading().size {
-      edge = if column.alignment == :left { start } else { start + row[index].text.size }
+    if row[index].size > field.heading_text().size {
+      edge = if column.alignment == :left { start } else { start + row[index].trim().size }
       is_on_edge = column.alignment is :left | :right and column.edge == edge
       return field.style is not none and column.point is not none and not is_on_edge
     }
 
-    start += field.heading().size + @gutter
+    start += field.heading_text().size + ledger.gutter
   }
 
   false
@@ -280,16 +227,16 @@ test "a row with an amount that's too long is never aligned" {
     ledger = random_ledger(edit rng, 2)
     long = ledger.long_row(edit rng)
     layout = ledger.read().layout
-    if ledger.has_ambiguous_heading() or not ledger.shows_long_amount(long, layout.columns) {
+    if has_ambiguous_heading(ledger) or not shows_long_amount(ledger, long, layout.columns) {
       continue
     }
 
-    expect layout.parse_rows(ledger.line(long)).rows[0].fit != :aligned
+    expect layout.parse_rows(ledger.lines([long])).rows[0].fit != :aligned
     checked += 1
 
     // In the table itself, an amount that pushes nothing may pass for the widest of a centered
     // column.
-    if long[long.size - 1].text == "" { continue }
+    if long[long.size - 1].is_blank() { continue }
     table = Ledger { ..ledger, rows: ledger.rows + [long] }.read()
     expect table.rows[ledger.rows.size].fit != :aligned
   }

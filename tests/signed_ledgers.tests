@@ -2,8 +2,9 @@
 // and reads them back.
 
 import random { Rng }
-import spacetable { Options, Row, Table, parse }
-import ./helpers { names_of, reloaded, texts }
+import spacetable { Options, Table, parse }
+import ./helpers { reloaded }
+import ./ledger_printing { Ledger, LedgerField, is_misread, random_name, random_run, random_words }
 import ./shortfalls { Shortfall, expect_as_listed }
 
 type Placement = left | right | centered
@@ -24,16 +25,8 @@ type Style {
 
 type Field { name: Text, width: Int, heading: Placement, style: Style? }
 
-fn letters(edit rng: Rng, alphabet: Str, size: Int) -> Text {
-  List.filled_by(size, _ => "{Char(alphabet[rng.below(alphabet.size)])}").join("")
-}
-
 fn random_field(edit rng: Rng, index: Int, is_amount: Bool) -> Field {
-  var name = letters(edit rng, "ABCDEF", rng.between(1, 6)) + "{index}"
-  if rng.chance(0.3) {
-    name = "{letters(edit rng, "ABCDEF", rng.between(2, 6))} {name}"
-  }
-
+  name = random_name(edit rng, index, two_word_chance: 0.3)
   if not is_amount {
     return Field { name, width: max(name.size, rng.between(4, 12)), heading: :left, style: none }
   }
@@ -59,25 +52,9 @@ fn Style.amount(self, whole: Int, cents: Str, is_negative: Bool) -> Text {
   if not @has_brackets { digits } else if is_negative { "({digits})" } else { "{digits} " }
 }
 
-fn Field.heading_text(self) -> Text {
-  room = @width - @name.size
-  indent = match @heading {
-    :left => 0
-    :right => room
-    :centered => room / 2
-  }
-
-  (" ".repeat(indent) + @name).pad_end(@width)
-}
-
-fn words(edit rng: Rng, size: Int) -> Text {
-  text = letters(edit rng, "abcdef", size)
-  if size > 4 and rng.chance(0.3) { "{text[..size - 3]} {text[size - 2..]}" } else { text }
-}
-
 // Returns a value as it's printed, with its padding.
 fn Field.fitting(self, edit rng: Rng, is_first: Bool) -> Text {
-  style = @style else return words(edit rng, rng.between(1, @width)).pad_end(@width)
+  style = @style else return random_words(edit rng, rng.between(1, @width)).pad_end(@width)
   is_signed =
     is_first or style.signing == :every_row or (style.signing == :some_rows and rng.chance(0.5))
   amount = if is_signed and not is_first and rng.chance(style.nil_chance) {
@@ -85,71 +62,58 @@ fn Field.fitting(self, edit rng: Rng, is_first: Bool) -> Text {
   } else {
     lowest = 10.pow(rng.below(style.digits))
     whole = rng.between(lowest, 10 * lowest - 1)
-    style.amount(whole, letters(edit rng, "0259", 2), is_negative: rng.chance(0.3))
+    style.amount(whole, random_run(edit rng, "0259", 2), is_negative: rng.chance(0.3))
   }
 
   (if is_signed { style.sign } else { " " }) + amount.pad_start(@width - 1)
 }
 
-fn Field.too_long(self, edit rng: Rng) -> Text {
-  style = @style else return words(edit rng, @width + rng.between(1, 12))
-  "{style.sign} {letters(edit rng, "1234", @width - 2)}{style.amount(1, "00", is_negative: false)}"
-}
+Field is LedgerField {
+  fn column_name(self) -> Text { @name }
 
-type Ledger { fields: List<Field>, gutter: Int, rows: List<List<Text>> = [] }
-
-// The first row has a value in every column. In the others, any cell but the first may be empty.
-fn Ledger.fitting_row(self, edit rng: Rng, is_first: Bool = false) -> List<Text> {
-  List.filled_by(@fields.size, index => {
-    is_empty = index > 0 and not is_first and rng.chance(0.2)
-    if is_empty {
-      " ".repeat(@fields[index].width)
-    } else {
-      @fields[index].fitting(edit rng, is_first)
+  fn heading_text(self) -> Text {
+    room = @width - @name.size
+    indent = match @heading {
+      :left => 0
+      :right => room
+      :centered => room / 2
     }
-  })
+
+    (" ".repeat(indent) + @name).pad_end(@width)
+  }
+
+  fn random_cell(self, edit rng: Rng, may_be_empty: Bool) -> Text {
+    if may_be_empty and rng.chance(0.2) { return " ".repeat(@width) }
+    @fitting(edit rng, is_first: false)
+  }
+
+  fn too_long(self, edit rng: Rng) -> Text {
+    style = @style else return random_words(edit rng, @width + rng.between(1, 12))
+    "{style.sign} {random_run(edit rng, "1234", @width - 2)}{style.amount(1, "00", is_negative: false)}"
+  }
 }
 
-// The last column has no end, so it's one of the others that overflows.
-fn Ledger.long_row(self, edit rng: Rng) -> List<Text> {
-  var row = @fitting_row(edit rng)
-  index = rng.below(@fields.size - 1)
-  row[index] = @fields[index].too_long(edit rng)
-  row
+// The first row has a value in every column, and a sign with every amount.
+fn first_row(ledger: Ledger<Field>, edit rng: Rng) -> List<Text> {
+  ledger.fields.map(field => field.fitting(edit rng, is_first: true))
 }
 
-fn random_ledger(edit rng: Rng, gutter: Int) -> Ledger {
+fn random_ledger(edit rng: Rng, gutter: Int) -> Ledger<Field> {
   fields = List.filled_by(rng.between(2, 6), index => {
     is_amount = rng.chance(if index == 0 { 0.1 } else { 0.7 })
     random_field(edit rng, index, is_amount)
   })
 
   blank = Ledger { fields, gutter }
-  rows = List.filled_by(rng.between(2, 15), index => blank.fitting_row(edit rng, index == 0))
+  rows = List.filled_by(rng.between(2, 15), index => {
+    if index == 0 { first_row(blank, edit rng) } else { blank.fitting_row(edit rng) }
+  })
+
   Ledger { ..blank, rows }
 }
 
-fn Ledger.names(self) -> List<Text> { @fields.map(field => field.name) }
-
-fn Ledger.lines(self, rows: [List<Text>]) -> Text {
-  rows.map(row => row.join(" ".repeat(@gutter))).join("\n")
-}
-
-fn Ledger.text(self) -> Text { @lines([@fields.map(field => field.heading_text())] + @rows) }
-
 fn Ledger.read(self, is_named: Bool) -> Table {
   parse(@text(), Options { headings: if is_named { :named(@names()) } else { :one_line } })
-}
-
-fn has_cells(row: Row, printed: [Text]) -> Bool {
-  texts(row) == printed.map(text => copy text.trim())
-}
-
-// Whether a table has this ledger's names, and starts with its rows, all of them aligned.
-fn Ledger.is_kept_by(self, table: Table) -> Bool {
-  names_of(table) == @names() and every index, row in @rows {
-    has_cells(table.rows[index], row) and table.rows[index].fit == :aligned
-  }
 }
 
 const ledger_count = 3000
@@ -173,7 +137,7 @@ test "a saved layout takes any later amounts that fit, with their signs" {
     layout = reloaded(ledger.read(is_named: true).layout)
 
     // Like a first row, this one has every sign. Text may be no wider than before.
-    var row = ledger.fitting_row(edit rng, is_first: true)
+    var row = first_row(ledger, edit rng)
     for index, field in ledger.fields {
       if field.style is none { row[index] = ledger.rows[0][index] }
     }
@@ -209,11 +173,11 @@ fn without_sign(text: Str) -> Text {
 }
 
 // Whether some column's signs are all one space after another word, and so may be part of that.
-fn Ledger.has_ambiguous_signs(self) -> Bool {
-  @gutter == 1 and any index, field in @fields {
+fn has_ambiguous_signs(ledger: Ledger<Field>) -> Bool {
+  ledger.gutter == 1 and any index, field in ledger.fields {
     index > 0
       and field.style is some(style)
-      and @rows.all(
+      and ledger.rows.all(
         row => not row[index].starts_with(style.sign) or not row[index - 1].ends_with(" ")
       )
   }
@@ -229,7 +193,7 @@ test "only the listed ledgers are misread or flagged, before and after a long ro
   for seed in 0..ledger_count {
     var rng = random.new(seed)
     ledger = random_ledger(edit rng, gutter)
-    if ledger.has_ambiguous_signs() { continue }
+    if has_ambiguous_signs(ledger) { continue }
     if not ledger.is_kept_by(ledger.read(is_named: false)) {
       plain.seeds.push(seed)
       continue
@@ -245,8 +209,4 @@ test "only the listed ledgers are misread or flagged, before and after a long ro
   }
 
   expect_as_listed([plain, by_long, misread])
-}
-
-fn is_misread(row: Row, printed: [Text]) -> Bool {
-  row.fit != :uncertain and not has_cells(row, printed)
 }
