@@ -1,4 +1,4 @@
-// Reports with groups and totals, that several files of tests read.
+// Texts and options that several files of tests read.
 
 import spacetable { Level, Options }
 
@@ -70,4 +70,11 @@ pub const orders = """
   Cable    2.5   $      0.20      n/a    €3.00
   Pumps    1.0   $     (1.00)    2.00    $1.00
   TOTAL    5     $     (0.70)    3.00    $6.00
+  """
+
+pub const paid = """
+  ITEM               PAID
+  Nuts     $        90.99
+  Cable    $     7,210.25
+  Pumps    $        88.08
   """

@@ -31,6 +31,18 @@ fn Sample.is_misread(self, table: Table) -> Bool {
   any index, row in table.rows { row.fit != :uncertain and texts(row) != @rows[index] }
 }
 
+test "a table whose values fit is read exactly, whichever cells are empty" {
+  set_time_limit(120s)
+  gutter = each(2, 3)
+  for seed in 0..table_count {
+    var rng = random.new(seed)
+    printer = random_printer(edit rng, gutter)
+    rows = printer.random_rows(edit rng)
+    table = parse(printer.print(rows), Options { wrapping: :one_line_rows })
+    expect table.rows.map(texts) == rows and table.rows.all(row => row.fit == :aligned)
+  }
+}
+
 test "given the names, a table that fits is read exactly, or at one space may be flagged" {
   set_time_limit(120s)
   gutter = each(1, 2, 3)

@@ -1,4 +1,4 @@
-// Prints tables whose cells are known, and reads them back.
+// Prints tables whose cells are known, with some rows that overflow, and reads them back.
 
 import random
 import spacetable { Options, Row, Table, parse }
@@ -41,18 +41,6 @@ fn Printer.options(self) -> Options {
 }
 
 const table_count = 2000
-
-test "a table whose values fit is read exactly, whichever cells are empty" {
-  set_time_limit(120s)
-  gutter = each(2, 3)
-  for seed in 0..table_count {
-    var rng = random.new(seed)
-    printer = random_printer(edit rng, gutter)
-    rows = printer.random_rows(edit rng)
-    table = parse(printer.print(rows), printer.options())
-    expect table.rows.map(texts) == rows and table.rows.all(row => row.fit == :aligned)
-  }
-}
 
 test "a row that overflows is read correctly or flagged, and leaves the other rows alone" {
   set_time_limit(120s)

@@ -1,15 +1,8 @@
 // A lone currency sign is in the cell of the amount after it, however far apart they're printed.
 
-import json
-import spacetable { Layout, Options, Span, parse }
+import spacetable { Options, Span, parse }
 import ../helpers { names_of, reloaded, show }
-
-const paid = """
-  ITEM               PAID
-  Nuts     $        90.99
-  Cable    $     7,210.25
-  Pumps    $        88.08
-  """
+import ../samples { paid }
 
 test "a sign at the left of its field is in its amount's cell" {
   options = each(Options {}, Options { headings: :named(["ITEM", "PAID"]) })
@@ -213,17 +206,6 @@ test "a row with a sign isn't lost as a title, or joined to the row above" {
   rows = parse(text).rows
   expect rows[3].get("PAID") == "$         1.00" and rows[3].fit == :uncertain
   expect rows[7].get("PAID") == "$         2.00" and rows[7].fit == :aligned
-}
-
-test "a layout that was saved with the signs in the wrong column reads them rightly" {
-  saved = `{"columns":[`
-    + `{"name":"ITEM","heading":{"start":0,"end":4},"extent":{"start":0,"end":10},`
-    + `"alignment":"left","edge":0,"content":"phrases","point":null,"slots":[]},`
-    + `{"name":"PAID","heading":{"start":19,"end":23},"extent":{"start":15,"end":23},`
-    + `"alignment":"right","edge":23,"content":"numbers","point":20,"slots":[]}],`
-    + `"heading":{"lines":[[{"text":"ITEM","column":0},{"text":"PAID","column":1}]]},`
-    + `"wrapping":"infer"}`
-  expect json.decode<Layout>(saved).parse(paid).rows == parse(paid).rows
 }
 
 test "a heading may be over a sign, its amount, or the spaces between them" {

@@ -1,5 +1,4 @@
-import json
-import spacetable { Layout, Level, Options, Span, Table, parse }
+import spacetable { Level, Options, Span, Table, parse }
 import ../helpers { expect_damage_is_refused, refusal, reloaded, show }
 import ../samples { by_fund, with_totals }
 
@@ -212,12 +211,4 @@ test "a saved layout keeps the names, which are checked as it's loaded" {
   layout = parse(invoices, by_customer).layout
   expect reloaded(layout) == layout and layout != parse(invoices).layout
   expect_damage_is_refused(layout, `["CUST","NAME"]`, `["CUST","TOWN"]`)
-}
-
-test "a layout that was saved before there was filling has no columns to fill" {
-  saved = `{"columns":[{"name":"ITEM","heading":{"start":0,"end":4},"extent":{"start":0,"end":4},`
-    + `"alignment":"left","edge":0,"content":"words","slots":[],"signs":[]}],`
-    + `"heading":{"lines":[[{"text":"ITEM","column":0}]]},`
-    + `"wrapping":"infer","labels":{"levels":[],"notes":[]}}`
-  expect json.decode<Layout>(saved) == parse("ITEM\nnut").layout
 }

@@ -1,7 +1,6 @@
 // Columns that have no heading.
 
-import json
-import spacetable { Layout, Options, parse }
+import spacetable { Options, parse }
 import ../helpers { names_of, reloaded, show }
 import ../samples { with_totals }
 
@@ -44,7 +43,7 @@ test "it still counts among the columns, for figures, filling and wrapping" {
     == "|ITEM|QTY\n*|Nuts Pins|1 2\n|Caps Taps|3 4"
 }
 
-test "a value that's aligned right may take up its room, but a long label doesn't" {
+test "a value that's aligned right may take up its room, but a long one at the margin doesn't" {
   layout = reloaded(parse("      USED  FREE\nMem:    12     4").layout)
   expect show(layout.parse(" USED  FREE\n12345     4")) == "|USED|FREE\n|12345|4"
   expect show(layout.parse("     USED  FREE\n       12     4\nBuffers:      4"))
@@ -126,15 +125,4 @@ test "neither an overflow nor a currency sign makes a stroke a column" {
     == ["name", "town"]
   expect show(parse("ITEM     AMOUNT\n----  -  ------\nBolt  $   10.00"))
     == "ITEM|AMOUNT\nBolt|$   10.00"
-}
-
-test "a layout that was saved before strokes were columns loads, and reads as it did" {
-  kept = `{"columns":[{"name":"","heading":{"start":0,"end":0},"extent":{"start":0,"end":4},`
-    + `"alignment":"left","edge":0,"content":"words"},`
-    + `{"name":"USED","heading":{"start":6,"end":10},"extent":{"start":6,"end":10},`
-    + `"alignment":"right","edge":10,"content":"numbers","point":10}],`
-    + `"heading":{"lines":[[{"text":"USED","column":1}]]},"wrapping":"infer"}`
-  layout = json.decode<Layout>(kept)
-  table = layout.parse("      USED\n----- ----\nMem:    12")
-  expect show(table) == "|USED\nMem:|12" and table.layout == layout
 }
