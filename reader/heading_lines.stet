@@ -34,6 +34,6 @@ pub fn HeadingLines.place_after(self, earlier: HeadingPlace) -> HeadingPlace {
   strokes_stay = @underline is none and words == earlier.words
   HeadingPlace {
     words,
-    bare_strokes: if strokes_stay { earlier.bare_strokes } else { @bare_strokes() },
+    bare_strokes: if strokes_stay { copy earlier.bare_strokes } else { @bare_strokes() },
   }
 }
