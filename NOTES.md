@@ -7,11 +7,11 @@
 4. A row whose overflow could be read in more than one way is flagged.
 5. A cell's positions point at its text in the input.
 6. No line vanishes: it's blank, or part of a row, or listed as skipped.
-7. A few rows that plainly overflow never change the columns, or the cells of the rows that fit. README.md says what's plain, and where the reader falls short.
+7. A few rows that plainly overflow never change the columns, or the cells of the rows that fit. docs/rules.md says what's plain, and docs/limits.md where the reader falls short.
 8. A row that fits isn't flagged for its lined-up amounts, its indented commands, or the currency signs that stay with their amounts. Nor is it for a padded date, so long as most of that column's values have a number in the same place.
-9. A row with two values run together across a tab or a wide gap is never passed as sound, apart from the exceptions in README.md.
+9. A row with two values run together across a tab or a wide gap is never passed as sound, apart from the exceptions in docs/rules.md.
 10. Below the first headings, no line that looks like a full row is lost as a title or a page number.
-11. A currency sign stays with its amount, apart from the exceptions in README.md.
+11. A currency sign stays with its amount, apart from the exceptions in docs/rules.md.
 12. A labelled line is never a row or part of one, and has no say in the columns.
 13. A figure agrees only if it's exactly the sum of the rows that it covers, none of them uncertain, and it neither shares its column nor has a loose mark. Every digit after a total's caption is in a figure.
 14. Every row is in the groups that are open at its first line, and no two totals of one level cover it.

@@ -5,7 +5,7 @@
 import ../printers/table_printer { Style }
 
 const listed: Str = embed "shortfalls.txt"
-const readme: Str = embed "../../README.md"
+const limits_page: Str = embed "../../docs/limits.md"
 
 // The seeds of the tables that went wrong in one way.
 pub data Shortfall { name: Text, seeds: List<Int> = [] }
@@ -15,7 +15,7 @@ fn listed_seeds(name: Str) -> List<Int> {
   entry.cut('[').0.words().map(word => word.to_int() else panic("a seed is a number"))
 }
 
-test "README.md has the counts that are listed here" {
+test "docs/limits.md has the counts that are listed here" {
   gutter = each(1, 2)
   for style in Style.all {
     counts = [
@@ -25,12 +25,12 @@ test "README.md has the counts that are listed here" {
       "long rows change other rows' cells",
       "a long row is misread with no flag",
     ].map(fault => "{listed_seeds("{style.name}, gutter {gutter}: {fault}").size}")
-    expect readme.contains("| {style.name} | {gutter} | {counts.join(" | ")} |")
+    expect limits_page.contains("| {style.name} | {gutter} | {counts.join(" | ")} |")
   }
 }
 
 // A seed under `worse` is a step back. If one is under `better`, take it off the list, and correct
-// the figures in README.md.
+// the figures in docs/limits.md.
 pub fn expect_as_listed(shortfalls: [Shortfall]) {
   var changes = List<Text>()
   for found in shortfalls {

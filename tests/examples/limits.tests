@@ -1,4 +1,4 @@
-// The limits that README.md gives, each with what it tells a caller to do.
+// The limits that docs/limits.md gives, each with what it tells a caller to do.
 
 import spacetable { Level, Options, Wrapping, parse }
 import ../helpers { show, skipped }
