@@ -18,6 +18,7 @@
 15. With labels, time stays in proportion to the text.
 16. A printed value is never replaced, and a filled one is printed further up in the same column.
 17. Filling has no say in the columns, or in which lines make up a row. Its only say in a row's fit is that a value printed in an `:uncertain` row is only ever given by `:uncertain` rows.
+18. With the default wrapping, a cell that's just an amount never has a later line's value joined to it.
 
 ## Other rules
 ### Text
@@ -34,7 +35,7 @@
 - An unnamed first column with no stroke of its own has no room on a page whose first heading starts at the margin. Nor has it if the headings have moved, a word runs from the margin to just where that heading ends, no word is wholly left of the heading, and its column wasn't aligned left.
 - A stroke with no heading has values if any row has one there, on any page, even if the names are given. A sign before an amount doesn't count, and nor does a phrase that runs from one stroke into the next, or anything after it.
 - Such a column keeps to the same stroke, counting from the heading before. If a page has too few there, the strokes with no column are taken to have gone, and then the last ones. If it has none, the column takes the last values that are clear of the headings on both sides, and is absent if there are none.
-- The headings have moved if such a stroke has, even by itself. On a page with no underline, it's where it last was under the same headings.
+- The headings have moved if such a stroke has, even by itself. On a page with no underline, it's where it last was under the same headings, but for one limit in docs/limits.md.
 - An absent column's cells are blank like any others, for filling and for `:when_blank`.
 
 ### Amounts
@@ -69,7 +70,6 @@
 - It also takes two of three clues: the line leaves another of the row's cells blank, it starts in lower case or follows a comma or a hyphen, and its first word wouldn't have fitted above. With just one clue, the lines are joined and the row is `:uncertain`.
 - A line also carries on a row whose last value overflowed, if it starts in a later column, as in `df`. So it does if that value only ends one space before the next column, but then the row is `:uncertain`. It's also `:uncertain` if the value has a wide gap inside, is over a cell that neither line fills, or stands in another column.
 - Whether a cell is just an amount, or a number and one word, goes by all of its lines so far. That number comes first, and is any word that starts like one, or an amount after its sign. So `80% full` counts, and `Jan 15` doesn't.
-- Pieces are joined with one space, even after a hyphen.
 - A blank line or a rule ends a row, but a page break doesn't, unless the headings move there.
 - The line "just above" another may be across any page break, but not across a blank line or a rule within a page.
 

@@ -44,6 +44,8 @@ Even if its words fit, a row is `:uncertain` when a cell may be two values: on o
 A row that plainly overflows has no say in the columns, so long as at least half of the rows fit. It plainly overflows if, read with the columns that the other rows show, one of its values runs into another column or pushes a value out of line. A value that's only the widest in its column doesn't count, and a column with a value in only one row is still a column.
 
 ## Wrapped rows
+The pieces of a wrapped cell are joined with one space, even after a hyphen.
+
 With the default wrapping, nothing is joined to a cell that's just an amount, with or without a lone currency sign, `CR` or `DR`. Nor is a number and one word, such as `245 MB`, joined to a cell that's also just that. Such a line is a row of its own.
 
 With the default wrapping, a row is also `:uncertain` if it may be the end of a wrapped cell: its first line has a blank first cell and nothing in a column of numbers, and the line just above it in the table is `:uncertain` by its own reading. This flag doesn't spread to later rows.
