@@ -9,6 +9,9 @@ The whole text is read at once: a million rows of seven columns take about 5 sec
 |-|-|-|
 | An unnamed column with no stroke is missed | It's only found if it comes first, the pages with the most lines have it, and most of its values have one beside them under the first heading. Otherwise its values go to the column beside it. | Underline each column, or reuse a layout from output where it was found. |
 | Padded values beside an empty column | If a column has no values, it can take the end of padded values before it, such as the time in `Jan 15  9:15`. | Reuse a layout from output where that column has values, at the same widths. |
+| A padded date is among other values | Its spaces are only padding if most of the column's values have a number there. So if most are `never`, the row with `Jan  5 2027` is `:uncertain`, though its cells are right. | Check that row by hand, or write the day as `05` first. |
+| A row fills its fields, with one space between columns | Even a full underline doesn't settle it. `Annual reports 307 MB` is read as `Annual reports 307` and `MB`, and is `:uncertain`. One `-` or `NULL` among the amounts also gets `Hill and Grays 11204.50` flagged, which leaves its total `:unchecked`. | Check those rows by hand, or first add a space to every line at each gap in the underline. |
+| A saved layout forgets alignments when the headings move | The columns are measured again from just the later rows. So a layout that saw `446 MB` aligned right can read `A73660 10 kB` as `A73660 10` and `kB`, and the row is `:aligned`. | Underline each column, or have the command leave two spaces between columns. Reading more rows at once also helps. |
 
 ## Rows that overflow
 The text can't always settle which rows overflow, and then the reader may be wrong without a flag:
@@ -21,6 +24,7 @@ The text can't always settle which rows overflow, and then the reader may be wro
 |-|-|-|
 | Lower-case lists are joined | Lower case is a sign of wrapping. So after a blank first cell, `ssh server` can join the `http proxy` above it. | Pass `wrapping: :one_line_rows`, or `:when_blank` with a column that every row fills. |
 | An amount under words is joined | It may be their wrapped end, as `10021` is under `Paid on invoice`. So after a blank first cell, `245.50` can join the `no fee` above it. | Pass `wrapping: :one_line_rows`, or `:when_blank` with the column of amounts. |
+| A saved layout joins two rows that fit | A value that's wider than any the layout has seen counts as overflow. So a row that ends with `Free samples` can take the `15.00` that's alone in the next row, and it's only `:overflowed`. | Save the layout with `wrapping: :one_line_rows`, or from output that has the widest values. |
 
 ## Titles and pages
 | Limit | What happens | What you can do |
@@ -28,6 +32,9 @@ The text can't always settle which rows overflow, and then the reader may be wro
 | Titles are read as rows | A layout doesn't remember a title. So `parse_rows` reads one as a row, unless it's the one line between a form feed and the headings. So does any call, if the first title is missing or they differ in more than digits, as in `top -b`. | Give `parse` or `layout.parse` text that starts with a whole title. If titles change, pass a page at a time to `layout.parse`, or remove them first. |
 | Changing headings are read as rows | A heading only repeats if it has the same words, so one with the time in it, as in `sar`, becomes a row. | Remove those lines first, since they'd have a say in the columns too. |
 | Rows with empty cells can pass for titles | Such a row is skipped if it's alone between a form feed and the headings, or if it ends a page and is worded like a line above the first headings, as in a log that's cut at both ends. So is a row whose values were pushed out of line. | Remove any rows above the first headings. Or look through `table.skipped`, and give a line's text to `layout.parse_rows`. |
+| Several rows after a form feed pass for a title | If a page starts with rows and only then repeats the headings, and the first title had at least as many lines, those with an empty cell are skipped. Most rows have one in a report that's filled down. If a skipped row starts a customer, that customer's later rows are filled with the one before, and are `:aligned`. | Take out the form feeds that aren't followed by a title, or look for rows in `table.skipped`. |
+| A row for someone named Page is skipped | `Page     45` is taken for a page number if it has an empty cell and stands apart, as it does when there's a blank line between rows. | Take out the blank lines first. Or look through `table.skipped` for its `:page_number` lines. |
+| Only some pages have an underline | This takes a stroke with no heading, and headings that move and then come back on a page with no underline. If the next page has that stroke again, a row can't wrap onto it. If it has an underline without that stroke, the unnamed column still takes values there. | Underline the headings on every page. |
 
 ## Amounts
 The text can't always settle which column an amount is in:
@@ -56,6 +63,8 @@ The text can't always settle which column an amount is in:
 | Some other word marks a negative total | `12.50 CREDIT` and `12.50 (CR)` are checked as a positive `12.50`. | Reword it as `CR` first. |
 | A figure isn't a sum | A count, an average or a balance is compared with the sum like any other, and so is an amount in a caption after two spaces. | Pass over those by their `column`. |
 | The text is only part of a report | Groups don't carry from one call to the next. Unless the rule above leaves it unchecked, a total differs for lack of its earlier rows. Rows above the first headings are skipped, and so aren't added. | Read the whole report at once. |
+| A title starts with a total's label | `TOTAL SALES BY REGION` is read as a total, and ends the group on every page. The next page's rows have no group and aren't filled, and the real total differs. | Give the title as a note, since the longest label wins. |
+| A group's line ends with a page number | The number is part of the group's value, so each page opens a new group. That stops the filling, and the total differs. | Remove those page numbers first. |
 
 ## Filling down
 | Limit | What happens | What you can do |
@@ -63,6 +72,7 @@ The text can't always settle which column an amount is in:
 | A title, a total or a note is read as a row | It's the row above like any other, so its words may be filled down in place of the customer's. | Give its label as a note or a total. |
 | A row that starts with a blank looks wrapped | If it has only text, it may be joined to the row above, as it would be with nothing to fill. | Pass `wrapping: :one_line_rows`, or `:when_blank` with a column that every row prints. |
 | A value wraps onto a page whose headings have moved | Its end is a row of its own, so later rows take just that end. | Look for a row with values only in columns of text. |
+| A name wraps beside the next invoice | If `and tools` is on a line with an invoice of its own, it's that row's name, and the rows below are filled with it. | Fill only a column that never wraps, such as the customer's number, and join the names that are printed in that customer's rows. |
 
 ## How often it's wrong
 ### Tables and reports
@@ -90,6 +100,8 @@ Wrong names are the commonest fault, and **nothing flags them**. They're likelie
 Headings that aren't aligned like their values can also lead to wrong cells with no flag, even if the names are given. The tests print 3,000 tables of 2 to 12 rows that fit, in fields with room to spare and often with padded dates. That happens in 35 of them if every heading is at the left of its field, 19 if at the right, and 63 if centered.
 
 A title or a page number that happens to look like a full row comes back as an `:uncertain` one. Of 3,000 printed reports, 30 have one with one space between columns, 25 with two, and 29 with three.
+
+A review printed 4,000 underlined tables that fit, with one space between columns. Of those, 276 had a flag, and 180 of these had wrong cells. No test keeps that count.
 
 ### Ledgers
 | Of 10,000 printed ledgers of 3 to 25 rows | One space between columns | Two |

@@ -1,7 +1,7 @@
 // The limits that docs/limits.md gives, each with what it tells a caller to do.
 
 import spacetable { Level, Options, Wrapping, parse }
-import ../helpers { show, skipped }
+import ../helpers { show, skipped, texts }
 import ../samples { by_region, with_totals }
 
 test "a list in lower case is joined, unless the caller says how rows wrap" {
@@ -106,4 +106,83 @@ test "after the headings move back with no underline, one that returns ends a wr
     "id  note\n{underline}A1  Call Bo     12\nid   note\nB2   Done\nid  note\nC3  Pay the      7"
   expect show(parse("{pages}\nid  note\n{underline}    bank")).ends_with("C3|Pay the|7\n|bank|")
   expect show(parse("{pages}\nid  note\n    bank")).ends_with("C3|Pay the bank|7")
+}
+
+test "rows after a form feed pass for a title and spoil the filling, unless it's taken out" {
+  text = """
+    ACME LTD
+    Open invoices
+    CUST  INVOICE
+    1001  A1
+    \u{c}1002
+          A2
+    CUST  INVOICE
+          A3
+    """
+  (page_break, customers) = each(("\u{c}", "1001 1001"), ("", "1001 1002 1002 1002"))
+  table = parse(text.replace("\u{c}", page_break), Options { heading_line: 3, fill_down: ["CUST"] })
+  expect table.rows.map(row => row.get("CUST") else "?").join(" ") == customers
+}
+
+test "a name that wraps beside an invoice is filled by its end, though its number is right" {
+  text = """
+    CUST  NAME               INVOICE
+    1002  Northern Hardware  A1
+          and tools          A2
+                             A3
+    """
+  last = parse(text, Options { fill_down: ["CUST", "NAME"] }).rows[2]
+  expect last.get("NAME") == "and tools" and last.get("CUST") == "1002"
+}
+
+test "a layout joins two rows that fit, unless it never wraps or has seen the widest value" {
+  heading = "DATE   ITEM             AMOUNT"
+  first = "{heading}\n01/02  Rent             500.00\n01/03  Wages            120.00"
+  later = "{heading}\n01/07  Free samples\n                         15.00"
+  expect show(parse(first).layout.parse(later))
+    == "DATE|ITEM|AMOUNT\n01/07|Free samples|15.00 (overflowed)"
+
+  table = each(parse(first, Options { wrapping: :one_line_rows }), parse("{first}\n{later}"))
+  expect table.layout.parse(later).rows.map(texts)
+    == [["01/07", "Free samples", ""], ["", "", "15.00"]]
+}
+
+test "an underline doesn't settle a row that fills its fields, unless its gaps are widened" {
+  text = """
+    NAME             SIZE
+    -------------- ------
+    Logs            12 MB
+    Annual reports 307 MB
+    """
+  expect show(parse(text)) == "NAME|SIZE\nLogs|12 MB\nAnnual reports 307|MB (uncertain)"
+
+  widened = text.lines().map(line => "{line[..14]} {line[14..]}").join("\n")
+  expect show(parse(widened)) == "NAME|SIZE\nLogs|12 MB\nAnnual reports|307 MB"
+}
+
+test "a layout forgets an alignment when the headings move, unless the later text shows it" {
+  layout = parse("NET         ID\nA1        2 kB\nA22     446 MB").layout
+  expect show(layout.parse("NET       ID\nA73660 10 kB")) == "NET|ID\nA73660 10|kB"
+
+  later = each("NET       ID\n------ -----\nA73660 10 kB", "NET        ID\nA73660  10 kB")
+  expect show(layout.parse(later)) == "NET|ID\nA73660|10 kB"
+}
+
+test "a title that starts with TOTAL ends the group on every page, unless it's given as a note" {
+  top = "TOTAL SALES BY REGION\nCUST  AMOUNT"
+  text = "{top}\nREGION: NORTH\n1001    1.00\n\u{c}{top}\n        2.00\nTOTAL   3.00"
+  options = Options { ..by_region, heading_line: 2, fill_down: ["CUST"] }
+  table = parse(text, options)
+  expect table.group_of(table.rows[1], 1) is none and table.rows[1].get("CUST") == ""
+  expect table.totals[2].figures[0].check == :differs("2.00")
+
+  noted = parse(text, Options { ..options, notes: ["TOTAL SALES BY REGION"] })
+  expect noted.rows[1].get("CUST") == "1001" and noted.totals[0].figures[0].check == :agrees
+}
+
+test "a page number on a group's line opens a new group, unless it's removed" {
+  top = "CUST  AMOUNT\nREGION: NORTH"
+  text = "{top}\n1001    1.00\n\u{c}{top}  Page 2\n        2.00\nTOTAL   3.00"
+  expect parse(text, by_region).totals[0].figures[0].check == :differs("2.00")
+  expect parse(text.replace("Page 2", ""), by_region).totals[0].figures[0].check == :agrees
 }
