@@ -82,7 +82,8 @@ fn Layout.read_table(self, text: Str, document: Document) -> Table fails Problem
   fill_rows(edit body.rows, @columns, @fill_down, outline.boundaries)
   proof filling_keeps_the_reading(text, body.rows, printed_rows)
 
-  // The choice of layout starts at the first rows, even if all of those may be titles.
+  // Pages before the first row have no say in the layout. So if every row may be a title, and no
+  // page has lines that count, it's the layout that the first row was read by.
   Table {
     layout: longest_layout(pages.sections[body.first_section..], readers) else self,
     skipped: list_skips(text, body.skips),

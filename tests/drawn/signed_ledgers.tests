@@ -91,7 +91,8 @@ Field is LedgerField {
 
   fn too_long(self, edit rng: Rng) -> Text {
     style = @style else return random_words(edit rng, @width + rng.between(1, 12))
-    "{style.sign} {random_run(edit rng, "1234", @width - 2)}{style.amount(1, "00", is_negative: false)}"
+    digits = random_run(edit rng, "1234", @width - 2)
+    "{style.sign} {digits}{style.amount(1, "00", is_negative: false)}"
   }
 }
 
