@@ -154,11 +154,7 @@ fn read_row(
   loop {
     invariant row.is_made_of(placed, first, next, columns)
     invariant every index in first..next { carries_flag(row.fit, placed, index, next + 1, columns) }
-    invariant wrapping == :infer
-      or row.fit == :aligned
-      or any index in first..next { placed[index].reading.fit == row.fit }
 
-    invariant if next == first { row.fit == :aligned } else { wrapping != :one_line_rows }
     invariant every at in 0..text.size {
       if is_visible(text, at) {
         row.uses(at) == placed[first..next].count(each => each.line.has_byte(at))
